@@ -42,3 +42,14 @@ test coordinate_of {
   -0.0523417   => -52_342
   1.0e9        => none
 }
+
+type ExactMeters = Decimal(6)
+
+pub fn meters_text(distance: Int) -> Text {
+  ExactMeters.units(distance).text().without_trailing_zeros()
+}
+
+test meters_text {
+  100 * meter => "100"
+  -52_340     => "-0.05234"
+}

@@ -1,0 +1,36 @@
+import system { FakeDisk }
+import ./heights { gap }
+
+with Fs, Disk, FileInfo, FileControl = FakeDisk.new()
+
+const top = "ncols 3\nnrows 2\nxllcorner 100\nyllcorner 200.25\ncellsize 0.5\nNODATA_value -9999\n"
+
+// Reads the text in pieces of each of several sizes, so that they end at every kind of place.
+fn read_text(text: Str) -> Grid {
+  io.save("survey.asc", text)
+  read(io.reader("survey.asc"), each(1, 2, 5, 9, 1000))
+}
+
+test "rows may be broken over lines in any way" {
+  body = each("1 2.5 3\n-9999 1005 6\n", " 1 2.5\r\n3 -9999\r\n\r\n1005 6", "1 2.5 3 nan 1005 6")
+  expect read_text(top + body).cells == [100, 250, 300, gap, 100_500, 600]
+}
+
+test "a grid is written as it was read" {
+  text = top + "1.00 2.50 3.00\n-9999 1005.00 6.00\n"
+  var written = List<u8>()
+  read_text(text).write(bytes => written.extend(bytes))
+  expect written == text.bytes
+}
+
+test "a file that's cut short is refused" {
+  expect read_text(top + "1 2 3\n4 5") fails Problem(:too_few(5, 6))
+}
+
+test "a file with heights left over is refused" {
+  expect read_text(top + "1 2 3\n4 5 6 {each("7", "x")}") fails Problem(:too_many(6))
+}
+
+test "the first bad height is named" {
+  expect read_text(top + "1 2 3\n4 -32768 x") fails Problem(:bad_height(2, 2, "-32768"))
+}
