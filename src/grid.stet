@@ -3,13 +3,13 @@ import cores
 import io
 import parallel
 import ./header { Layout }
-import ./heights
+import ./heights { Cell }
 import ./units
 
 // The cells are in rows, from north to south. Each is a height in centimeters, or `heights.gap`.
-pub data Grid { layout: Layout, cells: List<i32> } where cells.size == layout.size()
+pub data Grid { layout: Layout, cells: List<Cell> } where cells.size == layout.size()
 
-pub fn Grid.row(self, row: Int) -> [i32] { @cells.chunk(row, @layout.columns) }
+pub fn Grid.row(self, row: Int) -> [Cell] { @cells.chunk(row, @layout.columns) }
 
 // Rows and columns count from 1 here, as people read them.
 pub type Problem =
@@ -47,7 +47,7 @@ fn Body.next(edit self) -> List<u8>? {
   if piece.is_empty() { none } else { piece }
 }
 
-fn add_piece(edit cells: List<i32>, piece: heights.Parsed, layout: Layout) {
+fn add_piece(edit cells: List<Cell>, piece: heights.Parsed, layout: Layout) {
   cells.extend(piece.cells)
   if cells.size + Int(piece.bad_word is not none) > layout.size() {
     fail Problem.too_many(layout.size())
@@ -73,7 +73,7 @@ pub fn read(take input: io.Reader, piece_bytes: Size = 1 << 18) -> Grid {
   header.Header { layout, gap_marker } = lines.header()
 
   // A height takes two bytes at least, so a damaged header can't reserve more than the file holds.
-  var room = List<i32>()
+  var room = List<Cell>()
   if input.size() is some(bytes) { room.reserve(min(layout.size(), bytes / 2)) }
 
   (cells, _) = cores.fold_stream(

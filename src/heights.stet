@@ -1,17 +1,23 @@
 // The heights in a grid file, as text and as centimeters.
 import ./units { Height, lowest_cm }
 
+// What stands for no height at all in a maximum.
+pub const bottom = lowest_cm - 1
+
+// A height in centimeters, `gap` or `bottom`. It's an i32 so that a vector holds many.
+pub type Cell = i32 where it >= bottom
+
 // What a grid holds for a cell that wasn't surveyed. It's above every height, so that a minimum
 // passes over it, and code that forgot about gaps would see an obstacle and not clear air.
-pub const gap: i32 = 0x7fff_ffff
+pub const gap: Cell = 0x7fff_ffff
 
 pub const spaces = ascii_set(" \t\r\n")
 
 // `bad_word` is the word at which reading stopped, if it didn't reach the end.
-pub data Parsed { cells: List<i32>, bad_word: List<u8>? }
+pub data Parsed { cells: List<Cell>, bad_word: List<u8>? }
 
 // Reads any number, however it's written. Returns none unless it's a height or a gap.
-fn cell_of(word: [u8], gap_marker: F64) -> i32? {
+fn cell_of(word: [u8], gap_marker: F64) -> Cell? {
   meters = try (word.to_float() else word.to_inf_or_nan())
   if meters.is_nan() or meters == gap_marker { return gap }
   i32(try units.height_of(meters))
@@ -69,10 +75,10 @@ inline fn usual_height(text: [u8]) -> (Height, Size)? {
 // Reads heights in meters, with any spaces and line breaks between them.
 pub fn parse(text: [u8], gap_marker: F64) -> Parsed {
   // A marker that could also be a height, such as 0, has to be compared as a float.
-  marker_cm = units.height_of(gap_marker) else lowest_cm - 1
+  marker_cm = units.height_of(gap_marker) else bottom
 
   // Gaps come in long runs, so the last one's spelling saves reading each as a float.
-  var cells = List<i32>(), at: Size = 0, gap_word = text[..0]
+  var cells = List<Cell>(), at: Size = 0, gap_word = text[..0]
   cells.reserve(text.size / 6)
   while at < text.size {
     while at + lookahead <= text.size {
@@ -111,7 +117,7 @@ pub inline fn put_meters(edit out: List<u8>, cm: Int) {
 // This is below every height, so it can't be mistaken for one.
 pub const written_gap = "-9999"
 
-pub fn put_row(edit out: List<u8>, row: [i32]) {
+pub fn put_row(edit out: List<u8>, row: [Cell]) {
   for column, cell in row {
     if column > 0 { out.push(' ') }
     if cell == gap { out.extend(written_gap) } else { put_meters(edit out, cell) }

@@ -1,7 +1,7 @@
 import sim
 
 fn plain_parse(text: [u8], gap_marker: F64) -> Parsed {
-  var cells = List<i32>()
+  var cells = List<Cell>()
   for word in text.split_in(spaces) {
     if word.is_empty() { continue }
     cells.push(cell_of(word, gap_marker) else return Parsed { cells, bad_word: copy word })
@@ -11,7 +11,7 @@ fn plain_parse(text: [u8], gap_marker: F64) -> Parsed {
 }
 
 // The last few words of a text never take the fast path, so this tries a word both ways.
-fn read_word(word: Str, gap_marker: F64 = -9999.0) -> i32? {
+fn read_word(word: Str, gap_marker: F64 = -9999.0) -> Cell? {
   alone = parse(word, gap_marker).cells.first()
   expect parse(word + " ".repeat(40), gap_marker).cells.first() == alone
   alone
@@ -73,7 +73,7 @@ test "the fast reader agrees with reading each word as a float" (words: u8, mark
 }
 
 test "a row reads back as it was written" (row: List<Height?>) {
-  cells = row.map(height => if height is some(cm) { i32(cm) } else { gap })
+  cells: List<Cell> = row.map(height => if height is some(cm) { Cell(cm) } else { gap })
   var text = List<u8>()
   put_row(edit text, cells)
   expect parse(text, -9999.0) == Parsed { cells, bad_word: none }
