@@ -53,3 +53,11 @@ test meters_text {
   100 * meter => "100"
   -52_340     => "-0.05234"
 }
+
+// A gradient, as the rise for every hundred along.
+pub type Percent = Decimal(3) where 0 <= it <= 1000
+
+// A Percent's `units` for a rise of one in one.
+pub const one_in_one = 100_000
+
+pub const centimeter = meter / 100

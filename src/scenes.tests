@@ -1,0 +1,47 @@
+// Surveys for the tests.
+import random
+import ./grid { Grid }
+import ./header { CellSize, Layout }
+import ./heights { Cell, gap }
+import ./terrain { Filter }
+import ./units { Percent, highest_cm, lowest_cm, meter }
+
+// A grid whose southwest corner is at 0,0. `height` gets a column and a row.
+pub fn survey_of(columns: Int, rows: Int, cell: CellSize, height: fn(Int, Int) -> Int) -> Grid {
+  Grid {
+    layout: Layout { columns, rows, west: 0, north: rows * cell, cell },
+    cells: List.filled_by(columns * rows, at => Cell(height(at % columns, at / columns))),
+  }
+}
+
+// A rough hillside with clumps of growth, and perhaps gaps and the most extreme heights.
+pub fn any_survey(edit rng: random.Rng, longest_side: Int) -> Grid {
+  (columns, rows) = (1 + rng.below(longest_side), 1 + rng.below(longest_side))
+  cell = [meter, meter / 2, 1_234_567][rng.below(3)]
+  (east, south, noise) = (rng.below(61) - 30, rng.below(61) - 30, 1 + rng.below(40))
+  var survey = survey_of(columns, rows, cell, (x, y) => 150_000 + east * x + south * y)
+  for edit height in survey.cells { height += i32(rng.below(noise)) }
+
+  for _ in 0..rng.below(12) {
+    (left, top, size) = (rng.below(columns), rng.below(rows), 1 + rng.below(7))
+    height = match rng.below(16) {
+      0..=2 => Int(gap)
+      3 => [lowest_cm, highest_cm][rng.below(2)]
+      else => 150_000 + east * left + south * top + rng.below(1000)
+    }
+
+    for y in top..min(top + size, rows) {
+      for x in left..min(left + size, columns) { survey.cells[y * columns + x] = Cell(height) }
+    }
+  }
+
+  survey
+}
+
+pub fn any_filter(edit rng: random.Rng) -> Filter {
+  Filter {
+    window: rng.below([6, 12, 40][rng.below(3)] * 4) * meter / 4,
+    allowance: Percent.units([0, 30_000, rng.below(100_000)][rng.below(3)]),
+    roughness: rng.below(40),
+  }
+}

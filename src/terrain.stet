@@ -1,0 +1,166 @@
+// Estimates the bare ground with a progressive morphological filter (Zhang et al., 2003).
+//
+// Sliding minimums and then maximums, which together are called an opening, shave off whatever is
+// narrower than their window. As the window grows, a ridge is shaved a little at each step, but a
+// tree goes all at once. So a cell's ground is lowered only by a step that drops it farther than
+// the slope allowance can explain.
+import parallel
+import ./grid { Grid }
+import ./header { CellSize }
+import ./heights { Cell, bottom, gap }
+import ./units { Length, Percent, centimeter, highest_cm, lowest_cm, one_in_one }
+import ./windows { Area }
+
+// No two heights are farther apart than this.
+const greatest_drop = highest_cm - lowest_cm
+
+// A difference in height, in centimeters.
+pub type Drop = Int where 0 <= it <= greatest_drop
+
+// The last window is at least `window` wide. A drop within `roughness` is never taken for growth.
+pub data Filter { window: Length, allowance: Percent, roughness: Drop }
+
+data Step { radius: Size, allowed_drop: Drop }
+
+// The radius starts at one cell, and doubles until the window is wide enough.
+fn Filter.steps(self, cell: CellSize) -> List<Step> {
+  last = max((@window - cell).ceil_div(2 * cell), 1)
+  var steps = List<Step>(), radius = 0
+  while radius < last {
+    wider = min(max(2 * radius, 1), last)
+
+    // A square's corners move out by the square root of two, which is just under 1.415.
+    run = i128(wider - radius) * cell * 1415
+    rise = -(-run * @allowance.units).floor_div(1000 * one_in_one * centimeter)
+    steps.push(Step { radius: wider, allowed_drop: Int(min(rise + @roughness, greatest_drop)) })
+    radius = wider
+  }
+
+  steps
+}
+
+// `opened` is what the widest window leaves, with no allowance for slope. Both have a gap wherever
+// the survey does.
+pub data Terrain { ground: Grid, opened: Grid }
+
+// Takes one step for part of a row, given what the step's window leaves of it.
+simd fn lower(edit ground: [Cell], edit opened: [Cell], wider: [Cell], allowed_drop: Drop) {
+  require opened.size == ground.size, wider.size == ground.size
+
+  allowed = i32(allowed_drop)
+  for i in 0..ground.size {
+    now = if opened[i] == gap { gap } else { wider[i] }
+    ground[i] = if now < opened[i] - allowed { now } else { ground[i] }
+    opened[i] = now
+  }
+}
+
+// No window is centered on a gap, just as none is centered off the grid. One that was could hold
+// nothing but the tree at the gap's edge, and would keep it as ground.
+simd fn leave_out_gaps(edit out: [Cell], minimums: [Cell], surface: [Cell]) {
+  require minimums.size == out.size, surface.size == out.size
+
+  for i in 0..out.size {
+    out[i] = if surface[i] == gap { bottom } else { minimums[i] }
+  }
+}
+
+simd fn has_gap(cells: [Cell]) -> Bool {
+  var highest: Cell = bottom
+  for cell in cells { highest = max(highest, cell) }
+  highest == gap
+}
+
+// Memory that one tile leaves for the next.
+type Buffers { minimums: List<Cell> = [], spare: List<Cell> = [], scratch: List<Cell> = [] }
+
+// Takes every step for one tile, while its cells are in the cache. `ground` and `opened` are the
+// whole rows that the tile lies in.
+fn filter_tile(
+  survey: Grid,
+  tile: Area,
+  steps: [Step],
+  edit ground: [Cell],
+  edit opened: [Cell],
+  edit buffers: Buffers,
+) {
+  columns = survey.layout.columns
+
+  // A maximum looks one radius away, at minimums that look one radius farther.
+  around = tile.grown(2 * steps[steps.size - 1].radius, columns, survey.layout.rows)
+  inside = Area { ..tile, left: tile.left - around.left, top: tile.top - around.top }
+  edit minimums = buffers.minimums
+  edit spare = buffers.spare
+  minimums.clear()
+  for y in around.top..around.end() { minimums.extend(survey.row(y)[around.left..around.right()]) }
+  spare.grow_to(minimums.size, 0)
+  spare.truncate(minimums.size)
+
+  has_gaps = has_gap(minimums)
+  var radius = 0
+  for step in steps {
+    windows.widen_minimums(minimums, edit spare, around.width, step.radius - radius)
+    swap(edit minimums, edit spare)
+    radius = step.radius
+
+    if has_gaps {
+      used = inside.grown(radius, around.width, around.height)
+      for y in used.top..used.end() {
+        (from, to) = (y * around.width + used.left, y * around.width + used.right())
+        surface = survey.row(around.top + y)[around.left + used.left..around.left + used.right()]
+        leave_out_gaps(edit spare[from..to], minimums[from..to], surface)
+      }
+    }
+
+    centers = if has_gaps { spare[..] } else { minimums[..] }
+    windows.each_row_of_maximums(
+      centers,
+      around.width,
+      inside,
+      radius,
+      edit buffers.scratch,
+      (y, wider) => {
+        from = (y - inside.top) * columns + tile.left
+        to = from + tile.width
+        lower(edit ground[from..to], edit opened[from..to], wider, step.allowed_drop)
+      },
+    )
+  }
+}
+
+fn estimate_in_tiles(survey: Grid, steps: [Step], tile_width: Size, tile_height: Size) -> Terrain {
+  require steps.size > 0, tile_width > 0, tile_height > 0
+
+  layout = survey.layout
+  var ground = List<Cell>.filled(layout.size(), 0), opened = List<Cell>.filled(layout.size(), 0)
+  band_size = tile_height * layout.columns
+  parallel.each_index(layout.rows.ceil_div(tile_height), band => {
+    edit band_ground = ground.chunk_up_to(band, band_size)
+    edit band_opened = opened.chunk_up_to(band, band_size)
+    surface = survey.cells.chunk_up_to(band, band_size)
+    band_ground.copy_from(surface)
+    band_opened.copy_from(surface)
+
+    var buffers = Buffers {}
+    for left in 0..layout.columns by tile_width {
+      tile = Area {
+        left,
+        top: band * tile_height,
+        width: min(tile_width, layout.columns - left),
+        height: surface.size / layout.columns,
+      }
+
+      filter_tile(survey, tile, steps, edit band_ground, edit band_opened, edit buffers)
+    }
+  })
+
+  Terrain { ground: Grid { layout, cells: ground }, opened: Grid { layout, cells: opened } }
+}
+
+pub fn estimate(survey: Grid, filter: Filter) -> Terrain {
+  steps = filter.steps(survey.layout.cell)
+
+  // A tile's margins are worked on too, so it has to be large beside the window.
+  side = max(256, 8 * steps[steps.size - 1].radius)
+  estimate_in_tiles(survey, steps, 2 * side, side)
+}

@@ -1,0 +1,72 @@
+import random
+import ./plain
+import ./scenes { any_filter, any_survey, survey_of }
+import ./units { meter }
+
+const usual = Filter { window: 20 * meter, allowance: 30, roughness: 30 }
+
+test "the windows double, and the last is just wide enough" {
+  expect usual.steps(meter).map(step => (step.radius, step.allowed_drop))
+    == [(1, 73), (2, 73), (4, 115), (8, 200), (10, 115)]
+  expect usual.steps(30 * meter).map(step => step.radius) == [1]
+}
+
+test "every height matches the plain version's, however the grid is tiled" (seed: u32) {
+  var rng = random.new(seed)
+  survey = any_survey(edit rng, 24)
+  filter = any_filter(edit rng)
+  steps = filter.steps(survey.layout.cell)
+  found = estimate_in_tiles(survey, steps, 1 + rng.below(24), 1 + rng.below(24))
+  expected = plain.estimate(survey, filter)
+  expect plain.heights_of(found.ground) == expected.ground
+  expect plain.heights_of(found.opened) == expected.opened
+}
+
+test "the ground is never above the surface, and has the same gaps" (seed: u32, filter: Filter) {
+  var rng = random.new(seed)
+  survey = any_survey(edit rng, 30)
+  for at, ground in estimate(survey, filter).ground.cells {
+    expect lowest_cm <= ground <= survey.cells[at]
+    expect (ground == gap) == (survey.cells[at] == gap)
+  }
+}
+
+test "land that's no steeper than the allowance is left as it is" (seed: u32) {
+  var rng = random.new(seed)
+  percent = rng.below(120)
+  peaks = List.filled_by(1 + rng.below(4), _ => (rng.below(30), rng.below(30), rng.below(500)))
+  survey = survey_of(30, 30, meter, (x, y) => {
+    cones = peaks.map(((east, south, top)) => {
+      distance = F64((x - east) * (x - east) + (y - south) * (y - south)).sqrt()
+      (F64(top) - F64(percent) * distance).ceil().to_int() else panic("it's a small number")
+    })
+
+    cones.max() else panic("there's a peak")
+  })
+
+  filter = Filter { window: rng.below(70) * meter, allowance: Percent(percent), roughness: 0 }
+  expect estimate(survey, filter).ground == survey
+}
+
+fn ridge(x: Int) -> Int { 150_000 - 25 * (x - 20).abs() }
+
+test "a tree comes off a ridge, and the ridge stays" {
+  survey = survey_of(41, 41, meter, (x, y) => {
+    ridge(x) + if (x - 20).abs() <= 1 and (y - 20).abs() <= 1 { 900 } else { 0 }
+  })
+
+  // Under the tree, the ground is as high as the window that first spans it can reach.
+  expect estimate(survey, usual).ground == survey_of(41, 41, meter, (x, y) => {
+    if (x - 20).abs() <= 1 and (y - 20).abs() <= 1 { ridge(22) } else { ridge(x) }
+  })
+}
+
+test "without an allowance, the ridge is cut down" {
+  survey = survey_of(41, 1, meter, (x, _) => ridge(x))
+  expect estimate(survey, Filter { ..usual, allowance: 0 }).ground.cells[20] == ridge(30)
+}
+
+test "a tree at the edge of a wide gap is still stripped" {
+  survey = survey_of(60, 1, meter, (x, _) => if x < 30 { gap } else if x < 33 { 900 } else { 0 })
+  expect estimate(survey, usual).ground.cells[30..].all(ground => ground == 0)
+}
