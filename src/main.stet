@@ -1,30 +1,45 @@
-// The command line, the streams and the exit codes.
+// The streams and the exit codes.
 import cli
 import io
 import system
-import ./grid
-
-// Checks a height survey, and prints it in whole centimeters.
-data Options { survey: cli.FileOrDash }
-
-Options is cli.Cli { survey as "SURVEY" }
+import ./grid { Grid }
+import ./options { Options }
+import ./terrain
 
 const exit_bad_input = 2
 const exit_output_lost = 3
+
+// Each holds the message for the user.
+type Failure = bad_input(Text) | output_lost(Text)
+
+fn read_survey(file: cli.FileOrDash) -> Grid {
+  grid.read(io.reader_or_stdin(file.path())) catch e { fail Failure.bad_input("{e}") }
+}
+
+fn print(fill: fn(fn([u8]) fails io.Error) fails io.Error) {
+  io.with_stdout(fill) catch e { fail Failure.output_lost("the output is incomplete: {e}") }
+}
+
+fn run(given: Options) -> u8 {
+  match given.command {
+    :ground(file) => {
+      ground = terrain.estimate(read_survey(file), given.filter()).ground
+      print(add => ground.write(add))
+      0
+    }
+  }
+}
 
 fn report_error(exit_code: u8, message: Str) -> u8 {
   io.report(exit_code, "bareground: {system.unquoted_line(message)}")
 }
 
 fn main() -> u8 {
-  options = cli.read<Options>("bareground") catch e { return cli.report(e) }
-  survey = grid.read(io.reader_or_stdin(options.survey.path())) catch e {
-    return report_error(exit_bad_input, "{e}")
+  given = cli.read<Options>("bareground") catch e { return cli.report(e) }
+  run(given) catch failure {
+    match failure {
+      :bad_input(message) => report_error(exit_bad_input, message)
+      :output_lost(message) => report_error(exit_output_lost, message)
+    }
   }
-
-  io.with_stdout(add => survey.write(add)) catch e {
-    return report_error(exit_output_lost, "the output is incomplete: {e}")
-  }
-
-  0
 }

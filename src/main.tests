@@ -13,20 +13,32 @@ fn refusal(message: Str) -> CommandResult {
 
 test "a survey is read from a file or from standard input" with scenarios {
   with_tool(() => {
-    expected = CommandResult { stdout: top + "10.00 18.00 10.00\n" }
-    expect run_command("tree.asc") == expected
-    expect run_command("-", input: top + "10 18 10\n") == expected
+    expected = CommandResult { stdout: top + "10.00 10.00 10.00\n" }
+    expect run_command("ground tree.asc") == expected
+    expect run_command("ground -", input: top + "10 18 10\n") == expected
   })
 }
 
 test "a survey that can't be read is refused, with the reason" with scenarios {
   with_tool(() => {
-    expect run_command("x") == refusal("\"x\": no such file or folder")
-    expect run_command("-", input: "x,y,z\n")
+    expect run_command("ground x") == refusal("\"x\": no such file or folder")
+    expect run_command("ground -", input: "x,y,z\n")
       == refusal("there's no ncols line, so this isn't an ESRI ASCII grid of square cells")
-    expect run_command("-", input: top + "1 2") == refusal("the file ends after 2 of its 3 heights")
-    expect run_command("-", input: top + "1 2,5 3") == refusal(
+    expect run_command("ground -", input: top + "1 2")
+      == refusal("the file ends after 2 of its 3 heights")
+    expect run_command("ground -", input: top + "1 2,5 3") == refusal(
       "row 1, column 2: \"2,5\" is neither the NODATA_value nor a height from -500 to 9000 m"
     )
+  })
+}
+
+test "the filter's options decide what's kept as ground" with scenarios {
+  with_tool(() => {
+    expect run_command("ground tree.asc {each("--roughness 8", "--allowance 600")}").stdout
+      == top + "10.00 18.00 10.00\n"
+
+    thicket = top.replace("ncols 3", "ncols 5") + "10 18 18 18 10"
+    expect run_command("ground - --window 3", input: thicket).stdout.contains("18.00")
+    expect not run_command("ground - --window 3.01", input: thicket).stdout.contains("18.00")
   })
 }

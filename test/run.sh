@@ -19,10 +19,10 @@ expect_text() {
 }
 
 printf 'ncols 3\nnrows 1\nxllcorner 0\nyllcorner 0\ncellsize 1\n10 18 10\n' > tree.asc
-expect_exit 0 "$PROGRAM" tree.asc
-expect_text out '10.00 18.00 10.00'
+expect_exit 0 "$PROGRAM" ground tree.asc
+expect_text out '10.00 10.00 10.00'
 
-expect_exit 2 "$PROGRAM" missing
+expect_exit 2 "$PROGRAM" ground missing
 expect_text err 'no such file or folder'
 
 expect_exit 0 "$PROGRAM" --help
