@@ -1,5 +1,7 @@
 // The plain version, which is written from README.md's words and calls none of the real code.
+import ./approach { Approach }
 import ./grid { Grid }
+import ./header { Layout }
 import ./heights { gap }
 import ./terrain { Filter }
 
@@ -59,4 +61,76 @@ pub fn estimate(survey: Grid, filter: Filter) -> Estimate {
   }
 
   Estimate { ground, opened, radius: last }
+}
+
+// The rest works in floats, so it takes two distances to be the same if they're this close.
+const hair = 0.000_000_001
+
+// Where a point is, in meters along the center line and to its side.
+fn position(approach: Approach, east: Int, north: Int) -> (F64, F64) {
+  bearing =
+    F64(approach.to.east - approach.from.east).atan2(F64(approach.to.north - approach.from.north))
+  (x, y) = (F64(east - approach.from.east) / 1.0e6, F64(north - approach.from.north) / 1.0e6)
+  (x * bearing.sin() + y * bearing.cos(), x * bearing.cos() - y * bearing.sin())
+}
+
+fn corners(approach: Approach, west: Int, north: Int, width: Int, height: Int) -> List<(F64, F64)> {
+  [(0, 0), (width, 0), (width, height), (0, height)].map(
+    ((x, y)) => position(approach, west + x, north - y)
+  )
+}
+
+fn cell_corners(approach: Approach, layout: Layout, column: Int, row: Int) -> List<(F64, F64)> {
+  cell = layout.cell
+  corners(approach, layout.west + column * cell, layout.north - row * cell, cell, cell)
+}
+
+fn outline(approach: Approach) -> List<(F64, F64)> {
+  length = position(approach, approach.to.east, approach.to.north).0
+  near = F64(approach.half_width) / 1.0e6
+  far = near + length * F64(approach.splay) / 100.0
+  [(0.0, -near), (length, -far), (length, far), (0.0, near)]
+}
+
+// How far a point is inside the edge that starts at a polygon's corner.
+fn depth(polygon: [(F64, F64)], corner: Int, point: (F64, F64)) -> F64 {
+  (a, b) = (polygon[corner], polygon[(corner + 1) % polygon.size])
+  (dx, dy) = (b.0 - a.0, b.1 - a.1)
+  (dx * (point.1 - a.1) - dy * (point.0 - a.0)) / dx.hypot(dy)
+}
+
+// Cuts away the part of the cell that's outside each of the approach's edges, and sees what's left.
+pub fn is_under(approach: Approach, layout: Layout, column: Int, row: Int) -> Bool {
+  edges = outline(approach)
+  var shape = cell_corners(approach, layout, column, row)
+  for edge in 0..4 {
+    var kept = List<(F64, F64)>()
+    for i, a in shape {
+      b = shape[(i + 1) % shape.size]
+      (a_depth, b_depth) = (depth(edges, edge, a) - hair, depth(edges, edge, b) - hair)
+      if a_depth > 0.0 { kept.push(a) }
+      if (a_depth > 0.0) != (b_depth > 0.0) {
+        share = a_depth / (a_depth - b_depth)
+        kept.push((a.0 + share * (b.0 - a.0), a.1 + share * (b.1 - a.1)))
+      }
+    }
+
+    shape = kept
+  }
+
+  not shape.is_empty()
+}
+
+pub fn limit(approach: Approach, layout: Layout, column: Int, row: Int) -> Int {
+  rises = cell_corners(approach, layout, column, row).map(((along, _)) => {
+    (along * F64(approach.slope) + hair).floor().to_int() else panic("it's a small number")
+  })
+
+  approach.height + max(rises.min() else panic("a cell has corners"), 0)
+}
+
+pub fn is_within(approach: Approach, layout: Layout) -> Bool {
+  (width, height) = (layout.columns * layout.cell, layout.rows * layout.cell)
+  survey = corners(approach, layout.west, layout.north, width, height)
+  outline(approach).all(corner => [0, 1, 2, 3].all(edge => depth(survey, edge, corner) > -hair))
 }

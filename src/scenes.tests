@@ -1,5 +1,6 @@
 // Surveys for the tests.
 import random
+import ./approach { Approach, Point }
 import ./grid { Grid }
 import ./header { CellSize, Layout }
 import ./heights { Cell, gap }
@@ -43,5 +44,29 @@ pub fn any_filter(edit rng: random.Rng) -> Filter {
     window: rng.below([6, 12, 40][rng.below(3)] * 4) * meter / 4,
     allowance: Percent.units([0, 30_000, rng.below(100_000)][rng.below(3)]),
     roughness: rng.below(40),
+  }
+}
+
+// An approach in any direction, which may run off the grid. Its ends are on a quarter-meter
+// lattice, so that its edges often run along those of the cells, or through their corners.
+pub fn any_approach(edit rng: random.Rng, layout: Layout) -> Approach {
+  quarter = meter / 4
+  from = Point {
+    east: (rng.below(layout.east() / quarter + 9) - 4) * quarter,
+    north: (rng.below(layout.north / quarter + 9) - 4) * quarter,
+  }
+
+  (a, b) = [(1, 0), (0, 1), (3, 4), (1, 1), (1 + rng.below(9), rng.below(9))][rng.below(5)]
+  scale = (1 + rng.below(80 / (a + b))) * quarter
+  Approach {
+    from,
+    to: Point {
+      east: from.east + a * scale * (2 * rng.below(2) - 1),
+      north: from.north + b * scale * (2 * rng.below(2) - 1),
+    },
+    height: 149_800 + rng.below(500),
+    slope: Percent.units([0, 5000, rng.below(40_000)][rng.below(3)]),
+    half_width: (1 + rng.below(24)) * quarter,
+    splay: Percent.units([0, 25_000, rng.below(60_000)][rng.below(3)]),
   }
 }

@@ -1,0 +1,140 @@
+// The approach slope: which cells lie under it, and how high it is over each.
+//
+// It's a flat surface that starts at the end of the strip, and rises and widens away from it. A
+// cell is a square and not a point, so it's under the slope if any part of it is, and is held to
+// the height over its lowest corner. The arithmetic is in whole numbers, and wherever that takes
+// rounding, it makes the slope wider or lower.
+import ./header { Layout }
+import ./units { Coordinate, Height, Length, Percent, centimeter, one_in_one }
+
+pub data Point { east: Coordinate, north: Coordinate }
+
+// The center line runs from `from`, where the slope is `height` high and twice `half_width` wide,
+// to `to`. Along it the slope climbs by `slope`, and each side spreads by `splay`.
+pub data Approach {
+  from: Point,
+  to: Point,
+  height: Height,
+  slope: Percent,
+  half_width: Length,
+  splay: Percent,
+} where from != to, half_width > 0
+
+fn ceil_div(a: i128, b: i128) -> i128 { -(-a).floor_div(b) }
+
+// Returns the square root, rounded down and rounded up.
+fn square_roots(square: i128) -> (Int, Int) {
+  require 0 < square < i128(1) << 100
+
+  var low = 1, high = 1 << 50
+  while high - low > 1 {
+    middle = (low + high) / 2
+    if i128(middle) * middle <= square { low = middle } else { high = middle }
+  }
+
+  (low, if i128(low) * low == square { low } else { high })
+}
+
+// A quantity that changes evenly over the map, as its least value in each cell.
+data Ramp { first: i128, per_column: i128, per_row: i128 }
+
+// The ramp of `east * x + north * y - less`, where x and y are measured from `origin`.
+fn Ramp.new(layout: Layout, origin: Point, east: i128, north: i128, less: i128) -> Ramp {
+  x = layout.west - origin.east + if east < 0 { layout.cell } else { 0 }
+  y = layout.north - origin.north - if north < 0 { 0 } else { layout.cell }
+  Ramp {
+    first: east * x + north * y - less,
+    per_column: east * layout.cell,
+    per_row: -north * layout.cell,
+  }
+}
+
+fn Ramp.at(self, column: Int, row: Int) -> i128 { @first + @per_row * row + @per_column * column }
+
+pub type Side = north | east | south | west
+
+// An approach, laid over one survey's cells.
+pub type Slope {
+  pub readonly layout: Layout,
+  pub readonly overhangs: List<(Side, Int)>,  // How far it runs past each edge that it crosses.
+  outline: List<Ramp>,  // A cell is under the slope if all of these are negative somewhere in it.
+  height: Height,
+  rise: Ramp,  // Centimeters above `height`, times `divisor`.
+  divisor: i128,
+} where divisor > 0
+
+pub fn Slope.new(approach: Approach, layout: Layout) -> Slope {
+  Approach { from, to, height, slope, half_width, splay } = approach
+  (to_x, to_y) = (to.east - from.east, to.north - from.north)
+
+  // The direction is stretched until rounding its length changes only the fifteenth digit.
+  stretch = (1 << 49) / max(to_x.abs(), to_y.abs())
+  (east, north) = (i128(to_x * stretch), i128(to_y * stretch))
+  (short_length, length) = square_roots(east * east + north * north)
+  (x_low, x_high) = extent(to_x, to_y, splay, ceil_div(north.abs() * half_width, short_length))
+  (y_low, y_high) = extent(to_y, to_x, splay, ceil_div(east.abs() * half_width, short_length))
+
+  // `east * x + north * y` is the distance along the center line, times `length`, and
+  // `north * x - east * y` is the same for the distance to its right.
+  (right_x, right_y) = (north * one_in_one, -east * one_in_one)
+  (spread_x, spread_y) = (east * splay.units, north * splay.units)
+  side = i128(half_width) * length * one_in_one
+  outline: List<Ramp> = [
+    Ramp(layout, from, -east, -north, 0),
+    Ramp(layout, from, east, north, east * to_x + north * to_y),
+    Ramp(layout, from, right_x - spread_x, right_y - spread_y, side),
+    Ramp(layout, from, -right_x - spread_x, -right_y - spread_y, side),
+
+    // A cell can reach inside each of those four lines, and still miss the corner between two.
+    Ramp(layout, from, -1, 0, -x_low),
+    Ramp(layout, from, 1, 0, x_high),
+    Ramp(layout, from, 0, -1, -y_low),
+    Ramp(layout, from, 0, 1, y_high),
+  ]
+
+  past_edges = [
+    (Side.north, from.north + y_high - layout.north),
+    (Side.east, from.east + x_high - layout.east()),
+    (Side.south, layout.south() - (from.north + y_low)),
+    (Side.west, layout.west - (from.east + x_low)),
+  ]
+
+  Slope {
+    layout,
+    overhangs: past_edges.filter(((_, distance)) => distance > 0),
+    outline,
+    height,
+    rise: Ramp(layout, from, east * slope.units, north * slope.units, 0),
+    divisor: i128(length) * one_in_one * centimeter,
+  }
+}
+
+// How far the approach's corners reach from its start, each way along one of the map's axes. The
+// center line goes `along` that axis and `across` the other, and the first two corners reach
+// `near`.
+fn extent(along: Int, across: Int, splay: Percent, near: i128) -> (Int, Int) {
+  far = near + ceil_div(i128(across.abs()) * splay.units, one_in_one)
+  (Int(min(-near, along - far)), Int(max(near, along + far)))
+}
+
+// The columns of a row that are under the slope, as the first and the one after the last.
+pub fn Slope.columns_under(self, row: Int) -> (Size, Size) {
+  var first: i128 = 0, end: i128 = @layout.columns
+  for ramp in @outline {
+    start = ramp.at(0, row)
+    if ramp.per_column > 0 {
+      end = min(end, ceil_div(-start, ramp.per_column))
+    } else if ramp.per_column < 0 {
+      first = max(first, start.floor_div(-ramp.per_column) + 1)
+    } else if start >= 0 {
+      return (0, 0)
+    }
+  }
+
+  if first < end { (Int(first), Int(end)) } else { (0, 0) }
+}
+
+// The greatest height, in centimeters, that doesn't pierce the slope anywhere in a cell.
+pub fn Slope.limit(self, column: Int, row: Int) -> Int {
+  @height + Int(max(@rise.at(column, row), 0) / @divisor)
+}
