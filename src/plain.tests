@@ -63,6 +63,13 @@ pub fn estimate(survey: Grid, filter: Filter) -> Estimate {
   Estimate { ground, opened, radius: last }
 }
 
+pub fn near_gaps(survey: Grid, radius: Int) -> List<Bool> {
+  surface = heights_of(survey)
+  List.filled_by(surface.size, at => {
+    window(surface, survey.layout.columns, at, radius).size < (2 * radius + 1) * (2 * radius + 1)
+  })
+}
+
 // The rest works in floats, so it takes two distances to be the same if they're this close.
 const hair = 0.000_000_001
 

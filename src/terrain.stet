@@ -6,7 +6,7 @@
 // the slope allowance can explain.
 import parallel
 import ./grid { Grid }
-import ./header { CellSize }
+import ./header { CellSize, Count }
 import ./heights { Cell, bottom, gap }
 import ./units { Length, Percent, centimeter, highest_cm, lowest_cm, one_in_one }
 import ./windows { Area }
@@ -22,9 +22,13 @@ pub data Filter { window: Length, allowance: Percent, roughness: Drop }
 
 data Step { radius: Size, allowed_drop: Drop }
 
+fn Filter.widest_radius(self, cell: CellSize) -> Size {
+  max((@window - cell).ceil_div(2 * cell), 1)
+}
+
 // The radius starts at one cell, and doubles until the window is wide enough.
 fn Filter.steps(self, cell: CellSize) -> List<Step> {
-  last = max((@window - cell).ceil_div(2 * cell), 1)
+  last = @widest_radius(cell)
   var steps = List<Step>(), radius = 0
   while radius < last {
     wider = min(max(2 * radius, 1), last)
@@ -157,10 +161,54 @@ fn estimate_in_tiles(survey: Grid, steps: [Step], tile_width: Size, tile_height:
   Terrain { ground: Grid { layout, cells: ground }, opened: Grid { layout, cells: opened } }
 }
 
-pub fn estimate(survey: Grid, filter: Filter) -> Terrain {
-  steps = filter.steps(survey.layout.cell)
+// A tile's margins are worked on too, so it has to be large beside the window.
+fn tile_side(radius: Size) -> Size { max(256, 8 * radius) }
 
-  // A tile's margins are worked on too, so it has to be large beside the window.
-  side = max(256, 8 * steps[steps.size - 1].radius)
-  estimate_in_tiles(survey, steps, 2 * side, side)
+// Each core takes a band of rows at a time, so they come in equal fours where the margins allow it.
+fn band_height_for(radius: Size, rows: Count) -> Size {
+  bands = rows.ceil_div(tile_side(radius)).round_up(4)
+  min(max(rows.ceil_div(bands), 2 * radius), rows)
+}
+
+pub fn estimate(survey: Grid, filter: Filter) -> Terrain {
+  cell = survey.layout.cell
+  radius = filter.widest_radius(cell)
+  band_height = band_height_for(radius, survey.layout.rows)
+  estimate_in_tiles(survey, filter.steps(cell), 2 * tile_side(radius), band_height)
+}
+
+// Says of each cell whether the widest window around it has a gap in it, or runs off the grid.
+// Lower ground could be hiding there.
+pub fn near_gaps(survey: Grid, filter: Filter) -> List<Bool> {
+  (columns, rows) = (survey.layout.columns, survey.layout.rows)
+  radius = filter.widest_radius(survey.layout.cell)
+  var near = List.filled(survey.cells.size, true)
+  band_height = band_height_for(radius, rows)
+  parallel.each_index(rows.ceil_div(band_height), band => {
+    edit band_near = near.chunk_up_to(band, band_height * columns)
+    top = max(band * band_height, radius)
+    end = min((band + 1) * band_height, rows - radius)
+    if top >= end or columns <= 2 * radius { return }
+
+    area = Area { left: radius, top, width: columns - 2 * radius, height: end - top }
+    var scratch = List<Cell>()
+    windows.each_row_of_maximums(
+      survey.cells,
+      columns,
+      area,
+      radius,
+      edit scratch,
+      (y, highest) => {
+        mark_gaps(edit band_near[(y - band * band_height) * columns + radius..], highest)
+      },
+    )
+  })
+
+  near
+}
+
+simd fn mark_gaps(edit out: [Bool], cells: [Cell]) {
+  require out.size >= cells.size
+
+  for i, cell in cells { out[i] = cell == gap }
 }

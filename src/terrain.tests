@@ -20,6 +20,8 @@ test "every height matches the plain version's, however the grid is tiled" (seed
   expected = plain.estimate(survey, filter)
   expect plain.heights_of(found.ground) == expected.ground
   expect plain.heights_of(found.opened) == expected.opened
+  expect estimate(survey, filter) == found
+  expect near_gaps(survey, filter) == plain.near_gaps(survey, expected.radius)
 }
 
 test "the ground is never above the surface, and has the same gaps" (seed: u32, filter: Filter) {
