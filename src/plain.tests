@@ -141,3 +141,32 @@ pub fn is_within(approach: Approach, layout: Layout) -> Bool {
   survey = corners(approach, layout.west, layout.north, width, height)
   outline(approach).all(corner => [0, 1, 2, 3].all(edge => depth(survey, edge, corner) > -hair))
 }
+
+// `kind` is the label and any note.
+pub data Finding { column: Int, row: Int, kind: Text, surface: Int?, ground: Int?, limit: Int }
+
+// Every cell under the approach that isn't clear, from north to south and west to east.
+pub fn findings(survey: Grid, filter: Filter, approach: Approach) -> List<Finding> {
+  layout = survey.layout
+  bare = estimate(survey, filter)
+  near = near_gaps(survey, bare.radius)
+  var found = List<Finding>()
+  for at, surface in heights_of(survey) {
+    (column, row) = (at % layout.columns, at / layout.columns)
+    if not is_under(approach, layout, column, row) { continue }
+    most = limit(approach, layout, column, row)
+    kind = match (surface, bare.ground[at], bare.opened[at]) {
+      (some(top), _, _) if top <= most => continue
+      (some(_), some(ground), _) if ground <= most => "vegetation,"
+      (some(top), some(ground), _) if ground != top => "uncertain,growth on high ground"
+      (some(_), _, _) if near[at] => "uncertain,near a gap or the edge"
+      (some(top), _, some(opened)) if opened > most or top - opened <= filter.roughness => "ground,"
+      (some(_), _, _) => "uncertain,a ridge or low brush"
+      else => "unsurveyed,"
+    }
+
+    found.push(Finding { column, row, kind, surface, ground: bare.ground[at], limit: most })
+  }
+
+  found
+}

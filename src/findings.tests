@@ -1,0 +1,75 @@
+import random
+import ./approach { Approach, Point }
+import ./plain
+import ./scenes { any_approach, any_filter, any_survey, survey_of }
+import ./units { meter }
+
+const filter = Filter { window: 17 * meter, allowance: 30, roughness: 30 }
+
+// A level slope, a meter up, over the middle of a field that's 41 m square.
+const level = Approach {
+  from: Point { east: 2 * meter, north: 20_500_000 },
+  to: Point { east: 39 * meter, north: 20_500_000 },
+  height: 100,
+  slope: 0,
+  half_width: 5 * meter,
+  splay: 0,
+}
+
+// `height` gets how far east and south a cell is from the middle.
+fn site_of(height: fn(Int, Int) -> Int, plan: Approach = level) -> Site {
+  Site(survey_of(41, 41, meter, (x, y) => height(x - 20, y - 20)), filter, plan)
+}
+
+fn middle(height: fn(Int, Int) -> Int) -> Status { site_of(height).status(20, 20) }
+
+fn block(x: Int, y: Int, radius: Int, height: Int) -> Int {
+  if max(x.abs(), y.abs()) <= radius { height } else { 0 }
+}
+
+test "each kind of cell gets its label" {
+  expect middle((_, _) => 100) == :clear
+  expect middle((_, _) => 101) == :bare_ground
+  expect middle((x, y) => block(x, y, 2, 900)) == :growth
+  expect middle((x, _) => 500 - 25 * x.abs()) == :bare_ground
+  expect middle((x, _) => 150 - 25 * x.abs()) == :ridge_or_brush
+  expect middle((x, y) => block(x, y, 5, 150)) == :ridge_or_brush
+  expect middle((x, y) => 101 + block(x, y, 2, 900)) == :growth_on_high_ground
+  expect middle((x, _) => if x == 8 { gap } else { 101 }) == :near_gap
+  expect middle((x, y) => block(x, y, 0, gap)) == :unsurveyed
+}
+
+fn is_clear(site: Site) -> Bool { site.is_clear(site.check()) }
+
+test "one cell that's too high, or one gap, and the approach isn't clear" {
+  expect is_clear(site_of((_, _) => 0))
+  height = each(101, gap)
+  expect not is_clear(site_of((x, y) => block(x - 18, y - 5, 0, height)))
+}
+
+test "what's beside the approach doesn't count" {
+  height = each(900, gap)
+  expect is_clear(site_of((x, y) => block(x, y - 6, 0, height)))
+}
+
+test "an approach that leaves the survey, or misses it, isn't clear" {
+  from = Point { ..level.from, east: each(2, 500) * meter }
+  plan = Approach { ..level, from, to: Point { ..level.to, east: 41 * meter + 1 } }
+  expect not is_clear(site_of((_, _) => 0, plan))
+}
+
+test "every label matches the plain version's" (seed: u32) {
+  var rng = random.new(seed)
+  survey = any_survey(edit rng, 24)
+  (settings, plan) = (any_filter(edit rng), any_approach(edit rng, survey.layout))
+  var found = List<(Int, Int, Text)>()
+  for y, row in Site(survey, settings, plan).check() {
+    for i, status in row.statuses {
+      if status is not :clear {
+        found.push((row.first + i, y, "{status.label},{status.note}"))
+      }
+    }
+  }
+
+  expect found == plain.findings(survey, settings, plan).map(it => (it.column, it.row, it.kind))
+}
