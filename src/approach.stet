@@ -9,6 +9,21 @@ import ./units { Coordinate, Height, Length, Percent, centimeter, one_in_one }
 
 pub data Point { east: Coordinate, north: Coordinate }
 
+pub Point is Shown {
+  fn text(self) -> Text { "{units.meters_text(@east)},{units.meters_text(@north)}" }
+}
+
+pub Point is FromText {
+  misfit = "must be EAST,NORTH in the survey's meters"
+
+  fn read(text: Str) -> Point? {
+    (east, north) = text.cut(',')
+    Point { east: try read_coordinate(east), north: try read_coordinate(try north) }
+  }
+}
+
+fn read_coordinate(text: Str) -> Coordinate? { units.coordinate_of(try text.trim().to_float()) }
+
 // The center line runs from `from`, where the slope is `height` high and twice `half_width` wide,
 // to `to`. Along it the slope climbs by `slope`, and each side spreads by `splay`.
 pub data Approach {

@@ -19,6 +19,8 @@ pub table Status        | label: Str   | note: Str {
 pub data Reading { surface: Int, ground: Int, opened: Int, limit: Int, is_near_gap: Bool }
   where ground <= surface
 
+pub fn Reading.above(self) -> Int { @surface - @limit }
+
 // Labels a cell that pierces the slope. It's called ground only on good evidence, since nobody will
 // go out to cut what has that label.
 fn label(cell: Reading, roughness: Drop) -> Status {

@@ -1,5 +1,5 @@
 // The lines at the top of an ESRI ASCII grid, which say where its cells are.
-import ./units { Coordinate, farthest, meter }
+import ./units { Coordinate, centimeter, farthest, meter }
 
 // A cell under a millimeter means that the grid is in degrees.
 pub type CellSize = Int where meter / 1000 <= it <= farthest
@@ -14,6 +14,15 @@ pub data Layout { columns: Count, rows: Count, west: Coordinate, north: Coordina
 pub fn Layout.size(self) -> Int { @columns * @rows }
 pub fn Layout.east(self) -> Int { @west + @columns * @cell }
 pub fn Layout.south(self) -> Int { @north - @rows * @cell }
+
+// A cell's center, to the nearest centimeter.
+pub fn Layout.center_east_cm(self, column: Int) -> Int {
+  (@west + column * @cell + @cell / 2 + centimeter / 2).floor_div(centimeter)
+}
+
+pub fn Layout.center_north_cm(self, row: Int) -> Int {
+  (@north - (row + 1) * @cell + @cell / 2 + centimeter / 2).floor_div(centimeter)
+}
 
 // `gap_marker` is the number that stands in a cell that wasn't surveyed.
 pub data Header { layout: Layout, gap_marker: F64 }

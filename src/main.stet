@@ -2,10 +2,14 @@
 import cli
 import io
 import system
+import ./cell_list
+import ./findings { Site }
 import ./grid { Grid }
 import ./options { Options }
+import ./report
 import ./terrain
 
+const exit_not_clear = 1
 const exit_bad_input = 2
 const exit_output_lost = 3
 
@@ -22,6 +26,20 @@ fn print(fill: fn(fn([u8]) fails io.Error) fails io.Error) {
 
 fn run(given: Options) -> u8 {
   match given.command {
+    :obstacles(file, request) => {
+      site = Site(read_survey(file), given.filter(), request.approach())
+      rows = site.check()
+      if request.cells {
+        print(add => cell_list.write(site, rows, add))
+
+        // The list can't show what's beyond the survey, so an empty one mustn't stand alone.
+        io.print_error(report.verdict(site, rows).trim_end())
+      } else {
+        print(add => add(report.verdict(site, rows)))
+      }
+
+      if site.is_clear(rows) { 0 } else { exit_not_clear }
+    }
     :ground(file) => {
       ground = terrain.estimate(read_survey(file), given.filter()).ground
       print(add => ground.write(add))

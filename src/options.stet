@@ -1,13 +1,15 @@
 // The command line.
 import cli
+import ./approach { Approach, Point }
 import ./terrain { Filter }
 import ./units { Percent, centimeter }
 
 type Distance = Decimal(2) where 0 < it <= 100_000_000
+type Elevation = Decimal(2) where -500 <= it <= 9000
 type Roughness = Decimal(2) where 0 <= it <= 9500
 
-// Finds the bare ground in an airstrip's height survey. SURVEY is an ESRI ASCII grid in meters, or
-// - for standard input.
+// Finds the growth that rises into an airstrip's approach path. SURVEY is an ESRI ASCII grid of
+// surface heights in meters, or - for standard input.
 pub data Options {
   window: Distance = 40,       // the largest window: make it wider than any clump of growth
   allowance: Percent = 30,     // ridges this steep, or less, are kept as ground
@@ -16,7 +18,27 @@ pub data Options {
 }
 
 pub type Command =
-  | ground(survey: cli.FileOrDash)  // print the estimated bare ground, as a grid
+  | obstacles(survey: cli.FileOrDash, Request)  // list what rises into the approach slope
+  | ground(survey: cli.FileOrDash)              // print the estimated bare ground, as a grid
+
+pub data Request {
+  from: Point,        // the middle of the slope's low edge, at the end of the strip
+  to: Point,          // the middle of its far edge
+  height: Elevation,  // the height of its low edge, on the survey's datum
+  width: Distance,    // the width of its low edge
+  slope: Percent,     // how fast it climbs
+  splay: Percent,     // how fast each side spreads
+  cells: Bool,        // list every cell as CSV, in place of the report
+} where from != to, "--from and --to are the same point"
+
+pub Request is cli.Cli {
+  from as "--from EAST,NORTH",
+  to as "--to EAST,NORTH",
+  height as "--height METERS",
+  width as "--width METERS",
+  slope as "--slope PERCENT",
+  splay as "--splay PERCENT"
+}
 
 pub Options is cli.Cli {
   window as "--window METERS",
@@ -27,4 +49,15 @@ pub Options is cli.Cli {
 
 pub fn Options.filter(self) -> Filter {
   Filter { window: @window.units * centimeter, allowance: @allowance, roughness: @roughness.units }
+}
+
+pub fn Request.approach(self) -> Approach {
+  Approach {
+    from: @from,
+    to: @to,
+    height: @height.units,
+    slope: @slope,
+    half_width: @width.units * centimeter / 2,
+    splay: @splay,
+  }
 }

@@ -1,0 +1,30 @@
+import random
+import ./plain
+import ./scenes { any_approach, any_filter, any_survey }
+
+type Meters = Decimal(2)
+
+fn meters(cm: Int?) -> Text {
+  if cm is some(n) { Meters.units(n).text() } else { "" }
+}
+
+test "the list has the plain version's cells, labels and heights" (seed: u32) {
+  var rng = random.new(seed)
+  survey = any_survey(edit rng, 24)
+  layout = survey.layout
+  (filter, plan) = (any_filter(edit rng), any_approach(edit rng, layout))
+
+  var expected = Text(heading)
+  for cell in plain.findings(survey, filter, plan) {
+    east = ((2 * cell.column + 1) * layout.cell + 10_000) / 20_000
+    north = ((2 * (layout.rows - cell.row) - 1) * layout.cell + 10_000) / 20_000
+    expected.add("{meters(east)},{meters(north)},{cell.row + 1},{cell.column + 1},{cell.kind},")
+    expected.add("{meters(cell.limit)},{meters(cell.surface)},{meters(cell.ground)},")
+    expected.add("{meters(cell.surface.map(top => top - cell.limit))}\n")
+  }
+
+  site = Site(survey, filter, plan)
+  var written = List<u8>()
+  write(site, site.check(), bytes => written.extend(bytes))
+  expect written.utf8_lossy() == expected
+}
