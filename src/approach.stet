@@ -35,6 +35,15 @@ pub data Approach {
   splay: Percent,
 } where from != to, half_width > 0
 
+// How far a point is out along the center line, and to its right, in meters. This is only to help
+// someone find it, so floats will do.
+pub fn Approach.locate(self, east_cm: Int, north_cm: Int) -> (F64, F64) {
+  (to_x, to_y) = (F64(@to.east - @from.east), F64(@to.north - @from.north))
+  (x, y) = (F64(east_cm * centimeter - @from.east), F64(north_cm * centimeter - @from.north))
+  scale = to_x.hypot(to_y) * F64(units.meter)
+  ((to_x * x + to_y * y) / scale, (to_y * x - to_x * y) / scale)
+}
+
 fn ceil_div(a: i128, b: i128) -> i128 { -(-a).floor_div(b) }
 
 // Returns the square root, rounded down and rounded up.
@@ -70,16 +79,16 @@ pub type Side = north | east | south | west
 
 // An approach, laid over one survey's cells.
 pub type Slope {
-  pub readonly layout: Layout,
+  pub readonly approach: Approach,
+  layout: Layout,
   pub readonly overhangs: List<(Side, Int)>,  // How far it runs past each edge that it crosses.
   outline: List<Ramp>,  // A cell is under the slope if all of these are negative somewhere in it.
-  height: Height,
-  rise: Ramp,  // Centimeters above `height`, times `divisor`.
+  rise: Ramp,  // Centimeters above its start, times `divisor`.
   divisor: i128,
 } where divisor > 0
 
 pub fn Slope.new(approach: Approach, layout: Layout) -> Slope {
-  Approach { from, to, height, slope, half_width, splay } = approach
+  Approach { from, to, slope, half_width, splay, .. } = approach
   (to_x, to_y) = (to.east - from.east, to.north - from.north)
 
   // The direction is stretched until rounding its length changes only the fifteenth digit.
@@ -115,10 +124,10 @@ pub fn Slope.new(approach: Approach, layout: Layout) -> Slope {
   ]
 
   Slope {
+    approach,
     layout,
     overhangs: past_edges.filter(((_, distance)) => distance > 0),
     outline,
-    height,
     rise: Ramp(layout, from, east * slope.units, north * slope.units, 0),
     divisor: i128(length) * one_in_one * centimeter,
   }
@@ -151,5 +160,5 @@ pub fn Slope.columns_under(self, row: Int) -> (Size, Size) {
 
 // The greatest height, in centimeters, that doesn't pierce the slope anywhere in a cell.
 pub fn Slope.limit(self, column: Int, row: Int) -> Int {
-  @height + Int(max(@rise.at(column, row), 0) / @divisor)
+  @approach.height + Int(max(@rise.at(column, row), 0) / @divisor)
 }

@@ -35,7 +35,7 @@ fn run(given: Options) -> u8 {
         // The list can't show what's beyond the survey, so an empty one mustn't stand alone.
         io.print_error(report.verdict(site, rows).trim_end())
       } else {
-        print(add => add(report.verdict(site, rows)))
+        print(add => add(report.text(site, rows)))
       }
 
       if site.is_clear(rows) { 0 } else { exit_not_clear }

@@ -1,5 +1,5 @@
 // These tests run the real main on a simulated machine.
-import server/scenarios { CommandResult, run_command }
+import server/scenarios { CommandResult, run_command, write_file }
 
 const top = "ncols 3\nnrows 1\nxllcorner 0\nyllcorner 0\ncellsize 1\nNODATA_value -9999\n"
 
@@ -92,5 +92,39 @@ test "an approach that makes no sense is refused" with scenarios {
 
     result = run_command("obstacles tree.asc {row_of_three.replace(good, bad)} --height 20")
     expect (result.exit_code, result.stdout) == (2, "")
+  })
+}
+
+test "the report lists each patch, with the vegetation first" with scenarios {
+  with_tool(() => {
+    survey = top.replace("ncols 3\nnrows 1", "ncols 5\nnrows 3")
+      + "nan 10 10 10 12\n"
+      + "nan 10 10 10 10\n"
+      + "10  10 15 19 10\n"
+    westward = "--from 5,1.5 --to 0,1.5 --width 3 --slope 10 --splay 0 --height 11"
+    result = run_command("obstacles - {westward}", input: survey)
+    expect result.exit_code == 1
+    expect result.stdout.lines()[..7] == [
+      "NOT CLEAR",
+      "Cells under the slope: 10 clear, 3 vegetation, 0 ground, 0 uncertain, 2 unsurveyed.",
+      "",
+      "Label       Above  Growth  East  North  Out     Side  Cells   Size  Note",
+      "vegetation   7.90    9.00  3.50   0.50    2   1 left      2  2 x 1",
+      "vegetation   1.00    2.00  4.50   2.50    1  1 right      1  1 x 1",
+      "unsurveyed      ?       ?  0.50   2.50    5  1 right      2  1 x 2",
+    ]
+  })
+}
+
+const demo_survey: [u8] = embed "../demo/ridge.asc"
+const demo_report: [u8] = embed "../demo/ridge.txt"
+
+test "the demo gives the report that's kept beside it" with scenarios {
+  with_tool(() => {
+    write_file("ridge.asc", demo_survey)
+    line = "--from 254020,9312060 --to 254295,9312060"
+    result =
+      run_command("obstacles ridge.asc {line} --height 1520.5 --width 30 --slope 5 --splay 10")
+    expect result == CommandResult { exit_code: 1, stdout: demo_report.utf8_lossy() }
   })
 }

@@ -1,5 +1,7 @@
 // The report that people read.
+import unicode
 import ./findings { Row, Site, Status }
+import ./patches { Patch }
 import ./units { centimeter }
 
 type Meters = Decimal(2)
@@ -26,4 +28,58 @@ pub fn verdict(site: Site, rows: [Row]) -> Text {
   }
 
   text
+}
+
+// Rounded up to a tenth of a meter, so that no patch is said to have no size.
+fn span(site: Site, first: Int, last: Int) -> Text {
+  units.meters_text(((last - first + 1) * site.survey.layout.cell).round_up(10 * centimeter))
+}
+
+fn whole(meters: F64) -> Int { meters.round().to_int() else panic("it's within the map") }
+
+const headings: List<Text> = [
+  "Label", "Above", "Growth", "East", "North", "Out", "Side", "Cells", "Size", "Note",
+]
+
+const legend = """
+  Each line is a patch of touching cells, and gives the one that's farthest above the slope.
+  Growth is its height over the estimated ground. Out and Side are measured from --from, looking
+  toward --to. Size is east-west by north-south. All are in meters.
+  """
+
+fn columns_of(site: Site, patch: Patch) -> List<Text> {
+  (x, y) = (patch.peak.column, patch.peak.row)
+  (east, north) = (site.survey.layout.center_east_cm(x), site.survey.layout.center_north_cm(y))
+  (out, right) = site.slope.approach.locate(east, north)
+  side = whole(right)
+  (above, growth) = if patch.status is :unsurveyed {
+    (Text("?"), Text("?"))
+  } else {
+    cell = site.reading(x, y)
+    (meters(cell.above()), meters(cell.surface - cell.ground))
+  }
+
+  [
+    patch.status.label,
+    above,
+    growth,
+    meters(east),
+    meters(north),
+    "{whole(out)}",
+    if side == 0 { "center" } else if side > 0 { "{side} right" } else { "{-side} left" },
+    patch.cells.with_commas(),
+    "{span(site, patch.west, patch.east)} x {span(site, patch.north, patch.south)}",
+    patch.status.note,
+  ]
+}
+
+pub fn text(site: Site, rows: [Row]) -> Text {
+  found = patches.find(site, rows)
+  if found.is_empty() { return verdict(site, rows) }
+
+  var lines: List<List<Text>> = [headings]
+  for patch in found { lines.push(columns_of(site, patch)) }
+  alignments =
+    List.filled_by(headings.size - 1, i => if i == 0 { unicode.Align.left } else { :right })
+  "{verdict(site, rows)}\n{unicode.format_table(lines, alignments)}\n{legend}\n"
 }
