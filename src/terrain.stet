@@ -75,6 +75,14 @@ simd fn has_gap(cells: [Cell]) -> Bool {
   highest == gap
 }
 
+simd fn is_anywhere_above(ground: [Cell], surface: [Cell]) -> Bool {
+  require surface.size == ground.size
+
+  var found = false
+  for i in 0..ground.size { found |= ground[i] > surface[i] }
+  found
+}
+
 // Memory that one tile leaves for the next.
 type Buffers { minimums: List<Cell> = [], spare: List<Cell> = [], scratch: List<Cell> = [] }
 
@@ -156,6 +164,8 @@ fn estimate_in_tiles(survey: Grid, steps: [Step], tile_width: Size, tile_height:
 
       filter_tile(survey, tile, steps, edit band_ground, edit band_opened, edit buffers)
     }
+
+    if is_anywhere_above(band_ground, surface) { panic("an opening never raises a cell") }
   })
 
   Terrain { ground: Grid { layout, cells: ground }, opened: Grid { layout, cells: opened } }

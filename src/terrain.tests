@@ -72,3 +72,8 @@ test "a tree at the edge of a wide gap is still stripped" {
   survey = survey_of(60, 1, meter, (x, _) => if x < 30 { gap } else if x < 33 { 900 } else { 0 })
   expect estimate(survey, usual).ground.cells[30..].all(ground => ground == 0)
 }
+
+test is_anywhere_above {
+  [5, gap, 7], [5, gap, 8] => false
+  [5, gap, 9], [5, gap, 8] => true
+}
