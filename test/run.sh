@@ -27,3 +27,13 @@ expect_text err 'no such file or folder'
 
 expect_exit 0 "$PROGRAM" --help
 expect_text out usage
+
+approach='--from 0,0.5 --to 3,0.5 --width 1 --slope 5 --splay 0'
+expect_exit 0 "$PROGRAM" obstacles tree.asc $approach --height 18
+expect_exit 1 "$PROGRAM" obstacles tree.asc $approach --height 12
+expect_text out 'NOT CLEAR'
+
+# A report that couldn't be written must not look like a clear approach.
+if [ -w /dev/full ]; then
+  expect_exit 3 sh -c '"$0" "$@" > /dev/full' "$PROGRAM" obstacles tree.asc $approach --height 18
+fi

@@ -1,0 +1,65 @@
+#!/usr/bin/env python3
+"""Compares the built program's ground with a plain version's.
+
+The other tests run vector code a lane at a time, on one core. This uses the real instructions and
+threads, on a survey that takes several tiles and several pieces to read.
+"""
+import math
+import os
+import random
+import subprocess
+
+COLUMNS, ROWS = 613, 157
+RADII = [1, 2, 4, 8, 16, 20]  # The default window is 40 m, and a cell is 1 m.
+
+
+def make_survey():
+    rng = random.Random(1)
+    grid = [
+        [150_000 + 9 * x + int(700 * math.sin(x / 23 + y / 31)) + rng.randrange(20) for x in range(COLUMNS)]
+        for y in range(ROWS)
+    ]
+    for clump in range(400):
+        left, top, size = rng.randrange(COLUMNS), rng.randrange(ROWS), rng.randrange(1, 20)
+        height = rng.randrange(2000)
+        is_gap = clump % 10 == 0 and left < 300  # The eastern tiles have no gaps.
+        for row in grid[top : top + size]:
+            for x in range(left, min(left + size, COLUMNS)):
+                row[x] = None if is_gap or row[x] is None else row[x] + height
+    return grid
+
+
+def slide(grid, radius, pick, neutral):
+    def along(rows):
+        return [[pick(row[max(x - radius, 0) : x + radius + 1]) for x in range(len(row))] for row in rows]
+
+    filled = [[neutral if cell is None else cell for cell in row] for row in grid]
+    picked = zip(*along(zip(*along(filled))))
+    return [[None if was is None else now for was, now in zip(*rows)] for rows in zip(grid, picked)]
+
+
+def plain_ground(survey):
+    ground, before = [row[:] for row in survey], survey
+    for previous, radius in zip([0] + RADII, RADII):
+        allowed = 30 + math.ceil(30 * 1415 * (radius - previous) / 1000)
+        after = slide(slide(survey, radius, min, math.inf), radius, max, -math.inf)
+        for y in range(ROWS):
+            for x in range(COLUMNS):
+                if survey[y][x] is not None and before[y][x] - after[y][x] > allowed:
+                    ground[y][x] = after[y][x]
+        before = after
+    return ground
+
+
+def text(grid):
+    header = f"ncols {COLUMNS}\nnrows {ROWS}\nxllcorner 0\nyllcorner 0\ncellsize 1\nNODATA_value -9999\n"
+    rows = (" ".join("-9999" if cm is None else f"{cm / 100:.2f}" for cm in row) for row in grid)
+    return header + "\n".join(rows) + "\n"
+
+
+survey = make_survey()
+expected = plain_ground(survey)
+assert expected != survey, "the survey should have growth to strip"
+command = [os.environ["PROGRAM"], "ground", "-"]
+found = subprocess.run(command, input=text(survey), capture_output=True, text=True, check=True)
+assert found.stdout == text(expected), "the ground differs from the plain version's"
