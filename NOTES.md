@@ -11,7 +11,10 @@ SPEC.md is a short brief. These are the choices that its owner should look at.
 - **What shape is the approach?** One flat, rising surface that widens away from the strip. The user
   gives all of its measurements. None has a default, since I don't know which standard applies.
 - **When is an obstacle uncertain?** Whenever the heights alone can't say that cutting would clear
-  it, or that it wouldn't.
+  it, or that it wouldn't. Doubt goes against the label ground, since nobody will go out to cut
+  that. So a survey that's peppered with gaps has few cells labeled ground, or none.
+- **Must each cell have its own line?** The report counts each in one patch, since a single tree is
+  hundreds of cells. `--cells` lists them one by one.
 
 ## Rules that must always hold
 1. The estimated ground is never above the surveyed surface.
@@ -19,4 +22,20 @@ SPEC.md is a short brief. These are the choices that its owner should look at.
 3. A place that wasn't surveyed is never called clear, be it a gap in the grid or beyond its edge.
 4. Every height is the same, to the centimeter, as a plain version's.
 5. In a survey with no gaps, a ridge no steeper than the slope allowance isn't cut down.
-6. A damaged survey is refused, and not read as some other landscape.
+6. A survey with a bad header, a bad height, or too few or too many heights is refused.
+
+## Other rules
+- A height is from -500 to 9,000 m. Any other number, apart from the NODATA_value, is refused, since
+  it's likely to be an undeclared marker for a gap.
+- A cell is a gap if it's `nan` or equals the NODATA_value, which is -9999 if the header has none.
+- Only the count of heights is checked against the header, and not where the lines break.
+- Coordinates and the cell size are rounded to a micrometer, and are within 100,000 km. Cells under
+  a millimeter are refused, as they mean that the grid is in degrees.
+- A cell that only touches the approach's outline isn't under it.
+- The slope's height over a cell is rounded down to a centimeter, and is never below `--height`.
+- The part of an approach that's beyond the survey is reported as a distance past each edge, and not
+  as cells. With `--cells`, that and the verdict go to standard error.
+- A patch's cells have the same label and note, and touch at a side or a corner. Patches are listed
+  by label and note, and then with the highest above the slope first.
+- Rows and columns count from 1, from the northwest corner. A cell's coordinates are its center's.
+- `ground` writes gaps as -9999, and doesn't fill them.
