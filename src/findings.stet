@@ -46,7 +46,7 @@ pub data Site {
   near_gaps: List<Bool>,
   roughness: Drop,
   slope: Slope,
-}
+} where terrain.ground.cells.size == survey.cells.size, near_gaps.size == survey.cells.size
 
 pub fn Site.new(take survey: Grid, filter: Filter, plan: approach.Approach) -> Site {
   Site {
@@ -73,11 +73,16 @@ pub inline fn Site.reading(self, column: Int, row: Int) -> Reading {
   }
 }
 
-// Whatever its label, a cell is clear just if it was surveyed and is no higher than its limit.
+// Whatever its label, a cell is clear just if it was surveyed and is no higher than its limit. The
+// last two lines carry `label`'s claims over to the grids themselves.
 spec fn is_fair(site: Site, column: Int, row: Int, status: Status) -> Bool {
-  surface = site.surface(column, row)
+  at = row * site.survey.layout.columns + column
+  (surface, ground) = (site.survey.cells[at], site.terrain.ground.cells[at])
+  limit = site.slope.limit(column, row)
   (status is :unsurveyed) == (surface == gap)
-    and (status is :clear) == (surface != gap and surface <= site.slope.limit(column, row))
+    and (status is :clear) == (surface != gap and surface <= limit)
+    and (status is :growth) == (surface != gap and ground <= limit < surface)
+    and (status is not :bare_ground or (ground == surface and not site.near_gaps[at]))
 }
 
 inline fn Site.status(self, column: Int, row: Int) -> Status {

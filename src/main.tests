@@ -48,7 +48,8 @@ const row_of_three = "--from 0,0.5 --to 3,0.5 --width 1 --slope 5 --splay 0"
 test "an approach with nothing in it is clear" with scenarios {
   with_tool(() => {
     expect run_command("obstacles tree.asc {row_of_three} --height 17.95") == CommandResult {
-      stdout: "CLEAR\nCells under the slope: 3 clear, 0 vegetation, 0 ground, 0 uncertain, 0 unsurveyed.\n",
+      stdout: "CLEAR\n"
+        + "Cells under the slope: 3 clear, 0 vegetation, 0 ground, 0 uncertain, 0 unsurveyed.\n",
     }
   })
 }
