@@ -1,4 +1,5 @@
 // The heights in a grid file, as text and as centimeters.
+import ./alike
 import ./units { Height, lowest_cm }
 
 // What stands for no height at all in a maximum.
@@ -73,37 +74,87 @@ inline fn usual_height(text: [u8]) -> (Height, Size)? {
 }
 
 // Reads heights in meters, with any spaces and line breaks between them.
-pub fn parse(text: [u8], gap_marker: F64) -> Parsed {
+type Scanner {
+  text: [u8],
+  gap_marker: F64,
   // A marker that could also be a height, such as 0, has to be compared as a float.
-  marker_cm = units.height_of(gap_marker) else bottom
+  marker_cm: Cell,
+  pattern: alike.Pattern,
+  at: Size = 0,
+  gap_word: [u8],  // The last gap's spelling saves reading the next one as a float.
+  bad_word: [u8]? = none,
+}
 
-  // Gaps come in long runs, so the last one's spelling saves reading each as a float.
-  var cells = List<Cell>(), at: Size = 0, gap_word = text[..0]
-  cells.reserve(text.size / 6)
-  while at < text.size {
-    while at + lookahead <= text.size {
-      (cm, size) = usual_height(text[at..at + lookahead]) else break
-      if cm == marker_cm { break }
-      cells.push(i32(cm))
-      at += size + 1
+fn Scanner.new(text: [u8], gap_marker: F64) -> Scanner {
+  marker_cm = i32(units.height_of(gap_marker) else bottom)
+  Scanner { text, gap_marker, marker_cm, pattern: alike.Pattern(), gap_word: text[..0] }
+}
+
+// Reads words such as 1523.45 until `cells` is full or another kind comes, and returns how many.
+inline fn Scanner.read_usual(edit self, edit cells: [Cell]) -> Size {
+  var at = @at, count: Size = 0, next_try: Size = 0
+  while count < cells.size and at + lookahead <= @text.size {
+    (cm, size) = usual_height(@text[at..at + lookahead]) else break
+    if cm == @marker_cm { break }
+    cells[count] = i32(cm)
+    count += 1
+    at += size + 1
+    if count > next_try {
+      more = @pattern.read(@text, at, size + 1, @marker_cm, edit cells[count..])
+      count += more
+      at += more * (size + 1)
+
+      // Whatever stopped the vector code is among the next few words.
+      next_try = count + alike.lanes
     }
-
-    at = text.skip(at, spaces)
-    word = text[at..at + text[at..].find_in_or_end(spaces)]
-    if word.is_empty() { break }
-
-    cell = if word == gap_word {
-      gap
-    } else {
-      cell_of(word, gap_marker) else return Parsed { cells, bad_word: copy word }
-    }
-
-    if cell == gap { gap_word = word }
-    cells.push(cell)
-    at = text.skip(at + word.size, spaces)
   }
 
-  Parsed { cells, bad_word: none }
+  @at = at
+  count
+}
+
+// Fills `cells`, unless the text ends or a bad word comes first, and returns how many it read.
+fn Scanner.read(edit self, edit cells: [Cell]) -> Size {
+  var count: Size = 0
+  loop {
+    @at = @text.skip(@at, spaces)
+    count += @read_usual(edit cells[count..])
+    start = @text.skip(@at, spaces)
+    if count == cells.size or start == @text.size { return count }
+
+    word = @text[start..start + @text[start..].find_in_or_end(spaces)]
+    @at = @text.skip(start + word.size, spaces)
+    if word == @gap_word {
+      // Gaps come in long runs, so this takes all the copies of the word that follow it too.
+      size = @at - start
+      ahead = @text[@at..].first_items((cells.size - count - 1) * size)
+      copies = ahead.common_prefix(@text[start..]).size / size
+      cells[count..count + 1 + copies].fill(gap)
+      count += 1 + copies
+      @at += copies * size
+      continue
+    }
+
+    cells[count] = cell_of(word, @gap_marker) else {
+      @bad_word = word
+      return count
+    }
+
+    if cells[count] == gap { @gap_word = word }
+    count += 1
+  }
+}
+
+pub fn parse(text: [u8], gap_marker: F64) -> Parsed {
+  var scanner = Scanner(text, gap_marker), batch = [Cell(0); 4096], cells = List<Cell>()
+  cells.reserve(text.size / 6)
+  loop {
+    count = scanner.read(edit batch)
+    cells.extend(batch[..count])
+    if count < batch.size {
+      return Parsed { cells, bad_word: scanner.bad_word.map(word => copy word) }
+    }
+  }
 }
 
 // Appends centimeters as meters, with two decimal places.

@@ -1,3 +1,4 @@
+import random
 import sim
 
 fn plain_parse(text: [u8], gap_marker: F64) -> Parsed {
@@ -83,4 +84,49 @@ test "a row is written in meters" {
   var text = List<u8>()
   put_row(edit text, [152_305, -7, gap, 0])
   expect text == "1523.05 -0.07 -9999 0.00\n".bytes
+}
+
+// Long runs of one shape, with now and then another word, another space or one wrong byte.
+fn any_runs(edit rng: random.Rng) -> List<u8> {
+  var text = List<u8>()
+  for _ in 0..1 + rng.below(3) {
+    (digits, places) = (1 + rng.below(4), rng.below(7) - 1)
+    space = [" ", " ", " ", "\n", "\r\n"][rng.below(5)]
+    for _ in 0..rng.below(90) {
+      text.extend(rng.below(min(10.pow(digits), 9000)).zero_pad(digits))
+      if places >= 0 { text.push('.') }
+      for _ in 0..max(places, 0) { text.push('0' + u8([0, 0, 9, rng.below(10)][rng.below(4)])) }
+      text.extend(space)
+    }
+
+    other = ["-9999", "nan", "9000.00", "0255.00", "0254.999", "-3.25", "\n"][rng.below(7)]
+    text.extend("{other}{space}".repeat(rng.below(20)))
+  }
+
+  if text.size > 0 and rng.below(2) == 0 {
+    text[rng.below(text.size)] = [u8('9'), '/', ':', '.', ' ', '-', 0xb5, 0][rng.below(8)]
+  }
+
+  text
+}
+
+test "so does the vector code, in batches of any size" (seed: u32, room: u8) {
+  var rng = random.new(seed)
+  (text, marker) = (any_runs(edit rng), [-9999.0, -9999.0, 255.0][rng.below(3)])
+  expected = plain_parse(text, marker)
+  expect parse(text, marker) == expected
+
+  var scanner = Scanner(text, marker), batch = List<Cell>.filled(1 + room, 0), cells = List<Cell>()
+  while scanner.read(edit batch) == batch.size { cells.extend(batch) }
+  expect cells == expected.cells[..expected.cells.size.round_down(batch.size)]
+}
+
+test "the vector code takes each usual shape, and stops at a height that's too high" {
+  word = each("1523 ", "15.23 ", "523.45\n", "1523.45 ", "1523.456 ", "1523.4567 ")
+  var pattern = alike.Pattern(), cells = [Cell(0); 64]
+  expect pattern.read(word.repeat(120), word.size, word.size, bottom, edit cells) == 64
+  expect cells.all(cell => cell == cell_of(word.trim(), -9999.0))
+
+  text = "9000.000 ".repeat(20) + "9000.001 " + "9000.000 ".repeat(40)
+  expect pattern.read(text, 9, 9, bottom, edit cells) == 16
 }
