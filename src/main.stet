@@ -5,6 +5,7 @@ import system
 import ./cell_list
 import ./findings { Site }
 import ./grid { Grid }
+import ./grid_file
 import ./options { Options }
 import ./report
 import ./terrain
@@ -17,7 +18,7 @@ const exit_output_lost = 3
 type Failure = bad_input(Text) | output_lost(Text)
 
 fn read_survey(file: cli.FileOrDash) -> Grid {
-  grid.read(io.reader_or_stdin(file.path())) catch e { fail Failure.bad_input("{e}") }
+  grid_file.read(file.path()) catch e { fail Failure.bad_input("{e}") }
 }
 
 fn print(fill: fn(fn([u8]) fails io.Error) fails io.Error) {

@@ -1,14 +1,20 @@
-import system { FakeDisk }
+import system { FakeDisk, FakeStdin }
 import ./heights { gap }
 
 with Fs, Disk, FileInfo, FileControl = FakeDisk.new()
 
 const top = "ncols 3\nnrows 2\nxllcorner 100\nyllcorner 200.25\ncellsize 0.5\nNODATA_value -9999\n"
 
-// Reads the text in pieces of each of several sizes, so that they end at every kind of place.
+// Reads the text from a file and from a pipe, in pieces of each of several sizes, so that they end
+// at every kind of place.
 fn read_text(text: Str) -> Grid {
-  io.save("survey.asc", text)
-  read(io.reader("survey.asc"), each(1, 2, 5, 9, 1000))
+  piece_bytes = each(1, 2, 5, 9, 1000)
+  if each(true, false) {
+    io.save("survey.asc", text)
+    return read("survey.asc", piece_bytes)
+  }
+
+  with Stdin = FakeStdin.new(text) { read(none, piece_bytes) }
 }
 
 test "rows may be broken over lines in any way" {
@@ -33,4 +39,13 @@ test "a file with heights left over is refused" {
 
 test "the first bad height is named" {
   expect read_text(top + "1 2 3\n4 -32768 x") fails Problem(:bad_height(2, 2, "-32768"))
+}
+
+test "a word may run far past the end of its piece" {
+  long = "4." + "0".repeat(400)
+  expect read_text(top + "1 2 {long} {long} 5 {long}").cells == [100, 200, 400, 400, 500, 400]
+}
+
+test "a header with no heights after it is refused" {
+  expect read_text(each(top[..], top.trim_end())) fails Problem(:too_few(0, 6))
 }

@@ -1,0 +1,117 @@
+// Reads an ESRI ASCII grid, in pieces that are parsed on all cores.
+import cores
+import io
+import ./grid { Grid }
+import ./header { Header, Layout }
+import ./heights { Cell, Parsed, spaces }
+import ./units
+
+// Rows and columns count from 1 here, as people read them.
+pub type Problem =
+  | bad_height(row: Int, column: Int, word: Text)
+  | too_few(found: Int, expected: Int)
+  | too_many(expected: Int)
+
+pub Problem is Shown {
+  fn text(self) -> Text {
+    match self {
+      :bad_height(row, column, word) =>
+        "row {row}, column {column}: \"{word}\" is neither the NODATA_value nor a height from "
+          + "{units.lowest_cm / 100} to {units.highest_cm / 100} m"
+      :too_few(found, expected) => "the file ends after {found} of its {expected} heights"
+      :too_many(expected) => "the file has more than the {expected} heights that its header gives"
+    }
+  }
+}
+
+// The text after the header, where it has to be read in order, as from a pipe. `unread` has been
+// taken from `input`, but not yet handed out.
+type Stream { input: io.Reader, unread: List<u8>, piece_bytes: Size }
+
+// Returns about `piece_bytes` of whole words, or none at the end of the input.
+fn Stream.next(edit self) -> List<u8>? {
+  var piece = replace(edit @unread, [])
+  while @input.fill(@piece_bytes) > 0 {
+    bytes = @input.buffered()[..min(@input.buffered().size, @piece_bytes)]
+    last_space = bytes.find_last_where(byte => spaces.has(byte))
+    size = if last_space is some(at) { at + 1 } else { bytes.size }
+    piece.extend(bytes[..size])
+    @input.skip(size)
+    if last_space is not none { break }
+  }
+
+  if piece.is_empty() { none } else { piece }
+}
+
+// Parses the words that start from `start` up to `end`, in a file of `size` bytes.
+fn parse_range(file: io.File, size: Size, start: Size, end: Size, gap_marker: F64) -> Parsed {
+  require 0 < start < end <= size
+
+  // The byte before the range says whether a word runs into it, and its last word may run out.
+  var extra = 64
+  loop {
+    stop = min(end + extra, size)
+    text = file.read_exact(start - 1, stop - start + 1) else fail file.error(:busy)
+    first = text[..end - start].find_in(spaces) else return heights.parse([], gap_marker)
+    last = end - start + text[end - start..].find_in_or_end(spaces)
+    if last < text.size or stop == size { return heights.parse(text[first..last], gap_marker) }
+    extra *= 4
+  }
+}
+
+fn add_piece(edit cells: List<Cell>, piece: Parsed, layout: Layout) {
+  cells.extend(piece.cells)
+  if cells.size + Int(piece.bad_word is not none) > layout.size() {
+    fail Problem.too_many(layout.size())
+  }
+
+  if piece.bad_word is some(word) {
+    (row, column) = (cells.size / layout.columns + 1, cells.size % layout.columns + 1)
+    fail Problem.bad_height(row, column, word.first_items(30).utf8_lossy())
+  }
+}
+
+// Also returns the first line of heights, and where that starts.
+fn read_header(edit input: io.Reader) -> (Header, List<u8>, Size) {
+  var lines = header.Lines.new()
+  loop {
+    start = input.position()
+    line = input.read_line() else return (lines.header(), [], start)
+    if not lines.add(line) { return (lines.header(), concat([line, "\n"]), start) }
+  }
+}
+
+// Reads the file at `path`, or else standard input.
+pub fn read(path: Path?, piece_bytes: Size = 1 << 19) -> Grid {
+  require piece_bytes > 0
+
+  opened: io.File? = if path is some(name) { io.open(name) } else { io.open_stdin() }
+  var input = if opened is some(file) { file.reader() } else { io.stdin() }
+  (Header { layout, gap_marker }, unread, start) = read_header(edit input)
+
+  // A height takes two bytes at least, so a damaged header can't reserve more than the file holds.
+  var room = List<Cell>()
+  if input.size() is some(bytes) { room.reserve(min(layout.size(), bytes / 2)) }
+
+  cells = if opened is some(file) and input.size() is some(size) {
+    cores.fold(
+      List.filled_by((size - start).ceil_div(piece_bytes), i => start + i * piece_bytes),
+      :in_order,
+      room,
+      from => parse_range(file, size, from, min(from + piece_bytes, size), gap_marker),
+      (edit cells, take piece) => add_piece(edit cells, piece, layout),
+    )
+  } else {
+    cores.fold_stream(
+      Stream { input, unread, piece_bytes },
+      Stream.next,
+      :in_order,
+      room,
+      text => heights.parse(text, gap_marker),
+      (edit cells, take piece) => add_piece(edit cells, piece, layout),
+    ).0
+  }
+
+  if cells.size < layout.size() { fail Problem.too_few(cells.size, layout.size()) }
+  Grid { layout, cells }
+}
