@@ -130,3 +130,34 @@ test "the vector code takes each usual shape, and stops at a height that's too h
   text = "9000.000 ".repeat(20) + "9000.001 " + "9000.000 ".repeat(40)
   expect pattern.read(text, 9, 9, bottom, edit cells) == 16
 }
+
+fn plain_row(cells: [Cell]) -> List<u8> {
+  var text = List<u8>()
+  for column, cell in cells {
+    if column > 0 { text.push(' ') }
+    if cell == gap { text.extend(written_gap) } else { put_meters(edit text, cell) }
+  }
+
+  concat([text, "\n"])
+}
+
+test "the vector code writes a row as it would be written a cell at a time" (seed: u32, size: u8) {
+  var rng = random.new(seed)
+  start =
+    [lowest_cm, -10_000, -1000, -100, 0, 1000, 10_000, 100_000, rng.below(900_000)][rng.below(9)]
+  cells = List.filled_by(1 + size, i => {
+    if rng.below(50) == 0 { gap } else { Cell((start + i - 40).clamp(lowest_cm, units.highest_cm)) }
+  })
+
+  var text = List<u8>()
+  put_row(edit text, cells)
+  expect text == plain_row(cells)
+}
+
+test "and so it does for every height that there is" {
+  set_time_limit(120s)
+  cells = List.filled_by(units.highest_cm - lowest_cm + 1, i => Cell(lowest_cm + i))
+  var text = List<u8>()
+  put_row(edit text, cells)
+  expect text == plain_row(cells)
+}
