@@ -162,3 +162,45 @@ pub fn Slope.columns_under(self, row: Int) -> (Size, Size) {
 pub fn Slope.limit(self, column: Int, row: Int) -> Int {
   @approach.height + Int(max(@rise.at(column, row), 0) / @divisor)
 }
+
+// Whether a height is within the limit of every cell in a row from the column `first` up to `end`.
+pub inline fn Slope.clears(self, height: i32, row: Int, first: Int, end: Int) -> Bool {
+  require first < end
+
+  lowest = if @rise.per_column < 0 { end - 1 } else { first }
+  (height - @approach.height) * @divisor <= max(@rise.at(lowest, row), 0)
+}
+
+// The limits along a row, which this finds without a division for each. The slope has risen by
+// `whole` and `part / divisor` centimeters, and each column adds the steps to those.
+pub type Limits {
+  height: Height,
+  whole: Int,
+  part: i128,
+  whole_step: Int,
+  part_step: i128,
+  divisor: i128,
+}
+
+pub fn Slope.limits_from(self, column: Int, row: Int) -> Limits {
+  rise = @rise.at(column, row)
+  (whole, whole_step) = (rise.floor_div(@divisor), @rise.per_column.floor_div(@divisor))
+  Limits {
+    height: @approach.height,
+    whole: Int(whole),
+    part: rise - whole * @divisor,
+    whole_step: Int(whole_step),
+    part_step: @rise.per_column - whole_step * @divisor,
+    divisor: @divisor,
+  }
+}
+
+// Returns one column's limit, and moves to the next column.
+pub inline fn Limits.next(edit self) -> Int {
+  limit = @height + max(@whole, 0)
+  @part += @part_step
+  carries = @part >= @divisor
+  @part -= if carries { @divisor } else { 0 }
+  @whole += @whole_step + Int(carries)
+  limit
+}

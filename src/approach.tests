@@ -38,9 +38,14 @@ fn compare_with_plain(seed: u32) {
   expect slope.overhangs.is_empty() == plain.is_within(approach, layout)
   for row in 0..layout.rows {
     (first, end) = slope.columns_under(row)
+    var limits = slope.limits_from(0, row), lowest = Int.max_value()
     for column in 0..layout.columns {
       expect (first <= column < end) == plain.is_under(approach, layout, column, row)
       expect slope.limit(column, row) == plain.limit(approach, layout, column, row)
+      expect limits.next() == slope.limit(column, row)
+      lowest = min(lowest, slope.limit(column, row))
+      expect slope.clears(i32(lowest), row, 0, column + 1)
+      expect not slope.clears(i32(lowest + 1), row, 0, column + 1)
     }
   }
 }
@@ -69,4 +74,8 @@ test "the most extreme measurements don't overflow" {
 
   expect slope.columns_under(0).1 <= 1
   expect slope.limit(0, 0) >= 0
+  var limits = slope.limits_from(0, 0)
+  expect limits.next() == slope.limit(0, 0)
+  expect slope.clears(units.lowest_cm, 0, 0, 1)
+  expect slope.clears(units.highest_cm, 0, 0, 1) == (slope.limit(0, 0) >= units.highest_cm)
 }

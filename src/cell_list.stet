@@ -1,35 +1,34 @@
 // Every cell under the slope that isn't clear, as CSV.
 import io
-import ./findings { Row, Site }
-import ./grid
+import parallel
+import ./findings { Findings, Run }
 import ./heights { put_meters }
 
 const heading = "east,north,row,column,label,note,slope_m,surface_m,ground_m,above_slope_m\n"
 
-fn put_row(edit out: List<u8>, site: Site, y: Int, row: Row) {
-  layout = site.survey.layout
-  for i, status in row.statuses {
-    if status is :clear { continue }
-
-    x = row.first + i
-    put_meters(edit out, layout.center_east_cm(x))
-    put_field(edit out, layout.center_north_cm(y))
+fn put_run(edit out: List<u8>, found: Findings, run: Run) {
+  (y, readings) = (run.span.row, found.readings_of(run))
+  for x in run.span.first..run.span.end {
+    put_meters(edit out, found.layout.center_east_cm(x))
+    put_field(edit out, found.layout.center_north_cm(y))
     for number in [y + 1, x + 1] {
       out.push(',')
       out.extend_number(number, 10)
     }
 
-    for word in [status.label, status.note] {
+    for word in [run.status.label, run.status.note] {
       out.push(',')
       out.extend(word)
     }
 
-    if status is :unsurveyed {
-      put_field(edit out, site.slope.limit(x, y))
-      out.extend(",,,")
+    if readings is some(cells) {
+      cell = cells[x - run.span.first]
+      for cm in [Int(cell.limit), cell.surface, cell.ground, cell.above()] {
+        put_field(edit out, cm)
+      }
     } else {
-      cell = site.reading(x, y)
-      for cm in [cell.limit, cell.surface, cell.ground, cell.above()] { put_field(edit out, cm) }
+      put_field(edit out, found.slope.limit(x, y))
+      out.extend(",,,")
     }
 
     out.push('\n')
@@ -41,7 +40,15 @@ fn put_field(edit out: List<u8>, cm: Int) {
   put_meters(edit out, cm)
 }
 
-pub fn write(site: Site, rows: [Row], add: fn([u8]) fails io.Error) {
+pub fn write(found: Findings, add: fn([u8]) fails io.Error) {
   add(heading)
-  grid.write_rows(site.survey.layout, (edit text, y) => put_row(edit text, site, y, rows[y]), add)
+  for batch in found.runs.chunks(2048) {
+    texts = parallel.map(batch.chunks(64).list(), runs => {
+      var text = List<u8>()
+      for run in runs { put_run(edit text, found, run) }
+      text
+    })
+
+    for text in texts { add(text) }
+  }
 }

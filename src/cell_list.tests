@@ -23,8 +23,7 @@ test "the list has the plain version's cells, labels and heights" (seed: u32) {
     expected.add("{meters(cell.surface.map(top => top - cell.limit))}\n")
   }
 
-  site = Site(survey, filter, plan)
   var written = List<u8>()
-  write(site, site.check(), bytes => written.extend(bytes))
+  write(Findings(survey, filter, plan), bytes => written.extend(bytes))
   expect written.utf8_lossy() == expected
 }

@@ -1,9 +1,11 @@
-// Compares each cell under the approach with the slope, and labels those that pierce it.
+// Labels the cells under the approach that aren't clear. The ground is only estimated near those.
 import parallel
 import ./approach { Slope }
 import ./grid { Grid }
-import ./heights { gap }
-import ./terrain { Drop, Filter, Terrain }
+import ./header { Layout }
+import ./suspects { Span, Suspects }
+import ./terrain { Drop, Filter }
+import ./windows { Area }
 
 pub table Status        | label: Str   | note: Str {
   clear                 | "clear"      | ""
@@ -15,111 +17,159 @@ pub table Status        | label: Str   | note: Str {
   unsurveyed            | "unsurveyed" | ""
 }
 
-// All that's known of one surveyed cell. The heights are in centimeters.
-pub data Reading { surface: Int, ground: Int, opened: Int, limit: Int, is_near_gap: Bool }
-  where ground <= surface
+// A cell that pierces the slope. The heights are in centimeters.
+pub data Reading { surface: i32, ground: i32, limit: i32 } where ground <= surface, limit < surface
 
-pub fn Reading.above(self) -> Int { @surface - @limit }
+pub fn Reading.above(self) -> Int { Int(@surface) - @limit }
+pub fn Reading.growth(self) -> Int { Int(@surface) - @ground }
+
+// What the widest window shows around a cell. `opened` is what it leaves, with no allowance for
+// slope.
+data Setting { opened: Int, is_near_gap: Bool }
 
 // Labels a cell that pierces the slope. It's called ground only on good evidence, since nobody will
-// go out to cut what has that label.
-fn label(cell: Reading, roughness: Drop) -> Status {
+// go out to cut what has that label. Only a cell that the filter left as it was needs its setting.
+fn label(cell: Reading, setting: Setting?, roughness: Drop) -> Status {
+  require setting is not none or cell.ground < cell.surface
   claim result is not :clear | :unsurveyed
 
   // Vegetation is just what would be cleared by cutting it down to the estimated ground.
   claim (result is :growth) == (cell.ground <= cell.limit)
-  claim if result is :bare_ground { cell.ground == cell.surface and not cell.is_near_gap }
+  claim if result is :bare_ground {
+    cell.ground == cell.surface and setting is some(around) and not around.is_near_gap
+  }
 
   if cell.ground <= cell.limit { return :growth }
   if cell.ground < cell.surface { return :growth_on_high_ground }
-  if cell.is_near_gap { return :near_gap }
+  around = setting else panic("it's required")
+  if around.is_near_gap { return :near_gap }
 
   // Only the slope allowance kept this cell above the slope, and it keeps low brush as well.
-  if cell.opened <= cell.limit and cell.opened < cell.surface - roughness { return :ridge_or_brush }
-  :bare_ground
+  is_raised = around.opened < cell.surface - roughness
+  if is_raised and around.opened <= cell.limit { :ridge_or_brush } else { :bare_ground }
 }
 
-// A survey, with what has been worked out from it, and the slope that it's held to.
-pub data Site {
-  survey: Grid,
-  terrain: Terrain,
-  near_gaps: List<Bool>,
-  roughness: Drop,
+// Cells side by side that have one status. Unless they're unsurveyed, their readings start at `at`
+// in a list that goes with the runs.
+pub data Run { span: Span, status: Status, at: Size }
+
+data Labeled { runs: List<Run> = [], readings: List<Reading> = [] }
+
+fn bounds_of(spans: [Span]) -> Area {
+  require spans.size > 0
+
+  var left = spans[0].first, right = spans[0].end
+  for span in spans {
+    (left, right) = (min(left, span.first), max(right, span.end))
+  }
+
+  top = spans[0].row
+  Area { left, top, width: right - left, height: spans[spans.size - 1].row + 1 - top }
+}
+
+// Labels some spans that pierce the slope, and are near each other.
+fn label_spans(survey: Grid, filter: Filter, slope: Slope, spans: [Span]) -> Labeled {
+  area = bounds_of(spans)
+  ground = terrain.ground_in(survey, filter, area)
+  var readings = List<Reading>(), bare = List<Span>()
+  for span in spans {
+    var limits = slope.limits_from(span.first, span.row)
+    for i, surface in survey.row(span.row)[span.first..span.end] {
+      column = span.first + i
+      under = ground[area.index(column, span.row)]
+      readings.push(Reading { surface, ground: under, limit: i32(limits.next()) })
+      if under == surface { suspects.add_cell(edit bare, span.row, column) }
+    }
+  }
+
+  bare_area = if bare.is_empty() { Area { ..area, width: 0, height: 0 } } else { bounds_of(bare) }
+  widest = terrain.widest_in(survey, filter, bare_area)
+  var runs = List<Run>(), at: Size = 0
+  for span in spans {
+    for column in span.first..span.end {
+      cell = readings[at]
+      setting: Setting? = if cell.ground < cell.surface {
+        none
+      } else {
+        place = bare_area.index(column, span.row)
+        Setting { opened: widest.opened[place], is_near_gap: widest.near_gaps[place] }
+      }
+
+      status = label(cell, setting, filter.roughness)
+      if column > span.first and runs[runs.size - 1].status == status {
+        runs[runs.size - 1].span.end += 1
+      } else {
+        runs.push(Run { span: Span { row: span.row, first: column, end: column + 1 }, status, at })
+      }
+
+      at += 1
+    }
+  }
+
+  Labeled { runs, readings }
+}
+
+// Cuts the spans at the edges of tiles, and returns those of each tile that has any.
+fn by_tile(spans: [Span], width: Size, height: Size) -> List<List<Span>> {
+  require width > 0, height > 0
+
+  var tiles = Map<(Int, Int), List<Span>>()
+  for span in spans {
+    for across in span.first / width..span.end.ceil_div(width) {
+      (first, end) = (max(span.first, across * width), min(span.end, (across + 1) * width))
+      tiles.get_or_insert((span.row / height, across), []).push(Span { ..span, first, end })
+    }
+  }
+
+  tiles.values()
+}
+
+// What's under one approach. `under` counts the cells, and `runs` has all that aren't clear, in the
+// order of the file. Two runs of one status may be side by side.
+pub data Findings {
+  layout: Layout,
   slope: Slope,
-} where terrain.ground.cells.size == survey.cells.size, near_gaps.size == survey.cells.size
-
-pub fn Site.new(take survey: Grid, filter: Filter, plan: approach.Approach) -> Site {
-  Site {
-    terrain: terrain.estimate(survey, filter),
-    near_gaps: terrain.near_gaps(survey, filter),
-    roughness: filter.roughness,
-    slope: Slope(plan, survey.layout),
-    survey,
-  }
+  under: Size,
+  runs: List<Run>,
+  readings: List<Reading>,
 }
 
-pub fn Site.surface(self, column: Int, row: Int) -> Int {
-  @survey.cells[row * @survey.layout.columns + column]
-}
-
-pub inline fn Site.reading(self, column: Int, row: Int) -> Reading {
-  at = row * @survey.layout.columns + column
-  Reading {
-    surface: @survey.cells[at],
-    ground: @terrain.ground.cells[at],
-    opened: @terrain.opened.cells[at],
-    limit: @slope.limit(column, row),
-    is_near_gap: @near_gaps[at],
-  }
-}
-
-// Whatever its label, a cell is clear just if it was surveyed and is no higher than its limit. The
-// last two lines carry `label`'s claims over to the grids themselves.
-spec fn is_fair(site: Site, column: Int, row: Int, status: Status) -> Bool {
-  at = row * site.survey.layout.columns + column
-  (surface, ground) = (site.survey.cells[at], site.terrain.ground.cells[at])
-  limit = site.slope.limit(column, row)
-  (status is :unsurveyed) == (surface == gap)
-    and (status is :clear) == (surface != gap and surface <= limit)
-    and (status is :growth) == (surface != gap and ground <= limit < surface)
-    and (status is not :bare_ground or (ground == surface and not site.near_gaps[at]))
-}
-
-inline fn Site.status(self, column: Int, row: Int) -> Status {
-  claim is_fair(self, column, row, result)
-
-  if @surface(column, row) == gap { return :unsurveyed }
-  cell = @reading(column, row)
-  if cell.surface <= cell.limit { :clear } else { label(cell, @roughness) }
-}
-
-// The cells of one row that are under the slope, from the column `first` on.
-pub data Row { first: Size, statuses: List<Status> }
-
-fn Site.check_row(self, row: Int) -> Row {
-  claim (result.first, result.first + result.statuses.size) == @slope.columns_under(row)
-  claim every i, status in result.statuses { is_fair(self, result.first + i, row, status) }
-
-  (first, end) = @slope.columns_under(row)
-  Row { first, statuses: List.filled_by(end - first, i => @status(first + i, row)) }
-}
-
-// Every cell under the slope gets a status.
-pub fn Site.check(self) -> List<Row> {
-  claim result.size == @survey.layout.rows
-  claim every y, row in result {
-    (row.first, row.first + row.statuses.size) == @slope.columns_under(y)
-      and every i, status in row.statuses { is_fair(self, row.first + i, y, status) }
+fn label_in_tiles(
+  survey: Grid,
+  filter: Filter,
+  take slope: Slope,
+  found: Suspects,
+  tile_width: Size,
+  tile_height: Size,
+) -> Findings {
+  tiles = by_tile(found.pierced, tile_width, tile_height)
+  var runs = found.gaps.map(span => Run { span, status: :unsurveyed, at: 0 })
+  var readings = List<Reading>()
+  readings.reserve_exact(found.pierced.sum(span => span.end - span.first))
+  for part in take parallel.map(tiles, spans => label_spans(survey, filter, slope, spans)) {
+    for run in part.runs { runs.push(Run { ..run, at: readings.size + run.at }) }
+    readings.extend(part.readings)
   }
 
-  parallel.filled_by(@survey.layout.rows, row => @check_row(row))
+  layout = survey.layout
+  runs.sort_by_int(run => run.span.row * layout.columns + run.span.first)
+  Findings { layout, slope, under: found.under, runs, readings }
 }
 
-pub fn Site.is_clear(self, rows: [Row]) -> Bool {
-  claim result
-    == (@slope.overhangs.is_empty() and every row in rows {
-      every status in row.statuses { status is :clear }
-    })
+pub fn Findings.new(survey: Grid, filter: Filter, plan: approach.Approach) -> Findings {
+  slope = Slope(plan, survey.layout)
+  (width, height) = terrain.tile_size(filter, survey.layout)
+  label_in_tiles(survey, filter, slope, suspects.find(survey, slope), width, height)
+}
 
-  @slope.overhangs.is_empty() and rows.all(row => row.statuses.all(status => status is :clear))
+// The readings of a run's cells, or none if they weren't surveyed.
+pub fn Findings.readings_of(self, run: Run) -> [Reading]? {
+  if run.status is :unsurveyed { return none }
+  @readings[run.at..run.at + run.span.end - run.span.first]
+}
+
+pub fn Findings.is_clear(self) -> Bool {
+  claim result == (@slope.overhangs.is_empty() and @runs.is_empty())
+
+  @slope.overhangs.is_empty() and @runs.is_empty()
 }

@@ -1,5 +1,6 @@
 import random
 import ./approach { Approach, Point }
+import ./heights { gap }
 import ./plain
 import ./scenes { any_approach, any_filter, any_survey, survey_of }
 import ./units { meter }
@@ -17,11 +18,15 @@ const level = Approach {
 }
 
 // `height` gets how far east and south a cell is from the middle.
-fn site_of(height: fn(Int, Int) -> Int, plan: Approach = level) -> Site {
-  Site(survey_of(41, 41, meter, (x, y) => height(x - 20, y - 20)), filter, plan)
+fn site_of(height: fn(Int, Int) -> Int, plan: Approach = level) -> Findings {
+  Findings(survey_of(41, 41, meter, (x, y) => height(x - 20, y - 20)), filter, plan)
 }
 
-fn middle(height: fn(Int, Int) -> Int) -> Status { site_of(height).status(20, 20) }
+fn middle(height: fn(Int, Int) -> Int) -> Status {
+  runs = site_of(height).runs
+  runs.first_where(run => run.span.row == 20 and run.span.first <= 20 < run.span.end)?.status
+    else :clear
+}
 
 fn block(x: Int, y: Int, radius: Int, height: Int) -> Int {
   if max(x.abs(), y.abs()) <= radius { height } else { 0 }
@@ -39,7 +44,7 @@ test "each kind of cell gets its label" {
   expect middle((x, y) => block(x, y, 0, gap)) == :unsurveyed
 }
 
-fn is_clear(site: Site) -> Bool { site.is_clear(site.check()) }
+fn is_clear(found: Findings) -> Bool { found.is_clear() }
 
 test "one cell that's too high, or one gap, and the approach isn't clear" {
   expect is_clear(site_of((_, _) => 0))
@@ -58,18 +63,32 @@ test "an approach that leaves the survey, or misses it, isn't clear" {
   expect not is_clear(site_of((_, _) => 0, plan))
 }
 
-test "every label matches the plain version's" (seed: u32) {
+test "every label and height matches the plain version's, however the grid is tiled" (seed: u32) {
   var rng = random.new(seed)
   survey = any_survey(edit rng, 24)
   (settings, plan) = (any_filter(edit rng), any_approach(edit rng, survey.layout))
-  var found = List<(Int, Int, Text)>()
-  for y, row in Site(survey, settings, plan).check() {
-    for i, status in row.statuses {
-      if status is not :clear {
-        found.push((row.first + i, y, "{status.label},{status.note}"))
-      }
+  slope = Slope(plan, survey.layout)
+  (width, height) = (3 + rng.below(24), 3 + rng.below(24))
+  found = label_in_tiles(survey, settings, slope, suspects.find(survey, slope), width, height)
+
+  var cells = List<plain.Finding>()
+  for run in found.runs {
+    for column in run.span.first..run.span.end {
+      reading = found.readings_of(run).map(all => all[column - run.span.first])
+      cells.push(plain.Finding {
+        column,
+        row: run.span.row,
+        kind: "{run.status.label},{run.status.note}",
+        surface: reading.map(cell => Int(cell.surface)),
+        ground: reading.map(cell => Int(cell.ground)),
+        limit: reading.map(cell => Int(cell.limit)) else slope.limit(column, run.span.row),
+      })
     }
   }
 
-  expect found == plain.findings(survey, settings, plan).map(it => (it.column, it.row, it.kind))
+  expect cells == plain.findings(survey, settings, plan)
+  layout = survey.layout
+  expect found.under == List.filled_by(layout.size(), at => at).count(at => {
+    plain.is_under(plan, layout, at % layout.columns, at / layout.columns)
+  })
 }

@@ -3,7 +3,7 @@ import cli
 import io
 import system
 import ./cell_list
-import ./findings { Site }
+import ./findings { Findings }
 import ./grid { Grid }
 import ./grid_file
 import ./options { Options }
@@ -28,18 +28,17 @@ fn print(fill: fn(fn([u8]) fails io.Error) fails io.Error) {
 fn run(given: Options) -> u8 {
   match given.command {
     :obstacles(file, request) => {
-      site = Site(read_survey(file), given.filter(), request.approach())
-      rows = site.check()
+      found = Findings(read_survey(file), given.filter(), request.approach())
       if request.cells {
-        print(add => cell_list.write(site, rows, add))
+        print(add => cell_list.write(found, add))
 
         // The list can't show what's beyond the survey, so an empty one mustn't stand alone.
-        io.print_error(report.verdict(site, rows).trim_end())
+        io.print_error(report.verdict(found).trim_end())
       } else {
-        print(add => add(report.text(site, rows)))
+        print(add => add(report.text(found)))
       }
 
-      if site.is_clear(rows) { 0 } else { exit_not_clear }
+      if found.is_clear() { 0 } else { exit_not_clear }
     }
     :ground(file) => {
       ground = terrain.estimate(read_survey(file), given.filter()).ground

@@ -1,8 +1,10 @@
 // Joins cells that touch and have the same status, so that a tree is listed once.
-import ./findings { Row, Site, Status }
+import ./findings { Findings, Run, Status }
+import ./suspects { Span }
 
-// `above` is how far the cell pierces the slope, in centimeters, and 0 if it wasn't surveyed.
-pub data Peak { column: Int, row: Int, above: Int }
+// `above` is how far the cell pierces the slope, and `growth` is its height over the ground. Both
+// are in centimeters, and 0 if it wasn't surveyed.
+pub data Peak { column: Int, row: Int, above: Int, growth: Int }
 
 // Sorts the highest first, and then in the order of the file.
 pub fn Peak.rank(self) -> (Int, Int, Int) { (-@above, @row, @column) }
@@ -25,24 +27,42 @@ fn Patch.absorb(edit self, other: Patch) {
   (@north, @south) = (min(@north, other.north), max(@south, other.south))
 }
 
-// Each unbroken run of one status in a row, other than clear, as a patch of its own.
-fn runs_of(site: Site, y: Int, row: Row) -> List<Patch> {
-  var runs = List<Patch>()
-  for i, status in row.statuses {
-    if status is :clear { continue }
-
-    x = row.first + i
-    above = if status is :unsurveyed { 0 } else { site.surface(x, y) - site.slope.limit(x, y) }
-    peak = Peak { column: x, row: y, above }
-    cell = Patch { status, cells: 1, peak, west: x, east: x, north: y, south: y }
-    if i > 0 and row.statuses[i - 1] == status {
-      runs[runs.size - 1].absorb(cell)
-    } else {
-      runs.push(cell)
+fn patch_of(found: Findings, run: Run) -> Patch {
+  Span { row, first, end } = run.span
+  var peak = Peak { column: first, row, above: 0, growth: 0 }
+  if found.readings_of(run) is some(readings) {
+    for i, cell in readings {
+      if cell.above() <= peak.above { continue }
+      peak = Peak { column: first + i, row, above: cell.above(), growth: cell.growth() }
     }
   }
 
-  runs
+  Patch {
+    status: run.status,
+    cells: end - first,
+    peak,
+    west: first,
+    east: end - 1,
+    north: row,
+    south: row,
+  }
+}
+
+// Each unbroken run of one status in a row, as a patch of its own.
+fn joined(found: Findings, row: [Run]) -> List<Patch> {
+  var patches = List<Patch>()
+  for run in row {
+    patch = patch_of(found, run)
+    if edit patches.last() is some(last)
+        and last.status == run.status
+        and last.east + 1 == patch.west {
+      last.absorb(patch)
+    } else {
+      patches.push(patch)
+    }
+  }
+
+  patches
 }
 
 // A union-find. A patch that has been absorbed has the number of the one that took it as its
@@ -80,11 +100,12 @@ fn Forest.add(edit self, run: Patch, touching: [Int]) -> Int {
 }
 
 // Every cell that isn't clear is in just one patch. They're in order of status, the worst first.
-pub fn find(site: Site, rows: [Row]) -> List<Patch> {
+pub fn find(found: Findings) -> List<Patch> {
   var forest = Forest {}, above = List<(Patch, Int)>(), touching = List<Int>()
-  for y, row in rows {
+  for row in found.runs.chunks_by(run => run.span.row) {
+    if above.size > 0 and above[0].0.south + 1 < row[0].span.row { above.clear() }
     var placed = List<(Patch, Int)>(), passed = 0
-    for run in runs_of(site, y, row) {
+    for run in joined(found, row) {
       // Cells that meet at a corner touch.
       while passed < above.size and above[passed].0.east < run.west - 1 { passed += 1 }
       touching.clear()
@@ -99,11 +120,11 @@ pub fn find(site: Site, rows: [Row]) -> List<Patch> {
     above = placed
   }
 
-  var found = List<Patch>()
+  var whole = List<Patch>()
   for number, patch in forest.patches {
-    if forest.parents[number] == number { found.push(patch) }
+    if forest.parents[number] == number { whole.push(patch) }
   }
 
-  found.sort_by(patch => (Int(patch.status), patch.peak.rank()))
-  found
+  whole.sort_by(patch => (Int(patch.status), patch.peak.rank()))
+  whole
 }

@@ -24,13 +24,20 @@ fn plain_patches(take cells: List<Finding>) -> List<Patch> {
     columns = members.map(cell => cell.column).sorted()
     rows = members.map(cell => cell.row).sorted()
     worst = members
-      .map(cell => (cell.limit - (cell.surface else cell.limit), cell.row, cell.column))
+      .map(
+        cell => (
+          cell.limit - (cell.surface else cell.limit),
+          cell.row,
+          cell.column,
+          (cell.surface else 0) - (cell.ground else 0),
+        )
+      )
       .sorted()[0]
     found.push(Patch {
       status: Status.all.first_where(status => "{status.label},{status.note}" == members[0].kind)
         else panic("each kind is a status"),
       cells: members.size,
-      peak: Peak { column: worst.2, row: worst.1, above: -worst.0 },
+      peak: Peak { column: worst.2, row: worst.1, above: -worst.0, growth: worst.3 },
       west: columns[0],
       east: columns[members.size - 1],
       north: rows[0],
@@ -47,8 +54,7 @@ test "the patches are the plain version's" (seed: u32) {
   var rng = random.new(seed)
   survey = any_survey(edit rng, 24)
   (filter, plan) = (any_filter(edit rng), any_approach(edit rng, survey.layout))
-  site = Site(survey, filter, plan)
-  expect find(site, site.check()) == plain_patches(plain.findings(survey, filter, plan))
+  expect find(Findings(survey, filter, plan)) == plain_patches(plain.findings(survey, filter, plan))
 }
 
 test "so are tangled ones, which join far from where they began" (seed: u32) {
@@ -58,6 +64,5 @@ test "so are tangled ones, which join far from where they began" (seed: u32) {
   filter = terrain.Filter { window: 5 * meter, allowance: 30, roughness: 30 }
   (from, to) = (Point { east: 0, north: 8 * meter }, Point { east: 16 * meter, north: 8 * meter })
   plan = Approach { from, to, height: 100, slope: 0, half_width: 8 * meter, splay: 0 }
-  site = Site(survey, filter, plan)
-  expect find(site, site.check()) == plain_patches(plain.findings(survey, filter, plan))
+  expect find(Findings(survey, filter, plan)) == plain_patches(plain.findings(survey, filter, plan))
 }

@@ -1,6 +1,6 @@
 // The report that people read.
 import unicode
-import ./findings { Row, Site, Status }
+import ./findings { Findings, Status }
 import ./patches { Patch }
 import ./units { centimeter }
 
@@ -9,20 +9,19 @@ type Meters = Decimal(2)
 fn meters(cm: Int) -> Text { Meters.units(cm).text() }
 
 // Says whether the approach is clear, and if it isn't, all the reasons why.
-pub fn verdict(site: Site, rows: [Row]) -> Text {
+pub fn verdict(found: Findings) -> Text {
   var counts = Map<Text, Int>(), by_status = List.filled(Status.all.size, 0)
-  for row in rows {
-    for status in row.statuses { by_status[Int(status)] += 1 }
-  }
+  for run in found.runs { by_status[Int(run.status)] += run.span.end - run.span.first }
+  by_status[Int(Status.clear)] = found.under - by_status.sum()
 
   for status in Status.all {
     counts.get_or_insert(status.label, 0) += by_status[Int(status)]
   }
 
-  var text = if site.is_clear(rows) { "CLEAR\n" } else { "NOT CLEAR\n" }
+  var text = if found.is_clear() { "CLEAR\n" } else { "NOT CLEAR\n" }
   parts = counts.map((label, count) => "{count.with_commas()} {label}")
   text.add("Cells under the slope: {parts.join(", ")}.\n")
-  for (side, distance) in site.slope.overhangs {
+  for (side, distance) in found.slope.overhangs {
     text.add("The approach runs {meters(distance.ceil_div(centimeter))} m past the survey's ")
     text.add("{side.name} edge. That part is unsurveyed.\n")
   }
@@ -31,8 +30,8 @@ pub fn verdict(site: Site, rows: [Row]) -> Text {
 }
 
 // Rounded up to a tenth of a meter, so that no patch is said to have no size.
-fn span(site: Site, first: Int, last: Int) -> Text {
-  units.meters_text(((last - first + 1) * site.survey.layout.cell).round_up(10 * centimeter))
+fn span(found: Findings, first: Int, last: Int) -> Text {
+  units.meters_text(((last - first + 1) * found.layout.cell).round_up(10 * centimeter))
 }
 
 fn whole(meters: F64) -> Int { meters.round().to_int() else panic("it's within the map") }
@@ -47,16 +46,15 @@ const legend = """
   toward --to. Size is east-west by north-south. All are in meters.
   """
 
-fn columns_of(site: Site, patch: Patch) -> List<Text> {
+fn columns_of(found: Findings, patch: Patch) -> List<Text> {
   (x, y) = (patch.peak.column, patch.peak.row)
-  (east, north) = (site.survey.layout.center_east_cm(x), site.survey.layout.center_north_cm(y))
-  (out, right) = site.slope.approach.locate(east, north)
+  (east, north) = (found.layout.center_east_cm(x), found.layout.center_north_cm(y))
+  (out, right) = found.slope.approach.locate(east, north)
   side = whole(right)
   (above, growth) = if patch.status is :unsurveyed {
     (Text("?"), Text("?"))
   } else {
-    cell = site.reading(x, y)
-    (meters(cell.above()), meters(cell.surface - cell.ground))
+    (meters(patch.peak.above), meters(patch.peak.growth))
   }
 
   [
@@ -68,18 +66,18 @@ fn columns_of(site: Site, patch: Patch) -> List<Text> {
     "{whole(out)}",
     if side == 0 { "center" } else if side > 0 { "{side} right" } else { "{-side} left" },
     patch.cells.with_commas(),
-    "{span(site, patch.west, patch.east)} x {span(site, patch.north, patch.south)}",
+    "{span(found, patch.west, patch.east)} x {span(found, patch.north, patch.south)}",
     patch.status.note,
   ]
 }
 
-pub fn text(site: Site, rows: [Row]) -> Text {
-  found = patches.find(site, rows)
-  if found.is_empty() { return verdict(site, rows) }
+pub fn text(found: Findings) -> Text {
+  listed = patches.find(found)
+  if listed.is_empty() { return verdict(found) }
 
   var lines: List<List<Text>> = [headings]
-  for patch in found { lines.push(columns_of(site, patch)) }
+  for patch in listed { lines.push(columns_of(found, patch)) }
   alignments =
     List.filled_by(headings.size - 1, i => if i == 0 { unicode.Align.left } else { :right })
-  "{verdict(site, rows)}\n{unicode.format_table(lines, alignments)}\n{legend}\n"
+  "{verdict(found)}\n{unicode.format_table(lines, alignments)}\n{legend}\n"
 }

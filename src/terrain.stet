@@ -6,7 +6,7 @@
 // the slope allowance can explain.
 import parallel
 import ./grid { Grid }
-import ./header { CellSize, Count }
+import ./header { CellSize, Count, Layout }
 import ./heights { Cell, bottom, gap }
 import ./units { Length, Percent, centimeter, highest_cm, lowest_cm, one_in_one }
 import ./windows { Area }
@@ -86,14 +86,15 @@ simd fn is_anywhere_above(ground: [Cell], surface: [Cell]) -> Bool {
 // Memory that one tile leaves for the next.
 type Buffers { minimums: List<Cell> = [], spare: List<Cell> = [], scratch: List<Cell> = [] }
 
-// Takes every step for one tile, while its cells are in the cache. `ground` and `opened` are the
-// whole rows that the tile lies in.
+// Takes every step for one tile, while its cells are in the cache. `ground` and `opened` start at
+// the tile's first cell, and their rows are `stride` apart.
 fn filter_tile(
   survey: Grid,
   tile: Area,
   steps: [Step],
   edit ground: [Cell],
   edit opened: [Cell],
+  stride: Size,
   edit buffers: Buffers,
 ) {
   columns = survey.layout.columns
@@ -132,7 +133,7 @@ fn filter_tile(
       radius,
       edit buffers.scratch,
       (y, wider) => {
-        from = (y - inside.top) * columns + tile.left
+        from = (y - inside.top) * stride
         to = from + tile.width
         lower(edit ground[from..to], edit opened[from..to], wider, step.allowed_drop)
       },
@@ -162,7 +163,15 @@ fn estimate_in_tiles(survey: Grid, steps: [Step], tile_width: Size, tile_height:
         height: surface.size / layout.columns,
       }
 
-      filter_tile(survey, tile, steps, edit band_ground, edit band_opened, edit buffers)
+      filter_tile(
+        survey,
+        tile,
+        steps,
+        edit band_ground[left..],
+        edit band_opened[left..],
+        layout.columns,
+        edit buffers,
+      )
     }
 
     if is_anywhere_above(band_ground, surface) { panic("an opening never raises a cell") }
@@ -187,34 +196,51 @@ pub fn estimate(survey: Grid, filter: Filter) -> Terrain {
   estimate_in_tiles(survey, filter.steps(cell), 2 * tile_side(radius), band_height)
 }
 
-// Says of each cell whether the widest window around it has a gap in it, or runs off the grid.
-// Lower ground could be hiding there.
-pub fn near_gaps(survey: Grid, filter: Filter) -> List<Bool> {
+// The width and height of the areas that it's quickest to work on.
+pub fn tile_size(filter: Filter, layout: Layout) -> (Size, Size) {
+  side = max(256, 2 * filter.widest_radius(layout.cell))
+  (2 * side, side)
+}
+
+// The ground and what the widest window leaves, in just one area.
+fn filter_area(survey: Grid, filter: Filter, area: Area) -> (List<Cell>, List<Cell>) {
+  var ground = List<Cell>(), buffers = Buffers {}
+  for y in area.top..area.end() { ground.extend(survey.row(y)[area.left..area.right()]) }
+  var opened = copy ground
+  steps = filter.steps(survey.layout.cell)
+  filter_tile(survey, area, steps, edit ground, edit opened, area.width, edit buffers)
+  (ground, opened)
+}
+
+pub fn ground_in(survey: Grid, filter: Filter, area: Area) -> List<Cell> {
+  filter_area(survey, filter, area).0
+}
+
+// What the widest window leaves of each cell, with no allowance for slope, and whether that window
+// has a gap in it or runs off the grid. Lower ground could be hiding there.
+pub data Widest { opened: List<Cell>, near_gaps: List<Bool> }
+
+pub fn widest_in(survey: Grid, filter: Filter, area: Area) -> Widest {
+  if area.width == 0 { return Widest { opened: [], near_gaps: [] } }
+
   (columns, rows) = (survey.layout.columns, survey.layout.rows)
   radius = filter.widest_radius(survey.layout.cell)
-  var near = List.filled(survey.cells.size, true)
-  band_height = band_height_for(radius, rows)
-  parallel.each_index(rows.ceil_div(band_height), band => {
-    edit band_near = near.chunk_up_to(band, band_height * columns)
-    top = max(band * band_height, radius)
-    end = min((band + 1) * band_height, rows - radius)
-    if top >= end or columns <= 2 * radius { return }
-
-    area = Area { left: radius, top, width: columns - 2 * radius, height: end - top }
-    var scratch = List<Cell>()
+  var near = List.filled(area.width * area.height, true), scratch = List<Cell>()
+  (left, right) = (max(area.left, radius), min(area.right(), columns - radius))
+  (top, end) = (max(area.top, radius), min(area.end(), rows - radius))
+  if left < right and top < end {
+    inside = Area { left, top, width: right - left, height: end - top }
     windows.each_row_of_maximums(
       survey.cells,
       columns,
-      area,
+      inside,
       radius,
       edit scratch,
-      (y, highest) => {
-        mark_gaps(edit band_near[(y - band * band_height) * columns + radius..], highest)
-      },
+      (y, highest) => { mark_gaps(edit near[area.index(left, y)..], highest) },
     )
-  })
+  }
 
-  near
+  Widest { opened: filter_area(survey, filter, area).1, near_gaps: near }
 }
 
 simd fn mark_gaps(edit out: [Bool], cells: [Cell]) {

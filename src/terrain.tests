@@ -21,7 +21,9 @@ test "every height matches the plain version's, however the grid is tiled" (seed
   expect plain.heights_of(found.ground) == expected.ground
   expect plain.heights_of(found.opened) == expected.opened
   expect estimate(survey, filter) == found
-  expect near_gaps(survey, filter) == plain.near_gaps(survey, expected.radius)
+
+  whole = Area { left: 0, top: 0, width: survey.layout.columns, height: survey.layout.rows }
+  expect widest_in(survey, filter, whole).near_gaps == plain.near_gaps(survey, expected.radius)
 }
 
 test "the ground is never above the surface, and has the same gaps" (seed: u32, filter: Filter) {

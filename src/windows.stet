@@ -9,6 +9,9 @@ pub data Area { left: Size, top: Size, width: Size, height: Size }
 pub fn Area.right(self) -> Size { @left + @width }
 pub fn Area.end(self) -> Size { @top + @height }
 
+// Where one of the grid's cells is in a list of just this area's.
+pub fn Area.index(self, column: Int, row: Int) -> Int { (row - @top) * @width + column - @left }
+
 // The cells within `margin` of this area, in a grid of the given size.
 pub fn Area.grown(self, margin: Size, width: Size, height: Size) -> Area {
   (left, top) = (max(@left - margin, 0), max(@top - margin, 0))
