@@ -1,5 +1,4 @@
 // Every cell under the slope that isn't clear, as CSV.
-import io
 import parallel
 import ./findings { Findings, Run }
 import ./heights { put_meters }
@@ -40,7 +39,7 @@ fn put_field(edit out: List<u8>, cm: Int) {
   put_meters(edit out, cm)
 }
 
-pub fn write(found: Findings, add: fn([u8]) fails io.Error) {
+pub fn write<E>(found: Findings, add: fn([u8]) fails E) {
   add(heading)
   for batch in found.runs.chunks(2048) {
     texts = parallel.map(batch.chunks(64).list(), runs => {

@@ -22,13 +22,6 @@ test "rows may be broken over lines in any way" {
   expect read_text(top + body).cells == [100, 250, 300, gap, 100_500, 600]
 }
 
-test "a grid is written as it was read" {
-  text = top + "1.00 2.50 3.00\n-9999 1005.00 6.00\n"
-  var written = List<u8>()
-  read_text(text).write(bytes => written.extend(bytes))
-  expect written == text.bytes
-}
-
 test "a file that's cut short is refused" {
   expect read_text(top + "1 2 3\n4 5") fails Problem(:too_few(5, 6))
 }

@@ -256,10 +256,3 @@ pub simd fn put_words(edit out: [u8], cells: [Cell]) -> Size {
   out[at..at + size].copy_from(words[..size])
   at + size
 }
-
-pub fn put_row(edit out: List<u8>, row: [Cell]) {
-  start = out.size
-  out.grow_by(widest_word * row.size, 0)
-  out.truncate(start + max(put_words(edit out[start..], row) - 1, 0))
-  out.push('\n')
-}

@@ -73,6 +73,13 @@ test "the fast reader agrees with reading each word as a float" (words: u8, mark
   expect parse(text, marker) == plain_parse(text, marker)
 }
 
+fn put_row(edit out: List<u8>, row: [Cell]) {
+  start = out.size
+  out.grow_by(widest_word * row.size, 0)
+  out.truncate(start + max(put_words(edit out[start..], row) - 1, 0))
+  out.push('\n')
+}
+
 test "a row reads back as it was written" (row: List<Height?>) {
   cells: List<Cell> = row.map(height => if height is some(cm) { Cell(cm) } else { gap })
   var text = List<u8>()

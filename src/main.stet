@@ -6,9 +6,9 @@ import ./cell_list
 import ./findings { Findings }
 import ./grid { Grid }
 import ./grid_file
+import ./ground_file
 import ./options { Options }
 import ./report
-import ./terrain
 
 const exit_not_clear = 1
 const exit_bad_input = 2
@@ -21,8 +21,10 @@ fn read_survey(file: cli.FileOrDash) -> Grid {
   grid_file.read(file.path()) catch e { fail Failure.bad_input("{e}") }
 }
 
-fn print(fill: fn(fn([u8]) fails io.Error) fails io.Error) {
-  io.with_stdout(fill) catch e { fail Failure.output_lost("the output is incomplete: {e}") }
+fn print(bytes: [u8]) {
+  io.with_stdout(add => add(bytes)) catch e {
+    fail Failure.output_lost("the output is incomplete: {e}")
+  }
 }
 
 fn run(given: Options) -> u8 {
@@ -30,19 +32,18 @@ fn run(given: Options) -> u8 {
     :obstacles(file, request) => {
       found = Findings(read_survey(file), given.filter(), request.approach())
       if request.cells {
-        print(add => cell_list.write(found, add))
+        cell_list.write(found, print)
 
         // The list can't show what's beyond the survey, so an empty one mustn't stand alone.
         io.print_error(report.verdict(found).trim_end())
       } else {
-        print(add => add(report.text(found)))
+        print(report.text(found))
       }
 
       if found.is_clear() { 0 } else { exit_not_clear }
     }
     :ground(file) => {
-      ground = terrain.estimate(read_survey(file), given.filter()).ground
-      print(add => ground.write(add))
+      ground_file.write(read_survey(file), given.filter(), print)
       0
     }
   }

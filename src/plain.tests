@@ -8,8 +8,8 @@ import ./terrain { Filter }
 // A cell that wasn't surveyed is none.
 pub type Heights = List<Int?>
 
-pub fn heights_of(grid: Grid) -> Heights {
-  grid.cells.map(cell => if cell == gap { none } else { Int(cell) })
+pub fn heights_of(cells: [i32]) -> Heights {
+  cells.map(cell => if cell == gap { none } else { Int(cell) })
 }
 
 // The surveyed heights within `radius` cells of one cell.
@@ -38,7 +38,7 @@ fn opening(cells: Heights, columns: Int, radius: Int) -> Heights {
 pub data Estimate { ground: Heights, opened: Heights, radius: Int }
 
 pub fn estimate(survey: Grid, filter: Filter) -> Estimate {
-  surface = heights_of(survey)
+  surface = heights_of(survey.cells)
   cell = survey.layout.cell
   var last = 1
   while (2 * last + 1) * cell < filter.window { last += 1 }
@@ -64,7 +64,7 @@ pub fn estimate(survey: Grid, filter: Filter) -> Estimate {
 }
 
 pub fn near_gaps(survey: Grid, radius: Int) -> List<Bool> {
-  surface = heights_of(survey)
+  surface = heights_of(survey.cells)
   List.filled_by(surface.size, at => {
     window(surface, survey.layout.columns, at, radius).size < (2 * radius + 1) * (2 * radius + 1)
   })
@@ -151,7 +151,7 @@ pub fn findings(survey: Grid, filter: Filter, approach: Approach) -> List<Findin
   bare = estimate(survey, filter)
   near = near_gaps(survey, bare.radius)
   var found = List<Finding>()
-  for at, surface in heights_of(survey) {
+  for at, surface in heights_of(survey.cells) {
     (column, row) = (at % layout.columns, at / layout.columns)
     if not is_under(approach, layout, column, row) { continue }
     most = limit(approach, layout, column, row)

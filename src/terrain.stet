@@ -4,9 +4,8 @@
 // narrower than their window. As the window grows, a ridge is shaved a little at each step, but a
 // tree goes all at once. So a cell's ground is lowered only by a step that drops it farther than
 // the slope allowance can explain.
-import parallel
 import ./grid { Grid }
-import ./header { CellSize, Count, Layout }
+import ./header { CellSize, Layout }
 import ./heights { Cell, bottom, gap }
 import ./units { Length, Percent, centimeter, highest_cm, lowest_cm, one_in_one }
 import ./windows { Area }
@@ -42,10 +41,6 @@ fn Filter.steps(self, cell: CellSize) -> List<Step> {
 
   steps
 }
-
-// `opened` is what the widest window leaves, with no allowance for slope. Both have a gap wherever
-// the survey does.
-pub data Terrain { ground: Grid, opened: Grid }
 
 // Takes one step for part of a row, given what the step's window leaves of it.
 simd fn lower(edit ground: [Cell], edit opened: [Cell], wider: [Cell], allowed_drop: Drop) {
@@ -141,61 +136,6 @@ fn filter_tile(
   }
 }
 
-fn estimate_in_tiles(survey: Grid, steps: [Step], tile_width: Size, tile_height: Size) -> Terrain {
-  require steps.size > 0, tile_width > 0, tile_height > 0
-
-  layout = survey.layout
-  var ground = List<Cell>.filled(layout.size(), 0), opened = List<Cell>.filled(layout.size(), 0)
-  band_size = tile_height * layout.columns
-  parallel.each_index(layout.rows.ceil_div(tile_height), band => {
-    edit band_ground = ground.chunk_up_to(band, band_size)
-    edit band_opened = opened.chunk_up_to(band, band_size)
-    surface = survey.cells.chunk_up_to(band, band_size)
-    band_ground.copy_from(surface)
-    band_opened.copy_from(surface)
-
-    var buffers = Buffers {}
-    for left in 0..layout.columns by tile_width {
-      tile = Area {
-        left,
-        top: band * tile_height,
-        width: min(tile_width, layout.columns - left),
-        height: surface.size / layout.columns,
-      }
-
-      filter_tile(
-        survey,
-        tile,
-        steps,
-        edit band_ground[left..],
-        edit band_opened[left..],
-        layout.columns,
-        edit buffers,
-      )
-    }
-
-    if is_anywhere_above(band_ground, surface) { panic("an opening never raises a cell") }
-  })
-
-  Terrain { ground: Grid { layout, cells: ground }, opened: Grid { layout, cells: opened } }
-}
-
-// A tile's margins are worked on too, so it has to be large beside the window.
-fn tile_side(radius: Size) -> Size { max(256, 8 * radius) }
-
-// Each core takes a band of rows at a time, so they come in equal fours where the margins allow it.
-fn band_height_for(radius: Size, rows: Count) -> Size {
-  bands = rows.ceil_div(tile_side(radius)).round_up(4)
-  min(max(rows.ceil_div(bands), 2 * radius), rows)
-}
-
-pub fn estimate(survey: Grid, filter: Filter) -> Terrain {
-  cell = survey.layout.cell
-  radius = filter.widest_radius(cell)
-  band_height = band_height_for(radius, survey.layout.rows)
-  estimate_in_tiles(survey, filter.steps(cell), 2 * tile_side(radius), band_height)
-}
-
 // The width and height of the areas that it's quickest to work on.
 pub fn tile_size(filter: Filter, layout: Layout) -> (Size, Size) {
   side = max(256, 2 * filter.widest_radius(layout.cell))
@@ -207,8 +147,10 @@ fn filter_area(survey: Grid, filter: Filter, area: Area) -> (List<Cell>, List<Ce
   var ground = List<Cell>(), buffers = Buffers {}
   for y in area.top..area.end() { ground.extend(survey.row(y)[area.left..area.right()]) }
   var opened = copy ground
+  surface = copy ground
   steps = filter.steps(survey.layout.cell)
   filter_tile(survey, area, steps, edit ground, edit opened, area.width, edit buffers)
+  if is_anywhere_above(ground, surface) { panic("an opening never raises a cell") }
   (ground, opened)
 }
 

@@ -11,25 +11,46 @@ test "the windows double, and the last is just wide enough" {
   expect usual.steps(30 * meter).map(step => step.radius) == [1]
 }
 
-test "every height matches the plain version's, however the grid is tiled" (seed: u32) {
-  var rng = random.new(seed)
-  survey = any_survey(edit rng, 24)
-  filter = any_filter(edit rng)
-  steps = filter.steps(survey.layout.cell)
-  found = estimate_in_tiles(survey, steps, 1 + rng.below(24), 1 + rng.below(24))
-  expected = plain.estimate(survey, filter)
-  expect plain.heights_of(found.ground) == expected.ground
-  expect plain.heights_of(found.opened) == expected.opened
-  expect estimate(survey, filter) == found
-
+fn ground_of(survey: Grid, filter: Filter) -> Grid {
   whole = Area { left: 0, top: 0, width: survey.layout.columns, height: survey.layout.rows }
-  expect widest_in(survey, filter, whole).near_gaps == plain.near_gaps(survey, expected.radius)
+  Grid { layout: survey.layout, cells: ground_in(survey, filter, whole) }
+}
+
+fn any_area(edit rng: random.Rng, layout: Layout) -> Area {
+  if rng.below(2) == 0 {
+    return Area { left: 0, top: 0, width: layout.columns, height: layout.rows }
+  }
+
+  (left, top) = (rng.below(layout.columns), rng.below(layout.rows))
+  Area {
+    left,
+    top,
+    width: 1 + rng.below(layout.columns - left),
+    height: 1 + rng.below(layout.rows - top),
+  }
+}
+
+fn part_of<T: Copy>(cells: [T], layout: Layout, area: Area) -> List<T> {
+  List.filled_by(area.width * area.height, at => {
+    cells[(area.top + at / area.width) * layout.columns + area.left + at % area.width]
+  })
+}
+
+test "every height matches the plain version's, in any part of the grid" (seed: u32) {
+  var rng = random.new(seed)
+  (survey, filter) = (any_survey(edit rng, 24), any_filter(edit rng))
+  (layout, area) = (survey.layout, any_area(edit rng, survey.layout))
+  expected = plain.estimate(survey, filter)
+  widest = widest_in(survey, filter, area)
+  expect plain.heights_of(ground_in(survey, filter, area)) == part_of(expected.ground, layout, area)
+  expect plain.heights_of(widest.opened) == part_of(expected.opened, layout, area)
+  expect widest.near_gaps == part_of(plain.near_gaps(survey, expected.radius), layout, area)
 }
 
 test "the ground is never above the surface, and has the same gaps" (seed: u32, filter: Filter) {
   var rng = random.new(seed)
   survey = any_survey(edit rng, 30)
-  for at, ground in estimate(survey, filter).ground.cells {
+  for at, ground in ground_of(survey, filter).cells {
     expect lowest_cm <= ground <= survey.cells[at]
     expect (ground == gap) == (survey.cells[at] == gap)
   }
@@ -49,7 +70,7 @@ test "land that's no steeper than the allowance is left as it is" (seed: u32) {
   })
 
   filter = Filter { window: rng.below(70) * meter, allowance: Percent(percent), roughness: 0 }
-  expect estimate(survey, filter).ground == survey
+  expect ground_of(survey, filter) == survey
 }
 
 fn ridge(x: Int) -> Int { 150_000 - 25 * (x - 20).abs() }
@@ -60,19 +81,19 @@ test "a tree comes off a ridge, and the ridge stays" {
   })
 
   // Under the tree, the ground is as high as the window that first spans it can reach.
-  expect estimate(survey, usual).ground == survey_of(41, 41, meter, (x, y) => {
+  expect ground_of(survey, usual) == survey_of(41, 41, meter, (x, y) => {
     if (x - 20).abs() <= 1 and (y - 20).abs() <= 1 { ridge(22) } else { ridge(x) }
   })
 }
 
 test "without an allowance, the ridge is cut down" {
   survey = survey_of(41, 1, meter, (x, _) => ridge(x))
-  expect estimate(survey, Filter { ..usual, allowance: 0 }).ground.cells[20] == ridge(30)
+  expect ground_of(survey, Filter { ..usual, allowance: 0 }).cells[20] == ridge(30)
 }
 
 test "a tree at the edge of a wide gap is still stripped" {
   survey = survey_of(60, 1, meter, (x, _) => if x < 30 { gap } else if x < 33 { 900 } else { 0 })
-  expect estimate(survey, usual).ground.cells[30..].all(ground => ground == 0)
+  expect ground_of(survey, usual).cells[30..].all(ground => ground == 0)
 }
 
 test is_anywhere_above {

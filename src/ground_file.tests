@@ -1,0 +1,41 @@
+import random
+import ./plain
+import ./scenes { any_filter, any_survey, survey_of }
+import ./units { meter }
+
+type Meters = Decimal(2)
+
+test "a grid with nothing to strip is written as it was read" {
+  cells = [100, 250, 300, Int(heights.gap), 100_500, 600]
+  layout = Layout { columns: 3, rows: 2, west: 100 * meter, north: 201_250_000, cell: meter / 2 }
+  survey = Grid { ..survey_of(3, 2, meter, (x, y) => cells[3 * y + x]), layout }
+  var written = List<u8>()
+  write(
+    survey,
+    Filter { window: meter, allowance: 0, roughness: 900_000 },
+    bytes => written.extend(bytes),
+  )
+  expect written.utf8_lossy()
+    == "ncols 3\nnrows 2\nxllcorner 100\nyllcorner 200.25\ncellsize 0.5\nNODATA_value -9999\n"
+      + "1.00 2.50 3.00\n-9999 1005.00 6.00\n"
+}
+
+test "it prints the plain version's ground, however the grid is tiled" (seed: u32) {
+  var rng = random.new(seed)
+  (survey, filter) = (any_survey(edit rng, 24), any_filter(edit rng))
+  var expected = heading(survey.layout)
+  for row in plain.estimate(survey, filter).ground.chunks(survey.layout.columns) {
+    words = row.map(height => height.map(cm => Meters.units(cm).text()) else "-9999")
+    expected.add("{words.join(" ")}\n")
+  }
+
+  var written = List<u8>()
+  write_in_tiles(
+    survey,
+    filter,
+    3 + rng.below(24),
+    3 + rng.below(24),
+    bytes => written.extend(bytes),
+  )
+  expect written.utf8_lossy() == expected
+}
