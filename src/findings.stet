@@ -74,7 +74,7 @@ fn label_spans(survey: Grid, filter: Filter, slope: Slope, spans: [Span]) -> Lab
   var readings = List<Reading>(), bare = List<Span>()
   for span in spans {
     var limits = slope.limits_from(span.first, span.row)
-    for i, surface in survey.row(span.row)[span.first..span.end] {
+    for i, surface in survey.cells(span.row, span.first, span.end) {
       column = span.first + i
       under = ground[area.index(column, span.row)]
       readings.push(Reading { surface, ground: under, limit: i32(limits.next()) })

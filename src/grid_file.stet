@@ -2,8 +2,8 @@
 import cores
 import io
 import ./grid { Grid }
-import ./header { Header, Layout }
-import ./heights { Cell, Parsed, spaces }
+import ./header { Header }
+import ./heights { Parsed, spaces }
 import ./units
 
 // Rows and columns count from 1 here, as people read them.
@@ -59,14 +59,15 @@ fn parse_range(file: io.File, size: Size, start: Size, end: Size, gap_marker: F6
   }
 }
 
-fn add_piece(edit cells: List<Cell>, piece: Parsed, layout: Layout) {
-  cells.extend(piece.cells)
-  if cells.size + Int(piece.bad_word is not none) > layout.size() {
+fn add_piece(edit survey: Grid, take piece: Parsed) {
+  layout = survey.layout
+  survey.add(take piece.cells)
+  if survey.size + Int(piece.bad_word is not none) > layout.size() {
     fail Problem.too_many(layout.size())
   }
 
   if piece.bad_word is some(word) {
-    (row, column) = (cells.size / layout.columns + 1, cells.size % layout.columns + 1)
+    (row, column) = (survey.size / layout.columns + 1, survey.size % layout.columns + 1)
     fail Problem.bad_height(row, column, word.first_items(30).utf8_lossy())
   }
 }
@@ -89,29 +90,25 @@ pub fn read(path: Path?, piece_bytes: Size = 1 << 19) -> Grid {
   var input = if opened is some(file) { file.reader() } else { io.stdin() }
   (Header { layout, gap_marker }, unread, start) = read_header(edit input)
 
-  // A height takes two bytes at least, so a damaged header can't reserve more than the file holds.
-  var room = List<Cell>()
-  if input.size() is some(bytes) { room.reserve(min(layout.size(), bytes / 2)) }
-
-  cells = if opened is some(file) and input.size() is some(size) {
+  whole = if opened is some(file) and input.size() is some(size) {
     cores.fold(
       List.filled_by((size - start).ceil_div(piece_bytes), i => start + i * piece_bytes),
       :in_order,
-      room,
+      Grid(layout),
       from => parse_range(file, size, from, min(from + piece_bytes, size), gap_marker),
-      (edit cells, take piece) => add_piece(edit cells, piece, layout),
+      add_piece,
     )
   } else {
     cores.fold_stream(
       Stream { input, unread, piece_bytes },
       Stream.next,
       :in_order,
-      room,
+      Grid(layout),
       text => heights.parse(text, gap_marker),
-      (edit cells, take piece) => add_piece(edit cells, piece, layout),
+      add_piece,
     ).0
   }
 
-  if cells.size < layout.size() { fail Problem.too_few(cells.size, layout.size()) }
-  Grid { layout, cells }
+  if whole.size < layout.size() { fail Problem.too_few(whole.size, layout.size()) }
+  whole
 }

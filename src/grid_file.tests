@@ -7,7 +7,7 @@ const top = "ncols 3\nnrows 2\nxllcorner 100\nyllcorner 200.25\ncellsize 0.5\nNO
 
 // Reads the text from a file and from a pipe, in pieces of each of several sizes, so that they end
 // at every kind of place.
-fn read_text(text: Str) -> Grid {
+fn read_grid(text: Str) -> Grid {
   piece_bytes = each(1, 2, 5, 9, 1000)
   if each(true, false) {
     io.save("survey.asc", text)
@@ -17,9 +17,14 @@ fn read_text(text: Str) -> Grid {
   with Stdin = FakeStdin.new(text) { read(none, piece_bytes) }
 }
 
+fn read_text(text: Str) -> List<heights.Cell> {
+  survey = read_grid(text)
+  survey.cells(0, 0, 3) + survey.cells(1, 0, 3)
+}
+
 test "rows may be broken over lines in any way" {
   body = each("1 2.5 3\n-9999 1005 6\n", " 1 2.5\r\n3 -9999\r\n\r\n1005 6", "1 2.5 3 nan 1005 6")
-  expect read_text(top + body).cells == [100, 250, 300, gap, 100_500, 600]
+  expect read_text(top + body) == [100, 250, 300, gap, 100_500, 600]
 }
 
 test "a file that's cut short is refused" {
@@ -36,7 +41,7 @@ test "the first bad height is named" {
 
 test "a word may run far past the end of its piece" {
   long = "4." + "0".repeat(400)
-  expect read_text(top + "1 2 {long} {long} 5 {long}").cells == [100, 200, 400, 400, 500, 400]
+  expect read_text(top + "1 2 {long} {long} 5 {long}") == [100, 200, 400, 400, 500, 400]
 }
 
 test "a header with no heights after it is refused" {

@@ -1,6 +1,6 @@
 import random
 import ./plain
-import ./scenes { any_filter, any_survey, survey_of }
+import ./scenes { any_filter, any_survey, grid_of, survey_of }
 import ./units { meter }
 
 type Meters = Decimal(2)
@@ -8,10 +8,10 @@ type Meters = Decimal(2)
 test "a grid with nothing to strip is written as it was read" {
   cells = [100, 250, 300, Int(heights.gap), 100_500, 600]
   layout = Layout { columns: 3, rows: 2, west: 100 * meter, north: 201_250_000, cell: meter / 2 }
-  survey = Grid { ..survey_of(3, 2, meter, (x, y) => cells[3 * y + x]), layout }
+  survey = plain.Survey { ..survey_of(3, 2, meter, (x, y) => cells[3 * y + x]), layout }
   var written = List<u8>()
   write(
-    survey,
+    grid_of(survey),
     Filter { window: meter, allowance: 0, roughness: 900_000 },
     bytes => written.extend(bytes),
   )
@@ -31,7 +31,7 @@ test "it prints the plain version's ground, however the grid is tiled" (seed: u3
 
   var written = List<u8>()
   write_in_tiles(
-    survey,
+    grid_of(survey),
     filter,
     3 + rng.below(24),
     3 + rng.below(24),

@@ -1,6 +1,7 @@
 // The heights in a grid file, as text and as centimeters.
 import hint
 import ./alike
+import ./packed { Packed }
 import ./units { Height, lowest_cm }
 
 // What stands for no height at all in a maximum.
@@ -16,7 +17,7 @@ pub const gap: Cell = 0x7fff_ffff
 pub const spaces = ascii_set(" \t\r\n")
 
 // `bad_word` is the word at which reading stopped, if it didn't reach the end.
-pub data Parsed { cells: List<Cell>, bad_word: List<u8>? }
+pub data Parsed { cells: Packed, bad_word: List<u8>? }
 
 // Reads any number, however it's written. Returns none unless it's a height or a gap.
 fn cell_of(word: [u8], gap_marker: F64) -> Cell? {
@@ -147,12 +148,12 @@ fn Scanner.read(edit self, edit cells: [Cell]) -> Size {
 }
 
 pub fn parse(text: [u8], gap_marker: F64) -> Parsed {
-  var scanner = Scanner(text, gap_marker), batch = [Cell(0); 4096], cells = List<Cell>()
-  cells.reserve(text.size / 6)
+  var scanner = Scanner(text, gap_marker), batch = [Cell(0); 4096], cells = Packed(text.size / 8)
   loop {
     count = scanner.read(edit batch)
     cells.extend(batch[..count])
     if count < batch.size {
+      cells.shrink_to_fit()
       return Parsed { cells, bad_word: scanner.bad_word.map(word => copy word) }
     }
   }

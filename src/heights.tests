@@ -1,20 +1,28 @@
 import random
 import sim
 
-fn plain_parse(text: [u8], gap_marker: F64) -> Parsed {
+data Unpacked { cells: List<Cell>, bad_word: List<u8>? }
+
+fn unpacked(parsed: Parsed) -> Unpacked {
+  var cells = List<Cell>.filled(parsed.cells.size, 0)
+  parsed.cells.read(0, edit cells)
+  Unpacked { cells, bad_word: parsed.bad_word }
+}
+
+fn plain_parse(text: [u8], gap_marker: F64) -> Unpacked {
   var cells = List<Cell>()
   for word in text.split_in(spaces) {
     if word.is_empty() { continue }
-    cells.push(cell_of(word, gap_marker) else return Parsed { cells, bad_word: copy word })
+    cells.push(cell_of(word, gap_marker) else return Unpacked { cells, bad_word: copy word })
   }
 
-  Parsed { cells, bad_word: none }
+  Unpacked { cells, bad_word: none }
 }
 
 // The last few words of a text never take the fast path, so this tries a word both ways.
 fn read_word(word: Str, gap_marker: F64 = -9999.0) -> Cell? {
-  alone = parse(word, gap_marker).cells.first()
-  expect parse(word + " ".repeat(40), gap_marker).cells.first() == alone
+  alone = unpacked(parse(word, gap_marker)).cells.first()
+  expect unpacked(parse(word + " ".repeat(40), gap_marker)).cells.first() == alone
   alone
 }
 
@@ -70,7 +78,7 @@ test "the fast reader agrees with reading each word as a float" (words: u8, mark
   }
 
   marker = if marker_is_zero { 0.0 } else { -9999.0 }
-  expect parse(text, marker) == plain_parse(text, marker)
+  expect unpacked(parse(text, marker)) == plain_parse(text, marker)
 }
 
 fn put_row(edit out: List<u8>, row: [Cell]) {
@@ -84,7 +92,7 @@ test "a row reads back as it was written" (row: List<Height?>) {
   cells: List<Cell> = row.map(height => if height is some(cm) { Cell(cm) } else { gap })
   var text = List<u8>()
   put_row(edit text, cells)
-  expect parse(text, -9999.0) == Parsed { cells, bad_word: none }
+  expect unpacked(parse(text, -9999.0)) == Unpacked { cells, bad_word: none }
 }
 
 test "a row is written in meters" {
@@ -121,7 +129,7 @@ test "so does the vector code, in batches of any size" (seed: u32, room: u8) {
   var rng = random.new(seed)
   (text, marker) = (any_runs(edit rng), [-9999.0, -9999.0, 255.0][rng.below(3)])
   expected = plain_parse(text, marker)
-  expect parse(text, marker) == expected
+  expect unpacked(parse(text, marker)) == expected
 
   var scanner = Scanner(text, marker), batch = List<Cell>.filled(1 + room, 0), cells = List<Cell>()
   while scanner.read(edit batch) == batch.size { cells.extend(batch) }

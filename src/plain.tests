@@ -1,14 +1,16 @@
 // The plain version, which is written from README.md's words and calls none of the real code.
 import ./approach { Approach }
-import ./grid { Grid }
 import ./header { Layout }
-import ./heights { gap }
+import ./heights { Cell, gap }
 import ./terrain { Filter }
+
+// The cells are in rows, from north to south.
+pub data Survey { layout: Layout, cells: List<Cell> }
 
 // A cell that wasn't surveyed is none.
 pub type Heights = List<Int?>
 
-pub fn heights_of(cells: [i32]) -> Heights {
+pub fn heights_of(cells: [Cell]) -> Heights {
   cells.map(cell => if cell == gap { none } else { Int(cell) })
 }
 
@@ -37,7 +39,7 @@ fn opening(cells: Heights, columns: Int, radius: Int) -> Heights {
 
 pub data Estimate { ground: Heights, opened: Heights, radius: Int }
 
-pub fn estimate(survey: Grid, filter: Filter) -> Estimate {
+pub fn estimate(survey: Survey, filter: Filter) -> Estimate {
   surface = heights_of(survey.cells)
   cell = survey.layout.cell
   var last = 1
@@ -63,7 +65,7 @@ pub fn estimate(survey: Grid, filter: Filter) -> Estimate {
   Estimate { ground, opened, radius: last }
 }
 
-pub fn near_gaps(survey: Grid, radius: Int) -> List<Bool> {
+pub fn near_gaps(survey: Survey, radius: Int) -> List<Bool> {
   surface = heights_of(survey.cells)
   List.filled_by(surface.size, at => {
     window(surface, survey.layout.columns, at, radius).size < (2 * radius + 1) * (2 * radius + 1)
@@ -146,7 +148,7 @@ pub fn is_within(approach: Approach, layout: Layout) -> Bool {
 pub data Finding { column: Int, row: Int, kind: Text, surface: Int?, ground: Int?, limit: Int }
 
 // Every cell under the approach that isn't clear, from north to south and west to east.
-pub fn findings(survey: Grid, filter: Filter, approach: Approach) -> List<Finding> {
+pub fn findings(survey: Survey, filter: Filter, approach: Approach) -> List<Finding> {
   layout = survey.layout
   bare = estimate(survey, filter)
   near = near_gaps(survey, bare.radius)

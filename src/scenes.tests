@@ -4,19 +4,28 @@ import ./approach { Approach, Point }
 import ./grid { Grid }
 import ./header { CellSize, Layout }
 import ./heights { Cell, gap }
+import ./packed { Packed }
+import ./plain { Survey }
 import ./terrain { Filter }
 import ./units { Percent, highest_cm, lowest_cm, meter }
 
 // A grid whose southwest corner is at 0,0. `height` gets a column and a row.
-pub fn survey_of(columns: Int, rows: Int, cell: CellSize, height: fn(Int, Int) -> Int) -> Grid {
-  Grid {
+pub fn survey_of(columns: Int, rows: Int, cell: CellSize, height: fn(Int, Int) -> Int) -> Survey {
+  Survey {
     layout: Layout { columns, rows, west: 0, north: rows * cell, cell },
     cells: List.filled_by(columns * rows, at => Cell(height(at % columns, at / columns))),
   }
 }
 
+// The parts end at all kinds of places in the rows.
+pub fn grid_of(survey: Survey) -> Grid {
+  var whole = Grid(survey.layout)
+  for part in survey.cells.chunks(survey.cells.size / 5 + 3) { whole.add(Packed.of(part)) }
+  whole
+}
+
 // A rough hillside with clumps of growth, and perhaps gaps and the most extreme heights.
-pub fn any_survey(edit rng: random.Rng, longest_side: Int) -> Grid {
+pub fn any_survey(edit rng: random.Rng, longest_side: Int) -> Survey {
   (columns, rows) = (1 + rng.below(longest_side), 1 + rng.below(longest_side))
   cell = [meter, meter / 2, 1_234_567][rng.below(3)]
   (east, south, noise) = (rng.below(61) - 30, rng.below(61) - 30, 1 + rng.below(40))

@@ -43,7 +43,7 @@ pub fn find(survey: Grid, slope: Slope) -> Suspects {
     (first, end) = slope.columns_under(row)
     found.under += end - first
     for left in first..end by 256 {
-      cells = survey.row(row)[left..min(left + 256, end)]
+      cells = survey.cells(row, left, min(left + 256, end))
       top = highest(cells)
       if top == gap or not slope.clears(top, row, left, left + cells.size) {
         found.check(slope, row, left, cells)

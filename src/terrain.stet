@@ -100,7 +100,10 @@ fn filter_tile(
   edit minimums = buffers.minimums
   edit spare = buffers.spare
   minimums.clear()
-  for y in around.top..around.end() { minimums.extend(survey.row(y)[around.left..around.right()]) }
+  for y in around.top..around.end() {
+    minimums.extend(survey.cells(y, around.left, around.right()))
+  }
+
   spare.grow_to(minimums.size, 0)
   spare.truncate(minimums.size)
 
@@ -115,7 +118,7 @@ fn filter_tile(
       used = inside.grown(radius, around.width, around.height)
       for y in used.top..used.end() {
         (from, to) = (y * around.width + used.left, y * around.width + used.right())
-        surface = survey.row(around.top + y)[around.left + used.left..around.left + used.right()]
+        surface = survey.cells(around.top + y, around.left + used.left, around.left + used.right())
         leave_out_gaps(edit spare[from..to], minimums[from..to], surface)
       }
     }
@@ -145,7 +148,7 @@ pub fn tile_size(filter: Filter, layout: Layout) -> (Size, Size) {
 // The ground and what the widest window leaves, in just one area.
 fn filter_area(survey: Grid, filter: Filter, area: Area) -> (List<Cell>, List<Cell>) {
   var ground = List<Cell>(), buffers = Buffers {}
-  for y in area.top..area.end() { ground.extend(survey.row(y)[area.left..area.right()]) }
+  for y in area.top..area.end() { ground.extend(survey.cells(y, area.left, area.right())) }
   var opened = copy ground
   surface = copy ground
   steps = filter.steps(survey.layout.cell)
@@ -171,14 +174,21 @@ pub fn widest_in(survey: Grid, filter: Filter, area: Area) -> Widest {
   (left, right) = (max(area.left, radius), min(area.right(), columns - radius))
   (top, end) = (max(area.top, radius), min(area.end(), rows - radius))
   if left < right and top < end {
-    inside = Area { left, top, width: right - left, height: end - top }
+    inside = Area { left: radius, top: radius, width: right - left, height: end - top }
+    var cells = List<Cell>()
+    for y in top - radius..end + radius {
+      cells.extend(survey.cells(y, left - radius, right + radius))
+    }
+
     windows.each_row_of_maximums(
-      survey.cells,
-      columns,
+      cells,
+      inside.width + 2 * radius,
       inside,
       radius,
       edit scratch,
-      (y, highest) => { mark_gaps(edit near[area.index(left, y)..], highest) },
+      (y, highest) => {
+        mark_gaps(edit near[area.index(left, top + y - radius)..], highest)
+      },
     )
   }
 

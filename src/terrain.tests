@@ -1,6 +1,6 @@
 import random
 import ./plain
-import ./scenes { any_filter, any_survey, survey_of }
+import ./scenes { any_filter, any_survey, grid_of, survey_of }
 import ./units { meter }
 
 const usual = Filter { window: 20 * meter, allowance: 30, roughness: 30 }
@@ -11,9 +11,9 @@ test "the windows double, and the last is just wide enough" {
   expect usual.steps(30 * meter).map(step => step.radius) == [1]
 }
 
-fn ground_of(survey: Grid, filter: Filter) -> Grid {
+fn ground_of(survey: plain.Survey, filter: Filter) -> plain.Survey {
   whole = Area { left: 0, top: 0, width: survey.layout.columns, height: survey.layout.rows }
-  Grid { layout: survey.layout, cells: ground_in(survey, filter, whole) }
+  plain.Survey { layout: survey.layout, cells: ground_in(grid_of(survey), filter, whole) }
 }
 
 fn any_area(edit rng: random.Rng, layout: Layout) -> Area {
@@ -41,8 +41,9 @@ test "every height matches the plain version's, in any part of the grid" (seed: 
   (survey, filter) = (any_survey(edit rng, 24), any_filter(edit rng))
   (layout, area) = (survey.layout, any_area(edit rng, survey.layout))
   expected = plain.estimate(survey, filter)
-  widest = widest_in(survey, filter, area)
-  expect plain.heights_of(ground_in(survey, filter, area)) == part_of(expected.ground, layout, area)
+  widest = widest_in(grid_of(survey), filter, area)
+  expect plain.heights_of(ground_in(grid_of(survey), filter, area))
+    == part_of(expected.ground, layout, area)
   expect plain.heights_of(widest.opened) == part_of(expected.opened, layout, area)
   expect widest.near_gaps == part_of(plain.near_gaps(survey, expected.radius), layout, area)
 }

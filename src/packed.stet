@@ -1,0 +1,122 @@
+// A list of cells in little more than a byte each, which vector code can pack and unpack.
+//
+// Cells come in blocks. Most blocks span under 256 cm, and are a base with a byte to add for each
+// cell. For the rest, that byte is the cell's lowest, and its others are in a second list.
+import ./heights { Cell, gap }
+
+pub const block = 32
+
+// A head from here down isn't a base, but says where the block's other bytes are.
+const first_wide = -(1 << 20)
+
+// What stands for a gap in a wide block, whose cells have 24 bits.
+const wide_gap = (1 << 23) - 1
+
+pub type Packed {
+  pub readonly size: Size = 0,
+  heads: List<i32> = [],
+  lows: List<[u8; block]> = [],
+  highs: List<[i16; block]> = [],
+}
+
+// `room` is how many cells are expected.
+pub fn Packed.new(room: Size) -> Packed {
+  var packed = Packed {}
+  packed.heads.reserve_exact(room / block + 1)
+  packed.lows.reserve_exact(room / block + 1)
+  packed
+}
+
+pub fn Packed.of(cells: [Cell]) -> Packed {
+  var packed = Packed(cells.size)
+  packed.extend(cells)
+  packed
+}
+
+inline fn Packed.push_block(edit self, cells: [Cell]) {
+  require cells.size == block
+
+  // On an even slope, the middle cell is halfway between the lowest and the highest.
+  var head = cells[block / 2] - 128, low = [u8(0); block], is_wide = false
+  for k in 0..block { is_wide |= u32.wrap(cells[k] -% head) > 255 }
+  if is_wide {
+    var high = [i16(0); block]
+    for k in 0..block { high[k] = i16.wrap(min(cells[k], wide_gap) >> 8) }
+    for k in 0..block { low[k] = u8.wrap(cells[k]) }
+    head = i32(first_wide - @highs.size)
+    @highs.push(high)
+  } else {
+    for k in 0..block { low[k] = u8.wrap(cells[k] -% head) }
+  }
+
+  @heads.push(head)
+  @lows.push(low)
+}
+
+// Only the last cells that are added can end partway through a block.
+pub simd fn Packed.extend(edit self, cells: [Cell]) {
+  require @size % block == 0
+
+  var done: Size = 0
+  while done + block <= cells.size {
+    @push_block(cells[done..done + block])
+    done += block
+  }
+
+  if done < cells.size {
+    var last = [cells[cells.size - 1]; block]
+    last[..cells.size - done].copy_from(cells[done..])
+    @push_block(last)
+  }
+
+  @size += cells.size
+}
+
+pub fn Packed.shrink_to_fit(edit self) {
+  @heads.shrink_to_fit()
+  @lows.shrink_to_fit()
+  @highs.shrink_to_fit()
+}
+
+inline fn Packed.read_block(self, number: Size, edit out: [Cell]) {
+  require out.size == block
+
+  head = @heads[number]
+  low = @lows[number]
+  var cells = [i32(0); block]
+  if head > first_wide {
+    for k in 0..block { cells[k] = head +% i32(low[k]) }
+  } else {
+    high = @highs[first_wide - head]
+    for k in 0..block { cells[k] = (i32(high[k]) << 8) | i32(low[k]) }
+    for k in 0..block {
+      cells[k] = if cells[k] == wide_gap { gap } else { cells[k] }
+    }
+  }
+
+  for k in 0..block { out[k] = cells[k] }
+}
+
+// Fills `out` with the cells from `start` on.
+pub simd fn Packed.read(self, start: Size, edit out: [Cell]) {
+  require start + out.size <= @size
+
+  var number = start / block, done: Size = 0, part = [Cell(0); block]
+  if start % block > 0 {
+    done = min(block - start % block, out.size)
+    @read_block(number, edit part)
+    out[..done].copy_from(part[start % block..start % block + done])
+    number += 1
+  }
+
+  while done + block <= out.size {
+    @read_block(number, edit out[done..done + block])
+    number += 1
+    done += block
+  }
+
+  if done < out.size {
+    @read_block(number, edit part)
+    out[done..].copy_from(part[..out.size - done])
+  }
+}
