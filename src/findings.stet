@@ -1,11 +1,13 @@
 // Labels the cells under the approach that aren't clear. The ground is only estimated near those.
 import parallel
 import ./approach { Slope }
+import ./area { Area }
 import ./grid { Grid }
 import ./header { Layout }
+import ./heights
+import ./sketch { Sketch }
 import ./suspects { Span, Suspects }
-import ./terrain { Drop, Filter }
-import ./windows { Area }
+import ./terrain { Drop, Filter, Widest }
 
 pub table Status        | label: Str   | note: Str {
   clear                 | "clear"      | ""
@@ -70,7 +72,11 @@ fn bounds_of(spans: [Span]) -> Area {
 // Labels some spans that pierce the slope, and are near each other.
 fn label_spans(survey: Grid, filter: Filter, slope: Slope, spans: [Span]) -> Labeled {
   area = bounds_of(spans)
-  ground = terrain.ground_in(survey, filter, area)
+  coarse = Sketch(survey, terrain.reach(filter, survey.layout, area))
+  var ground = List<heights.Cell>()
+  ground.reserve_exact(area.size())
+  terrain.each_ground_row(survey, filter, coarse, area, row => ground.extend(row[..area.width]))
+
   var readings = List<Reading>(), bare = List<Span>()
   for span in spans {
     var limits = slope.limits_from(span.first, span.row)
@@ -82,17 +88,23 @@ fn label_spans(survey: Grid, filter: Filter, slope: Slope, spans: [Span]) -> Lab
     }
   }
 
-  bare_area = if bare.is_empty() { Area { ..area, width: 0, height: 0 } } else { bounds_of(bare) }
-  widest = terrain.widest_in(survey, filter, bare_area)
+  widest: Widest? = if bare.is_empty() {
+    none
+  } else {
+    Widest(survey, filter, coarse, bounds_of(bare))
+  }
+
   var runs = List<Run>(), at: Size = 0
   for span in spans {
     for column in span.first..span.end {
       cell = readings[at]
-      setting: Setting? = if cell.ground < cell.surface {
-        none
+      setting: Setting? = if cell.ground == cell.surface and widest is some(around) {
+        Setting {
+          opened: around.height(column, span.row),
+          is_near_gap: around.is_near_gap(column, span.row),
+        }
       } else {
-        place = bare_area.index(column, span.row)
-        Setting { opened: widest.opened[place], is_near_gap: widest.near_gaps[place] }
+        none
       }
 
       status = label(cell, setting, filter.roughness)
@@ -158,8 +170,8 @@ fn label_in_tiles(
 
 pub fn Findings.new(survey: Grid, filter: Filter, plan: approach.Approach) -> Findings {
   slope = Slope(plan, survey.layout)
-  (width, height) = terrain.tile_size(filter, survey.layout)
-  label_in_tiles(survey, filter, slope, suspects.find(survey, slope), width, height)
+  side = terrain.tile_side(filter, survey.layout)
+  label_in_tiles(survey, filter, slope, suspects.find(survey, slope), side, side)
 }
 
 // The readings of a run's cells, or none if they weren't surveyed.

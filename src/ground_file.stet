@@ -1,13 +1,23 @@
 // Prints the estimated ground as an ESRI ASCII grid, a band of rows at a time.
 import parallel
+import ./area { Area }
 import ./grid { Grid }
 import ./header { Layout }
 import ./heights { Cell }
+import ./packed { Packed }
+import ./sketch { Sketch }
 import ./terrain { Filter }
 import ./units
-import ./windows { Area }
 
-data Tile { area: Area, cells: List<Cell> }
+// The ground in an area. Its rows are `stride` apart in `cells`.
+data Tile { area: Area, stride: Size, cells: Packed }
+
+fn Tile.new(survey: Grid, filter: Filter, coarse: Sketch, area: Area) -> Tile {
+  stride = area.width.round_up(packed.block)
+  var cells = Packed(stride * area.height)
+  terrain.each_ground_row(survey, filter, coarse, area, row => cells.extend(row))
+  Tile { area, stride, cells }
+}
 
 // This much text is written at once. It's still in the cache when the system copies it.
 const write_bytes = 1 << 18
@@ -23,6 +33,7 @@ fn heading(layout: Layout) -> Text {
 fn write_band<E>(band: [Tile], add: nonblocking fn([u8]) fails E) {
   var text = List<u8>.filled(write_bytes + heights.widest_word * band[0].area.width, 0)
   var size: Size = 0
+  var row = List<Cell>.filled(band[0].area.width, 0)
   for y in 0..band[0].area.height {
     for tile in band {
       if size >= write_bytes {
@@ -30,7 +41,8 @@ fn write_band<E>(band: [Tile], add: nonblocking fn([u8]) fails E) {
         size = 0
       }
 
-      size += heights.put_words(edit text[size..], tile.cells.chunk(y, tile.area.width))
+      tile.cells.read(y * tile.stride, edit row[..tile.area.width])
+      size += heights.put_words(edit text[size..], row[..tile.area.width])
     }
 
     text[size - 1] = '\n'
@@ -52,20 +64,15 @@ fn write_in_tiles<E>(
   layout = survey.layout
   add(heading(layout))
   var bands = List<List<Tile>>.filled(2, [])
+  var coarse = Sketch(survey, Area { ..layout.area(), height: 0 })
   _ = bands.pipeline(
     layout.rows.ceil_div(height),
     (down, edit band) => {
       band.clear()
+      rows = Area { ..layout.area(), top: down * height, height }.within(layout.area())
+      coarse.move_south(survey, terrain.reach(filter, layout, rows))
       band = parallel.filled_by(layout.columns.ceil_div(width), across => {
-        (left, top) = (across * width, down * height)
-        area = Area {
-          left,
-          top,
-          width: min(width, layout.columns - left),
-          height: min(height, layout.rows - top),
-        }
-
-        Tile { area, cells: terrain.ground_in(survey, filter, area) }
+        Tile(survey, filter, coarse, Area { ..rows, left: across * width, width }.within(rows))
       })
 
       true
@@ -75,6 +82,6 @@ fn write_in_tiles<E>(
 }
 
 pub fn write<E>(survey: Grid, filter: Filter, add: nonblocking fn([u8]) fails E) {
-  (width, height) = terrain.tile_size(filter, survey.layout)
-  write_in_tiles(survey, filter, width, height, add)
+  side = terrain.tile_side(filter, survey.layout)
+  write_in_tiles(survey, filter, side, side, add)
 }

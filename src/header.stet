@@ -1,4 +1,5 @@
 // The lines at the top of an ESRI ASCII grid, which say where its cells are.
+import ./area { Area }
 import ./units { Coordinate, centimeter, farthest, meter }
 
 // A cell under a millimeter means that the grid is in degrees.
@@ -12,6 +13,7 @@ pub data Layout { columns: Count, rows: Count, west: Coordinate, north: Coordina
   where columns * i128(cell) <= farthest, rows * i128(cell) <= farthest
 
 pub fn Layout.size(self) -> Int { @columns * @rows }
+pub fn Layout.area(self) -> Area { Area { left: 0, top: 0, width: @columns, height: @rows } }
 pub fn Layout.east(self) -> Int { @west + @columns * @cell }
 pub fn Layout.south(self) -> Int { @north - @rows * @cell }
 

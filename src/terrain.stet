@@ -4,11 +4,14 @@
 // narrower than their window. As the window grows, a ridge is shaved a little at each step, but a
 // tree goes all at once. So a cell's ground is lowered only by a step that drops it farther than
 // the slope allowance can explain.
+import ./area { Area }
 import ./grid { Grid }
 import ./header { CellSize, Layout }
-import ./heights { Cell, bottom, gap }
+import ./heights { Cell, gap }
+import ./levels { Level }
+import ./sketch { Sketch }
 import ./units { Length, Percent, centimeter, highest_cm, lowest_cm, one_in_one }
-import ./windows { Area }
+import ./windows { Plane, lanes }
 
 // No two heights are farther apart than this.
 const greatest_drop = highest_cm - lowest_cm
@@ -42,161 +45,278 @@ fn Filter.steps(self, cell: CellSize) -> List<Step> {
   steps
 }
 
-// Takes one step for part of a row, given what the step's window leaves of it.
-simd fn lower(edit ground: [Cell], edit opened: [Cell], wider: [Cell], allowed_drop: Drop) {
-  require opened.size == ground.size, wider.size == ground.size
+// The width and height of the areas that it's quickest to work on.
+pub fn tile_side(filter: Filter, layout: Layout) -> Size {
+  max(512, 2 * filter.widest_radius(layout.cell))
+}
 
-  allowed = i32(allowed_drop)
-  for i in 0..ground.size {
-    now = if opened[i] == gap { gap } else { wider[i] }
-    ground[i] = if now < opened[i] - allowed { now } else { ground[i] }
-    opened[i] = now
-  }
+// The cells that an area's ground depends on. A maximum looks one radius away, at minimums that
+// look one radius farther.
+pub fn reach(filter: Filter, layout: Layout, area: Area) -> Area {
+  area.grown(2 * filter.widest_radius(layout.cell)).within(layout.area())
+}
+
+// Whether a step that takes a cell from `before` to `after` is more than the allowance explains.
+inline fn is_drop<T: Number>(before: T, after: T, allowed: T) -> Bool {
+  after < max(before, allowed) - allowed
 }
 
 // No window is centered on a gap, just as none is centered off the grid. One that was could hold
 // nothing but the tree at the gap's edge, and would keep it as ground.
-simd fn leave_out_gaps(edit out: [Cell], minimums: [Cell], surface: [Cell]) {
-  require minimums.size == out.size, surface.size == out.size
+inline fn leave_out_gaps<T: Level + Number>(edit out: [T], minimums: [T], surface: [T]) {
+  require minimums.size >= out.size, surface.size >= out.size
 
-  for i in 0..out.size {
-    out[i] = if surface[i] == gap { bottom } else { minimums[i] }
+  var at: Size = 0
+  while at + lanes <= out.size {
+    var row: [T; lanes] = [0; lanes]
+    for k in 0..lanes {
+      row[k] = if surface[at + k] == levels.top<T>() { 0 } else { minimums[at + k] }
+    }
+
+    for k in 0..lanes { out[at + k] = row[k] }
+    at += lanes
   }
 }
 
-simd fn has_gap(cells: [Cell]) -> Bool {
-  var highest: Cell = bottom
-  for cell in cells { highest = max(highest, cell) }
-  highest == gap
-}
+// A vector of cells, partway through the steps. `opened` is what the last window left of them.
+data Progress<T> { ground: [T; lanes], opened: [T; lanes] }
 
-simd fn is_anywhere_above(ground: [Cell], surface: [Cell]) -> Bool {
-  require surface.size == ground.size
-
-  var found = false
-  for i in 0..ground.size { found |= ground[i] > surface[i] }
-  found
-}
-
-// Memory that one tile leaves for the next.
-type Buffers { minimums: List<Cell> = [], spare: List<Cell> = [], scratch: List<Cell> = [] }
-
-// Takes every step for one tile, while its cells are in the cache. `ground` and `opened` start at
-// the tile's first cell, and their rows are `stride` apart.
-fn filter_tile(
+// Takes some steps from the first on, for every cell of an area. Each step's minimums come from the
+// last one's, and the area should be small enough for all of them to stay in the cache.
+simd fn take_narrow_steps<T: Level + Number>(
   survey: Grid,
-  tile: Area,
   steps: [Step],
-  edit ground: [Cell],
-  edit opened: [Cell],
-  stride: Size,
-  edit buffers: Buffers,
-) {
-  columns = survey.layout.columns
-
-  // A maximum looks one radius away, at minimums that look one radius farther.
-  around = tile.grown(2 * steps[steps.size - 1].radius, columns, survey.layout.rows)
-  inside = Area { ..tile, left: tile.left - around.left, top: tile.top - around.top }
-  edit minimums = buffers.minimums
-  edit spare = buffers.spare
-  minimums.clear()
-  for y in around.top..around.end() {
-    minimums.extend(survey.cells(y, around.left, around.right()))
+  area: Area,
+  base: Cell,
+  has_gaps: Bool,
+) -> List<Progress<T>> {
+  vectors = area.width.ceil_div(lanes)
+  around = area.grown(2 * steps[steps.size - 1].radius)
+  var minimums = levels.load(survey, around, cell => levels.of<T>(cell, base))
+  var progress = List<Progress<T>>()
+  progress.reserve_exact(vectors * area.height)
+  for y in area.top..area.end() {
+    cells = minimums.row(y, area.left, vectors * lanes)
+    for at in 0..cells.size by lanes {
+      var row: [T; lanes] = [0; lanes]
+      row.copy_from(cells[at..at + lanes])
+      progress.push(Progress { ground: row, opened: row })
+    }
   }
 
-  spare.grow_to(minimums.size, 0)
-  spare.truncate(minimums.size)
-
-  has_gaps = has_gap(minimums)
-  var radius = 0
+  surface = if has_gaps { copy minimums } else { Plane<T> { area, cells: [] } }
+  var centers = copy surface, radius = 0
   for step in steps {
-    windows.widen_minimums(minimums, edit spare, around.width, step.radius - radius)
-    swap(edit minimums, edit spare)
+    minimums.widen_minimums(radius, step.radius)
     radius = step.radius
-
     if has_gaps {
-      used = inside.grown(radius, around.width, around.height)
-      for y in used.top..used.end() {
-        (from, to) = (y * around.width + used.left, y * around.width + used.right())
-        surface = survey.cells(around.top + y, around.left + used.left, around.left + used.right())
-        leave_out_gaps(edit spare[from..to], minimums[from..to], surface)
+      centers.area = minimums.area
+      first = minimums.area.index(minimums.area.left, area.top - radius)
+      end = minimums.area.index(minimums.area.left, area.end() + radius)
+      shift = surface.area.index(minimums.area.left, minimums.area.top)
+      leave_out_gaps(
+        edit centers.cells[first..end],
+        minimums.cells[first..],
+        surface.cells[first + shift..],
+      )
+    }
+
+    allowed = T.capped(u32(step.allowed_drop))
+    used = if has_gaps { centers } else { minimums }
+    used.each_maximum(area, radius, (y, x, now) => {
+      edit cells = progress[y * vectors + x / lanes]
+      for k in 0..lanes {
+        cells.ground[k] = if is_drop(cells.opened[k], now[k], allowed) {
+          now[k]
+        } else {
+          cells.ground[k]
+        }
+      }
+
+      cells.opened = now
+    })
+  }
+
+  progress
+}
+
+// What one window leaves of an area, worked out from the survey alone.
+simd fn opening<T: Level + Number>(survey: Grid, area: Area, radius: Size, base: Cell) -> Plane<T> {
+  // A minimum is a maximum of the land turned upside down, where a gap is 0.
+  top = levels.top<T>()
+  around = area.grown(2 * radius).within(survey.layout.area())
+  depths = levels.load(
+    survey,
+    Area { ..around, width: around.width + lanes },
+    cell => top - levels.of<T>(cell, base),
+  )
+
+  var centers = Plane<T>.blank(area.grown(radius).within(around))
+  middle = copy centers.area
+  depths.each_maximum(middle, radius, (y, x, deepest) => {
+    own = depths.row(middle.top + y, middle.left + x, lanes)
+    var row: [T; lanes] = [0; lanes]
+    for k in 0..lanes {
+      row[k] = if own[k] == 0 { 0 } else { top - deepest[k] }
+    }
+
+    centers.put(y, x, row)
+  })
+
+  centers.maximums(area, radius)
+}
+
+// Takes one step for part of `lowered`, and sets each cell that it lowers.
+simd fn take_wide_step<T: Level + Number>(
+  survey: Grid,
+  last: Step,
+  step: Step,
+  part: Area,
+  base: Cell,
+  edit lowered: Plane<T>,
+) {
+  before = opening<T>(survey, part, last.radius, base)
+  after = opening<T>(survey, part, step.radius, base)
+  allowed = T.capped(u32(step.allowed_drop))
+  for y in part.top..part.end() {
+    (was, now) = (before.row(y, part.left, part.width), after.row(y, part.left, part.width))
+    at = lowered.area.index(part.left, y)
+    edit out = lowered.cells[at..at + part.width]
+    for i in 0..out.size {
+      out[i] = if is_drop(was[i], now[i], allowed) { now[i] } else { out[i] }
+    }
+  }
+}
+
+// Turns one row's levels back into heights. `row` starts as the surface, which has the gaps.
+// `lowered` is the same row from the wide steps, or is empty. Returns whether any cell went up.
+inline fn finish_row<T: Level + Number>(
+  edit row: [Cell],
+  progress: [Progress<T>],
+  lowered: [T],
+  base: Cell,
+) -> Bool {
+  var is_raised = false
+  for i, cells in progress {
+    var ground = cells.ground
+    if not lowered.is_empty() {
+      wide = lowered[i * lanes..i * lanes + lanes]
+      for k in 0..lanes {
+        ground[k] = if wide[k] == levels.top<T>() { ground[k] } else { wide[k] }
       }
     }
 
-    centers = if has_gaps { spare[..] } else { minimums[..] }
-    windows.each_row_of_maximums(
-      centers,
-      around.width,
-      inside,
-      radius,
-      edit buffers.scratch,
-      (y, wider) => {
-        from = (y - inside.top) * stride
-        to = from + tile.width
-        lower(edit ground[from..to], edit opened[from..to], wider, step.allowed_drop)
-      },
-    )
-  }
-}
-
-// The width and height of the areas that it's quickest to work on.
-pub fn tile_size(filter: Filter, layout: Layout) -> (Size, Size) {
-  side = max(256, 2 * filter.widest_radius(layout.cell))
-  (2 * side, side)
-}
-
-// The ground and what the widest window leaves, in just one area.
-fn filter_area(survey: Grid, filter: Filter, area: Area) -> (List<Cell>, List<Cell>) {
-  var ground = List<Cell>(), buffers = Buffers {}
-  for y in area.top..area.end() { ground.extend(survey.cells(y, area.left, area.right())) }
-  var opened = copy ground
-  surface = copy ground
-  steps = filter.steps(survey.layout.cell)
-  filter_tile(survey, area, steps, edit ground, edit opened, area.width, edit buffers)
-  if is_anywhere_above(ground, surface) { panic("an opening never raises a cell") }
-  (ground, opened)
-}
-
-pub fn ground_in(survey: Grid, filter: Filter, area: Area) -> List<Cell> {
-  filter_area(survey, filter, area).0
-}
-
-// What the widest window leaves of each cell, with no allowance for slope, and whether that window
-// has a gap in it or runs off the grid. Lower ground could be hiding there.
-pub data Widest { opened: List<Cell>, near_gaps: List<Bool> }
-
-pub fn widest_in(survey: Grid, filter: Filter, area: Area) -> Widest {
-  if area.width == 0 { return Widest { opened: [], near_gaps: [] } }
-
-  (columns, rows) = (survey.layout.columns, survey.layout.rows)
-  radius = filter.widest_radius(survey.layout.cell)
-  var near = List.filled(area.width * area.height, true), scratch = List<Cell>()
-  (left, right) = (max(area.left, radius), min(area.right(), columns - radius))
-  (top, end) = (max(area.top, radius), min(area.end(), rows - radius))
-  if left < right and top < end {
-    inside = Area { left: radius, top: radius, width: right - left, height: end - top }
-    var cells = List<Cell>()
-    for y in top - radius..end + radius {
-      cells.extend(survey.cells(y, left - radius, right + radius))
+    edit out = row[i * lanes..i * lanes + lanes]
+    var found = [i32(0); lanes]
+    for k in 0..lanes {
+      found[k] = if out[k] == gap { gap } else { base +% ground[k].centimeters() }
     }
 
-    windows.each_row_of_maximums(
-      cells,
-      inside.width + 2 * radius,
-      inside,
-      radius,
-      edit scratch,
-      (y, highest) => {
-        mark_gaps(edit near[area.index(left, top + y - radius)..], highest)
-      },
-    )
+    for k in 0..lanes { is_raised |= found[k] > out[k] }
+    for k in 0..lanes { out[k] = found[k] }
   }
 
-  Widest { opened: filter_area(survey, filter, area).1, near_gaps: near }
+  is_raised
 }
 
-simd fn mark_gaps(edit out: [Bool], cells: [Cell]) {
-  require out.size >= cells.size
+// How the work is divided, which changes no answer. Steps up to `narrow_radius` are taken together,
+// for `strip_height` rows at a time.
+pub data Tuning { narrow_radius: Size = 32, strip_height: Size = 256 }
 
-  for i, cell in cells { out[i] = cell == gap }
+simd fn each_row_as<T: Level + Number>(
+  survey: Grid,
+  steps: [Step],
+  coarse: Sketch,
+  area: Area,
+  base: Cell,
+  tuning: Tuning,
+  visit: fn([Cell]),
+) {
+  narrow = steps.count(step => step.radius <= tuning.narrow_radius)
+  width = area.width.round_up(lanes)
+  var lowered = Plane<T> { area: Area { ..area, width }, cells: [] }
+  for i in narrow..steps.size {
+    lowered.cells.grow_to(lowered.area.size(), levels.top<T>())
+    take_wide_step(survey, steps[i - 1], steps[i], area, base, edit lowered)
+  }
+
+  var row = List.filled(width, gap)
+  for top in area.top..area.end() by tuning.strip_height {
+    strip = Area { ..area, top, height: min(tuning.strip_height, area.end() - top) }
+    around = strip.grown(2 * steps[narrow - 1].radius)
+    inside = around.within(survey.layout.area())
+    has_gaps = inside != around or coarse.summary(inside).has_gap
+    progress = take_narrow_steps<T>(survey, steps[..narrow], strip, base, has_gaps)
+    for i in 0..strip.height {
+      survey.read(top + i, area.left, edit row[..area.width])
+      wide = if lowered.cells.is_empty() {
+        lowered.cells[..]
+      } else {
+        lowered.row(top + i, area.left, width)
+      }
+
+      is_raised = finish_row(edit row, progress.chunk(i, width / lanes), wide, base)
+      if is_raised { panic("an opening never raises a cell") }
+      visit(row)
+    }
+  }
+}
+
+fn fits_16_bits(found: sketch.Summary) -> Bool { Int(found.highest) - found.lowest < 0xffff }
+
+// Calls `visit` with the ground in each row of an area, filled out with gaps to a whole number of
+// vectors. `coarse` has to cover the area's reach.
+pub fn each_ground_row(
+  survey: Grid,
+  filter: Filter,
+  coarse: Sketch,
+  area: Area,
+  tuning: Tuning = Tuning {},
+  visit: fn([Cell]),
+) {
+  steps = filter.steps(survey.layout.cell)
+  found = coarse.summary(reach(filter, survey.layout, area))
+  base = min(found.lowest, highest_cm)
+  if fits_16_bits(found) {
+    each_row_as<u16>(survey, steps, coarse, area, base, tuning, visit)
+  } else {
+    each_row_as<u32>(survey, steps, coarse, area, base, tuning, visit)
+  }
+}
+
+// What the widest window leaves of each cell of an area, with no allowance for slope, and whether
+// that window has a gap in it or runs off the grid. Lower ground could be hiding there.
+pub type Widest { layout: Layout, radius: Size, base: Cell, opened: Plane<u32>, gaps: Plane<u16>? }
+
+pub fn Widest.new(survey: Grid, filter: Filter, coarse: Sketch, area: Area) -> Widest {
+  layout = survey.layout
+  radius = filter.widest_radius(layout.cell)
+  found = coarse.summary(reach(filter, layout, area))
+  base = min(found.lowest, highest_cm)
+  opened = if fits_16_bits(found) {
+    narrow = opening<u16>(survey, area, radius, base)
+    Plane { area: narrow.area, cells: narrow.cells.map(u32) }
+  } else {
+    opening<u32>(survey, area, radius, base)
+  }
+
+  around = area.grown(radius).within(layout.area())
+  gaps: Plane<u16>? = if coarse.summary(around).has_gap {
+    levels.load<u16>(survey, around, cell => if cell == gap { 1 } else { 0 }).maximums(area, radius)
+  } else {
+    none
+  }
+
+  Widest { layout, radius, base, opened, gaps }
+}
+
+// This means nothing for a gap.
+pub fn Widest.height(self, column: Int, row: Int) -> Int {
+  Int(@base) + @opened.row(row, column, 1)[0]
+}
+
+pub fn Widest.is_near_gap(self, column: Int, row: Int) -> Bool {
+  is_inside =
+    @radius <= column < @layout.columns - @radius and @radius <= row < @layout.rows - @radius
+  not is_inside or (@gaps is some(plane) and plane.row(row, column, 1)[0] != 0)
 }

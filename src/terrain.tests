@@ -11,9 +11,15 @@ test "the windows double, and the last is just wide enough" {
   expect usual.steps(30 * meter).map(step => step.radius) == [1]
 }
 
+fn ground_in(survey: Grid, filter: Filter, area: Area, tuning: Tuning = Tuning {}) -> List<Cell> {
+  var cells = List<Cell>()
+  coarse = Sketch(survey, reach(filter, survey.layout, area))
+  each_ground_row(survey, filter, coarse, area, tuning, row => cells.extend(row[..area.width]))
+  cells
+}
+
 fn ground_of(survey: plain.Survey, filter: Filter) -> plain.Survey {
-  whole = Area { left: 0, top: 0, width: survey.layout.columns, height: survey.layout.rows }
-  plain.Survey { layout: survey.layout, cells: ground_in(grid_of(survey), filter, whole) }
+  plain.Survey { ..survey, cells: ground_in(grid_of(survey), filter, survey.layout.area()) }
 }
 
 fn any_area(edit rng: random.Rng, layout: Layout) -> Area {
@@ -36,16 +42,34 @@ fn part_of<T: Copy>(cells: [T], layout: Layout, area: Area) -> List<T> {
   })
 }
 
-test "every height matches the plain version's, in any part of the grid" (seed: u32) {
+test "every height matches the plain version's, however the work is divided" (seed: u32) {
   var rng = random.new(seed)
   (survey, filter) = (any_survey(edit rng, 24), any_filter(edit rng))
   (layout, area) = (survey.layout, any_area(edit rng, survey.layout))
+  tuning = Tuning { narrow_radius: [1, 8, 32][rng.below(3)], strip_height: 5 + rng.below(24) }
   expected = plain.estimate(survey, filter)
-  widest = widest_in(grid_of(survey), filter, area)
-  expect plain.heights_of(ground_in(grid_of(survey), filter, area))
+  expect plain.heights_of(ground_in(grid_of(survey), filter, area, tuning))
     == part_of(expected.ground, layout, area)
-  expect plain.heights_of(widest.opened) == part_of(expected.opened, layout, area)
-  expect widest.near_gaps == part_of(plain.near_gaps(survey, expected.radius), layout, area)
+
+  near = plain.near_gaps(survey, expected.radius)
+  coarse = Sketch(grid_of(survey), reach(filter, layout, area))
+  widest = Widest(grid_of(survey), filter, coarse, area)
+  for y in area.top..area.end() {
+    for x in area.left..area.right() {
+      at = y * layout.columns + x
+      expect widest.is_near_gap(x, y) == near[at]
+      if expected.opened[at] is some(height) { expect widest.height(x, y) == height }
+    }
+  }
+}
+
+test "land that just fits in 16 bits, or just doesn't, comes out the same" {
+  span = each(0xfffd..0x1_0002)
+  survey = survey_of(12, 1, meter, (x, _) => if x < 4 { 0 } else if x == 6 { gap } else { span })
+  filter = Filter { ..usual, window: each(3, 5) * meter }
+  tuning = Tuning { narrow_radius: 1 }
+  expect plain.heights_of(ground_in(grid_of(survey), filter, survey.layout.area(), tuning))
+    == plain.estimate(survey, filter).ground
 }
 
 test "the ground is never above the surface, and has the same gaps" (seed: u32, filter: Filter) {
@@ -97,7 +121,11 @@ test "a tree at the edge of a wide gap is still stripped" {
   expect ground_of(survey, usual).cells[30..].all(ground => ground == 0)
 }
 
-test is_anywhere_above {
-  [5, gap, 7], [5, gap, 8] => false
-  [5, gap, 9], [5, gap, 8] => true
+test "ground that's above the surface is noticed" {
+  level: [u16; lanes] = [5; lanes]
+  base: Cell = each(100, 101)
+  var row = [gap; lanes]
+  row[7] = 105
+  expect finish_row(edit row, [Progress { ground: level, opened: level }], [], base)
+    == (base == 101)
 }

@@ -1,147 +1,244 @@
 // Sliding minimums and maximums over square windows, in vector code.
+import ./area { Area }
+
+// The cells that are worked on at once. Every row is a whole number of these.
+pub const lanes = 32
+
+// The cells of an area, in rows.
+pub data Plane<T> { area: Area, cells: List<T> }
+
+// A plane of zeros. Its area is made wider if it has to be, and its list has a few cells to spare.
+pub fn Plane.blank<T: Number>(wanted: Area) -> Plane<T> {
+  area = Area { ..wanted, width: wanted.width.round_up(lanes) }
+  Plane { area, cells: List<T>.filled(area.size() + 2 * lanes, 0) }
+}
+
+// Sets a vector of cells, at a row and a column that are counted from the plane's corner.
+pub inline fn Plane.put<T: Number>(edit self, y: Size, x: Size, cells: [T; lanes]) {
+  at = y * @area.width + x
+  edit out = @cells[at..at + lanes]
+  for k in 0..lanes { out[k] = cells[k] }
+}
+
+pub inline fn Plane.row<T>(self, row: Int, column: Int, count: Size) -> [T] {
+  at = @area.index(column, row)
+  @cells[at..at + count]
+}
+
+// The plane has the minimums for some radius, and this finds those for a wider one, which leaves
+// out the cells whose window is now past the plane's edge.
 //
-// A window of radius r is 2r + 1 cells wide, and stops at the edges of the cells that it's given.
-// Those are in rows of `width`.
-import ./heights { Cell, bottom }
+// A window's minimum is kept where its northwest corner was, so that it can be done in place, and
+// the plane's area moves instead. Each pass covers a window with four that are over half as wide.
+pub simd fn Plane.widen_minimums<T: Number>(edit self, radius: Size, wider: Size) {
+  var side = 2 * radius + 1
+  while side < 2 * wider + 1 {
+    step = min(side, 2 * wider + 1 - side)
+    @area.height -= step
+    min_of_corners(edit @cells, @area.size(), step, step * @area.width)
+    side += step
+  }
 
-pub data Area { left: Size, top: Size, width: Size, height: Size }
+  @area.left += wider - radius
+  @area.top += wider - radius
+}
 
-pub fn Area.right(self) -> Size { @left + @width }
-pub fn Area.end(self) -> Size { @top + @height }
+inline fn min_of_corners<T: Number>(edit cells: [T], count: Size, across: Size, down: Size) {
+  require count + down + across <= cells.size
 
-// Where one of the grid's cells is in a list of just this area's.
-pub fn Area.index(self, column: Int, row: Int) -> Int { (row - @top) * @width + column - @left }
+  var at: Size = 0
+  while at + lanes <= count {
+    var least: [T; lanes] = [0; lanes]
+    for k in 0..lanes {
+      least[k] = min(
+        min(cells[at + k], cells[at + across + k]),
+        min(cells[at + down + k], cells[at + down + across + k]),
+      )
+    }
 
-// The cells within `margin` of this area, in a grid of the given size.
-pub fn Area.grown(self, margin: Size, width: Size, height: Size) -> Area {
-  (left, top) = (max(@left - margin, 0), max(@top - margin, 0))
-  Area {
-    left,
-    top,
-    width: min(@right() + margin, width) - left,
-    height: min(@end() + margin, height) - top,
+    for k in 0..lanes { cells[at + k] = least[k] }
+    at += lanes
   }
 }
 
-simd fn min_of_3(edit out: [Cell], a: [Cell], b: [Cell], c: [Cell]) {
-  require a.size >= out.size, b.size >= out.size, c.size >= out.size
-
-  for i in 0..out.size { out[i] = min(min(a[i], b[i]), c[i]) }
-}
-
-simd fn max_of_2(edit out: [Cell], a: [Cell], b: [Cell]) {
-  require a.size >= out.size, b.size >= out.size
-
-  for i in 0..out.size { out[i] = max(a[i], b[i]) }
-}
-
-simd fn max_of_4(edit out: [Cell], a: [Cell], b: [Cell], c: [Cell], d: [Cell]) {
-  require a.size >= out.size, b.size >= out.size, c.size >= out.size, d.size >= out.size
-
-  for i in 0..out.size { out[i] = max(max(a[i], b[i]), max(c[i], d[i])) }
-}
-
-simd fn raise(edit out: [Cell], to: [Cell]) {
+inline fn raise<T: Number>(edit out: [T], to: [T]) {
   require to.size >= out.size
 
-  for i in 0..out.size { out[i] = max(out[i], to[i]) }
-}
-
-// Given the minimums for a radius r, finds those for r + step. Three of the smaller windows cover
-// the larger one in each direction, so long as step is at most 2r + 1.
-pub fn widen_minimums(narrow: [Cell], edit wide: [Cell], width: Size, step: Size) {
-  require width > 0, wide.size == narrow.size
-
-  last_row = narrow.size / width - 1
-  shift = min(step, width - 1)
-  var line = List<Cell>.filled(width + 2 * shift, 0)
-  for y in 0..=last_row {
-    above = narrow.chunk(max(y - step, 0), width)
-    below = narrow.chunk(min(y + step, last_row), width)
-    min_of_3(edit line[shift..shift + width], above, narrow.chunk(y, width), below)
-
-    // A window that would be centered past an edge is centered on the edge instead.
-    (first, last) = (line[shift], line[shift + width - 1])
-    line[..shift].fill(first)
-    line[shift + width..].fill(last)
-    min_of_3(edit wide.chunk(y, width), line, line[shift..], line[2 * shift..])
+  var at: Size = 0
+  while at + lanes <= out.size {
+    var most: [T; lanes] = [0; lanes]
+    for k in 0..lanes { most[k] = max(out[at + k], to[at + k]) }
+    for k in 0..lanes { out[at + k] = most[k] }
+    at += lanes
   }
 }
 
-// Leaves the maximum of each run of `window` cells where that run began. Each pass makes the runs
-// up to four times as long.
-fn slide_along(edit line: List<Cell>, edit spare: List<Cell>, window: Size) {
-  require spare.size == line.size, window <= line.size
+inline fn max_of_2<T: Number>(edit out: [T], a: [T], b: [T]) {
+  require a.size >= out.size, b.size >= out.size
 
-  var run = 1
-  while run < window {
-    longer = min(4 * run, window)
-    last = longer - run
-    (second, third) = (min(run, last), min(2 * run, last))
-    max_of_4(
-      edit spare[..line.size - longer + 1],
-      line,
-      line[second..],
-      line[third..],
-      line[last..],
-    )
-    swap(edit line, edit spare)
-    run = longer
+  var at: Size = 0
+  while at + lanes <= out.size {
+    var most: [T; lanes] = [0; lanes]
+    for k in 0..lanes { most[k] = max(a[at + k], b[at + k]) }
+    for k in 0..lanes { out[at + k] = most[k] }
+    at += lanes
   }
 }
 
-// Calls `visit` with the number of each row of `area`, and the maximums for that part of the row.
-// `scratch` is only there so that its memory can be used again.
+inline fn max_of_3<T: Number>(edit out: [T], a: [T], b: [T], c: [T]) {
+  require a.size >= out.size, b.size >= out.size, c.size >= out.size
+
+  var at: Size = 0
+  while at + lanes <= out.size {
+    var most: [T; lanes] = [0; lanes]
+    for k in 0..lanes { most[k] = max(max(a[at + k], b[at + k]), c[at + k]) }
+    for k in 0..lanes { out[at + k] = most[k] }
+    at += lanes
+  }
+}
+
+// Raises `running` to `row`, and sets `out` to the higher of that and `other`.
+inline fn raise_and_join<T: Number>(edit out: [T], edit running: [T], row: [T], other: [T]) {
+  require running.size >= out.size, row.size >= out.size, other.size >= out.size
+
+  var at: Size = 0
+  while at + lanes <= out.size {
+    var most: [T; lanes] = [0; lanes]
+    for k in 0..lanes { most[k] = max(running[at + k], row[at + k]) }
+    for k in 0..lanes { running[at + k] = most[k] }
+    for k in 0..lanes { most[k] = max(most[k], other[at + k]) }
+    for k in 0..lanes { out[at + k] = most[k] }
+    at += lanes
+  }
+}
+
+// Each of the first `count` cells is the maximum of a run of `run` that starts there, and this
+// makes those four times as long.
+inline fn quadruple_runs<T: Number>(edit line: [T], count: Size, run: Size) {
+  require count + 3 * run <= line.size
+
+  var at: Size = 0
+  while at + lanes <= count {
+    var most: [T; lanes] = [0; lanes]
+    for k in 0..lanes {
+      most[k] = max(
+        max(line[at + k], line[at + run + k]),
+        max(line[at + 2 * run + k], line[at + 3 * run + k]),
+      )
+    }
+
+    for k in 0..lanes { line[at + k] = most[k] }
+    at += lanes
+  }
+}
+
+// Calls `visit` with the maximums of the first `count` windows in `line`, a vector at a time.
+inline fn slide_along<T: Number>(
+  edit line: [T],
+  count: Size,
+  window: Size,
+  visit: fn(Size, [T; lanes]),
+) {
+  var run: Size = 1
+  while 5 * run < window {
+    quadruple_runs(edit line, (count + window - 4 * run).round_up(lanes), run)
+    run *= 4
+  }
+
+  // Three runs or five cover a window.
+  last = window - run
+  (a, b, c) = (line[..count], line[last / 2..][..count], line[last..][..count])
+  var at: Size = 0
+  if 3 * run >= window {
+    while at + lanes <= count {
+      var most: [T; lanes] = [0; lanes]
+      for k in 0..lanes { most[k] = max(max(a[at + k], b[at + k]), c[at + k]) }
+      visit(at, most)
+      at += lanes
+    }
+  } else {
+    (d, e) = (line[run..][..count], line[last - run..][..count])
+    while at + lanes <= count {
+      var most: [T; lanes] = [0; lanes]
+      for k in 0..lanes {
+        most[k] = max(max(max(a[at + k], b[at + k]), c[at + k]), max(d[at + k], e[at + k]))
+      }
+
+      visit(at, most)
+      at += lanes
+    }
+  }
+}
+
+// Finds the maximum within `radius` of each cell of `area`, which has to be in the plane. Windows
+// stop at the plane's edges, and no cell may be below 0. `visit` gets a row and a column, counted
+// from the area's corner, and a vector of maximums from there on, which may run past the area.
 //
 // Down the columns this is van Herk's method, whose cost doesn't grow with the radius. The windows
 // of a block of 2r + 1 rows all contain its middle row, so each is a running maximum up from that
 // row, joined to one down from it.
-pub fn each_row_of_maximums(
-  cells: [Cell],
-  width: Size,
+pub simd fn Plane.each_maximum<T: Number>(
+  self,
   area: Area,
   radius: Size,
-  edit scratch: List<Cell>,
-  visit: fn(Int, [Cell]),
+  visit: fn(Size, Size, [T; lanes]),
 ) {
-  require width > 0
+  (across, down) = (min(radius, @area.width - 1), min(radius, @area.height - 1))
+  (block, count) = (2 * down + 1, area.width.round_up(lanes))
 
-  height = cells.size / width
-  (across, down) = (min(radius, width - 1), min(radius, height - 1))
-  reach = area.grown(radius, width, height)
-  start = across - (area.left - reach.left)  // How far the first window hangs over the edge.
-  var line = List<Cell>.filled(area.width + 2 * across, 0), spare = copy line
-  var downward = List<Cell>.filled(reach.width, 0), upward = copy downward
-  scratch.grow_to(min(2 * down + 1, area.height) * reach.width, 0)
+  // The columns that are read, which are whole vectors, and how far the first window starts before
+  // or after them.
+  left = @area.left + max(area.left - across - @area.left, 0).round_down(lanes)
+  width = (min(area.right() + across, @area.right()) - left).round_up(lanes)
+  before = max(left - (area.left - across), 0).round_up(lanes)
+  start = before + area.left - across - left
 
-  for first in area.top..area.end() by 2 * down + 1 {
-    count = min(2 * down + 1, area.end() - first)
-    middle = first + down
-
-    // Row i of `scratch` gets the maximums from the top of row first + i's window to the middle.
-    upward.fill(bottom)
-    for y in max(first + count - 1 - down, 0)..min(middle + 1, height) {
-      raise(edit upward, cells[y * width + reach.left..])
-    }
-
-    scratch.chunk(count - 1, reach.width).copy_from(upward)
-    for i in reverse 0..count - 1 {
-      row = cells[max(first + i - down, 0) * width + reach.left..]
-      next = (i + 1) * reach.width
-      max_of_2(edit scratch[next - reach.width..next], scratch[next..], row)
-    }
-
-    downward.fill(bottom)
-    for i in 0..count {
-      if middle + i < height {
-        raise(edit downward, cells[(middle + i) * width + reach.left..])
+  var line = List<T>.filled(max(before + width, start + count + 2 * across) + 2 * lanes, 0)
+  var downward = List<T>.filled(width, 0)
+  var upward = List<T>.filled(if down > 1 { (min(block, area.height) + 1) * width } else { 0 }, 0)
+  (top, last_row) = (@area.top, @area.end() - 1)
+  for first in 0..area.height by block {
+    rows = min(block, area.height - first)
+    middle = area.top + first + down
+    if down > 1 {
+      // Row i gets the maximums from the top of the window of the block's row i to the middle.
+      upward.chunk(rows, width).fill(0)
+      for y in max(middle - 2 * down + rows, top)..min(middle, last_row) + 1 {
+        raise(edit upward.chunk(rows, width), @row(y, left, width))
       }
 
-      line[..start].fill(bottom)
-      max_of_2(edit line[start..start + reach.width], downward, scratch[i * reach.width..])
-      line[start + reach.width..].fill(bottom)
-      slide_along(edit line, edit spare, 2 * across + 1)
-      visit(first + i, line[..area.width])
+      for i in reverse 0..rows {
+        next = (i + 1) * width
+        row = @row(max(middle - 2 * down + i, top), left, width)
+        max_of_2(edit upward[next - width..next], upward[next..], row)
+      }
+
+      downward.fill(0)
+    }
+
+    for i in 0..rows {
+      if before > 0 { line[..before].fill(0) }
+      edit joined = line[before..before + width]
+      lowest = @row(min(middle + i, last_row), left, width)
+      if down > 1 {
+        raise_and_join(edit joined, edit downward, lowest, upward[i * width..])
+      } else {
+        y = area.top + first + i
+        max_of_3(edit joined, @row(max(y - down, top), left, width), @row(y, left, width), lowest)
+      }
+
+      slide_along(
+        edit line[start..],
+        count,
+        2 * across + 1,
+        (at, most) => visit(first + i, at, most),
+      )
     }
   }
+}
+
+pub simd fn Plane.maximums<T: Number>(self, area: Area, radius: Size) -> Plane<T> {
+  var found = Plane<T>.blank(area)
+  @each_maximum(area, radius, (y, x, most) => found.put(y, x, most))
+  found
 }

@@ -1,29 +1,28 @@
 import random
 import sim
 
-type Side = Int where 1 <= it <= 24
-type Radius = Int where 0 <= it <= 30
+type Side = Int where 1 <= it <= 70
+type Small = Int where 1 <= it <= 12
+type Radius = Int where 0 <= it <= 45
 
-fn any_cells(count: Int, seed: u32) -> List<Cell> {
+fn any_plane(width: Int, height: Int, seed: u32) -> Plane<u16> {
   var rng = random.new(seed)
-  List.filled_by(count, _ => Cell(rng.below(100_000) - 50_000))
+  var plane =
+    Plane<u16>.blank(Area { left: rng.below(9) - 4, top: rng.below(9) - 4, width, height })
+  for at in 0..plane.area.size() { plane.cells[at] = u16(rng.below(65_536)) }
+  plane
 }
 
-fn window(cells: [Cell], width: Int, at: Int, radius: Int) -> List<Cell> {
-  var found = List<Cell>()
-  for i, cell in cells {
-    is_near = (i / width - at / width).abs() <= radius and (i % width - at % width).abs() <= radius
-    if is_near { found.push(cell) }
+fn window(plane: Plane<u16>, column: Int, row: Int, radius: Int) -> List<u16> {
+  var found = List<u16>()
+  for y in max(row - radius, plane.area.top)..min(row + radius + 1, plane.area.end()) {
+    for x in max(column - radius, plane.area.left)..min(column + radius + 1, plane.area.right()) {
+      found.push(plane.cells[plane.area.index(x, y)])
+    }
   }
 
   found
 }
-
-fn plain_minimums(cells: [Cell], width: Int, radius: Int) -> List<Cell> {
-  List.filled_by(cells.size, at => window(cells, width, at, radius).min() else panic("it has `at`"))
-}
-
-type Small = Int where 1 <= it <= 12
 
 test "widened minimums are those of the wider window" (
   width: Side,
@@ -32,28 +31,35 @@ test "widened minimums are those of the wider window" (
   step: u8,
   seed: u32,
 ) {
-  cells = any_cells(width * height, seed)
   narrow = Int(radius % 8)
-  more = step % (2 * narrow + 2)
-  var wide = copy cells
-  widen_minimums(plain_minimums(cells, width, narrow), edit wide, width, more)
-  expect wide == plain_minimums(cells, width, narrow + more)
+  wide = narrow + step % (2 * narrow + 2)
+  surface = any_plane(width + 2 * wide, height + 2 * wide, seed)
+  var plane = copy surface
+  plane.widen_minimums(0, narrow)
+  plane.widen_minimums(narrow, wide)
+  expect (plane.area.left, plane.area.top) == (surface.area.left + wide, surface.area.top + wide)
+  expect plane.area.height == height
+  for y in plane.area.top..plane.area.end() {
+    for i, found in plane.row(y, plane.area.left, width) {
+      expect window(surface, plane.area.left + i, y, wide).min() == found
+    }
+  }
 }
 
 test "each maximum is that of its window" (width: Side, height: Small, radius: Radius, seed: u32) {
-  cells = any_cells(width * height, seed)
-  (left, top) = (Sim.below(width), Sim.below(height))
-  area = Area { left, top, width: 1 + Sim.below(width - left), height: 1 + Sim.below(height - top) }
+  plane = any_plane(width, 2 * height - Sim.below(2), seed)
+  (x, y) = (Sim.below(plane.area.width), Sim.below(plane.area.height))
+  area = Area {
+    left: plane.area.left + x,
+    top: plane.area.top + y,
+    width: 1 + Sim.below(plane.area.width - x),
+    height: 1 + Sim.below(plane.area.height - y),
+  }
 
-  var scratch = any_cells(50, seed), next_row = top
-  each_row_of_maximums(cells, width, area, radius, edit scratch, (y, maximums) => {
-    expect (y, maximums.size) == (next_row, area.width)
-    for x, found in maximums {
-      expect window(cells, width, y * width + left + x, radius).max() == found
+  maximums = plane.maximums(area, radius)
+  for row in area.top..area.end() {
+    for i, found in maximums.row(row, area.left, area.width) {
+      expect window(plane, area.left + i, row, radius).max() == found
     }
-
-    next_row += 1
-  })
-
-  expect next_row == area.end()
+  }
 }

@@ -1,0 +1,30 @@
+// A rectangle of cells.
+pub data Area { left: Int, top: Int, width: Size, height: Size }
+
+pub fn Area.right(self) -> Int { @left + @width }
+pub fn Area.end(self) -> Int { @top + @height }
+pub fn Area.size(self) -> Int { @width * @height }
+
+// Where one of the grid's cells is in a list of just this area's.
+pub fn Area.index(self, column: Int, row: Int) -> Int { (row - @top) * @width + column - @left }
+
+// The cells within `margin` of this area.
+pub fn Area.grown(self, margin: Size) -> Area {
+  Area {
+    left: @left - margin,
+    top: @top - margin,
+    width: @width + 2 * margin,
+    height: @height + 2 * margin,
+  }
+}
+
+// The cells that are in both areas, which have to meet.
+pub fn Area.within(self, other: Area) -> Area {
+  (left, top) = (max(@left, other.left), max(@top, other.top))
+  Area {
+    left,
+    top,
+    width: min(@right(), other.right()) - left,
+    height: min(@end(), other.end()) - top,
+  }
+}

@@ -1,0 +1,53 @@
+// Heights as small unsigned numbers, so that a vector holds as many as it can.
+//
+// A level is a height over some base. It's a u16 where the land spans under 655 m, and else a u32.
+// The type's top level stands for a gap, so that a minimum passes over it.
+import ./area { Area }
+import ./grid { Grid }
+import ./heights { Cell, gap }
+import ./windows { Plane, lanes }
+
+pub trait Level {
+  // Anything too large gives the top level.
+  capped(centimeters: u32) -> Self
+  centimeters(self) -> i32
+}
+
+u16 is Level {
+  inline fn capped(centimeters: u32) -> u16 { u16(min(centimeters, 0xffff)) }
+  inline fn centimeters(self) -> i32 { i32(self) }
+}
+
+u32 is Level {
+  inline fn capped(centimeters: u32) -> u32 { min(centimeters, 0xff_ffff) }
+  inline fn centimeters(self) -> i32 { i32.wrap(self) }
+}
+
+pub inline fn top<T: Level>() -> T { T.capped(0xffff_ffff) }
+
+// `cell` is a gap, or is no lower than `base`.
+pub inline fn of<T: Level>(cell: Cell, base: Cell) -> T { T.capped(u32.wrap(cell -% base)) }
+
+pub inline fn convert<T: Number>(edit out: [T], cells: [Cell], level_of: fn(Cell) -> T) {
+  require cells.size >= out.size
+
+  var at: Size = 0
+  while at + lanes <= out.size {
+    var row: [T; lanes] = [0; lanes]
+    for k in 0..lanes { row[k] = level_of(cells[at + k]) }
+    for k in 0..lanes { out[at + k] = row[k] }
+    at += lanes
+  }
+}
+
+// Reads an area of the survey. Any cells that are added to make it wider count as gaps.
+pub simd fn load<T: Number>(survey: Grid, area: Area, level_of: fn(Cell) -> T) -> Plane<T> {
+  var cells = List.filled(area.width.round_up(lanes), gap)
+  var plane = Plane<T>.blank(area)
+  for i in 0..area.height {
+    survey.read(area.top + i, area.left, edit cells[..area.width])
+    convert(edit plane.cells.chunk(i, cells.size), cells, level_of)
+  }
+
+  plane
+}
