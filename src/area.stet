@@ -28,3 +28,14 @@ pub fn Area.within(self, other: Area) -> Area {
     height: min(@end(), other.end()) - top,
   }
 }
+
+// The least area that holds both.
+pub fn Area.around(self, other: Area) -> Area {
+  (left, top) = (min(@left, other.left), min(@top, other.top))
+  Area {
+    left,
+    top,
+    width: max(@right(), other.right()) - left,
+    height: max(@end(), other.end()) - top,
+  }
+}

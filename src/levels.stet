@@ -28,7 +28,15 @@ pub inline fn top<T: Level>() -> T { T.capped(0xffff_ffff) }
 // `cell` is a gap, or is no lower than `base`.
 pub inline fn of<T: Level>(cell: Cell, base: Cell) -> T { T.capped(u32.wrap(cell -% base)) }
 
-pub inline fn convert<T: Number>(edit out: [T], cells: [Cell], level_of: fn(Cell) -> T) {
+// A level in the land turned upside down, where a gap is 0. A maximum of those finds a minimum.
+pub inline fn depth<T: Level + Number>(cell: Cell, base: Cell) -> T { top<T>() - of<T>(cell, base) }
+
+// Whether a step that takes a cell from `before` to `after` is more than the allowance explains.
+pub inline fn is_drop<T: Number>(before: T, after: T, allowed: T) -> Bool {
+  after < max(before, allowed) - allowed
+}
+
+inline fn convert<T: Number>(edit out: [T], cells: [Cell], level_of: fn(Cell) -> T) {
   require cells.size >= out.size
 
   var at: Size = 0
@@ -50,4 +58,30 @@ pub simd fn load<T: Number>(survey: Grid, area: Area, level_of: fn(Cell) -> T) -
   }
 
   plane
+}
+
+// Takes minimums within `narrowing` and then maximums within `widening`, for each cell of `area`,
+// and returns them as levels. Windows are centered only where `centers` isn't 0. Both planes have
+// depths for the cells of `inside`, and then a vector of gaps on the east.
+pub simd fn opening<T: Level + Number>(
+  depths: Plane<T>,
+  centers: Plane<T>,
+  inside: Area,
+  area: Area,
+  narrowing: Size,
+  widening: Size,
+) -> Plane<T> {
+  var minimums = Plane<T>.blank(area.grown(widening).within(inside))
+  middle = copy minimums.area
+  depths.each_maximum(middle, narrowing, (y, x, deepest) => {
+    own = centers.row(middle.top + y, middle.left + x, lanes)
+    var row: [T; lanes] = [0; lanes]
+    for k in 0..lanes {
+      row[k] = if own[k] == 0 { 0 } else { top<T>() - deepest[k] }
+    }
+
+    minimums.put(y, x, row)
+  })
+
+  minimums.maximums(area, widening)
 }

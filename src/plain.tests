@@ -37,9 +37,33 @@ fn opening(cells: Heights, columns: Int, radius: Int) -> Heights {
   })
 }
 
+// The highest or lowest surveyed height within `radius` along a row, and then of those down a
+// column.
+fn extremes(cells: Heights, columns: Int, radius: Int, pick: fn(Int, Int) -> Int) -> Heights {
+  var found = copy cells
+  for (step, length) in [(1, columns), (columns, cells.size / columns)] {
+    before = copy found
+    for at in 0..cells.size {
+      place = at / step % length
+      for offset in max(-radius, -place)..min(radius + 1, length - place) {
+        if before[at + offset * step] is some(height) {
+          found[at] = pick(found[at] else height, height)
+        }
+      }
+    }
+  }
+
+  List.filled_by(cells.size, at => if cells[at] is none { none } else { found[at] })
+}
+
+// The same as `opening`, but quick enough for a larger survey.
+pub fn opening_by_lines(cells: Heights, columns: Int, radius: Int) -> Heights {
+  extremes(extremes(cells, columns, radius, min), columns, radius, max)
+}
+
 pub data Estimate { ground: Heights, opened: Heights, radius: Int }
 
-pub fn estimate(survey: Survey, filter: Filter) -> Estimate {
+pub fn estimate(survey: Survey, filter: Filter, by_lines: Bool = false) -> Estimate {
   surface = heights_of(survey.cells)
   cell = survey.layout.cell
   var last = 1
@@ -48,7 +72,13 @@ pub fn estimate(survey: Survey, filter: Filter) -> Estimate {
   var ground = copy surface, opened = copy surface, previous = 0
   for radius in 1..=last {
     if not radius.is_power_of_two() and radius != last { continue }
-    wider = opening(surface, survey.layout.columns, radius)
+    columns = survey.layout.columns
+    wider = if by_lines {
+      opening_by_lines(surface, columns, radius)
+    } else {
+      opening(surface, columns, radius)
+    }
+
     for at in 0..surface.size {
       (some(before), some(after)) = (opened[at], wider[at]) else continue
 

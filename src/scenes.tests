@@ -25,7 +25,7 @@ pub fn grid_of(survey: Survey) -> Grid {
 }
 
 // A rough hillside with clumps of growth, and perhaps gaps and the most extreme heights.
-pub fn any_survey(edit rng: random.Rng, longest_side: Int) -> Survey {
+pub fn any_survey(edit rng: random.Rng, longest_side: Int, widest_clump: Int = 7) -> Survey {
   (columns, rows) = (1 + rng.below(longest_side), 1 + rng.below(longest_side))
   cell = [meter, meter / 2, 1_234_567][rng.below(3)]
   (east, south, noise) = (rng.below(61) - 30, rng.below(61) - 30, 1 + rng.below(40))
@@ -33,7 +33,7 @@ pub fn any_survey(edit rng: random.Rng, longest_side: Int) -> Survey {
   for edit height in survey.cells { height += i32(rng.below(noise)) }
 
   for _ in 0..rng.below(12) {
-    (left, top, size) = (rng.below(columns), rng.below(rows), 1 + rng.below(7))
+    (left, top, size) = (rng.below(columns), rng.below(rows), 1 + rng.below(widest_clump))
     height = match rng.below(16) {
       0..=2 => Int(gap)
       3 => [lowest_cm, highest_cm][rng.below(2)]

@@ -9,7 +9,7 @@ pub const side = 8
 
 // One row of blocks. A block that's all gaps has `gap` as its lowest and `bottom` as its highest.
 // Cells that are off the grid count as gaps.
-pub data Strip { lowest: List<Cell>, highest: List<Cell>, has_gap: List<Bool> }
+data Strip { lowest: List<Cell>, highest: List<Cell>, has_gap: List<Bool> }
 
 // How many blocks are worked out at once.
 const batch = 64
@@ -97,6 +97,13 @@ pub fn Sketch.move_south(edit self, survey: Grid, cells: Area) {
     )
   )
   @blocks = wanted
+}
+
+// The lowest cell of some blocks in one row, and whether each has a gap.
+pub fn Sketch.row(self, row: Int, first: Int, count: Size) -> ([Cell], [Bool]) {
+  strip = @strips[row - @blocks.top]
+  from = first - @blocks.left
+  (strip.lowest[from..from + count], strip.has_gap[from..from + count])
 }
 
 // The heights in some cells are all from `lowest` to `highest`, if there are any.

@@ -5,6 +5,7 @@
 // tree goes all at once. So a cell's ground is lowered only by a step that drops it farther than
 // the slope allowance can explain.
 import ./area { Area }
+import ./bounds { Bounds }
 import ./grid { Grid }
 import ./header { CellSize, Layout }
 import ./heights { Cell, gap }
@@ -54,11 +55,6 @@ pub fn tile_side(filter: Filter, layout: Layout) -> Size {
 // look one radius farther.
 pub fn reach(filter: Filter, layout: Layout, area: Area) -> Area {
   area.grown(2 * filter.widest_radius(layout.cell)).within(layout.area())
-}
-
-// Whether a step that takes a cell from `before` to `after` is more than the allowance explains.
-inline fn is_drop<T: Number>(before: T, after: T, allowed: T) -> Bool {
-  after < max(before, allowed) - allowed
 }
 
 // No window is centered on a gap, just as none is centered off the grid. One that was could hold
@@ -126,7 +122,7 @@ simd fn take_narrow_steps<T: Level + Number>(
     used.each_maximum(area, radius, (y, x, now) => {
       edit cells = progress[y * vectors + x / lanes]
       for k in 0..lanes {
-        cells.ground[k] = if is_drop(cells.opened[k], now[k], allowed) {
+        cells.ground[k] = if levels.is_drop(cells.opened[k], now[k], allowed) {
           now[k]
         } else {
           cells.ground[k]
@@ -142,28 +138,13 @@ simd fn take_narrow_steps<T: Level + Number>(
 
 // What one window leaves of an area, worked out from the survey alone.
 simd fn opening<T: Level + Number>(survey: Grid, area: Area, radius: Size, base: Cell) -> Plane<T> {
-  // A minimum is a maximum of the land turned upside down, where a gap is 0.
-  top = levels.top<T>()
   around = area.grown(2 * radius).within(survey.layout.area())
   depths = levels.load(
     survey,
     Area { ..around, width: around.width + lanes },
-    cell => top - levels.of<T>(cell, base),
+    cell => levels.depth<T>(cell, base),
   )
-
-  var centers = Plane<T>.blank(area.grown(radius).within(around))
-  middle = copy centers.area
-  depths.each_maximum(middle, radius, (y, x, deepest) => {
-    own = depths.row(middle.top + y, middle.left + x, lanes)
-    var row: [T; lanes] = [0; lanes]
-    for k in 0..lanes {
-      row[k] = if own[k] == 0 { 0 } else { top - deepest[k] }
-    }
-
-    centers.put(y, x, row)
-  })
-
-  centers.maximums(area, radius)
+  levels.opening(depths, depths, around, area, radius, radius)
 }
 
 // Takes one step for part of `lowered`, and sets each cell that it lowers.
@@ -183,7 +164,7 @@ simd fn take_wide_step<T: Level + Number>(
     at = lowered.area.index(part.left, y)
     edit out = lowered.cells[at..at + part.width]
     for i in 0..out.size {
-      out[i] = if is_drop(was[i], now[i], allowed) { now[i] } else { out[i] }
+      out[i] = if levels.is_drop(was[i], now[i], allowed) { now[i] } else { out[i] }
     }
   }
 }
@@ -235,9 +216,20 @@ simd fn each_row_as<T: Level + Number>(
   narrow = steps.count(step => step.radius <= tuning.narrow_radius)
   width = area.width.round_up(lanes)
   var lowered = Plane<T> { area: Area { ..area, width }, cells: [] }
-  for i in narrow..steps.size {
-    lowered.cells.grow_to(lowered.area.size(), levels.top<T>())
-    take_wide_step(survey, steps[i - 1], steps[i], area, base, edit lowered)
+  if narrow < steps.size {
+    cells = area.grown(2 * steps[steps.size - 1].radius).within(survey.layout.area())
+    limits = Bounds<T>.new(coarse, area, cells, base)
+    for i in narrow..steps.size {
+      (last, step) = (steps[i - 1], steps[i])
+      for part in limits.parts_to_check(
+        last.radius,
+        step.radius,
+        T.capped(u32(step.allowed_drop)),
+      ) {
+        lowered.cells.grow_to(lowered.area.size(), levels.top<T>())
+        take_wide_step(survey, last, step, part, base, edit lowered)
+      }
+    }
   }
 
   var row = List.filled(width, gap)

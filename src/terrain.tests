@@ -63,6 +63,21 @@ test "every height matches the plain version's, however the work is divided" (se
   }
 }
 
+test "so does the ground in a larger survey, where wide windows are mostly ruled out" (seed: u32) {
+  var rng = random.new(seed)
+  survey = any_survey(edit rng, 72, widest_clump: 40)
+  filter = Filter { ..any_filter(edit rng), window: (18 + rng.below(60)) * survey.layout.cell }
+  area = any_area(edit rng, survey.layout)
+  expect plain.heights_of(ground_in(grid_of(survey), filter, area, Tuning { narrow_radius: 8 }))
+    == part_of(plain.estimate(survey, filter, by_lines: true).ground, survey.layout, area)
+}
+
+test "the two plain versions agree" (seed: u32) {
+  var rng = random.new(seed)
+  (survey, filter) = (any_survey(edit rng, 12), any_filter(edit rng))
+  expect plain.estimate(survey, filter, by_lines: true) == plain.estimate(survey, filter)
+}
+
 test "land that just fits in 16 bits, or just doesn't, comes out the same" {
   span = each(0xfffd..0x1_0002)
   survey = survey_of(12, 1, meter, (x, _) => if x < 4 { 0 } else if x == 6 { gap } else { span })
