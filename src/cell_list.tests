@@ -1,6 +1,6 @@
 import random
 import ./plain
-import ./scenes { any_approach, any_filter, any_survey, grid_of }
+import ./scenes { any_approach, any_filter, any_survey, findings_of }
 
 type Meters = Decimal(2)
 
@@ -24,6 +24,6 @@ test "the list has the plain version's cells, labels and heights" (seed: u32) {
   }
 
   var written = List<u8>()
-  write(Findings(grid_of(survey), filter, plan), bytes => written.extend(bytes))
+  write(findings_of(survey, filter, plan), bytes => written.extend(bytes))
   expect written.utf8_lossy() == expected
 }

@@ -6,7 +6,7 @@ import ./grid { Grid }
 import ./header { Layout }
 import ./heights
 import ./sketch { Sketch }
-import ./suspects { Span, Suspects }
+import ./suspects { Sieve, Span, Suspects }
 import ./terrain { Drop, Filter, Widest }
 
 pub table Status        | label: Str   | note: Str {
@@ -168,10 +168,15 @@ fn label_in_tiles(
   Findings { layout, slope, under: found.under, runs, readings }
 }
 
-pub fn Findings.new(survey: Grid, filter: Filter, plan: approach.Approach) -> Findings {
-  slope = Slope(plan, survey.layout)
+// What a survey has to be read into.
+pub fn sieve_for(layout: Layout, filter: Filter, plan: approach.Approach) -> Sieve {
+  Sieve(layout, plan, terrain.margin(filter, layout))
+}
+
+pub fn Findings.new(take sieve: Sieve, filter: Filter) -> Findings {
+  (slope, found, survey) = sieve.finish()
   side = terrain.tile_side(filter, survey.layout)
-  label_in_tiles(survey, filter, slope, suspects.find(survey, slope), side, side)
+  label_in_tiles(survey, filter, slope, found, side, side)
 }
 
 // The readings of a run's cells, or none if they weren't surveyed.

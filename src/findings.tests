@@ -2,7 +2,7 @@ import random
 import ./approach { Approach, Point }
 import ./heights { gap }
 import ./plain
-import ./scenes { any_approach, any_filter, any_survey, grid_of, survey_of }
+import ./scenes { any_approach, any_filter, any_survey, findings_of, sift, survey_of }
 import ./units { meter }
 
 const filter = Filter { window: 17 * meter, allowance: 30, roughness: 30 }
@@ -19,7 +19,7 @@ const level = Approach {
 
 // `height` gets how far east and south a cell is from the middle.
 fn site_of(height: fn(Int, Int) -> Int, plan: Approach = level) -> Findings {
-  Findings(grid_of(survey_of(41, 41, meter, (x, y) => height(x - 20, y - 20))), filter, plan)
+  findings_of(survey_of(41, 41, meter, (x, y) => height(x - 20, y - 20)), filter, plan)
 }
 
 fn middle(height: fn(Int, Int) -> Int) -> Status {
@@ -67,16 +67,10 @@ test "every label and height matches the plain version's, however the grid is ti
   var rng = random.new(seed)
   survey = any_survey(edit rng, 24)
   (settings, plan) = (any_filter(edit rng), any_approach(edit rng, survey.layout))
-  slope = Slope(plan, survey.layout)
+  (slope, spans, kept) =
+    sift(survey, sieve_for(survey.layout, settings, plan), 1 + rng.below(20)).finish()
   (width, height) = (3 + rng.below(24), 3 + rng.below(24))
-  found = label_in_tiles(
-    grid_of(survey),
-    settings,
-    slope,
-    suspects.find(grid_of(survey), slope),
-    width,
-    height,
-  )
+  found = label_in_tiles(kept, settings, slope, spans, width, height)
 
   var cells = List<plain.Finding>()
   for run in found.runs {

@@ -4,39 +4,38 @@ import ./heights { Cell, gap }
 import ./packed { Packed }
 
 // The cells are in rows, from north to south. Each is a height in centimeters, or `heights.gap`.
-// They're kept in the parts that they were read in, which needn't end where rows do. `starts` has
-// the number of each part's first cell, and `size` counts the cells that have been added.
-pub type Grid {
-  pub readonly layout: Layout,
-  pub readonly size: Size = 0,
-  starts: List<Size> = [],
-  parts: List<Packed> = [],
-}
+// They're kept in the parts that they were read in, which needn't end where rows do, and `starts`
+// has the number of each part's first cell. A cell that's in no part counts as a gap.
+pub type Grid { pub readonly layout: Layout, starts: List<Size> = [], parts: List<Packed> = [] }
 
 pub fn Grid.new(layout: Layout) -> Grid { Grid { layout } }
 
-pub fn Grid.add(edit self, take part: Packed) {
+// Each part has to come after the last.
+pub fn Grid.add(edit self, start: Size, take part: Packed) {
   if part.size == 0 { return }
-  @starts.push(@size)
-  @size += part.size
+  @starts.push(start)
   @parts.push(part)
 }
 
 // Fills `out` with a row's cells, from `column` on. Any that are off the grid are gaps.
 pub fn Grid.read(self, row: Int, column: Int, edit out: [Cell]) {
-  (first, end) = (max(column, 0), min(column + out.size, @layout.columns))
-  if first >= end or not (0 <= row < @layout.rows) { return out.fill(gap) }
-  out[..first - column].fill(gap)
-  out[end - column..].fill(gap)
+  if not (0 <= row < @layout.rows) { return out.fill(gap) }
 
-  var at = row * @layout.columns + first, done = first - column
-  var number = @starts.partition_point(start => start <= at) - 1
-  while done < end - column {
-    from = at - @starts[number]
-    count = min(@parts[number].size - from, end - column - done)
-    @parts[number].read(from, edit out[done..done + count])
-    (at, done, number) = (at + count, done + count, number + 1)
+  // These count from the grid's first cell.
+  origin = row * @layout.columns + column
+  (first, end) = (origin - min(column, 0), origin + min(out.size, @layout.columns - column))
+  var filled = origin
+  for number in max(@starts.partition_point(start => start <= first) - 1, 0)..@starts.size {
+    start = @starts[number]
+    if start >= end { break }
+    (from, to) = (max(start, first), min(start + @parts[number].size, end))
+    if from >= to { continue }
+    if filled < from { out[filled - origin..from - origin].fill(gap) }
+    @parts[number].read(from - start, edit out[from - origin..to - origin])
+    filled = to
   }
+
+  if filled - origin < out.size { out[filled - origin..].fill(gap) }
 }
 
 pub fn Grid.cells(self, row: Int, first: Int, end: Int) -> List<Cell> {

@@ -2,9 +2,12 @@
 import cores
 import io
 import ./grid { Grid }
-import ./header { Header }
+import ./header { Header, Layout }
 import ./heights { Parsed, spaces }
 import ./units
+
+// A piece's text stays in a core's cache, between being read and being parsed.
+const usual_piece_bytes = 1 << 19
 
 // Rows and columns count from 1 here, as people read them.
 pub type Problem =
@@ -59,17 +62,33 @@ fn parse_range(file: io.File, size: Size, start: Size, end: Size, gap_marker: F6
   }
 }
 
-fn add_piece(edit survey: Grid, take piece: Parsed) {
-  layout = survey.layout
-  survey.add(take piece.cells)
-  if survey.size + Int(piece.bad_word is not none) > layout.size() {
+// Returns how many cells there are with this piece's, if it's sound.
+fn count_with(before: Size, piece: Parsed, layout: Layout) -> Size {
+  count = before + piece.cells.size
+  if count + Int(piece.bad_word is not none) > layout.size() {
     fail Problem.too_many(layout.size())
   }
 
   if piece.bad_word is some(word) {
-    (row, column) = (survey.size / layout.columns + 1, survey.size % layout.columns + 1)
+    (row, column) = (count / layout.columns + 1, count % layout.columns + 1)
     fail Problem.bad_height(row, column, word.first_items(30).utf8_lossy())
   }
+
+  count
+}
+
+// What the pieces so far have been added to, and how many cells they had.
+data Tally<S> { total: S, count: Size = 0 }
+
+fn Tally.add<S>(
+  edit self,
+  take piece: Parsed,
+  layout: Layout,
+  add: concurrent fn(edit S, Size, take Parsed),
+) {
+  first = @count
+  @count = count_with(first, piece, layout)
+  add(edit @total, first, piece)
 }
 
 // Also returns the first line of heights, and where that starts.
@@ -82,33 +101,48 @@ fn read_header(edit input: io.Reader) -> (Header, List<u8>, Size) {
   }
 }
 
-// Reads the file at `path`, or else standard input.
-pub fn read(path: Path?, piece_bytes: Size = 1 << 19) -> Grid {
+// Reads the file at `path`, or else standard input. It passes each piece to `add`, in order, with
+// the number of its first cell.
+pub fn fold<S: Owned>(
+  path: Path?,
+  begin: fn(Layout) -> S,
+  add: concurrent fn(edit S, Size, take Parsed),
+  piece_bytes: Size = usual_piece_bytes,
+) -> S {
   require piece_bytes > 0
 
   opened: io.File? = if path is some(name) { io.open(name) } else { io.open_stdin() }
   var input = if opened is some(file) { file.reader() } else { io.stdin() }
   (Header { layout, gap_marker }, unread, start) = read_header(edit input)
-
-  whole = if opened is some(file) and input.size() is some(size) {
+  empty = Tally { total: begin(layout) }
+  tally = if opened is some(file) and input.size() is some(size) {
     cores.fold(
       List.filled_by((size - start).ceil_div(piece_bytes), i => start + i * piece_bytes),
       :in_order,
-      Grid(layout),
+      empty,
       from => parse_range(file, size, from, min(from + piece_bytes, size), gap_marker),
-      add_piece,
+      (edit so_far, take piece) => so_far.add(piece, layout, add),
     )
   } else {
     cores.fold_stream(
       Stream { input, unread, piece_bytes },
       Stream.next,
       :in_order,
-      Grid(layout),
+      empty,
       text => heights.parse(text, gap_marker),
-      add_piece,
+      (edit so_far, take piece) => so_far.add(piece, layout, add),
     ).0
   }
 
-  if whole.size < layout.size() { fail Problem.too_few(whole.size, layout.size()) }
-  whole
+  if tally.count < layout.size() { fail Problem.too_few(tally.count, layout.size()) }
+  tally.total
+}
+
+pub fn read(path: Path?, piece_bytes: Size = usual_piece_bytes) -> Grid {
+  fold(
+    path,
+    Grid.new,
+    (edit survey, first, take piece) => survey.add(first, piece.cells),
+    piece_bytes,
+  )
 }

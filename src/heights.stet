@@ -16,8 +16,12 @@ pub const gap: Cell = 0x7fff_ffff
 
 pub const spaces = ascii_set(" \t\r\n")
 
-// `bad_word` is the word at which reading stopped, if it didn't reach the end.
-pub data Parsed { cells: Packed, bad_word: List<u8>? }
+// How many cells each of a Parsed's tops is for.
+pub const stretch = 256
+
+// `tops` has the highest cell of each stretch, which is `gap` if it has one. `bad_word` is the word
+// at which reading stopped, if it didn't reach the end.
+pub data Parsed { cells: Packed, tops: List<Cell>, bad_word: List<u8>? }
 
 // Reads any number, however it's written. Returns none unless it's a height or a gap.
 fn cell_of(word: [u8], gap_marker: F64) -> Cell? {
@@ -147,14 +151,34 @@ fn Scanner.read(edit self, edit cells: [Cell]) -> Size {
   }
 }
 
+simd fn add_tops(edit tops: List<Cell>, cells: [Cell]) {
+  var done: Size = 0
+  while done + stretch <= cells.size {
+    var highest = [Cell(bottom); 16]
+    part = cells[done..done + stretch]
+    for i in 0..stretch / 16 {
+      for k in 0..16 { highest[k] = max(highest[k], part[16 * i + k]) }
+    }
+
+    var top: Cell = bottom
+    for k in 0..16 { top = max(top, highest[k]) }
+    tops.push(top)
+    done += stretch
+  }
+
+  if cells[done..].max() is some(top) { tops.push(top) }
+}
+
 pub fn parse(text: [u8], gap_marker: F64) -> Parsed {
-  var scanner = Scanner(text, gap_marker), batch = [Cell(0); 4096], cells = Packed(text.size / 8)
+  var scanner = Scanner(text, gap_marker), batch = [Cell(0); 16 * stretch]
+  var cells = Packed(text.size / 8), tops = List<Cell>()
   loop {
     count = scanner.read(edit batch)
     cells.extend(batch[..count])
+    add_tops(edit tops, batch[..count])
     if count < batch.size {
       cells.shrink_to_fit()
-      return Parsed { cells, bad_word: scanner.bad_word.map(word => copy word) }
+      return Parsed { cells, tops, bad_word: scanner.bad_word.map(word => copy word) }
     }
   }
 }

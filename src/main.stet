@@ -2,6 +2,7 @@
 import cli
 import io
 import system
+import ./approach { Approach }
 import ./cell_list
 import ./findings { Findings }
 import ./grid { Grid }
@@ -9,6 +10,8 @@ import ./grid_file
 import ./ground_file
 import ./options { Options }
 import ./report
+import ./suspects { Sieve }
+import ./terrain { Filter }
 
 const exit_not_clear = 1
 const exit_bad_input = 2
@@ -21,6 +24,16 @@ fn read_survey(file: cli.FileOrDash) -> Grid {
   grid_file.read(file.path()) catch e { fail Failure.bad_input("{e}") }
 }
 
+fn sift_survey(file: cli.FileOrDash, filter: Filter, plan: Approach) -> Sieve {
+  grid_file.fold(
+    file.path(),
+    layout => findings.sieve_for(layout, filter, plan),
+    Sieve.add,
+  ) catch e {
+    fail Failure.bad_input("{e}")
+  }
+}
+
 fn print(bytes: [u8]) {
   io.with_stdout(add => add(bytes)) catch e {
     fail Failure.output_lost("the output is incomplete: {e}")
@@ -30,7 +43,7 @@ fn print(bytes: [u8]) {
 fn run(given: Options) -> u8 {
   match given.command {
     :obstacles(file, request) => {
-      found = Findings(read_survey(file), given.filter(), request.approach())
+      found = Findings(sift_survey(file, given.filter(), request.approach()), given.filter())
       if request.cells {
         cell_list.write(found, print)
 

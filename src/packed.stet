@@ -78,6 +78,27 @@ pub fn Packed.shrink_to_fit(edit self) {
   @highs.shrink_to_fit()
 }
 
+// A copy of the cells from `start`, which begins a block, up to `end`.
+pub fn Packed.part(self, start: Size, end: Size) -> Packed {
+  require start % block == 0, start <= end <= @size
+
+  (first, last) = (start / block, end.ceil_div(block))
+  var part = Packed {
+    size: end - start,
+    heads: copy @heads[first..last],
+    lows: copy @lows[first..last],
+  }
+
+  part.highs.reserve_exact(part.heads.count(head => head <= first_wide))
+  for edit head in part.heads {
+    if head > first_wide { continue }
+    part.highs.push(@highs[first_wide - head])
+    head = i32(first_wide + 1 - part.highs.size)
+  }
+
+  part
+}
+
 inline fn Packed.read_block(self, number: Size, edit out: [Cell]) {
   require out.size == block
 

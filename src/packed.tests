@@ -26,6 +26,10 @@ test "any part reads back as it was packed" (seed: u32) {
     var out = List<Cell>.filled(end - first, 0)
     packed.read(first, edit out)
     expect out == cells[first..end]
+
+    out.fill(0)
+    packed.part(first.round_down(block), end).read(first % block, edit out)
+    expect out == cells[first..end]
   }
 }
 

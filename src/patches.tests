@@ -2,7 +2,7 @@ import random
 import ./approach { Approach, Point }
 import ./heights { gap }
 import ./plain { Finding }
-import ./scenes { any_approach, any_filter, any_survey, grid_of, survey_of }
+import ./scenes { any_approach, any_filter, any_survey, findings_of, survey_of }
 import ./terrain
 import ./units { meter }
 
@@ -54,7 +54,7 @@ test "the patches are the plain version's" (seed: u32) {
   var rng = random.new(seed)
   survey = any_survey(edit rng, 24)
   (filter, plan) = (any_filter(edit rng), any_approach(edit rng, survey.layout))
-  expect find(Findings(grid_of(survey), filter, plan))
+  expect find(findings_of(survey, filter, plan))
     == plain_patches(plain.findings(survey, filter, plan))
 }
 
@@ -65,6 +65,6 @@ test "so are tangled ones, which join far from where they began" (seed: u32) {
   filter = terrain.Filter { window: 5 * meter, allowance: 30, roughness: 30 }
   (from, to) = (Point { east: 0, north: 8 * meter }, Point { east: 16 * meter, north: 8 * meter })
   plan = Approach { from, to, height: 100, slope: 0, half_width: 8 * meter, splay: 0 }
-  expect find(Findings(grid_of(survey), filter, plan))
+  expect find(findings_of(survey, filter, plan))
     == plain_patches(plain.findings(survey, filter, plan))
 }

@@ -1,11 +1,13 @@
 // Surveys for the tests.
 import random
 import ./approach { Approach, Point }
+import ./findings { Findings }
 import ./grid { Grid }
 import ./header { CellSize, Layout }
 import ./heights { Cell, gap }
 import ./packed { Packed }
 import ./plain { Survey }
+import ./suspects { Sieve }
 import ./terrain { Filter }
 import ./units { Percent, highest_cm, lowest_cm, meter }
 
@@ -20,8 +22,28 @@ pub fn survey_of(columns: Int, rows: Int, cell: CellSize, height: fn(Int, Int) -
 // The parts end at all kinds of places in the rows.
 pub fn grid_of(survey: Survey) -> Grid {
   var whole = Grid(survey.layout)
-  for part in survey.cells.chunks(survey.cells.size / 5 + 3) { whole.add(Packed.of(part)) }
+  size = survey.cells.size / 5 + 3
+  for first in 0..survey.cells.size by size {
+    whole.add(first, Packed.of(survey.cells[first..].first_items(size)))
+  }
+
   whole
+}
+
+// Passes the survey to a sieve, in about as many pieces as are asked for.
+pub fn sift(survey: Survey, take sieve: Sieve, pieces: Int = 5) -> Sieve {
+  size = survey.cells.size / pieces + 3
+  var text = List<u8>.filled(size * heights.widest_word, 0)
+  for first in 0..survey.cells.size by size {
+    bytes = heights.put_words(edit text, survey.cells[first..].first_items(size))
+    sieve.add(first, heights.parse(text[..bytes], -9999.0))
+  }
+
+  sieve
+}
+
+pub fn findings_of(survey: Survey, filter: Filter, plan: Approach) -> Findings {
+  Findings(sift(survey, findings.sieve_for(survey.layout, filter, plan)), filter)
 }
 
 // A rough hillside with clumps of growth, and perhaps gaps and the most extreme heights.

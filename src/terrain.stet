@@ -51,10 +51,13 @@ pub fn tile_side(filter: Filter, layout: Layout) -> Size {
   max(512, 2 * filter.widest_radius(layout.cell))
 }
 
-// The cells that an area's ground depends on. A maximum looks one radius away, at minimums that
-// look one radius farther.
+// How far away a cell can be and still change another's ground. A maximum looks one radius away, at
+// minimums that look one radius farther.
+pub fn margin(filter: Filter, layout: Layout) -> Size { 2 * filter.widest_radius(layout.cell) }
+
+// The cells that an area's ground depends on.
 pub fn reach(filter: Filter, layout: Layout, area: Area) -> Area {
-  area.grown(2 * filter.widest_radius(layout.cell)).within(layout.area())
+  area.grown(margin(filter, layout)).within(layout.area())
 }
 
 // No window is centered on a gap, just as none is centered off the grid. One that was could hold

@@ -1,0 +1,74 @@
+import random
+import ./approach { Approach, Point }
+import ./plain
+import ./scenes { sift, survey_of }
+import ./units { Percent, meter }
+
+// A long, rough field with a few posts and gaps, under an approach that runs either way along it.
+fn any_field(edit rng: random.Rng) -> (plain.Survey, Approach) {
+  (columns, rows, noise) = (200 + rng.below(700), 1 + rng.below(16), 1 + rng.below(400))
+  var survey = survey_of(columns, rows, meter, (_, _) => rng.below(noise))
+  for _ in 0..rng.below(8) {
+    survey.cells[rng.below(survey.cells.size)] = [gap, 2000, Cell(rng.below(800))][rng.below(3)]
+  }
+
+  ends = [rng.below(100), columns - rng.below(100)].map(x => Point {
+    east: x * meter,
+    north: rng.below(rows) * meter,
+  })
+
+  near = rng.below(2)
+  plan = Approach {
+    from: ends[near],
+    to: ends[1 - near],
+    height: noise - 1 - rng.below(3),
+    slope: Percent.units(rng.below(2000)),
+    half_width: (1 + rng.below(8)) * meter,
+    splay: 1,
+  }
+
+  (survey, plan)
+}
+
+fn cells_of(spans: [Span]) -> List<(Int, Int)> {
+  spans.flat_map(span => List.filled_by(span.end - span.first, i => (span.first + i, span.row)))
+}
+
+test "it finds each cell that isn't clear, and keeps all that are near one that's too high" (
+  seed: u32,
+) {
+  var rng = random.new(seed)
+  (survey, plan) = any_field(edit rng)
+  (layout, margin) = (survey.layout, [1, 2, 5, 40, 200][rng.below(5)])
+  (slope, found, kept) = sift(survey, Sieve(layout, plan, margin), 1 + rng.below(40)).finish()
+
+  var pierced = List<(Int, Int)>(), gaps = List<(Int, Int)>(), under = 0
+  for y in 0..layout.rows {
+    (first, end) = slope.columns_under(y)
+    for x in first..end {
+      cell = survey.cells[y * layout.columns + x]
+      under += 1
+      if cell == gap { gaps.push((x, y)) } else if cell > slope.limit(x, y) { pierced.push((x, y)) }
+    }
+  }
+
+  expect (cells_of(found.pierced), cells_of(found.gaps), found.under) == (pierced, gaps, under)
+  for (x, y) in pierced {
+    (first, end) = (max(x - margin, 0), min(x + margin + 1, layout.columns))
+    for row in max(y - margin, 0)..min(y + margin + 1, layout.rows) {
+      expect kept.cells(row, first, end) == survey.cells.chunk(row, layout.columns)[first..end]
+    }
+  }
+}
+
+test "what's far from any such cell isn't kept" {
+  survey = survey_of(900, 30, meter, (x, y) => if (x, y) == (450, 15) { 900 } else { 0 })
+  (from, to) =
+    (Point { east: 0, north: 15 * meter }, Point { east: 900 * meter, north: 15 * meter })
+  plan = Approach { from, to, height: 100, slope: 0, half_width: 15 * meter, splay: 0 }
+  (_, _, kept) = sift(survey, Sieve(survey.layout, plan, 4), 30).finish()
+  expect kept.cells(15, 449, 452) == [0, 900, 0]
+  expect (kept.cells(15, 0, 300) + kept.cells(5, 0, 900) + kept.cells(25, 0, 900)).all(
+    cell => cell == gap
+  )
+}
