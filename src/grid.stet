@@ -1,4 +1,5 @@
 // A grid of heights.
+import ./area { Area }
 import ./header { Layout }
 import ./heights { Cell, gap }
 import ./packed { Packed }
@@ -36,6 +37,22 @@ pub fn Grid.read(self, row: Int, column: Int, edit out: [Cell]) {
   }
 
   if filled - origin < out.size { out[filled - origin..].fill(gap) }
+}
+
+// Calls `visit` with the part that has a cell of a row, and where that and the next few are in it.
+inline fn Grid.find(self, row: Int, area: Area, visit: fn(Packed, Size, Size)) {
+  if not (0 <= row < min(@layout.rows, area.end())) { return }
+  first = row * @layout.columns + max(area.left, 0)
+  number = max(@starts.partition_point(start => start <= first) - 1, 0)
+  part = @parts.get(number) else return
+  from = min(max(first - @starts[number], 0), part.size)
+  visit(part, from, min(from + area.width, part.size))
+}
+
+// The rows of a narrow area are far apart in memory, so this fetches those after `row` early.
+pub fn Grid.look_ahead(self, area: Area, row: Int) {
+  @find(row + 6, area, (part, from, to) => part.prefetch(from, to))
+  @find(row + 3, area, (part, from, to) => part.prefetch_wide(from, to))
 }
 
 pub fn Grid.cells(self, row: Int, first: Int, end: Int) -> List<Cell> {

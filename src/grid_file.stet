@@ -6,8 +6,8 @@ import ./header { Header, Layout }
 import ./heights { Parsed, spaces }
 import ./units
 
-// A piece's text stays in a core's cache, between being read and being parsed.
-const usual_piece_bytes = 1 << 19
+const usual_piece_bytes = 1 << 21
+const parts_in_piece = 16
 
 // Rows and columns count from 1 here, as people read them.
 pub type Problem =
@@ -46,20 +46,40 @@ fn Stream.next(edit self) -> List<u8>? {
   if piece.is_empty() { none } else { piece }
 }
 
-// Parses the words that start from `start` up to `end`, in a file of `size` bytes.
-fn parse_range(file: io.File, size: Size, start: Size, end: Size, gap_marker: F64) -> Parsed {
+// Reads the whole words that start from `start` up to `end`, in a file of `size` bytes. Returns
+// where they start and end in `buffer`.
+fn read_words(
+  file: io.File,
+  size: Size,
+  start: Size,
+  end: Size,
+  edit buffer: List<u8>,
+) -> (Size, Size) {
   require 0 < start < end <= size
 
   // The byte before the range says whether a word runs into it, and its last word may run out.
   var extra = 64
   loop {
-    stop = min(end + extra, size)
-    text = file.read_exact(start - 1, stop - start + 1) else fail file.error(:busy)
-    first = text[..end - start].find_in(spaces) else return heights.parse([], gap_marker)
-    last = end - start + text[end - start..].find_in_or_end(spaces)
-    if last < text.size or stop == size { return heights.parse(text[first..last], gap_marker) }
+    count = min(end + extra, size) - start + 1
+    buffer.grow_to(count, 0)
+    if file.read_at(start - 1, edit buffer[..count]) < count { fail file.error(:busy) }
+    first = buffer[..end - start].find_in(spaces) else return (0, 0)
+    last = end - start + buffer[end - start..count].find_in_or_end(spaces)
+    if last < count or end + extra >= size { return (first, last) }
     extra *= 4
   }
+}
+
+// The piece is read in parts, so that each is still in the core's cache when it's parsed.
+fn parse_piece(file: io.File, size: Size, start: Size, bytes: Size, gap_marker: F64) -> Parsed {
+  (end, part) = (min(start + bytes, size), bytes.ceil_div(parts_in_piece))
+  var parser = heights.Parser(gap_marker, end - start), buffer = List<u8>()
+  for from in start..end by part {
+    (first, last) = read_words(file, size, from, min(from + part, end), edit buffer)
+    parser.add(buffer[first..last])
+  }
+
+  parser.finish()
 }
 
 // Returns how many cells there are with this piece's, if it's sound.
@@ -120,12 +140,12 @@ pub fn fold<S: Owned>(
       List.filled_by((size - start).ceil_div(piece_bytes), i => start + i * piece_bytes),
       :in_order,
       empty,
-      from => parse_range(file, size, from, min(from + piece_bytes, size), gap_marker),
+      from => parse_piece(file, size, from, piece_bytes, gap_marker),
       (edit so_far, take piece) => so_far.add(piece, layout, add),
     )
   } else {
     cores.fold_stream(
-      Stream { input, unread, piece_bytes },
+      Stream { input, unread, piece_bytes: piece_bytes.ceil_div(4) },
       Stream.next,
       :in_order,
       empty,

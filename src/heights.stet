@@ -169,18 +169,48 @@ simd fn add_tops(edit tops: List<Cell>, cells: [Cell]) {
   if cells[done..].max() is some(top) { tops.push(top) }
 }
 
-pub fn parse(text: [u8], gap_marker: F64) -> Parsed {
-  var scanner = Scanner(text, gap_marker), batch = [Cell(0); 16 * stretch]
-  var cells = Packed(text.size / 8), tops = List<Cell>()
+// Reads texts one after another, each of whole words. Their cells are packed a batch at a time.
+pub type Parser {
+  gap_marker: F64,
+  parsed: Parsed,
+  batch: [Cell; 8 * stretch] = [0; 8 * stretch],
+  count: Size = 0,
+} where count <= batch.size
+
+// `bytes` is how much text is expected.
+pub fn Parser.new(gap_marker: F64, bytes: Size) -> Parser {
+  Parser { gap_marker, parsed: Parsed { cells: Packed(bytes / 8), tops: [], bad_word: none } }
+}
+
+fn Parser.pack(edit self) {
+  @parsed.cells.extend(@batch[..@count])
+  add_tops(edit @parsed.tops, @batch[..@count])
+  @count = 0
+}
+
+pub fn Parser.add(edit self, text: [u8]) {
+  if @parsed.bad_word is not none { return }
+  var scanner = Scanner(text, @gap_marker)
   loop {
-    count = scanner.read(edit batch)
-    cells.extend(batch[..count])
-    add_tops(edit tops, batch[..count])
-    if count < batch.size {
-      cells.shrink_to_fit()
-      return Parsed { cells, tops, bad_word: scanner.bad_word.map(word => copy word) }
-    }
+    @count += scanner.read(edit @batch[@count..])
+    if @count < @batch.size { break }
+    @pack()
   }
+
+  @parsed.bad_word = scanner.bad_word.map(word => copy word)
+}
+
+pub fn Parser.finish(take self) -> Parsed {
+  var parser = self
+  parser.pack()
+  parser.parsed.cells.shrink_to_fit()
+  parser.parsed
+}
+
+pub fn parse(text: [u8], gap_marker: F64) -> Parsed {
+  var parser = Parser(gap_marker, text.size)
+  parser.add(text)
+  parser.finish()
 }
 
 // Appends centimeters as meters, with two decimal places.

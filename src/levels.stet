@@ -53,6 +53,7 @@ pub simd fn load<T: Number>(survey: Grid, area: Area, level_of: fn(Cell) -> T) -
   var cells = List.filled(area.width.round_up(lanes), gap)
   var plane = Plane<T>.blank(area)
   for i in 0..area.height {
+    survey.look_ahead(area, area.top + i)
     survey.read(area.top + i, area.left, edit cells[..area.width])
     convert(edit plane.cells.chunk(i, cells.size), cells, level_of)
   }

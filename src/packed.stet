@@ -104,18 +104,31 @@ inline fn Packed.read_block(self, number: Size, edit out: [Cell]) {
 
   head = @heads[number]
   low = @lows[number]
-  var cells = [i32(0); block]
   if head > first_wide {
-    for k in 0..block { cells[k] = head +% i32(low[k]) }
+    for k in 0..block { out[k] = head +% i32(low[k]) }
   } else {
     high = @highs[first_wide - head]
+    var cells = [i32(0); block]
     for k in 0..block { cells[k] = (i32(high[k]) << 8) | i32(low[k]) }
     for k in 0..block {
       cells[k] = if cells[k] == wide_gap { gap } else { cells[k] }
     }
-  }
 
-  for k in 0..block { out[k] = cells[k] }
+    for k in 0..block { out[k] = cells[k] }
+  }
+}
+
+// Starts to bring some cells into the cache.
+pub inline fn Packed.prefetch(self, start: Size, end: Size) {
+  for number in start / block..end / block + 2 by 2 { @lows.prefetch(number) }
+  for number in start / block..end / block + 16 by 16 { @heads.prefetch(number) }
+}
+
+// The same for the other bytes of any wide blocks, which can be found once that's done.
+pub inline fn Packed.prefetch_wide(self, start: Size, end: Size) {
+  for head in @heads[start / block..end.ceil_div(block)] {
+    @highs.prefetch(max(first_wide - head, 0))
+  }
 }
 
 // Fills `out` with the cells from `start` on.
