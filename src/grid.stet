@@ -19,8 +19,8 @@ pub fn Grid.add(edit self, start: Size, take part: Packed) {
 }
 
 // Fills `out` with a row's cells, from `column` on. Any that are off the grid are gaps.
-pub fn Grid.read(self, row: Int, column: Int, edit out: [Cell]) {
-  if not (0 <= row < @layout.rows) { return out.fill(gap) }
+pub fn Grid.read_as<T: Number>(self, row: Int, column: Int, edit out: [T], convert: fn(Cell) -> T) {
+  if not (0 <= row < @layout.rows) { return out.fill(convert(gap)) }
 
   // These count from the grid's first cell.
   origin = row * @layout.columns + column
@@ -31,12 +31,16 @@ pub fn Grid.read(self, row: Int, column: Int, edit out: [Cell]) {
     if start >= end { break }
     (from, to) = (max(start, first), min(start + @parts[number].size, end))
     if from >= to { continue }
-    if filled < from { out[filled - origin..from - origin].fill(gap) }
-    @parts[number].read(from - start, edit out[from - origin..to - origin])
+    if filled < from { out[filled - origin..from - origin].fill(convert(gap)) }
+    @parts[number].read_as(from - start, edit out[from - origin..to - origin], convert)
     filled = to
   }
 
-  if filled - origin < out.size { out[filled - origin..].fill(gap) }
+  if filled - origin < out.size { out[filled - origin..].fill(convert(gap)) }
+}
+
+pub fn Grid.read(self, row: Int, column: Int, edit out: [Cell]) {
+  @read_as(row, column, edit out, cell => cell)
 }
 
 // Calls `visit` with the part that has a cell of a row, and where that and the next few are in it.

@@ -8,7 +8,7 @@ import ./units { Height, lowest_cm }
 pub const bottom = lowest_cm - 1
 
 // A height in centimeters, `gap` or `bottom`. It's an i32 so that a vector holds many.
-pub type Cell = i32 where it >= bottom
+pub type Cell = i32
 
 // What a grid holds for a cell that wasn't surveyed. It's above every height, so that a minimum
 // passes over it, and code that forgot about gaps would see an obstacle and not clear air.

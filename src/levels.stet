@@ -4,7 +4,7 @@
 // The type's top level stands for a gap, so that a minimum passes over it.
 import ./area { Area }
 import ./grid { Grid }
-import ./heights { Cell, gap }
+import ./heights { Cell }
 import ./windows { Plane, lanes }
 
 pub trait Level {
@@ -36,26 +36,18 @@ pub inline fn is_drop<T: Number>(before: T, after: T, allowed: T) -> Bool {
   after < max(before, allowed) - allowed
 }
 
-inline fn convert<T: Number>(edit out: [T], cells: [Cell], level_of: fn(Cell) -> T) {
-  require cells.size >= out.size
-
-  var at: Size = 0
-  while at + lanes <= out.size {
-    var row: [T; lanes] = [0; lanes]
-    for k in 0..lanes { row[k] = level_of(cells[at + k]) }
-    for k in 0..lanes { out[at + k] = row[k] }
-    at += lanes
-  }
-}
-
-// Reads an area of the survey. Any cells that are added to make it wider count as gaps.
-pub simd fn load<T: Number>(survey: Grid, area: Area, level_of: fn(Cell) -> T) -> Plane<T> {
-  var cells = List.filled(area.width.round_up(lanes), gap)
-  var plane = Plane<T>.blank(area)
-  for i in 0..area.height {
-    survey.look_ahead(area, area.top + i)
-    survey.read(area.top + i, area.left, edit cells[..area.width])
-    convert(edit plane.cells.chunk(i, cells.size), cells, level_of)
+// Reads an area of the survey, and then has at least `spare` columns of zeros.
+pub simd fn load<T: Number>(
+  survey: Grid,
+  area: Area,
+  spare: Size,
+  level_of: fn(Cell) -> T,
+) -> Plane<T> {
+  var plane = Plane<T>.blank(Area { ..area, width: area.width + spare })
+  for y in area.top..area.end() {
+    at = plane.area.index(area.left, y)
+    survey.look_ahead(area, y)
+    survey.read_as(y, area.left, edit plane.cells[at..at + area.width], level_of)
   }
 
   plane

@@ -99,23 +99,24 @@ pub fn Packed.part(self, start: Size, end: Size) -> Packed {
   part
 }
 
-inline fn Packed.read_block(self, number: Size, edit out: [Cell]) {
+inline fn Packed.read_block<T: Number>(self, number: Size, edit out: [T], convert: fn(Cell) -> T) {
   require out.size == block
 
   head = @heads[number]
   low = @lows[number]
+  var cells = [i32(0); block], converted: [T; block] = [0; block]
   if head > first_wide {
-    for k in 0..block { out[k] = head +% i32(low[k]) }
+    for k in 0..block { cells[k] = head +% i32(low[k]) }
   } else {
     high = @highs[first_wide - head]
-    var cells = [i32(0); block]
     for k in 0..block { cells[k] = (i32(high[k]) << 8) | i32(low[k]) }
     for k in 0..block {
       cells[k] = if cells[k] == wide_gap { gap } else { cells[k] }
     }
-
-    for k in 0..block { out[k] = cells[k] }
   }
+
+  for k in 0..block { converted[k] = convert(cells[k]) }
+  for k in 0..block { out[k] = converted[k] }
 }
 
 // Starts to bring some cells into the cache.
@@ -132,25 +133,27 @@ pub inline fn Packed.prefetch_wide(self, start: Size, end: Size) {
 }
 
 // Fills `out` with the cells from `start` on.
-pub simd fn Packed.read(self, start: Size, edit out: [Cell]) {
+pub simd fn Packed.read_as<T: Number>(self, start: Size, edit out: [T], convert: fn(Cell) -> T) {
   require start + out.size <= @size
 
-  var number = start / block, done: Size = 0, part = [Cell(0); block]
+  var number = start / block, done: Size = 0, part: [T; block] = [0; block]
   if start % block > 0 {
     done = min(block - start % block, out.size)
-    @read_block(number, edit part)
+    @read_block(number, edit part, convert)
     out[..done].copy_from(part[start % block..start % block + done])
     number += 1
   }
 
   while done + block <= out.size {
-    @read_block(number, edit out[done..done + block])
+    @read_block(number, edit out[done..done + block], convert)
     number += 1
     done += block
   }
 
   if done < out.size {
-    @read_block(number, edit part)
+    @read_block(number, edit part, convert)
     out[done..].copy_from(part[..out.size - done])
   }
 }
+
+pub fn Packed.read(self, start: Size, edit out: [Cell]) { @read_as(start, edit out, cell => cell) }

@@ -5,13 +5,14 @@
 // tree goes all at once. So a cell's ground is lowered only by a step that drops it farther than
 // the slope allowance can explain.
 import ./area { Area }
-import ./bounds { Bounds }
 import ./grid { Grid }
 import ./header { CellSize, Layout }
 import ./heights { Cell, gap }
 import ./levels { Level }
+import ./narrow_steps { Progress }
 import ./sketch { Sketch }
 import ./units { Length, Percent, centimeter, highest_cm, lowest_cm, one_in_one }
+import ./wide_steps
 import ./windows { Plane, lanes }
 
 // No two heights are farther apart than this.
@@ -23,7 +24,7 @@ pub type Drop = Int where 0 <= it <= greatest_drop
 // The last window is at least `window` wide. A drop within `roughness` is never taken for growth.
 pub data Filter { window: Length, allowance: Percent, roughness: Drop }
 
-data Step { radius: Size, allowed_drop: Drop }
+pub data Step { radius: Size, allowed_drop: Drop }
 
 fn Filter.widest_radius(self, cell: CellSize) -> Size {
   max((@window - cell).ceil_div(2 * cell), 1)
@@ -60,122 +61,11 @@ pub fn reach(filter: Filter, layout: Layout, area: Area) -> Area {
   area.grown(margin(filter, layout)).within(layout.area())
 }
 
-// No window is centered on a gap, just as none is centered off the grid. One that was could hold
-// nothing but the tree at the gap's edge, and would keep it as ground.
-inline fn leave_out_gaps<T: Level + Number>(edit out: [T], minimums: [T], surface: [T]) {
-  require minimums.size >= out.size, surface.size >= out.size
-
-  var at: Size = 0
-  while at + lanes <= out.size {
-    var row: [T; lanes] = [0; lanes]
-    for k in 0..lanes {
-      row[k] = if surface[at + k] == levels.top<T>() { 0 } else { minimums[at + k] }
-    }
-
-    for k in 0..lanes { out[at + k] = row[k] }
-    at += lanes
-  }
-}
-
-// A vector of cells, partway through the steps. `opened` is what the last window left of them.
-data Progress<T> { ground: [T; lanes], opened: [T; lanes] }
-
-// Takes some steps from the first on, for every cell of an area. Each step's minimums come from the
-// last one's, and the area should be small enough for all of them to stay in the cache.
-simd fn take_narrow_steps<T: Level + Number>(
-  survey: Grid,
-  steps: [Step],
-  area: Area,
-  base: Cell,
-  has_gaps: Bool,
-) -> List<Progress<T>> {
-  vectors = area.width.ceil_div(lanes)
-  around = area.grown(2 * steps[steps.size - 1].radius)
-  var minimums = levels.load(survey, around, cell => levels.of<T>(cell, base))
-  var progress = List<Progress<T>>()
-  progress.reserve_exact(vectors * area.height)
-  for y in area.top..area.end() {
-    cells = minimums.row(y, area.left, vectors * lanes)
-    for at in 0..cells.size by lanes {
-      var row: [T; lanes] = [0; lanes]
-      row.copy_from(cells[at..at + lanes])
-      progress.push(Progress { ground: row, opened: row })
-    }
-  }
-
-  surface = if has_gaps { copy minimums } else { Plane<T> { area, cells: [] } }
-  var centers = copy surface, radius = 0
-  for step in steps {
-    minimums.widen_minimums(radius, step.radius)
-    radius = step.radius
-    if has_gaps {
-      centers.area = minimums.area
-      first = minimums.area.index(minimums.area.left, area.top - radius)
-      end = minimums.area.index(minimums.area.left, area.end() + radius)
-      shift = surface.area.index(minimums.area.left, minimums.area.top)
-      leave_out_gaps(
-        edit centers.cells[first..end],
-        minimums.cells[first..],
-        surface.cells[first + shift..],
-      )
-    }
-
-    allowed = T.capped(u32(step.allowed_drop))
-    used = if has_gaps { centers } else { minimums }
-    used.each_maximum(area, radius, (y, x, now) => {
-      edit cells = progress[y * vectors + x / lanes]
-      for k in 0..lanes {
-        cells.ground[k] = if levels.is_drop(cells.opened[k], now[k], allowed) {
-          now[k]
-        } else {
-          cells.ground[k]
-        }
-      }
-
-      cells.opened = now
-    })
-  }
-
-  progress
-}
-
-// What one window leaves of an area, worked out from the survey alone.
-simd fn opening<T: Level + Number>(survey: Grid, area: Area, radius: Size, base: Cell) -> Plane<T> {
-  around = area.grown(2 * radius).within(survey.layout.area())
-  depths = levels.load(
-    survey,
-    Area { ..around, width: around.width + lanes },
-    cell => levels.depth<T>(cell, base),
-  )
-  levels.opening(depths, depths, around, area, radius, radius)
-}
-
-// Takes one step for part of `lowered`, and sets each cell that it lowers.
-simd fn take_wide_step<T: Level + Number>(
-  survey: Grid,
-  last: Step,
-  step: Step,
-  part: Area,
-  base: Cell,
-  edit lowered: Plane<T>,
-) {
-  before = opening<T>(survey, part, last.radius, base)
-  after = opening<T>(survey, part, step.radius, base)
-  allowed = T.capped(u32(step.allowed_drop))
-  for y in part.top..part.end() {
-    (was, now) = (before.row(y, part.left, part.width), after.row(y, part.left, part.width))
-    at = lowered.area.index(part.left, y)
-    edit out = lowered.cells[at..at + part.width]
-    for i in 0..out.size {
-      out[i] = if levels.is_drop(was[i], now[i], allowed) { now[i] } else { out[i] }
-    }
-  }
-}
-
-// Turns one row's levels back into heights. `row` starts as the surface, which has the gaps.
-// `lowered` is the same row from the wide steps, or is empty. Returns whether any cell went up.
+// Turns one row's levels back into heights. `lowered` is the same row from the wide steps, or is
+// empty. Returns whether any cell is above the surface.
 inline fn finish_row<T: Level + Number>(
   edit row: [Cell],
+  surface: [T],
   progress: [Progress<T>],
   lowered: [T],
   base: Cell,
@@ -190,92 +80,72 @@ inline fn finish_row<T: Level + Number>(
       }
     }
 
-    edit out = row[i * lanes..i * lanes + lanes]
+    own = surface[i * lanes..i * lanes + lanes]
+    for k in 0..lanes { is_raised |= ground[k] > own[k] }
     var found = [i32(0); lanes]
     for k in 0..lanes {
-      found[k] = if out[k] == gap { gap } else { base +% ground[k].centimeters() }
+      found[k] = if own[k] == levels.top<T>() { gap } else { base +% ground[k].centimeters() }
     }
 
-    for k in 0..lanes { is_raised |= found[k] > out[k] }
+    edit out = row[i * lanes..i * lanes + lanes]
     for k in 0..lanes { out[k] = found[k] }
   }
 
   is_raised
 }
 
-// How the work is divided, which changes no answer. Steps up to `narrow_radius` are taken together,
-// for `strip_height` rows at a time.
-pub data Tuning { narrow_radius: Size = 32, strip_height: Size = 256 }
-
 simd fn each_row_as<T: Level + Number>(
   survey: Grid,
   steps: [Step],
+  narrow: Size,
   coarse: Sketch,
   area: Area,
   base: Cell,
-  tuning: Tuning,
   visit: fn([Cell]),
 ) {
-  narrow = steps.count(step => step.radius <= tuning.narrow_radius)
+  lowered = wide_steps.lowered<T>(survey, coarse, steps[narrow - 1..], area, base)
   width = area.width.round_up(lanes)
-  var lowered = Plane<T> { area: Area { ..area, width }, cells: [] }
-  if narrow < steps.size {
-    cells = area.grown(2 * steps[steps.size - 1].radius).within(survey.layout.area())
-    limits = Bounds<T>.new(coarse, area, cells, base)
-    for i in narrow..steps.size {
-      (last, step) = (steps[i - 1], steps[i])
-      for part in limits.parts_to_check(
-        last.radius,
-        step.radius,
-        T.capped(u32(step.allowed_drop)),
-      ) {
-        lowered.cells.grow_to(lowered.area.size(), levels.top<T>())
-        take_wide_step(survey, last, step, part, base, edit lowered)
-      }
-    }
-  }
-
   var row = List.filled(width, gap)
-  for top in area.top..area.end() by tuning.strip_height {
-    strip = Area { ..area, top, height: min(tuning.strip_height, area.end() - top) }
-    around = strip.grown(2 * steps[narrow - 1].radius)
-    inside = around.within(survey.layout.area())
-    has_gaps = inside != around or coarse.summary(inside).has_gap
-    progress = take_narrow_steps<T>(survey, steps[..narrow], strip, base, has_gaps)
-    for i in 0..strip.height {
-      survey.read(top + i, area.left, edit row[..area.width])
-      wide = if lowered.cells.is_empty() {
-        lowered.cells[..]
+  narrow_steps.each_row<T>(
+    survey,
+    steps[..narrow],
+    Area { ..area, width },
+    base,
+    (y, surface, progress) => {
+      wide = if lowered is some(plane) {
+        plane.row(area.top + y, area.left, width)
       } else {
-        lowered.row(top + i, area.left, width)
+        surface[..0]
       }
 
-      is_raised = finish_row(edit row, progress.chunk(i, width / lanes), wide, base)
+      is_raised = finish_row(edit row, surface, progress, wide, base)
       if is_raised { panic("an opening never raises a cell") }
       visit(row)
-    }
-  }
+    },
+  )
 }
 
 fn fits_16_bits(found: sketch.Summary) -> Bool { Int(found.highest) - found.lowest < 0xffff }
 
-// Calls `visit` with the ground in each row of an area, filled out with gaps to a whole number of
-// vectors. `coarse` has to cover the area's reach.
+// Calls `visit` with the ground in each row of an area, filled out to a whole number of vectors.
+// `coarse` has to cover the area's reach. `narrow_radius` says which steps count as narrow, which
+// changes no answer.
 pub fn each_ground_row(
   survey: Grid,
   filter: Filter,
   coarse: Sketch,
   area: Area,
-  tuning: Tuning = Tuning {},
+  narrow_radius: Size = narrow_steps.widest_radius,
   visit: fn([Cell]),
 ) {
   steps = filter.steps(survey.layout.cell)
+  narrow = steps.count(step => step.radius <= narrow_radius)
   found = coarse.summary(reach(filter, survey.layout, area))
   base = min(found.lowest, highest_cm)
   if fits_16_bits(found) {
-    each_row_as<u16>(survey, steps, coarse, area, base, tuning, visit)
+    each_row_as<u16>(survey, steps, narrow, coarse, area, base, visit)
   } else {
-    each_row_as<u32>(survey, steps, coarse, area, base, tuning, visit)
+    each_row_as<u32>(survey, steps, narrow, coarse, area, base, visit)
   }
 }
 
@@ -289,15 +159,16 @@ pub fn Widest.new(survey: Grid, filter: Filter, coarse: Sketch, area: Area) -> W
   found = coarse.summary(reach(filter, layout, area))
   base = min(found.lowest, highest_cm)
   opened = if fits_16_bits(found) {
-    narrow = opening<u16>(survey, area, radius, base)
+    narrow = wide_steps.opening<u16>(survey, area, radius, base)
     Plane { area: narrow.area, cells: narrow.cells.map(u32) }
   } else {
-    opening<u32>(survey, area, radius, base)
+    wide_steps.opening<u32>(survey, area, radius, base)
   }
 
   around = area.grown(radius).within(layout.area())
   gaps: Plane<u16>? = if coarse.summary(around).has_gap {
-    levels.load<u16>(survey, around, cell => if cell == gap { 1 } else { 0 }).maximums(area, radius)
+    levels.load<u16>(survey, around, 0, cell => if cell == gap { 1 } else { 0 })
+      .maximums(area, radius)
   } else {
     none
   }

@@ -11,10 +11,17 @@ test "the windows double, and the last is just wide enough" {
   expect usual.steps(30 * meter).map(step => step.radius) == [1]
 }
 
-fn ground_in(survey: Grid, filter: Filter, area: Area, tuning: Tuning = Tuning {}) -> List<Cell> {
+fn ground_in(survey: Grid, filter: Filter, area: Area, narrow_radius: Size = 32) -> List<Cell> {
   var cells = List<Cell>()
   coarse = Sketch(survey, reach(filter, survey.layout, area))
-  each_ground_row(survey, filter, coarse, area, tuning, row => cells.extend(row[..area.width]))
+  each_ground_row(
+    survey,
+    filter,
+    coarse,
+    area,
+    narrow_radius,
+    row => cells.extend(row[..area.width]),
+  )
   cells
 }
 
@@ -46,9 +53,9 @@ test "every height matches the plain version's, however the work is divided" (se
   var rng = random.new(seed)
   (survey, filter) = (any_survey(edit rng, 24), any_filter(edit rng))
   (layout, area) = (survey.layout, any_area(edit rng, survey.layout))
-  tuning = Tuning { narrow_radius: [1, 8, 32][rng.below(3)], strip_height: 5 + rng.below(24) }
+  narrow_radius = [1, 8, 32][rng.below(3)]
   expected = plain.estimate(survey, filter)
-  expect plain.heights_of(ground_in(grid_of(survey), filter, area, tuning))
+  expect plain.heights_of(ground_in(grid_of(survey), filter, area, narrow_radius))
     == part_of(expected.ground, layout, area)
 
   near = plain.near_gaps(survey, expected.radius)
@@ -67,8 +74,8 @@ test "so does the ground in a larger survey, where wide windows are mostly ruled
   var rng = random.new(seed)
   survey = any_survey(edit rng, 72, widest_clump: 40)
   filter = Filter { ..any_filter(edit rng), window: (18 + rng.below(60)) * survey.layout.cell }
-  area = any_area(edit rng, survey.layout)
-  expect plain.heights_of(ground_in(grid_of(survey), filter, area, Tuning { narrow_radius: 8 }))
+  (area, narrow_radius) = (any_area(edit rng, survey.layout), [8, 8, 32][rng.below(3)])
+  expect plain.heights_of(ground_in(grid_of(survey), filter, area, narrow_radius))
     == part_of(plain.estimate(survey, filter, by_lines: true).ground, survey.layout, area)
 }
 
@@ -82,9 +89,9 @@ test "land that just fits in 16 bits, or just doesn't, comes out the same" {
   span = each(0xfffd..0x1_0002)
   survey = survey_of(12, 1, meter, (x, _) => if x < 4 { 0 } else if x == 6 { gap } else { span })
   filter = Filter { ..usual, window: each(3, 5) * meter }
-  tuning = Tuning { narrow_radius: 1 }
-  expect plain.heights_of(ground_in(grid_of(survey), filter, survey.layout.area(), tuning))
-    == plain.estimate(survey, filter).ground
+  expect plain.heights_of(
+    ground_in(grid_of(survey), filter, survey.layout.area(), narrow_radius: 1)
+  ) == plain.estimate(survey, filter).ground
 }
 
 test "the ground is never above the surface, and has the same gaps" (seed: u32, filter: Filter) {
@@ -137,10 +144,8 @@ test "a tree at the edge of a wide gap is still stripped" {
 }
 
 test "ground that's above the surface is noticed" {
-  level: [u16; lanes] = [5; lanes]
-  base: Cell = each(100, 101)
-  var row = [gap; lanes]
-  row[7] = 105
-  expect finish_row(edit row, [Progress { ground: level, opened: level }], [], base)
-    == (base == 101)
+  surface: [u16; lanes] = [5; lanes]
+  var cells = Progress { ground: surface, opened: surface }, row = [gap; lanes]
+  cells.ground[7] = each(5, 6)
+  expect finish_row(edit row, surface, [cells], [], 100) == (cells.ground[7] == 6)
 }

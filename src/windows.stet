@@ -25,42 +25,6 @@ pub inline fn Plane.row<T>(self, row: Int, column: Int, count: Size) -> [T] {
   @cells[at..at + count]
 }
 
-// The plane has the minimums for some radius, and this finds those for a wider one, which leaves
-// out the cells whose window is now past the plane's edge.
-//
-// A window's minimum is kept where its northwest corner was, so that it can be done in place, and
-// the plane's area moves instead. Each pass covers a window with four that are over half as wide.
-pub simd fn Plane.widen_minimums<T: Number>(edit self, radius: Size, wider: Size) {
-  var side = 2 * radius + 1
-  while side < 2 * wider + 1 {
-    step = min(side, 2 * wider + 1 - side)
-    @area.height -= step
-    min_of_corners(edit @cells, @area.size(), step, step * @area.width)
-    side += step
-  }
-
-  @area.left += wider - radius
-  @area.top += wider - radius
-}
-
-inline fn min_of_corners<T: Number>(edit cells: [T], count: Size, across: Size, down: Size) {
-  require count + down + across <= cells.size
-
-  var at: Size = 0
-  while at + lanes <= count {
-    var least: [T; lanes] = [0; lanes]
-    for k in 0..lanes {
-      least[k] = min(
-        min(cells[at + k], cells[at + across + k]),
-        min(cells[at + down + k], cells[at + down + across + k]),
-      )
-    }
-
-    for k in 0..lanes { cells[at + k] = least[k] }
-    at += lanes
-  }
-}
-
 inline fn raise<T: Number>(edit out: [T], to: [T]) {
   require to.size >= out.size
 
@@ -133,7 +97,7 @@ inline fn quadruple_runs<T: Number>(edit line: [T], count: Size, run: Size) {
 }
 
 // Calls `visit` with the maximums of the first `count` windows in `line`, a vector at a time.
-inline fn slide_along<T: Number>(
+pub inline fn slide_along<T: Number>(
   edit line: [T],
   count: Size,
   window: Size,
@@ -167,6 +131,51 @@ inline fn slide_along<T: Number>(
       visit(at, most)
       at += lanes
     }
+  }
+}
+
+// The maximum in each column of the last `window` rows that it was given.
+//
+// This is van Herk's method, whose cost doesn't grow with the window. Rows come in blocks of
+// `window`, and each window is the end of one block joined to the start of the next. `running` has
+// the maximums of this block's `count` rows so far, which are also at the start of `rows`. The rest
+// of those have the maximums from there to the end of the last block.
+pub type Columns<T> { window: Size, width: Size, rows: List<T>, running: List<T>, count: Size = 0 }
+
+pub fn Columns.new<T: Number>(window: Size, width: Size) -> Columns<T> {
+  Columns {
+    window,
+    width,
+    rows: List<T>.filled((window + 1) * width, 0),
+    running: List<T>.filled(width, 0),
+  }
+}
+
+pub inline fn Columns.push<T: Number>(edit self, cells: [T], edit maximums: [T]) {
+  width = @width
+  row = cells[..width]
+  edit out = maximums[..width]
+  edit running = @running[..width]
+  edit both = @rows[@count * width..][..2 * width]
+  var at: Size = 0
+  while at + lanes <= width {
+    var newest: [T; lanes] = [0; lanes], most: [T; lanes] = [0; lanes]
+    for k in 0..lanes { newest[k] = row[at + k] }
+    for k in 0..lanes { most[k] = max(running[at + k], newest[k]) }
+    for k in 0..lanes { running[at + k] = most[k] }
+    for k in 0..lanes { most[k] = max(most[k], both[width + at + k]) }
+    for k in 0..lanes { both[at + k] = newest[k] }
+    for k in 0..lanes { out[at + k] = most[k] }
+    at += lanes
+  }
+
+  @count += 1
+  if @count < @window { return }
+  @count = 0
+  @running.fill(0)
+  for i in reverse 1..@window - 1 {
+    next = (i + 1) * width
+    raise(edit @rows[next - width..next], @rows[next..])
   }
 }
 

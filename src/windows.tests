@@ -24,24 +24,14 @@ fn window(plane: Plane<u16>, column: Int, row: Int, radius: Int) -> List<u16> {
   found
 }
 
-test "widened minimums are those of the wider window" (
-  width: Side,
-  height: Small,
-  radius: u8,
-  step: u8,
-  seed: u32,
-) {
-  narrow = Int(radius % 8)
-  wide = narrow + step % (2 * narrow + 2)
-  surface = any_plane(width + 2 * wide, height + 2 * wide, seed)
-  var plane = copy surface
-  plane.widen_minimums(0, narrow)
-  plane.widen_minimums(narrow, wide)
-  expect (plane.area.left, plane.area.top) == (surface.area.left + wide, surface.area.top + wide)
-  expect plane.area.height == height
-  for y in plane.area.top..plane.area.end() {
-    for i, found in plane.row(y, plane.area.left, width) {
-      expect window(surface, plane.area.left + i, y, wide).min() == found
+test "each column's maximum is that of its last few rows" (height: Side, tall: Small, seed: u32) {
+  plane = any_plane(2 * lanes, height, seed)
+  var columns = Columns<u16>.new(tall, plane.area.width), found = [u16(0); 2 * lanes]
+  for y in 0..height {
+    columns.push(plane.cells[y * found.size..], edit found)
+    for x, most in found {
+      expect List.filled_by(min(tall, y + 1), up => plane.cells[(y - up) * found.size + x]).max()
+        == most
     }
   }
 }
