@@ -19,7 +19,6 @@ const block_bytes = reach + lanes * longest + 1 + reach
 data Shape { digits: Size, places: Size, size: Size, space: u8 }
   where 1 <= digits <= 4, places <= 4, digits < size <= longest
 
-// `word` is digits, perhaps with a point and more digits, and then a space.
 fn shape_of(word: [u8]) -> Shape? {
   digits = word.find('.') else word.size - 1
   places = max(word.size - digits - 2, 0)
@@ -39,8 +38,12 @@ pub type Pattern {
 
 pub fn Pattern.new() -> Pattern { Pattern {} }
 
-fn Pattern.fit(edit self, shape: Shape) {
-  @shape = shape
+// `word` is digits, perhaps with a point and more digits, and then a space.
+pub fn Pattern.learn(edit self, word: [u8]) {
+  wanted = shape_of(word)
+  if @shape == wanted { return }
+  @shape = wanted
+  shape = wanted else return
   @least.fill('0')
   @spread.fill(9)
   for lane in 0..lanes {
@@ -114,30 +117,30 @@ inline fn Pattern.read_sized(
   count
 }
 
-// Reads on from `start` into `cells`, for as long as the words are written like the one before,
-// which took `size` bytes with its space. Returns how many it read, which is a multiple of `lanes`.
-// It stops short of a word that's too high, or that might be the marker for a gap.
+// Reads on from `start` into `cells`, for as long as the words are written like the last that
+// `learn` was given. Returns how many it read, which is a multiple of `lanes`, and their bytes. It
+// stops short of a word that's too high, or that might be the marker for a gap.
 pub simd fn Pattern.read(
-  edit self,
+  self,
   text: [u8],
   start: Size,
-  size: Size,
   marker_cm: Cell,
   edit cells: [Cell],
-) -> Size {
-  require 2 <= size <= start <= text.size
+) -> (Size, Size) {
+  require start <= text.size
 
-  shape = shape_of(text[start - size..start]) else return 0
-  if start < reach { return 0 }
-  if @shape != shape { @fit(shape) }
+  Shape { digits, size, .. } = @shape else return (0, 0)
+  if start < reach { return (0, 0) }
   rest = text[start - reach..]
-  match size {
-    5 => @read_sized(5, shape.digits, rest, marker_cm, edit cells)
-    6 => @read_sized(6, shape.digits, rest, marker_cm, edit cells)
-    7 => @read_sized(7, shape.digits, rest, marker_cm, edit cells)
-    8 => @read_sized(8, shape.digits, rest, marker_cm, edit cells)
-    9 => @read_sized(9, shape.digits, rest, marker_cm, edit cells)
-    10 => @read_sized(10, shape.digits, rest, marker_cm, edit cells)
+  count = match size {
+    5 => @read_sized(5, digits, rest, marker_cm, edit cells)
+    6 => @read_sized(6, digits, rest, marker_cm, edit cells)
+    7 => @read_sized(7, digits, rest, marker_cm, edit cells)
+    8 => @read_sized(8, digits, rest, marker_cm, edit cells)
+    9 => @read_sized(9, digits, rest, marker_cm, edit cells)
+    10 => @read_sized(10, digits, rest, marker_cm, edit cells)
     else => 0
   }
+
+  (count, count * size)
 }

@@ -106,9 +106,10 @@ inline fn Scanner.read_usual(edit self, edit cells: [Cell]) -> Size {
     count += 1
     at += size + 1
     if count > next_try {
-      more = @pattern.read(@text, at, size + 1, @marker_cm, edit cells[count..])
+      @pattern.learn(@text[at - size - 1..at])
+      (more, more_bytes) = @pattern.read(@text, at, @marker_cm, edit cells[count..])
       count += more
-      at += more * (size + 1)
+      at += more_bytes
 
       // Whatever stopped the vector code is among the next few words.
       next_try = count + alike.lanes
@@ -121,7 +122,10 @@ inline fn Scanner.read_usual(edit self, edit cells: [Cell]) -> Size {
 
 // Fills `cells`, unless the text ends or a bad word comes first, and returns how many it read.
 fn Scanner.read(edit self, edit cells: [Cell]) -> Size {
-  var count: Size = 0
+  // Usually the words are all like those of the last batch.
+  (alike_count, bytes) = @pattern.read(@text, @at, @marker_cm, edit cells)
+  var count = alike_count
+  @at += bytes
   loop {
     @at = @text.skip(@at, spaces)
     count += @read_usual(edit cells[count..])

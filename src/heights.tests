@@ -139,11 +139,13 @@ test "so does the vector code, in batches of any size" (seed: u32, room: u8) {
 test "the vector code takes each usual shape, and stops at a height that's too high" {
   word = each("1523 ", "15.23 ", "523.45\n", "1523.45 ", "1523.456 ", "1523.4567 ")
   var pattern = alike.Pattern(), cells = [Cell(0); 64]
-  expect pattern.read(word.repeat(120), word.size, word.size, bottom, edit cells) == 64
+  pattern.learn(word)
+  expect pattern.read(word.repeat(120), word.size, bottom, edit cells) == (64, 64 * word.size)
   expect cells.all(cell => cell == cell_of(word.trim(), -9999.0))
 
   text = "9000.000 ".repeat(20) + "9000.001 " + "9000.000 ".repeat(40)
-  expect pattern.read(text, 9, 9, bottom, edit cells) == 16
+  pattern.learn(text[..9])
+  expect pattern.read(text, 9, bottom, edit cells).0 == 16
 }
 
 fn plain_row(cells: [Cell]) -> List<u8> {
