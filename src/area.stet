@@ -39,3 +39,22 @@ pub fn Area.around(self, other: Area) -> Area {
     height: max(@end(), other.end()) - top,
   }
 }
+
+// Each part is to be worked on with a margin around it, so this joins two whenever that's less
+// work.
+pub fn add_part(edit parts: List<Area>, part: Area, margin: Size) {
+  var joined = part
+  while parts.find_where(other => is_worth_joining(joined, other, margin)) is some(at) {
+    joined = joined.around(parts.swap_remove(at))
+  }
+
+  parts.push(joined)
+}
+
+fn work(part: Area, margin: Size) -> i128 {
+  i128(part.width + 2 * margin) * (part.height + 2 * margin)
+}
+
+fn is_worth_joining(a: Area, b: Area, margin: Size) -> Bool {
+  work(a.around(b), margin) <= work(a, margin) + work(b, margin)
+}

@@ -3,7 +3,7 @@
 // The lowest cell of each block gives a bound from above on what one window leaves, and a bound
 // from below on what the next leaves. Wherever those are within the allowed drop, the step changes
 // nothing.
-import ./area { Area }
+import ./area { Area, add_part }
 import ./heights { Cell }
 import ./levels { Level }
 import ./sketch { Sketch, side }
@@ -96,22 +96,4 @@ pub simd fn Bounds.parts_to_check<T: Level + Number>(
   }
 
   parts
-}
-
-// Each part is worked on with a margin around it, so this joins two whenever that's less work.
-fn add_part(edit parts: List<Area>, part: Area, margin: Size) {
-  var joined = part
-  while parts.find_where(other => is_worth_joining(joined, other, margin)) is some(at) {
-    joined = joined.around(parts.swap_remove(at))
-  }
-
-  parts.push(joined)
-}
-
-fn work(part: Area, margin: Size) -> i128 {
-  i128(part.width + 2 * margin) * (part.height + 2 * margin)
-}
-
-fn is_worth_joining(a: Area, b: Area, margin: Size) -> Bool {
-  work(a.around(b), margin) <= work(a, margin) + work(b, margin)
 }

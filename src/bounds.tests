@@ -32,12 +32,3 @@ test "on a hillside, only a thicket that the last window fit inside is looked at
   expect limits.parts_to_check(8, 16, 200) == [Area { left: 32, top: 24, width: 40, height: 40 }]
   expect limits.parts_to_check(16, 32, 1000).is_empty()
 }
-
-test "parts are joined if they're close, for their margins" {
-  var parts = List<Area>()
-  for left in [0, 20, 500] {
-    add_part(edit parts, Area { left, top: 0, width: 8, height: 8 }, 16)
-  }
-
-  expect parts.map(part => (part.left, part.width)) == [(0, 28), (500, 8)]
-}

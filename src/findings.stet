@@ -1,7 +1,7 @@
 // Labels the cells under the approach that aren't clear. The ground is only estimated near those.
 import parallel
 import ./approach { Slope }
-import ./area { Area }
+import ./area { Area, add_part }
 import ./grid { Grid }
 import ./header { Layout }
 import ./heights
@@ -70,9 +70,14 @@ fn bounds_of(spans: [Span]) -> Area {
 }
 
 // Labels some spans that pierce the slope, and are near each other.
-fn label_spans(survey: Grid, filter: Filter, slope: Slope, spans: [Span]) -> Labeled {
+fn label_spans(
+  survey: Grid,
+  filter: Filter,
+  coarse: Sketch,
+  slope: Slope,
+  spans: [Span],
+) -> Labeled {
   area = bounds_of(spans)
-  coarse = Sketch(survey, terrain.reach(filter, survey.layout, area))
   var ground = List<heights.Cell>()
   ground.reserve_exact(area.size())
   terrain.each_ground_row(survey, filter, coarse, area, row => ground.extend(row[..area.width]))
@@ -136,6 +141,19 @@ fn by_tile(spans: [Span], width: Size, height: Size) -> List<List<Span>> {
   tiles.values()
 }
 
+// Tiles that are near each other share a sketch.
+fn label_tiles(survey: Grid, filter: Filter, slope: Slope, tiles: [List<Span>]) -> List<Labeled> {
+  (areas, margin) = (tiles.map(spans => bounds_of(spans)), terrain.margin(filter, survey.layout))
+  var groups = List<Area>()
+  for area in areas { add_part(edit groups, area, margin) }
+  sketches =
+    parallel.map(groups, group => Sketch(survey, terrain.reach(filter, survey.layout, group)))
+  parallel.filled_by(tiles.size, i => {
+    number = groups.find_where(group => group.around(areas[i]) == group) else panic("it was added")
+    label_spans(survey, filter, sketches[number], slope, tiles[i])
+  })
+}
+
 // What's under one approach. `under` counts the cells, and `runs` has all that aren't clear, in the
 // order of the file. Two runs of one status may be side by side.
 pub data Findings {
@@ -154,11 +172,15 @@ fn label_in_tiles(
   tile_width: Size,
   tile_height: Size,
 ) -> Findings {
-  tiles = by_tile(found.pierced, tile_width, tile_height)
   var runs = found.gaps.map(span => Run { span, status: :unsurveyed, at: 0 })
   var readings = List<Reading>()
   readings.reserve_exact(found.pierced.sum(span => span.end - span.first))
-  for part in take parallel.map(tiles, spans => label_spans(survey, filter, slope, spans)) {
+  for part in take label_tiles(
+    survey,
+    filter,
+    slope,
+    by_tile(found.pierced, tile_width, tile_height),
+  ) {
     for run in part.runs { runs.push(Run { ..run, at: readings.size + run.at }) }
     readings.extend(part.readings)
   }
