@@ -24,6 +24,11 @@ test "the list has the plain version's cells, labels and heights" (seed: u32) {
   }
 
   var written = List<u8>()
-  write(findings_of(survey, filter, plan), bytes => written.extend(bytes))
+  write_in_groups(
+    findings_of(survey, filter, plan),
+    1 + rng.below(20),
+    1 + rng.below(4),
+    bytes => written.extend(bytes),
+  )
   expect written.utf8_lossy() == expected
 }

@@ -1,5 +1,5 @@
 // The report that people read.
-import unicode
+import parallel
 import ./findings { Findings, Status }
 import ./patches { Patch }
 import ./units { centimeter }
@@ -71,13 +71,31 @@ fn columns_of(found: Findings, patch: Patch) -> List<Text> {
   ]
 }
 
+// The first and last columns are aligned left, and the others right. All of the cells are ASCII.
+fn add_line(edit out: Text, cells: [Text], widths: [Int]) {
+  for i, cell in cells[..cells.size - 1] {
+    if i == 0 { out.add(cell) }
+    for _ in cell.size..widths[i] + if i == 0 { 0 } else { 2 } { out.push(' ') }
+    if i > 0 { out.add(cell) }
+  }
+
+  note = cells[cells.size - 1]
+  if not note.is_empty() { out.add("  {note}") }
+  out.push('\n')
+}
+
 pub fn text(found: Findings) -> Text {
   listed = patches.find(found)
   if listed.is_empty() { return verdict(found) }
 
-  var lines: List<List<Text>> = [headings]
-  for patch in listed { lines.push(columns_of(found, patch)) }
-  alignments =
-    List.filled_by(headings.size - 1, i => if i == 0 { unicode.Align.left } else { :right })
-  "{verdict(found)}\n{unicode.format_table(lines, alignments)}\n{legend}\n"
+  lines = parallel.map(listed, patch => columns_of(found, patch))
+  var widths = headings.map(heading => heading.size), out = "{verdict(found)}\n"
+  for line in lines {
+    for i, cell in line { widths[i] = max(widths[i], cell.size) }
+  }
+
+  add_line(edit out, headings, widths)
+  for line in lines { add_line(edit out, line, widths) }
+  out.add("\n{legend}\n")
+  out
 }
