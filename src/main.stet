@@ -1,6 +1,5 @@
 // The streams and the exit codes.
 import cli
-import cores
 import io
 import system
 import ./approach { Approach }
@@ -57,7 +56,6 @@ fn run(given: Options) -> u8 {
       if found.is_clear() { 0 } else { exit_not_clear }
     }
     :ground(file) => {
-      cores.use_huge_pages()
       ground_file.write(read_survey(file), given.filter(), print)
       0
     }
