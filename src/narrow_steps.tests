@@ -19,3 +19,22 @@ test "widened minimums are those of the wider window" (height: Side, seed: u32) 
     }
   }
 }
+
+test "a stage leaves each cell the maximum of the windows that hold it" (seed: u32) {
+  var rng = random.new(seed)
+  radius = 1 << rng.below(6)
+  var stage = Stage<u16>.new(Step { radius, allowed_drop: 0 }, 2 * lanes, 0)
+  (width, height) = (stage.before + 2 * lanes, 2 * radius + 1 + rng.below(3 * radius))
+  minimums = List.filled_by(width * height, _ => u16(rng.below(65_536)))
+  var progress = [Progress<u16> { ground: [0; lanes], opened: [0; lanes] }; 2]
+  for y in 0..height { stage.add_row(minimums.chunk(y, width), edit progress) }
+
+  highest = List.filled_by(width, x => {
+    List.filled_by(2 * radius + 1, up => minimums[(height - 1 - up) * width + x]).max() else 0
+  })
+
+  for x in 0..2 * lanes {
+    corner = stage.before + x
+    expect highest[corner - 2 * radius..corner + 1].max() == progress[x / lanes].opened[x % lanes]
+  }
+}

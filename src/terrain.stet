@@ -139,7 +139,7 @@ pub fn each_ground_row(
   visit: fn([Cell]),
 ) {
   steps = filter.steps(survey.layout.cell)
-  narrow = steps.count(step => step.radius <= narrow_radius)
+  narrow = steps.count(step => step.radius <= narrow_radius and step.radius.is_power_of_two())
   found = coarse.summary(reach(filter, survey.layout, area))
   base = min(found.lowest, highest_cm)
   if fits_16_bits(found) {

@@ -25,7 +25,7 @@ pub inline fn Plane.row<T>(self, row: Int, column: Int, count: Size) -> [T] {
   @cells[at..at + count]
 }
 
-inline fn raise<T: Number>(edit out: [T], to: [T]) {
+pub inline fn raise<T: Number>(edit out: [T], to: [T]) {
   require to.size >= out.size
 
   var at: Size = 0
@@ -97,7 +97,7 @@ inline fn quadruple_runs<T: Number>(edit line: [T], count: Size, run: Size) {
 }
 
 // Calls `visit` with the maximums of the first `count` windows in `line`, a vector at a time.
-pub inline fn slide_along<T: Number>(
+inline fn slide_along<T: Number>(
   edit line: [T],
   count: Size,
   window: Size,
@@ -131,51 +131,6 @@ pub inline fn slide_along<T: Number>(
       visit(at, most)
       at += lanes
     }
-  }
-}
-
-// The maximum in each column of the last `window` rows that it was given.
-//
-// This is van Herk's method, whose cost doesn't grow with the window. Rows come in blocks of
-// `window`, and each window is the end of one block joined to the start of the next. `running` has
-// the maximums of this block's `count` rows so far, which are also at the start of `rows`. The rest
-// of those have the maximums from there to the end of the last block.
-pub type Columns<T> { window: Size, width: Size, rows: List<T>, running: List<T>, count: Size = 0 }
-
-pub fn Columns.new<T: Number>(window: Size, width: Size) -> Columns<T> {
-  Columns {
-    window,
-    width,
-    rows: List<T>.filled((window + 1) * width, 0),
-    running: List<T>.filled(width, 0),
-  }
-}
-
-pub inline fn Columns.push<T: Number>(edit self, cells: [T], edit maximums: [T]) {
-  width = @width
-  row = cells[..width]
-  edit out = maximums[..width]
-  edit running = @running[..width]
-  edit both = @rows[@count * width..][..2 * width]
-  var at: Size = 0
-  while at + lanes <= width {
-    var newest: [T; lanes] = [0; lanes], most: [T; lanes] = [0; lanes]
-    for k in 0..lanes { newest[k] = row[at + k] }
-    for k in 0..lanes { most[k] = max(running[at + k], newest[k]) }
-    for k in 0..lanes { running[at + k] = most[k] }
-    for k in 0..lanes { most[k] = max(most[k], both[width + at + k]) }
-    for k in 0..lanes { both[at + k] = newest[k] }
-    for k in 0..lanes { out[at + k] = most[k] }
-    at += lanes
-  }
-
-  @count += 1
-  if @count < @window { return }
-  @count = 0
-  @running.fill(0)
-  for i in reverse 1..@window - 1 {
-    next = (i + 1) * width
-    raise(edit @rows[next - width..next], @rows[next..])
   }
 }
 

@@ -24,18 +24,6 @@ fn window(plane: Plane<u16>, column: Int, row: Int, radius: Int) -> List<u16> {
   found
 }
 
-test "each column's maximum is that of its last few rows" (height: Side, tall: Small, seed: u32) {
-  plane = any_plane(2 * lanes, height, seed)
-  var columns = Columns<u16>.new(tall, plane.area.width), found = [u16(0); 2 * lanes]
-  for y in 0..height {
-    columns.push(plane.cells[y * found.size..], edit found)
-    for x, most in found {
-      expect List.filled_by(min(tall, y + 1), up => plane.cells[(y - up) * found.size + x]).max()
-        == most
-    }
-  }
-}
-
 test "each maximum is that of its window" (width: Side, height: Small, radius: Radius, seed: u32) {
   plane = any_plane(width, 2 * height - Sim.below(2), seed)
   (x, y) = (Sim.below(plane.area.width), Sim.below(plane.area.height))
