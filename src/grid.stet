@@ -18,6 +18,13 @@ pub fn Grid.add(edit self, start: Size, take part: Packed) {
   @parts.push(part)
 }
 
+// Frees the parts that end before a row.
+pub fn Grid.forget_before(edit self, row: Int) {
+  count = max(@starts.partition_point(start => start <= row * @layout.columns) - 1, 0)
+  @starts.remove_range(0, count)
+  @parts.remove_range(0, count)
+}
+
 // Fills `out` with a row's cells, from `column` on. Any that are off the grid are gaps.
 pub fn Grid.read_as<T: Number>(self, row: Int, column: Int, edit out: [T], convert: fn(Cell) -> T) {
   if not (0 <= row < @layout.rows) { return out.fill(convert(gap)) }

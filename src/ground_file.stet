@@ -16,6 +16,7 @@ fn Tile.new(survey: Grid, filter: Filter, coarse: Sketch, area: Area) -> Tile {
   stride = area.width.round_up(packed.block)
   var cells = Packed(stride * area.height)
   terrain.each_ground_row(survey, filter, coarse, area, row => cells.extend(row))
+  cells.shrink_to_fit()
   Tile { area, stride, cells }
 }
 
@@ -53,7 +54,7 @@ fn write_band<E>(band: [Tile], add: nonblocking fn([u8]) fails E) {
 
 // One core writes each band, while the others work out the next.
 fn write_in_tiles<E>(
-  survey: Grid,
+  take whole: Grid,
   filter: Filter,
   width: Size,
   height: Size,
@@ -61,6 +62,7 @@ fn write_in_tiles<E>(
 ) {
   require width > 0, height > 0
 
+  var survey = whole
   layout = survey.layout
   add(heading(layout))
   var bands = List<List<Tile>>.filled(2, [])
@@ -70,7 +72,9 @@ fn write_in_tiles<E>(
     (down, edit band) => {
       band.clear()
       rows = Area { ..layout.area(), top: down * height, height }.within(layout.area())
-      coarse.move_south(survey, terrain.reach(filter, layout, rows))
+      reach = terrain.reach(filter, layout, rows)
+      survey.forget_before(reach.top)
+      coarse.move_south(survey, reach)
       band = parallel.filled_by(layout.columns.ceil_div(width), across => {
         Tile(survey, filter, coarse, Area { ..rows, left: across * width, width }.within(rows))
       })
@@ -81,7 +85,7 @@ fn write_in_tiles<E>(
   )
 }
 
-pub fn write<E>(survey: Grid, filter: Filter, add: nonblocking fn([u8]) fails E) {
+pub fn write<E>(take survey: Grid, filter: Filter, add: nonblocking fn([u8]) fails E) {
   side = terrain.tile_side(filter, survey.layout)
   write_in_tiles(survey, filter, side, side, add)
 }
