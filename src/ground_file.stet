@@ -30,13 +30,13 @@ fn heading(layout: Layout) -> Text {
     + "cellsize {units.meters_text(layout.cell)}\nNODATA_value {heights.written_gap}\n"
 }
 
-// `band` is tiles of one height, from west to east.
-fn write_band<E>(band: [Tile], add: nonblocking fn([u8]) fails E) {
-  var text = List<u8>.filled(write_bytes + heights.widest_word * band[0].area.width, 0)
+// The tiles are of one height, from west to east.
+fn write_tiles<E>(tiles: [Tile], add: nonblocking fn([u8]) fails E) {
+  var text = List<u8>.filled(write_bytes + heights.widest_word * tiles[0].area.width, 0)
   var size: Size = 0
-  var row = List<Cell>.filled(band[0].area.width, 0)
-  for y in 0..band[0].area.height {
-    for tile in band {
+  var row = List<Cell>.filled(tiles[0].area.width, 0)
+  for y in 0..tiles[0].area.height {
+    for tile in tiles {
       if size >= write_bytes {
         add(text[..size])
         size = 0
@@ -52,40 +52,47 @@ fn write_band<E>(band: [Tile], add: nonblocking fn([u8]) fails E) {
   add(text[..size])
 }
 
-// One core writes each band, while the others work out the next.
+// One core writes each band, while the others work out the next. A band has as many rows of tiles
+// as it takes to have `least_tiles`.
 fn write_in_tiles<E>(
   take whole: Grid,
   filter: Filter,
   width: Size,
   height: Size,
+  least_tiles: Size,
   add: nonblocking fn([u8]) fails E,
 ) {
-  require width > 0, height > 0
+  require width > 0, height > 0, least_tiles > 0
 
   var survey = whole
   layout = survey.layout
   add(heading(layout))
+  across = layout.columns.ceil_div(width)
+  band_height = height * least_tiles.ceil_div(across)
   var bands = List<List<Tile>>.filled(2, [])
   var coarse = Sketch(survey, Area { ..layout.area(), height: 0 })
   _ = bands.pipeline(
-    layout.rows.ceil_div(height),
-    (down, edit band) => {
+    layout.rows.ceil_div(band_height),
+    (number, edit band) => {
       band.clear()
-      rows = Area { ..layout.area(), top: down * height, height }.within(layout.area())
+      rows = Area { ..layout.area(), top: number * band_height, height: band_height }.within(
+        layout.area()
+      )
       reach = terrain.reach(filter, layout, rows)
       survey.forget_before(reach.top)
       coarse.move_south(survey, reach)
-      band = parallel.filled_by(layout.columns.ceil_div(width), across => {
-        Tile(survey, filter, coarse, Area { ..rows, left: across * width, width }.within(rows))
+      band = parallel.filled_by(across * rows.height.ceil_div(height), i => {
+        (left, top) = (i % across * width, rows.top + i / across * height)
+        Tile(survey, filter, coarse, Area { left, top, width, height }.within(rows))
       })
 
       true
     },
-    (_, edit band) => write_band(band, add),
+    (_, edit band) => for tiles in band.chunks(across) { write_tiles(tiles, add) },
   )
 }
 
 pub fn write<E>(take survey: Grid, filter: Filter, add: nonblocking fn([u8]) fails E) {
   side = terrain.tile_side(filter, survey.layout)
-  write_in_tiles(survey, filter, side, side, add)
+  write_in_tiles(survey, filter, side, side, 24, add)
 }

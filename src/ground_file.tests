@@ -35,6 +35,7 @@ test "it prints the plain version's ground, however the grid is tiled" (seed: u3
     filter,
     3 + rng.below(24),
     3 + rng.below(24),
+    1 + rng.below(6),
     bytes => written.extend(bytes),
   )
   expect written.utf8_lossy() == expected
