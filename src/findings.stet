@@ -52,8 +52,8 @@ fn label(cell: Reading, setting: Setting?, roughness: Drop) -> Status {
 }
 
 // Cells side by side that have one status. Unless they're unsurveyed, their readings start at `at`
-// in a list that goes with the runs.
-pub data Run { span: Span, status: Status, at: Size }
+// among those of a tile.
+pub data Run { span: Span, status: Status, tile: Size = 0, at: Size = 0 }
 
 data Labeled { runs: List<Run> = [], readings: List<Reading> = [] }
 
@@ -83,6 +83,7 @@ fn label_spans(
   terrain.each_ground_row(survey, filter, coarse, area, row => ground.extend(row[..area.width]))
 
   var readings = List<Reading>(), bare = List<Span>()
+  readings.reserve_exact(spans.sum(span => span.end - span.first))
   for span in spans {
     var limits = slope.limits_from(span.first, span.row)
     for i, surface in survey.cells(span.row, span.first, span.end) {
@@ -161,7 +162,7 @@ pub data Findings {
   slope: Slope,
   under: Size,
   runs: List<Run>,
-  readings: List<Reading>,
+  readings: List<List<Reading>>,
 }
 
 fn label_in_tiles(
@@ -172,17 +173,16 @@ fn label_in_tiles(
   tile_width: Size,
   tile_height: Size,
 ) -> Findings {
-  var runs = found.gaps.map(span => Run { span, status: :unsurveyed, at: 0 })
-  var readings = List<Reading>()
-  readings.reserve_exact(found.pierced.sum(span => span.end - span.first))
+  var runs = found.gaps.map(span => Run { span, status: :unsurveyed })
+  var readings = List<List<Reading>>()
   for part in take label_tiles(
     survey,
     filter,
     slope,
     by_tile(found.pierced, tile_width, tile_height),
   ) {
-    for run in part.runs { runs.push(Run { ..run, at: readings.size + run.at }) }
-    readings.extend(part.readings)
+    for run in part.runs { runs.push(Run { ..run, tile: readings.size }) }
+    readings.push(part.readings)
   }
 
   layout = survey.layout
@@ -204,7 +204,7 @@ pub fn Findings.new(take sieve: Sieve, filter: Filter) -> Findings {
 // The readings of a run's cells, or none if they weren't surveyed.
 pub fn Findings.readings_of(self, run: Run) -> [Reading]? {
   if run.status is :unsurveyed { return none }
-  @readings[run.at..run.at + run.span.end - run.span.first]
+  @readings[run.tile][run.at..run.at + run.span.end - run.span.first]
 }
 
 pub fn Findings.is_clear(self) -> Bool {
