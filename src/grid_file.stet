@@ -111,11 +111,18 @@ fn Tally.add<S>(
   add(edit @total, first, piece)
 }
 
-// Also returns the first line of heights, and where that starts.
+// Also returns where the heights start, and any of their text that it had to read.
 fn read_header(edit input: io.Reader) -> (Header, List<u8>, Size) {
   var lines = header.Lines.new()
   loop {
     start = input.position()
+
+    // A line that's plainly heights is left unread, since it could be the whole survey.
+    _ = input.fill(2)
+    if input.buffered().first_items(2).trim_start().first() is some('0'..='9' | '-') {
+      return (lines.header(), [], start)
+    }
+
     line = input.read_line() else return (lines.header(), [], start)
     if not lines.add(line) { return (lines.header(), concat([line, "\n"]), start) }
   }

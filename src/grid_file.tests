@@ -1,5 +1,5 @@
 import system { FakeDisk, FakeStdin }
-import ./heights { gap }
+import ./heights { Cell, gap }
 
 with Fs, Disk, FileInfo, FileControl = FakeDisk.new()
 
@@ -17,7 +17,7 @@ fn read_grid(text: Str) -> Grid {
   with Stdin = FakeStdin.new(text) { read(none, piece_bytes) }
 }
 
-fn read_text(text: Str) -> List<heights.Cell> {
+fn read_text(text: Str) -> List<Cell> {
   survey = read_grid(text)
   survey.cells(0, 0, 3) + survey.cells(1, 0, 3)
 }
@@ -25,6 +25,12 @@ fn read_text(text: Str) -> List<heights.Cell> {
 test "rows may be broken over lines in any way" {
   body = each("1 2.5 3\n-9999 1005 6\n", " 1 2.5\r\n3 -9999\r\n\r\n1005 6", "1 2.5 3 nan 1005 6")
   expect read_text(top + body) == [100, 250, 300, gap, 100_500, 600]
+}
+
+test "the heights may start with a sign, a point, a gap or blank lines" {
+  (word, cell) = each(("-1", -100), ("+1", 100), (".5", 50), ("nan", gap))
+  before = each("", " ", "   ", "\n\n")
+  expect read_text("{top}{before}{word} 2 3 4 5 6") == [Cell(cell), 200, 300, 400, 500, 600]
 }
 
 test "a file that's cut short is refused" {
