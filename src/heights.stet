@@ -1,5 +1,4 @@
 // The heights in a grid file, as text and as centimeters.
-import hint
 import ./alike
 import ./packed { Packed }
 import ./units { Height, lowest_cm }
@@ -270,7 +269,6 @@ inline fn put_padded(edit out: [u8], cells: [Cell]) {
 fn trim_padded(edit out: [u8], cells: [Cell]) -> Size {
   require out.size >= widest_word * cells.size
 
-  hint.no_inline()
   var at: Size = 0
   for i, cell in cells {
     if cell == gap {
