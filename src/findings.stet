@@ -69,6 +69,15 @@ fn bounds_of(spans: [Span]) -> Area {
   Area { left, top, width: right - left, height: spans[spans.size - 1].row + 1 - top }
 }
 
+// Carries `label`'s claims over to a run's readings.
+spec fn is_fair(run: Run, readings: [Reading]) -> Bool {
+  run.status is not :clear | :unsurveyed
+    and every cell in readings[run.at..run.at + run.span.end - run.span.first] {
+      (run.status is :growth) == (cell.ground <= cell.limit)
+        and (run.status is not :bare_ground or cell.ground == cell.surface)
+    }
+}
+
 // Labels some spans that pierce the slope, and are near each other.
 fn label_spans(
   survey: Grid,
@@ -77,6 +86,10 @@ fn label_spans(
   slope: Slope,
   spans: [Span],
 ) -> Labeled {
+  tested claim every run in result.runs { is_fair(run, result.readings) }
+  tested claim result.runs.sum(run => run.span.end - run.span.first)
+    == spans.sum(span => span.end - span.first)
+
   area = bounds_of(spans)
   var ground = List<heights.Cell>()
   ground.reserve_exact(area.size())

@@ -99,6 +99,19 @@ pub fn Packed.part(self, start: Size, end: Size) -> Packed {
   part
 }
 
+pub spec fn Packed.is_sound(self) -> Bool {
+  @heads.size == @size.ceil_div(block)
+    and @lows.size == @heads.size
+    and every head in @heads { first_wide - @highs.size < head <= gap - 128 }
+}
+
+pub spec fn Packed.at(self, index: Int) -> Cell {
+  (head, low) = (@heads[index / block], @lows[index / block][index % block])
+  if head > first_wide { return head + i32(low) }
+  cell = i32(@highs[first_wide - head][index % block]) * 256 + i32(low)
+  if cell == wide_gap { gap } else { cell }
+}
+
 inline fn Packed.read_block<T: Number>(self, number: Size, edit out: [T], convert: fn(Cell) -> T) {
   require out.size == block
 

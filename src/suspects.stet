@@ -65,9 +65,41 @@ inline fn each_span(columns: Count, first: Size, count: Size, visit: fn(Span)) {
   }
 }
 
+spec fn has_cell(spans: [Span], column: Int, row: Int) -> Bool {
+  any span in spans { span.row == row and span.first <= column < span.end }
+}
+
+// A cell under the slope is passed over just if it was surveyed and is no higher than its limit.
+spec fn is_fair(found: Suspects, slope: Slope, column: Int, row: Int, cell: Cell) -> Bool {
+  (first, end) = slope.columns_under(row)
+  is_under = first <= column < end
+  is_pierced = is_under and cell != gap and cell > slope.limit(column, row)
+  has_cell(found.gaps, column, row) == (is_under and cell == gap)
+    and has_cell(found.pierced, column, row) == is_pierced
+}
+
+// The piece has the span's cells, its tops are above them, and none of them has been checked yet.
+spec fn is_ready(found: Suspects, span: Span, piece: Parsed, origin: Int) -> Bool {
+  piece.cells.is_sound()
+    and piece.tops.size == piece.cells.size.ceil_div(stretch)
+    and 0 <= origin + span.first
+    and origin + span.end <= piece.cells.size
+    and every column in span.first..span.end {
+      piece.cells.at(origin + column) <= piece.tops[(origin + column) / stretch]
+        and not has_cell(found.gaps, column, span.row)
+        and not has_cell(found.pierced, column, span.row)
+    }
+}
+
 // Checks the cells of a span that are under the slope. Column 0 of its row would be at `origin` in
 // the piece. Most stretches are cleared by their highest cell alone.
 fn Sieve.check(edit self, span: Span, piece: Parsed, origin: Int) {
+  tested claim if is_ready(old @found, span, piece, origin) {
+    every column in span.first..span.end {
+      is_fair(@found, @slope, column, span.row, piece.cells.at(origin + column))
+    }
+  }
+
   (west, east) = @slope.columns_under(span.row)
   end = min(span.end, east)
   var column = max(span.first, west), cells = [Cell(0); stretch]
