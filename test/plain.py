@@ -9,18 +9,18 @@ import os
 import random
 import subprocess
 
-COLUMNS, ROWS = 613, 157
-RADII = [1, 2, 4, 8, 16, 20]  # The default window is 40 m, and a cell is 1 m.
+COLUMNS, ROWS = 613, 557
+RADII = [1, 2, 4, 8, 16, 32, 64, 80]  # The default window is 40 m, and a cell is 25 cm.
 
 
 def make_survey():
     rng = random.Random(1)
     grid = [
-        [150_000 + 9 * x + int(700 * math.sin(x / 23 + y / 31)) + rng.randrange(20) for x in range(COLUMNS)]
+        [150_000 + 3 * x + int(400 * math.sin(x / 63 + y / 81)) + rng.randrange(20) for x in range(COLUMNS)]
         for y in range(ROWS)
     ]
     for clump in range(400):
-        left, top, size = rng.randrange(COLUMNS), rng.randrange(ROWS), rng.randrange(1, 20)
+        left, top, size = rng.randrange(COLUMNS), rng.randrange(ROWS), rng.randrange(1, 140 if clump < 8 else 20)
         height = rng.randrange(2000)
         is_gap = clump % 10 == 0 and left < 300  # The eastern tiles have no gaps.
         for row in grid[top : top + size]:
@@ -41,7 +41,7 @@ def slide(grid, radius, pick, neutral):
 def plain_ground(survey):
     ground, before = [row[:] for row in survey], survey
     for previous, radius in zip([0] + RADII, RADII):
-        allowed = 30 + math.ceil(30 * 1415 * (radius - previous) / 1000)
+        allowed = 30 + math.ceil(30 * 1415 * (radius - previous) / 4000)
         after = slide(slide(survey, radius, min, math.inf), radius, max, -math.inf)
         for y in range(ROWS):
             for x in range(COLUMNS):
@@ -52,7 +52,7 @@ def plain_ground(survey):
 
 
 def text(grid):
-    header = f"ncols {COLUMNS}\nnrows {ROWS}\nxllcorner 0\nyllcorner 0\ncellsize 1\nNODATA_value -9999\n"
+    header = f"ncols {COLUMNS}\nnrows {ROWS}\nxllcorner 0\nyllcorner 0\ncellsize 0.25\nNODATA_value -9999\n"
     rows = (" ".join("-9999" if cm is None else f"{cm / 100:.2f}" for cm in row) for row in grid)
     return header + "\n".join(rows) + "\n"
 
@@ -60,6 +60,11 @@ def text(grid):
 survey = make_survey()
 expected = plain_ground(survey)
 assert expected != survey, "the survey should have growth to strip"
-command = [os.environ["PROGRAM"], "ground", "-"]
-found = subprocess.run(command, input=text(survey), capture_output=True, text=True, check=True)
-assert found.stdout == text(expected), "the ground differs from the plain version's"
+with open("survey.asc", "w") as file:
+    file.write(text(survey))
+
+# A file is read in pieces by all of the cores, and a pipe in order.
+for name, piped in [("survey.asc", ""), ("-", text(survey))]:
+    command = [os.environ["PROGRAM"], "ground", name]
+    found = subprocess.run(command, input=piped, capture_output=True, text=True, check=True)
+    assert found.stdout == text(expected), f"the ground from {name} differs from the plain version's"
