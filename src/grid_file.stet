@@ -6,6 +6,7 @@ import ./header { Header, Layout }
 import ./heights { Parsed, spaces }
 import ./units
 
+// Each core takes a piece at a time, and reads it in parts that fit in its cache.
 const usual_piece_bytes = 1 << 21
 const parts_in_piece = 16
 
@@ -70,7 +71,6 @@ fn read_words(
   }
 }
 
-// The piece is read in parts, so that each is still in the core's cache when it's parsed.
 fn parse_piece(file: io.File, size: Size, start: Size, bytes: Size, gap_marker: F64) -> Parsed {
   (end, part) = (min(start + bytes, size), bytes.ceil_div(parts_in_piece))
   var parser = heights.Parser(gap_marker, end - start), buffer = List<u8>()

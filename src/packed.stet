@@ -27,12 +27,6 @@ pub fn Packed.new(room: Size) -> Packed {
   packed
 }
 
-pub fn Packed.of(cells: [Cell]) -> Packed {
-  var packed = Packed(cells.size)
-  packed.extend(cells)
-  packed
-}
-
 inline fn Packed.push_block(edit self, cells: [Cell]) {
   require cells.size == block
 

@@ -1,4 +1,5 @@
 import random
+import ./scenes { packed_of }
 import ./units { highest_cm, lowest_cm }
 
 // Stretches that just fit in a byte or just don't, with gaps and the most extreme heights.
@@ -20,7 +21,7 @@ fn any_cells(edit rng: random.Rng) -> List<Cell> {
 test "any part reads back as it was packed" (seed: u32) {
   var rng = random.new(seed)
   cells = any_cells(edit rng)
-  packed = Packed.of(cells)
+  packed = packed_of(cells)
   start = rng.below(cells.size + 1)
   for (first, end) in [(0, cells.size), (start, start + rng.below(cells.size - start + 1))] {
     var out = List<Cell>.filled(end - first, 0)
@@ -34,6 +35,6 @@ test "any part reads back as it was packed" (seed: u32) {
 }
 
 test "a slope, or a stretch of gaps, takes a byte for each cell" {
-  expect Packed.of(List.filled_by(100, i => Cell(150_000 + 7 * i))).highs.is_empty()
-  expect Packed.of([gap; 100]).highs.is_empty()
+  expect packed_of(List.filled_by(100, i => Cell(150_000 + 7 * i))).highs.is_empty()
+  expect packed_of([gap; 100]).highs.is_empty()
 }

@@ -19,12 +19,18 @@ pub fn survey_of(columns: Int, rows: Int, cell: CellSize, height: fn(Int, Int) -
   }
 }
 
+pub fn packed_of(cells: [Cell]) -> Packed {
+  var packed = Packed(cells.size)
+  packed.extend(cells)
+  packed
+}
+
 // The parts end at all kinds of places in the rows.
 pub fn grid_of(survey: Survey) -> Grid {
   var whole = Grid(survey.layout)
   size = survey.cells.size / 5 + 3
   for first in 0..survey.cells.size by size {
-    whole.add(first, Packed.of(survey.cells[first..].first_items(size)))
+    whole.add(first, packed_of(survey.cells[first..].first_items(size)))
   }
 
   whole

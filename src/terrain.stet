@@ -4,6 +4,9 @@
 // narrower than their window. As the window grows, a ridge is shaved a little at each step, but a
 // tree goes all at once. So a cell's ground is lowered only by a step that drops it farther than
 // the slope allowance can explain.
+//
+// The first few steps change many cells, and narrow_steps.stet takes them everywhere. The rest
+// change few, and wide_steps.stet takes them only where they might.
 import ./area { Area }
 import ./grid { Grid }
 import ./header { CellSize, Layout }

@@ -1,4 +1,4 @@
-// Sliding minimums and maximums over square windows, in vector code.
+// Sliding maximums over square windows of any size, in vector code.
 import ./area { Area }
 
 // The cells that are worked on at once. Every row is a whole number of these.
@@ -44,18 +44,6 @@ inline fn max_of_2<T: Number>(edit out: [T], a: [T], b: [T]) {
   while at + lanes <= out.size {
     var most: [T; lanes] = [0; lanes]
     for k in 0..lanes { most[k] = max(a[at + k], b[at + k]) }
-    for k in 0..lanes { out[at + k] = most[k] }
-    at += lanes
-  }
-}
-
-inline fn max_of_3<T: Number>(edit out: [T], a: [T], b: [T], c: [T]) {
-  require a.size >= out.size, b.size >= out.size, c.size >= out.size
-
-  var at: Size = 0
-  while at + lanes <= out.size {
-    var most: [T; lanes] = [0; lanes]
-    for k in 0..lanes { most[k] = max(max(a[at + k], b[at + k]), c[at + k]) }
     for k in 0..lanes { out[at + k] = most[k] }
     at += lanes
   }
@@ -159,38 +147,29 @@ pub simd fn Plane.each_maximum<T: Number>(
 
   var line = List<T>.filled(max(before + width, start + count + 2 * across) + 2 * lanes, 0)
   var downward = List<T>.filled(width, 0)
-  var upward = List<T>.filled(if down > 1 { (min(block, area.height) + 1) * width } else { 0 }, 0)
+  var upward = List<T>.filled((min(block, area.height) + 1) * width, 0)
   (top, last_row) = (@area.top, @area.end() - 1)
   for first in 0..area.height by block {
     rows = min(block, area.height - first)
     middle = area.top + first + down
-    if down > 1 {
-      // Row i gets the maximums from the top of the window of the block's row i to the middle.
-      upward.chunk(rows, width).fill(0)
-      for y in max(middle - 2 * down + rows, top)..min(middle, last_row) + 1 {
-        raise(edit upward.chunk(rows, width), @row(y, left, width))
-      }
 
-      for i in reverse 0..rows {
-        next = (i + 1) * width
-        row = @row(max(middle - 2 * down + i, top), left, width)
-        max_of_2(edit upward[next - width..next], upward[next..], row)
-      }
-
-      downward.fill(0)
+    // Row i gets the maximums from the top of the window of the block's row i to the middle.
+    upward.chunk(rows, width).fill(0)
+    for y in max(middle - 2 * down + rows, top)..min(middle, last_row) + 1 {
+      raise(edit upward.chunk(rows, width), @row(y, left, width))
     }
 
+    for i in reverse 0..rows {
+      next = (i + 1) * width
+      row = @row(max(middle - 2 * down + i, top), left, width)
+      max_of_2(edit upward[next - width..next], upward[next..], row)
+    }
+
+    downward.fill(0)
     for i in 0..rows {
       if before > 0 { line[..before].fill(0) }
-      edit joined = line[before..before + width]
       lowest = @row(min(middle + i, last_row), left, width)
-      if down > 1 {
-        raise_and_join(edit joined, edit downward, lowest, upward[i * width..])
-      } else {
-        y = area.top + first + i
-        max_of_3(edit joined, @row(max(y - down, top), left, width), @row(y, left, width), lowest)
-      }
-
+      raise_and_join(edit line[before..before + width], edit downward, lowest, upward[i * width..])
       slide_along(
         edit line[start..],
         count,
