@@ -69,24 +69,46 @@ allowance over the distance that the window's corners moved (1.415 times the rad
 the rise rounded up to a centimeter), the ground becomes that lower height. Windows pass over gaps,
 and aren't centered on them.
 
-The windows are vector code, and run on all cores. On four cores, 100 million cells (an 800 MB file)
-take one to three seconds and 1.5 GB of memory.
+## Speed
+On four cores with AVX-512, a survey of 192 million cells (3 km by 1 km at 12.5 cm, in a 1.7 GB file
+that's in the page cache) takes:
+
+| Command | Time | Memory |
+|-|-|-|
+| `obstacles`, with or without `--cells`, where 1% of the cells aren't clear | 0.2 s | 80 MB |
+| `ground` | 0.65 s, or 0.8 s into a file | 335 MB |
+
+- Heights are read fastest from a file, and when they all have the same number of decimal places,
+  up to four. They're kept in little more than a byte each.
+- `obstacles` checks the slope as it reads. It keeps only the part of the survey that's near a cell
+  that pierces it, and estimates the ground only there. So it costs more the more that isn't clear.
+- `ground` keeps the whole survey, so that it prints nothing for a damaged one.
+- The windows are vector code, in 16 bits wherever the land nearby spans under 655 m. Those with a
+  radius over 32 cells are skipped wherever bounds from blocks of 8 by 8 cells show that they'd
+  change nothing. So steep or broken land takes longer, but the answer is always exact.
+
+To time a build on that survey, or to compare several:
+
+    stet build bench/valley.stet -o tmp/valley && tmp/valley > tmp/valley.asc
+    python3 bench/time.py tmp/valley.asc tmp/bareground
 
 ## What's proved and what's tested
-**Proved**, given the heights that were read, the cells found to be under the slope and its height
-over each:
-- Each of those cells gets a status. It's clear just if it was surveyed and is no higher than the
-  slope, and unsurveyed just if it's a gap, whatever the estimated ground is.
-- The verdict is clear just if all of those cells are, and the approach wasn't found to run past an
-  edge of the survey.
-- An obstacle's label is vegetation just if its estimated ground is no higher than the slope. It's
-  ground only if the filter left the cell as it was, and it wasn't found to be near a gap.
+**Proved:**
+- Given the heights that were found for a cell that pierces the slope, its label is never clear or
+  unsurveyed. It's vegetation just if the estimated ground is no higher than the slope. It's ground
+  only if the filter left the cell as it was, and it wasn't found to be near a gap.
+- The verdict is clear just if no cell was found to be too high or unsurveyed, and the approach
+  wasn't found to run past an edge of the survey. Finding those cells is only tested.
 
-**Checked on every run:** the estimated ground is nowhere above the surface.
+**Checked on every run:** wherever the ground is estimated, it isn't above the surface.
 
 **Only tested:**
+- A cell under the slope is clear just if it was surveyed and is no higher than the slope, and
+  unsurveyed just if it's a gap. Every other one is listed with its label. The `tested` claims on
+  `Sieve.check` and `label_spans` say most of that, and aren't proved yet.
 - The ground, the cells under the slope, its heights, the labels, the patches and the CSV match a
   plain version (src/plain.tests) on generated surveys, to the centimeter. test/plain.py checks the
   built program's ground against a second one.
+- The bounds that skip wide windows hold, and `obstacles` keeps every cell that its labels need.
 - In a survey with no gaps, land that's no steeper than the allowance is left as it is.
 - Reading the survey and refusing damaged ones, the report's text and the exit codes.
