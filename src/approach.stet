@@ -75,6 +75,10 @@ fn Ramp.new(layout: Layout, origin: Point, east: i128, north: i128, less: i128) 
 
 fn Ramp.at(self, column: Int, row: Int) -> i128 { @first + @per_row * row + @per_column * column }
 
+spec fn Ramp.value(self, column: Int, row: Int) -> Int {
+  @first + @per_row * row + @per_column * column
+}
+
 pub type Side = north | east | south | west
 
 // An approach, laid over one survey's cells.
@@ -141,10 +145,23 @@ fn extent(along: Int, across: Int, splay: Percent, near: i128) -> (Int, Int) {
   (Int(min(-near, along - far)), Int(max(near, along + far)))
 }
 
+// Whether a cell of the survey is under the slope.
+pub spec fn Slope.covers(self, column: Int, row: Int) -> Bool {
+  opaque
+  0 <= column < @layout.columns and every ramp in @outline { ramp.value(column, row) < 0 }
+}
+
 // The columns of a row that are under the slope, as the first and the one after the last.
 pub fn Slope.columns_under(self, row: Int) -> (Size, Size) {
+  claim every column: Int { (result.0 <= column < result.1) == @covers(column, row) }
+
   var first: i128 = 0, end: i128 = @layout.columns
-  for ramp in @outline {
+  for done, ramp in @outline {
+    invariant 0 <= first and end <= @layout.columns
+    invariant every column in 0..@layout.columns {
+      (first <= column < end) == every i in 0..done { @outline[i].value(column, row) < 0 }
+    }
+
     start = ramp.at(0, row)
     if ramp.per_column > 0 {
       end = min(end, ceil_div(-start, ramp.per_column))
@@ -159,13 +176,21 @@ pub fn Slope.columns_under(self, row: Int) -> (Size, Size) {
 }
 
 // The greatest height, in centimeters, that doesn't pierce the slope anywhere in a cell.
+pub spec fn Slope.ceiling(self, column: Int, row: Int) -> Int {
+  opaque
+  @approach.height + max(@rise.value(column, row), 0) / @divisor
+}
+
 pub fn Slope.limit(self, column: Int, row: Int) -> Int {
+  claim result == @ceiling(column, row)
+
   @approach.height + Int(max(@rise.at(column, row), 0) / @divisor)
 }
 
 // Whether a height is within the limit of every cell in a row from the column `first` up to `end`.
 pub inline fn Slope.clears(self, height: i32, row: Int, first: Int, end: Int) -> Bool {
   require first < end
+  claim result == every column in first..end { height <= @ceiling(column, row) }
 
   lowest = if @rise.per_column < 0 { end - 1 } else { first }
   (height - @approach.height) * @divisor <= max(@rise.at(lowest, row), 0)
@@ -181,8 +206,18 @@ pub type Limits {
   part_step: i128,
   divisor: i128,
 }
+  claim 0 <= @part < @divisor, 0 <= @part_step < @divisor
+
+// The limit that's some columns after the next one.
+pub spec fn Limits.ahead(self, columns: Int) -> Int {
+  opaque
+  @height
+    + max((@whole + @whole_step * columns) * @divisor + @part + @part_step * columns, 0) / @divisor
+}
 
 pub fn Slope.limits_from(self, column: Int, row: Int) -> Limits {
+  claim every columns: Size { result.ahead(columns) == @ceiling(column + columns, row) }
+
   rise = @rise.at(column, row)
   (whole, whole_step) = (rise.floor_div(@divisor), @rise.per_column.floor_div(@divisor))
   Limits {
@@ -197,6 +232,9 @@ pub fn Slope.limits_from(self, column: Int, row: Int) -> Limits {
 
 // Returns one column's limit, and moves to the next column.
 pub inline fn Limits.next(edit self) -> Int {
+  claim result == (old self).ahead(0)
+  claim every columns: Size { @ahead(columns) == (old self).ahead(columns + 1) }
+
   limit = @height + max(@whole, 0)
   @part += @part_step
   carries = @part >= @divisor

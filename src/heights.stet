@@ -13,6 +13,9 @@ pub type Cell = i32
 // passes over it, and code that forgot about gaps would see an obstacle and not clear air.
 pub const gap: Cell = 0x7fff_ffff
 
+// What a survey can hold.
+pub spec fn is_cell(cell: Int) -> Bool { cell == gap or lowest_cm <= cell <= units.highest_cm }
+
 pub const spaces = ascii_set(" \t\r\n")
 
 // How many cells each of a Parsed's tops is for.

@@ -2,7 +2,7 @@
 //
 // Cells come in blocks. Most blocks span under 256 cm, and are a base with a byte to add for each
 // cell. For the rest, that byte is the cell's lowest, and its others are in a second list.
-import ./heights { Cell, gap }
+import ./heights { Cell, gap, is_cell }
 
 pub const block = 32
 
@@ -18,6 +18,18 @@ pub type Packed {
   lows: List<[u8; block]> = [],
   highs: List<[i16; block]> = [],
 }
+  claim @heads.size == @size.ceil_div(block), @lows.size == @heads.size
+  claim every head in @heads { first_wide - @highs.size < head }
+
+// The cell at an index. There's nothing but gaps beyond the ends.
+pub spec fn Packed.at(self, index: Int) -> Cell {
+  opaque
+  if not (0 <= index < @size) { return gap }
+  (head, low) = (@heads[index / block], @lows[index / block][index % block])
+  if head > first_wide { return head +% i32(low) }
+  cell = i32(@highs[first_wide - head][index % block]) * 256 + i32(low)
+  if cell == wide_gap { gap } else { cell }
+}
 
 // `room` is how many cells are expected.
 pub fn Packed.new(room: Size) -> Packed {
@@ -27,12 +39,25 @@ pub fn Packed.new(room: Size) -> Packed {
   packed
 }
 
-inline fn Packed.push_block(edit self, cells: [Cell]) {
+// Only the first `count` of the cells are added. The rest fill out the block.
+inline fn Packed.push_block(edit self, cells: [Cell], count: Size) {
   require cells.size == block
+  proved require @size % block == 0, 0 < count <= block
+  claim @size == old @size + count
+  claim every i in 0..old @size { @at(i) == (old self).at(i) }
+  claim every k in 0..count {
+    if is_cell(cells[k]) { @at(old @size + k) == cells[k] }
+  }
 
   // On an even slope, the middle cell is halfway between the lowest and the highest.
-  var head = cells[block / 2] - 128, low = [u8(0); block], is_wide = false
-  for k in 0..block { is_wide |= u32.wrap(cells[k] -% head) > 255 }
+  var head = cells[block / 2] - 128, low = [u8(0); block], is_wide = head <= first_wide
+  for k in 0..block {
+    invariant is_wide
+      or (head > first_wide and every i in 0..k { u32.wrap(cells[i] -% head) <= 255 })
+
+    is_wide |= u32.wrap(cells[k] -% head) > 255
+  }
+
   if is_wide {
     var high = [i16(0); block]
     for k in 0..block { high[k] = i16.wrap(min(cells[k], wide_gap) >> 8) }
@@ -41,32 +66,45 @@ inline fn Packed.push_block(edit self, cells: [Cell]) {
     @highs.push(high)
   } else {
     for k in 0..block { low[k] = u8.wrap(cells[k] -% head) }
+    prove every k in 0..block { head +% i32(low[k]) == cells[k] }
   }
 
   @heads.push(head)
   @lows.push(low)
+  @size += count
 }
 
 // Only the last cells that are added can end partway through a block.
 pub simd fn Packed.extend(edit self, cells: [Cell]) {
   require @size % block == 0
+  claim @size == old @size + cells.size
+  claim every i in 0..old @size { @at(i) == (old self).at(i) }
+  claim every i, cell in cells {
+    if is_cell(cell) { @at(old @size + i) == cell }
+  }
 
   var done: Size = 0
   while done + block <= cells.size {
-    @push_block(cells[done..done + block])
+    invariant @size == old @size + done, done % block == 0, done <= cells.size
+    invariant every i in 0..old @size { @at(i) == (old self).at(i) }
+    invariant every i in 0..done {
+      if is_cell(cells[i]) { @at(old @size + i) == cells[i] }
+    }
+
+    @push_block(cells[done..done + block], block)
     done += block
   }
 
   if done < cells.size {
     var last = [cells[cells.size - 1]; block]
     last[..cells.size - done].copy_from(cells[done..])
-    @push_block(last)
+    @push_block(last, cells.size - done)
   }
-
-  @size += cells.size
 }
 
 pub fn Packed.shrink_to_fit(edit self) {
+  claim identical(self, old self)
+
   @heads.shrink_to_fit()
   @lows.shrink_to_fit()
   @highs.shrink_to_fit()
@@ -75,6 +113,8 @@ pub fn Packed.shrink_to_fit(edit self) {
 // A copy of the cells from `start`, which begins a block, up to `end`.
 pub fn Packed.part(self, start: Size, end: Size) -> Packed {
   require start % block == 0, start <= end <= @size
+  claim result.size == end - start
+  claim every i in 0..result.size { result.at(i) == @at(start + i) }
 
   (first, last) = (start / block, end.ceil_div(block))
   var part = Packed {
@@ -84,7 +124,18 @@ pub fn Packed.part(self, start: Size, end: Size) -> Packed {
   }
 
   part.highs.reserve_exact(part.heads.count(head => head <= first_wide))
-  for edit head in part.heads {
+  for done, edit head in part.heads {
+    invariant every i in done..part.heads.size { part.heads[i] == @heads[first + i] }
+    invariant every i in 0..done {
+      (was, now) = (@heads[first + i], part.heads[i])
+      if was > first_wide {
+        now == was
+      } else {
+        0 <= first_wide - now < part.highs.size
+          and part.highs[first_wide - now] == @highs[first_wide - was]
+      }
+    }
+
     if head > first_wide { continue }
     part.highs.push(@highs[first_wide - head])
     head = i32(first_wide + 1 - part.highs.size)
@@ -93,21 +144,11 @@ pub fn Packed.part(self, start: Size, end: Size) -> Packed {
   part
 }
 
-pub spec fn Packed.is_sound(self) -> Bool {
-  @heads.size == @size.ceil_div(block)
-    and @lows.size == @heads.size
-    and every head in @heads { first_wide - @highs.size < head <= gap - 128 }
-}
-
-pub spec fn Packed.at(self, index: Int) -> Cell {
-  (head, low) = (@heads[index / block], @lows[index / block][index % block])
-  if head > first_wide { return head + i32(low) }
-  cell = i32(@highs[first_wide - head][index % block]) * 256 + i32(low)
-  if cell == wide_gap { gap } else { cell }
-}
-
 inline fn Packed.read_block<T: Number>(self, number: Size, edit out: [T], convert: fn(Cell) -> T) {
   require out.size == block
+  claim every k in 0..min(block, @size - number * block) {
+    out[k] == convert(@at(number * block + k))
+  }
 
   head = @heads[number]
   low = @lows[number]
@@ -142,6 +183,7 @@ pub inline fn Packed.prefetch_wide(self, start: Size, end: Size) {
 // Fills `out` with the cells from `start` on.
 pub simd fn Packed.read_as<T: Number>(self, start: Size, edit out: [T], convert: fn(Cell) -> T) {
   require start + out.size <= @size
+  claim every i in 0..out.size { out[i] == convert(@at(start + i)) }
 
   var number = start / block, done: Size = 0, part: [T; block] = [0; block]
   if start % block > 0 {
@@ -163,4 +205,9 @@ pub simd fn Packed.read_as<T: Number>(self, start: Size, edit out: [T], convert:
   }
 }
 
-pub fn Packed.read(self, start: Size, edit out: [Cell]) { @read_as(start, edit out, cell => cell) }
+pub fn Packed.read(self, start: Size, edit out: [Cell]) {
+  claim start + out.size <= @size
+  claim every i in 0..out.size { out[i] == @at(start + i) }
+
+  @read_as(start, edit out, cell => cell)
+}

@@ -80,8 +80,7 @@ spec fn is_fair(found: Suspects, slope: Slope, column: Int, row: Int, cell: Cell
 
 // The piece has the span's cells, its tops are above them, and none of them has been checked yet.
 spec fn is_ready(found: Suspects, span: Span, piece: Parsed, origin: Int) -> Bool {
-  piece.cells.is_sound()
-    and piece.tops.size == piece.cells.size.ceil_div(stretch)
+  piece.tops.size == piece.cells.size.ceil_div(stretch)
     and 0 <= origin + span.first
     and origin + span.end <= piece.cells.size
     and every column in span.first..span.end {
