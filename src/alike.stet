@@ -79,9 +79,12 @@ inline fn Pattern.read_sized(
   edit cells: [Cell],
 ) -> Size {
   require 4 <= size <= longest, 1 <= digits <= 4
+  claim result <= cells.size, every i in 0..result { 0 <= cells[i] <= highest_cm }
 
   var at: Size = 0, count: Size = 0
   while at + block_bytes <= text.size and count + lanes <= cells.size {
+    invariant count <= cells.size, every i in 0..count { 0 <= cells[i] <= highest_cm }
+
     block = text[at..at + block_bytes]
     var misfits = [u8(0); 64]
     for part in 0..(lanes * size).ceil_div(64) {
@@ -128,6 +131,7 @@ pub simd fn Pattern.read(
   edit cells: [Cell],
 ) -> (Size, Size) {
   require start <= text.size
+  claim result.0 <= cells.size, every i in 0..result.0 { 0 <= cells[i] <= highest_cm }
 
   Shape { digits, size, .. } = @shape else return (0, 0)
   if start < reach { return (0, 0) }

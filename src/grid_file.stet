@@ -169,7 +169,7 @@ pub fn read(path: Path?, piece_bytes: Size = usual_piece_bytes) -> Grid {
   fold(
     path,
     Grid.new,
-    (edit survey, first, take piece) => survey.add(first, piece.cells),
+    (edit survey, first, take piece) => survey.add(first, piece.into_cells()),
     piece_bytes,
   )
 }

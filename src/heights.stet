@@ -23,10 +23,32 @@ pub const stretch = 256
 
 // `tops` has the highest cell of each stretch, which is `gap` if it has one. `bad_word` is the word
 // at which reading stopped, if it didn't reach the end.
-pub data Parsed { cells: Packed, tops: List<Cell>, bad_word: List<u8>? }
+pub type Parsed {
+  pub readonly cells: Packed,
+  pub readonly tops: List<Cell>,
+  pub readonly bad_word: List<u8>?,
+}
+  claim @tops.size == @cells.size.ceil_div(stretch)
+  claim every i in 0..@cells.size { is_cell(@cells.at(i)) and @cells.at(i) <= @tops[i / stretch] }
+
+pub fn Parsed.into_cells(take self) -> Packed { @cells }
+
+fn Parsed.extend(edit self, cells: [Cell]) {
+  proved require @cells.size % stretch == 0, every cell in cells { is_cell(cell) }
+  claim @cells.size == old @cells.size + cells.size
+  claim every i in 0..old @cells.size { @cells.at(i) == (old @cells).at(i) }
+  claim every i, cell in cells { @cells.at(old @cells.size + i) == cell }
+
+  spec start = @cells.size
+  @cells.extend(cells)
+  add_tops(edit @tops, cells)
+  prove every i in start..@cells.size { @cells.at(i) == cells[i - start] }
+}
 
 // Reads any number, however it's written. Returns none unless it's a height or a gap.
 fn cell_of(word: [u8], gap_marker: F64) -> Cell? {
+  claim if result is some(cell) { is_cell(cell) }
+
   meters = try (word.to_float() else word.to_inf_or_nan())
   if meters.is_nan() or meters == gap_marker { return gap }
   i32(try units.height_of(meters))
@@ -100,8 +122,12 @@ fn Scanner.new(text: [u8], gap_marker: F64) -> Scanner {
 
 // Reads words such as 1523.45 until `cells` is full or another kind comes, and returns how many.
 inline fn Scanner.read_usual(edit self, edit cells: [Cell]) -> Size {
+  claim result <= cells.size, every i in 0..result { is_cell(cells[i]) }
+
   var at = @at, count: Size = 0, next_try: Size = 0
   while count < cells.size and at + lookahead <= @text.size {
+    invariant count <= cells.size, every i in 0..count { is_cell(cells[i]) }
+
     (cm, size) = usual_height(@text[at..at + lookahead]) else break
     if cm == @marker_cm { break }
     cells[count] = i32(cm)
@@ -124,11 +150,15 @@ inline fn Scanner.read_usual(edit self, edit cells: [Cell]) -> Size {
 
 // Fills `cells`, unless the text ends or a bad word comes first, and returns how many it read.
 fn Scanner.read(edit self, edit cells: [Cell]) -> Size {
+  claim result <= cells.size, every i in 0..result { is_cell(cells[i]) }
+
   // Usually the words are all like those of the last batch.
   (alike_count, bytes) = @pattern.read(@text, @at, @marker_cm, edit cells)
   var count = alike_count
   @at += bytes
   loop {
+    invariant count <= cells.size, every i in 0..count { is_cell(cells[i]) }
+
     @at = @text.skip(@at, spaces)
     count += @read_usual(edit cells[count..])
     start = @text.skip(@at, spaces)
@@ -157,18 +187,33 @@ fn Scanner.read(edit self, edit cells: [Cell]) -> Size {
   }
 }
 
+inline fn top_of(part: [Cell]) -> Cell {
+  require part.size == stretch
+  claim every cell in part { cell <= result }
+
+  var highest = [Cell(bottom); 16]
+  for i in 0..stretch / 16 {
+    invariant every j in 0..16 * i { part[j] <= highest[j % 16] }
+
+    for k in 0..16 { highest[k] = max(highest[k], part[16 * i + k]) }
+  }
+
+  var top: Cell = bottom
+  for k in 0..16 { top = max(top, highest[k]) }
+  top
+}
+
 simd fn add_tops(edit tops: List<Cell>, cells: [Cell]) {
+  claim tops.size == old tops.size + cells.size.ceil_div(stretch), (old tops).is_prefix_of(tops)
+  claim every i, cell in cells { cell <= tops[old tops.size + i / stretch] }
+
   var done: Size = 0
   while done + stretch <= cells.size {
-    var highest = [Cell(bottom); 16]
-    part = cells[done..done + stretch]
-    for i in 0..stretch / 16 {
-      for k in 0..16 { highest[k] = max(highest[k], part[16 * i + k]) }
-    }
+    invariant done == (tops.size - old tops.size) * stretch, done <= cells.size
+    invariant (old tops).is_prefix_of(tops)
+    invariant every i in 0..done { cells[i] <= tops[old tops.size + i / stretch] }
 
-    var top: Cell = bottom
-    for k in 0..16 { top = max(top, highest[k]) }
-    tops.push(top)
+    tops.push(top_of(cells[done..done + stretch]))
     done += stretch
   }
 
@@ -182,16 +227,11 @@ pub type Parser {
   batch: [Cell; 8 * stretch] = [0; 8 * stretch],
   count: Size = 0,
 } where count <= batch.size
+  claim @parsed.cells.size % stretch == 0, every i in 0..@count { is_cell(@batch[i]) }
 
 // `bytes` is how much text is expected.
 pub fn Parser.new(gap_marker: F64, bytes: Size) -> Parser {
   Parser { gap_marker, parsed: Parsed { cells: Packed(bytes / 8), tops: [], bad_word: none } }
-}
-
-fn Parser.pack(edit self) {
-  @parsed.cells.extend(@batch[..@count])
-  add_tops(edit @parsed.tops, @batch[..@count])
-  @count = 0
 }
 
 pub fn Parser.add(edit self, text: [u8]) {
@@ -200,17 +240,18 @@ pub fn Parser.add(edit self, text: [u8]) {
   loop {
     @count += scanner.read(edit @batch[@count..])
     if @count < @batch.size { break }
-    @pack()
+    @parsed.extend(@batch)
+    @count = 0
   }
 
   @parsed.bad_word = scanner.bad_word.map(word => copy word)
 }
 
 pub fn Parser.finish(take self) -> Parsed {
-  var parser = self
-  parser.pack()
-  parser.parsed.cells.shrink_to_fit()
-  parser.parsed
+  var parsed = take @parsed
+  parsed.extend(@batch[..@count])
+  parsed.cells.shrink_to_fit()
+  parsed
 }
 
 pub fn parse(text: [u8], gap_marker: F64) -> Parsed {

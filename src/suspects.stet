@@ -152,7 +152,7 @@ pub fn Sieve.add(edit self, first: Size, take piece: Parsed) {
   }
 
   rows_checked = (first + piece.cells.size) / columns
-  @waiting.push_back(Piece { first, cells: piece.cells })
+  @waiting.push_back(Piece { first, cells: piece.into_cells() })
   while @waiting.first() is some(next)
       and (next.first + next.cells.size).ceil_div(columns) + @margin <= rows_checked {
     @keep_part(@waiting.pop_front() else panic("it was just seen"))
