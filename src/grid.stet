@@ -3,30 +3,87 @@ import ./area { Area }
 import ./header { Layout }
 import ./heights { Cell, gap }
 import ./packed { Packed }
+import ./surface { Surface }
 
 // The cells are in rows, from north to south. Each is a height in centimeters, or `heights.gap`.
 // They're kept in the parts that they were read in, which needn't end where rows do, and `starts`
 // has the number of each part's first cell. A cell that's in no part counts as a gap.
-pub type Grid { pub readonly layout: Layout, starts: List<Size> = [], parts: List<Packed> = [] }
+pub type Grid {
+  pub readonly layout: Layout,
+  starts: List<Size> = [],
+  parts: List<Packed> = [],
+  forgotten_rows: Int = 0,
+}
+  claim @starts.size == @parts.size, every part in @parts { part.size > 0 }
+  claim every j in 0..@starts.size {
+    every i in 0..j { @starts[i] + @parts[i].size <= @starts[j] }
+  }
+
+spec fn Grid.is_in(self, part: Int, number: Int) -> Bool {
+  0 <= part < @parts.size and @starts[part] <= number < @starts[part] + @parts[part].size
+}
+
+pub spec fn Grid.cell(self, number: Int) -> Cell {
+  opaque
+
+  claim every i in 0..@parts.size {
+    if @is_in(i, number) { result == @parts[i].at(number - @starts[i]) }
+  }
+
+  claim result == gap or any i in 0..@parts.size { @is_in(i, number) }
+
+  i = range_list(0, @parts.size).find_where(i => @is_in(i, number)) else return gap
+  @parts[i].at(number - @starts[i])
+}
+
+pub spec fn Grid.surface(self) -> Surface {
+  opaque
+
+  claim result.layout == @layout, result.cells.size == @layout.columns * @layout.rows
+  claim every number, cell in result.cells { cell == @cell(number) }
+
+  Surface {
+    layout: @layout,
+    cells: range_list(0, @layout.columns * @layout.rows).map(number => @cell(number)),
+  }
+}
 
 pub fn Grid.new(layout: Layout) -> Grid { Grid { layout } }
 
 // Each part has to come after the last.
 pub fn Grid.add(edit self, start: Size, take part: Packed) {
+  require @parts.is_empty() or start >= @starts[@parts.size - 1] + @parts[@parts.size - 1].size
+  claim every number: Int {
+    @cell(number)
+      == if start <= number < start + part.size {
+        part.at(number - start)
+      } else {
+        (old self).cell(number)
+      }
+  }
+
   if part.size == 0 { return }
   @starts.push(start)
   @parts.push(part)
 }
 
-// Frees the parts that end before a row.
+// Frees the parts that end before a row. No earlier row may be read after this.
 pub fn Grid.forget_before(edit self, row: Int) {
+  claim every number: Int {
+    if number >= @layout.number(0, row) { @cell(number) == (old self).cell(number) }
+  }
+
   count = max(@starts.partition_point(start => start <= row * @layout.columns) - 1, 0)
   @starts.remove_range(0, count)
   @parts.remove_range(0, count)
+  @forgotten_rows = max(@forgotten_rows, row)
 }
 
 // Fills `out` with a row's cells, from `column` on. Any that are off the grid are gaps.
 pub fn Grid.read_as<T: Number>(self, row: Int, column: Int, edit out: [T], convert: fn(Cell) -> T) {
+  require not (0 <= row < @forgotten_rows)
+  claim every i in 0..out.size { out[i] == convert(@surface().at(column + i, row)) }
+
   if not (0 <= row < @layout.rows) { return out.fill(convert(gap)) }
 
   // These count from the grid's first cell.
@@ -34,6 +91,14 @@ pub fn Grid.read_as<T: Number>(self, row: Int, column: Int, edit out: [T], conve
   (first, end) = (origin - min(column, 0), origin + min(out.size, @layout.columns - column))
   var filled = origin
   for number in max(@starts.partition_point(start => start <= first) - 1, 0)..@starts.size {
+    invariant origin <= filled <= max(origin, end), filled == origin or filled > first
+    invariant every i in 0..filled - origin {
+      out[i] == convert(if origin + i < first { gap } else { @cell(origin + i) })
+    }
+
+    invariant every i in 0..number { min(@starts[i] + @parts[i].size, end) <= max(filled, first) }
+    invariant filled == origin or every i in number..@starts.size { filled <= @starts[i] }
+
     start = @starts[number]
     if start >= end { break }
     (from, to) = (max(start, first), min(start + @parts[number].size, end))
@@ -47,6 +112,8 @@ pub fn Grid.read_as<T: Number>(self, row: Int, column: Int, edit out: [T], conve
 }
 
 pub fn Grid.read(self, row: Int, column: Int, edit out: [Cell]) {
+  claim every i in 0..out.size { out[i] == @surface().at(column + i, row) }
+
   @read_as(row, column, edit out, cell => cell)
 }
 
@@ -67,6 +134,9 @@ pub fn Grid.look_ahead(self, area: Area, row: Int) {
 }
 
 pub fn Grid.cells(self, row: Int, first: Int, end: Int) -> List<Cell> {
+  claim result.size == end - first
+  claim every i, cell in result { cell == @surface().at(first + i, row) }
+
   var cells = List<Cell>.filled(end - first, 0)
   @read(row, first, edit cells)
   cells

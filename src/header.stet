@@ -17,6 +17,13 @@ pub fn Layout.area(self) -> Area { Area { left: 0, top: 0, width: @columns, heig
 pub fn Layout.east(self) -> Int { @west + @columns * @cell }
 pub fn Layout.south(self) -> Int { @north - @rows * @cell }
 
+pub spec fn Layout.has(self, column: Int, row: Int) -> Bool {
+  0 <= column < @columns and 0 <= row < @rows
+}
+
+// How many cells come before this one in the file.
+pub spec fn Layout.number(self, column: Int, row: Int) -> Int { row * @columns + column }
+
 // A cell's center, to the nearest centimeter.
 pub fn Layout.center_east_cm(self, column: Int) -> Int {
   (@west + column * @cell + @cell / 2 + centimeter / 2).floor_div(centimeter)

@@ -1,0 +1,16 @@
+// A survey as claims see it, with nothing packed, left out or freed.
+import ./header { Layout }
+import ./heights { Cell, gap }
+
+// The cells that have been read, in the order of the file.
+pub spec data Surface { layout: Layout, cells: List<Cell> }
+
+pub spec fn Surface.has(self, column: Int, row: Int) -> Bool {
+  @layout.has(column, row) and 0 <= @layout.number(column, row) < @cells.size
+}
+
+// A cell that's off the grid counts as a gap.
+pub spec fn Surface.at(self, column: Int, row: Int) -> Cell {
+  opaque
+  if @has(column, row) { @cells[@layout.number(column, row)] } else { gap }
+}
