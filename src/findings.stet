@@ -6,7 +6,8 @@ import ./grid { Grid }
 import ./header { Layout }
 import ./heights
 import ./sketch { Sketch }
-import ./suspects { Sieve, Span, Suspects }
+import ./spans { Span, add_cell }
+import ./suspects { Sieve, Suspects }
 import ./terrain { Drop, Filter, Widest }
 
 pub table Status        | label: Str   | note: Str {
@@ -103,7 +104,7 @@ fn label_spans(
       column = span.first + i
       under = ground[area.index(column, span.row)]
       readings.push(Reading { surface, ground: under, limit: i32(limits.next()) })
-      if under == surface { suspects.add_cell(edit bare, span.row, column) }
+      if under == surface { add_cell(edit bare, span.row, column) }
     }
   }
 

@@ -31,6 +31,8 @@ pub spec fn Packed.at(self, index: Int) -> Cell {
   if cell == wide_gap { gap } else { cell }
 }
 
+pub spec fn Packed.unpacked(self) -> List<Cell> { range_list(0, @size).map(index => @at(index)) }
+
 // `room` is how many cells are expected.
 pub fn Packed.new(room: Size) -> Packed {
   var packed = Packed {}

@@ -1,6 +1,6 @@
 // Joins cells that touch and have the same status, so that a tree is listed once.
 import ./findings { Findings, Run, Status }
-import ./suspects { Span }
+import ./spans { Span }
 
 // `above` is how far the cell pierces the slope, and `growth` is its height over the ground. Both
 // are in centimeters, and 0 if it wasn't surveyed.

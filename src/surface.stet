@@ -5,6 +5,8 @@ import ./heights { Cell, gap }
 // The cells that have been read, in the order of the file.
 pub spec data Surface { layout: Layout, cells: List<Cell> }
 
+pub spec fn Surface.is_whole(self) -> Bool { @cells.size == @layout.columns * @layout.rows }
+
 pub spec fn Surface.has(self, column: Int, row: Int) -> Bool {
   @layout.has(column, row) and 0 <= @layout.number(column, row) < @cells.size
 }

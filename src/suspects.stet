@@ -5,26 +5,72 @@ import ./grid { Grid }
 import ./header { Count, Layout }
 import ./heights { Cell, Parsed, gap, stretch }
 import ./packed { Packed }
+import ./spans { Span, add_cell, none_is_empty, times_in }
+import ./surface { Surface }
 
-// The cells of one row from the column `first` up to `end`.
-pub data Span { row: Size, first: Size, end: Size }
+// What the slope makes of a cell, before any label.
+pub spec type Outcome = outside | clear | pierced | unsurveyed
+
+spec fn outcome_of(slope: Slope, column: Int, row: Int, cell: Cell) -> Outcome {
+  if not slope.covers(column, row) { return :outside }
+  if cell == gap { return :unsurveyed }
+  if cell > slope.ceiling(column, row) { :pierced } else { :clear }
+}
+
+pub spec fn outcome(survey: Surface, slope: Slope, column: Int, row: Int) -> Outcome {
+  if not survey.has(column, row) { return :outside }
+  outcome_of(slope, column, row, survey.at(column, row))
+}
 
 // `under` counts all of the cells under the slope. The spans are in the order of the file.
-pub data Suspects { under: Size = 0, pierced: List<Span> = [], gaps: List<Span> = [] }
+pub type Suspects {
+  pub readonly under: Size = 0,
+  pub readonly pierced: List<Span> = [],
+  pub readonly gaps: List<Span> = [],
+}
+  claim none_is_empty(@pierced), none_is_empty(@gaps)
 
-// Adds a cell that comes after all those in `spans`.
-pub inline fn add_cell(edit spans: List<Span>, row: Size, column: Size) {
-  if edit spans.last() is some(last) and last.row == row and last.end == column {
-    last.end += 1
-  } else {
-    spans.push(Span { row, first: column, end: column + 1 })
+// Whether a cell has been added once to the list that it belongs in, if it's been checked, and
+// otherwise to neither.
+spec fn has_added(
+  before: Suspects,
+  after: Suspects,
+  x: Int,
+  y: Int,
+  is_checked: Bool,
+  found: Outcome,
+) -> Bool {
+  times_in(after.pierced, x, y) - times_in(before.pierced, x, y)
+      == Int(is_checked and found is :pierced)
+    and times_in(after.gaps, x, y) - times_in(before.gaps, x, y)
+      == Int(is_checked and found is :unsurveyed)
+}
+
+// Whether these are just the cells of a survey that aren't clear, each once.
+pub spec fn Suspects.are_those_of(self, survey: Surface, slope: Slope) -> Bool {
+  every x: Int, y: Int {
+    times_in(@pierced, x, y) == Int(outcome(survey, slope, x, y) is :pierced)
+      and times_in(@gaps, x, y) == Int(outcome(survey, slope, x, y) is :unsurveyed)
   }
 }
 
 // Holds each of some cells to the slope's height over it.
-fn Suspects.check(edit self, slope: Slope, row: Size, first: Size, cells: [Cell]) {
+fn Suspects.check_cells(edit self, slope: Slope, row: Size, first: Size, cells: [Cell]) {
+  proved require every x in first..first + cells.size { slope.covers(x, row) }
+  claim every x: Int, y: Int {
+    found = outcome_of(slope, x, y, cells.get(x - first) else gap)
+    has_added(old self, self, x, y, y == row and first <= x < first + cells.size, found)
+  }
+
   var limits = slope.limits_from(first, row)
   for i, cell in cells {
+    invariant every n in 0..cells.size - i { limits.ahead(n) == slope.ceiling(first + i + n, row) }
+    invariant none_is_empty(@pierced), none_is_empty(@gaps)
+    invariant every x: Int, y: Int {
+      found = outcome_of(slope, x, y, cells.get(x - first) else gap)
+      has_added(old self, self, x, y, y == row and first <= x < first + i, found)
+    }
+
     limit = limits.next()
     if cell == gap {
       add_cell(edit @gaps, row, first + i)
@@ -32,6 +78,69 @@ fn Suspects.check(edit self, slope: Slope, row: Size, first: Size, cells: [Cell]
       add_cell(edit @pierced, row, first + i)
     }
   }
+}
+
+// Checks the cells of a span that are under the slope. Column 0 of its row would be at `origin` in
+// the piece. Most stretches are cleared by their highest cell alone.
+fn Suspects.check_span(edit self, slope: Slope, span: Span, piece: Parsed, origin: Int) {
+  proved require 0 <= origin + span.first, origin + span.end <= piece.cells.size
+  claim every x: Int, y: Int {
+    found = outcome_of(slope, x, y, piece.cells.at(origin + x))
+    has_added(old self, self, x, y, span.has(x, y), found)
+  }
+
+  (west, east) = slope.columns_under(span.row)
+  end = min(span.end, east)
+  var column = max(span.first, west), cells = [Cell(0); stretch]
+  @under += max(end - column, 0)
+  while column < end {
+    invariant max(span.first, west) <= column
+    invariant every x: Int, y: Int {
+      found = outcome_of(slope, x, y, piece.cells.at(origin + x))
+      has_added(old self, self, x, y, span.has(x, y) and x < column, found)
+    }
+
+    number = (origin + column) / stretch
+    (top, stop) = (piece.tops[number], min((number + 1) * stretch - origin, end))
+    if top == gap or not slope.clears(top, span.row, column, stop) {
+      piece.cells.read(origin + column, edit cells[..stop - column])
+      @check_cells(slope, span.row, column, cells[..stop - column])
+    } else {
+      prove every x in column..stop {
+        outcome_of(slope, x, span.row, piece.cells.at(origin + x)) is :clear
+      }
+    }
+
+    column = stop
+  }
+}
+
+// Checks a piece of a survey. `first` is the number of its first cell.
+fn Suspects.new(layout: Layout, slope: Slope, first: Size, piece: Parsed) -> Suspects {
+  claim every x: Int, y: Int {
+    at = layout.number(x, y) - first
+    is_here = 0 <= x < layout.columns and 0 <= at < piece.cells.size
+    has_added(Suspects {}, result, x, y, is_here, outcome_of(slope, x, y, piece.cells.at(at)))
+  }
+
+  var found = Suspects {}
+  (columns, end) = (layout.columns, first + piece.cells.size)
+  for row in first / columns..end.ceil_div(columns) {
+    invariant every x: Int, y: Int {
+      at = layout.number(x, y) - first
+      is_done = y < row and 0 <= x < layout.columns and 0 <= at < piece.cells.size
+      has_added(Suspects {}, found, x, y, is_done, outcome_of(slope, x, y, piece.cells.at(at)))
+    }
+
+    found.check_span(
+      slope,
+      spans.part_of_row(layout, row, first, end),
+      piece,
+      row * columns - first,
+    )
+  }
+
+  found
 }
 
 // Columns are grouped by this many, to say which are near a cell that pierces the slope.
@@ -45,16 +154,28 @@ data Piece { first: Size, cells: Packed }
 // row so far that pierces the slope there.
 pub type Sieve {
   layout: Layout,
-  slope: Slope,
+  pub readonly slope: Slope,
   margin: Size,
+  count: Size = 0,
   found: Suspects = Suspects {},
   last_pierced: List<Size?> = [],
   waiting: Deque<Piece> = Deque(),
   kept: Grid,
+  pub readonly seen: ProofOnly<Surface>,
 }
+  claim @seen.layout == @layout, @seen.cells.size == @count
+  claim @found.are_those_of(@seen, @slope)
 
 pub fn Sieve.new(layout: Layout, plan: approach.Approach, margin: Size) -> Sieve {
-  Sieve { layout, slope: Slope(plan, layout), margin, kept: Grid(layout) }
+  claim result.seen == Surface { layout, cells: [] }, result.slope == Slope(plan, layout)
+
+  Sieve {
+    layout,
+    slope: Slope(plan, layout),
+    margin,
+    kept: Grid(layout),
+    seen: proof_only(Surface { layout, cells: [] }),
+  }
 }
 
 // Calls `visit` with the part of each row that some cells are in.
@@ -62,56 +183,6 @@ inline fn each_span(columns: Count, first: Size, count: Size, visit: fn(Span)) {
   for row in first / columns..(first + count).ceil_div(columns) {
     origin = row * columns
     visit(Span { row, first: max(first - origin, 0), end: min(first + count - origin, columns) })
-  }
-}
-
-spec fn has_cell(spans: [Span], column: Int, row: Int) -> Bool {
-  any span in spans { span.row == row and span.first <= column < span.end }
-}
-
-// A cell under the slope is passed over just if it was surveyed and is no higher than its limit.
-spec fn is_fair(found: Suspects, slope: Slope, column: Int, row: Int, cell: Cell) -> Bool {
-  (first, end) = slope.columns_under(row)
-  is_under = first <= column < end
-  is_pierced = is_under and cell != gap and cell > slope.limit(column, row)
-  has_cell(found.gaps, column, row) == (is_under and cell == gap)
-    and has_cell(found.pierced, column, row) == is_pierced
-}
-
-// The piece has the span's cells, its tops are above them, and none of them has been checked yet.
-spec fn is_ready(found: Suspects, span: Span, piece: Parsed, origin: Int) -> Bool {
-  piece.tops.size == piece.cells.size.ceil_div(stretch)
-    and 0 <= origin + span.first
-    and origin + span.end <= piece.cells.size
-    and every column in span.first..span.end {
-      piece.cells.at(origin + column) <= piece.tops[(origin + column) / stretch]
-        and not has_cell(found.gaps, column, span.row)
-        and not has_cell(found.pierced, column, span.row)
-    }
-}
-
-// Checks the cells of a span that are under the slope. Column 0 of its row would be at `origin` in
-// the piece. Most stretches are cleared by their highest cell alone.
-fn Sieve.check(edit self, span: Span, piece: Parsed, origin: Int) {
-  tested claim if is_ready(old @found, span, piece, origin) {
-    every column in span.first..span.end {
-      is_fair(@found, @slope, column, span.row, piece.cells.at(origin + column))
-    }
-  }
-
-  (west, east) = @slope.columns_under(span.row)
-  end = min(span.end, east)
-  var column = max(span.first, west), cells = [Cell(0); stretch]
-  @found.under += max(end - column, 0)
-  while column < end {
-    number = (origin + column) / stretch
-    (top, stop) = (piece.tops[number], min((number + 1) * stretch - origin, end))
-    if top == gap or not @slope.clears(top, span.row, column, stop) {
-      piece.cells.read(origin + column, edit cells[..stop - column])
-      @found.check(@slope, span.row, column, cells[..stop - column])
-    }
-
-    column = stop
   }
 }
 
@@ -139,14 +210,18 @@ fn Sieve.keep_part(edit self, take piece: Piece) {
 
 // `first` is the number of the piece's first cell, which follows the last piece's.
 pub fn Sieve.add(edit self, first: Size, take piece: Parsed) {
-  // The last span may grow.
-  marked = max(@found.pierced.size - 1, 0)
-  columns = copy @layout.columns
-  each_span(columns, first, piece.cells.size, span => {
-    @check(span, piece, span.row * columns - first)
-  })
+  require first == @count, first + piece.cells.size <= @layout.size()
+  claim @seen == Surface { ..old @seen, cells: (old @seen).cells + piece.cells.unpacked() }
 
-  for span in @found.pierced[marked..] {
+  columns = copy @layout.columns
+  found = Suspects(@layout, @slope, first, piece)
+  @found.under += found.under
+  @found.pierced.extend(found.pierced)
+  @found.gaps.extend(found.gaps)
+  @count += piece.cells.size
+  @seen = proof_only(Surface { ..@seen, cells: @seen.cells + piece.cells.unpacked() })
+
+  for span in found.pierced {
     @last_pierced.grow_to(span.end.ceil_div(group), none)
     @last_pierced[span.first / group..span.end.ceil_div(group)].fill(span.row)
   }
@@ -161,6 +236,9 @@ pub fn Sieve.add(edit self, first: Size, take piece: Parsed) {
 
 // Returns what's kept of the survey, too.
 pub fn Sieve.finish(take self) -> (Slope, Suspects, Grid) {
+  require @count == @layout.size()
+  claim @seen.is_whole(), result.0 == @slope, result.1.are_those_of(@seen, @slope)
+
   var sieve = self
   while sieve.waiting.pop_front() is some(piece) { sieve.keep_part(piece) }
   (sieve.slope, sieve.found, sieve.kept)
