@@ -8,6 +8,10 @@ pub spec fn Span.has(self, column: Int, row: Int) -> Bool {
   row == @row and @first <= column < @end
 }
 
+pub spec fn Span.is_near(self, column: Int, row: Int, margin: Int) -> Bool {
+  @row - margin <= row <= @row + margin and @first - margin <= column < @end + margin
+}
+
 // The cells of a row whose numbers are from `first` up to `end`.
 pub fn part_of_row(layout: Layout, row: Size, first: Size, end: Size) -> Span {
   origin = row * layout.columns

@@ -7,6 +7,10 @@ pub spec data Surface { layout: Layout, cells: List<Cell> }
 
 pub spec fn Surface.is_whole(self) -> Bool { @cells.size == @layout.columns * @layout.rows }
 
+pub spec fn Surface.extended(self, cells: [Cell]) -> Surface {
+  Surface { ..self, cells: @cells + cells }
+}
+
 pub spec fn Surface.has(self, column: Int, row: Int) -> Bool {
   @layout.has(column, row) and 0 <= @layout.number(column, row) < @cells.size
 }

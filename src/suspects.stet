@@ -2,9 +2,9 @@
 // few, and only the part of the survey that's near them is kept.
 import ./approach { Slope }
 import ./grid { Grid }
-import ./header { Count, Layout }
+import ./header { Layout }
 import ./heights { Cell, Parsed, gap, stretch }
-import ./packed { Packed }
+import ./keeper { Keeper }
 import ./spans { Span, add_cell, none_is_empty, times_in }
 import ./surface { Surface }
 
@@ -143,103 +143,53 @@ fn Suspects.new(layout: Layout, slope: Slope, first: Size, piece: Parsed) -> Sus
   found
 }
 
-// Columns are grouped by this many, to say which are near a cell that pierces the slope.
-const group = 128
-
-// Some cells of the survey, and the number of the first.
-data Piece { first: Size, cells: Packed }
-
-// It keeps every cell within `margin` of one that pierces the slope. So a piece waits until the
-// rows that far below it have been checked. For each group of columns, `last_pierced` has the last
-// row so far that pierces the slope there.
+// Whatever it has been given so far, it has found just the cells that aren't clear, each once.
 pub type Sieve {
   layout: Layout,
   pub readonly slope: Slope,
-  margin: Size,
   count: Size = 0,
   found: Suspects = Suspects {},
-  last_pierced: List<Size?> = [],
-  waiting: Deque<Piece> = Deque(),
-  kept: Grid,
-  pub readonly seen: ProofOnly<Surface>,
+  keeper: Keeper,
 }
-  claim @seen.layout == @layout, @seen.cells.size == @count
-  claim @found.are_those_of(@seen, @slope)
+  claim @found.are_those_of(@keeper.seen, @slope)
+  claim @keeper.seen.layout == @layout, @keeper.seen.cells.size == @count
+  claim @keeper.pierced == @found.pierced
+
+pub spec fn Sieve.survey(self) -> Surface { @keeper.seen }
+
+// It keeps every cell that's within this many of one that pierces the slope.
+pub spec fn Sieve.margin(self) -> Int { @keeper.margin }
 
 pub fn Sieve.new(layout: Layout, plan: approach.Approach, margin: Size) -> Sieve {
-  claim result.seen == Surface { layout, cells: [] }, result.slope == Slope(plan, layout)
+  claim result.survey() == Surface { layout, cells: [] }, result.margin() == margin
 
-  Sieve {
-    layout,
-    slope: Slope(plan, layout),
-    margin,
-    kept: Grid(layout),
-    seen: proof_only(Surface { layout, cells: [] }),
-  }
-}
-
-// Calls `visit` with the part of each row that some cells are in.
-inline fn each_span(columns: Count, first: Size, count: Size, visit: fn(Span)) {
-  for row in first / columns..(first + count).ceil_div(columns) {
-    origin = row * columns
-    visit(Span { row, first: max(first - origin, 0), end: min(first + count - origin, columns) })
-  }
-}
-
-// Keeps the whole blocks of a piece that are near a cell that pierces the slope.
-fn Sieve.keep_part(edit self, take piece: Piece) {
-  var wanted = List<(Size, Size)>()
-  each_span(@layout.columns, piece.first, piece.cells.size, span => {
-    origin = span.row * @layout.columns - piece.first
-    last_group = min((span.end + @margin).ceil_div(group), @last_pierced.size)
-    for number in max(span.first - @margin, 0) / group..last_group {
-      if not (@last_pierced[number] is some(row) and row + @margin >= span.row) { continue }
-      first = (origin + max(number * group - @margin, span.first)).round_down(packed.block)
-      end = origin + min((number + 1) * group + @margin, span.end)
-      if edit wanted.last() is some(last) and first <= last.1 {
-        last.1 = end
-      } else {
-        wanted.push((first, end))
-      }
-    }
-  })
-
-  if wanted == [(0, piece.cells.size)] { return @kept.add(piece.first, piece.cells) }
-  for (first, end) in wanted { @kept.add(piece.first + first, piece.cells.part(first, end)) }
+  Sieve { layout, slope: Slope(plan, layout), keeper: Keeper(layout, margin) }
 }
 
 // `first` is the number of the piece's first cell, which follows the last piece's.
 pub fn Sieve.add(edit self, first: Size, take piece: Parsed) {
   require first == @count, first + piece.cells.size <= @layout.size()
-  claim @seen == Surface { ..old @seen, cells: (old @seen).cells + piece.cells.unpacked() }
+  claim @survey() == (old self).survey().extended(piece.cells.unpacked())
 
-  columns = copy @layout.columns
   found = Suspects(@layout, @slope, first, piece)
+  prove every span in found.pierced { times_in(found.pierced, span.first, span.row) > 0 }
   @found.under += found.under
   @found.pierced.extend(found.pierced)
   @found.gaps.extend(found.gaps)
   @count += piece.cells.size
-  @seen = proof_only(Surface { ..@seen, cells: @seen.cells + piece.cells.unpacked() })
-
-  for span in found.pierced {
-    @last_pierced.grow_to(span.end.ceil_div(group), none)
-    @last_pierced[span.first / group..span.end.ceil_div(group)].fill(span.row)
-  }
-
-  rows_checked = (first + piece.cells.size) / columns
-  @waiting.push_back(Piece { first, cells: piece.into_cells() })
-  while @waiting.first() is some(next)
-      and (next.first + next.cells.size).ceil_div(columns) + @margin <= rows_checked {
-    @keep_part(@waiting.pop_front() else panic("it was just seen"))
-  }
+  @keeper.add(first, piece.into_cells(), found.pierced)
 }
 
 // Returns what's kept of the survey, too.
 pub fn Sieve.finish(take self) -> (Slope, Suspects, Grid) {
   require @count == @layout.size()
-  claim @seen.is_whole(), result.0 == @slope, result.1.are_those_of(@seen, @slope)
+  claim @survey().is_whole(), result.0 == @slope, result.1.are_those_of(@survey(), @slope)
+  claim result.2.layout == @survey().layout
+  claim every span in result.1.pierced {
+    every x: Int, y: Int {
+      if span.is_near(x, y, @margin()) { result.2.surface().at(x, y) == @survey().at(x, y) }
+    }
+  }
 
-  var sieve = self
-  while sieve.waiting.pop_front() is some(piece) { sieve.keep_part(piece) }
-  (sieve.slope, sieve.found, sieve.kept)
+  (@slope, @found, @keeper.finish())
 }

@@ -1,0 +1,280 @@
+// Keeps the part of a survey that's near the cells that pierce the slope, as it's read. The rest
+// would read as gaps, so the claims here are all that stops a label from resting on those.
+import ./grid { Grid }
+import ./header { Layout }
+import ./heights { Cell }
+import ./packed { Packed }
+import ./spans { Span, none_is_empty, part_of_row }
+import ./surface { Surface }
+
+// Columns are grouped by this many, to say which are near a cell that pierces the slope.
+const group = 128
+
+// Some cells of the survey, and the number of the first.
+data Piece { first: Size, cells: Packed }
+
+spec fn Piece.end(self) -> Int { @first + @cells.size }
+
+spec fn Piece.is_part_of(self, survey: [Cell]) -> Bool {
+  @end() <= survey.size and every i in 0..@cells.size { @cells.at(i) == survey[@first + i] }
+}
+
+// Whether `kept` has the survey's cells that are within `margin` of a span and come before `end`.
+pub spec fn has_near(kept: Grid, survey: Surface, span: Span, margin: Int, end: Int) -> Bool {
+  every x: Int, y: Int {
+    number = survey.layout.number(x, y)
+    if span.is_near(x, y, margin) and survey.has(x, y) and number < end {
+      kept.cell(number) == survey.cells[number]
+    }
+  }
+}
+
+spec fn is_marked(last_pierced: [Size?], span: Span) -> Bool {
+  every number in span.first / group..span.end.ceil_div(group) {
+    number < last_pierced.size and last_pierced[number] is some(row) and row >= span.row
+  }
+}
+
+// It keeps every cell within `margin` of one that pierces the slope. So a piece waits until the
+// rows that far below it have been checked. For each group of columns, `last_pierced` has the last
+// row so far that pierces the slope there.
+pub type Keeper {
+  pub readonly margin: Size,
+  last_pierced: List<Size?> = [],
+  waiting: Deque<Piece> = Deque(),
+  kept: Grid,
+  pub readonly seen: ProofOnly<Surface>,
+  pub readonly pierced: ProofOnly<List<Span>> = proof_only([]),
+}
+  claim @kept.layout == @seen.layout, none_is_empty(@pierced)
+  claim every span in @pierced { is_marked(@last_pierced, span) }
+  // The pieces that wait are the last cells that were seen.
+  claim every piece in @waiting { piece.is_part_of(@seen.cells) }
+  claim every i in 0..@waiting.size {
+    @waiting[i].end()
+      == if i + 1 < @waiting.size { @waiting[i + 1].first } else { @seen.cells.size }
+  }
+  // Of the cells before those, it has all that are needed, and no later cell can need another.
+  claim every span in @pierced {
+    has_near(@kept, @seen, span, @margin, settled(@waiting, @seen))
+  }
+  claim is_out_of_reach(settled(@waiting, @seen), @seen, @margin)
+
+// Whether the first `count` cells are more than `margin` rows from any that's still to come.
+spec fn is_out_of_reach(count: Int, seen: Surface, margin: Int) -> Bool {
+  columns = seen.layout.columns
+  seen.is_whole() or count <= max(seen.cells.size / columns - margin, 0) * columns
+}
+
+// How many cells have been either kept or dropped.
+spec fn settled(waiting: Deque<Piece>, seen: Surface) -> Int {
+  if waiting.size > 0 { waiting[0].first } else { seen.cells.size }
+}
+
+pub fn Keeper.new(layout: Layout, margin: Size) -> Keeper {
+  claim result.margin == margin, result.pierced == [], result.seen == Surface { layout, cells: [] }
+
+  Keeper { margin, kept: Grid(layout), seen: proof_only(Surface { layout, cells: [] }) }
+}
+
+fn mark(edit last_pierced: List<Size?>, span: Span) {
+  claim is_marked(last_pierced, span)
+  claim every other: Span {
+    if is_marked(old last_pierced, other) { is_marked(last_pierced, other) }
+  }
+
+  last_pierced.grow_to(span.end.ceil_div(group), none)
+  for number in span.first / group..span.end.ceil_div(group) {
+    last_pierced[number] = max(last_pierced[number] else 0, span.row)
+  }
+}
+
+spec fn is_in(ranges: [(Size, Size)], at: Int) -> Bool {
+  any range in ranges { range.0 <= at < range.1 }
+}
+
+// Joins the range to the last one, if they meet.
+inline fn add_range(edit ranges: List<(Size, Size)>, first: Size, end: Size) {
+  claim every at: Int {
+    if first <= at < end or is_in(old ranges, at) { is_in(ranges, at) }
+  }
+
+  if edit ranges.last() is some(last) and first <= last.1 {
+    last = (min(last.0, first), max(last.1, end))
+  } else {
+    ranges.push((first, end))
+  }
+}
+
+// Whether a cell is near a group of columns that pierces the slope in a row near it, or a later
+// one.
+spec fn Keeper.is_wanted_by(self, number: Int, column: Int, row: Int) -> Bool {
+  0 <= number < @last_pierced.size
+    and @last_pierced[number] is some(last)
+    and last + @margin >= row
+    and number * group - @margin <= column < (number + 1) * group + @margin
+}
+
+// Adds the places in a piece of a span's wanted cells. Column 0 would be at `origin`.
+fn Keeper.add_wanted(self, edit wanted: List<(Size, Size)>, span: Span, origin: Int) {
+  claim every at: Int {
+    if is_in(old wanted, at) { is_in(wanted, at) }
+  }
+
+  claim every number: Int, x: Int {
+    if span.has(x, span.row) and @is_wanted_by(number, x, span.row) { is_in(wanted, origin + x) }
+  }
+
+  last_group = min((span.end + @margin).ceil_div(group), @last_pierced.size)
+  for number in max(span.first - @margin, 0) / group..last_group {
+    invariant every at: Int {
+      if is_in(old wanted, at) { is_in(wanted, at) }
+    }
+
+    invariant every done: Int, x: Int {
+      if done < number and span.has(x, span.row) and @is_wanted_by(done, x, span.row) {
+        is_in(wanted, origin + x)
+      }
+    }
+
+    if not (@last_pierced[number] is some(row) and row + @margin >= span.row) { continue }
+    first = (origin + max(number * group - @margin, span.first)).round_down(packed.block)
+    add_range(edit wanted, first, origin + min((number + 1) * group + @margin, span.end))
+  }
+}
+
+// Whether `wanted` has the places of a piece's wanted cells, in the rows before `end`.
+spec fn Keeper.has_wanted(self, wanted: [(Size, Size)], piece: Piece, end: Int) -> Bool {
+  every number: Int, x: Int, y: Int {
+    at = @kept.layout.number(x, y) - piece.first
+    if y < end
+        and @kept.layout.has(x, y)
+        and 0 <= at < piece.cells.size
+        and @is_wanted_by(number, x, y) {
+      is_in(wanted, at)
+    }
+  }
+}
+
+// The parts of a piece that are near a cell that pierces the slope. Each begins a block.
+fn Keeper.wanted_of(self, piece: Piece) -> List<(Size, Size)> {
+  claim @has_wanted(result, piece, @kept.layout.rows)
+
+  (layout, end) = (@kept.layout, piece.first + piece.cells.size)
+  var wanted = List<(Size, Size)>()
+  for row in piece.first / layout.columns..end.ceil_div(layout.columns) {
+    invariant @has_wanted(wanted, piece, row)
+
+    span = part_of_row(layout, row, piece.first, end)
+    @add_wanted(edit wanted, span, row * layout.columns - piece.first)
+  }
+
+  wanted
+}
+
+fn keep_parts(edit kept: Grid, take piece: Piece, wanted: [(Size, Size)]) {
+  claim kept.layout == old kept.layout
+  claim every number in 0..piece.first { kept.cell(number) == (old kept).cell(number) }
+  claim every at in 0..piece.cells.size {
+    if is_in(wanted, at) { kept.cell(piece.first + at) == piece.cells.at(at) }
+  }
+
+  if wanted == [(0, piece.cells.size)] { return kept.add(piece.first, piece.cells) }
+  for done, (first, end) in wanted {
+    invariant every number in 0..piece.first { kept.cell(number) == (old kept).cell(number) }
+    invariant every at in 0..piece.cells.size {
+      if is_in(wanted[..done], at) { kept.cell(piece.first + at) == piece.cells.at(at) }
+    }
+
+    kept.add(piece.first + first, piece.cells.part(first, end))
+  }
+}
+
+// Whether a grid has each needed cell that comes before `end`.
+spec fn Keeper.is_enough(self, kept: Grid, end: Int) -> Bool {
+  every span in @pierced { has_near(kept, @seen, span, @margin, end) }
+}
+
+proof fn wanted_is_enough(
+  keeper: Keeper,
+  piece: Piece,
+  wanted: [(Size, Size)],
+  before: Grid,
+  after: Grid,
+) {
+  require piece.is_part_of(keeper.seen.cells), keeper.is_enough(before, piece.first)
+  require keeper.has_wanted(wanted, piece, keeper.kept.layout.rows)
+  require every number in 0..piece.first { after.cell(number) == before.cell(number) }
+  require every at in 0..piece.cells.size {
+    if is_in(wanted, at) { after.cell(piece.first + at) == piece.cells.at(at) }
+  }
+
+  claim keeper.is_enough(after, piece.end())
+
+  prove every span in keeper.pierced {
+    every x: Int, y: Int {
+      if span.is_near(x, y, keeper.margin) {
+        keeper.is_wanted_by(min(max(x, span.first), span.end - 1) / group, x, y)
+      }
+    }
+  }
+}
+
+// Keeps what's wanted of the piece that has waited longest.
+fn Keeper.settle_first(edit self) {
+  proved require @waiting.size > 0, is_out_of_reach(@waiting[0].end(), @seen, @margin)
+
+  wanted = @wanted_of(@waiting[0])
+  keep_parts(edit @kept, @waiting.pop_front() else panic("it's required"), wanted)
+  proof wanted_is_enough(old self, (old @waiting)[0], wanted, old @kept, @kept)
+}
+
+fn Keeper.hold(edit self, first: Size, take cells: Packed, pierced: [Span]) {
+  proved require first == @seen.cells.size, none_is_empty(pierced)
+  proved require first + cells.size <= @seen.layout.size()
+  proved require every span in pierced {
+    first / @seen.layout.columns <= span.row < @seen.layout.rows
+  }
+
+  claim @seen == (old @seen).extended(cells.unpacked()), @pierced == old @pierced + pierced
+
+  for done, span in pierced {
+    invariant every other in @pierced + pierced[..done] { is_marked(@last_pierced, other) }
+
+    mark(edit @last_pierced, span)
+  }
+
+  @seen = proof_only(@seen.extended(cells.unpacked()))
+  @pierced = proof_only(@pierced + pierced)
+  @waiting.push_back(Piece { first, cells })
+}
+
+// Takes the survey's next cells, and those of them that pierce the slope. `first` is the number of
+// the first.
+pub fn Keeper.add(edit self, first: Size, take cells: Packed, pierced: [Span]) {
+  proved require first == @seen.cells.size, none_is_empty(pierced)
+  proved require first + cells.size <= @seen.layout.size()
+  proved require every span in pierced {
+    first / @seen.layout.columns <= span.row < @seen.layout.rows
+  }
+
+  claim @seen == (old @seen).extended(cells.unpacked()), @pierced == old @pierced + pierced
+
+  columns = copy @kept.layout.columns
+  rows_checked = (first + cells.size) / columns
+  @hold(first, cells, pierced)
+  while @waiting.first() is some(next)
+      and (next.first + next.cells.size).ceil_div(columns) + @margin <= rows_checked {
+    @settle_first()
+  }
+}
+
+pub fn Keeper.finish(take self) -> Grid {
+  proved require @seen.is_whole()
+  claim result.layout == @seen.layout
+  claim every span in @pierced { has_near(result, @seen, span, @margin, @seen.cells.size) }
+
+  var keeper = self
+  while keeper.waiting.size > 0 { keeper.settle_first() }
+  keeper.kept
+}
