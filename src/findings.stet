@@ -4,10 +4,11 @@ import ./approach { Slope }
 import ./area { Area, add_part }
 import ./grid { Grid }
 import ./header { Layout }
-import ./heights
+import ./heights { gap }
 import ./sketch { Sketch }
-import ./spans { Span, add_cell }
-import ./suspects { Sieve, Suspects }
+import ./spans { Span, add_cell, bounds_of, by_tile, times_in, times_in_tiles }
+import ./surface { Surface }
+import ./suspects { Sieve, outcome }
 import ./terrain { Drop, Filter, Widest }
 
 pub table Status        | label: Str   | note: Str {
@@ -56,27 +57,137 @@ fn label(cell: Reading, setting: Setting?, roughness: Drop) -> Status {
 // among those of a tile.
 pub data Run { span: Span, status: Status, tile: Size = 0, at: Size = 0 }
 
-data Labeled { runs: List<Run> = [], readings: List<Reading> = [] }
-
-fn bounds_of(spans: [Span]) -> Area {
-  require spans.size > 0
-
-  var left = spans[0].first, right = spans[0].end
-  for span in spans {
-    (left, right) = (min(left, span.first), max(right, span.end))
-  }
-
-  top = spans[0].row
-  Area { left, top, width: right - left, height: spans[spans.size - 1].row + 1 - top }
+// How many of the runs have a cell.
+pub spec fn times_run(runs: [Run], column: Int, row: Int) -> Int {
+  runs.count(run => run.span.has(column, row))
 }
 
-// Carries `label`'s claims over to a run's readings.
-spec fn is_fair(run: Run, readings: [Reading]) -> Bool {
-  run.status is not :clear | :unsurveyed
-    and every cell in readings[run.at..run.at + run.span.end - run.span.first] {
-      (run.status is :growth) == (cell.ground <= cell.limit)
-        and (run.status is not :bare_ground or cell.ground == cell.surface)
+// All that a cell's label depends on.
+pub spec data Site { survey: Surface, filter: Filter, slope: Slope }
+
+spec fn site_of(survey: Grid, filter: Filter, slope: Slope) -> Site {
+  Site { survey: survey.surface(), filter, slope }
+}
+
+// Whether these are the heights at a place.
+spec fn Site.has_reading(self, column: Int, row: Int, cell: Reading) -> Bool {
+  cell.surface == @survey.at(column, row) and cell.limit == @slope.ceiling(column, row)
+}
+
+spec fn Site.is_fair(self, column: Int, row: Int, cell: Reading, status: Status) -> Bool {
+  @has_reading(column, row, cell)
+    and status is not :clear | :unsurveyed
+    and (status is :growth) == (cell.ground <= cell.limit)
+    and (status is not :bare_ground or cell.ground == cell.surface)
+}
+
+// Whether each of a run's cells has its own reading, and deserves the run's status.
+pub spec fn Site.is_fair_run(self, run: Run, readings: [Reading]) -> Bool {
+  Span { row, first, end } = run.span
+  first < end
+    and run.at + end - first <= readings.size
+    and every x in first..end { @is_fair(x, row, readings[run.at + x - first], run.status) }
+}
+
+// Whether a span's readings start at `at`.
+spec fn Site.has_readings(self, span: Span, readings: [Reading], at: Size) -> Bool {
+  at + span.end - span.first <= readings.size
+    and every x in span.first..span.end { @has_reading(x, span.row, readings[at + x - span.first]) }
+}
+
+// The readings of some spans' cells, and where each span's start.
+fn read_spans(
+  survey: Grid,
+  filter: Filter,
+  coarse: Sketch,
+  slope: Slope,
+  spans: [Span],
+) -> (List<Reading>, List<Size>) {
+  spec site = site_of(survey, filter, slope)
+  claim result.1.size == spans.size
+  claim every i, span in spans { site.has_readings(span, result.0, result.1[i]) }
+
+  area = bounds_of(spans)
+  var ground = List<heights.Cell>()
+  ground.reserve_exact(area.size())
+  terrain.each_ground_row(survey, filter, coarse, area, row => ground.extend(row[..area.width]))
+
+  var readings = List<Reading>(), starts = List<Size>()
+  readings.reserve_exact(spans.sum(span => span.end - span.first))
+  for done, span in spans {
+    invariant starts.size == done
+    invariant every i in 0..done { site.has_readings(spans[i], readings, starts[i]) }
+
+    spec before = readings
+    starts.push(readings.size)
+    var limits = slope.limits_from(span.first, span.row)
+    for i, surface in survey.cells(span.row, span.first, span.end) {
+      invariant readings.size == before.size + i, before.is_prefix_of(readings)
+      invariant every x in span.first..span.first + i {
+        site.has_reading(x, span.row, readings[before.size + x - span.first])
+      }
+
+      invariant every x in span.first + i..span.end {
+        limits.ahead(x - span.first - i) == slope.ceiling(x, span.row)
+      }
+
+      under = ground[area.index(span.first + i, span.row)]
+      readings.push(Reading { surface, ground: under, limit: i32(limits.next()) })
     }
+  }
+
+  (readings, starts)
+}
+
+// The cells that the filter left as they were.
+fn unchanged(spans: [Span], readings: [Reading], starts: [Size]) -> List<Span> {
+  var bare = List<Span>()
+  for i, span in spans {
+    for k, cell in readings[starts[i]..][..span.end - span.first] {
+      if cell.ground == cell.surface { add_cell(edit bare, span.row, span.first + k) }
+    }
+  }
+
+  bare
+}
+
+data Labeled { runs: List<Run> = [], readings: List<Reading> = [] }
+
+// Whether each cell of the spans is in one run, with a fair label, and no other cell is.
+spec fn Labeled.is_for(self, spans: [Span], site: Site) -> Bool {
+  (every run in @runs { site.is_fair_run(run, @readings) })
+    and every x: Int, y: Int { times_run(@runs, x, y) == times_in(spans, x, y) }
+}
+
+// Adds the next cell of a span, whose reading is at `at`.
+inline fn Labeled.add(
+  edit self,
+  span: Span,
+  column: Size,
+  status: Status,
+  at: Size,
+  site: ProofOnly<Site>,
+) {
+  proved require at < @readings.size, site.is_fair(column, span.row, @readings[at], status)
+  proved require every run in @runs { site.is_fair_run(run, @readings) }
+  proved require column <= span.first or @ends_at(span.row, column, at)
+  claim every run in @runs { site.is_fair_run(run, @readings) }
+  claim @ends_at(span.row, column + 1, at + 1)
+  claim every x: Int, y: Int {
+    times_run(@runs, x, y) == times_run(old @runs, x, y) + Int(x == column and y == span.row)
+  }
+
+  if column > span.first and @runs[@runs.size - 1].status == status {
+    @runs[@runs.size - 1].span.end += 1
+  } else {
+    @runs.push(Run { span: Span { row: span.row, first: column, end: column + 1 }, status, at })
+  }
+}
+
+spec fn Labeled.ends_at(self, row: Int, column: Int, at: Int) -> Bool {
+  @runs.last() is some(run)
+    and (run.span.row, run.span.end) == (row, column)
+    and run.at + column - run.span.first == at
 }
 
 // Labels some spans that pierce the slope, and are near each other.
@@ -87,37 +198,32 @@ fn label_spans(
   slope: Slope,
   spans: [Span],
 ) -> Labeled {
-  tested claim every run in result.runs { is_fair(run, result.readings) }
-  tested claim result.runs.sum(run => run.span.end - run.span.first)
-    == spans.sum(span => span.end - span.first)
+  spec site = site_of(survey, filter, slope)
+  claim result.is_for(spans, site)
 
-  area = bounds_of(spans)
-  var ground = List<heights.Cell>()
-  ground.reserve_exact(area.size())
-  terrain.each_ground_row(survey, filter, coarse, area, row => ground.extend(row[..area.width]))
-
-  var readings = List<Reading>(), bare = List<Span>()
-  readings.reserve_exact(spans.sum(span => span.end - span.first))
-  for span in spans {
-    var limits = slope.limits_from(span.first, span.row)
-    for i, surface in survey.cells(span.row, span.first, span.end) {
-      column = span.first + i
-      under = ground[area.index(column, span.row)]
-      readings.push(Reading { surface, ground: under, limit: i32(limits.next()) })
-      if under == surface { add_cell(edit bare, span.row, column) }
-    }
-  }
-
+  (readings, starts) = read_spans(survey, filter, coarse, slope, spans)
+  bare = unchanged(spans, readings, starts)
   widest: Widest? = if bare.is_empty() {
     none
   } else {
     Widest(survey, filter, coarse, bounds_of(bare))
   }
 
-  var runs = List<Run>(), at: Size = 0
-  for span in spans {
+  var labeled = Labeled { readings }
+  for i, span in spans {
+    invariant labeled.is_for(spans[..i], site)
+
     for column in span.first..span.end {
-      cell = readings[at]
+      invariant every run in labeled.runs { site.is_fair_run(run, labeled.readings) }
+      invariant column == span.first
+        or labeled.ends_at(span.row, column, starts[i] + column - span.first)
+      invariant every x: Int, y: Int {
+        times_run(labeled.runs, x, y)
+          == times_in(spans[..i], x, y) + Int(span.has(x, y) and x < column)
+      }
+
+      at = starts[i] + column - span.first
+      cell = labeled.readings[at]
       setting: Setting? = if cell.ground == cell.surface and widest is some(around) {
         Setting {
           opened: around.height(column, span.row),
@@ -127,37 +233,18 @@ fn label_spans(
         none
       }
 
-      status = label(cell, setting, filter.roughness)
-      if column > span.first and runs[runs.size - 1].status == status {
-        runs[runs.size - 1].span.end += 1
-      } else {
-        runs.push(Run { span: Span { row: span.row, first: column, end: column + 1 }, status, at })
-      }
-
-      at += 1
+      labeled.add(span, column, label(cell, setting, filter.roughness), at, proof_only(site))
     }
   }
 
-  Labeled { runs, readings }
-}
-
-// Cuts the spans at the edges of tiles, and returns those of each tile that has any.
-fn by_tile(spans: [Span], width: Size, height: Size) -> List<List<Span>> {
-  require width > 0, height > 0
-
-  var tiles = Map<(Int, Int), List<Span>>()
-  for span in spans {
-    for across in span.first / width..span.end.ceil_div(width) {
-      (first, end) = (max(span.first, across * width), min(span.end, (across + 1) * width))
-      tiles.get_or_insert((span.row / height, across), []).push(Span { ..span, first, end })
-    }
-  }
-
-  tiles.values()
+  labeled
 }
 
 // Tiles that are near each other share a sketch.
 fn label_tiles(survey: Grid, filter: Filter, slope: Slope, tiles: [List<Span>]) -> List<Labeled> {
+  claim result.size == tiles.size
+  claim every i, part in result { part.is_for(tiles[i], site_of(survey, filter, slope)) }
+
   (areas, margin) = (tiles.map(spans => bounds_of(spans)), terrain.margin(filter, survey.layout))
   var groups = List<Area>()
   for area in areas { add_part(edit groups, area, margin) }
@@ -169,39 +256,124 @@ fn label_tiles(survey: Grid, filter: Filter, slope: Slope, tiles: [List<Span>]) 
   })
 }
 
-// What's under one approach. `under` counts the cells, and `runs` has all that aren't clear, in the
-// order of the file. Two runs of one status may be side by side.
-pub data Findings {
-  layout: Layout,
-  slope: Slope,
-  under: Size,
-  runs: List<Run>,
-  readings: List<List<Reading>>,
+// Whether a run is all gaps and says so, or else has fair labels and its own readings.
+pub spec fn Site.is_true(self, run: Run, readings: [List<Reading>]) -> Bool {
+  Span { row, first, end } = run.span
+  if run.status is :unsurveyed {
+    first < end and every x in first..end { @survey.at(x, row) == gap }
+  } else {
+    run.tile < readings.size and @is_fair_run(run, readings[run.tile])
+  }
 }
 
-fn label_in_tiles(
-  survey: Grid,
-  filter: Filter,
-  take slope: Slope,
-  found: Suspects,
-  tile_width: Size,
-  tile_height: Size,
-) -> Findings {
-  var runs = found.gaps.map(span => Run { span, status: :unsurveyed })
-  var readings = List<List<Reading>>()
-  for part in take label_tiles(
-    survey,
-    filter,
-    slope,
-    by_tile(found.pierced, tile_width, tile_height),
-  ) {
-    for run in part.runs { runs.push(Run { ..run, tile: readings.size }) }
+// Puts the tiles' runs in one list, and returns that with each tile's readings.
+fn join_tiles(
+  take parts: List<Labeled>,
+  tiles: ProofOnly<List<List<Span>>>,
+  site: ProofOnly<Site>,
+) -> (List<Run>, List<List<Reading>>) {
+  proved require parts.size == tiles.size, every i, part in parts { part.is_for(tiles[i], site) }
+  claim every run in result.0 {
+    run.status is not :unsurveyed and site.is_true(run, result.1)
+  }
+
+  claim every x: Int, y: Int { times_run(result.0, x, y) == times_in_tiles(tiles, x, y) }
+
+  var runs = List<Run>(), readings = List<List<Reading>>()
+  for tile, part in take parts {
+    invariant readings.size == tile
+    invariant every run in runs {
+      run.status is not :unsurveyed and site.is_true(run, readings)
+    }
+
+    invariant every x: Int, y: Int { times_run(runs, x, y) == times_in_tiles(tiles[..tile], x, y) }
+
+    runs.append(part.runs.map(run => Run { ..run, tile }))
     readings.push(part.readings)
   }
 
-  layout = survey.layout
+  (runs, readings)
+}
+
+// What the sieve kept gives the same heights and labels as the whole survey would.
+proof fn kept_is_enough(site: Site, kept: Surface, run: Run, readings: [Reading]) {
+  require Site { ..site, survey: kept }.is_fair_run(run, readings),
+    kept.layout == site.survey.layout
+  require every x in run.span.first..run.span.end {
+    kept.agrees_near(site.survey, x, run.span.row, 0)
+  }
+
+  claim site.is_fair_run(run, readings)
+}
+
+// What's under one approach. `under` counts the cells, and `runs` has all that aren't clear, in the
+// order of the file. Two runs of one status may be side by side.
+pub type Findings {
+  pub readonly layout: Layout,
+  pub readonly slope: Slope,
+  pub readonly under: Size,
+  pub readonly runs: List<Run>,
+  pub readonly readings: List<List<Reading>>,
+  pub readonly site: ProofOnly<Site>,
+}
+  claim @site.survey.is_whole(), @site.survey.layout == @layout, @site.slope == @slope
+  // Each cell under the slope that's too high or unsurveyed is in one run, and no other cell is.
+  claim every x: Int, y: Int {
+    times_run(@runs, x, y) == Int(outcome(@site.survey, @slope, x, y) is :pierced | :unsurveyed)
+  }
+  claim every run in @runs { @site.is_true(run, @readings) }
+
+fn label_in_tiles(
+  take sieve: Sieve,
+  filter: Filter,
+  tile_width: Size,
+  tile_height: Size,
+) -> Findings {
+  spec site = Site { survey: (old sieve).survey(), filter, slope: old sieve.slope }
+  claim result.site == site
+
+  (slope, found, kept) = sieve.finish()
+  tiles = by_tile(found.pierced, tile_width, tile_height)
+  parts = label_tiles(kept, filter, slope, tiles)
+  (labeled, readings) =
+    join_tiles(parts, proof_only(tiles), proof_only(site_of(kept, filter, slope)))
+
+  prove every run in labeled {
+    every x in run.span.first..run.span.end { times_in(found.pierced, x, run.span.row) > 0 }
+  }
+
+  prove every run in labeled { site.is_true(run, readings) } by {
+    kept_is_enough(site, kept.surface(), run, readings[run.tile])
+  }
+
+  prove every span in found.gaps {
+    every x in span.first..span.end { times_in(found.gaps, x, span.row) > 0 }
+  }
+
+  runs = in_order(labeled, found.gaps, kept.layout)
+  Findings {
+    layout: kept.layout,
+    slope,
+    under: found.under,
+    runs,
+    readings,
+    site: proof_only(site),
+  }
+}
+
+// Adds the gaps' runs, and sorts them all into the order of the file.
+fn in_order(take runs: List<Run>, gaps: [Span], layout: Layout) -> List<Run> {
+  claim every x: Int, y: Int {
+    times_run(result, x, y) == times_run(runs, x, y) + times_in(gaps, x, y)
+  }
+
+  claim every run in result {
+    runs.has(run) or (run.status is :unsurveyed and gaps.has(run.span))
+  }
+
+  runs.append(gaps.map(span => Run { span, status: :unsurveyed }))
   runs.sort_by_int(run => run.span.row * layout.columns + run.span.first)
-  Findings { layout, slope, under: found.under, runs, readings }
+  runs
 }
 
 // What a survey has to be read into.
@@ -210,9 +382,10 @@ pub fn sieve_for(layout: Layout, filter: Filter, plan: approach.Approach) -> Sie
 }
 
 pub fn Findings.new(take sieve: Sieve, filter: Filter) -> Findings {
-  (slope, found, survey) = sieve.finish()
-  side = terrain.tile_side(filter, survey.layout)
-  label_in_tiles(survey, filter, slope, found, side, side)
+  claim result.site == Site { survey: sieve.survey(), filter, slope: sieve.slope }
+
+  side = terrain.tile_side(filter, sieve.layout)
+  label_in_tiles(sieve, filter, side, side)
 }
 
 // The readings of a run's cells, or none if they weren't surveyed.
@@ -221,8 +394,18 @@ pub fn Findings.readings_of(self, run: Run) -> [Reading]? {
   @readings[run.tile][run.at..run.at + run.span.end - run.span.first]
 }
 
-pub fn Findings.is_clear(self) -> Bool {
-  claim result == (@slope.overhangs.is_empty() and @runs.is_empty())
+// The approach stays within the survey, and every cell under it was surveyed and is low enough.
+pub spec fn Site.is_clear(self) -> Bool {
+  @slope.overhangs.is_empty() and every x: Int, y: Int {
+    if @survey.layout.has(x, y) and @slope.covers(x, y) {
+      @survey.at(x, y) != gap and @survey.at(x, y) <= @slope.ceiling(x, y)
+    }
+  }
+}
 
+pub fn Findings.is_clear(self) -> Bool {
+  claim result == @site.is_clear()
+
+  prove every run in @runs { times_run(@runs, run.span.first, run.span.row) > 0 }
   @slope.overhangs.is_empty() and @runs.is_empty()
 }

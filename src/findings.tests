@@ -1,6 +1,5 @@
 import random
 import ./approach { Approach, Point }
-import ./heights { gap }
 import ./plain
 import ./scenes { any_approach, any_filter, any_survey, findings_of, sift, survey_of }
 import ./units { meter }
@@ -18,12 +17,12 @@ const level = Approach {
 }
 
 // `height` gets how far east and south a cell is from the middle.
-fn site_of(height: fn(Int, Int) -> Int, plan: Approach = level) -> Findings {
+fn field_of(height: fn(Int, Int) -> Int, plan: Approach = level) -> Findings {
   findings_of(survey_of(41, 41, meter, (x, y) => height(x - 20, y - 20)), filter, plan)
 }
 
 fn middle(height: fn(Int, Int) -> Int) -> Status {
-  runs = site_of(height).runs
+  runs = field_of(height).runs
   runs.first_where(run => run.span.row == 20 and run.span.first <= 20 < run.span.end)?.status
     else :clear
 }
@@ -47,30 +46,29 @@ test "each kind of cell gets its label" {
 fn is_clear(found: Findings) -> Bool { found.is_clear() }
 
 test "one cell that's too high, or one gap, and the approach isn't clear" {
-  expect is_clear(site_of((_, _) => 0))
+  expect is_clear(field_of((_, _) => 0))
   height = each(101, gap)
-  expect not is_clear(site_of((x, y) => block(x - 18, y - 5, 0, height)))
+  expect not is_clear(field_of((x, y) => block(x - 18, y - 5, 0, height)))
 }
 
 test "what's beside the approach doesn't count" {
   height = each(900, gap)
-  expect is_clear(site_of((x, y) => block(x, y - 6, 0, height)))
+  expect is_clear(field_of((x, y) => block(x, y - 6, 0, height)))
 }
 
 test "an approach that leaves the survey, or misses it, isn't clear" {
   from = Point { ..level.from, east: each(2, 500) * meter }
   plan = Approach { ..level, from, to: Point { ..level.to, east: 41 * meter + 1 } }
-  expect not is_clear(site_of((_, _) => 0, plan))
+  expect not is_clear(field_of((_, _) => 0, plan))
 }
 
 test "every label and height matches the plain version's, however the grid is tiled" (seed: u32) {
   var rng = random.new(seed)
   survey = any_survey(edit rng, 24)
   (settings, plan) = (any_filter(edit rng), any_approach(edit rng, survey.layout))
-  (slope, spans, kept) =
-    sift(survey, sieve_for(survey.layout, settings, plan), 1 + rng.below(20)).finish()
+  sieve = sift(survey, sieve_for(survey.layout, settings, plan), 1 + rng.below(20))
   (width, height) = (3 + rng.below(24), 3 + rng.below(24))
-  found = label_in_tiles(kept, settings, slope, spans, width, height)
+  found = label_in_tiles(sieve, settings, width, height)
 
   var cells = List<plain.Finding>()
   for run in found.runs {
@@ -82,7 +80,7 @@ test "every label and height matches the plain version's, however the grid is ti
         kind: "{run.status.label},{run.status.note}",
         surface: reading.map(cell => Int(cell.surface)),
         ground: reading.map(cell => Int(cell.ground)),
-        limit: reading.map(cell => Int(cell.limit)) else slope.limit(column, run.span.row),
+        limit: reading.map(cell => Int(cell.limit)) else found.slope.limit(column, run.span.row),
       })
     }
   }

@@ -20,3 +20,10 @@ pub spec fn Surface.at(self, column: Int, row: Int) -> Cell {
   opaque
   if @has(column, row) { @cells[@layout.number(column, row)] } else { gap }
 }
+
+// Whether two surveys are the same within `margin` of a cell.
+pub spec fn Surface.agrees_near(self, other: Surface, column: Int, row: Int, margin: Int) -> Bool {
+  every y in row - margin..=row + margin {
+    every x in column - margin..=column + margin { @at(x, y) == other.at(x, y) }
+  }
+}

@@ -145,7 +145,7 @@ fn Suspects.new(layout: Layout, slope: Slope, first: Size, piece: Parsed) -> Sus
 
 // Whatever it has been given so far, it has found just the cells that aren't clear, each once.
 pub type Sieve {
-  layout: Layout,
+  pub readonly layout: Layout,
   pub readonly slope: Slope,
   count: Size = 0,
   found: Suspects = Suspects {},
@@ -185,9 +185,9 @@ pub fn Sieve.finish(take self) -> (Slope, Suspects, Grid) {
   require @count == @layout.size()
   claim @survey().is_whole(), result.0 == @slope, result.1.are_those_of(@survey(), @slope)
   claim result.2.layout == @survey().layout
-  claim every span in result.1.pierced {
-    every x: Int, y: Int {
-      if span.is_near(x, y, @margin()) { result.2.surface().at(x, y) == @survey().at(x, y) }
+  claim every x: Int, y: Int {
+    if outcome(@survey(), @slope, x, y) is :pierced {
+      result.2.surface().agrees_near(@survey(), x, y, @margin())
     }
   }
 
