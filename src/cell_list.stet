@@ -1,10 +1,42 @@
 // Every cell under the slope that isn't clear, as CSV.
 import ./findings { Findings, Run }
-import ./heights { put_meters }
+import ./heights { in_meters, put_meters }
 
 const heading = "east,north,row,column,label,note,slope_m,surface_m,ground_m,above_slope_m\n"
 
+spec fn field(cm: Int) -> [u8] { [','] + in_meters(cm) }
+
+// The heights in a cell's line. All but the ground are taken from the survey and the slope.
+spec fn heights_of(found: Findings, run: Run, x: Int) -> [u8] {
+  opaque
+  (limit, surface) = (found.slope.ceiling(x, run.span.row), found.site.survey.at(x, run.span.row))
+  if run.status is :unsurveyed { return field(limit) + ",,,".bytes }
+  ground = (found.readings.get(run.tile) else []).get(run.at + x - run.span.first)?.ground else 0
+  field(limit) + field(surface) + field(ground) + field(surface - limit)
+}
+
+spec fn line_of(found: Findings, run: Run, x: Int) -> [u8] {
+  opaque
+  y = run.span.row
+  in_meters(found.layout.east_cm(x))
+    + field(found.layout.north_cm(y))
+    + ",{y + 1},{x + 1},{run.status.label},{run.status.note}".bytes
+    + heights_of(found, run, x)
+    + ['\n']
+}
+
+spec fn run_lines(found: Findings, run: Run) -> [u8] {
+  range_list(run.span.first, run.span.end).flat_map(x => line_of(found, run, x))
+}
+
+spec fn lines_of(found: Findings, runs: [Run]) -> [u8] {
+  runs.flat_map(run => run_lines(found, run))
+}
+
 fn put_run(edit out: List<u8>, found: Findings, run: Run) {
+  proved require found.site.is_true(run, found.readings)
+  claim out == old out + run_lines(found, run)
+
   (y, readings) = (run.span.row, found.readings_of(run))
 
   // These fields are the same for the whole run.
@@ -14,6 +46,9 @@ fn put_run(edit out: List<u8>, found: Findings, run: Run) {
   words = ",{run.status.label},{run.status.note}"
 
   for x in run.span.first..run.span.end {
+    invariant out == old out + range_list(run.span.first, x).flat_map(at => line_of(found, run, at))
+
+    spec before = out
     put_meters(edit out, found.layout.center_east_cm(x))
     out.extend(place)
     out.extend_number(x + 1, 10)
@@ -29,25 +64,91 @@ fn put_run(edit out: List<u8>, found: Findings, run: Run) {
     }
 
     out.push('\n')
+    prove out == before + line_of(found, run, x)
   }
 }
 
 inline fn put_field(edit out: List<u8>, cm: Int) {
+  claim out == old out + field(cm)
+
   out.push(',')
   put_meters(edit out, cm)
 }
 
-// Divides runs into groups that each have at least `cells`, apart from the last.
-fn in_groups(runs: [Run], cells: Size) -> List<[Run]> {
-  var groups = List<[Run]>(), first = 0, count = 0
+spec fn are_cuts(cuts: [Size], end: Int) -> Bool {
+  every j in 0..cuts.size {
+    every i in 0..=j { cuts[i] <= cuts[j] <= end }
+  }
+}
+
+// Divides runs into groups that each have at least `cells`, apart from the last. Returns where each
+// group starts, and then where the last one ends.
+fn cuts_of(runs: [Run], cells: Size) -> List<Size> {
+  claim result.first() == 0, result.last() == runs.size
+  claim are_cuts(result, runs.size)
+
+  var cuts: List<Size> = [0], count = 0
   for i, run in runs {
+    invariant cuts.first() == 0,
+      cuts.last() is some(last) and last <= i and (i < runs.size or last == i)
+    invariant are_cuts(cuts, i)
+
     count += run.span.end - run.span.first
     if count < cells and i + 1 < runs.size { continue }
-    groups.push(runs[first..i + 1])
-    (first, count) = (i + 1, 0)
+    cuts.push(i + 1)
+    count = 0
   }
 
-  groups
+  cuts
+}
+
+// Makes `text` the lines of the runs from `first` up to `end`.
+fn set_lines(edit text: List<u8>, found: Findings, first: Size, end: Size) {
+  require first <= end <= found.runs.size
+  claim text == lines_of(found, found.runs[first..end])
+
+  text.clear()
+  for run in found.runs[first..end] { put_run(edit text, found, run) }
+}
+
+// Makes a text for each group, on all cores.
+fn set_batch(edit texts: List<List<u8>>, found: Findings, cuts: [Size]) {
+  proved require cuts.size > 0, are_cuts(cuts, found.runs.size)
+  claim texts.flat_map(text => text) == lines_of(found, found.runs[cuts[0]..cuts[cuts.size - 1]])
+
+  texts.truncate(cuts.size - 1)
+  texts.grow_to(cuts.size - 1, [])
+  texts.parallel_each((i, edit text) => {
+    invariant every k in 0..i {
+      texts[k] == lines_of(found, found.runs[cuts[k]..cuts[k + 1]])
+    }
+
+    set_lines(edit text, found, cuts[i], cuts[i + 1])
+  })
+
+  prove every i in 0..cuts.size {
+    texts[..i].flat_map(text => text) == lines_of(found, found.runs[cuts[0]..cuts[i]])
+  }
+}
+
+fn nothing_yet() -> ProofOnly<List<u8>> { proof_only([]) }
+
+// All of the output goes through here, so that claims can say what it was.
+fn send<E>(bytes: [u8], edit sent: ProofOnly<List<u8>>, add: nonblocking fn([u8]) fails E) {
+  claim if succeeds { sent == old sent + bytes }
+
+  add(bytes)
+  sent = proof_only(sent + bytes)
+}
+
+fn send_all<E>(
+  texts: [List<u8>],
+  edit sent: ProofOnly<List<u8>>,
+  add: nonblocking fn([u8]) fails E,
+) {
+  claim if succeeds { sent == old sent + texts.flat_map(text => text) }
+
+  for text in texts { send(text, edit sent, add) }
 }
 
 // One core writes each batch of groups, while the others make the next one's text.
@@ -56,27 +157,51 @@ fn write_in_groups<E>(
   cells: Size,
   batch: Size,
   add: nonblocking fn([u8]) fails E,
-) {
+) -> ProofOnly<List<u8>> {
   require batch > 0
 
-  add(heading)
-  groups = in_groups(found.runs, cells)
-  var batches = List.filled(2, List<List<u8>>.filled(batch, []))
-  _ = batches.pipeline(
-    groups.size.ceil_div(batch),
-    (number, edit texts) => {
-      texts.parallel_each((i, edit text) => {
-        text.clear()
-        runs = groups.get(number * batch + i) else return
-        for run in runs { put_run(edit text, found, run) }
-      })
+  // It sends one line for each cell of each run, and nothing else but the heading.
+  claim if succeeds { result == heading.bytes + lines_of(found, found.runs) }
 
+  var sent = nothing_yet()
+  send(heading, edit sent, add)
+  cuts = cuts_of(found.runs, cells)
+  groups = cuts.size - 1
+  var batches = List<List<List<u8>>>.filled(2, [])
+  spec var done = 0
+  count = groups.ceil_div(batch)
+  _total = batches.pipeline(
+    count,
+    (number, edit texts) => {
+      set_batch(edit texts, found, cuts[number * batch..=min((number + 1) * batch, groups)])
+      prove texts.flat_map(text => text) == lines_of(
+        found,
+        found.runs[cuts[number * batch]..cuts[min((number + 1) * batch, groups)]],
+      )
       true
     },
-    (_, edit texts) => for text in texts { add(text) },
+    (_number, edit texts) => {
+      invariant done >= 0
+      invariant sent
+        == heading.bytes + lines_of(found, found.runs[..cuts[min(done * batch, groups)]])
+
+      prove done == _number
+      spec (first, end) = (cuts[done * batch], cuts[min((done + 1) * batch, groups)])
+      prove texts.flat_map(text => text) == lines_of(found, found.runs[first..end])
+      prove found.runs[..end] == found.runs[..first] + found.runs[first..end]
+      prove lines_of(found, found.runs[..end])
+        == lines_of(found, found.runs[..first]) + lines_of(found, found.runs[first..end])
+      send_all(texts, edit sent, add)
+      spec done += 1
+    },
   )
+
+  prove _total == count
+  prove done == count
+  prove done * batch >= groups
+  sent
 }
 
 pub fn write<E>(found: Findings, add: nonblocking fn([u8]) fails E) {
-  write_in_groups(found, 1024, 24, add)
+  _ = write_in_groups(found, 1024, 24, add)
 }

@@ -24,7 +24,7 @@ test "the list has the plain version's cells, labels and heights" (seed: u32) {
   }
 
   var written = List<u8>()
-  write_in_groups(
+  _ = write_in_groups(
     findings_of(survey, filter, plan),
     1 + rng.below(20),
     1 + rng.below(4),

@@ -25,11 +25,25 @@ pub spec fn Layout.has(self, column: Int, row: Int) -> Bool {
 pub spec fn Layout.number(self, column: Int, row: Int) -> Int { row * @columns + column }
 
 // A cell's center, to the nearest centimeter.
-pub fn Layout.center_east_cm(self, column: Int) -> Int {
+pub spec fn Layout.east_cm(self, column: Int) -> Int {
+  nearest_cm(@west + (2 * column + 1) * @cell / 2)
+}
+
+pub spec fn Layout.north_cm(self, row: Int) -> Int {
+  nearest_cm(@north - ((2 * row + 1) * @cell).ceil_div(2))
+}
+
+spec fn nearest_cm(distance: Int) -> Int { (distance + centimeter / 2).floor_div(centimeter) }
+
+pub fn Layout.center_east_cm(self, column: Size) -> Int {
+  claim result == @east_cm(column)
+
   (@west + column * @cell + @cell / 2 + centimeter / 2).floor_div(centimeter)
 }
 
-pub fn Layout.center_north_cm(self, row: Int) -> Int {
+pub fn Layout.center_north_cm(self, row: Size) -> Int {
+  claim result == @north_cm(row)
+
   (@north - (row + 1) * @cell + @cell / 2 + centimeter / 2).floor_div(centimeter)
 }
 

@@ -260,8 +260,17 @@ pub fn parse(text: [u8], gap_marker: F64) -> Parsed {
   parser.finish()
 }
 
+pub spec fn in_meters(cm: Int) -> [u8] {
+  opaque
+  size = cm.abs()
+  "{if cm < 0 { "-" } else { "" }}{size / 100}.".bytes
+    + ['0' + u8(size / 10 % 10), '0' + u8(size % 10)]
+}
+
 // Appends centimeters as meters, with two decimal places.
 pub inline fn put_meters(edit out: List<u8>, cm: Int) {
+  claim out == old out + in_meters(cm)
+
   if cm < 0 { out.push('-') }
   size = cm.abs()
   out.extend_number(size / 100, 10)
