@@ -62,6 +62,10 @@ pub spec fn times_run(runs: [Run], column: Int, row: Int) -> Int {
   runs.count(run => run.span.has(column, row))
 }
 
+pub spec fn cells_with(runs: [Run], status: Status) -> Int {
+  runs.sum(run => if run.status == status { run.span.end - run.span.first } else { 0 })
+}
+
 // All that a cell's label depends on.
 pub spec data Site { survey: Surface, filter: Filter, slope: Slope }
 
