@@ -4,7 +4,7 @@ import io
 import system
 import ./approach { Approach }
 import ./cell_list
-import ./findings { Findings }
+import ./findings { Findings, Site }
 import ./grid { Grid }
 import ./grid_file
 import ./ground_file
@@ -40,20 +40,31 @@ fn print(bytes: [u8]) {
   }
 }
 
+// Prints what the sieve found, and returns the exit code.
+fn list_obstacles(take sieve: Sieve, filter: Filter, as_cells: Bool) -> u8 {
+  claim if succeeds {
+    is_clear = Site { survey: sieve.survey(), filter, slope: sieve.slope }.is_clear()
+    sieve.survey().is_whole() and result == if is_clear { 0 } else { exit_not_clear }
+  }
+
+  found = Findings(sieve, filter)
+  if as_cells {
+    cell_list.write(found, print)
+
+    // The list can't show what's beyond the survey, so an empty one mustn't stand alone.
+    io.print_error(report.verdict(found).trim_end())
+  } else {
+    print(report.text(found))
+  }
+
+  if found.is_clear() { 0 } else { exit_not_clear }
+}
+
 fn run(given: Options) -> u8 {
   match given.command {
     :obstacles(file, request) => {
-      found = Findings(sift_survey(file, given.filter(), request.approach()), given.filter())
-      if request.cells {
-        cell_list.write(found, print)
-
-        // The list can't show what's beyond the survey, so an empty one mustn't stand alone.
-        io.print_error(report.verdict(found).trim_end())
-      } else {
-        print(report.text(found))
-      }
-
-      if found.is_clear() { 0 } else { exit_not_clear }
+      sieve = sift_survey(file, given.filter(), request.approach())
+      list_obstacles(sieve, given.filter(), request.cells)
     }
     :ground(file) => {
       ground_file.write(read_survey(file), given.filter(), print)

@@ -1,6 +1,6 @@
 // The report that people read.
 import parallel
-import ./findings { Findings, Status }
+import ./findings { Findings, Status, cells_with }
 import ./patches { Patch }
 import ./units { centimeter }
 
@@ -8,12 +8,36 @@ type Meters = Decimal(2)
 
 fn meters(cm: Int) -> Text { Meters.units(cm).text() }
 
+// How many of the cells under the slope have each status.
+fn count_cells(found: Findings) -> List<Int> {
+  claim result.size == Status.all.size
+  claim every status: Status {
+    status is :clear or result[Int(status)] == cells_with(found.runs, status)
+  }
+
+  var counts = List.filled(Status.all.size, 0)
+  for done, run in found.runs {
+    invariant every status: Status {
+      counts[Int(status)] == cells_with(found.runs[..done], status)
+    }
+
+    counts[Int(run.status)] += run.span.end - run.span.first
+  }
+
+  counts[Int(Status.clear)] = found.under - counts.sum()
+  counts
+}
+
+spec fn true_verdict(found: Findings) -> [u8] {
+  if found.site.is_clear() { "CLEAR\n".bytes } else { "NOT CLEAR\n".bytes }
+}
+
 // Says whether the approach is clear, and if it isn't, all the reasons why.
 pub fn verdict(found: Findings) -> Text {
-  var counts = Map<Text, Int>(), by_status = List.filled(Status.all.size, 0)
-  for run in found.runs { by_status[Int(run.status)] += run.span.end - run.span.first }
-  by_status[Int(Status.clear)] = found.under - by_status.sum()
+  claim true_verdict(found).is_prefix_of(result)
 
+  by_status = count_cells(found)
+  var counts = Map<Text, Int>()
   for status in Status.all {
     counts.get_or_insert(status.label, 0) += by_status[Int(status)]
   }
@@ -22,6 +46,8 @@ pub fn verdict(found: Findings) -> Text {
   parts = counts.map((label, count) => "{count.with_commas()} {label}")
   text.add("Cells under the slope: {parts.join(", ")}.\n")
   for (side, distance) in found.slope.overhangs {
+    invariant true_verdict(found).is_prefix_of(text)
+
     text.add("The approach runs {meters(distance.ceil_div(centimeter))} m past the survey's ")
     text.add("{side.name} edge. That part is unsurveyed.\n")
   }
@@ -47,6 +73,8 @@ const legend = """
   """
 
 fn columns_of(found: Findings, patch: Patch) -> List<Text> {
+  claim result.size == headings.size, result[0] == patch.status.label
+
   (x, y) = (patch.peak.column, patch.peak.row)
   (east, north) = (found.layout.center_east_cm(x), found.layout.center_north_cm(y))
   (out, right) = found.slope.approach.locate(east, north)
@@ -72,30 +100,91 @@ fn columns_of(found: Findings, patch: Patch) -> List<Text> {
 }
 
 // The first and last columns are aligned left, and the others right. All of the cells are ASCII.
-fn add_line(edit out: Text, cells: [Text], widths: [Int]) {
-  for i, cell in cells[..cells.size - 1] {
-    if i == 0 { out.add(cell) }
-    for _ in cell.size..widths[i] + if i == 0 { 0 } else { 2 } { out.push(' ') }
-    if i > 0 { out.add(cell) }
+spec fn aligned(cells: [Text], widths: [Int], i: Int) -> [u8] {
+  opaque
+  if not (0 <= i < cells.size) { return [] }
+  cell = cells[i].bytes
+  if i == cells.size - 1 {
+    return if cell.is_empty() { [] } else { "  ".bytes + cell }
   }
 
-  note = cells[cells.size - 1]
-  if not note.is_empty() { out.add("  {note}") }
+  spare = (widths.get(i) else 0) - cell.size
+  if i == 0 {
+    cell + repeated_byte(' ', max(spare, 0))
+  } else {
+    repeated_byte(' ', max(spare + 2, 0)) + cell
+  }
+}
+
+spec fn line_of(cells: [Text], widths: [Int]) -> [u8] {
+  opaque
+  range_list(0, cells.size).flat_map(i => aligned(cells, widths, i)) + ['\n']
+}
+
+fn add_spaces(edit out: Text, count: Int) {
+  claim out.bytes == old out.bytes + repeated_byte(' ', max(count, 0))
+
+  for _ in 0..count { out.push(' ') }
+}
+
+fn add_line(edit out: Text, cells: [Text], widths: [Int]) {
+  claim out.bytes == old out.bytes + line_of(cells, widths)
+
+  for i, cell in cells {
+    invariant out.bytes == old out.bytes + range_list(0, i).flat_map(k => aligned(cells, widths, k))
+
+    spec before = out.bytes
+    if i == cells.size - 1 {
+      if not cell.is_empty() { out.add("  {cell}") }
+    } else if i == 0 {
+      out.add(cell)
+      add_spaces(edit out, widths[i] - cell.size)
+    } else {
+      add_spaces(edit out, widths[i] + 2 - cell.size)
+      out.add(cell)
+    }
+
+    prove out.bytes == before + aligned(cells, widths, i)
+  }
+
   out.push('\n')
 }
 
-pub fn text(found: Findings) -> Text {
-  listed = patches.find(found)
-  if listed.is_empty() { return verdict(found) }
+// Whether a text has each of these lines of a table.
+spec fn has_table(text: [u8], lines: [List<Text>]) -> Bool {
+  any widths: List<Int>, at: Size {
+    appears_at(text, lines.flat_map(line => line_of(line, widths)), at)
+  }
+}
 
-  lines = parallel.map(listed, patch => columns_of(found, patch))
-  var widths = headings.map(heading => heading.size), out = "{verdict(found)}\n"
+fn page_of(take top: Text, lines: [List<Text>]) -> Text {
+  claim top.bytes.is_prefix_of(result), has_table(result, lines)
+
+  var widths = headings.map(heading => heading.size), out = top
   for line in lines {
     for i, cell in line { widths[i] = max(widths[i], cell.size) }
   }
 
+  out.push('\n')
   add_line(edit out, headings, widths)
-  for line in lines { add_line(edit out, line, widths) }
+  spec before = out.bytes
+  for done, line in lines {
+    invariant out.bytes == before + lines[..done].flat_map(each => line_of(each, widths))
+
+    add_line(edit out, line, widths)
+  }
+
   out.add("\n{legend}\n")
+  prove appears_at(out, lines.flat_map(line => line_of(line, widths)), before.size)
   out
+}
+
+pub fn text(found: Findings) -> Text {
+  claim true_verdict(found).is_prefix_of(result)
+  claim found.runs.is_empty()
+    or has_table(result, patches.find(found).map(patch => columns_of(found, patch)))
+
+  listed = patches.find(found)
+  if listed.is_empty() { return verdict(found) }
+  page_of(verdict(found), parallel.map(listed, patch => columns_of(found, patch)))
 }
