@@ -5,6 +5,17 @@ pub fn Area.right(self) -> Int { @left + @width }
 pub fn Area.end(self) -> Int { @top + @height }
 pub fn Area.size(self) -> Int { @width * @height }
 
+pub spec fn Area.is_near(self, column: Int, row: Int, margin: Int) -> Bool {
+  @left - margin <= column < @left + @width + margin
+    and @top - margin <= row < @top + @height + margin
+}
+
+pub spec fn Area.has(self, column: Int, row: Int) -> Bool { @is_near(column, row, 0) }
+
+pub fn Area.holds(self, other: Area) -> Bool {
+  @left <= other.left and other.right() <= @right() and @top <= other.top and other.end() <= @end()
+}
+
 // Where one of the grid's cells is in a list of just this area's.
 pub fn Area.index(self, column: Int, row: Int) -> Int { (row - @top) * @width + column - @left }
 

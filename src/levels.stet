@@ -11,16 +11,19 @@ pub trait Level {
   // Anything too large gives the top level.
   capped(centimeters: u32) -> Self
   centimeters(self) -> i32
+  value(self) -> Int  // This is for claims.
 }
 
 u16 is Level {
   inline fn capped(centimeters: u32) -> u16 { u16(min(centimeters, 0xffff)) }
   inline fn centimeters(self) -> i32 { i32(self) }
+  inline fn value(self) -> Int { self }
 }
 
 u32 is Level {
   inline fn capped(centimeters: u32) -> u32 { min(centimeters, 0xff_ffff) }
   inline fn centimeters(self) -> i32 { i32.wrap(self) }
+  inline fn value(self) -> Int { self }
 }
 
 pub inline fn top<T: Level>() -> T { T.capped(0xffff_ffff) }
@@ -53,6 +56,22 @@ pub simd fn load<T: Number>(
   plane
 }
 
+// Turns depths into levels, or into 0 where `centers` is.
+inline fn turn_over<T: Level + Number>(edit row: [T], centers: [T]) {
+  require centers.size >= row.size
+
+  var at: Size = 0
+  while at + lanes <= row.size {
+    var found: [T; lanes] = [0; lanes]
+    for k in 0..lanes {
+      found[k] = if centers[at + k] == 0 { 0 } else { top<T>() - row[at + k] }
+    }
+
+    for k in 0..lanes { row[at + k] = found[k] }
+    at += lanes
+  }
+}
+
 // Takes minimums within `narrowing` and then maximums within `widening`, for each cell of `area`,
 // and returns them as levels. Windows are centered only where `centers` isn't 0. Both planes have
 // depths for the cells of `inside`, and then a vector of gaps on the east.
@@ -64,17 +83,12 @@ pub simd fn opening<T: Level + Number>(
   narrowing: Size,
   widening: Size,
 ) -> Plane<T> {
-  var minimums = Plane<T>.blank(area.grown(widening).within(inside))
-  middle = copy minimums.area
-  depths.each_maximum(middle, narrowing, (y, x, deepest) => {
-    own = centers.row(middle.top + y, middle.left + x, lanes)
-    var row: [T; lanes] = [0; lanes]
-    for k in 0..lanes {
-      row[k] = if own[k] == 0 { 0 } else { top<T>() - deepest[k] }
-    }
-
-    minimums.put(y, x, row)
-  })
+  middle = area.grown(widening).within(inside)
+  var minimums = depths.maximums(middle, narrowing)
+  width = copy minimums.area.width
+  for y in 0..middle.height {
+    turn_over(edit minimums.cells.chunk(y, width), centers.row(middle.top + y, middle.left, width))
+  }
 
   minimums.maximums(area, widening)
 }
