@@ -12,8 +12,10 @@ pub type Grid {
   pub readonly layout: Layout,
   starts: List<Size> = [],
   parts: List<Packed> = [],
-  forgotten_rows: Int = 0,
+  forgotten_rows: Size = 0,
+  forgotten: ProofOnly<List<Cell>> = proof_only([]),
 }
+  claim @forgotten.size == @forgotten_rows * @layout.columns
   claim @starts.size == @parts.size, every part in @parts { part.size > 0 }
   claim every j in 0..@starts.size {
     every i in 0..j { @starts[i] + @parts[i].size <= @starts[j] }
@@ -23,7 +25,7 @@ spec fn Grid.is_in(self, part: Int, number: Int) -> Bool {
   0 <= part < @parts.size and @starts[part] <= number < @starts[part] + @parts[part].size
 }
 
-pub spec fn Grid.cell(self, number: Int) -> Cell {
+spec fn Grid.stored(self, number: Int) -> Cell {
   opaque
 
   claim every i in 0..@parts.size {
@@ -36,10 +38,13 @@ pub spec fn Grid.cell(self, number: Int) -> Cell {
   @parts[i].at(number - @starts[i])
 }
 
+pub spec fn Grid.cell(self, number: Int) -> Cell { @forgotten.get(number) else @stored(number) }
+
+// All of its cells, with any freed rows as they were.
 pub spec fn Grid.surface(self) -> Surface {
   opaque
 
-  claim result.layout == @layout, result.cells.size == @layout.columns * @layout.rows
+  claim result.layout == @layout, result.is_whole()
   claim every number, cell in result.cells { cell == @cell(number) }
 
   Surface {
@@ -52,6 +57,7 @@ pub fn Grid.new(layout: Layout) -> Grid { Grid { layout } }
 
 // Each part has to come after the last.
 pub fn Grid.add(edit self, start: Size, take part: Packed) {
+  require @forgotten_rows == 0
   require @parts.is_empty() or start >= @starts[@parts.size - 1] + @parts[@parts.size - 1].size
   claim every number: Int {
     @cell(number)
@@ -68,15 +74,21 @@ pub fn Grid.add(edit self, start: Size, take part: Packed) {
 }
 
 // Frees the parts that end before a row. No earlier row may be read after this.
-pub fn Grid.forget_before(edit self, row: Int) {
-  claim every number: Int {
-    if number >= @layout.number(0, row) { @cell(number) == (old self).cell(number) }
-  }
+pub fn Grid.forget_before(edit self, row: Size) {
+  require row >= @forgotten_rows
+  claim @surface() == (old self).surface()
 
-  count = max(@starts.partition_point(start => start <= row * @layout.columns) - 1, 0)
+  @forgotten = proof_only(range_list(0, row * @layout.columns).map(number => @cell(number)))
+  @forgotten_rows = row
+  first = row * @layout.columns
+  count = max(@starts.partition_point(start => start <= first) - 1, 0)
   @starts.remove_range(0, count)
   @parts.remove_range(0, count)
-  @forgotten_rows = max(@forgotten_rows, row)
+  prove every number: Int {
+    number < first or @stored(number) == (old self).stored(number)
+  }
+
+  prove every number: Int { number < 0 or @cell(number) == (old self).cell(number) }
 }
 
 // Fills `out` with a row's cells, from `column` on. Any that are off the grid are gaps.
@@ -93,7 +105,7 @@ pub fn Grid.read_as<T: Number>(self, row: Int, column: Int, edit out: [T], conve
   for number in max(@starts.partition_point(start => start <= first) - 1, 0)..@starts.size {
     invariant origin <= filled <= max(origin, end), filled == origin or filled > first
     invariant every i in 0..filled - origin {
-      out[i] == convert(if origin + i < first { gap } else { @cell(origin + i) })
+      out[i] == convert(if origin + i < first { gap } else { @stored(origin + i) })
     }
 
     invariant every i in 0..number { min(@starts[i] + @parts[i].size, end) <= max(filled, first) }

@@ -9,6 +9,15 @@ import ./sketch { Sketch }
 import ./terrain { Filter }
 import ./units
 
+// A survey that's being passed from north to south, with a sketch of the part that's in use.
+type Passing { survey: Grid, coarse: Sketch }
+  claim @coarse.of == @survey.surface()
+
+fn Passing.move_to(edit self, reach: Area) {
+  @survey.forget_before(reach.top)
+  @coarse.move_south(@survey, reach)
+}
+
 // The ground in an area. Its rows are `stride` apart in `cells`.
 data Tile { area: Area, stride: Size, cells: Packed }
 
@@ -64,13 +73,16 @@ fn write_in_tiles<E>(
 ) {
   require width > 0, height > 0, least_tiles > 0
 
-  var survey = whole
-  layout = survey.layout
+  layout = copy whole.layout
   add(heading(layout))
   across = layout.columns.ceil_div(width)
   band_height = height * least_tiles.ceil_div(across)
   var bands = List<List<Tile>>.filled(2, [])
-  var coarse = Sketch(survey, Area { ..layout.area(), height: 0 })
+  var passing = Passing {
+    coarse: Sketch(whole, Area { ..layout.area(), height: 0 }),
+    survey: whole,
+  }
+
   _ = bands.pipeline(
     layout.rows.ceil_div(band_height),
     (number, edit band) => {
@@ -78,12 +90,10 @@ fn write_in_tiles<E>(
       rows = Area { ..layout.area(), top: number * band_height, height: band_height }.within(
         layout.area()
       )
-      reach = terrain.reach(filter, layout, rows)
-      survey.forget_before(reach.top)
-      coarse.move_south(survey, reach)
+      passing.move_to(terrain.reach(filter, layout, rows))
       band = parallel.filled_by(across * rows.height.ceil_div(height), i => {
         (left, top) = (i % across * width, rows.top + i / across * height)
-        Tile(survey, filter, coarse, Area { left, top, width, height }.within(rows))
+        Tile(passing.survey, filter, passing.coarse, Area { left, top, width, height }.within(rows))
       })
 
       true
