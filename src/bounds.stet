@@ -4,8 +4,7 @@
 // from below on what the next leaves. Wherever those are within the allowed drop, the step changes
 // nothing.
 import ./area { Area, add_part }
-import ./heights { Cell }
-import ./levels { Level }
+import ./levels { Base, Level }
 import ./sketch { Sketch, side }
 import ./windows { Plane, lanes }
 
@@ -18,7 +17,7 @@ pub simd fn Bounds.new<T: Level + Number>(
   coarse: Sketch,
   area: Area,
   reach: Area,
-  base: Cell,
+  base: Base,
 ) -> Bounds<T> {
   around = sketch.blocks_of(reach)
   var depths = Plane<T>.blank(Area { ..around, width: around.width + lanes }), whole = copy depths

@@ -96,6 +96,16 @@ pub proof fn most_is_greatest(field: Field, left: Int, right: Int, top: Int, end
     or (left <= peak.0 < right and top <= peak.1 < end and most == field.at(peak.0, peak.1))
 }
 
+pub proof fn is_greatest_near(field: Field, column: Int, row: Int, radius: Size) {
+  spec most = field.most_near(column, row, radius)
+  spec peak = field.peak_near(column, row, radius)
+  claim every y in row - radius..row + radius + 1, x in column - radius..column + radius + 1 {
+    field.at(x, y) <= most
+  }
+
+  claim most == max(field.at(peak.0, peak.1), 0)
+}
+
 // Two rectangles that meet or overlap make one. The first ends at `stop`, and the second begins at
 // `start`.
 pub proof fn join_across(

@@ -5,7 +5,12 @@
 import ./area { Area }
 import ./grid { Grid }
 import ./heights { Cell }
+import ./land
+import ./units { highest_cm, lowest_cm }
 import ./windows { Plane, lanes }
+
+// The height of level 0.
+pub type Base = i32 where lowest_cm <= it <= highest_cm
 
 pub trait Level {
   // Anything too large gives the top level.
@@ -29,10 +34,14 @@ u32 is Level {
 pub inline fn top<T: Level>() -> T { T.capped(0xffff_ffff) }
 
 // `cell` is a gap, or is no lower than `base`.
-pub inline fn of<T: Level>(cell: Cell, base: Cell) -> T { T.capped(u32.wrap(cell -% base)) }
+pub inline fn of<T: Level>(cell: Cell, base: Base) -> T {
+  claim top<T>().value() - result.value() == land.depth_of(cell, base, top<T>().value())
+
+  T.capped(u32.wrap(cell -% base))
+}
 
 // A level in the land turned upside down, where a gap is 0. A maximum of those finds a minimum.
-pub inline fn depth<T: Level + Number>(cell: Cell, base: Cell) -> T { top<T>() - of<T>(cell, base) }
+pub inline fn depth<T: Level + Number>(cell: Cell, base: Base) -> T { top<T>() - of<T>(cell, base) }
 
 // Whether a step that takes a cell from `before` to `after` is more than the allowance explains.
 pub inline fn is_drop<T: Number>(before: T, after: T, allowed: T) -> Bool {

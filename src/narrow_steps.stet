@@ -4,8 +4,7 @@
 // anything are kept, and those stay in the cache. Cells that are off the grid count as gaps.
 import ./area { Area }
 import ./grid { Grid }
-import ./heights { Cell }
-import ./levels { Level }
+import ./levels { Base, Level }
 import ./terrain { Step }
 import ./windows { lanes }
 
@@ -201,7 +200,7 @@ pub simd fn each_row<T: Level + Number>(
   survey: Grid,
   steps: [Step],
   area: Area,
-  base: Cell,
+  base: Base,
   visit: fn(Int, [T], [Progress<T>]),
 ) {
   require steps.size > 0, steps[steps.size - 1].radius <= widest_radius, area.width % lanes == 0

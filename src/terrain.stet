@@ -11,7 +11,7 @@ import ./area { Area }
 import ./grid { Grid }
 import ./header { CellSize, Layout }
 import ./heights { Cell, gap }
-import ./levels { Level }
+import ./levels { Base, Level }
 import ./narrow_steps { Progress }
 import ./sketch { Sketch }
 import ./units { Length, Percent, centimeter, highest_cm, lowest_cm, one_in_one }
@@ -71,7 +71,7 @@ inline fn finish_row<T: Level + Number>(
   surface: [T],
   progress: [Progress<T>],
   lowered: [T],
-  base: Cell,
+  base: Base,
 ) -> Bool {
   var is_raised = false
   for i, cells in progress {
@@ -103,7 +103,7 @@ simd fn each_row_as<T: Level + Number>(
   narrow: Size,
   coarse: Sketch,
   area: Area,
-  base: Cell,
+  base: Base,
   visit: fn([Cell]),
 ) {
   lowered = wide_steps.lowered<T>(survey, coarse, steps[narrow - 1..], area, base)
@@ -154,7 +154,7 @@ pub fn each_ground_row(
 
 // What the widest window leaves of each cell of an area, with no allowance for slope, and whether
 // that window has a gap in it or runs off the grid. Lower ground could be hiding there.
-pub type Widest { layout: Layout, radius: Size, base: Cell, opened: Plane<u32>, gaps: Plane<u16>? }
+pub type Widest { layout: Layout, radius: Size, base: Base, opened: Plane<u32>, gaps: Plane<u16>? }
 
 pub fn Widest.new(survey: Grid, filter: Filter, coarse: Sketch, area: Area) -> Widest {
   layout = survey.layout

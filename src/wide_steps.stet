@@ -2,8 +2,7 @@
 import ./area { Area }
 import ./bounds { Bounds }
 import ./grid { Grid }
-import ./heights { Cell }
-import ./levels { Level }
+import ./levels { Base, Level }
 import ./sketch { Sketch }
 import ./terrain { Step }
 import ./windows { Plane, lanes }
@@ -13,14 +12,14 @@ fn depths_around<T: Level + Number>(
   survey: Grid,
   area: Area,
   radius: Size,
-  base: Cell,
+  base: Base,
 ) -> (Plane<T>, Area) {
   around = area.grown(2 * radius).within(survey.layout.area())
   (levels.load(survey, around, lanes, cell => levels.depth<T>(cell, base)), around)
 }
 
 // What one window leaves of an area.
-pub fn opening<T: Level + Number>(survey: Grid, area: Area, radius: Size, base: Cell) -> Plane<T> {
+pub fn opening<T: Level + Number>(survey: Grid, area: Area, radius: Size, base: Base) -> Plane<T> {
   (depths, around) = depths_around<T>(survey, area, radius, base)
   levels.opening(depths, depths, around, area, radius, radius)
 }
@@ -31,7 +30,7 @@ simd fn take_step<T: Level + Number>(
   last: Step,
   step: Step,
   part: Area,
-  base: Cell,
+  base: Base,
   edit lowered: Plane<T>,
 ) {
   (depths, around) = depths_around<T>(survey, part, step.radius, base)
@@ -55,7 +54,7 @@ pub fn lowered<T: Level + Number>(
   coarse: Sketch,
   steps: [Step],
   area: Area,
-  base: Cell,
+  base: Base,
 ) -> Plane<T>? {
   if steps.size < 2 { return none }
   reach = area.grown(2 * steps[steps.size - 1].radius).within(survey.layout.area())
