@@ -1,5 +1,8 @@
+// A column or a row, which may be as far off the grid as a Size can take it.
+type Place = Int where -(1 << 56) <= it <= 1 << 56
+
 // A rectangle of cells.
-pub data Area { left: Int, top: Int, width: Size, height: Size }
+pub data Area { left: Place, top: Place, width: Size, height: Size }
 
 pub fn Area.right(self) -> Int { @left + @width }
 pub fn Area.end(self) -> Int { @top + @height }
@@ -40,6 +43,14 @@ pub fn Area.within(self, other: Area) -> Area {
   }
 }
 
+// The cells of `whole` that are within `margin` of this area, for claims.
+pub spec fn Area.reach(self, margin: Int, whole: Area) -> Area {
+  (left, top) = (max(@left - max(margin, 0), whole.left), max(@top - max(margin, 0), whole.top))
+  right = min(@left + @width + margin, whole.left + whole.width)
+  end = min(@top + @height + margin, whole.top + whole.height)
+  Area { left, top, width: max(right - left, 0), height: max(end - top, 0) }
+}
+
 // The least area that holds both.
 pub fn Area.around(self, other: Area) -> Area {
   (left, top) = (min(@left, other.left), min(@top, other.top))
@@ -51,11 +62,23 @@ pub fn Area.around(self, other: Area) -> Area {
   }
 }
 
+pub spec fn is_in_any(parts: [Area], x: Int, y: Int) -> Bool {
+  any part in parts { part.has(x, y) }
+}
+
 // Each part is to be worked on with a margin around it, so this joins two whenever that's less
 // work.
 pub fn add_part(edit parts: List<Area>, part: Area, margin: Size) {
+  claim every x: Int, y: Int {
+    if part.has(x, y) or is_in_any(old parts, x, y) { is_in_any(parts, x, y) }
+  }
+
   var joined = part
   while parts.find_where(other => is_worth_joining(joined, other, margin)) is some(at) {
+    invariant every x: Int, y: Int {
+      if part.has(x, y) or is_in_any(old parts, x, y) { joined.has(x, y) or is_in_any(parts, x, y) }
+    }
+
     joined = joined.around(parts.swap_remove(at))
   }
 

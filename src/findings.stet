@@ -108,6 +108,7 @@ fn read_spans(
   spans: [Span],
 ) -> (List<Reading>, List<Size>) {
   spec site = site_of(survey, filter, slope)
+  proved require coarse.of == site.survey
   claim result.1.size == spans.size
   claim every i, span in spans { site.has_readings(span, result.0, result.1[i]) }
 
@@ -203,6 +204,7 @@ fn label_spans(
   spans: [Span],
 ) -> Labeled {
   spec site = site_of(survey, filter, slope)
+  proved require coarse.of == site.survey
   claim result.is_for(spans, site)
 
   (readings, starts) = read_spans(survey, filter, coarse, slope, spans)

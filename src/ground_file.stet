@@ -22,6 +22,8 @@ fn Passing.move_to(edit self, reach: Area) {
 data Tile { area: Area, stride: Size, cells: Packed }
 
 fn Tile.new(survey: Grid, filter: Filter, coarse: Sketch, area: Area) -> Tile {
+  proved require coarse.of == survey.surface()
+
   stride = area.width.round_up(packed.block)
   var cells = Packed(stride * area.height)
   terrain.each_ground_row(survey, filter, coarse, area, row => cells.extend(row))

@@ -53,6 +53,11 @@ pub spec fn Land.opened(self, x: Int, y: Int, radius: Int) -> Int {
   @minimums(radius).most_near(x, y, radius)
 }
 
+// How much lower a window of radius `wider` leaves a cell than one of `radius` does.
+pub spec fn Land.drop(self, x: Int, y: Int, radius: Int, wider: Int) -> Int {
+  @opened(x, y, radius) - @opened(x, y, wider)
+}
+
 // What the last of the first `count` steps' windows leaves of a cell.
 pub spec fn Land.opened_after(self, steps: [Step], count: Int, x: Int, y: Int) -> Int {
   if 0 < count <= steps.size { @opened(x, y, steps[count - 1].radius) } else { @level(x, y) }

@@ -5,9 +5,10 @@
 import ./area { Area }
 import ./grid { Grid }
 import ./heights { Cell }
-import ./land
+import ./fields { same_near }
+import ./land { Land, depth_of }
 import ./units { highest_cm, lowest_cm }
-import ./windows { Plane, lanes }
+import ./windows { Plane, lanes, only_row_changed }
 
 // The height of level 0.
 pub type Base = i32 where lowest_cm <= it <= highest_cm
@@ -35,7 +36,7 @@ pub inline fn top<T: Level>() -> T { T.capped(0xffff_ffff) }
 
 // `cell` is a gap, or is no lower than `base`.
 pub inline fn of<T: Level>(cell: Cell, base: Base) -> T {
-  claim top<T>().value() - result.value() == land.depth_of(cell, base, top<T>().value())
+  claim top<T>().value() - result.value() == depth_of(cell, base, top<T>().value())
 
   T.capped(u32.wrap(cell -% base))
 }
@@ -48,29 +49,53 @@ pub inline fn is_drop<T: Number>(before: T, after: T, allowed: T) -> Bool {
   after < max(before, allowed) - allowed
 }
 
+pub spec fn land_in<T: Level>(survey: Grid, base: Base) -> Land {
+  land.land_of(survey.surface(), base, top<T>().value())
+}
+
 // Reads an area of the survey, and then has at least `spare` columns of zeros.
-pub simd fn load<T: Number>(
+pub simd fn load<T: Level + Number>(
   survey: Grid,
   area: Area,
   spare: Size,
   level_of: fn(Cell) -> T,
 ) -> Plane<T> {
+  claim every x: Int, y: Int {
+    result.at(x, y) == if area.has(x, y) { level_of(survey.surface().at(x, y)).value() } else { 0 }
+  }
+
   var plane = Plane<T>.blank(Area { ..area, width: area.width + spare })
-  for y in area.top..area.end() {
-    at = plane.area.index(area.left, y)
-    survey.look_ahead(area, y)
-    survey.read_as(y, area.left, edit plane.cells[at..at + area.width], level_of)
+  for row in area.top..area.end() {
+    invariant every x: Int, y: Int {
+      is_read = area.has(x, y) and y < row
+      plane.at(x, y) == if is_read { level_of(survey.surface().at(x, y)).value() } else { 0 }
+    }
+
+    spec before = plane
+    at = plane.area.index(area.left, row)
+    survey.look_ahead(area, row)
+    survey.read_as(row, area.left, edit plane.cells[at..at + area.width], level_of)
+    proof only_row_changed(before, plane, row, area.left, area.width)
   }
 
   plane
 }
 
+spec fn turned_over<T: Level>(deepest: T, center: T) -> Int {
+  if center.value() == 0 { 0 } else { top<T>().value() - deepest.value() }
+}
+
 // Turns depths into levels, or into 0 where `centers` is.
 inline fn turn_over<T: Level + Number>(edit row: [T], centers: [T]) {
   require centers.size >= row.size
+  proved require row.size % lanes == 0
+  claim every i in 0..row.size { row[i].value() == turned_over((old row)[i], centers[i]) }
 
   var at: Size = 0
   while at + lanes <= row.size {
+    invariant at % lanes == 0, at <= row.size, every i in at..row.size { row[i] == (old row)[i] }
+    invariant every i in 0..at { row[i].value() == turned_over((old row)[i], centers[i]) }
+
     var found: [T; lanes] = [0; lanes]
     for k in 0..lanes {
       found[k] = if centers[at + k] == 0 { 0 } else { top<T>() - row[at + k] }
@@ -91,13 +116,64 @@ pub simd fn opening<T: Level + Number>(
   area: Area,
   narrowing: Size,
   widening: Size,
+  whole: ProofOnly<Land>,
 ) -> Plane<T> {
-  middle = area.grown(widening).within(inside)
-  var minimums = depths.maximums(middle, narrowing)
-  width = copy minimums.area.width
-  for y in 0..middle.height {
-    turn_over(edit minimums.cells.chunk(y, width), centers.row(middle.top + y, middle.left, width))
+  require centers.area.holds(Area { ..inside, width: inside.width + lanes })
+  proved require whole.top == top<T>().value()
+  proved require every x: Int, y: Int {
+    if area.is_near(x, y, narrowing + widening) {
+      depths.at(x, y) == whole.depths.at(x, y)
+        and centers.at(x, y) == whole.centers.at(x, y)
+        and (inside.has(x, y) or centers.at(x, y) == 0)
+    }
   }
 
-  minimums.maximums(area, widening)
+  claim result.area == Area { ..area, width: area.width.round_up(lanes) }
+  claim every x: Int, y: Int {
+    if area.has(x, y) {
+      result.at(x, y) == whole.minimums(narrowing).most_near(x, y, widening)
+    }
+  }
+
+  middle = area.grown(widening).within(inside)
+  var minimums = depths.maximums(middle, narrowing)
+  spec deepest = minimums
+  prove every x: Int, y: Int {
+    if middle.has(x, y) { deepest.at(x, y) == whole.depths.most_near(x, y, narrowing) }
+  } by {
+    same_near(depths.field(), whole.depths, x, y, narrowing)
+  }
+
+  width = copy minimums.area.width
+  for row in middle.top..middle.end() {
+    invariant every x: Int, y: Int {
+      level = if centers.at(x, y) == 0 { 0 } else { whole.top - deepest.at(x, y) }
+      minimums.at(x, y)
+        == if minimums.area.has(x, y) and y < row { level } else { deepest.at(x, y) }
+    }
+
+    spec before = minimums
+    turn_over(
+      edit minimums.cells.chunk(row - middle.top, width),
+      centers.row(row, middle.left, width),
+    )
+    proof only_row_changed(before, minimums, row, middle.left, width)
+  }
+
+  prove every x: Int, y: Int {
+    if area.is_near(x, y, widening) {
+      minimums.field().at(x, y) == whole.minimums(narrowing).at(x, y)
+    }
+  }
+
+  found = minimums.maximums(area, widening)
+  prove every x: Int, y: Int {
+    if area.has(x, y) {
+      found.at(x, y) == whole.minimums(narrowing).most_near(x, y, widening)
+    }
+  } by {
+    same_near(minimums.field(), whole.minimums(narrowing), x, y, widening)
+  }
+
+  found
 }

@@ -220,8 +220,7 @@ pub type Sketch {
   pub readonly blocks: Area,
   strips: List<Strip>,
   pub readonly of: ProofOnly<Surface>,
-}
-  claim @strips.size == @blocks.height
+} where strips.size == blocks.height
   claim every i, strip in @strips {
     strip.is_of(@of, @blocks.top + i, @blocks.left, @blocks.width)
   }
@@ -233,14 +232,27 @@ pub spec fn Sketch.block(self, x: Int, y: Int) -> Summary {
   strip.at(x - @blocks.left)
 }
 
+// A sketch of some blocks, given its first few strips.
+fn completed(survey: Grid, blocks: Area, take strips: List<Strip>) -> Sketch {
+  proved require every i, strip in strips {
+    strip.is_of(survey.surface(), blocks.top + i, blocks.left, blocks.width)
+  }
+
+  claim result.of == survey.surface()
+
+  (first, count) = (blocks.top + strips.size, blocks.height - strips.size)
+  fresh = parallel.filled_by(count, i => Strip(survey, first + i, blocks.left, blocks.width))
+  prove fresh.size == count
+  strips.append(fresh)
+  prove strips.size == blocks.height
+  Sketch { blocks, strips, of: proof_only(survey.surface()) }
+}
+
 // `cells` is the part of the survey that it covers.
 pub fn Sketch.new(survey: Grid, cells: Area) -> Sketch {
   claim result.of == survey.surface()
 
-  blocks = Area { ..blocks_of(cells), height: 0 }
-  var sketch = Sketch { blocks, strips: [], of: proof_only(survey.surface()) }
-  sketch.move_south(survey, cells)
-  sketch
+  completed(survey, blocks_of(cells), [])
 }
 
 // Covers other rows of the same columns, which start among those that it has.
@@ -248,15 +260,8 @@ pub fn Sketch.move_south(edit self, survey: Grid, cells: Area) {
   require blocks_of(cells).left == @blocks.left, blocks_of(cells).width == @blocks.width
   proved require @of == survey.surface()
 
-  wanted = blocks_of(cells)
-  first = @blocks.end()
-  fresh = parallel.filled_by(
-    wanted.end() - first,
-    i => Strip(survey, first + i, wanted.left, wanted.width),
-  )
-  @strips.remove_range(0, wanted.top - @blocks.top)
-  @strips.append(fresh)
-  @blocks = wanted
+  blocks = blocks_of(cells)
+  self = completed(survey, blocks, @strips.split_off(blocks.top - @blocks.top))
 }
 
 // The lowest cell of some blocks in one row, and whether each has a gap.

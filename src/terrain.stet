@@ -8,12 +8,17 @@
 // The first few steps change many cells, and narrow_steps.stet takes them everywhere. The rest
 // change few, and wide_steps.stet takes them only where they might.
 import ./area { Area }
+import ./bounds { fits_in }
+import ./fields { is_greatest_near }
 import ./grid { Grid }
 import ./header { CellSize, Layout }
 import ./heights { Cell, gap }
+import ./land { fits_near, opened_matches }
 import ./levels { Base, Level }
+import ./model
 import ./narrow_steps { Progress }
 import ./sketch { Sketch }
+import ./surface { Surface }
 import ./units { Length, Percent, centimeter, highest_cm, lowest_cm, one_in_one }
 import ./wide_steps
 import ./windows { Plane, lanes }
@@ -29,15 +34,40 @@ pub data Filter { window: Length, allowance: Percent, roughness: Drop }
 
 pub data Step { radius: Size, allowed_drop: Drop }
 
-fn Filter.widest_radius(self, cell: CellSize) -> Size {
+pub fn Filter.widest_radius(self, cell: CellSize) -> Size {
+  // It's the least whose window is wide enough.
+  claim result >= 1, (2 * result + 1) * cell >= @window
+  claim result == 1 or (2 * result - 1) * cell < @window
+
   max((@window - cell).ceil_div(2 * cell), 1)
+}
+
+// The steps that follow a window of some radius. The first follows a radius of 0.
+pub spec fn Filter.steps_after(self, cell: CellSize, radius: Size) -> List<Step> {
+  opaque
+
+  decreases max(@widest_radius(cell) - radius, 0)
+  claim every step in result { step.radius <= @widest_radius(cell) }
+  claim radius >= @widest_radius(cell) or result.last()?.radius == @widest_radius(cell)
+
+  last = @widest_radius(cell)
+  if radius >= last { return [] }
+  wider = min(max(2 * radius, 1), last)
+  rise =
+    ((wider - radius) * cell * 1415 * @allowance.units).ceil_div(1000 * one_in_one * centimeter)
+  [Step { radius: wider, allowed_drop: min(rise + @roughness, greatest_drop) }]
+    + @steps_after(cell, wider)
 }
 
 // The radius starts at one cell, and doubles until the window is wide enough.
 fn Filter.steps(self, cell: CellSize) -> List<Step> {
+  claim result == @steps_after(cell, 0)
+
   last = @widest_radius(cell)
   var steps = List<Step>(), radius = 0
   while radius < last {
+    invariant 0 <= radius <= last, steps + @steps_after(cell, radius) == @steps_after(cell, 0)
+
     wider = min(max(2 * radius, 1), last)
 
     // A square's corners move out by the square root of two, which is just under 1.415.
@@ -61,6 +91,8 @@ pub fn margin(filter: Filter, layout: Layout) -> Size { 2 * filter.widest_radius
 
 // The cells that an area's ground depends on.
 pub fn reach(filter: Filter, layout: Layout, area: Area) -> Area {
+  claim result == area.reach(margin(filter, layout), layout.area())
+
   area.grown(margin(filter, layout)).within(layout.area())
 }
 
@@ -106,7 +138,7 @@ simd fn each_row_as<T: Level + Number>(
   base: Base,
   visit: fn([Cell]),
 ) {
-  lowered = wide_steps.lowered<T>(survey, coarse, steps[narrow - 1..], area, base)
+  lowered = wide_steps.lowered<T>(survey, coarse, steps, narrow, area, base)
   width = area.width.round_up(lanes)
   var row = List.filled(width, gap)
   narrow_steps.each_row<T>(
@@ -115,8 +147,8 @@ simd fn each_row_as<T: Level + Number>(
     Area { ..area, width },
     base,
     (y, surface, progress) => {
-      wide = if lowered is some(plane) {
-        plane.row(area.top + y, area.left, width)
+      wide = if not lowered.cells.is_empty() {
+        lowered.row(area.top + y, area.left, width)
       } else {
         surface[..0]
       }
@@ -128,7 +160,14 @@ simd fn each_row_as<T: Level + Number>(
   )
 }
 
-fn fits_16_bits(found: sketch.Summary) -> Bool { Int(found.highest) - found.lowest < 0xffff }
+// The height of level 0 for some cells, and whether their levels fit in 16 bits.
+fn scale_for(coarse: Sketch, cells: Area) -> (Base, Bool) {
+  claim fits_in(coarse.of, result.0, if result.1 { 0xffff } else { 0xff_ffff }, cells)
+
+  found = coarse.summary(cells)
+  if found.highest > highest_cm { panic("the survey's heights are in range") }
+  (min(found.lowest, highest_cm), Int(found.highest) - found.lowest < 0xffff)
+}
 
 // Calls `visit` with the ground in each row of an area, filled out to a whole number of vectors.
 // `coarse` has to cover the area's reach. `narrow_radius` says which steps count as narrow, which
@@ -141,51 +180,138 @@ pub fn each_ground_row(
   narrow_radius: Size = narrow_steps.widest_radius,
   visit: fn([Cell]),
 ) {
+  proved require coarse.of == survey.surface()
+
   steps = filter.steps(survey.layout.cell)
   narrow = steps.count(step => step.radius <= narrow_radius and step.radius.is_power_of_two())
-  found = coarse.summary(reach(filter, survey.layout, area))
-  base = min(found.lowest, highest_cm)
-  if fits_16_bits(found) {
+  (base, fits_16_bits) = scale_for(coarse, reach(filter, survey.layout, area))
+  if fits_16_bits {
     each_row_as<u16>(survey, steps, narrow, coarse, area, base, visit)
   } else {
     each_row_as<u32>(survey, steps, narrow, coarse, area, base, visit)
   }
 }
 
+// What a window leaves of each surveyed cell of an area, over `base`.
+fn opened_as<T: Level + Number>(survey: Grid, area: Area, radius: Size, base: Base) -> Plane<T> {
+  spec surface = survey.surface()
+  spec top = levels.top<T>().value()
+  proved require fits_in(surface, base, top, area.reach(2 * radius, survey.layout.area()))
+  claim has_opened(result, base, surface, area, radius)
+
+  plane = wide_steps.opening<T>(survey, area, radius, base)
+  prove every x: Int, y: Int {
+    if area.has(x, y) and surface.at(x, y) != gap {
+      base + plane.at(x, y) == model.opened(surface, x, y, radius)
+    }
+  } by {
+    prove fits_near(surface, base, top, x, y, 2 * radius)
+    opened_matches(surface, base, top, x, y, radius)
+  }
+
+  plane
+}
+
+spec fn has_opened<T: Level + Number>(
+  plane: Plane<T>,
+  base: Int,
+  survey: Surface,
+  area: Area,
+  radius: Int,
+) -> Bool {
+  every x: Int, y: Int {
+    if area.has(x, y) and survey.at(x, y) != gap {
+      plane.area.has(x, y) and base + plane.at(x, y) == model.opened(survey, x, y, radius)
+    }
+  }
+}
+
+spec fn has_gaps(gaps: Plane<u16>?, survey: Surface, area: Area, radius: Int) -> Bool {
+  every x: Int, y: Int {
+    if area.has(x, y) and survey.layout.area().is_near(x, y, -radius) {
+      is_near = model.is_near_gap(survey, x, y, radius)
+      if gaps is some(plane) {
+        plane.area.has(x, y) and is_near == (plane.at(x, y) != 0)
+      } else {
+        not is_near
+      }
+    }
+  }
+}
+
+// Marks each cell of an area whose window has one of the grid's gaps. Returns none if none has.
+fn gaps_near(survey: Grid, coarse: Sketch, area: Area, radius: Size) -> Plane<u16>? {
+  proved require coarse.of == survey.surface()
+  claim has_gaps(result, survey.surface(), area, radius)
+
+  around = area.grown(radius).within(survey.layout.area())
+  if not coarse.summary(around).has_gap { return none }
+  marks = levels.load<u16>(survey, around, 0, cell => if cell == gap { 1 } else { 0 })
+  prove every x: Int, y: Int {
+    if area.has(x, y) and survey.layout.area().is_near(x, y, -radius) {
+      model.is_near_gap(survey.surface(), x, y, radius)
+        == (marks.field().most_near(x, y, radius) != 0)
+    }
+  } by {
+    is_greatest_near(marks.field(), x, y, radius)
+  }
+
+  marks.maximums(area, radius)
+}
+
 // What the widest window leaves of each cell of an area, with no allowance for slope, and whether
 // that window has a gap in it or runs off the grid. Lower ground could be hiding there.
-pub type Widest { layout: Layout, radius: Size, base: Base, opened: Plane<u32>, gaps: Plane<u16>? }
+pub type Widest {
+  layout: Layout,
+  pub readonly area: Area,
+  pub readonly radius: Size,
+  base: Base,
+  opened: Plane<u32>,
+  gaps: Plane<u16>?,
+  pub readonly of: ProofOnly<Surface>,
+}
+  claim @of.layout == @layout, has_opened(@opened, @base, @of, @area, @radius)
+  claim has_gaps(@gaps, @of, @area, @radius)
 
 pub fn Widest.new(survey: Grid, filter: Filter, coarse: Sketch, area: Area) -> Widest {
+  proved require coarse.of == survey.surface()
+  claim result.of == survey.surface(), result.radius == filter.widest_radius(survey.layout.cell)
+
   layout = survey.layout
   radius = filter.widest_radius(layout.cell)
-  found = coarse.summary(reach(filter, layout, area))
-  base = min(found.lowest, highest_cm)
-  opened = if fits_16_bits(found) {
-    narrow = wide_steps.opening<u16>(survey, area, radius, base)
-    Plane { area: narrow.area, cells: narrow.cells.map(u32) }
+  (base, fits_16_bits) = scale_for(coarse, reach(filter, layout, area))
+  opened = if fits_16_bits {
+    widened(opened_as<u16>(survey, area, radius, base))
   } else {
-    wide_steps.opening<u32>(survey, area, radius, base)
+    opened_as<u32>(survey, area, radius, base)
   }
 
-  around = area.grown(radius).within(layout.area())
-  gaps: Plane<u16>? = if coarse.summary(around).has_gap {
-    levels.load<u16>(survey, around, 0, cell => if cell == gap { 1 } else { 0 })
-      .maximums(area, radius)
-  } else {
-    none
-  }
+  gaps = gaps_near(survey, coarse, area, radius)
+  Widest { layout, area, radius, base, opened, gaps, of: proof_only(survey.surface()) }
+}
 
-  Widest { layout, radius, base, opened, gaps }
+fn widened(plane: Plane<u16>) -> Plane<u32> {
+  claim result.area == plane.area, every x: Int, y: Int { result.at(x, y) == plane.at(x, y) }
+
+  Plane { area: plane.area, cells: plane.cells.map(u32) }
 }
 
 // This means nothing for a gap.
 pub fn Widest.height(self, column: Int, row: Int) -> Int {
+  require @area.left <= column < @area.right(), @area.top <= row < @area.end()
+  claim @of.at(column, row) == gap or result == model.opened(@of, column, row, @radius)
+
   Int(@base) + @opened.row(row, column, 1)[0]
 }
 
 pub fn Widest.is_near_gap(self, column: Int, row: Int) -> Bool {
+  require @area.left <= column < @area.right(), @area.top <= row < @area.end()
+  claim result == model.is_near_gap(@of, column, row, @radius)
+
   is_inside =
     @radius <= column < @layout.columns - @radius and @radius <= row < @layout.rows - @radius
+  prove is_inside
+    or @of.at(column - @radius, row - @radius) == gap
+    or @of.at(column + @radius, row + @radius) == gap
   not is_inside or (@gaps is some(plane) and plane.row(row, column, 1)[0] != 0)
 }

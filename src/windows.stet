@@ -16,7 +16,18 @@ pub spec fn Plane.at<T: Level + Number>(self, x: Int, y: Int) -> Int {
   cell.value()
 }
 
-pub spec fn Plane.field<T: Level + Number>(self) -> Field { field_of(@area, (x, y) => @at(x, y)) }
+pub spec fn Plane.field<T: Level + Number>(self) -> Field {
+  opaque
+
+  claim result.area == @area
+
+  field_of(@area, (x, y) => @at(x, y))
+}
+
+pub proof fn cell_in_field<T: Level + Number>(plane: Plane<T>, x: Int, y: Int) {
+  about plane.field().at(x, y)
+  claim plane.field().at(x, y) == plane.at(x, y)
+}
 
 // A plane of zeros. Its area is made wider if it has to be, and its list has a few cells to spare.
 pub fn Plane.blank<T: Number>(wanted: Area) -> Plane<T> {
@@ -400,9 +411,12 @@ pub proof fn only_row_changed<T: Level + Number>(
 
   claim every y in area.top..area.top + area.height {
     every x in area.left..area.left + area.width {
-      is_written = y == row and left <= x < left + count
-      after.at(x, y)
-        == if is_written { after.cells[at + x - left].value() } else { before.at(x, y) }
+      if y == row and left <= x < left + count {
+        i = at + x - left
+        before.at(x, y) == before.cells[i].value() and after.at(x, y) == after.cells[i].value()
+      } else {
+        after.at(x, y) == before.at(x, y)
+      }
     }
   }
 }
