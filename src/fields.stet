@@ -5,6 +5,10 @@ import ./levels { Level }
 // It's 0 everywhere outside its area.
 pub spec data Field { area: Area, rows: List<List<Int>> }
 
+pub spec fn empty_field() -> Field {
+  Field { area: Area { left: 0, top: 0, width: 0, height: 0 }, rows: [] }
+}
+
 pub spec fn Field.at(self, x: Int, y: Int) -> Int {
   opaque
   if not @area.has(x, y) { return 0 }

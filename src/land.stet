@@ -33,6 +33,15 @@ pub proof fn depth_in_land(survey: Surface, base: Base, top: Int, x: Int, y: Int
   claim land_of(survey, base, top).depths.at(x, y) == depth_of(survey.at(x, y), base, top)
 }
 
+// Whether it's the cells of a survey, and not blocks of them.
+pub spec fn Land.is_plain(self) -> Bool {
+  area = @depths.area
+  @centers == @depths
+    and every y in area.top..area.top + area.height, x in area.left..area.left + area.width {
+      @depths.at(x, y) >= 0
+    }
+}
+
 pub spec fn Land.level(self, x: Int, y: Int) -> Int { @top - @depths.at(x, y) }
 
 pub spec fn Land.minimum(self, x: Int, y: Int, radius: Int) -> Int {

@@ -3,8 +3,12 @@
 // The survey's rows pass through all of the steps one at a time, so that only the last few rows of
 // anything are kept, and those stay in the cache. Cells that are off the grid count as gaps.
 import ./area { Area }
+import ./fields { most_is_greatest }
 import ./grid { Grid }
-import ./levels { Base, Level }
+import ./land { Land }
+import ./levels { Base, Level, land_in }
+import ./narrow_maximums { Band, Maximums, Progress, have_stepped }
+import ./narrow_minimums { Recent, View, Widener, leave_out_gaps }
 import ./terrain { Step }
 import ./windows { lanes }
 
@@ -12,249 +16,434 @@ import ./windows { lanes }
 pub const widest_radius = 32
 
 // A row is done once those that are two radii below it have come, so this many are in progress.
-const kept_rows = 2 * widest_radius + 1
+pub const kept_rows = 2 * widest_radius + 1
 
-// Makes windows `step` cells wider and taller, by covering each with four of the narrower ones.
-// `older` has the last `step` rows that it was given, widened. `slot` is the oldest of those.
-type Widener<T> { step: Size, older: List<T>, slot: Size = 0 }
+// An area that's whole vectors wide. `around` has `depth` more rows on each side, and `side` more
+// columns, and rows are counted from its first.
+data Frame { area: Area, around: Area, depth: Size, side: Size, vectors: Size }
+  where area.width == vectors * lanes,
+    depth < kept_rows,
+    side == depth.round_up(lanes),
+    (around.left, around.width) == (area.left - side, area.width + 2 * side),
+    (around.top, around.height) == (area.top - depth, area.height + 2 * depth)
 
-fn Widener.new<T: Number>(step: Size, width: Size) -> Widener<T> {
-  Widener { step, older: List<T>.filled(step * width, 0) }
+fn Frame.new(area: Area, depth: Size) -> Frame {
+  side = depth.round_up(lanes)
+  around = Area { ..area.grown(depth), left: area.left - side, width: area.width + 2 * side }
+  Frame { area, around, depth, side, vectors: area.width / lanes }
 }
 
-// Each cell of `line` is the minimum of the window whose southwest corner is there. The line has
-// some cells to spare after `width`.
-inline fn Widener.widen<T: Number>(edit self, edit line: [T], width: Size) {
-  step = @step
-  edit older = @older[@slot * width..][..width]
-  edit cells = line[..width + step]
-  var at: Size = 0
-  while at + lanes <= width {
-    var newer: [T; lanes] = [0; lanes], least: [T; lanes] = [0; lanes]
-    for k in 0..lanes { newer[k] = min(cells[at + k], cells[at + step + k]) }
-    for k in 0..lanes { least[k] = min(newer[k], older[at + k]) }
-    for k in 0..lanes { older[at + k] = newer[k] }
-    for k in 0..lanes { cells[at + k] = least[k] }
-    at += lanes
+// What's being worked out.
+pub spec data Job { land: Land, steps: List<Step>, area: Area }
+
+spec fn Job.view(self, frame: Frame) -> View { View { land: @land, area: frame.around } }
+
+// Whether some vectors are one of the area's rows, after `count` steps.
+pub spec fn Job.has_row<T: Level>(self, row: [Progress<T>], count: Int, y: Int) -> Bool {
+  opaque
+  every i in 0..row.size, k in 0..lanes {
+    x = @area.left + i * lanes + k
+    row[i].ground[k].value() == @land.ground_after(@steps, count, x, y)
+      and row[i].opened[k].value() == @land.opened_after(@steps, count, x, y)
   }
-
-  @slot = if @slot + 1 == step { 0 } else { @slot + 1 }
-}
-
-// No window is centered on a gap, just as none is centered off the grid. One that was could hold
-// nothing but the tree at the gap's edge, and would keep it as ground.
-inline fn leave_out_gaps<T: Level + Number>(edit out: [T], minimums: [T], surface: [T]) {
-  require minimums.size >= out.size, surface.size >= out.size
-
-  var at: Size = 0
-  while at + lanes <= out.size {
-    var row: [T; lanes] = [0; lanes]
-    for k in 0..lanes {
-      row[k] = if surface[at + k] == levels.top<T>() { 0 } else { minimums[at + k] }
-    }
-
-    for k in 0..lanes { out[at + k] = row[k] }
-    at += lanes
-  }
-}
-
-inline fn has_gap<T: Level + Number>(cells: [T]) -> Bool {
-  var highest: [T; lanes] = [0; lanes], at: Size = 0, found = false
-  while at + lanes <= cells.size {
-    for k in 0..lanes { highest[k] = max(highest[k], cells[at + k]) }
-    at += lanes
-  }
-
-  for k in 0..lanes { found |= highest[k] == levels.top<T>() }
-  found
-}
-
-// A vector of cells, partway through the steps. `opened` is what the last window left of them.
-pub data Progress<T> { ground: [T; lanes], opened: [T; lanes] }
-
-inline fn Progress.take_step<T: Number>(edit self, now: [T; lanes], allowed: T) {
-  for k in 0..lanes {
-    @ground[k] = if levels.is_drop(@opened[k], now[k], allowed) { now[k] } else { @ground[k] }
-  }
-
-  @opened = now
-}
-
-// The cells that are `shift` places west of those in a vector, given the vector before it.
-inline fn west_of<T: Number>(before: [T; lanes], cells: [T; lanes], shift: Size) -> [T; lanes] {
-  require shift <= lanes
-
-  var found: [T; lanes] = [0; lanes]
-  for k in 0..lanes {
-    found[k] = if k >= shift { cells[k - shift] } else { before[lanes - shift + k] }
-  }
-
-  found
-}
-
-// Finds the maximums along a row in registers, by doubling the length of the runs that they're for.
-// `runs[i]` has those for runs of 2^i cells, from the vector before. `earlier` has the cells of the
-// vector before that.
-type Slider<T> { runs: [[T; lanes]; 6], earlier: [T; lanes] }
-
-// Given the row's next vector, returns the maximums of the windows that end at its cells. `radius`
-// is 2^`power`, which has to be a constant.
-inline fn Slider.next<T: Number>(edit self, cells: [T; lanes], power: Size) -> [T; lanes] {
-  require power < 6
-
-  farthest = if power == 5 { @earlier } else { west_of(@runs[0], cells, 2 << power) }
-  @earlier = @runs[0]
-  var most = cells
-  for i in 0..6 {
-    if i > power { continue }
-    west = west_of(@runs[i], most, 1 << i)
-    @runs[i] = most
-    for k in 0..lanes { most[k] = max(most[k], west[k]) }
-  }
-
-  for k in 0..lanes { most[k] = max(most[k], farthest[k]) }
-  most
 }
 
 // One step. Its rows of minimums start `before` cells west of the area, which is whole vectors.
-//
-// The maximums down the columns are by van Herk's method, whose cost doesn't grow with the radius.
-// Rows come in blocks as tall as a window, so each window is the end of one block joined to the
-// start of the next. `running` has the maximums of this block's `count` rows so far, which are also
-// at the start of `rows`. The rest of those have the maximums from there to the last block's end.
-type Stage<T> {
-  radius: Size,
-  allowed: T,
-  before: Size,
-  widener: Widener<T>,
-  running: List<T>,
-  rows: List<T>,
-  count: Size = 0,
+type Stage<T> { before: Size, widener: Widener<T>, maximums: Maximums<T> }
+
+// The minimums that a step has been given, once some of the frame's rows have come.
+spec fn Job.band(self, frame: Frame, radius: Int, rows: Int) -> Band {
+  (left, top) = (frame.area.left + radius - (2 * radius).round_up(lanes), frame.area.top - radius)
+  Band {
+    field: @land.minimums(radius),
+    left,
+    top,
+    end: top + max(min(rows - frame.depth, frame.area.height + 2 * radius), 0),
+  }
 }
 
-fn Stage.new<T: Level + Number>(step: Step, area_width: Size, whole_width: Size) -> Stage<T> {
-  before = (2 * step.radius).round_up(lanes)
+spec fn Stage.is_at<T: Level + Number>(
+  self,
+  job: Job,
+  frame: Frame,
+  step: Step,
+  rows: Int,
+) -> Bool {
+  opaque
+  radius = step.radius
+  (@maximums.radius, @maximums.allowed.value()) == (radius, min(step.allowed_drop, job.land.top))
+    and (@before, @maximums.width) == ((2 * radius).round_up(lanes), @before + frame.area.width)
+    and @widener.is_at(job.view(frame), rows, radius + 1, 2 * radius + 1)
+    and @maximums.is_at(job.band(frame, radius, rows))
+}
+
+fn Stage.new<T: Level + Number>(step: Step, frame: Frame, job: ProofOnly<Job>) -> Stage<T> {
+  proved require job.land.top == levels.top<T>().value()
+  claim result.is_at(job, frame, step, 0)
+
+  (radius, allowed) = (step.radius, T.capped(u32(step.allowed_drop)))
+  before = (2 * radius).round_up(lanes)
+  band: ProofOnly<Band> = proof_only(job.band(frame, radius, 0))
   Stage {
-    radius: step.radius,
-    allowed: T.capped(u32(step.allowed_drop)),
     before,
-    widener: Widener<T>.new(step.radius, whole_width),
-    running: List<T>.filled(before + area_width, 0),
-    rows: List<T>.filled((2 * step.radius + 2) * (before + area_width), 0),
+    widener: Widener<T>.new(radius, frame.around.width),
+    maximums: Maximums<T>.new(radius, allowed, before + frame.area.width, band),
   }
 }
 
-inline fn Stage.add_row_as<T: Number>(
+// The squares that end at a row are the minimums of the windows that are centered one radius in.
+proof fn square_is_minimum(view: View, x: Int, y: Int, radius: Size) {
+  require view.land.is_plain(), y >= 2 * radius
+
+  spec column = view.area.left + x + radius
+  spec row = view.area.top + y - radius
+  spec least = view.least(x, y, 2 * radius + 1, 2 * radius + 1)
+  claim view.land.minimums(radius).most(column, column + 1, row, row + 1)
+    == if view.level(x + radius, y - radius) == view.land.top { 0 } else { max(least, 0) }
+
+  most_is_greatest(view.land.minimums(radius), column, column + 1, row, row + 1)
+}
+
+// The recent rows, the newest one's minimums so far, and room for a copy of those.
+data Lines<T> { recent: Recent<T>, minimums: List<T>, centers: List<T> }
+
+// The minimums of the windows that end at the newest row, from the column `from` on.
+inline fn Lines.centered<T: Level + Number>(
   edit self,
-  power: Size,
-  minimums: [T],
-  edit progress: [Progress<T>],
+  newest: Size,
+  radius: Size,
+  from: Size,
+  count: Size,
+  view: ProofOnly<View>,
+) -> Bool {
+  spec middle = view.area.top + newest - radius
+  proved require view.land.is_plain(),
+    @recent.is_at(view, newest + 1),
+    radius < kept_rows,
+    newest >= 2 * radius
+  proved require view.has_squares(@minimums, newest, 2 * radius + 1)
+  proved require count % lanes == 0, from + count + 2 * radius <= view.area.width
+  claim not result or count <= @centers.size
+  claim view.land.minimums(radius).has_columns(
+    if result { @centers[..count] } else { @minimums[from..from + count] },
+    view.area.left + from + radius,
+    middle,
+    middle + 1,
+  )
+
+  prove every x in from..from + count {
+    column = view.area.left + x + radius
+    view.land.minimums(radius).most(column, column + 1, middle, middle + 1)
+      == if view.level(x + radius, newest - radius) == view.land.top {
+        0
+      } else {
+        @minimums[x].value()
+      }
+  } by {
+    square_is_minimum(view, x, newest, radius)
+  }
+
+  if not @recent.may_have_gap(newest - radius, newest + 1, view) { return false }
+  surface = @recent.row(newest - radius, newest + 1, view)
+  leave_out_gaps(edit @centers[..count], @minimums[from..], surface[from + radius..])
+  true
+}
+
+proof fn row_has_stepped<T: Level>(
+  job: Job,
+  frame: Frame,
+  number: Size,
+  newest: Size,
+  before: [Progress<T>],
+  after: [Progress<T>],
+  allowed: T,
 ) {
-  require power < 6
+  require number < job.steps.size, job.area == frame.area
 
-  (width, allowed, skipped) = (@running.size, @allowed, (2 << power).ceil_div(lanes))
-  row = minimums[..width]
-  edit running = @running[..]
-  edit both = @rows[@count * width..][..2 * width]
-  var slider = Slider<T> { runs: [[0; lanes]; 6], earlier: [0; lanes] }, at: Size = 0
-  while at + lanes <= width {
-    var newest: [T; lanes] = [0; lanes], most: [T; lanes] = [0; lanes]
-    for k in 0..lanes { newest[k] = row[at + k] }
-    for k in 0..lanes { most[k] = max(running[at + k], newest[k]) }
-    for k in 0..lanes { running[at + k] = most[k] }
-    for k in 0..lanes { most[k] = max(most[k], both[width + at + k]) }
-    for k in 0..lanes { both[at + k] = newest[k] }
-    now = slider.next(most, power)
-    if edit progress.get(at / lanes - skipped) is some(cells) { cells.take_step(now, allowed) }
-    at += lanes
+  spec radius = job.steps[number].radius
+  spec y = frame.around.top + newest - 2 * radius
+
+  require frame.area.top <= y < frame.area.top + frame.area.height, job.has_row(before, number, y)
+  require allowed.value() == min(job.steps[number].allowed_drop, job.land.top)
+  require have_stepped(
+    before,
+    after,
+    after.size,
+    job.band(frame, radius, newest).next_windows(radius),
+    radius,
+    allowed,
+  )
+
+  claim job.has_row(after, number + 1, y)
+
+  band = job.band(frame, radius, newest).next_windows(radius)
+  prove every i in 0..after.size, k in 0..lanes {
+    band.most((2 * radius).round_up(lanes) + i * lanes + k, 2 * radius + 1)
+      == job.land.opened(job.area.left + i * lanes + k, y, radius)
   }
 }
 
-// Adds a row of minimums, and takes the step for the row of cells that no later window holds.
-// `progress` is that row, or is empty if it's not in the area.
-inline fn Stage.add_row<T: Number>(edit self, minimums: [T], edit progress: [Progress<T>]) {
-  match @radius {
-    1 => @add_row_as(0, minimums, edit progress)
-    2 => @add_row_as(1, minimums, edit progress)
-    4 => @add_row_as(2, minimums, edit progress)
-    8 => @add_row_as(3, minimums, edit progress)
-    16 => @add_row_as(4, minimums, edit progress)
-    32 => @add_row_as(5, minimums, edit progress)
-    else => panic("a narrow step's radius is a power of two")
-  }
+// Widens the newest row's windows, and takes the step for `row`, the last that they hold. That's
+// empty if it's not in the area.
+inline fn Stage.add_row<T: Level + Number>(
+  edit self,
+  edit lines: Lines<T>,
+  edit row: [Progress<T>],
+  frame: Frame,
+  newest: Size,
+  number: Size,
+  job: ProofOnly<Job>,
+) {
+  proved require number < job.steps.size, job.area == frame.area, job.land.is_plain()
+  spec step = job.steps[number]
+  spec view = job.view(frame)
+  spec done = newest - 2 * step.radius
+  proved require @is_at(job, frame, step, newest), 0 < 2 * step.radius <= frame.depth
+  proved require lines.recent.is_at(view, newest + 1),
+    view.has_squares(lines.minimums, newest, step.radius + 1)
+  proved require row.size <= frame.vectors,
+    not frame.has_row(done) or job.has_row(row, number, frame.around.top + done)
+  claim @is_at(job, frame, step, newest + 1),
+    view.has_squares(lines.minimums, newest, 2 * step.radius + 1)
+  claim not frame.has_row(done) or job.has_row(row, number + 1, frame.around.top + done)
 
-  @count += 1
-  if @count <= 2 * @radius { return }
-  @count = 0
-  @running.fill(0)
-  width = @running.size
-  for i in reverse 1..2 * @radius {
-    next = (i + 1) * width
-    windows.raise(edit @rows[next - width..next], @rows[next..])
+  (radius, count, from) = (@maximums.radius, @maximums.width, frame.side - @before)
+  @widener.widen(edit lines.minimums, newest, radius + 1, proof_only(view))
+  if newest < frame.depth or newest - 2 * radius >= frame.depth + frame.area.height { return }
+
+  is_patchy = lines.centered(newest, radius, from, count, proof_only(view))
+  minimums = if is_patchy { lines.centers[..count] } else { lines.minimums[from..from + count] }
+  @maximums.add_row(minimums, edit row, proof_only(job.band(frame, radius, newest)))
+  proof if frame.has_row(done) {
+    row_has_stepped(job, frame, number, newest, old row, row, @maximums.allowed)
   }
 }
 
-// Calls `visit` with the number of each row in the area, its surface and how far it has got. The
-// area has to be whole vectors wide.
-pub simd fn each_row<T: Level + Number>(
+spec fn Frame.has_row(self, y: Int) -> Bool { @depth <= y < @depth + @area.height }
+
+// How many steps a row has taken once this many more rows have come.
+spec fn steps_by(age: Int) -> Int {
+  Int(age >= 2) + Int(age >= 4) + Int(age >= 8) + Int(age >= 16) + Int(age >= 32) + Int(age >= 64)
+}
+
+// Whether one of the rows in progress has taken `count` steps, if it's in the area.
+spec fn Job.has_kept<T: Level>(
+  self,
+  frame: Frame,
+  progress: [List<Progress<T>>],
+  y: Int,
+  count: Int,
+) -> Bool {
+  require progress.size == kept_rows
+
+  not frame.has_row(y) or @has_row(progress[y % kept_rows], count, frame.around.top + y)
+}
+
+inline fn start_row<T: Level + Number>(edit row: [Progress<T>], surface: [T]) {
+  claim every i in 0..row.size, k in 0..lanes {
+    i * lanes + k < surface.size
+      and row[i].ground[k] == surface[i * lanes + k]
+      and row[i].opened[k] == row[i].ground[k]
+  }
+
+  for done, edit cells in row {
+    invariant every i in 0..done, k in 0..lanes {
+      i * lanes + k < surface.size
+        and row[i].ground[k] == surface[i * lanes + k]
+        and row[i].opened[k] == row[i].ground[k]
+    }
+
+    own = surface[done * lanes..][..lanes]
+    for k in 0..lanes { (cells.ground[k], cells.opened[k]) = (own[k], own[k]) }
+  }
+}
+
+// The steps, when `rows` of the frame's have come.
+pub type Narrow<T> {
+  frame: Frame,
+  base: Base,
+  rows: Size = 0,
+  lines: Lines<T>,
+  first: Widener<T>,  // The first window is three cells wide, which takes one more widening.
+  stages: List<Stage<T>>,
+  progress: List<List<Progress<T>>>,
+}
+
+spec fn Job.suits(self, frame: Frame) -> Bool {
+  (@area == frame.area
+      and @land.is_plain()
+      and 0 < @steps.size <= 6
+      and frame.depth == 1 << @steps.size)
+    and every i, step in @steps { step.radius == 1 << i }
+}
+
+spec fn Narrow.is_sound<T: Level + Number>(self, job: Job) -> Bool {
+  opaque
+  (job.suits(@frame) and @stages.size == job.steps.size and has_room(@progress, @frame))
+    and @lines.recent.is_at(job.view(@frame), @rows)
+    and @first.is_at(job.view(@frame), @rows, 1, 2)
+    and (every i, stage in @stages { stage.is_at(job, @frame, job.steps[i], @rows) })
+    and every y in @rows - 1 - @frame.depth..@rows {
+      job.has_kept(@frame, @progress, y, steps_by(@rows - 1 - y))
+    }
+}
+
+spec fn has_room<T>(progress: [List<Progress<T>>], frame: Frame) -> Bool {
+  progress.size == kept_rows and every row in progress { row.size == frame.vectors }
+}
+
+inline fn take_steps<T: Level + Number>(
+  edit stages: [Stage<T>],
+  edit lines: Lines<T>,
+  edit progress: [List<Progress<T>>],
+  frame: Frame,
+  newest: Size,
+  job: ProofOnly<Job>,
+) {
+  spec view = job.view(frame)
+  proved require job.suits(frame), stages.size == job.steps.size, has_room(progress, frame)
+  proved require lines.recent.is_at(view, newest + 1), view.has_squares(lines.minimums, newest, 2)
+  proved require every i, stage in stages { stage.is_at(job, frame, job.steps[i], newest) }
+  proved require every y in newest - frame.depth..newest + 1 {
+    job.has_kept(frame, progress, y, steps_by(newest - 1 - y))
+  }
+
+  claim has_room(progress, frame),
+    every i, stage in stages { stage.is_at(job, frame, job.steps[i], newest + 1) }
+  claim every y in newest - frame.depth..newest + 1 {
+    job.has_kept(frame, progress, y, steps_by(newest - y))
+  }
+
+  for number in 0..stages.size {
+    invariant has_room(progress, frame), view.has_squares(lines.minimums, newest, (1 << number) + 1)
+    invariant every i, stage in stages {
+      stage.is_at(job, frame, job.steps[i], newest + Int(i < number))
+    }
+
+    invariant every y in newest - frame.depth..newest + 1 {
+      job.has_kept(
+        frame,
+        progress,
+        y,
+        max(steps_by(newest - 1 - y), min(steps_by(newest - y), number)),
+      )
+    }
+
+    radius = stages[number].maximums.radius
+    prove stages[number].is_at(job, frame, job.steps[number], newest), radius == 1 << number
+    prove steps_by(2 * radius) == number + 1,
+        steps_by(2 * radius - 1) == number,
+        2 * radius <= frame.depth by {
+      cases number
+    }
+
+    prove every age in 0..kept_rows {
+      age == 2 * radius or steps_by(age) != number + 1 or steps_by(age - 1) == number + 1
+    } by {
+      cases number
+    }
+
+    done = newest - 2 * radius
+    prove job.has_kept(frame, progress, done, number)
+    edit row =
+      progress[done.floor_mod(kept_rows)][..if done < frame.depth { 0 } else { frame.vectors }]
+    stages[number].add_row(edit lines, edit row, frame, newest, number, job)
+  }
+}
+
+simd fn Narrow.add_row<T: Level + Number>(edit self, survey: Grid, job: ProofOnly<Job>) {
+  proved require @is_sound(job), job.land == land_in<T>(survey, @base)
+  claim @is_sound(job), @rows == old @rows + 1
+
+  (newest, frame) = (@rows, @frame)
+  view: ProofOnly<View> = proof_only(job.view(frame))
+  @lines.recent.read(survey, frame.around, @base, newest)
+  @lines.recent.start_line(edit @lines.minimums, newest, view)
+  start_row(
+    edit @progress[newest % kept_rows],
+    @lines.recent.row(newest, newest + 1, view)[frame.side..],
+  )
+  prove job.has_row(@progress[newest % kept_rows], 0, frame.around.top + newest)
+
+  @first.widen(edit @lines.minimums, newest, 1, view)
+  take_steps(edit @stages, edit @lines, edit @progress, frame, newest, job)
+  @rows += 1
+}
+
+// Whether it's taking a job's steps on this survey, and can give the area's row `y` next.
+pub spec fn Narrow.is_before<T: Level + Number>(self, job: Job, survey: Grid, y: Int) -> Bool {
+  @is_sound(job) and job.land == land_in<T>(survey, @base) and @rows <= y + 2 * @frame.depth
+}
+
+// The area has to be whole vectors wide.
+pub fn Narrow.new<T: Level + Number>(
   survey: Grid,
   steps: [Step],
   area: Area,
   base: Base,
-  visit: fn(Int, [T], [Progress<T>]),
-) {
-  require steps.size > 0, steps[steps.size - 1].radius <= widest_radius, area.width % lanes == 0
+) -> Narrow<T> {
+  require 0 < steps.size <= 6, every i, step in steps { step.radius == 1 << i }
+  spec job = Job { land: land_in<T>(survey, base), steps, area }
+  claim result.is_before(job, survey, 0)
 
-  depth = 2 * steps[steps.size - 1].radius
-  side = depth.round_up(lanes)
-  around = Area { ..area.grown(depth), left: area.left - side, width: area.width + 2 * side }
-  (width, vectors) = (around.width, area.width / lanes)
+  frame = Frame(area, 1 << steps.size)
+  var stages = List<Stage<T>>()
+  for done, step in steps {
+    invariant stages.size == done, every i, stage in stages { stage.is_at(job, frame, steps[i], 0) }
 
-  // The first window is three cells wide, which takes one more widening.
-  var first = Widener<T>.new(1, width)
-  var stages = steps.map(step => Stage<T>.new(step, area.width, width))
-  var surfaces = List<T>.filled(kept_rows * width, 0), has_gaps = [false; kept_rows]
-  var progress =
-    List.filled(kept_rows * vectors, Progress<T> { ground: [0; lanes], opened: [0; lanes] })
-  var minimums = List<T>.filled(width + 2 * lanes, 0), centers = copy minimums
-  for newest in 0..around.height {
-    slot = newest % kept_rows
-    edit surface = surfaces.chunk(slot, width)
-    survey.look_ahead(around, around.top + newest)
-    survey.read_as(around.top + newest, around.left, edit surface, cell => levels.of<T>(cell, base))
-    has_gaps[slot] = has_gap(surface)
-    minimums[..width].copy_from(surface)
-    for i, edit cells in progress.chunk(slot, vectors) {
-      own = surface[side + i * lanes..][..lanes]
-      for k in 0..lanes { (cells.ground[k], cells.opened[k]) = (own[k], own[k]) }
-    }
-
-    first.widen(edit minimums, width)
-    for edit stage in stages {
-      stage.widener.widen(edit minimums, width)
-
-      // These windows end at the newest row, and are the last that hold a cell in the row `done`.
-      (middle, done) = (newest - stage.radius, newest - 2 * stage.radius)
-      if newest < depth or done >= depth + area.height { continue }
-      (from, count) = (side - stage.before, stage.before + area.width)
-      edit row =
-        progress.chunk(done.floor_mod(kept_rows), vectors)[..if done < depth { 0 } else { vectors }]
-      is_patchy = has_gaps[middle % kept_rows]
-      if is_patchy {
-        at = (middle % kept_rows) * width + from + stage.radius
-        leave_out_gaps(edit centers[..count], minimums[from..], surfaces[at..])
-      }
-
-      stage.add_row(if is_patchy { centers[..] } else { minimums[from..] }, edit row)
-    }
-
-    if newest >= 2 * depth {
-      finished = (newest - depth) % kept_rows
-      visit(
-        newest - 2 * depth,
-        surfaces[finished * width + side..][..area.width],
-        progress.chunk(finished, vectors),
-      )
-    }
+    stages.push(Stage<T>.new(step, frame, proof_only(job)))
   }
+
+  (width, blank) = (frame.around.width, Progress<T> { ground: [0; lanes], opened: [0; lanes] })
+  line = List<T>.filled(width + 2 * lanes, 0)
+  Narrow {
+    frame,
+    base,
+    lines: Lines { recent: Recent<T>.new(width), minimums: line, centers: line },
+    first: Widener<T>.new(1, width),
+    stages,
+    progress: List.filled(kept_rows, List.filled(frame.vectors, blank)),
+  }
+}
+
+// Reads on until the area's row `y` has taken all of the steps.
+pub inline fn Narrow.finish<T: Level + Number>(
+  edit self,
+  survey: Grid,
+  y: Size,
+  job: ProofOnly<Job>,
+) {
+  proved require @is_before(job, survey, y)
+  claim @is_before(job, survey, y + 1), @has_finished(job, y)
+
+  while @rows <= y + 2 * @frame.depth {
+    invariant @is_before(job, survey, y + 1)
+
+    @add_row(survey, job)
+  }
+}
+
+pub spec fn Narrow.has_finished<T: Level + Number>(self, job: Job, y: Int) -> Bool {
+  @is_sound(job) and @rows == y + 2 * @frame.depth + 1
+}
+
+// The surface of the row that has just been finished, and what the steps made of it.
+pub inline fn Narrow.row<T: Level + Number>(
+  self,
+  y: Size,
+  job: ProofOnly<Job>,
+) -> ([T], [Progress<T>]) {
+  proved require @has_finished(job, y), y < job.area.height
+  claim result.0.size == job.area.width, result.1.size * lanes == job.area.width
+  claim every i, level in result.0 {
+    level.value() == job.land.level(job.area.left + i, job.area.top + y)
+  }
+
+  claim job.has_row(result.1, job.steps.size, job.area.top + y)
+
+  at = y + @frame.depth
+  prove steps_by(@frame.depth) == job.steps.size by { cases job.steps.size }
+  prove job.has_kept(@frame, @progress, at, job.steps.size)
+  surface = @lines.recent.row(at, @rows, proof_only(job.view(@frame)))
+  (surface[@frame.side..][..@frame.area.width], @progress[at % kept_rows])
 }

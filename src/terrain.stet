@@ -16,7 +16,8 @@ import ./heights { Cell, gap }
 import ./land { fits_near, opened_matches }
 import ./levels { Base, Level }
 import ./model
-import ./narrow_steps { Progress }
+import ./narrow_maximums { Progress }
+import ./narrow_steps { Job, Narrow }
 import ./sketch { Sketch }
 import ./surface { Surface }
 import ./units { Length, Percent, centimeter, highest_cm, lowest_cm, one_in_one }
@@ -138,26 +139,38 @@ simd fn each_row_as<T: Level + Number>(
   base: Base,
   visit: fn([Cell]),
 ) {
+  proved require coarse.of == survey.surface(), steps.size > 0
+  spec radius = steps[steps.size - 1].radius
+  proved require every step in steps { step.radius <= radius }
+  proved require fits_in(
+    coarse.of,
+    base,
+    levels.top<T>().value(),
+    area.reach(2 * radius, survey.layout.area()),
+  )
+
   lowered = wide_steps.lowered<T>(survey, coarse, steps, narrow, area, base)
   width = area.width.round_up(lanes)
   var row = List.filled(width, gap)
-  narrow_steps.each_row<T>(
-    survey,
-    steps[..narrow],
-    Area { ..area, width },
-    base,
-    (y, surface, progress) => {
-      wide = if not lowered.cells.is_empty() {
-        lowered.row(area.top + y, area.left, width)
-      } else {
-        surface[..0]
-      }
+  whole = Area { ..area, width }
+  job: ProofOnly<Job> =
+    proof_only(Job { land: levels.land_in<T>(survey, base), steps: steps[..narrow], area: whole })
+  var rows = Narrow<T>.new(survey, steps[..narrow], whole, base)
+  for y in 0..area.height {
+    invariant rows.is_before(job, survey, y)
 
-      is_raised = finish_row(edit row, surface, progress, wide, base)
-      if is_raised { panic("an opening never raises a cell") }
-      visit(row)
-    },
-  )
+    rows.finish(survey, y, job)
+    (surface, progress) = rows.row(y, job)
+    wide = if lowered.cells.is_empty() {
+      surface[..0]
+    } else {
+      lowered.row(area.top + y, area.left, width)
+    }
+
+    is_raised = finish_row(edit row, surface, progress, wide, base)
+    if is_raised { panic("an opening never raises a cell") }
+    visit(row)
+  }
 }
 
 // The height of level 0 for some cells, and whether their levels fit in 16 bits.
