@@ -5,7 +5,7 @@
 // nothing.
 import ./area { Area, add_part, is_in_any }
 import ./fields { is_greatest_near, most_is_greatest }
-import ./heights { gap }
+import ./heights { gap, is_cell }
 import ./land { Land, depth_of, land_of }
 import ./levels { Base, Level }
 import ./sketch { Sketch, Summary, shares_block, side }
@@ -55,12 +55,11 @@ pub spec fn Bounds.reaches<T: Level + Number>(self, radius: Int) -> Bool {
   }
 }
 
-// Whether each height in the blocks of an area has a level below the top one.
+// Whether each height in the blocks of an area is in range, and has a level below the top one.
 pub spec fn fits_in(survey: Surface, base: Int, top: Int, cells: Area) -> Bool {
   every x: Int, y: Int {
-    if shares_block(cells, x, y) {
-      survey.at(x, y) == gap or base <= survey.at(x, y) < base + top
-    }
+    cell = survey.at(x, y)
+    if shares_block(cells, x, y) { is_cell(cell) and (cell == gap or base <= cell < base + top) }
   }
 }
 

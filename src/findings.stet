@@ -9,7 +9,7 @@ import ./sketch { Sketch }
 import ./spans { Span, add_cell, bounds_of, by_tile, times_in, times_in_tiles }
 import ./surface { Surface }
 import ./suspects { Sieve, outcome }
-import ./terrain { Drop, Filter, Widest }
+import ./terrain { Drop, Filter, Ground, Widest }
 
 pub table Status        | label: Str   | note: Str {
   clear                 | "clear"      | ""
@@ -112,12 +112,8 @@ fn read_spans(
   claim result.1.size == spans.size
   claim every i, span in spans { site.has_readings(span, result.0, result.1[i]) }
 
-  area = bounds_of(spans)
-  var ground = List<heights.Cell>()
-  ground.reserve_exact(area.size())
-  terrain.each_ground_row(survey, filter, coarse, area, row => ground.extend(row[..area.width]))
-
-  var readings = List<Reading>(), starts = List<Size>()
+  ground = Ground(survey, filter, coarse, bounds_of(spans))
+  var readings = List<Reading>(), starts = List<Size>(), under = List.filled(ground.area.width, gap)
   readings.reserve_exact(spans.sum(span => span.end - span.first))
   for done, span in spans {
     invariant starts.size == done
@@ -125,6 +121,7 @@ fn read_spans(
 
     spec before = readings
     starts.push(readings.size)
+    ground.read(span.row, span.first, edit under[..span.end - span.first])
     var limits = slope.limits_from(span.first, span.row)
     for i, surface in survey.cells(span.row, span.first, span.end) {
       invariant readings.size == before.size + i, before.is_prefix_of(readings)
@@ -136,8 +133,7 @@ fn read_spans(
         limits.ahead(x - span.first - i) == slope.ceiling(x, span.row)
       }
 
-      under = ground[area.index(span.first + i, span.row)]
-      readings.push(Reading { surface, ground: under, limit: i32(limits.next()) })
+      readings.push(Reading { surface, ground: under[i], limit: i32(limits.next()) })
     }
   }
 

@@ -4,9 +4,8 @@ import ./area { Area }
 import ./grid { Grid }
 import ./header { Layout }
 import ./heights { Cell }
-import ./packed { Packed }
 import ./sketch { Sketch }
-import ./terrain { Filter }
+import ./terrain { Filter, Ground }
 import ./units
 
 // A survey that's being passed from north to south, with a sketch of the part that's in use.
@@ -16,19 +15,6 @@ type Passing { survey: Grid, coarse: Sketch }
 fn Passing.move_to(edit self, reach: Area) {
   @survey.forget_before(reach.top)
   @coarse.move_south(@survey, reach)
-}
-
-// The ground in an area. Its rows are `stride` apart in `cells`.
-data Tile { area: Area, stride: Size, cells: Packed }
-
-fn Tile.new(survey: Grid, filter: Filter, coarse: Sketch, area: Area) -> Tile {
-  proved require coarse.of == survey.surface()
-
-  stride = area.width.round_up(packed.block)
-  var cells = Packed(stride * area.height)
-  terrain.each_ground_row(survey, filter, coarse, area, row => cells.extend(row))
-  cells.shrink_to_fit()
-  Tile { area, stride, cells }
 }
 
 // This much text is written at once. It's still in the cache when the system copies it.
@@ -42,18 +28,18 @@ fn heading(layout: Layout) -> Text {
 }
 
 // The tiles are of one height, from west to east.
-fn write_tiles<E>(tiles: [Tile], add: nonblocking fn([u8]) fails E) {
+fn write_tiles<E>(tiles: [Ground], add: nonblocking fn([u8]) fails E) {
   var text = List<u8>.filled(write_bytes + heights.widest_word * tiles[0].area.width, 0)
   var size: Size = 0
   var row = List<Cell>.filled(tiles[0].area.width, 0)
-  for y in 0..tiles[0].area.height {
+  for y in tiles[0].area.top..tiles[0].area.end() {
     for tile in tiles {
       if size >= write_bytes {
         add(text[..size])
         size = 0
       }
 
-      tile.cells.read(y * tile.stride, edit row[..tile.area.width])
+      tile.read(y, tile.area.left, edit row[..tile.area.width])
       size += heights.put_words(edit text[size..], row[..tile.area.width])
     }
 
@@ -79,7 +65,7 @@ fn write_in_tiles<E>(
   add(heading(layout))
   across = layout.columns.ceil_div(width)
   band_height = height * least_tiles.ceil_div(across)
-  var bands = List<List<Tile>>.filled(2, [])
+  var bands = List<List<Ground>>.filled(2, [])
   var passing = Passing {
     coarse: Sketch(whole, Area { ..layout.area(), height: 0 }),
     survey: whole,
@@ -95,7 +81,12 @@ fn write_in_tiles<E>(
       passing.move_to(terrain.reach(filter, layout, rows))
       band = parallel.filled_by(across * rows.height.ceil_div(height), i => {
         (left, top) = (i % across * width, rows.top + i / across * height)
-        Tile(passing.survey, filter, passing.coarse, Area { left, top, width, height }.within(rows))
+        Ground(
+          passing.survey,
+          filter,
+          passing.coarse,
+          Area { left, top, width, height }.within(rows),
+        )
       })
 
       true

@@ -12,12 +12,13 @@ import ./bounds { fits_in }
 import ./fields { is_greatest_near }
 import ./grid { Grid }
 import ./header { CellSize, Layout }
-import ./heights { Cell, gap }
-import ./land { fits_near, opened_matches }
+import ./heights { Cell, gap, is_cell }
+import ./land { fits_near, ground_matches, opened_matches }
 import ./levels { Base, Level }
 import ./model
 import ./narrow_maximums { Progress }
 import ./narrow_steps { Job, Narrow }
+import ./packed { Packed }
 import ./sketch { Sketch }
 import ./surface { Surface }
 import ./units { Length, Percent, centimeter, highest_cm, lowest_cm, one_in_one }
@@ -97,6 +98,28 @@ pub fn reach(filter: Filter, layout: Layout, area: Area) -> Area {
   area.grown(margin(filter, layout)).within(layout.area())
 }
 
+// A cell's estimated ground, by the plain model.
+pub spec fn plain_ground(survey: Surface, filter: Filter, x: Int, y: Int) -> Int {
+  model.ground(survey, filter.steps_after(survey.layout.cell, 0), x, y)
+}
+
+// Whether a cell of a row is a gap, or else has the height of its level after all the steps.
+spec fn is_finished<T: Level + Number>(
+  row: [Cell],
+  surface: [T],
+  progress: [Progress<T>],
+  lowered: [T],
+  base: Int,
+  at: Int,
+) -> Bool {
+  (some(cell), some(own), some(cells)) =
+    (row.get(at), surface.get(at), progress.get(at / lanes)) else return false
+  top = levels.top<T>()
+  wide = lowered.get(at) else top
+  level = if wide == top { cells.ground[at % lanes] } else { wide }
+  if own == top { cell == gap } else { level > top or cell == base + level.value() }
+}
+
 // Turns one row's levels back into heights. `lowered` is the same row from the wide steps, or is
 // empty. Returns whether any cell is above the surface.
 inline fn finish_row<T: Level + Number>(
@@ -106,8 +129,14 @@ inline fn finish_row<T: Level + Number>(
   lowered: [T],
   base: Base,
 ) -> Bool {
+  claim every at in 0..progress.size * lanes {
+    is_finished(row, surface, progress, lowered, base, at)
+  }
+
   var is_raised = false
   for i, cells in progress {
+    invariant every at in 0..i * lanes { is_finished(row, surface, progress, lowered, base, at) }
+
     var ground = cells.ground
     if not lowered.is_empty() {
       wide = lowered[i * lanes..i * lanes + lanes]
@@ -130,47 +159,101 @@ inline fn finish_row<T: Level + Number>(
   is_raised
 }
 
-simd fn each_row_as<T: Level + Number>(
+// The estimated ground in an area. Its rows are `stride` apart in `cells`.
+pub type Ground { pub readonly area: Area, stride: Size, cells: Packed }
+
+pub spec fn Ground.at(self, x: Int, y: Int) -> Cell {
+  @cells.at((y - @area.top) * @stride + x - @area.left)
+}
+
+// Fills `out` with a row's ground, from `column` on.
+pub fn Ground.read(self, row: Int, column: Int, edit out: [Cell]) {
+  claim every i in 0..out.size { out[i] == @at(column + i, row) }
+
+  @cells.read((row - @area.top) * @stride + column - @area.left, edit out)
+}
+
+spec fn Ground.has_rows(self, rows: Int, survey: Surface, steps: [Step]) -> Bool {
+  @cells.size == rows * @stride and every x: Int, y: Int {
+    if @area.has(x, y) and y < @area.top + rows { @at(x, y) == model.ground(survey, steps, x, y) }
+  }
+}
+
+// Steps that come later make no difference to the ground so far.
+proof fn same_so_far(whole: land.Land, steps: [Step], count: Size, x: Int, y: Int) {
+  require count <= steps.size
+  claim whole.ground_after(steps[..count], count, x, y) == whole.ground_after(steps, count, x, y)
+
+  prove every i in 0..count + 1 {
+    whole.ground_after(steps[..count], i, x, y) == whole.ground_after(steps, i, x, y)
+  }
+}
+
+simd fn ground_as<T: Level + Number>(
   survey: Grid,
   steps: [Step],
   narrow: Size,
   coarse: Sketch,
   area: Area,
   base: Base,
-  visit: fn([Cell]),
-) {
+) -> Ground {
   proved require coarse.of == survey.surface(), steps.size > 0
   spec radius = steps[steps.size - 1].radius
+  spec whole = levels.land_in<T>(survey, base)
   proved require every step in steps { step.radius <= radius }
-  proved require fits_in(
-    coarse.of,
-    base,
-    levels.top<T>().value(),
-    area.reach(2 * radius, survey.layout.area()),
-  )
+  proved require fits_in(coarse.of, base, whole.top, area.reach(2 * radius, survey.layout.area()))
+  claim result.area == area, result.has_rows(area.height, coarse.of, steps)
+
+  prove every x: Int, y: Int {
+    (height, level) =
+      (model.ground(coarse.of, steps, x, y), whole.ground_after(steps, steps.size, x, y))
+    if area.has(x, y) {
+      is_cell(height)
+        and if whole.depths.at(x, y) == 0 {
+          height == gap
+        } else {
+          level < whole.top and height == base + level
+        }
+    }
+  } by {
+    prove fits_near(coarse.of, base, whole.top, x, y, 2 * radius)
+    if coarse.of.at(x, y) != gap {
+      ground_matches(coarse.of, base, whole.top, steps, radius, x, y)
+      model.ground_is_under_surface(coarse.of, steps, steps.size, x, y)
+    }
+  }
 
   lowered = wide_steps.lowered<T>(survey, coarse, steps, narrow, area, base)
-  width = area.width.round_up(lanes)
-  var row = List.filled(width, gap)
-  whole = Area { ..area, width }
-  job: ProofOnly<Job> =
-    proof_only(Job { land: levels.land_in<T>(survey, base), steps: steps[..narrow], area: whole })
-  var rows = Narrow<T>.new(survey, steps[..narrow], whole, base)
-  for y in 0..area.height {
-    invariant rows.is_before(job, survey, y)
+  padded = Area { ..area, width: area.width.round_up(lanes) }
+  job: ProofOnly<Job> = proof_only(Job { land: whole, steps: steps[..narrow], area: padded })
+  var rows = Narrow<T>.new(survey, steps[..narrow], padded, base)
+  var row = List.filled(padded.width, gap)
+  var ground = Ground { area, stride: padded.width, cells: Packed(padded.size()) }
+  for done in 0..area.height {
+    invariant rows.is_before(job, survey, done), ground.has_rows(done, coarse.of, steps)
 
-    rows.finish(survey, y, job)
-    (surface, progress) = rows.row(y, job)
-    wide = if lowered.cells.is_empty() {
-      surface[..0]
-    } else {
-      lowered.row(area.top + y, area.left, width)
+    rows.finish(survey, done, job)
+    (surface, progress) = rows.row(done, job)
+    y = area.top + done
+    wide = if lowered.cells.is_empty() { surface[..0] } else { lowered.row(y, area.left, row.size) }
+    is_raised = finish_row(edit row, surface, progress, wide, base)
+    prove every i in 0..area.width {
+      row[i] == model.ground(coarse.of, steps, area.left + i, y)
+    } by {
+      prove is_finished(row, surface, progress, wide, base, i)
+      prove progress[i / lanes].ground[i % lanes].value()
+        == whole.ground_after(job.steps, narrow, area.left + i, y)
+      same_so_far(whole, steps, narrow, area.left + i, y)
     }
 
-    is_raised = finish_row(edit row, surface, progress, wide, base)
+    // The proof doesn't rest on this check.
     if is_raised { panic("an opening never raises a cell") }
-    visit(row)
+    ground.cells.extend(row)
+    prove every x in area.left..area.left + area.width { ground.at(x, y) == row[x - area.left] }
   }
+
+  ground.cells.shrink_to_fit()
+  ground
 }
 
 // The height of level 0 for some cells, and whether their levels fit in 16 bits.
@@ -182,26 +265,43 @@ fn scale_for(coarse: Sketch, cells: Area) -> (Base, Bool) {
   (min(found.lowest, highest_cm), Int(found.highest) - found.lowest < 0xffff)
 }
 
-// Calls `visit` with the ground in each row of an area, filled out to a whole number of vectors.
 // `coarse` has to cover the area's reach. `narrow_radius` says which steps count as narrow, which
 // changes no answer.
-pub fn each_ground_row(
+pub fn Ground.new(
   survey: Grid,
   filter: Filter,
   coarse: Sketch,
   area: Area,
   narrow_radius: Size = narrow_steps.widest_radius,
-  visit: fn([Cell]),
-) {
+) -> Ground {
   proved require coarse.of == survey.surface()
+  claim result.area == area
+
+  // Rules 1 and 4: it's never above the surface, and it's the plain model's to the centimeter.
+  claim every x: Int, y: Int {
+    if area.has(x, y) { result.at(x, y) <= survey.surface().at(x, y) }
+  }
+
+  claim every x: Int, y: Int {
+    if area.has(x, y) {
+      result.at(x, y) == plain_ground(survey.surface(), filter, x, y)
+    }
+  }
 
   steps = filter.steps(survey.layout.cell)
   narrow = steps.count(step => step.radius <= narrow_radius and step.radius.is_power_of_two())
   (base, fits_16_bits) = scale_for(coarse, reach(filter, survey.layout, area))
+  prove every x: Int, y: Int {
+    surface = survey.surface().at(x, y)
+    if area.has(x, y) and surface != gap { model.ground(coarse.of, steps, x, y) <= surface }
+  } by {
+    model.ground_is_under_surface(coarse.of, steps, steps.size, x, y)
+  }
+
   if fits_16_bits {
-    each_row_as<u16>(survey, steps, narrow, coarse, area, base, visit)
+    ground_as<u16>(survey, steps, narrow, coarse, area, base)
   } else {
-    each_row_as<u32>(survey, steps, narrow, coarse, area, base, visit)
+    ground_as<u32>(survey, steps, narrow, coarse, area, base)
   }
 }
 

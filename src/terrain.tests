@@ -12,16 +12,13 @@ test "the windows double, and the last is just wide enough" {
 }
 
 fn ground_in(survey: Grid, filter: Filter, area: Area, narrow_radius: Size = 32) -> List<Cell> {
-  var cells = List<Cell>()
   coarse = Sketch(survey, reach(filter, survey.layout, area))
-  each_ground_row(
-    survey,
-    filter,
-    coarse,
-    area,
-    narrow_radius,
-    row => cells.extend(row[..area.width]),
-  )
+  ground = Ground(survey, filter, coarse, area, narrow_radius)
+  var cells = List<Cell>.filled(area.size(), 0)
+  for y in 0..area.height {
+    ground.read(area.top + y, area.left, edit cells.chunk(y, area.width))
+  }
+
   cells
 }
 
