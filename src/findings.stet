@@ -5,6 +5,7 @@ import ./area { Area, add_part }
 import ./grid { Grid }
 import ./header { Layout }
 import ./heights { gap }
+import ./model
 import ./sketch { Sketch }
 import ./spans { Span, add_cell, bounds_of, by_tile, times_in, times_in_tiles }
 import ./surface { Surface }
@@ -73,16 +74,27 @@ spec fn site_of(survey: Grid, filter: Filter, slope: Slope) -> Site {
   Site { survey: survey.surface(), filter, slope }
 }
 
+spec fn Site.radius(self) -> Size { @filter.widest_radius(@survey.layout.cell) }
+
 // Whether these are the heights at a place.
-spec fn Site.has_reading(self, column: Int, row: Int, cell: Reading) -> Bool {
-  cell.surface == @survey.at(column, row) and cell.limit == @slope.ceiling(column, row)
+spec fn Site.has_reading(self, x: Int, y: Int, cell: Reading) -> Bool {
+  (cell.surface == @survey.at(x, y) and cell.limit == @slope.ceiling(x, y))
+    and cell.ground == terrain.plain_ground(@survey, @filter, x, y)
 }
 
-spec fn Site.is_fair(self, column: Int, row: Int, cell: Reading, status: Status) -> Bool {
-  @has_reading(column, row, cell)
-    and status is not :clear | :unsurveyed
-    and (status is :growth) == (cell.ground <= cell.limit)
-    and (status is not :bare_ground or cell.ground == cell.surface)
+// Whether a cell that pierces the slope has its own heights, and the status that they call for.
+spec fn Site.is_fair(self, x: Int, y: Int, cell: Reading, status: Status) -> Bool {
+  is_near_gap = model.is_near_gap(@survey, x, y, @radius())
+  opened = model.opened(@survey, x, y, @radius())
+  is_solid = opened > cell.limit or cell.surface - opened <= @filter.roughness
+  @has_reading(x, y, cell) and match status {
+    :clear | :unsurveyed => false
+    :growth => cell.ground <= cell.limit
+    :growth_on_high_ground => cell.limit < cell.ground < cell.surface
+    :near_gap => cell.ground == cell.surface and is_near_gap
+    :ridge_or_brush => cell.ground == cell.surface and not is_near_gap and not is_solid
+    :bare_ground => cell.ground == cell.surface and not is_near_gap and is_solid
+  }
 }
 
 // Whether each of a run's cells has its own reading, and deserves the run's status.
@@ -150,6 +162,30 @@ fn unchanged(spans: [Span], readings: [Reading], starts: [Size]) -> List<Span> {
   }
 
   bare
+}
+
+inline fn status_of(
+  cell: Reading,
+  x: Int,
+  y: Int,
+  widest: Widest?,
+  filter: Filter,
+  site: ProofOnly<Site>,
+) -> Status {
+  proved require site.has_reading(x, y, cell), filter == site.filter
+  proved require if widest is some(around) {
+    around.of == site.survey and around.radius == site.radius()
+  }
+
+  claim site.is_fair(x, y, cell, result)
+
+  setting: Setting? = if cell.ground == cell.surface and widest is some(around) {
+    Setting { opened: around.height(x, y), is_near_gap: around.is_near_gap(x, y) }
+  } else {
+    none
+  }
+
+  label(cell, setting, filter.roughness)
 }
 
 data Labeled { runs: List<Run> = [], readings: List<Reading> = [] }
@@ -225,17 +261,8 @@ fn label_spans(
       }
 
       at = starts[i] + column - span.first
-      cell = labeled.readings[at]
-      setting: Setting? = if cell.ground == cell.surface and widest is some(around) {
-        Setting {
-          opened: around.height(column, span.row),
-          is_near_gap: around.is_near_gap(column, span.row),
-        }
-      } else {
-        none
-      }
-
-      labeled.add(span, column, label(cell, setting, filter.roughness), at, proof_only(site))
+      status = status_of(labeled.readings[at], column, span.row, widest, filter, proof_only(site))
+      labeled.add(span, column, status, at, proof_only(site))
     }
   }
 
@@ -302,10 +329,21 @@ proof fn kept_is_enough(site: Site, kept: Surface, run: Run, readings: [Reading]
   require Site { ..site, survey: kept }.is_fair_run(run, readings),
     kept.layout == site.survey.layout
   require every x in run.span.first..run.span.end {
-    kept.agrees_near(site.survey, x, run.span.row, 0)
+    kept.agrees_near(site.survey, x, run.span.row, 2 * site.radius())
   }
 
   claim site.is_fair_run(run, readings)
+
+  (whole, radius, y) = (site.survey, site.radius(), run.span.row)
+  steps = site.filter.steps_after(kept.layout.cell, 0)
+  prove every x in run.span.first..run.span.end {
+    model.ground(kept, steps, x, y) == model.ground(whole, steps, x, y)
+      and model.opened(kept, x, y, radius) == model.opened(whole, x, y, radius)
+      and model.is_near_gap(kept, x, y, radius) == model.is_near_gap(whole, x, y, radius)
+  } by {
+    model.ground_is_local(kept, whole, steps, radius, x, y)
+    model.opened_is_local(kept, whole, x, y, radius)
+  }
 }
 
 // What's under one approach. `under` counts the cells, and `runs` has all that aren't clear, in the
@@ -332,6 +370,7 @@ fn label_in_tiles(
   tile_height: Size,
 ) -> Findings {
   spec site = Site { survey: (old sieve).survey(), filter, slope: old sieve.slope }
+  require sieve.margin() >= terrain.margin(filter, sieve.layout)
   claim result.site == site
 
   (slope, found, kept) = sieve.finish()

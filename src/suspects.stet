@@ -158,7 +158,7 @@ pub type Sieve {
 pub spec fn Sieve.survey(self) -> Surface { @keeper.seen }
 
 // It keeps every cell that's within this many of one that pierces the slope.
-pub spec fn Sieve.margin(self) -> Int { @keeper.margin }
+pub fn Sieve.margin(self) -> Size { @keeper.margin }
 
 pub fn Sieve.new(layout: Layout, plan: approach.Approach, margin: Size) -> Sieve {
   claim result.survey() == Surface { layout, cells: [] }, result.margin() == margin
