@@ -64,6 +64,15 @@ data Ramp { first: i128, per_column: i128, per_row: i128 }
 
 // The ramp of `east * x + north * y - less`, where x and y are measured from `origin`.
 fn Ramp.new(layout: Layout, origin: Point, east: i128, north: i128, less: i128) -> Ramp {
+  claim every column: Int, row: Int {
+    (x, y) = (
+      layout.west + column * layout.cell - origin.east,
+      layout.north - row * layout.cell - origin.north,
+    )
+    result.value(column, row)
+      == min(east * x, east * (x + layout.cell)) + min(north * y, north * (y - layout.cell)) - less
+  }
+
   x = layout.west - origin.east + if east < 0 { layout.cell } else { 0 }
   y = layout.north - origin.north - if north < 0 { 0 } else { layout.cell }
   Ramp {
@@ -84,14 +93,20 @@ pub type Side = north | east | south | west
 // An approach, laid over one survey's cells.
 pub type Slope {
   pub readonly approach: Approach,
-  layout: Layout,
+  pub readonly layout: Layout,
   pub readonly overhangs: List<(Side, Int)>,  // How far it runs past each edge that it crosses.
   outline: List<Ramp>,  // A cell is under the slope if all of these are negative somewhere in it.
   rise: Ramp,  // Centimeters above its start, times `divisor`.
   divisor: i128,
 } where divisor > 0
+  // If it's over any place that's beyond the survey, it says so.
+  claim every x: Int, y: Int {
+    if @overlaps(x, y) and not @layout.has(x, y) { @overhangs.size > 0 }
+  }
 
 pub fn Slope.new(approach: Approach, layout: Layout) -> Slope {
+  claim result.approach == approach, result.layout == layout
+
   Approach { from, to, slope, half_width, splay, .. } = approach
   (to_x, to_y) = (to.east - from.east, to.north - from.north)
 
@@ -145,10 +160,15 @@ fn extent(along: Int, across: Int, splay: Percent, near: i128) -> (Int, Int) {
   (Int(min(-near, along - far)), Int(max(near, along + far)))
 }
 
-// Whether a cell of the survey is under the slope.
+// Whether a cell is under the slope. It may be off the grid.
+pub spec fn Slope.overlaps(self, column: Int, row: Int) -> Bool {
+  every ramp in @outline { ramp.value(column, row) < 0 }
+}
+
+// The same, for the grid's columns alone.
 pub spec fn Slope.covers(self, column: Int, row: Int) -> Bool {
   opaque
-  0 <= column < @layout.columns and every ramp in @outline { ramp.value(column, row) < 0 }
+  0 <= column < @layout.columns and @overlaps(column, row)
 }
 
 // The columns of a row that are under the slope, as the first and the one after the last.

@@ -356,7 +356,9 @@ pub type Findings {
   pub readonly readings: List<List<Reading>>,
   pub readonly site: ProofOnly<Site>,
 }
-  claim @site.survey.is_whole(), @site.survey.layout == @layout, @site.slope == @slope
+  claim @site.survey.is_whole(), @site.survey.layout == @layout
+  claim @site.slope == @slope, @slope.layout == @layout
+  claim @under == suspects.count_under(@slope, 0, @site.survey.cells.size)
   // Each cell under the slope that's too high or unsurveyed is in one run, and no other cell is.
   claim every x: Int, y: Int {
     times_run(@runs, x, y) == Int(outcome(@site.survey, @slope, x, y) is :pierced | :unsurveyed)
@@ -446,6 +448,11 @@ pub spec fn Site.is_clear(self) -> Bool {
 
 pub fn Findings.is_clear(self) -> Bool {
   claim result == @site.is_clear()
+
+  // Rule 3. A place that's off the grid counts as a gap here.
+  claim every x: Int, y: Int {
+    if result and @slope.overlaps(x, y) { @site.survey.at(x, y) != gap }
+  }
 
   prove every run in @runs { times_run(@runs, run.span.first, run.span.row) > 0 }
   @slope.overhangs.is_empty() and @runs.is_empty()

@@ -10,7 +10,7 @@ fn meters(cm: Int) -> Text { Meters.units(cm).text() }
 
 // How many of the cells under the slope have each status.
 fn count_cells(found: Findings) -> List<Int> {
-  claim result.size == Status.all.size
+  claim result.size == Status.all.size, result.sum() == found.under
   claim every status: Status {
     status is :clear or result[Int(status)] == cells_with(found.runs, status)
   }
@@ -24,7 +24,7 @@ fn count_cells(found: Findings) -> List<Int> {
     counts[Int(run.status)] += run.span.end - run.span.first
   }
 
-  counts[Int(Status.clear)] = found.under - counts.sum()
+  counts[Int(Status.clear)] += found.under - counts.sum()
   counts
 }
 

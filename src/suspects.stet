@@ -22,6 +22,32 @@ pub spec fn outcome(survey: Surface, slope: Slope, column: Int, row: Int) -> Out
   outcome_of(slope, column, row, survey.at(column, row))
 }
 
+// How many of the cells whose numbers are from `first` up to `end` are under the slope.
+pub spec fn count_under(slope: Slope, first: Int, end: Int) -> Int {
+  range_list(first, end).count(number => is_under(slope, number))
+}
+
+spec fn is_under(slope: Slope, number: Int) -> Bool {
+  opaque
+  slope.covers(number % slope.layout.columns, number / slope.layout.columns)
+}
+
+// Some cells of one row that are under the slope are side by side.
+proof fn count_in_row(slope: Slope, span: Span, west: Size, east: Size) {
+  require span.first <= span.end <= slope.layout.columns
+  require every x: Int { (west <= x < east) == slope.covers(x, span.row) }
+
+  spec origin = span.row * slope.layout.columns
+  claim count_under(slope, origin + span.first, origin + span.end)
+    == max(min(span.end, east) - max(span.first, west), 0)
+
+  prove every x in span.first..span.end { is_under(slope, origin + x) == (west <= x < east) }
+  prove every end in span.first..span.end + 1 {
+    count_under(slope, origin + span.first, origin + end)
+      == max(min(end, east) - max(span.first, west), 0)
+  }
+}
+
 // `under` counts all of the cells under the slope. The spans are in the order of the file.
 pub type Suspects {
   pub readonly under: Size = 0,
@@ -84,6 +110,9 @@ fn Suspects.check_cells(edit self, slope: Slope, row: Size, first: Size, cells: 
 // the piece. Most stretches are cleared by their highest cell alone.
 fn Suspects.check_span(edit self, slope: Slope, span: Span, piece: Parsed, origin: Int) {
   proved require 0 <= origin + span.first, origin + span.end <= piece.cells.size
+  proved require span.first <= span.end <= slope.layout.columns
+  spec start = span.row * slope.layout.columns
+  claim @under == old @under + count_under(slope, start + span.first, start + span.end)
   claim every x: Int, y: Int {
     found = outcome_of(slope, x, y, piece.cells.at(origin + x))
     has_added(old self, self, x, y, span.has(x, y), found)
@@ -93,6 +122,7 @@ fn Suspects.check_span(edit self, slope: Slope, span: Span, piece: Parsed, origi
   end = min(span.end, east)
   var column = max(span.first, west), cells = [Cell(0); stretch]
   @under += max(end - column, 0)
+  proof count_in_row(slope, span, west, east)
   while column < end {
     invariant max(span.first, west) <= column
     invariant every x: Int, y: Int {
@@ -117,6 +147,8 @@ fn Suspects.check_span(edit self, slope: Slope, span: Span, piece: Parsed, origi
 
 // Checks a piece of a survey. `first` is the number of its first cell.
 fn Suspects.new(layout: Layout, slope: Slope, first: Size, piece: Parsed) -> Suspects {
+  proved require slope.layout == layout
+  claim result.under == count_under(slope, first, first + piece.cells.size)
   claim every x: Int, y: Int {
     at = layout.number(x, y) - first
     is_here = 0 <= x < layout.columns and 0 <= at < piece.cells.size
@@ -126,6 +158,7 @@ fn Suspects.new(layout: Layout, slope: Slope, first: Size, piece: Parsed) -> Sus
   var found = Suspects {}
   (columns, end) = (layout.columns, first + piece.cells.size)
   for row in first / columns..end.ceil_div(columns) {
+    invariant found.under == count_under(slope, first, min(max(row * columns, first), end))
     invariant every x: Int, y: Int {
       at = layout.number(x, y) - first
       is_done = y < row and 0 <= x < layout.columns and 0 <= at < piece.cells.size
@@ -154,6 +187,7 @@ pub type Sieve {
   claim @found.are_those_of(@keeper.seen, @slope)
   claim @keeper.seen.layout == @layout, @keeper.seen.cells.size == @count
   claim @keeper.pierced == @found.pierced
+  claim @slope.layout == @layout, @found.under == count_under(@slope, 0, @count)
 
 pub spec fn Sieve.survey(self) -> Surface { @keeper.seen }
 
