@@ -1,5 +1,11 @@
 // These tests run the real main on a simulated machine.
+import random
 import server/scenarios { CommandResult, run_command, write_file }
+import ./approach { Point }
+import ./header { Layout }
+import ./plain
+import ./scenes { any_approach, any_filter, any_survey }
+import ./units { meter, meters_text }
 
 const top = "ncols 3\nnrows 1\nxllcorner 0\nyllcorner 0\ncellsize 1\nNODATA_value -9999\n"
 
@@ -127,5 +133,72 @@ test "the demo gives the report that's kept beside it" with scenarios {
     result =
       run_command("obstacles ridge.asc {line} --height 1520.5 --width 30 --slope 5 --splay 10")
     expect result == CommandResult { exit_code: 1, stdout: demo_report.utf8_lossy() }
+  })
+}
+
+type Meters = Decimal(2)
+
+fn meters(cm: Int?, missing: Str = "") -> Text {
+  if cm is some(n) { Meters.units(n).text() } else { missing }
+}
+
+fn file_of(survey: plain.Survey) -> Text {
+  layout = survey.layout
+  "ncols {layout.columns}\nnrows {layout.rows}\ncellsize {meters_text(layout.cell)}\n"
+    + "xllcorner {meters_text(layout.west)}\nyllcorner {meters_text(layout.south())}\n"
+    + plain.heights_of(survey.cells).map(cm => meters(cm, "-9999")).join(" ")
+}
+
+fn options_of(filter: Filter, plan: Approach) -> Text {
+  "--from={plan.from} --to={plan.to} --height {meters(plan.height)} --slope {plan.slope} "
+    + "--width {meters_text(2 * plan.half_width)} --splay {plan.splay} "
+    + "--window {meters_text(filter.window)} --allowance {filter.allowance} "
+    + "--roughness {meters(filter.roughness)}"
+}
+
+// The proofs start from the cells, the filter and the slope, so this covers how main gets those.
+test "from the file and the options to the list, it matches the plain version" (seed: u32)
+    with scenarios {
+  var rng = random.new(seed)
+  var survey = any_survey(edit rng, 16), filter = any_filter(edit rng)
+  filter.window += meter / 4
+  at_zero = any_approach(edit rng, survey.layout)
+
+  // The other tests' surveys all have a corner at 0,0.
+  (east, north) = (rng.below(2000 * meter) - 1000 * meter, rng.below(2000 * meter) - 1000 * meter)
+  survey.layout = Layout { ..survey.layout, west: east, north: survey.layout.north + north }
+  ends =
+    [at_zero.from, at_zero.to].map(end => Point { east: end.east + east, north: end.north + north })
+  plan = Approach { ..at_zero, from: ends[0], to: ends[1] }
+
+  expected = plain.findings(survey, filter, plan).map(cell => {
+    "{cell.row + 1},{cell.column + 1},{cell.kind},{meters(cell.limit)},{meters(cell.surface)},"
+      + meters(cell.ground)
+  })
+
+  is_clear = expected.is_empty() and plain.is_within(plan, survey.layout)
+  with_tool(() => {
+    write_file("any.asc", file_of(survey))
+    result = run_command("obstacles any.asc --cells {options_of(filter, plan)}")
+    expect result.exit_code == if is_clear { 0 } else { 1 }
+    expect result.stderr.lines()[0] == if is_clear { "CLEAR" } else { "NOT CLEAR" }
+    expect result.stdout.lines()[1..].map(line => line.split(',').list()[2..9].join(","))
+      == expected
+  })
+}
+
+test "a damaged survey gets no verdict, even if the damage is beyond the approach" with scenarios {
+  with_tool(() => {
+    (body, reason) = each(
+      ("1 2", "the file ends after 2 of its 3 heights"),
+      ("1 2 3 4", "the file has more than the 3 heights that its header gives"),
+      (
+        "1 2 x",
+        "row 1, column 3: \"x\" is neither the NODATA_value nor a height from -500 to 9000 m",
+      ),
+    )
+
+    first_cell = row_of_three.replace("3,", "1,")
+    expect run_command("obstacles - {first_cell} --height 20", input: top + body) == refusal(reason)
   })
 }

@@ -1,5 +1,5 @@
 #!/usr/bin/env python3
-"""Compares the built program's ground with a plain version's.
+"""Compares the built program's ground and obstacles with a plain version's.
 
 The other tests run vector code a lane at a time, on one core. This uses the real instructions and
 threads, on a survey that takes several tiles and several pieces to read.
@@ -57,6 +57,20 @@ def text(grid):
     return header + "\n".join(rows) + "\n"
 
 
+# It covers the whole survey from the west, and climbs 4 cm in each column.
+APPROACH = "--from 0,70 --to 153.25,70 --width 200 --height 1500 --slope 16 --splay 0"
+
+
+def plain_obstacles(survey, ground):
+    """Yields the row, the column, whether it's vegetation and the heights of each cell to be listed."""
+    for y, row in enumerate(survey):
+        for x, surface in enumerate(row):
+            limit = 150_000 + 4 * x
+            if surface is None or surface > limit:
+                heights = ["" if cm is None else f"{cm / 100:.2f}" for cm in (limit, surface, ground[y][x])]
+                yield y + 1, x + 1, surface is not None and ground[y][x] <= limit, heights
+
+
 survey = make_survey()
 expected = plain_ground(survey)
 assert expected != survey, "the survey should have growth to strip"
@@ -68,3 +82,11 @@ for name, piped in [("survey.asc", ""), ("-", text(survey))]:
     command = [os.environ["PROGRAM"], "ground", name]
     found = subprocess.run(command, input=piped, capture_output=True, text=True, check=True)
     assert found.stdout == text(expected), f"the ground from {name} differs from the plain version's"
+
+    command = [os.environ["PROGRAM"], "obstacles", name, "--cells", *APPROACH.split()]
+    found = subprocess.run(command, input=piped, capture_output=True, text=True)
+    lines = (line.split(",") for line in found.stdout.splitlines()[1:])
+    listed = [(int(line[2]), int(line[3]), line[4] == "vegetation", line[6:9]) for line in lines]
+    assert found.returncode == 1, found.stderr
+    assert len(listed) > 50_000, "the list should take several batches to write"
+    assert listed == list(plain_obstacles(survey, expected)), f"the obstacles from {name} differ"
