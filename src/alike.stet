@@ -210,16 +210,10 @@ inline fn Pattern.fits(self, block: [u8], size: Size) -> Bool {
       every i in 0..min(64 * part, lanes * size) { block[reach + i] -% @least[i] <= @spread[i] }
     }
 
-    spec before = misfits
     from = min(64 * part, max(lanes * size - 64, 0))
     for k in 0..64 {
       offset = block[reach + from + k] -% @least[from + k]
       misfits[k] |= offset.saturating_sub(@spread[from + k])
-    }
-
-    prove every k in 0..64 { misfits[k] != 0 or before[k] == 0 }
-    prove every i in from..from + 64 {
-      misfits[i - from] != 0 or block[reach + i] -% @least[i] <= @spread[i]
     }
   }
 
@@ -299,7 +293,6 @@ inline fn Pattern.read_sized(
     }
 
     for k in 0..lanes { cells[count + k] = cm[k] }
-    prove every i in count..count + lanes { cells[i] == cm[i - count] }
     at += lanes * size
     count += lanes
   }
@@ -340,10 +333,6 @@ pub simd fn Pattern.read(
     9 => @read_sized(9, shape, rest, marker_cm, edit cells)
     10 => @read_sized(10, shape, rest, marker_cm, edit cells)
     else => 0
-  }
-
-  prove every i in 0..count { shape.reads(text, start + i * shape.size, cells[i]) } by {
-    reads_in_whole(shape, text, start - reach, text.size, reach + i * shape.size, cells[i])
   }
 
   (count, count * shape.size)

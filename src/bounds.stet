@@ -4,13 +4,13 @@
 // from below on what the next leaves. Wherever those are within the allowed drop, the step changes
 // nothing.
 import ./area { Area, add_part, is_in_any }
-import ./fields { is_greatest_near, most_is_greatest }
+import ./fields { is_greatest_near }
 import ./heights { gap, is_cell }
 import ./land { Land, depth_of, land_of }
 import ./levels { Base, Level }
 import ./sketch { Sketch, Summary, shares_block, side }
 import ./surface { Surface }
-import ./windows { Plane, lanes, only_row_changed }
+import ./windows { Plane, lanes }
 
 spec fn block_of(cell: Int) -> Int { cell.floor_div(side) }
 
@@ -78,8 +78,6 @@ proof fn summary_is_block(
 
   spec land = land_of(survey, base, top)
   claim is_block(land, column, row, depth_of(found.lowest, base, top), not found.has_gap)
-
-  most_is_greatest(land.depths, column * side, (column + 1) * side, row * side, (row + 1) * side)
 }
 
 // The depths of some blocks' lowest cells. With `only_whole`, a block that has a gap gets 0.
@@ -101,20 +99,13 @@ inline fn depths_of<T: Level + Number>(
       plane.at(x, y) == if blocks.has(x, y) and y < row { depth } else { 0 }
     }
 
-    spec before = plane
     (lowest, has_gap) = coarse.row(row, blocks.left, blocks.width)
     at = plane.area.index(blocks.left, row)
     edit out = plane.cells[at..at + blocks.width]
     for i in 0..out.size {
-      invariant every k in 0..i {
-        out[k].value() == block_depth<T>(coarse.block(blocks.left + k, row), base, only_whole)
-      }
-
       depth = levels.depth<T>(lowest[i], base)
       out[i] = if only_whole & has_gap[i] { 0 } else { depth }
     }
-
-    proof only_row_changed(before, plane, row, blocks.left, blocks.width)
   }
 
   plane
@@ -174,18 +165,13 @@ proof fn is_at_most<T: Level + Number>(limits: Bounds<T>, x: Int, y: Int, radius
   claim limits.land.opened(x, y, radius)
     <= blocks.minimums(inner).most_near(block_of(x), block_of(y), outer)
 
-  is_greatest_near(limits.land.minimums(radius), x, y, radius)
   (u, v) = limits.land.minimums(radius).peak_near(x, y, radius)
   if limits.land.depths.at(u, v) != 0 {
-    is_greatest_near(limits.land.depths, u, v, radius)
     is_greatest_near(blocks.depths, block_of(u), block_of(v), inner)
     (a, b) = blocks.depths.peak_near(block_of(u), block_of(v), inner)
-    most_is_greatest(limits.land.depths, a * side, (a + 1) * side, b * side, (b + 1) * side)
-    prove deepest_in(limits.land, a, b) <= limits.land.depths.most_near(u, v, radius)
     prove blocks.depths.at(a, b) <= deepest_in(limits.land, a, b)
     prove blocks.centers.at(block_of(u), block_of(v)) != 0
     prove limits.land.minimum(u, v, radius) <= blocks.minimums(inner).at(block_of(u), block_of(v))
-    is_greatest_near(blocks.minimums(inner), block_of(x), block_of(y), outer)
   }
 }
 
@@ -199,17 +185,14 @@ proof fn is_at_least<T: Level + Number>(limits: Bounds<T>, x: Int, y: Int, radiu
   claim blocks.minimums(outer).most_near(block_of(x), block_of(y), inner)
     <= limits.land.opened(x, y, radius)
 
-  is_greatest_near(blocks.minimums(outer), block_of(x), block_of(y), inner)
   (a, b) = blocks.minimums(outer).peak_near(block_of(x), block_of(y), inner)
   if blocks.centers.at(a, b) != 0 {
     (u, v) = (x + (a - block_of(x)) * side, y + (b - block_of(y)) * side)
     prove limits.land.depths.at(u, v) != 0
     is_greatest_near(limits.land.depths, u, v, radius)
-    is_greatest_near(blocks.depths, a, b, outer)
     (p, q) = limits.land.depths.peak_near(u, v, radius)
     prove limits.land.depths.at(p, q) <= blocks.depths.at(block_of(p), block_of(q))
     prove blocks.minimum(a, b, outer) <= limits.land.minimums(radius).at(u, v)
-    is_greatest_near(limits.land.minimums(radius), x, y, radius)
   }
 }
 
@@ -281,19 +264,9 @@ pub simd fn Bounds.parts_to_check<T: Level + Number>(
 
   var parts = List<Area>()
   for row in blocks.top..blocks.end() {
-    invariant every x: Int, y: Int {
-      if block_of(y) < row and @drops(x, y, radius, wider, allowed) { is_in_any(parts, x, y) }
-    }
-
     (most, least) =
       (before.row(row, blocks.left, blocks.width), after.row(row, blocks.left, blocks.width))
     own = @depths.row(row, blocks.left, blocks.width)
-    prove every x: Int, y: Int {
-      i = block_of(x) - blocks.left
-      if block_of(y) == row and @drops(x, y, radius, wider, allowed) {
-        0 <= i < blocks.width and own[i] != 0 and levels.is_drop(most[i], least[i], allowed)
-      }
-    }
 
     var first = 0
     for i in 0..blocks.width + 1 {

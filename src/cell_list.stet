@@ -89,10 +89,6 @@ fn cuts_of(runs: [Run], cells: Size) -> List<Size> {
 
   var cuts: List<Size> = [0], count = 0
   for i, run in runs {
-    invariant cuts.first() == 0,
-      cuts.last() is some(last) and last <= i and (i < runs.size or last == i)
-    invariant are_cuts(cuts, i)
-
     count += run.span.end - run.span.first
     if count < cells and i + 1 < runs.size { continue }
     cuts.push(i + 1)
@@ -118,19 +114,14 @@ fn set_batch(edit texts: List<List<u8>>, found: Findings, cuts: [Size]) {
 
   texts.truncate(cuts.size - 1)
   texts.grow_to(cuts.size - 1, [])
-  texts.parallel_each((i, edit text) => {
-    invariant every k in 0..i {
-      texts[k] == lines_of(found, found.runs[cuts[k]..cuts[k + 1]])
-    }
-
-    set_lines(edit text, found, cuts[i], cuts[i + 1])
-  })
+  texts.parallel_each((i, edit text) => set_lines(edit text, found, cuts[i], cuts[i + 1]))
 
   prove every i in 0..cuts.size {
     texts[..i].flat_map(text => text) == lines_of(found, found.runs[cuts[0]..cuts[i]])
   }
 }
 
+// `proof_only` can't be in the same function as a closure that has a `spec` line.
 fn nothing_yet() -> ProofOnly<List<u8>> { proof_only([]) }
 
 // All of the output goes through here, so that claims can say what it was.
@@ -187,6 +178,7 @@ fn write_in_groups<E>(
 
       prove done == _number
       spec (first, end) = (cuts[done * batch], cuts[min((done + 1) * batch, groups)])
+      prove cuts[_number * batch] == first, cuts[min((_number + 1) * batch, groups)] == end
       prove texts.flat_map(text => text) == lines_of(found, found.runs[first..end])
       prove found.runs[..end] == found.runs[..first] + found.runs[first..end]
       prove lines_of(found, found.runs[..end])

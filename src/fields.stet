@@ -78,7 +78,7 @@ pub spec fn Field.peak_near(self, x: Int, y: Int, radius: Int) -> (Int, Int) {
   @peak(x - radius, x + radius + 1, y - radius, y + radius + 1)
 }
 
-// Whether each of some numbers is the greatest in its column. The first is for the column `left`.
+// Whether each of some levels is the greatest in its column. The first is for the column `left`.
 pub spec fn Field.has_columns<T: Level + Number>(
   self,
   numbers: [T],
@@ -110,45 +110,8 @@ pub proof fn is_greatest_near(field: Field, column: Int, row: Int, radius: Size)
   claim most == max(field.at(peak.0, peak.1), 0)
 }
 
-// Two rectangles that meet or overlap make one. The first ends at `stop`, and the second begins at
-// `start`.
-pub proof fn join_across(
-  field: Field,
-  left: Int,
-  start: Int,
-  stop: Int,
-  right: Int,
-  top: Int,
-  end: Int,
-) {
-  require left <= start <= stop <= right
-  claim field.most(left, right, top, end)
-    == max(field.most(left, stop, top, end), field.most(start, right, top, end))
-
-  most_is_greatest(field, left, right, top, end)
-  most_is_greatest(field, left, stop, top, end)
-  most_is_greatest(field, start, right, top, end)
-}
-
-pub proof fn join_down(
-  field: Field,
-  left: Int,
-  right: Int,
-  top: Int,
-  start: Int,
-  stop: Int,
-  end: Int,
-) {
-  require top <= start <= stop <= end
-  claim field.most(left, right, top, end)
-    == max(field.most(left, right, top, stop), field.most(left, right, start, end))
-
-  most_is_greatest(field, left, right, top, end)
-  most_is_greatest(field, left, right, top, stop)
-  most_is_greatest(field, left, right, start, end)
-}
-
-// The same, for each of some columns.
+// In each of some columns, two ranges of rows that meet or overlap make one. The first ends at
+// `stop`, and the second begins at `start`.
 pub proof fn join_columns(
   field: Field,
   left: Int,
@@ -163,8 +126,6 @@ pub proof fn join_columns(
     (x, next) = (left + i, left + i + 1)
     field.most(x, next, top, end)
       == max(field.most(x, next, top, stop), field.most(x, next, start, end))
-  } by {
-    join_down(field, left + i, left + i + 1, top, start, stop, end)
   }
 }
 
@@ -174,7 +135,4 @@ pub proof fn same_near(a: Field, b: Field, column: Int, row: Int, radius: Int) {
   }
 
   claim a.most_near(column, row, radius) == b.most_near(column, row, radius)
-
-  most_is_greatest(a, column - radius, column + radius + 1, row - radius, row + radius + 1)
-  most_is_greatest(b, column - radius, column + radius + 1, row - radius, row + radius + 1)
 }

@@ -128,7 +128,6 @@ fn read_spans(
   var readings = List<Reading>(), starts = List<Size>(), under = List.filled(ground.area.width, gap)
   readings.reserve_exact(spans.sum(span => span.end - span.first))
   for done, span in spans {
-    invariant starts.size == done
     invariant every i in 0..done { site.has_readings(spans[i], readings, starts[i]) }
 
     spec before = readings

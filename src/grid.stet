@@ -109,7 +109,6 @@ pub fn Grid.read_as<T: Number>(self, row: Int, column: Int, edit out: [T], conve
     }
 
     invariant every i in 0..number { min(@starts[i] + @parts[i].size, end) <= max(filled, first) }
-    invariant filled == origin or every i in number..@starts.size { filled <= @starts[i] }
 
     start = @starts[number]
     if start >= end { break }

@@ -39,10 +39,8 @@ fn Parsed.extend(edit self, cells: [Cell]) {
   claim every i in 0..old @cells.size { @cells.at(i) == (old @cells).at(i) }
   claim every i, cell in cells { @cells.at(old @cells.size + i) == cell }
 
-  spec start = @cells.size
   @cells.extend(cells)
   add_tops(edit @tops, cells)
-  prove every i in start..@cells.size { @cells.at(i) == cells[i - start] }
 }
 
 // Reads any number, however it's written. Returns none unless it's a height or a gap.
@@ -126,8 +124,6 @@ inline fn Scanner.read_usual(edit self, edit cells: [Cell]) -> Size {
 
   var at = @at, count: Size = 0, next_try: Size = 0
   while count < cells.size and at + lookahead <= @text.size {
-    invariant count <= cells.size, every i in 0..count { is_cell(cells[i]) }
-
     (cm, size) = usual_height(@text[at..at + lookahead]) else break
     if cm == @marker_cm { break }
     cells[count] = i32(cm)
@@ -157,8 +153,6 @@ fn Scanner.read(edit self, edit cells: [Cell]) -> Size {
   var count = alike_count
   @at += bytes
   loop {
-    invariant count <= cells.size, every i in 0..count { is_cell(cells[i]) }
-
     @at = @text.skip(@at, spaces)
     count += @read_usual(edit cells[count..])
     start = @text.skip(@at, spaces)
@@ -209,10 +203,6 @@ simd fn add_tops(edit tops: List<Cell>, cells: [Cell]) {
 
   var done: Size = 0
   while done + stretch <= cells.size {
-    invariant done == (tops.size - old tops.size) * stretch, done <= cells.size
-    invariant (old tops).is_prefix_of(tops)
-    invariant every i in 0..done { cells[i] <= tops[old tops.size + i / stretch] }
-
     tops.push(top_of(cells[done..done + stretch]))
     done += stretch
   }

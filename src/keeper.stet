@@ -131,12 +131,6 @@ fn Keeper.add_wanted(self, edit wanted: List<(Size, Size)>, span: Span, origin: 
       if is_in(old wanted, at) { is_in(wanted, at) }
     }
 
-    invariant every done: Int, x: Int {
-      if done < number and span.has(x, span.row) and @is_wanted_by(done, x, span.row) {
-        is_in(wanted, origin + x)
-      }
-    }
-
     if not (@last_pierced[number] is some(row) and row + @margin >= span.row) { continue }
     first = (origin + max(number * group - @margin, span.first)).round_down(packed.block)
     add_range(edit wanted, first, origin + min((number + 1) * group + @margin, span.end))
@@ -180,14 +174,7 @@ fn keep_parts(edit kept: Grid, take piece: Piece, wanted: [(Size, Size)]) {
   }
 
   if wanted == [(0, piece.cells.size)] { return kept.add(piece.first, piece.cells) }
-  for done, (first, end) in wanted {
-    invariant every number in 0..piece.first { kept.cell(number) == (old kept).cell(number) }
-    invariant every at in 0..piece.cells.size {
-      if is_in(wanted[..done], at) { kept.cell(piece.first + at) == piece.cells.at(at) }
-    }
-
-    kept.add(piece.first + first, piece.cells.part(first, end))
-  }
+  for (first, end) in wanted { kept.add(piece.first + first, piece.cells.part(first, end)) }
 }
 
 // Whether a grid has each needed cell that comes before `end`.

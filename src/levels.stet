@@ -3,12 +3,12 @@
 // A level is a height over some base. It's a u16 where the land spans under 655 m, and else a u32.
 // The type's top level stands for a gap, so that a minimum passes over it.
 import ./area { Area }
+import ./fields { same_near }
 import ./grid { Grid }
 import ./heights { Cell }
-import ./fields { same_near }
 import ./land { Land, depth_of }
 import ./units { highest_cm, lowest_cm }
-import ./windows { Plane, lanes, only_row_changed }
+import ./windows { Plane, lanes }
 
 // The height of level 0.
 pub type Base = i32 where lowest_cm <= it <= highest_cm
@@ -71,11 +71,9 @@ pub simd fn load<T: Level + Number>(
       plane.at(x, y) == if is_read { level_of(survey.surface().at(x, y)).value() } else { 0 }
     }
 
-    spec before = plane
     at = plane.area.index(area.left, row)
     survey.look_ahead(area, row)
     survey.read_as(row, area.left, edit plane.cells[at..at + area.width], level_of)
-    proof only_row_changed(before, plane, row, area.left, area.width)
   }
 
   plane
@@ -94,7 +92,6 @@ inline fn turn_over<T: Level + Number>(edit row: [T], centers: [T]) {
   var at: Size = 0
   while at + lanes <= row.size {
     invariant at % lanes == 0, at <= row.size, every i in at..row.size { row[i] == (old row)[i] }
-    invariant every i in 0..at { row[i].value() == turned_over((old row)[i], centers[i]) }
 
     var found: [T; lanes] = [0; lanes]
     for k in 0..lanes {
@@ -152,18 +149,10 @@ pub simd fn opening<T: Level + Number>(
         == if minimums.area.has(x, y) and y < row { level } else { deepest.at(x, y) }
     }
 
-    spec before = minimums
     turn_over(
       edit minimums.cells.chunk(row - middle.top, width),
       centers.row(row, middle.left, width),
     )
-    proof only_row_changed(before, minimums, row, middle.left, width)
-  }
-
-  prove every x: Int, y: Int {
-    if area.is_near(x, y, widening) {
-      minimums.field().at(x, y) == whole.minimums(narrowing).at(x, y)
-    }
   }
 
   found = minimums.maximums(area, widening)

@@ -91,8 +91,4 @@ pub proof fn ground_is_local(a: Surface, b: Surface, steps: [Step], radius: Size
   prove every step in steps { opened(a, x, y, step.radius) == opened(b, x, y, step.radius) } by {
     opened_is_local(a, b, x, y, step.radius)
   }
-
-  prove every count in 0..steps.size + 1 {
-    ground_after(a, steps, count, x, y) == ground_after(b, steps, count, x, y)
-  }
 }

@@ -1,5 +1,5 @@
 // The narrow windows' maximums, found as rows of minimums go by.
-import ./fields { Field, join_across, join_columns }
+import ./fields { Field, join_columns }
 import ./levels { Level }
 import ./windows { lanes }
 
@@ -46,9 +46,6 @@ spec fn Band.has_runs<T: Level>(self, most: [T; lanes], at: Int, run: Int) -> Bo
 
 proof fn join_runs(band: Band, at: Int, near: Size, far: Size) {
   claim band.most(at, near + far) == max(band.most(at, near), band.most(at - near, far))
-
-  (left, middle) = (band.left + max(at + 1 - near - far, 0), band.left + max(at + 1 - near, 0))
-  join_across(band.field, left, middle, middle, band.left + max(at + 1, 0), band.top, band.end)
 }
 
 // The cells that are `shift` places west of those in a vector, given the vector before it.
@@ -111,7 +108,6 @@ inline fn Slider.next<T: Level + Number>(
   claim @is_at(band, at + lanes, power), band.has_runs(result, at, (2 << power) + 1)
 
   farthest = if power == 5 { @earlier } else { west_of(@runs[0], cells, 2 << power) }
-  prove band.has_runs(farthest, at - (2 << power), 1) by { cases power }
   @earlier = @runs[0]
   var most = cells
   for i in 0..6 {
@@ -123,7 +119,6 @@ inline fn Slider.next<T: Level + Number>(
     if i <= power { double_runs(edit most, edit @runs[i], 1 << i, at, band) }
   }
 
-  prove band.has_runs(most, at, 2 << power) by { cases power }
   for k in 0..lanes { most[k] = max(most[k], farthest[k]) }
   prove every k in 0..lanes { most[k].value() == band.most(at + k, (2 << power) + 1) } by {
     join_runs(band, at + k, 2 << power, 1)
@@ -175,7 +170,6 @@ inline fn step_row<T: Level + Number>(
   claim have_stepped(old progress, progress, progress.size, band, 1 << power, allowed)
 
   (width, skipped) = (row.size, (2 << power).ceil_div(lanes))
-  prove 2 << power == 2 * (1 << power), skipped == if power == 5 { 2 } else { 1 } by { cases power }
   var slider = Slider<T> { runs: [[0; lanes]; 6], earlier: [0; lanes] }, at: Size = 0
   while at + lanes <= width {
     spec done = max(min(at / lanes - skipped, progress.size), 0)
@@ -189,7 +183,6 @@ inline fn step_row<T: Level + Number>(
       both[x] == if x < at { row[x] } else { (old both)[x] }
     }
 
-    invariant have_stepped(old progress, progress, done, band, 1 << power, allowed)
     invariant every i in done..progress.size { progress[i] == (old progress)[i] }
 
     var newest: [T; lanes] = [0; lanes], most: [T; lanes] = [0; lanes]
@@ -261,24 +254,6 @@ pub fn Maximums.new<T: Level + Number>(
   Maximums { radius, allowed, width, running, rows }
 }
 
-// A write to one row leaves the others alone.
-proof fn row_is_unchanged<T: Level + Number>(
-  before: [T],
-  after: [T],
-  width: Size,
-  changed: Int,
-  i: Int,
-) {
-  require before.size == after.size, i != changed, 0 <= i, (i + 1) * width <= before.size
-  require every x in 0..before.size {
-    changed * width <= x < (changed + 1) * width or after[x] == before[x]
-  }
-
-  claim after[i * width..(i + 1) * width] == before[i * width..(i + 1) * width]
-
-  cases i < changed
-}
-
 // Turns each of a block's rows but the first into the maximums from there to the block's end.
 inline fn close_block<T: Level + Number>(
   edit rows: [T],
@@ -291,25 +266,14 @@ inline fn close_block<T: Level + Number>(
   proved require every i in 0..block { has_row(rows, width, i, band, start + i, start + i + 1) }
   claim every i in 1..block + 1 { has_row(rows, width, i, band, start + i, band.end) }
 
-  prove has_row(rows, width, block, band, band.end, band.end)
   for i in reverse 1..block - 1 {
     invariant every k in 0..i { has_row(rows, width, k, band, start + k, start + k + 1) }
     invariant every k in i..block + 1 { has_row(rows, width, k, band, start + k, band.end) }
 
     spec (before, y) = (rows, start + i)
-    prove has_row(rows, width, i, band, y, y + 1),
-      has_row(rows, width, i + 1, band, y + 1, band.end)
     next = (i + 1) * width
     windows.raise(edit rows[next - width..next], rows[next..])
     proof join_columns(band.field, band.left, width, y, y + 1, y + 1, band.end)
-    prove has_row(rows, width, i, band, y, band.end)
-    prove every k in 0..block + 1 {
-      if k != i {
-        rows[k * width..(k + 1) * width] == before[k * width..(k + 1) * width]
-      }
-    } by {
-      row_is_unchanged(before, rows, width, i, k)
-    }
   }
 }
 
@@ -384,22 +348,8 @@ pub inline fn Maximums.add_row<T: Level + Number>(
   @step(row, edit progress, proof_only(tall))
 
   spec longer = Band { ..band, end: end + 1 }
-  prove has_row(old @rows, width, block, band, start, start)
-  prove every k in 0..block + 1 {
-    if k != @count {
-      @rows[k * width..(k + 1) * width] == (old @rows)[k * width..(k + 1) * width]
-    }
-  } by {
-    row_is_unchanged(old @rows, @rows, width, @count, k)
-  }
 
   prove has_row(@rows, width, @count, longer, end, end + 1)
-  prove every i in 0..@count + 1 { has_row(@rows, width, i, longer, start + i, start + i + 1) }
-  prove every i in @count + 1..block + 1 {
-    has_row(@rows, width, i, longer, max(start - block + i, band.top), start)
-  }
-
-  prove band.field.has_columns(@running, band.left, start, end + 1)
 
   @count += 1
   if @count < block { return }

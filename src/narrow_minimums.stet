@@ -1,6 +1,5 @@
 // The narrow windows' minimums, found as the rows of an area go by.
 import ./area { Area }
-import ./fields { join_across, join_down, most_is_greatest }
 import ./grid { Grid }
 import ./land { Land }
 import ./levels { Base, Level, land_in }
@@ -34,12 +33,6 @@ proof fn four_cover_one(view: View, x: Int, y: Int, size: Int, step: Int) {
     == min(view.least(x, y, size, size), view.least(x + step, y, size, size))
   claim view.least(x, y, wider, wider)
     == min(view.least(x, y, wider, size), view.least(x, y - step, wider, size))
-
-  (depths, left, first) = (view.land.depths, view.area.left + x, view.area.top)
-  (top, start) = (first + max(y + 1 - wider, 0), first + max(y + 1 - size, 0))
-  (stop, end) = (first + max(y + 1 - step, 0), first + max(y + 1, 0))
-  join_across(depths, left, left + step, left + size, left + wider, start, end)
-  join_down(depths, left, left + wider, top, start, stop, end)
 }
 
 inline fn widen_row<T: Number>(edit cells: [T], edit older: [T], step: Size) {
@@ -54,11 +47,6 @@ inline fn widen_row<T: Number>(edit cells: [T], edit older: [T], step: Size) {
   while at + lanes <= older.size {
     invariant at % lanes == 0, at <= older.size
     invariant every x in at..cells.size { cells[x] == (old cells)[x] }
-    invariant every x in at..older.size { older[x] == (old older)[x] }
-    invariant every x in 0..at {
-      older[x] == min((old cells)[x], (old cells)[x + step])
-        and cells[x] == min(older[x], (old older)[x])
-    }
 
     var newer: [T; lanes] = [0; lanes], least: [T; lanes] = [0; lanes]
     for k in 0..lanes { newer[k] = min(cells[at + k], cells[at + step + k]) }
@@ -122,11 +110,6 @@ pub inline fn Widener.widen<T: Level + Number>(
     four_cover_one(view, x, y, size, step)
   }
 
-  prove every i in 0..step, x in 0..width {
-    i == @slot or @older[i * width + x] == (old @older)[i * width + x]
-  }
-
-  prove @has_row(@slot, view, y, size)
   @slot = if @slot + 1 == step { 0 } else { @slot + 1 }
 }
 
@@ -182,13 +165,7 @@ pub inline fn Recent.read<T: Level + Number>(
   edit surface = @cells.chunk(slot, @width)
   survey.look_ahead(area, area.top + y)
   survey.read_as(area.top + y, area.left, edit surface, cell => levels.of<T>(cell, base))
-  prove every x, level in surface { level.value() == view.level(x, y) }
   @has_gaps[slot] = has_gap(surface)
-  prove @has_row(view, y)
-  prove every earlier in max(y + 1 - kept_rows, 0)..y { @has_row(view, earlier) } by {
-    prove (old self).has_row(view, earlier), earlier % kept_rows != slot
-    cases earlier % kept_rows < slot
-  }
 }
 
 // One of the last rows, once `rows` have been read.
@@ -197,7 +174,6 @@ pub inline fn Recent.row<T: Level>(self, y: Size, rows: Size, view: ProofOnly<Vi
   claim result.size == view.area.width,
     every x, level in result { level.value() == view.level(x, y) }
 
-  prove @has_row(view, y)
   @cells.chunk(y % kept_rows, @width)
 }
 
@@ -212,11 +188,6 @@ pub inline fn Recent.start_line<T: Level + Number>(
   claim view.has_squares(line, y, 1)
 
   line[..@width].copy_from(@row(y, y + 1, view))
-  prove every x in 0..@width { view.least(x, y, 1, 1) == view.level(x, y) } by {
-    (left, top) = (view.area.left + x, view.area.top + y)
-    prove line[x].value() == view.level(x, y)
-    most_is_greatest(view.land.depths, left, left + 1, top, top + 1)
-  }
 }
 
 pub inline fn Recent.may_have_gap<T: Level>(
@@ -228,7 +199,6 @@ pub inline fn Recent.may_have_gap<T: Level>(
   proved require @is_at(view, rows), rows - kept_rows <= y < rows
   claim result or every x in 0..view.area.width { view.level(x, y) < view.land.top }
 
-  prove @has_row(view, y)
   @has_gaps[y % kept_rows]
 }
 
@@ -244,9 +214,6 @@ pub inline fn leave_out_gaps<T: Level + Number>(edit out: [T], minimums: [T], su
   var at: Size = 0
   while at + lanes <= out.size {
     invariant at % lanes == 0, at <= out.size
-    invariant every i in 0..at {
-      out[i] == if surface[i] == levels.top<T>() { 0 } else { minimums[i] }
-    }
 
     var row: [T; lanes] = [0; lanes]
     for k in 0..lanes {

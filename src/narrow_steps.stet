@@ -3,7 +3,6 @@
 // The survey's rows pass through all of the steps one at a time, so that only the last few rows of
 // anything are kept, and those stay in the cache. Cells that are off the grid count as gaps.
 import ./area { Area }
-import ./fields { most_is_greatest }
 import ./grid { Grid }
 import ./land { Land }
 import ./levels { Base, Level, land_in }
@@ -91,23 +90,11 @@ fn Stage.new<T: Level + Number>(step: Step, frame: Frame, job: ProofOnly<Job>) -
   }
 }
 
-// The squares that end at a row are the minimums of the windows that are centered one radius in.
-proof fn square_is_minimum(view: View, x: Int, y: Int, radius: Size) {
-  require view.land.is_plain(), y >= 2 * radius
-
-  spec column = view.area.left + x + radius
-  spec row = view.area.top + y - radius
-  spec least = view.least(x, y, 2 * radius + 1, 2 * radius + 1)
-  claim view.land.minimums(radius).most(column, column + 1, row, row + 1)
-    == if view.level(x + radius, y - radius) == view.land.top { 0 } else { max(least, 0) }
-
-  most_is_greatest(view.land.minimums(radius), column, column + 1, row, row + 1)
-}
-
 // The recent rows, the newest one's minimums so far, and room for a copy of those.
 data Lines<T> { recent: Recent<T>, minimums: List<T>, centers: List<T> }
 
-// The minimums of the windows that end at the newest row, from the column `from` on.
+// Readies the minimums of the windows that end at the newest row, from the column `from` on.
+// Returns true if some may be centered on gaps, and then the ones to use are in `centers`.
 inline fn Lines.centered<T: Level + Number>(
   edit self,
   newest: Size,
@@ -130,18 +117,6 @@ inline fn Lines.centered<T: Level + Number>(
     middle,
     middle + 1,
   )
-
-  prove every x in from..from + count {
-    column = view.area.left + x + radius
-    view.land.minimums(radius).most(column, column + 1, middle, middle + 1)
-      == if view.level(x + radius, newest - radius) == view.land.top {
-        0
-      } else {
-        @minimums[x].value()
-      }
-  } by {
-    square_is_minimum(view, x, newest, radius)
-  }
 
   if not @recent.may_have_gap(newest - radius, newest + 1, view) { return false }
   surface = @recent.row(newest - radius, newest + 1, view)
@@ -175,12 +150,6 @@ proof fn row_has_stepped<T: Level>(
   )
 
   claim job.has_row(after, number + 1, y)
-
-  band = job.band(frame, radius, newest).next_windows(radius)
-  prove every i in 0..after.size, k in 0..lanes {
-    band.most((2 * radius).round_up(lanes) + i * lanes + k, 2 * radius + 1)
-      == job.land.opened(job.area.left + i * lanes + k, y, radius)
-  }
 }
 
 // Widens the newest row's windows, and takes the step for `row`, the last that they hold. That's
@@ -247,12 +216,6 @@ inline fn start_row<T: Level + Number>(edit row: [Progress<T>], surface: [T]) {
   }
 
   for done, edit cells in row {
-    invariant every i in 0..done, k in 0..lanes {
-      i * lanes + k < surface.size
-        and row[i].ground[k] == surface[i * lanes + k]
-        and row[i].opened[k] == row[i].ground[k]
-    }
-
     own = surface[done * lanes..][..lanes]
     for k in 0..lanes { (cells.ground[k], cells.opened[k]) = (own[k], own[k]) }
   }
@@ -315,11 +278,6 @@ inline fn take_steps<T: Level + Number>(
   }
 
   for number in 0..stages.size {
-    invariant has_room(progress, frame), view.has_squares(lines.minimums, newest, (1 << number) + 1)
-    invariant every i, stage in stages {
-      stage.is_at(job, frame, job.steps[i], newest + Int(i < number))
-    }
-
     invariant every y in newest - frame.depth..newest + 1 {
       job.has_kept(
         frame,
@@ -332,16 +290,8 @@ inline fn take_steps<T: Level + Number>(
     radius = stages[number].maximums.radius
     prove stages[number].is_at(job, frame, job.steps[number], newest), radius == 1 << number
     prove steps_by(2 * radius) == number + 1,
-        steps_by(2 * radius - 1) == number,
-        2 * radius <= frame.depth by {
-      cases number
-    }
-
-    prove every age in 0..kept_rows {
-      age == 2 * radius or steps_by(age) != number + 1 or steps_by(age - 1) == number + 1
-    } by {
-      cases number
-    }
+      steps_by(2 * radius - 1) == number,
+      2 * radius <= frame.depth
 
     done = newest - 2 * radius
     prove job.has_kept(frame, progress, done, number)
@@ -416,11 +366,7 @@ pub inline fn Narrow.finish<T: Level + Number>(
   proved require @is_before(job, survey, y)
   claim @is_before(job, survey, y + 1), @has_finished(job, y)
 
-  while @rows <= y + 2 * @frame.depth {
-    invariant @is_before(job, survey, y + 1)
-
-    @add_row(survey, job)
-  }
+  while @rows <= y + 2 * @frame.depth { @add_row(survey, job) }
 }
 
 pub spec fn Narrow.has_finished<T: Level + Number>(self, job: Job, y: Int) -> Bool {
@@ -442,8 +388,6 @@ pub inline fn Narrow.row<T: Level + Number>(
   claim job.has_row(result.1, job.steps.size, job.area.top + y)
 
   at = y + @frame.depth
-  prove steps_by(@frame.depth) == job.steps.size by { cases job.steps.size }
-  prove job.has_kept(@frame, @progress, at, job.steps.size)
   surface = @lines.recent.row(at, @rows, proof_only(job.view(@frame)))
   (surface[@frame.side..][..@frame.area.width], @progress[at % kept_rows])
 }

@@ -68,7 +68,6 @@ inline fn Packed.push_block(edit self, cells: [Cell], count: Size) {
     @highs.push(high)
   } else {
     for k in 0..block { low[k] = u8.wrap(cells[k] -% head) }
-    prove every k in 0..block { head +% i32(low[k]) == cells[k] }
   }
 
   @heads.push(head)
@@ -88,10 +87,6 @@ pub simd fn Packed.extend(edit self, cells: [Cell]) {
   var done: Size = 0
   while done + block <= cells.size {
     invariant @size == old @size + done, done % block == 0, done <= cells.size
-    invariant every i in 0..old @size { @at(i) == (old self).at(i) }
-    invariant every i in 0..done {
-      if is_cell(cells[i]) { @at(old @size + i) == cells[i] }
-    }
 
     @push_block(cells[done..done + block], block)
     done += block
@@ -127,7 +122,6 @@ pub fn Packed.part(self, start: Size, end: Size) -> Packed {
 
   part.highs.reserve_exact(part.heads.count(head => head <= first_wide))
   for done, edit head in part.heads {
-    invariant every i in done..part.heads.size { part.heads[i] == @heads[first + i] }
     invariant every i in 0..done {
       (was, now) = (@heads[first + i], part.heads[i])
       if was > first_wide {

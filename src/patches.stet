@@ -70,10 +70,6 @@ fn patch_of(found: Findings, run: Run) -> Patch {
   var peak = Peak { column: first, row, above: 0, growth: 0 }
   if found.readings_of(run) is some(readings) {
     for i, cell in readings {
-      invariant every x in first..first + i {
-        found.site.survey.at(x, row) - found.slope.ceiling(x, row) <= peak.above
-      }
-
       if cell.above() <= peak.above { continue }
       peak = Peak { column: first + i, row, above: cell.above(), growth: cell.growth() }
     }
@@ -140,8 +136,6 @@ fn Forest.root(edit self, start: Int) -> Int {
 
   var at = start
   while @nodes[at] is :absorbed(parent) {
-    invariant @follows(old self, none)
-
     next = if @nodes[parent] is :absorbed(grandparent) { grandparent } else { parent }
     @nodes[at] = :absorbed(next)
     at = next
@@ -176,8 +170,6 @@ fn Forest.add(edit self, run: Patch, touching: [Int]) -> Int {
   home = @root(first)
   @grow(home, run)
   for number in touching[1..] {
-    invariant @follows(old self, run)
-
     other = @root(number)
     if other != home { @merge(home, other) }
   }
@@ -194,11 +186,6 @@ fn Forest.new(runs: [Patch]) -> Forest {
 
   var forest = Forest {}, homes = List<Int>(), touching = List<Int>(), passed = 0
   for done, run in runs {
-    invariant every earlier in runs[..done] { forest.takes_in(earlier) }
-    invariant every status: Status {
-      forest.cells_with(status) == runs[..done].sum(earlier => earlier.cells_with(status))
-    }
-
     // Cells that meet at a corner touch.
     while (runs[passed].south, runs[passed].east) < (run.south - 1, run.west - 1) { passed += 1 }
     touching.clear()

@@ -16,13 +16,7 @@ fn count_cells(found: Findings) -> List<Int> {
   }
 
   var counts = List.filled(Status.all.size, 0)
-  for done, run in found.runs {
-    invariant every status: Status {
-      counts[Int(status)] == cells_with(found.runs[..done], status)
-    }
-
-    counts[Int(run.status)] += run.span.end - run.span.first
-  }
+  for run in found.runs { counts[Int(run.status)] += run.span.end - run.span.first }
 
   counts[Int(Status.clear)] += found.under - counts.sum()
   counts
@@ -46,8 +40,6 @@ pub fn verdict(found: Findings) -> Text {
   parts = counts.map((label, count) => "{count.with_commas()} {label}")
   text.add("Cells under the slope: {parts.join(", ")}.\n")
   for (side, distance) in found.slope.overhangs {
-    invariant true_verdict(found).is_prefix_of(text)
-
     text.add("The approach runs {meters(distance.ceil_div(centimeter))} m past the survey's ")
     text.add("{side.name} edge. That part is unsurveyed.\n")
   }

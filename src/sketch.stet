@@ -70,8 +70,6 @@ inline fn Columns.set(edit self, lines: [[Cell; batch * side]; side]) {
   claim every i in 0..batch * side { sums_up(@at(i), lines, i, side) }
 
   for group in 0..batch * side / 16 {
-    invariant every i in 0..16 * group { sums_up(@at(i), lines, i, side) }
-
     var low = [gap; 16], high = [Cell(bottom); 16], top = [Cell(bottom); 16]
     for y in 0..side {
       invariant every k in 0..16 {
@@ -80,11 +78,6 @@ inline fn Columns.set(edit self, lines: [[Cell; batch * side]; side]) {
       }
 
       for k in 0..16 {
-        invariant every j in 0..16 {
-          found = Summary { lowest: low[j], highest: high[j], has_gap: top[j] == gap }
-          sums_up(found, lines, 16 * group + j, y + Int(j < k))
-        }
-
         cell = lines[y][16 * group + k]
         low[k] = min(low[k], cell)
         high[k] = if cell == gap { high[k] } else { max(high[k], cell) }
@@ -110,10 +103,6 @@ inline fn join_pairs(
   }
 
   for group in 0..groups {
-    invariant every i in 0..16 * group {
-      columns[i] == pick((old columns)[2 * i], (old columns)[2 * i + 1])
-    }
-
     invariant every i in 16 * group..batch * side { columns[i] == (old columns)[i] }
 
     var picked = [Cell(0); 16]
@@ -175,12 +164,6 @@ simd fn Strip.new(survey: Grid, row: Int, left: Int, width: Size) -> Strip {
 
     (first, count) = ((left + done) * side, min(batch, width - done))
     for y in 0..side {
-      invariant every k in row * side..row * side + y {
-        every i in 0..count * side {
-          lines[k - row * side][i] == survey.surface().at(first + i, k)
-        }
-      }
-
       survey.read(row * side + y, first, edit lines[y][..count * side])
     }
 
@@ -193,11 +176,9 @@ simd fn Strip.new(survey: Grid, row: Int, left: Int, width: Size) -> Strip {
     columns.set(lines)
     prove columns.are_of(survey, row, first, 1, count * 8)
     columns.halve(16)
-    prove columns.are_of(survey, row, first, 2, count * 4)
     columns.halve(8)
     prove columns.are_of(survey, row, first, 4, count * 2)
     columns.halve(4)
-    prove columns.are_of(survey, row, first, side, count)
     strip.extend(columns, count)
     done += count
   }
@@ -242,9 +223,7 @@ fn completed(survey: Grid, blocks: Area, take strips: List<Strip>) -> Sketch {
 
   (first, count) = (blocks.top + strips.size, blocks.height - strips.size)
   fresh = parallel.filled_by(count, i => Strip(survey, first + i, blocks.left, blocks.width))
-  prove fresh.size == count
   strips.append(fresh)
-  prove strips.size == blocks.height
   Sketch { blocks, strips, of: proof_only(survey.surface()) }
 }
 

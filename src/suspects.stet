@@ -41,7 +41,6 @@ proof fn count_in_row(slope: Slope, span: Span, west: Size, east: Size) {
   claim count_under(slope, origin + span.first, origin + span.end)
     == max(min(span.end, east) - max(span.first, west), 0)
 
-  prove every x in span.first..span.end { is_under(slope, origin + x) == (west <= x < east) }
   prove every end in span.first..span.end + 1 {
     count_under(slope, origin + span.first, origin + end)
       == max(min(end, east) - max(span.first, west), 0)
@@ -91,11 +90,6 @@ fn Suspects.check_cells(edit self, slope: Slope, row: Size, first: Size, cells: 
   var limits = slope.limits_from(first, row)
   for i, cell in cells {
     invariant every n in 0..cells.size - i { limits.ahead(n) == slope.ceiling(first + i + n, row) }
-    invariant none_is_empty(@pierced), none_is_empty(@gaps)
-    invariant every x: Int, y: Int {
-      found = outcome_of(slope, x, y, cells.get(x - first) else gap)
-      has_added(old self, self, x, y, y == row and first <= x < first + i, found)
-    }
 
     limit = limits.next()
     if cell == gap {
@@ -136,6 +130,7 @@ fn Suspects.check_span(edit self, slope: Slope, span: Span, piece: Parsed, origi
       piece.cells.read(origin + column, edit cells[..stop - column])
       @check_cells(slope, span.row, column, cells[..stop - column])
     } else {
+      // None of these is above the top, by Parsed's claim, and the slope clears that.
       prove every x in column..stop {
         outcome_of(slope, x, span.row, piece.cells.at(origin + x)) is :clear
       }

@@ -135,8 +135,6 @@ inline fn finish_row<T: Level + Number>(
 
   var is_raised = false
   for i, cells in progress {
-    invariant every at in 0..i * lanes { is_finished(row, surface, progress, lowered, base, at) }
-
     var ground = cells.ground
     if not lowered.is_empty() {
       wide = lowered[i * lanes..i * lanes + lanes]
@@ -183,10 +181,6 @@ spec fn Ground.has_rows(self, rows: Int, survey: Surface, steps: [Step]) -> Bool
 proof fn same_so_far(whole: land.Land, steps: [Step], count: Size, x: Int, y: Int) {
   require count <= steps.size
   claim whole.ground_after(steps[..count], count, x, y) == whole.ground_after(steps, count, x, y)
-
-  prove every i in 0..count + 1 {
-    whole.ground_after(steps[..count], i, x, y) == whole.ground_after(steps, i, x, y)
-  }
 }
 
 simd fn ground_as<T: Level + Number>(

@@ -7,7 +7,7 @@ import ./land { Land }
 import ./levels { Base, Level, land_in }
 import ./sketch { Sketch }
 import ./terrain { Step }
-import ./windows { Plane, lanes, only_row_changed }
+import ./windows { Plane, lanes }
 
 // The depths that a window needs for an area, and the part of the grid that they're for.
 fn depths_around<T: Level + Number>(
@@ -71,11 +71,9 @@ simd fn take_step<T: Level + Number>(
         == if is_lowered { land.opened(x, y, step.radius) } else { (old lowered).at(x, y) }
     }
 
-    spec earlier = lowered
     (was, now) = (before.row(row, part.left, part.width), after.row(row, part.left, part.width))
     at = lowered.area.index(part.left, row)
     lower_row(edit lowered.cells[at..at + part.width], was, now, allowed)
-    proof only_row_changed(earlier, lowered, row, part.left, part.width)
   }
 }
 
@@ -176,9 +174,7 @@ pub fn lowered<T: Level + Number>(
   if narrow == steps.size { return found }
   reach = area.grown(2 * steps[steps.size - 1].radius).within(survey.layout.area())
   limits = Bounds<T>.new(coarse, area, reach, base)
-  prove limits.reaches(radius)
   for i in narrow..steps.size {
-    invariant found.cells.is_empty() or found.cells.size == found.area.width * found.area.height
     invariant is_lowered(found, land, steps, narrow, i, area)
 
     prove every x: Int, y: Int { land.opened(x, y, steps[i - 1].radius) <= land.top } by {

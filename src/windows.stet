@@ -53,9 +53,6 @@ pub inline fn raise<T: Number>(edit out: [T], to: [T]) {
   var at: Size = 0
   while at + lanes <= out.size {
     invariant at % lanes == 0
-    invariant every i in 0..out.size {
-      out[i] == if i < at { max((old out)[i], to[i]) } else { (old out)[i] }
-    }
 
     var most: [T; lanes] = [0; lanes]
     for k in 0..lanes { most[k] = max(out[at + k], to[at + k]) }
@@ -93,9 +90,6 @@ inline fn raise_and_join<T: Number>(edit out: [T], edit running: [T], row: [T], 
     invariant at % lanes == 0,
       at <= out.size,
       every i in at..out.size { running[i] == (old running)[i] }
-    invariant every i in 0..at {
-      running[i] == max((old running)[i], row[i]) and out[i] == max(running[i], other[i])
-    }
 
     var most: [T; lanes] = [0; lanes]
     for k in 0..lanes { most[k] = max(running[at + k], row[at + k]) }
@@ -124,9 +118,6 @@ inline fn quadruple_runs<T: Number>(edit line: [T], count: Size, run: Size) {
   var at: Size = 0
   while at + lanes <= count {
     invariant at % lanes == 0, at <= count
-    invariant every i in 0..line.size {
-      line[i] == if i < at { most_of_4(old line, i, run) } else { (old line)[i] }
-    }
 
     var most: [T; lanes] = [0; lanes]
     for k in 0..lanes {
@@ -167,9 +158,6 @@ inline fn slide_along<T: Number>(edit line: [T], window: Size, edit out: [T]) {
   while 5 * run < window {
     invariant 0 < run <= window,
       every i in 0..count + window - run { is_most(line[i], old line, i, run) }
-    invariant every first: Int {
-      if is_zero_from(old line, first) { is_zero_from(line, first) }
-    }
 
     quadruple_runs(edit line, (count + window - 4 * run).round_up(lanes), run)
     run *= 4
@@ -180,7 +168,6 @@ inline fn slide_along<T: Number>(edit line: [T], window: Size, edit out: [T]) {
   (a, b, c) = (line[..count], line[last / 2..][..count], line[last..][..count])
   var at: Size = 0
   if 3 * run >= window {
-    prove every i in 0..count { is_most(max(max(a[i], b[i]), c[i]), old line, i, window) }
     while at + lanes <= count {
       invariant at % lanes == 0,
         at <= count,
@@ -193,9 +180,6 @@ inline fn slide_along<T: Number>(edit line: [T], window: Size, edit out: [T]) {
     }
   } else {
     (d, e) = (line[run..][..count], line[last - run..][..count])
-    prove every i in 0..count {
-      is_most(max(max(max(a[i], b[i]), c[i]), max(d[i], e[i])), old line, i, window)
-    }
 
     while at + lanes <= count {
       invariant at % lanes == 0,
@@ -217,10 +201,6 @@ inline fn slide_along<T: Number>(edit line: [T], window: Size, edit out: [T]) {
 inline fn Plane.columns<T: Level + Number>(self, row: Int, left: Int, width: Size) -> [T] {
   proved require @area.has(left, row), @area.has(left + width - 1, row)
   claim result.size == width, @field().has_columns(result, left, row, row + 1)
-
-  prove every x in left..left + width { @field().most(x, x + 1, row, row + 1) == @at(x, row) } by {
-    most_is_greatest(@field(), x, x + 1, row, row + 1)
-  }
 
   @row(row, left, width)
 }
@@ -247,8 +227,6 @@ inline fn Plane.fill_upward<T: Level + Number>(
   edit lowest = upward.chunk(rows, width)
   lowest.fill(0)
   for y in start..end {
-    invariant @field().has_columns(lowest, left, start, y)
-
     proof join_columns(@field(), left, width, start, y, y, y + 1)
     raise(edit lowest, @columns(y, left, width))
   }
@@ -260,9 +238,7 @@ inline fn Plane.fill_upward<T: Level + Number>(
 
     (next, y) = ((i + 1) * width, max(first + i, @area.top))
     proof join_columns(@field(), left, width, y, max(first + i + 1, @area.top), y + 1, end)
-    prove @field().has_columns(upward[next..next + width], left, max(first + i + 1, @area.top), end)
     max_of_2(edit upward[next - width..next], upward[next..], @columns(y, left, width))
-    prove @field().has_columns(upward[next - width..next], left, y, end)
   }
 }
 
@@ -297,14 +273,8 @@ proof fn columns_make_window<T: Level + Number>(
 
   claim most.value() == field.most(left, left + run, top, end)
 
-  most_is_greatest(field, left, left + run, top, end)
-  prove every i in at..at + run { line[i].value() <= field.most(left, left + run, top, end) } by {
-    most_is_greatest(field, left + i - at, left + i - at + 1, top, end)
-  }
-
   x = field.peak(left, left + run, top, end).0
   most_is_greatest(field, x, x + 1, top, end)
-  prove line[at + x - left] <= most
 }
 
 // Sets `out` to the maximums of the windows along a row of `area`, given those of its columns.
@@ -330,12 +300,6 @@ inline fn Line.slide<T: Level + Number>(
   if @before > 0 { @cells[..@before].fill(0) }
   start = @before + area.left - across - @left
   spec line = @cells[start..]
-  prove every i in 0..area.width + 2 * across {
-    line[i].value()
-      == plane.field().most(area.left - across + i, area.left - across + i + 1, top, end)
-  } by {
-    most_is_greatest(plane.field(), area.left - across + i, area.left - across + i + 1, top, end)
-  }
 
   prove is_zero_from(line, @before + @width - start)
   slide_along(edit @cells[start..], 2 * across + 1, edit out)
@@ -385,9 +349,6 @@ proof fn clipped_window(
   require top == max(y - radius, field.area.top),
     end == min(y + radius + 1, field.area.top + field.area.height)
   claim field.most(x - across, x + across + 1, top, end) == field.most_near(x, y, radius)
-
-  most_is_greatest(field, x - across, x + across + 1, top, end)
-  most_is_greatest(field, x - radius, x + radius + 1, y - radius, y + radius + 1)
 }
 
 // A write to part of one row leaves the rest of a plane alone.
@@ -475,17 +436,13 @@ pub simd fn Plane.maximums<T: Level + Number>(self, area: Area, radius: Size) ->
       proof join_columns(@field(), left, width, top, middle, middle + 1, lowest + 1)
       prove @field().has_columns(upward[i * width..(i + 1) * width], left, top, middle + 1)
       prove line.before == before and line.width == width
-      spec last_line = line.cells
       raise_and_join(
         edit line.cells[before..before + width],
         edit downward,
         @columns(lowest, left, width),
         upward.chunk(i, width),
       )
-      prove every k in before + width..size { line.cells[k] == last_line[k] }
       prove line.left == left
-      prove @field().has_columns(downward, left, middle, lowest + 1)
-      prove @field().has_columns(line.cells[before..before + width], left, top, lowest + 1)
       spec was = found
       line.slide(area, across, edit found.cells.chunk(first + i, count), self, top, lowest + 1)
       proof only_row_changed(was, found, y, area.left, count)
