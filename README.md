@@ -93,22 +93,39 @@ To time a build on that survey, or to compare several:
     python3 bench/time.py tmp/valley.asc tmp/bareground
 
 ## What's proved and what's tested
-**Proved:**
-- Given the heights that were found for a cell that pierces the slope, its label is never clear or
-  unsurveyed. It's vegetation just if the estimated ground is no higher than the slope. It's ground
-  only if the filter left the cell as it was, and it wasn't found to be near a gap.
-- The verdict is clear just if no cell was found to be too high or unsurveyed, and the approach
-  wasn't found to run past an edge of the survey. Finding those cells is only tested.
+**Proved,** for any run that finishes. The proofs start from the survey's cells as they were read,
+in centimeters, and from the slope's outline and rise as `Slope.new` works them out.
 
-**Checked on every run:** wherever the ground is estimated, it isn't above the surface.
+| What | Where |
+|-|-|
+| A cell under the slope is passed as clear just if it was surveyed and is no higher than the slope. It's unsurveyed just if it's a gap. Each one that isn't clear is found once, in its own place and with its own heights, and no other cell is | `Sieve`, `Findings` |
+| The verdict is CLEAR, and `obstacles` exits with 0 and not 1, just if every such cell is clear and the approach isn't said to run past an edge. It is said to, if it's over any place beyond the survey | `Findings.is_clear`, `Slope`, `report.verdict`, `list_obstacles` |
+| The text that's made for `--cells` is the heading, and one line for each of those cells with its place, label and heights | `write_in_groups` |
+| Each of those cells is within the bounds of a patch that has its label and note, and whose Above is at least the cell's. The patches' counts add up to the cells with each label, and the report's text has a line for each patch | `patches.find`, `report.text` |
+| The estimated ground is a plain model's (src/model.stet), to the centimeter. That takes in the packing, the vector windows, the 16-bit lanes and the bounds that skip wide windows | `Ground.new` |
+| The estimated ground is never above the surface | `Ground.new` |
+| A cell that pierces the slope is vegetation just if the model's ground is no higher than the slope. It's ground only if the filter left it as it was, and no gap or edge is within the widest window's radius. These are the whole survey's answers, so what `obstacles` doesn't keep changes no ground and no label | `Findings`, `Keeper` |
+| Every cell that's read is a gap or a height from -500 to 9,000 m. The words that the vector reader takes are well formed, and it gives their heights, rounded up | `Parsed`, `Pattern.read` |
+
+Nothing proves that the program doesn't panic. If it does, it exits with 101.
+
+**Checked on every run,** with a panic if it's false:
+- `obstacles` has held as many cells to the slope's outline as the header gives, before any verdict.
+- It kept cells for as far around as the filter looks, and `ground` reads no row that it has freed.
+- The ground isn't above the surface. The proof doesn't rest on this check.
 
 **Only tested:**
-- A cell under the slope is clear just if it was surveyed and is no higher than the slope, and
-  unsurveyed just if it's a gap. Every other one is listed with its label. The `tested` claims on
-  `Sieve.check` and `label_spans` say most of that, and aren't proved yet.
-- The ground, the cells under the slope, its heights, the labels, the patches and the CSV match a
-  plain version (src/plain.tests) on generated surveys, to the centimeter. test/plain.py checks the
-  built program's ground against a second one.
-- The bounds that skip wide windows hold, and `obstacles` keeps every cell that its labels need.
+- Turning the file into cells, apart from the last row above: the header, dividing the text into
+  pieces and words, keeping those in order, the heights that the vector reader leaves to other code,
+  and refusing damaged surveys.
+- That the options reach the slope and the filter, and that the slope's outline and rise are the
+  shape that the options describe. So is the distance that it's said to run past an edge.
+- Which cells make up a patch, the other numbers in its line, the line of counts under the verdict,
+  and the order of the report's and the CSV's lines.
+- How `ground` divides the survey into tiles and writes their heights, which is tried for every
+  height that there is. Passing any text to the output, and exit codes 2 and 3.
 - In a survey with no gaps, land that's no steeper than the allowance is left as it is.
-- Reading the survey and refusing damaged ones, the report's text and the exit codes.
+
+Most of those tests compare the program with a plain version (src/plain.tests) on generated surveys.
+That shares no code with the model, so it checks the model too. test/plain.py compares the built
+program's ground and its list of cells with another, on real vector instructions and threads.
