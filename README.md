@@ -99,13 +99,13 @@ in centimeters, and from the slope's outline and rise as `Slope.new` works them 
 | What | Where |
 |-|-|
 | A cell under the slope is passed as clear just if it was surveyed and is no higher than the slope. It's unsurveyed just if it's a gap. Each one that isn't clear is found once, in its own place and with its own heights, and no other cell is | `Sieve`, `Findings` |
-| The verdict is CLEAR, and `obstacles` exits with 0 and not 1, just if every such cell is clear and the approach isn't said to run past an edge. It is said to, if it's over any place beyond the survey | `Findings.is_clear`, `Slope`, `report.verdict`, `list_obstacles` |
-| The text that's made for `--cells` is the heading, and one line for each of those cells with its place, label and heights | `write_in_groups` |
+| The verdict is CLEAR, and `obstacles` exits with 0 and not 1, just if every cell under the slope is clear and the approach isn't said to run past an edge. It is said to, if it's over any place beyond the survey | `Findings.is_clear`, `Slope`, `report.verdict`, `list_obstacles` |
+| The text that's made for `--cells` is the heading, and one line for each cell that isn't clear, with its place, label and heights | `write_in_groups` |
 | Each of those cells is within the bounds of a patch that has its label and note, and whose Above is at least the cell's. The patches' counts add up to the cells with each label, and the report's text has a line for each patch | `patches.find`, `report.text` |
 | The estimated ground is a plain model's (src/model.stet), to the centimeter. That takes in the packing, the vector windows, the 16-bit lanes and the bounds that skip wide windows | `Ground.new` |
 | The estimated ground is never above the surface | `Ground.new` |
 | A cell that pierces the slope is vegetation just if the model's ground is no higher than the slope. It's ground only if the filter left it as it was, and no gap or edge is within the widest window's radius. These are the whole survey's answers, so what `obstacles` doesn't keep changes no ground and no label | `Findings`, `Keeper` |
-| Every cell that's read is a gap or a height from -500 to 9,000 m. The words that the vector reader takes are well formed, and it gives their heights, rounded up | `Parsed`, `Pattern.read` |
+| Every cell that's read is a gap or a height from -500 to 9,000 m. The vector reader takes only words that are all digits apart from their point, and gives their heights, rounded up | `Parsed`, `Pattern.read` |
 
 Nothing proves that the program doesn't panic. If it does, it exits with 101.
 
