@@ -202,3 +202,15 @@ test "a damaged survey gets no verdict, even if the damage is beyond the approac
     expect run_command("obstacles - {first_cell} --height 20", input: top + body) == refusal(reason)
   })
 }
+
+test "a gap isn't clear when its marker has been through a 32-bit float" with scenarios {
+  with_tool(() => {
+    (marker, word) =
+      each(("-99.9", "-99.90000152587890625"), ("-3.4028234663852886e+38", "-3.4028235e+38"))
+
+    survey = top.replace("-9999", marker) + "10 {word} 10\n"
+    result = run_command("obstacles - {row_of_three} --height 20", input: survey)
+    expect result.exit_code == 1
+    expect result.stdout.contains("2 clear, 0 vegetation, 0 ground, 0 uncertain, 1 unsurveyed")
+  })
+}
