@@ -56,6 +56,24 @@ test "the header's marker is a gap, however it's spelled, and nothing near it is
   expect read_word("-9999", 0.0) is none
 }
 
+// The expected cells come from how the text was made, and not from any reader. A gap's word often
+// has the same shape as the heights around it, so that each of the fast readers meets it.
+test "any marker is a gap, whether it's written from 32 bits or from 64" (seed: u32) {
+  var rng = random.new(seed)
+  meters = F64(rng.below(1_100_000) - 100_000) / 100.0
+  (marker, stored) = each((meters, F64(F32(meters))), (F64(F32(meters)), meters))
+  places = each(2, 4, 6, 14)
+  are_gaps = List.filled_by(100, _ => rng.below(20) == 0)
+  (height, cm) = if meters == 1500.0 { (1501.0, 150_100) } else { (1500.0, 150_000) }
+  words = are_gaps.map(is_gap => (if is_gap { stored } else { height }).to_fixed(places))
+  expect unpacked(parse(words.join(" "), marker)).cells
+    == are_gaps.map(is_gap => if is_gap { gap } else { Cell(cm) })
+}
+
+test "a height that's a centimeter from the marker is never a gap" (cm: Height) {
+  expect read_word((F64(cm) / 100.0).to_fixed(2), F64(cm + each(-1, 1)) / 100.0) == Cell(cm)
+}
+
 fn any_digits(most: Int) -> Text {
   List
     .filled_by(Sim.below(most + 1), _ => sim.one_of(["0", "0", "0", "9", "{Sim.below(10)}"]))
