@@ -1,5 +1,5 @@
 // Reads a run of heights that are all written alike, such as "1523.456 1523.471 ", in vector code.
-import ./heights { Cell }
+import ./heights { Cell, may_be_marker }
 import ./units { highest_cm }
 
 // How many words are read at once.
@@ -62,7 +62,7 @@ spec fn Shape.has_read(
   count <= cells.size and every i in 0..count {
     @reads(text, start + i * @size, cells[i])
       and 0 <= cells[i] <= highest_cm
-      and cells[i] != marker_cm
+      and not may_be_marker(cells[i], marker_cm)
   }
 }
 
@@ -261,10 +261,13 @@ inline fn Pattern.heights(self, block: [u8], size: Size, digits: Size) -> [Cell;
 }
 
 inline fn are_heights(cm: [Cell; lanes], marker_cm: Cell) -> Bool {
-  claim result == every cell in cm { cell <= highest_cm and cell != marker_cm }
+  claim result == every cell in cm { cell <= highest_cm and not may_be_marker(cell, marker_cm) }
 
   var is_odd = false
-  for k in 0..lanes { is_odd |= (cm[k] > highest_cm) | (cm[k] == marker_cm) }
+  for k in 0..lanes {
+    is_odd |= (cm[k] > highest_cm) | may_be_marker(cm[k], marker_cm)
+  }
+
   not is_odd
 }
 

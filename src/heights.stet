@@ -48,9 +48,15 @@ fn cell_of(word: [u8], gap_marker: F64) -> Cell? {
   claim if result is some(cell) { is_cell(cell) }
 
   meters = try (word.to_float() else word.to_inf_or_nan())
-  if meters.is_nan() or meters == gap_marker { return gap }
+
+  // Grids are often kept in 32-bit floats, so a marker of -99.9 may be written as -99.9000015.
+  if meters.is_nan() or F32(meters) == F32(gap_marker) { return gap }
   i32(try units.height_of(meters))
 }
+
+// Whether a word that rounds up to `cm` could be a marker whose nearest centimeter is `marker_cm`.
+// The fast readers leave such a word to `cell_of`.
+pub inline fn may_be_marker(cm: Cell, marker_cm: Cell) -> Bool { u32.wrap(cm -% marker_cm) <= 1 }
 
 // Counts the digits at the start of eight bytes, which have had '0' taken from each.
 inline fn count_digits(bytes: u64) -> Int {
@@ -105,8 +111,7 @@ inline fn usual_height(text: [u8]) -> (Height, Size)? {
 type Scanner {
   text: [u8],
   gap_marker: F64,
-  // A marker that could also be a height, such as 0, has to be compared as a float.
-  marker_cm: Cell,
+  marker_cm: Cell,  // To the nearest centimeter, or else just outside the range of heights.
   pattern: alike.Pattern,
   at: Size = 0,
   gap_word: [u8],  // The last gap's spelling saves reading the next one as a float.
@@ -114,7 +119,7 @@ type Scanner {
 }
 
 fn Scanner.new(text: [u8], gap_marker: F64) -> Scanner {
-  marker_cm = i32(units.height_of(gap_marker) else bottom)
+  marker_cm = i32((gap_marker * 100.0).round().to_int_clamped(bottom, units.highest_cm + 1))
   Scanner { text, gap_marker, marker_cm, pattern: alike.Pattern(), gap_word: text[..0] }
 }
 
@@ -125,7 +130,7 @@ inline fn Scanner.read_usual(edit self, edit cells: [Cell]) -> Size {
   var at = @at, count: Size = 0, next_try: Size = 0
   while count < cells.size and at + lookahead <= @text.size {
     (cm, size) = usual_height(@text[at..at + lookahead]) else break
-    if cm == @marker_cm { break }
+    if may_be_marker(i32(cm), @marker_cm) { break }
     cells[count] = i32(cm)
     count += 1
     at += size + 1

@@ -52,6 +52,7 @@ test "the header's marker is a gap, however it's spelled, and nothing near it is
   expect read_word(each("0", "0.00", "-0"), 0.0) == gap
   expect read_word("9999", 9999.0) == gap
   expect read_word("-3.4028234663852885981e+38", -3.4028234663852886e38) == gap
+  expect read_word("-1.7976931348623157e+308", -F64.max_value()) == gap
   expect read_word("254.999", 255.0) == 25_500
   expect read_word("-9999", 0.0) is none
 }
