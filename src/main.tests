@@ -214,3 +214,14 @@ test "a gap isn't clear when its marker has been through a 32-bit float" with sc
     expect result.stdout.contains("2 clear, 0 vegetation, 0 ground, 0 uncertain, 1 unsurveyed")
   })
 }
+
+test "a survey that's cut short in its last height gets no verdict" with scenarios {
+  with_tool(() => {
+    command = "obstacles - {row_of_three} --height 1505"
+    expect run_command(command, input: top + "1500 1500 1518.25\n").exit_code == 1
+    expect run_command(command, input: top + "1500 1500 151") == refusal(
+      "the last height has no line break after it, so the file may have been cut short. "
+        + "If that height is complete, add one"
+    )
+  })
+}
