@@ -5,22 +5,20 @@ with Fs, Disk, FileInfo, FileControl = FakeDisk.new()
 
 const top = "ncols 3\nnrows 2\nxllcorner 100\nyllcorner 200.25\ncellsize 0.5\nNODATA_value -9999\n"
 
-// Reads the text from a file and from a pipe, in pieces of each of several sizes, so that they end
-// at every kind of place.
-fn read_grid(text: Str) -> Grid {
-  piece_bytes = each(1, 2, 5, 9, 1000)
-  if each(true, false) {
+fn read_from(text: Str, is_file: Bool, piece_bytes: Size) -> List<Cell> {
+  survey = if is_file {
     io.save("survey.asc", text)
-    return read("survey.asc", piece_bytes)
+    read("survey.asc", piece_bytes)
+  } else {
+    with Stdin = FakeStdin.new(text) { read(none, piece_bytes) }
   }
 
-  with Stdin = FakeStdin.new(text) { read(none, piece_bytes) }
-}
-
-fn read_text(text: Str) -> List<Cell> {
-  survey = read_grid(text)
   survey.cells(0, 0, 3) + survey.cells(1, 0, 3)
 }
+
+// Reads the text from a file and from a pipe, in pieces of each of several sizes, so that they end
+// at every kind of place.
+fn read_text(text: Str) -> List<Cell> { read_from(text, each(true, false), each(1, 2, 5, 9, 1000)) }
 
 test "rows may be broken over lines in any way" {
   body = each("1 2.5 3\n-9999 1005 6\n", " 1 2.5\r\n3 -9999\r\n\r\n1005 6", "1 2.5 3 nan 1005 6")
@@ -35,6 +33,18 @@ test "the heights may start with a sign, a point, a gap or blank lines" {
 
 test "a file that's cut short is refused" {
   expect read_text(top + "1 2 3\n4 5") fails Problem(:too_few(5, 6))
+}
+
+test "wherever a file is cut, it's refused unless it still gives every height" {
+  whole = top + each(
+    "1 2 3\n4 5 1518.25\n",
+    "1 2 3\r\n4 5 -9999\r\n",
+    " 1 2 3 \n 4 5 1.5e+03 \n",
+    "nan 2 3 4 5 67\n",
+  )
+  (piece_bytes, is_file) = (each(1, 1000), each(true, false))
+  cut = read_from(whole[..each(0..whole.size)], is_file, piece_bytes) catch _ { return }
+  expect cut == read_from(whole, is_file, piece_bytes)
 }
 
 test "a file with heights left over is refused" {
