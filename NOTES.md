@@ -15,6 +15,9 @@ SPEC.md is a short brief. These are the choices that its owner should look at.
   that. So a survey that's peppered with gaps has few cells labeled ground, or none.
 - **Must each cell have its own line?** The report counts each in one patch, since a single tree is
   hundreds of cells. `--cells` lists them one by one.
+- **Must a survey end with a line break?** Yes, or with a space. Otherwise one that was cut short in
+  its last height, from 1518.25 to 151, couldn't be told from a whole one. A file that was typed by
+  hand may be refused for this, and the message says how to mend it.
 
 ## Rules that must always hold
 1. The estimated ground is never above the surveyed surface.
@@ -22,7 +25,7 @@ SPEC.md is a short brief. These are the choices that its owner should look at.
 3. A place that wasn't surveyed is never called clear, be it a gap in the grid or beyond its edge.
 4. Every height is the same, to the centimeter, as a plain version's.
 5. In a survey with no gaps, a ridge no steeper than the slope allowance isn't cut down.
-6. A survey with a bad header, a bad height, or too few or too many heights is refused.
+6. A survey that's cut short, or has a bad header, a bad height or too many heights, is refused.
 
 ## Other rules
 - A height is from -500 to 9,000 m. Any other number, apart from the NODATA_value, is refused, since

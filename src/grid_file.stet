@@ -15,6 +15,7 @@ pub type Problem =
   | bad_height(row: Int, column: Int, word: Text)
   | too_few(found: Int, expected: Int)
   | too_many(expected: Int)
+  | ends_in_word
 
 pub Problem is Shown {
   fn text(self) -> Text {
@@ -24,13 +25,16 @@ pub Problem is Shown {
           + "{units.lowest_cm / 100} to {units.highest_cm / 100} m"
       :too_few(found, expected) => "the file ends after {found} of its {expected} heights"
       :too_many(expected) => "the file has more than the {expected} heights that its header gives"
+      :ends_in_word =>
+        "the last height has no line break after it, so the file may have been cut short. "
+          + "If that height is complete, add one"
     }
   }
 }
 
 // The text after the header, where it has to be read in order, as from a pipe. `unread` has been
-// taken from `input`, but not yet handed out.
-type Stream { input: io.Reader, unread: List<u8>, piece_bytes: Size }
+// taken from `input`, but not yet handed out. `is_in_word` says that no space ended the last piece.
+type Stream { input: io.Reader, unread: List<u8>, piece_bytes: Size, is_in_word: Bool = false }
 
 // Returns about `piece_bytes` of whole words, or none at the end of the input.
 fn Stream.next(edit self) -> List<u8>? {
@@ -44,7 +48,8 @@ fn Stream.next(edit self) -> List<u8>? {
     if last_space is not none { break }
   }
 
-  if piece.is_empty() { none } else { piece }
+  @is_in_word = not spaces.has(try piece.last())
+  piece
 }
 
 // Reads the whole words that start from `start` up to `end`, in a file of `size` bytes. Returns
@@ -69,6 +74,10 @@ fn read_words(
     if last < count or end + extra >= size { return (first, last) }
     extra *= 4
   }
+}
+
+fn last_byte(file: io.File, size: Size) -> u8 {
+  (file.read_exact(size - 1, 1) else fail file.error(:busy))[0]
 }
 
 fn parse_piece(file: io.File, size: Size, start: Size, bytes: Size, gap_marker: F64) -> Parsed {
@@ -124,7 +133,9 @@ fn read_header(edit input: io.Reader) -> (Header, List<u8>, Size) {
     }
 
     line = input.read_line() else return (lines.header(), [], start)
-    if not lines.add(line) { return (lines.header(), concat([line, "\n"]), start) }
+    if lines.add(line) { continue }
+    had_break = input.position() > start + line.size
+    return (lines.header(), if had_break { concat([line, "\n"]) } else { line }, start)
   }
 }
 
@@ -142,26 +153,33 @@ pub fn fold<S: Owned>(
   var input = if opened is some(file) { file.reader() } else { io.stdin() }
   (Header { layout, gap_marker }, unread, start) = read_header(edit input)
   empty = Tally { total: begin(layout) }
-  tally = if opened is some(file) and input.size() is some(size) {
-    cores.fold(
+  (tally, ends_in_word) = if opened is some(file) and input.size() is some(size) {
+    full = cores.fold(
       List.filled_by((size - start).ceil_div(piece_bytes), i => start + i * piece_bytes),
       :in_order,
       empty,
       from => parse_piece(file, size, from, piece_bytes, gap_marker),
       (edit so_far, take piece) => so_far.add(piece, layout, add),
     )
+
+    (full, not spaces.has(last_byte(file, size)))
   } else {
-    cores.fold_stream(
+    (full, stream) = cores.fold_stream(
       Stream { input, unread, piece_bytes: piece_bytes.ceil_div(4) },
       Stream.next,
       :in_order,
       empty,
       text => heights.parse(text, gap_marker),
       (edit so_far, take piece) => so_far.add(piece, layout, add),
-    ).0
+    )
+
+    (full, stream.is_in_word)
   }
 
   if tally.count < layout.size() { fail Problem.too_few(tally.count, layout.size()) }
+
+  // The start of a number is a number too, so only a space after it shows that it's whole.
+  if ends_in_word { fail Problem.ends_in_word }
   tally.total
 }
 

@@ -21,18 +21,24 @@ fn read_from(text: Str, is_file: Bool, piece_bytes: Size) -> List<Cell> {
 fn read_text(text: Str) -> List<Cell> { read_from(text, each(true, false), each(1, 2, 5, 9, 1000)) }
 
 test "rows may be broken over lines in any way" {
-  body = each("1 2.5 3\n-9999 1005 6\n", " 1 2.5\r\n3 -9999\r\n\r\n1005 6", "1 2.5 3 nan 1005 6")
+  body =
+    each("1 2.5 3\n-9999 1005 6\n", " 1 2.5\r\n3 -9999\r\n\r\n1005 6\r\n", "1 2.5 3 nan 1005 6 ")
   expect read_text(top + body) == [100, 250, 300, gap, 100_500, 600]
 }
 
 test "the heights may start with a sign, a point, a gap or blank lines" {
   (word, cell) = each(("-1", -100), ("+1", 100), (".5", 50), ("nan", gap))
   before = each("", " ", "   ", "\n\n")
-  expect read_text("{top}{before}{word} 2 3 4 5 6") == [Cell(cell), 200, 300, 400, 500, 600]
+  expect read_text("{top}{before}{word} 2 3 4 5 6\n") == [Cell(cell), 200, 300, 400, 500, 600]
 }
 
 test "a file that's cut short is refused" {
   expect read_text(top + "1 2 3\n4 5") fails Problem(:too_few(5, 6))
+}
+
+test "so is one with nothing after its last height, which may not be whole" {
+  body = each(" 1 2.5\r\n3 -9999\r\n\r\n1005 6", "nan 2 3 4 5 6", "1 2 3 4 5 4.{"0".repeat(400)}")
+  expect read_text(top + body) fails Problem(:ends_in_word)
 }
 
 test "wherever a file is cut, it's refused unless it still gives every height" {
@@ -57,7 +63,7 @@ test "the first bad height is named" {
 
 test "a word may run far past the end of its piece" {
   long = "4." + "0".repeat(400)
-  expect read_text(top + "1 2 {long} {long} 5 {long}") == [100, 200, 400, 400, 500, 400]
+  expect read_text(top + "1 2 {long} {long} 5 {long}\n") == [100, 200, 400, 400, 500, 400]
 }
 
 test "a header with no heights after it is refused" {

@@ -43,7 +43,7 @@ test "the filter's options decide what's kept as ground" with scenarios {
     expect run_command("ground tree.asc {each("--roughness 8", "--allowance 600")}").stdout
       == top + "10.00 18.00 10.00\n"
 
-    thicket = top.replace("ncols 3", "ncols 5") + "10 18 18 18 10"
+    thicket = top.replace("ncols 3", "ncols 5") + "10 18 18 18 10\n"
     expect run_command("ground - --window 3", input: thicket).stdout.contains("18.00")
     expect not run_command("ground - --window 3.01", input: thicket).stdout.contains("18.00")
   })
@@ -64,7 +64,7 @@ test "--cells lists obstacles and gaps, and gives the verdict beside them" with 
   with_tool(() => {
     expect run_command(
       "obstacles - {row_of_three} --height 17.94 --cells",
-      input: top + "10 18 nan",
+      input: top + "10 18 nan\n",
     )
       == CommandResult {
         exit_code: 1,
@@ -147,6 +147,7 @@ fn file_of(survey: plain.Survey) -> Text {
   "ncols {layout.columns}\nnrows {layout.rows}\ncellsize {meters_text(layout.cell)}\n"
     + "xllcorner {meters_text(layout.west)}\nyllcorner {meters_text(layout.south())}\n"
     + plain.heights_of(survey.cells).map(cm => meters(cm, "-9999")).join(" ")
+    + "\n"
 }
 
 fn options_of(filter: Filter, plan: Approach) -> Text {
