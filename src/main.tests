@@ -1,5 +1,6 @@
 // These tests run the real main on a simulated machine.
 import random
+import sim
 import server/scenarios { CommandResult, run_command, write_file }
 import ./approach { Point }
 import ./header { Layout }
@@ -224,5 +225,31 @@ test "a survey that's cut short in its last height gets no verdict" with scenari
       "the last height has no line break after it, so the file may have been cut short. "
         + "If that height is complete, add one"
     )
+  })
+}
+
+// This is more file operations than it takes to read a small survey.
+const most_operations = 20
+
+// Runs a command, and overwrites tree.asc just before one of its file operations. Also returns
+// whether it made that many.
+fn run_during_overwrite(command: Str, operation: Int, survey: Str) -> (CommandResult, Bool) {
+  (result, write) = sim.pause_at_file_operation(
+    operation,
+    1m,
+    () => run_command(command),
+    _ => write_file("tree.asc", survey),
+  )
+  (result, write is not none)
+}
+
+test "two surveys that aren't clear can't be mixed into one that is" with scenarios {
+  with_tool(() => {
+    write_file("tree.asc", top.replace("-9999", "-1") + "10 -1 10\n")
+    newer = top.replace("-9999", "-2") + "10 -2 10\n"
+    operation = each(1..=most_operations)
+    (result, _) =
+      run_during_overwrite("obstacles tree.asc {row_of_three} --height 12", operation, newer)
+    expect result.exit_code != 0
   })
 }
