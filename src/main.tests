@@ -253,3 +253,19 @@ test "two surveys that aren't clear can't be mixed into one that is" with scenar
     expect result.exit_code != 0
   })
 }
+
+test "whenever a survey is overwritten, any answer is one version's" with scenarios {
+  with_tool(() => {
+    obstacles = "obstacles tree.asc {row_of_three} --height 12"
+    command = each("ground tree.asc", obstacles, "{obstacles} --cells")
+    newer = top.replace("xllcorner 0", "xllcorner 1") + each("19 11 11\n", "9 1 1\n", "19 11 11 \n")
+    operation = each(1..=most_operations)
+
+    before = run_command(command)
+    (during, was_overwritten) = run_during_overwrite(command, operation, newer)
+    after = run_command(command)
+    if operation == most_operations { expect not was_overwritten }
+    is_refused = was_overwritten and (during.exit_code, during.stdout) == (2, "")
+    expect during == before or during == after or is_refused
+  })
+}
