@@ -33,6 +33,7 @@ SPEC.md is a short brief. These are the choices that its owner should look at.
 - A cell is a gap if it's `nan` or equals the NODATA_value, which is -9999 if the header has none.
   They're compared as 32-bit floats, which is how grids are often kept.
 - Only the count of heights is checked against the header, and not where the lines break.
+- A file whose size or modification time changes while it's being read is refused.
 - Coordinates and the cell size are rounded to a micrometer, and are within 100,000 km. Cells under
   a millimeter are refused, as they mean that the grid is in degrees.
 - A cell that only touches the approach's outline isn't under it.

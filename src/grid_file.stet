@@ -139,17 +139,13 @@ fn read_header(edit input: io.Reader) -> (Header, List<u8>, Size) {
   }
 }
 
-// Reads the file at `path`, or else standard input. It passes each piece to `add`, in order, with
-// the number of its first cell.
-pub fn fold<S: Owned>(
-  path: Path?,
+// `opened` is none for standard input that has to be read in order.
+fn fold_opened<S: Owned>(
+  opened: io.File?,
   begin: fn(Layout) -> S,
   add: concurrent fn(edit S, Size, take Parsed),
-  piece_bytes: Size = usual_piece_bytes,
+  piece_bytes: Size,
 ) -> S {
-  require piece_bytes > 0
-
-  opened: io.File? = if path is some(name) { io.open(name) } else { io.open_stdin() }
   var input = if opened is some(file) { file.reader() } else { io.stdin() }
   (Header { layout, gap_marker }, unread, start) = read_header(edit input)
   empty = Tally { total: begin(layout) }
@@ -181,6 +177,25 @@ pub fn fold<S: Owned>(
   // The start of a number is a number too, so only a space after it shows that it's whole.
   if ends_in_word { fail Problem.ends_in_word }
   tally.total
+}
+
+// Reads the file at `path`, or else standard input. It passes each piece to `add`, in order, with
+// the number of its first cell.
+pub fn fold<S: Owned>(
+  path: Path?,
+  begin: fn(Layout) -> S,
+  add: concurrent fn(edit S, Size, take Parsed),
+  piece_bytes: Size = usual_piece_bytes,
+) -> S {
+  require piece_bytes > 0
+
+  opened: io.File? = if path is some(name) { io.open(name) } else { io.open_stdin() }
+  if opened is some(file) and file.stat().kind is :file {
+    // Parts of two versions could be clear together, though neither version is.
+    file.fail_if_changed(() => fold_opened(opened, begin, add, piece_bytes))
+  } else {
+    fold_opened(opened, begin, add, piece_bytes)
+  }
 }
 
 pub fn read(path: Path?, piece_bytes: Size = usual_piece_bytes) -> Grid {
