@@ -1,7 +1,8 @@
 # Notes
 
 ## Open questions
-SPEC.md is a short brief. These are the choices that its owner should look at.
+SPEC.md is a short brief. These are the choices that its owner should look at. REVIEWS.md has
+five more, with examples.
 
 - **What file does the survey come in?** I chose the ESRI ASCII grid, which GIS and drone-mapping
   programs export, with everything in meters.
@@ -12,7 +13,8 @@ SPEC.md is a short brief. These are the choices that its owner should look at.
   gives all of its measurements. None has a default, since I don't know which standard applies.
 - **When is an obstacle uncertain?** Whenever the heights alone can't say that cutting would clear
   it, or that it wouldn't. Doubt goes against the label ground, since nobody will go out to cut
-  that. So a survey that's peppered with gaps has few cells labeled ground, or none.
+  that. So a survey that's peppered with gaps has few cells labeled ground, or none. What looks like
+  growth beside a gap or the edge is still vegetation, though it may be a bare hillside.
 - **Must each cell have its own line?** The report counts each in one patch, since a single tree is
   hundreds of cells. `--cells` lists them one by one.
 - **Must a survey end with a line break?** Yes, or with a space. Otherwise one that was cut short in

@@ -54,12 +54,12 @@ corner. One that's exactly that high is clear.
 |-|-|
 | vegetation | Cutting it down to the estimated ground would clear it |
 | ground | The ground itself seems to pierce the slope |
-| uncertain | Go and look. It's growth on ground that's too high as well, or a rise that only the allowance kept, or it's within half a window of a gap or the survey's edge |
+| uncertain | Go and look. It's growth on ground that's too high as well, or a rise that only the allowance kept, or what looks like ground within half a window of a gap or the survey's edge |
 | unsurveyed | The survey has no height there, so the approach isn't clear |
 
 The labels are estimates from heights alone. Unbroken forest that's wider than the window looks like
-ground, and a hut, or a crest that's steeper than the allowance, looks like vegetation. No filter
-option changes which cells are reported.
+ground, and a hut, or a crest that's steeper than the allowance, looks like vegetation. So can a bare
+hillside beside a gap or the survey's edge. No filter option changes which cells are reported.
 
 ## How it finds the ground
 It takes sliding minimums and then maximums over square windows, which shaves off whatever is
@@ -93,19 +93,20 @@ To time a build on that survey, or to compare several:
     python3 bench/time.py tmp/valley.asc tmp/bareground
 
 ## What's proved and what's tested
-**Proved,** for any run that finishes. The proofs start from the survey's cells as they were read,
-in centimeters, and from the slope's outline and rise as `Slope.new` works them out.
+**Proved,** for any run that finishes. The proofs start once the survey has been read into cells and
+the slope has been worked out from the options. They end before anything is printed.
 
 | What | Where |
 |-|-|
-| A cell under the slope is passed as clear just if it was surveyed and is no higher than the slope. It's unsurveyed just if it's a gap. Each one that isn't clear is found once, in its own place and with its own heights, and no other cell is | `Sieve`, `Findings` |
-| The verdict is CLEAR, and `obstacles` exits with 0 and not 1, just if every cell under the slope is clear and the approach isn't said to run past an edge. It is said to, if it's over any place beyond the survey | `Findings.is_clear`, `Slope`, `report.verdict`, `list_obstacles` |
-| The text that's made for `--cells` is the heading, and one line for each cell that isn't clear, with its place, label and heights | `write_in_groups` |
-| Each of those cells is within the bounds of a patch that has its label and note, and whose Above is at least the cell's. The patches' counts add up to the cells with each label, and the report's text has a line for each patch | `patches.find`, `report.text` |
-| The estimated ground is a plain model's (src/model.stet), to the centimeter. That takes in the packing, the vector windows, the 16-bit lanes and the bounds that skip wide windows | `Ground.new` |
+| Each cell under the slope that's too high or is a gap is found once, with its own place and heights. No other cell is | `Sieve`, `Findings` |
+| If there's such a cell, or the approach leaves the survey, the verdict is NOT CLEAR and the exit code is 1 | `Findings.is_clear`, `Slope`, `report.verdict`, `list_obstacles` |
+| `--cells` has one line for each of those cells, with its place, label and heights, and no others but its heading | `write_in_groups` |
+| Each of those cells is counted in a patch with its label, and the report has a line with each patch's label | `patches.find`, `report.text` |
 | The estimated ground is never above the surface | `Ground.new` |
-| A cell that pierces the slope is vegetation just if the model's ground is no higher than the slope. It's ground only if the filter left it as it was, and no gap or edge is within the widest window's radius. These are the whole survey's answers, so what `obstacles` doesn't keep changes no ground and no label | `Findings`, `Keeper` |
-| Every cell that's read is a gap or a height from -500 to 9,000 m. The vector reader takes only words that are all digits apart from their point, and gives their heights, rounded up | `Parsed`, `Pattern.read` |
+| The estimated ground is a plain model's (src/model.stet), to the centimeter, whatever shortcuts the fast code takes | `Ground.new` |
+| A cell that's too high is vegetation just if cutting it to the estimated ground would clear it. It's ground only if nothing was stripped from it, and no gap or edge is within half a window | `Findings` |
+| `obstacles` keeps only part of the survey, but gives the same ground and labels as all of it would | `Findings`, `Keeper` |
+| Every cell is a gap or a height from -500 to 9,000 m. The heights that are read by vector code are the file's, rounded up to a centimeter | `Parsed`, `Pattern.read` |
 
 Nothing proves that the program doesn't panic. If it does, it exits with 101.
 
@@ -115,15 +116,14 @@ Nothing proves that the program doesn't panic. If it does, it exits with 101.
 - The ground isn't above the surface. The proof doesn't rest on this check.
 
 **Only tested:**
-- Turning the file into cells, apart from the last row above: the header, dividing the text into
-  pieces and words, keeping those in order, the heights that the vector reader leaves to other code,
-  and refusing damaged surveys.
-- That the options reach the slope and the filter, and that the slope's outline and rise are the
-  shape that the options describe. So is the distance that it's said to run past an edge.
-- Which cells make up a patch, the other numbers in its line, the line of counts under the verdict,
-  and the order of the report's and the CSV's lines.
-- How `ground` divides the survey into tiles and writes their heights, which is tried for every
-  height that there is. Passing any text to the output, and exit codes 2 and 3.
+- The rest of reading a survey: its header, which numbers mean a gap, the other heights, the order
+  of the cells, and refusing a file that's damaged, cut short or changed during the run.
+- That the slope and the filter are those that the options describe.
+- That an approach which stays inside the survey isn't said to leave it, and how far one is said to.
+- Which cells make up a patch, and all of its line but the label, including Above, Cells and Note.
+- The counts under the verdict, and the order of the report's and the CSV's lines.
+- Turning the estimated ground into the grid that `ground` prints.
+- Printing any of the output, and exit codes 2 and 3.
 - In a survey with no gaps, land that's no steeper than the allowance is left as it is.
 
 Most of those tests compare the program with a plain version (src/plain.tests) on generated surveys.

@@ -11,8 +11,9 @@ I read the code that the proofs don't reach, and ran the built program:
 - On 192 million cells with windows up to 5 km, and with nothing clear. No run took ten seconds.
 
 ### Bugs
-Each gave CLEAR and exit code 0, with no warning. The first two use a row of three 1 m cells at 0,0
-and `obstacles --from 0,0.5 --to 3,0.5 --width 1 --slope 5 --splay 0 --height 1505`.
+All three are now fixed. Each gave CLEAR and exit code 0, with no warning. The first two use a row of
+three 1 m cells at 0,0, and
+`obstacles --from 0,0.5 --to 3,0.5 --width 1 --slope 5 --splay 0 --height 1505`.
 
 1. **A gap whose marker went through a 32-bit float was called clear.** The header has
    `NODATA_value -99.9`, and the heights are `1500 -99.90000152587890625 1500`. The second is -99.9
@@ -27,7 +28,7 @@ and `obstacles --from 0,0.5 --to 3,0.5 --width 1 --slope 5 --splay 0 --height 15
    no tree in either.
 
 ### For the owner to decide
-README.md or NOTES.md names each of these limits. I tried them, and they could mislead someone.
+These follow from rules in README.md and NOTES.md. I tried them, and they could mislead someone.
 The first three change only labels and the estimated ground, and the cells are still reported.
 
 - **Should growth beside a gap or the edge be uncertain?** Today it's vegetation. But a bare 60%
