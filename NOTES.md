@@ -1,25 +1,7 @@
 # Notes
 
 ## Open questions
-SPEC.md is a short brief. These are the choices that its owner should look at. REVIEWS.md has
-five more, with examples.
-
-- **What file does the survey come in?** I chose the ESRI ASCII grid, which GIS and drone-mapping
-  programs export, with everything in meters.
-- **What of heights finer than a centimeter?** They're rounded up as they're read, so that rounding
-  can't hide an obstacle. "The surveyed surface" means that rounded height, so the estimated ground
-  can be less than a centimeter above the number in the file.
-- **What shape is the approach?** One flat, rising surface that widens away from the strip. The user
-  gives all of its measurements. None has a default, since I don't know which standard applies.
-- **When is an obstacle uncertain?** Whenever the heights alone can't say that cutting would clear
-  it, or that it wouldn't. Doubt goes against the label ground, since nobody will go out to cut
-  that. So a survey that's peppered with gaps has few cells labeled ground, or none. What looks like
-  growth beside a gap or the edge is still vegetation, though it may be a bare hillside.
-- **Must each cell have its own line?** The report counts each in one patch, since a single tree is
-  hundreds of cells. `--cells` lists them one by one.
-- **Must a survey end with a line break?** Yes, or with a space. Otherwise one that was cut short in
-  its last height, from 1518.25 to 151, couldn't be told from a whole one. A file that was typed by
-  hand may be refused for this, and the message says how to mend it.
+None.
 
 ## Rules that must always hold
 1. The estimated ground is never above the surveyed surface.
@@ -30,6 +12,19 @@ five more, with examples.
 6. A survey that's cut short, or has a bad header, a bad height or too many heights, is refused.
 
 ## Other rules
+- A survey is an ESRI ASCII grid, with everything in meters.
+- Heights are rounded up to a centimeter as they're read, so that rounding can't hide an obstacle.
+  "The surveyed surface" means that rounded height, so the estimated ground can be less than a
+  centimeter above the number in the file.
+- The approach is one flat, rising surface that widens away from the strip. The user gives all of its
+  measurements, and none has a default.
+- An obstacle is uncertain whenever the heights alone can't say that cutting would clear it, or that
+  it wouldn't. Doubt goes against the label ground, since nobody will go out to cut that. So a survey
+  that's peppered with gaps has few cells labeled ground, or none. What looks like growth beside a
+  gap or the edge is still vegetation.
+- The report counts each cell that isn't clear in one patch. `--cells` lists them one by one.
+- A survey must end with a line break or a space, or else one that was cut short in its last height
+  couldn't be told from a whole one.
 - A height is from -500 to 9,000 m. Any other number, apart from the NODATA_value, is refused, since
   it's likely to be an undeclared marker for a gap.
 - A cell is a gap if it's `nan` or equals the NODATA_value, which is -9999 if the header has none.

@@ -57,9 +57,12 @@ corner. One that's exactly that high is clear.
 | uncertain | Go and look. It's growth on ground that's too high as well, or a rise that only the allowance kept, or what looks like ground within half a window of a gap or the survey's edge |
 | unsurveyed | The survey has no height there, so the approach isn't clear |
 
-The labels are estimates from heights alone. Unbroken forest that's wider than the window looks like
-ground, and a hut, or a crest that's steeper than the allowance, looks like vegetation. So can a bare
-hillside beside a gap or the survey's edge. No filter option changes which cells are reported.
+No filter option changes which cells are reported. But the labels are estimates from heights alone:
+- A stand of trees that's wider than the window is labeled ground, with no note.
+- What looks like growth beside a gap or the survey's edge is labeled vegetation, though it may be a
+  bare hillside. So is a hut, or a crest that's steeper than the allowance.
+- A very low cell is taken as a height. Near a corner, one can pull the estimated ground down to it,
+  so that bare land nearby is labeled as very tall vegetation.
 
 ## How it finds the ground
 It takes sliding minimums and then maximums over square windows, which shaves off whatever is
