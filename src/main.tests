@@ -269,3 +269,53 @@ test "whenever a survey is overwritten, any answer is one version's" with scenar
     expect during == before or during == after or is_refused
   })
 }
+
+const two_cells = "--from 0,0.5 --to 2,0.5 --height 1505 --width 1 --slope 5 --splay 0"
+const csv_heading = "east,north,row,column,label,note,slope_m,surface_m,ground_m,above_slope_m\n"
+
+fn header_of(columns: Int, rows: Int) -> Text {
+  "ncols {columns}\nnrows {rows}\nxllcorner 0\nyllcorner 0\ncellsize 1\n"
+}
+
+// Gives a survey to each command, in a file and on standard input.
+fn run_each_way(survey: Str) -> CommandResult {
+  command = each("ground", "obstacles {two_cells}", "obstacles {two_cells} --cells")
+  if each(true, false) { return run_command("{command} -", input: survey) }
+  write_file("s.asc", survey)
+  run_command("{command} s.asc")
+}
+
+test "a survey whose gaps seem to be filled is refused, with its lowest height" with scenarios {
+  with_tool(() => {
+    (rows, body, lowest) = each(
+      (1, "1500 0 1500\n", "0"),
+      (2, "100.001 -9999 -99\n1500 1500 1500\n", "-99"),
+      (1, "0 -9999 0.00\n", "0"),
+      (1, "1500 0 -1.259\n", "-1.25"),
+    )
+
+    expect run_each_way(header_of(3, rows) + body) == refusal(
+      "the lowest height is {lowest} m, and none is above 0 and at most 100 m, so gaps seem to "
+        + "have been filled. If {lowest} marks gaps, make that the NODATA_value"
+    )
+  })
+}
+
+test "with 0 as the NODATA_value, such a cell is unsurveyed" with scenarios {
+  with_tool(() => {
+    write_file("s.asc", header_of(3, 1) + "NODATA_value 0\n1500 0 1500\n")
+    result = run_command("obstacles s.asc {two_cells} --cells")
+    expect result.exit_code == 1
+    expect result.stdout == csv_heading + "1.50,0.50,1,2,unsurveyed,,1505.05,,,\n"
+  })
+}
+
+test "land that climbs from the sea can be clear" with scenarios {
+  with_tool(() => {
+    write_file("s.asc", header_of(3, 1) + "0 100 140\n")
+    expect run_command("obstacles s.asc {two_cells}") == CommandResult {
+      stdout: "CLEAR\n"
+        + "Cells under the slope: 2 clear, 0 vegetation, 0 ground, 0 uncertain, 0 unsurveyed.\n",
+    }
+  })
+}
