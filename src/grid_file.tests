@@ -1,18 +1,23 @@
+import random
 import system { FakeDisk, FakeStdin }
 import ./heights { Cell, gap }
+import ./plain
 
 with Fs, Disk, FileInfo, FileControl = FakeDisk.new()
 
 const top = "ncols 3\nnrows 2\nxllcorner 100\nyllcorner 200.25\ncellsize 0.5\nNODATA_value -9999\n"
 
-fn read_from(text: Str, is_file: Bool, piece_bytes: Size) -> List<Cell> {
-  survey = if is_file {
+fn grid_from(text: Str, is_file: Bool, piece_bytes: Size) -> Grid {
+  if is_file {
     io.save("survey.asc", text)
     read("survey.asc", piece_bytes)
   } else {
     with Stdin = FakeStdin.new(text) { read(none, piece_bytes) }
   }
+}
 
+fn read_from(text: Str, is_file: Bool, piece_bytes: Size) -> List<Cell> {
+  survey = grid_from(text, is_file, piece_bytes)
   survey.cells(0, 0, 3) + survey.cells(1, 0, 3)
 }
 
@@ -68,4 +73,50 @@ test "a word may run far past the end of its piece" {
 
 test "a header with no heights after it is refused" {
   expect read_text(each(top[..], top.trim_end())) fails Problem(:too_few(0, 6))
+}
+
+// Why a survey is refused, if it is, from a file and from a pipe.
+fn problem_with(columns: Int, rows: Int, body: Str, piece_bytes: Size) -> Problem? {
+  text = top.replace("ncols 3\nnrows 2", "ncols {columns}\nnrows {rows}") + body
+  _ = grid_from(text, each(true, false), piece_bytes) catch Problem(problem) { return problem }
+  none
+}
+
+// Heights on both sides of 0 and of 100 m, and gaps, each with its cell.
+const samples: List<(Text, Cell)> = [
+  ("-500", -50_000),
+  ("-0.01", -1),
+  ("-0.009", 0),
+  ("0.00", 0),
+  ("0.001", 1),
+  ("100.00", 10_000),
+  ("100.001", 10_001),
+  ("9000", 900_000),
+  ("-9999", gap),
+]
+
+fn expect_plain_answer(row: [(Text, Cell)], piece_bytes: Size) {
+  body = row.map(((word, _)) => word).join(" ") + "\n"
+  message = problem_with(row.size, 1, body, piece_bytes).map(problem => problem.text())
+  if plain.fill_of(row.map(((_, cell)) => cell)) is some(cm) {
+    expect message is some(text) and text.starts_with("the lowest height is {F64(cm) / 100.0} m,")
+  } else {
+    expect message is none
+  }
+}
+
+test "any three heights are refused as filled just if the plain rule says so" {
+  expect_plain_answer(List.filled_by(3, _ => samples[each(0..samples.size)]), each(4, 1000))
+}
+
+test "so are thousands, wherever the few that decide it lie" (seed: u32) {
+  var rng = random.new(seed)
+  size = [1 + rng.below(600), 256 * (1 + rng.below(17)) + rng.below(3) - 1][rng.below(2)]
+  var row = List.filled(size, samples[rng.below(samples.size)])
+  for _ in 0..1 + rng.below(3) {
+    at = [0, size - 1, rng.below(size), rng.below(size)][rng.below(4)]
+    row[at] = samples[rng.below(samples.size)]
+  }
+
+  expect_plain_answer(row, [300, 5000, 1 << 20][rng.below(3)])
 }

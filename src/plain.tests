@@ -14,6 +14,14 @@ pub fn heights_of(cells: [Cell]) -> Heights {
   cells.map(cell => if cell == gap { none } else { Int(cell) })
 }
 
+// The lowest height of a survey that's to be refused for its filled gaps, or none for any other.
+pub fn fill_of(cells: [Cell]) -> Int? {
+  all = heights_of(cells).filter_map(height => height)
+  is_split =
+    all.any(cm => cm <= 0) and all.any(cm => cm > 10_000) and not all.any(cm => 0 < cm <= 10_000)
+  if is_split or all.all(cm => cm == 0) { all.min() } else { none }
+}
+
 // The surveyed heights within `radius` cells of one cell.
 fn window(cells: Heights, columns: Int, at: Int, radius: Int) -> List<Int> {
   (x, y) = (at % columns, at / columns)

@@ -26,3 +26,18 @@ survey | "$PROGRAM" ground - | uniq > ground
   header
   awk 'BEGIN { for (x = 1; x < 20000; x++) printf "1500.00 "; print "1500.00" }'
 } | cmp - ground
+
+# The survey is on standard input, and the slope would clear all of it.
+expect_refusal() {
+  code=0
+  "$PROGRAM" obstacles - --from 0,250 --to 500,250 --height 1510 --width 500 --slope 0 --splay 0 \
+    > report 2> error || code=$?
+  test "$code" = 2 && test ! -s report && grep -qF "$1" error
+}
+
+# Only the last cell is filled, and it's far from the approach.
+{
+  header
+  yes "$row" | head -n 4999
+  echo "$row" | sed 's/1509 $/-1/'
+} | expect_refusal 'the lowest height is -1 m'
