@@ -10,6 +10,8 @@ None.
 4. Every height is the same, to the centimeter, as a plain version's.
 5. In a survey with no gaps, a ridge no steeper than the slope allowance isn't cut down.
 6. A survey that's cut short, or has a bad header, a bad height or too many heights, is refused.
+7. A survey is refused if it has a height of 0 or less, one above 100 m and none between those, or if
+   it has heights and all are 0. This goes by all of its rounded heights, and gaps aren't heights.
 
 ## Other rules
 - A survey is an ESRI ASCII grid, with everything in meters.
@@ -29,6 +31,8 @@ None.
   it's likely to be an undeclared marker for a gap.
 - A cell is a gap if it's `nan` or equals the NODATA_value, which is -9999 if the header has none.
   They're compared as 32-bit floats, which is how grids are often kept.
+- The message for filled gaps gives the lowest height as it's rounded, so a fill of -99.999 is named
+  as -99.99. The NODATA_value still has to be the number in the file.
 - Only the count of heights is checked against the header, and not where the lines break.
 - A file whose size or modification time changes while it's being read is refused.
 - Coordinates and the cell size are rounded to a micrometer, and are within 100,000 km. Cells under

@@ -49,6 +49,14 @@ from standard input. Take the approach's measurements from the standard that app
 A cell is under the slope if any part of it is, and is held to the slope's height over its lowest
 corner. One that's exactly that high is clear.
 
+## Bad surveys
+Both commands refuse a survey that seems to have been exported wrongly, but can't catch every one.
+
+**Gaps that were filled with 0, -1 or -99.** A survey is refused if it has a height of 0 or less, a
+height above 100 m, and none between those, or if all of its heights are 0. The message gives the
+lowest height. If that marks gaps, make it the header's NODATA_value. Filled gaps aren't seen in a
+survey that reaches down to 100 m, nor if they were filled with a number above 0.
+
 ## The labels
 | Label | Meaning |
 |-|-|
@@ -61,8 +69,8 @@ No filter option changes which cells are reported. But the labels are estimates 
 - A stand of trees that's wider than the window is labeled ground, with no note.
 - What looks like growth beside a gap or the survey's edge is labeled vegetation, though it may be a
   bare hillside. So is a hut, or a crest that's steeper than the allowance.
-- A very low cell is taken as a height. Near a corner, one can pull the estimated ground down to it,
-  so that bare land nearby is labeled as very tall vegetation.
+- A very low cell is taken as a height, unless it's refused as a filled gap. Near a corner, one can
+  pull the estimated ground down to it, so that bare land nearby is labeled as very tall vegetation.
 
 ## How it finds the ground
 It takes sliding minimums and then maximums over square windows, which shaves off whatever is
@@ -110,6 +118,7 @@ the slope has been worked out from the options. They end before anything is prin
 | A cell that's too high is vegetation just if cutting it to the estimated ground would clear it. It's ground only if nothing was stripped from it, and no gap or edge is within half a window | `Findings` |
 | `obstacles` keeps only part of the survey, but gives the same ground and labels as all of it would | `Findings`, `Keeper` |
 | Every cell is a gap or a height from -500 to 9,000 m. The heights that are read by vector code are the file's, rounded up to a centimeter | `Parsed`, `Pattern.read` |
+| The check for filled gaps flags just the sets of heights that "Bad surveys" describes, and gives the lowest. It counts every cell of each piece that the survey is read in | `Lows`, `Parsed` |
 
 Nothing proves that the program doesn't panic. If it does, it exits with 101.
 
@@ -121,6 +130,7 @@ Nothing proves that the program doesn't panic. If it does, it exits with 101.
 **Only tested:**
 - The rest of reading a survey: its header, which numbers mean a gap, the other heights, the order
   of the cells, and refusing a file that's damaged, cut short or changed during the run.
+- That every piece reaches the check for filled gaps, and that a survey which it flags is refused.
 - That the slope and the filter are those that the options describe.
 - That an approach which stays inside the survey isn't said to leave it, and how far one is said to.
 - Which cells make up a patch, and all of its line but the label, including Above, Cells and Note.

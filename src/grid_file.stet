@@ -1,6 +1,7 @@
 // Reads an ESRI ASCII grid, in pieces that are parsed on all cores.
 import cores
 import io
+import ./fills { Lows }
 import ./grid { Grid }
 import ./header { Header, Layout }
 import ./heights { Parsed, spaces }
@@ -16,6 +17,7 @@ pub type Problem =
   | too_few(found: Int, expected: Int)
   | too_many(expected: Int)
   | ends_in_word
+  | filled_gaps(lowest_cm: Int)
 
 pub Problem is Shown {
   fn text(self) -> Text {
@@ -28,6 +30,12 @@ pub Problem is Shown {
       :ends_in_word =>
         "the last height has no line break after it, so the file may have been cut short. "
           + "If that height is complete, add one"
+      :filled_gaps(lowest_cm) => {
+        lowest = units.meters_text(lowest_cm * units.centimeter)
+        "the lowest height is {lowest} m, and none is above 0 and at most "
+          + "{fills.lowland_cm / 100} m, so gaps seem to have been filled. "
+          + "If {lowest} marks gaps, make that the NODATA_value"
+      }
     }
   }
 }
@@ -106,8 +114,8 @@ fn count_with(before: Size, piece: Parsed, layout: Layout) -> Size {
   count
 }
 
-// What the pieces so far have been added to, and how many cells they had.
-data Tally<S> { total: S, count: Size = 0 }
+// What the pieces so far have been added to, how many cells they had, and their lowest heights.
+data Tally<S> { total: S, count: Size = 0, lows: Lows = Lows([]) }
 
 fn Tally.add<S>(
   edit self,
@@ -117,6 +125,7 @@ fn Tally.add<S>(
 ) {
   first = @count
   @count = count_with(first, piece, layout)
+  @lows.add(piece.lows)
   add(edit @total, first, piece)
 }
 
@@ -176,6 +185,7 @@ fn fold_opened<S: Owned>(
 
   // The start of a number is a number too, so only a space after it shows that it's whole.
   if ends_in_word { fail Problem.ends_in_word }
+  if tally.lows.likely_fill() is some(lowest) { fail Problem.filled_gaps(lowest) }
   tally.total
 }
 

@@ -1,5 +1,6 @@
 // The heights in a grid file, as text and as centimeters.
 import ./alike
+import ./fills { Lows }
 import ./packed { Packed }
 import ./units { Height, lowest_cm }
 
@@ -26,10 +27,12 @@ pub const stretch = 256
 pub type Parsed {
   pub readonly cells: Packed,
   pub readonly tops: List<Cell>,
+  pub readonly lows: Lows,
   pub readonly bad_word: List<u8>?,
 }
   claim @tops.size == @cells.size.ceil_div(stretch)
   claim every i in 0..@cells.size { is_cell(@cells.at(i)) and @cells.at(i) <= @tops[i / stretch] }
+  claim @lows.seen == @cells.unpacked()
 
 pub fn Parsed.into_cells(take self) -> Packed { @cells }
 
@@ -41,6 +44,7 @@ fn Parsed.extend(edit self, cells: [Cell]) {
 
   @cells.extend(cells)
   add_tops(edit @tops, cells)
+  @lows.add(Lows(cells))
 }
 
 // Reads any number, however it's written. Returns none unless it's a height or a gap.
@@ -226,7 +230,8 @@ pub type Parser {
 
 // `bytes` is how much text is expected.
 pub fn Parser.new(gap_marker: F64, bytes: Size) -> Parser {
-  Parser { gap_marker, parsed: Parsed { cells: Packed(bytes / 8), tops: [], bad_word: none } }
+  parsed = Parsed { cells: Packed(bytes / 8), tops: [], lows: Lows([]), bad_word: none }
+  Parser { gap_marker, parsed }
 }
 
 pub fn Parser.add(edit self, text: [u8]) {

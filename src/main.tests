@@ -173,15 +173,23 @@ test "from the file and the options to the list, it matches the plain version" (
     [at_zero.from, at_zero.to].map(end => Point { east: end.east + east, north: end.north + north })
   plan = Approach { ..at_zero, from: ends[0], to: ends[1] }
 
-  expected = plain.findings(survey, filter, plan).map(cell => {
-    "{cell.row + 1},{cell.column + 1},{cell.kind},{meters(cell.limit)},{meters(cell.surface)},"
-      + meters(cell.ground)
-  })
-
-  is_clear = expected.is_empty() and plain.is_within(plan, survey.layout)
+  command = "obstacles any.asc --cells {options_of(filter, plan)}"
   with_tool(() => {
+    // A pit at -500 m is taken for a filled gap, until some other cell is as low as 100 m.
+    if plain.fill_of(survey.cells) is not none {
+      write_file("any.asc", file_of(survey))
+      expect run_command(command).exit_code == 2
+      survey.cells[0] = 10_000
+    }
+
+    expected = plain.findings(survey, filter, plan).map(cell => {
+      "{cell.row + 1},{cell.column + 1},{cell.kind},{meters(cell.limit)},{meters(cell.surface)},"
+        + meters(cell.ground)
+    })
+
+    is_clear = expected.is_empty() and plain.is_within(plan, survey.layout)
     write_file("any.asc", file_of(survey))
-    result = run_command("obstacles any.asc --cells {options_of(filter, plan)}")
+    result = run_command(command)
     expect result.exit_code == if is_clear { 0 } else { 1 }
     expect result.stderr.lines()[0] == if is_clear { "CLEAR" } else { "NOT CLEAR" }
     expect result.stdout.lines()[1..].map(line => line.split(',').list()[2..9].join(","))
