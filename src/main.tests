@@ -327,3 +327,29 @@ test "land that climbs from the sea can be clear" with scenarios {
     }
   })
 }
+
+test "a survey whose ncols and nrows seem to be swapped is refused" with scenarios {
+  with_tool(() => {
+    (columns, rows, body) = each(
+      (2, 3, "1500 1500 1500\n1520 1500 1500\n"),
+      (3, 2, "\n1500 1500 \r\n1500 1520 \r\n1500 1500 \r\n"),
+      (2, 3, "nan -9999 1500\n1520 1500 1500\n"),
+      (1, 3, "1500 1520 1500 "),
+    )
+
+    expect run_each_way(header_of(columns, rows) + body) == refusal(
+      "ncols and nrows seem to be swapped, since ncols is {columns} but the first line of heights "
+        + "has {rows}. Otherwise, put each row on its own line"
+    )
+  })
+}
+
+test "one whose lines break in another way is read" with scenarios {
+  with_tool(() => {
+    write_file("s.asc", header_of(3, 2) + "1500 1500 1500 1520\n1500 1500\n")
+    result = run_command("obstacles s.asc {two_cells} --cells")
+    expect result.exit_code == 1
+    expect result.stdout
+      == csv_heading + "0.50,0.50,2,1,vegetation,,1505.00,1520.00,1500.00,15.00\n"
+  })
+}
