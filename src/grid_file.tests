@@ -120,3 +120,34 @@ test "so are thousands, wherever the few that decide it lie" (seed: u32) {
 
   expect_plain_answer(row, [300, 5000, 1 << 20][rng.below(3)])
 }
+
+// The answer comes from how the text was made. `first_line` is how many heights that line has.
+fn expect_swap_seen(edit rng: random.Rng, columns: Int, rows: Int, first_line: Int, piece: Size) {
+  var body: Text = ["", "", " ", "  ", "\n", "\r\n", "\n \n\t"][rng.below(7)]
+  for count in 1..=columns * rows {
+    body.add(["1500", "1523.456", "7", "-9999", "nan", "+1.5e3"][rng.below(6)])
+    must_break = count == first_line and count < columns * rows
+    is_break = must_break or (count >= first_line and rng.below(3) == 0)
+    after = if is_break { ["\n", "\r\n", " \n ", "\n\n"] } else { [" ", "\t", "   ", "\r"] }
+    body.add(after[rng.below(4)])
+  }
+
+  message = problem_with(columns, rows, body, piece).map(problem => problem.text())
+  if columns != rows and first_line == rows {
+    expect message is some(text) and text.starts_with("ncols and nrows seem to be swapped")
+  } else {
+    expect message is none
+  }
+}
+
+test "a swap is seen just if the first line has nrows heights, however it's spaced" (seed: u32) {
+  var rng = random.new(seed)
+  (columns, rows) = (1 + rng.below(4), 1 + rng.below(4))
+  expect_swap_seen(edit rng, columns, rows, each(1..=columns * rows), each(1, 9, 1000))
+}
+
+test "so it is when that line takes many reads" (seed: u32) {
+  var rng = random.new(seed)
+  rows = 2 + rng.below(3000)
+  expect_swap_seen(edit rng, 2, rows, rows + each(-1, 0, 1), [1000, 1 << 20][rng.below(2)])
+}

@@ -41,3 +41,7 @@ expect_refusal() {
   yes "$row" | head -n 4999
   echo "$row" | sed 's/1509 $/-1/'
 } | expect_refusal 'the lowest height is -1 m'
+
+survey | sed '1s/ncols/nrows/; 2s/nrows/ncols/' > swapped.asc
+expect_refusal 'seem to be swapped' < swapped.asc
+cat swapped.asc | expect_refusal 'seem to be swapped'
