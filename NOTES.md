@@ -1,7 +1,9 @@
 # Notes
 
 ## Open questions
-None.
+- **Does a gap count toward the first line's heights, in rule 8?** I took it that it does, since it
+  takes up a column. Otherwise a swap would be missed whenever the first row has a gap, and a good
+  survey could be refused.
 
 ## Rules that must always hold
 1. The estimated ground is never above the surveyed surface.
@@ -12,6 +14,8 @@ None.
 6. A survey that's cut short, or has a bad header, a bad height or too many heights, is refused.
 7. A survey is refused if it has a height of 0 or less, one above 100 m and none between those, or if
    it has heights and all are 0. This goes by all of its rounded heights, and gaps aren't heights.
+8. A survey is refused if its ncols and nrows differ, and the line that its first height is on has
+   exactly nrows heights. A line ends at a line feed, or at the end of the file.
 
 ## Other rules
 - A survey is an ESRI ASCII grid, with everything in meters.
@@ -33,7 +37,7 @@ None.
   They're compared as 32-bit floats, which is how grids are often kept.
 - The message for filled gaps gives the lowest height as it's rounded, so a fill of -99.999 is named
   as -99.99. The NODATA_value still has to be the number in the file.
-- Only the count of heights is checked against the header, and not where the lines break.
+- Apart from rule 8, lines may break anywhere between heights.
 - A file whose size or modification time changes while it's being read is refused.
 - Coordinates and the cell size are rounded to a micrometer, and are within 100,000 km. Cells under
   a millimeter are refused, as they mean that the grid is in degrees.

@@ -57,6 +57,10 @@ height above 100 m, and none between those, or if all of its heights are 0. The 
 lowest height. If that marks gaps, make it the header's NODATA_value. Filled gaps aren't seen in a
 survey that reaches down to 100 m, nor if they were filled with a number above 0.
 
+**A header with ncols and nrows swapped.** A survey is refused if those differ, and its first line of
+heights has exactly nrows of them, counting gaps. If the header is right, put each row on its own
+line. A swap isn't seen in a file whose lines aren't its rows.
+
 ## The labels
 | Label | Meaning |
 |-|-|
@@ -129,7 +133,8 @@ Nothing proves that the program doesn't panic. If it does, it exits with 101.
 
 **Only tested:**
 - The rest of reading a survey: its header, which numbers mean a gap, the other heights, the order
-  of the cells, and refusing a file that's damaged, cut short or changed during the run.
+  of the cells, and refusing a file that's damaged, cut short or changed during the run, or whose
+  ncols and nrows seem to be swapped.
 - That every piece reaches the check for filled gaps, and that a survey which it flags is refused.
 - That the slope and the filter are those that the options describe.
 - That an approach which stays inside the survey isn't said to leave it, and how far one is said to.

@@ -28,6 +28,9 @@ three 1 m cells at 0,0, and
    no tree in either.
 
 ### For the owner to decide
+The owner has since settled all five. The first three stay as they are, and the last two kinds of
+survey are refused. README.md gives the limits.
+
 These follow from rules in README.md and NOTES.md. I tried them, and they could mislead someone.
 The first three change only labels and the estimated ground, and the cells are still reported.
 

@@ -2,6 +2,7 @@
 import cores
 import io
 import ./fills { Lows }
+import ./first_line { FirstLine }
 import ./grid { Grid }
 import ./header { Header, Layout }
 import ./heights { Parsed, spaces }
@@ -18,6 +19,7 @@ pub type Problem =
   | too_many(expected: Int)
   | ends_in_word
   | filled_gaps(lowest_cm: Int)
+  | swapped(columns: Int, rows: Int)
 
 pub Problem is Shown {
   fn text(self) -> Text {
@@ -36,13 +38,22 @@ pub Problem is Shown {
           + "{fills.lowland_cm / 100} m, so gaps seem to have been filled. "
           + "If {lowest} marks gaps, make that the NODATA_value"
       }
+      :swapped(columns, rows) =>
+        "ncols and nrows seem to be swapped, since ncols is {columns} but the first line of "
+          + "heights has {rows}. Otherwise, put each row on its own line"
     }
   }
 }
 
 // The text after the header, where it has to be read in order, as from a pipe. `unread` has been
 // taken from `input`, but not yet handed out. `is_in_word` says that no space ended the last piece.
-type Stream { input: io.Reader, unread: List<u8>, piece_bytes: Size, is_in_word: Bool = false }
+type Stream {
+  input: io.Reader,
+  unread: List<u8>,
+  piece_bytes: Size,
+  line: FirstLine,
+  is_in_word: Bool = false,
+}
 
 // Returns about `piece_bytes` of whole words, or none at the end of the input.
 fn Stream.next(edit self) -> List<u8>? {
@@ -57,6 +68,7 @@ fn Stream.next(edit self) -> List<u8>? {
   }
 
   @is_in_word = not spaces.has(try piece.last())
+  @line.add(piece)
   piece
 }
 
@@ -148,6 +160,18 @@ fn read_header(edit input: io.Reader) -> (Header, List<u8>, Size) {
   }
 }
 
+// This uses the text up, so it's only for a file, whose pieces are read by their positions.
+fn read_first_line(edit input: io.Reader, unread: [u8], layout: Layout) -> FirstLine {
+  var line = FirstLine(layout)
+  line.add(unread)
+  while line.wants_more() and input.fill(1) > 0 {
+    line.add(input.buffered())
+    input.skip(input.buffered().size)
+  }
+
+  line
+}
+
 // `opened` is none for standard input that has to be read in order.
 fn fold_opened<S: Owned>(
   opened: io.File?,
@@ -158,7 +182,7 @@ fn fold_opened<S: Owned>(
   var input = if opened is some(file) { file.reader() } else { io.stdin() }
   (Header { layout, gap_marker }, unread, start) = read_header(edit input)
   empty = Tally { total: begin(layout) }
-  (tally, ends_in_word) = if opened is some(file) and input.size() is some(size) {
+  (tally, line, ends_in_word) = if opened is some(file) and input.size() is some(size) {
     full = cores.fold(
       List.filled_by((size - start).ceil_div(piece_bytes), i => start + i * piece_bytes),
       :in_order,
@@ -167,10 +191,10 @@ fn fold_opened<S: Owned>(
       (edit so_far, take piece) => so_far.add(piece, layout, add),
     )
 
-    (full, not spaces.has(last_byte(file, size)))
+    (full, read_first_line(edit input, unread, layout), not spaces.has(last_byte(file, size)))
   } else {
     (full, stream) = cores.fold_stream(
-      Stream { input, unread, piece_bytes: piece_bytes.ceil_div(4) },
+      Stream { input, unread, piece_bytes: piece_bytes.ceil_div(4), line: FirstLine(layout) },
       Stream.next,
       :in_order,
       empty,
@@ -178,13 +202,14 @@ fn fold_opened<S: Owned>(
       (edit so_far, take piece) => so_far.add(piece, layout, add),
     )
 
-    (full, stream.is_in_word)
+    (full, stream.line, stream.is_in_word)
   }
 
   if tally.count < layout.size() { fail Problem.too_few(tally.count, layout.size()) }
 
   // The start of a number is a number too, so only a space after it shows that it's whole.
   if ends_in_word { fail Problem.ends_in_word }
+  if line.shows_swap() { fail Problem.swapped(layout.columns, layout.rows) }
   if tally.lows.likely_fill() is some(lowest) { fail Problem.filled_gaps(lowest) }
   tally.total
 }

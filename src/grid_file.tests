@@ -25,10 +25,11 @@ fn read_from(text: Str, is_file: Bool, piece_bytes: Size) -> List<Cell> {
 // at every kind of place.
 fn read_text(text: Str) -> List<Cell> { read_from(text, each(true, false), each(1, 2, 5, 9, 1000)) }
 
-test "rows may be broken over lines in any way" {
+test "rows may be broken over lines in any way that doesn't look like a swap" {
   body =
-    each("1 2.5 3\n-9999 1005 6\n", " 1 2.5\r\n3 -9999\r\n\r\n1005 6\r\n", "1 2.5 3 nan 1005 6 ")
+    each("1 2.5 3\n-9999 1005 6\n", " 1\r\n2.5 3 -9999\r\n\r\n1005 6\r\n", "1 2.5 3 nan 1005 6 ")
   expect read_text(top + body) == [100, 250, 300, gap, 100_500, 600]
+  expect read_text(top + " 1 2.5\r\n3 -9999\r\n\r\n1005 6\r\n") fails Problem(:swapped(3, 2))
 }
 
 test "the heights may start with a sign, a point, a gap or blank lines" {

@@ -145,10 +145,10 @@ fn meters(cm: Int?, missing: Str = "") -> Text {
 
 fn file_of(survey: plain.Survey) -> Text {
   layout = survey.layout
+  words = plain.heights_of(survey.cells).map(cm => meters(cm, "-9999"))
   "ncols {layout.columns}\nnrows {layout.rows}\ncellsize {meters_text(layout.cell)}\n"
     + "xllcorner {meters_text(layout.west)}\nyllcorner {meters_text(layout.south())}\n"
-    + plain.heights_of(survey.cells).map(cm => meters(cm, "-9999")).join(" ")
-    + "\n"
+    + words.chunks(layout.columns).map(row => row.join(" ") + "\n").join("")
 }
 
 fn options_of(filter: Filter, plan: Approach) -> Text {
