@@ -1,9 +1,7 @@
 # Notes
 
 ## Open questions
-- **Does a gap count toward the first line's heights, in rule 8?** I took it that it does, since it
-  takes up a column. Otherwise a swap would be missed whenever the first row has a gap, and a good
-  survey could be refused.
+None.
 
 ## Rules that must always hold
 1. The estimated ground is never above the surveyed surface.
@@ -15,7 +13,15 @@
 7. A survey is refused if it has a height of 0 or less, one above 100 m and none between those, or if
    it has heights and all are 0. This goes by all of its rounded heights, and gaps aren't heights.
 8. A survey is refused if its ncols and nrows differ, and the line that its first height is on has
-   exactly nrows heights. A line ends at a line feed, or at the end of the file.
+   exactly nrows heights, counting gaps. A line ends at a line feed, or at the end of the file.
+9. Every cell that needs work is in exactly one job, and no other cell is in any. A cell under the
+   slope needs work if it isn't clear, or is rising: clear, but above its estimated ground and less
+   than `--margin` below the slope.
+10. Once a job's vegetation and rising cells stand no taller than its Leave above the estimated
+    ground, none pierces the slope. Unless Leave is 0.00, none does after growing by the margin.
+11. `jobs` refuses the surveys that `obstacles` does, and gives the same verdict, counts and exit
+    code. So a rising cell counts as clear.
+12. `obstacles` and `ground` spend no time or memory on what only `jobs` needs.
 
 ## Other rules
 - A survey is an ESRI ASCII grid, with everything in meters.
@@ -47,5 +53,9 @@
   as cells. With `--cells`, that and the verdict go to standard error.
 - A patch's cells have the same label and note, and touch at a side or a corner. Patches are listed
   by label and note, and then with the highest above the slope first.
+- `--join` is held to the exact distance between cells' centers, and not to East and North as they're
+  printed. Area goes by the exact cell size too.
+- A `--margin` or `--join` that isn't a whole number of centimeters is refused, and not rounded.
+- A job's number has no commas.
 - Rows and columns count from 1, from the northwest corner. A cell's coordinates are its center's.
 - `ground` writes gaps as -9999, and doesn't fill them.
