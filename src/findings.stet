@@ -360,7 +360,7 @@ pub type Findings {
   claim @under == suspects.count_under(@slope, 0, @site.survey.cells.size)
   // Each cell under the slope that's too high or unsurveyed is in one run, and no other cell is.
   claim every x: Int, y: Int {
-    times_run(@runs, x, y) == Int(outcome(@site.survey, @slope, x, y) is :pierced | :unsurveyed)
+    times_run(@runs, x, y) == Int(outcome(@site.survey, @slope, x, y) is :high | :unsurveyed)
   }
   claim every run in @runs { @site.is_true(run, @readings) }
 
@@ -375,13 +375,13 @@ fn label_in_tiles(
   claim result.site == site
 
   (slope, found, kept) = sieve.finish()
-  tiles = by_tile(found.pierced, tile_width, tile_height)
+  tiles = by_tile(found.high, tile_width, tile_height)
   parts = label_tiles(kept, filter, slope, tiles)
   (labeled, readings) =
     join_tiles(parts, proof_only(tiles), proof_only(site_of(kept, filter, slope)))
 
   prove every run in labeled {
-    every x in run.span.first..run.span.end { times_in(found.pierced, x, run.span.row) > 0 }
+    every x in run.span.first..run.span.end { times_in(found.high, x, run.span.row) > 0 }
   }
 
   prove every run in labeled { site.is_true(run, readings) } by {

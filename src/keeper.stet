@@ -1,5 +1,5 @@
-// Keeps the part of a survey that's near the cells that pierce the slope, as it's read. The rest
-// would read as gaps, so the claims here are all that stops a label from resting on those.
+// Keeps the part of a survey that's near the cells that the sieve finds high, as it's read. The
+// rest would read as gaps, so the claims here are all that stops a label from resting on those.
 import ./grid { Grid }
 import ./header { Layout }
 import ./heights { Cell }
@@ -7,7 +7,7 @@ import ./packed { Packed }
 import ./spans { Span, none_is_empty, part_of_row }
 import ./surface { Surface }
 
-// Columns are grouped by this many, to say which are near a cell that pierces the slope.
+// Columns are grouped by this many, to say which are near a high cell.
 const group = 128
 
 // Some cells of the survey, and the number of the first.
@@ -29,25 +29,25 @@ pub spec fn has_near(kept: Grid, survey: Surface, span: Span, margin: Int, end: 
   }
 }
 
-spec fn is_marked(last_pierced: [Size?], span: Span) -> Bool {
+spec fn is_marked(last_high: [Size?], span: Span) -> Bool {
   every number in span.first / group..span.end.ceil_div(group) {
-    number < last_pierced.size and last_pierced[number] is some(row) and row >= span.row
+    number < last_high.size and last_high[number] is some(row) and row >= span.row
   }
 }
 
-// It keeps every cell within `margin` of one that pierces the slope. So a piece waits until the
-// rows that far below it have been checked. For each group of columns, `last_pierced` has the last
-// row so far that pierces the slope there.
+// It keeps every cell within `margin` of a high one. So a piece waits until the rows that far below
+// it have been checked. For each group of columns, `last_high` has the last row so far with a high
+// cell there.
 pub type Keeper {
   pub readonly margin: Size,
-  last_pierced: List<Size?> = [],
+  last_high: List<Size?> = [],
   waiting: Deque<Piece> = Deque(),
   kept: Grid,
   pub readonly seen: ProofOnly<Surface>,
-  pub readonly pierced: ProofOnly<List<Span>> = proof_only([]),
+  pub readonly high: ProofOnly<List<Span>> = proof_only([]),
 }
-  claim @kept.layout == @seen.layout, none_is_empty(@pierced)
-  claim every span in @pierced { is_marked(@last_pierced, span) }
+  claim @kept.layout == @seen.layout, none_is_empty(@high)
+  claim every span in @high { is_marked(@last_high, span) }
   // The pieces that wait are the last cells that were seen.
   claim every piece in @waiting { piece.is_part_of(@seen.cells) }
   claim every i in 0..@waiting.size {
@@ -55,7 +55,7 @@ pub type Keeper {
       == if i + 1 < @waiting.size { @waiting[i + 1].first } else { @seen.cells.size }
   }
   // Of the cells before those, it has all that are needed, and no later cell can need another.
-  claim every span in @pierced {
+  claim every span in @high {
     has_near(@kept, @seen, span, @margin, settled(@waiting, @seen))
   }
   claim is_out_of_reach(settled(@waiting, @seen), @seen, @margin)
@@ -72,20 +72,20 @@ spec fn settled(waiting: Deque<Piece>, seen: Surface) -> Int {
 }
 
 pub fn Keeper.new(layout: Layout, margin: Size) -> Keeper {
-  claim result.margin == margin, result.pierced == [], result.seen == Surface { layout, cells: [] }
+  claim result.margin == margin, result.high == [], result.seen == Surface { layout, cells: [] }
 
   Keeper { margin, kept: Grid(layout), seen: proof_only(Surface { layout, cells: [] }) }
 }
 
-fn mark(edit last_pierced: List<Size?>, span: Span) {
-  claim is_marked(last_pierced, span)
+fn mark(edit last_high: List<Size?>, span: Span) {
+  claim is_marked(last_high, span)
   claim every other: Span {
-    if is_marked(old last_pierced, other) { is_marked(last_pierced, other) }
+    if is_marked(old last_high, other) { is_marked(last_high, other) }
   }
 
-  last_pierced.grow_to(span.end.ceil_div(group), none)
+  last_high.grow_to(span.end.ceil_div(group), none)
   for number in span.first / group..span.end.ceil_div(group) {
-    last_pierced[number] = max(last_pierced[number] else 0, span.row)
+    last_high[number] = max(last_high[number] else 0, span.row)
   }
 }
 
@@ -106,11 +106,10 @@ inline fn add_range(edit ranges: List<(Size, Size)>, first: Size, end: Size) {
   }
 }
 
-// Whether a cell is near a group of columns that pierces the slope in a row near it, or a later
-// one.
+// Whether a cell is near a group of columns that has a high cell in a row near it, or a later one.
 spec fn Keeper.is_wanted_by(self, number: Int, column: Int, row: Int) -> Bool {
-  0 <= number < @last_pierced.size
-    and @last_pierced[number] is some(last)
+  0 <= number < @last_high.size
+    and @last_high[number] is some(last)
     and last + @margin >= row
     and number * group - @margin <= column < (number + 1) * group + @margin
 }
@@ -125,13 +124,13 @@ fn Keeper.add_wanted(self, edit wanted: List<(Size, Size)>, span: Span, origin: 
     if span.has(x, span.row) and @is_wanted_by(number, x, span.row) { is_in(wanted, origin + x) }
   }
 
-  last_group = min((span.end + @margin).ceil_div(group), @last_pierced.size)
+  last_group = min((span.end + @margin).ceil_div(group), @last_high.size)
   for number in max(span.first - @margin, 0) / group..last_group {
     invariant every at: Int {
       if is_in(old wanted, at) { is_in(wanted, at) }
     }
 
-    if not (@last_pierced[number] is some(row) and row + @margin >= span.row) { continue }
+    if not (@last_high[number] is some(row) and row + @margin >= span.row) { continue }
     first = (origin + max(number * group - @margin, span.first)).round_down(packed.block)
     add_range(edit wanted, first, origin + min((number + 1) * group + @margin, span.end))
   }
@@ -150,7 +149,7 @@ spec fn Keeper.has_wanted(self, wanted: [(Size, Size)], piece: Piece, end: Int) 
   }
 }
 
-// The parts of a piece that are near a cell that pierces the slope. Each begins a block.
+// The parts of a piece that are near a high cell. Each begins a block.
 fn Keeper.wanted_of(self, piece: Piece) -> List<(Size, Size)> {
   claim @has_wanted(result, piece, @kept.layout.rows)
 
@@ -179,7 +178,7 @@ fn keep_parts(edit kept: Grid, take piece: Piece, wanted: [(Size, Size)]) {
 
 // Whether a grid has each needed cell that comes before `end`.
 spec fn Keeper.is_enough(self, kept: Grid, end: Int) -> Bool {
-  every span in @pierced { has_near(kept, @seen, span, @margin, end) }
+  every span in @high { has_near(kept, @seen, span, @margin, end) }
 }
 
 proof fn wanted_is_enough(
@@ -198,7 +197,7 @@ proof fn wanted_is_enough(
 
   claim keeper.is_enough(after, piece.end())
 
-  prove every span in keeper.pierced {
+  prove every span in keeper.high {
     every x: Int, y: Int {
       if span.is_near(x, y, keeper.margin) {
         keeper.is_wanted_by(min(max(x, span.first), span.end - 1) / group, x, y)
@@ -216,40 +215,36 @@ fn Keeper.settle_first(edit self) {
   proof wanted_is_enough(old self, (old @waiting)[0], wanted, old @kept, @kept)
 }
 
-fn Keeper.hold(edit self, first: Size, take cells: Packed, pierced: [Span]) {
-  proved require first == @seen.cells.size, none_is_empty(pierced)
+fn Keeper.hold(edit self, first: Size, take cells: Packed, high: [Span]) {
+  proved require first == @seen.cells.size, none_is_empty(high)
   proved require first + cells.size <= @seen.layout.size()
-  proved require every span in pierced {
-    first / @seen.layout.columns <= span.row < @seen.layout.rows
-  }
+  proved require every span in high { first / @seen.layout.columns <= span.row < @seen.layout.rows }
 
-  claim @seen == (old @seen).extended(cells.unpacked()), @pierced == old @pierced + pierced
+  claim @seen == (old @seen).extended(cells.unpacked()), @high == old @high + high
 
-  for done, span in pierced {
-    invariant every other in @pierced + pierced[..done] { is_marked(@last_pierced, other) }
+  for done, span in high {
+    invariant every other in @high + high[..done] { is_marked(@last_high, other) }
 
-    mark(edit @last_pierced, span)
+    mark(edit @last_high, span)
   }
 
   @seen = proof_only(@seen.extended(cells.unpacked()))
-  @pierced = proof_only(@pierced + pierced)
+  @high = proof_only(@high + high)
   @waiting.push_back(Piece { first, cells })
 }
 
-// Takes the survey's next cells, and those of them that pierce the slope. `first` is the number of
-// the first.
-pub fn Keeper.add(edit self, first: Size, take cells: Packed, pierced: [Span]) {
-  proved require first == @seen.cells.size, none_is_empty(pierced)
+// Takes the survey's next cells, and those of them that are high. `first` is the number of the
+// first.
+pub fn Keeper.add(edit self, first: Size, take cells: Packed, high: [Span]) {
+  proved require first == @seen.cells.size, none_is_empty(high)
   proved require first + cells.size <= @seen.layout.size()
-  proved require every span in pierced {
-    first / @seen.layout.columns <= span.row < @seen.layout.rows
-  }
+  proved require every span in high { first / @seen.layout.columns <= span.row < @seen.layout.rows }
 
-  claim @seen == (old @seen).extended(cells.unpacked()), @pierced == old @pierced + pierced
+  claim @seen == (old @seen).extended(cells.unpacked()), @high == old @high + high
 
   columns = copy @kept.layout.columns
   rows_checked = (first + cells.size) / columns
-  @hold(first, cells, pierced)
+  @hold(first, cells, high)
   while @waiting.first() is some(next)
       and (next.first + next.cells.size).ceil_div(columns) + @margin <= rows_checked {
     @settle_first()
@@ -259,7 +254,7 @@ pub fn Keeper.add(edit self, first: Size, take cells: Packed, pierced: [Span]) {
 pub fn Keeper.finish(take self) -> Grid {
   proved require @seen.is_whole()
   claim result.layout == @seen.layout
-  claim every span in @pierced { has_near(result, @seen, span, @margin, @seen.cells.size) }
+  claim every span in @high { has_near(result, @seen, span, @margin, @seen.cells.size) }
 
   var keeper = self
   while keeper.waiting.size > 0 { keeper.settle_first() }

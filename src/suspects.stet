@@ -9,12 +9,12 @@ import ./spans { Span, add_cell, none_is_empty, times_in }
 import ./surface { Surface }
 
 // What the slope makes of a cell, before any label.
-pub spec type Outcome = outside | clear | pierced | unsurveyed
+pub spec type Outcome = outside | clear | high | unsurveyed
 
 spec fn outcome_of(slope: Slope, column: Int, row: Int, cell: Cell) -> Outcome {
   if not slope.covers(column, row) { return :outside }
   if cell == gap { return :unsurveyed }
-  if cell > slope.ceiling(column, row) { :pierced } else { :clear }
+  if cell > slope.ceiling(column, row) { :high } else { :clear }
 }
 
 pub spec fn outcome(survey: Surface, slope: Slope, column: Int, row: Int) -> Outcome {
@@ -50,10 +50,10 @@ proof fn count_in_row(slope: Slope, span: Span, west: Size, east: Size) {
 // `under` counts all of the cells under the slope. The spans are in the order of the file.
 pub type Suspects {
   pub readonly under: Size = 0,
-  pub readonly pierced: List<Span> = [],
+  pub readonly high: List<Span> = [],
   pub readonly gaps: List<Span> = [],
 }
-  claim none_is_empty(@pierced), none_is_empty(@gaps)
+  claim none_is_empty(@high), none_is_empty(@gaps)
 
 // Whether a cell has been added once to the list that it belongs in, if it's been checked, and
 // otherwise to neither.
@@ -65,8 +65,7 @@ spec fn has_added(
   is_checked: Bool,
   found: Outcome,
 ) -> Bool {
-  times_in(after.pierced, x, y) - times_in(before.pierced, x, y)
-      == Int(is_checked and found is :pierced)
+  times_in(after.high, x, y) - times_in(before.high, x, y) == Int(is_checked and found is :high)
     and times_in(after.gaps, x, y) - times_in(before.gaps, x, y)
       == Int(is_checked and found is :unsurveyed)
 }
@@ -74,7 +73,7 @@ spec fn has_added(
 // Whether these are just the cells of a survey that aren't clear, each once.
 pub spec fn Suspects.are_those_of(self, survey: Surface, slope: Slope) -> Bool {
   every x: Int, y: Int {
-    times_in(@pierced, x, y) == Int(outcome(survey, slope, x, y) is :pierced)
+    times_in(@high, x, y) == Int(outcome(survey, slope, x, y) is :high)
       and times_in(@gaps, x, y) == Int(outcome(survey, slope, x, y) is :unsurveyed)
   }
 }
@@ -95,7 +94,7 @@ fn Suspects.check_cells(edit self, slope: Slope, row: Size, first: Size, cells: 
     if cell == gap {
       add_cell(edit @gaps, row, first + i)
     } else if cell > limit {
-      add_cell(edit @pierced, row, first + i)
+      add_cell(edit @high, row, first + i)
     }
   }
 }
@@ -181,12 +180,12 @@ pub type Sieve {
 }
   claim @found.are_those_of(@keeper.seen, @slope)
   claim @keeper.seen.layout == @layout, @keeper.seen.cells.size == @count
-  claim @keeper.pierced == @found.pierced
+  claim @keeper.high == @found.high
   claim @slope.layout == @layout, @found.under == count_under(@slope, 0, @count)
 
 pub spec fn Sieve.survey(self) -> Surface { @keeper.seen }
 
-// It keeps every cell that's within this many of one that pierces the slope.
+// It keeps every cell that's within this many of a high one.
 pub fn Sieve.margin(self) -> Size { @keeper.margin }
 
 pub fn Sieve.new(layout: Layout, plan: approach.Approach, margin: Size) -> Sieve {
@@ -201,12 +200,12 @@ pub fn Sieve.add(edit self, first: Size, take piece: Parsed) {
   claim @survey() == (old self).survey().extended(piece.cells.unpacked())
 
   found = Suspects(@layout, @slope, first, piece)
-  prove every span in found.pierced { times_in(found.pierced, span.first, span.row) > 0 }
+  prove every span in found.high { times_in(found.high, span.first, span.row) > 0 }
   @found.under += found.under
-  @found.pierced.extend(found.pierced)
+  @found.high.extend(found.high)
   @found.gaps.extend(found.gaps)
   @count += piece.cells.size
-  @keeper.add(first, piece.into_cells(), found.pierced)
+  @keeper.add(first, piece.into_cells(), found.high)
 }
 
 // Returns what's kept of the survey, too.
@@ -215,7 +214,7 @@ pub fn Sieve.finish(take self) -> (Slope, Suspects, Grid) {
   claim @survey().is_whole(), result.0 == @slope, result.1.are_those_of(@survey(), @slope)
   claim result.2.layout == @survey().layout
   claim every x: Int, y: Int {
-    if outcome(@survey(), @slope, x, y) is :pierced {
+    if outcome(@survey(), @slope, x, y) is :high {
       result.2.surface().agrees_near(@survey(), x, y, @margin())
     }
   }

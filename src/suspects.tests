@@ -42,18 +42,18 @@ test "it finds each cell that isn't clear, and keeps all that are near one that'
   (layout, margin) = (survey.layout, [1, 2, 5, 40, 200][rng.below(5)])
   (slope, found, kept) = sift(survey, Sieve(layout, plan, margin), 1 + rng.below(40)).finish()
 
-  var pierced = List<(Int, Int)>(), gaps = List<(Int, Int)>(), under = 0
+  var high = List<(Int, Int)>(), gaps = List<(Int, Int)>(), under = 0
   for y in 0..layout.rows {
     (first, end) = slope.columns_under(y)
     for x in first..end {
       cell = survey.cells[y * layout.columns + x]
       under += 1
-      if cell == gap { gaps.push((x, y)) } else if cell > slope.limit(x, y) { pierced.push((x, y)) }
+      if cell == gap { gaps.push((x, y)) } else if cell > slope.limit(x, y) { high.push((x, y)) }
     }
   }
 
-  expect (cells_of(found.pierced), cells_of(found.gaps), found.under) == (pierced, gaps, under)
-  for (x, y) in pierced {
+  expect (cells_of(found.high), cells_of(found.gaps), found.under) == (high, gaps, under)
+  for (x, y) in high {
     (first, end) = (max(x - margin, 0), min(x + margin + 1, layout.columns))
     for row in max(y - margin, 0)..min(y + margin + 1, layout.rows) {
       expect kept.cells(row, first, end) == survey.cells.chunk(row, layout.columns)[first..end]
