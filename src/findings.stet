@@ -1,4 +1,4 @@
-// Labels the cells under the approach that aren't clear. The ground is only estimated near those.
+// Labels the cells under the approach that need work. The ground is only estimated near high cells.
 import parallel
 import ./approach { Slope }
 import ./area { Area, add_part }
@@ -14,6 +14,7 @@ import ./terrain { Drop, Filter, Ground, Widest }
 
 pub table Status        | label: Str   | note: Str {
   clear                 | "clear"      | ""
+  rising                | "clear"      | ""
   growth                | "vegetation" | ""
   bare_ground           | "ground"     | ""
   growth_on_high_ground | "uncertain"  | "growth on high ground"
@@ -22,26 +23,34 @@ pub table Status        | label: Str   | note: Str {
   unsurveyed            | "unsurveyed" | ""
 }
 
-// A cell that pierces the slope. The heights are in centimeters.
-pub data Reading { surface: i32, ground: i32, limit: i32 } where ground <= surface, limit < surface
+// A high cell. The heights are in centimeters.
+pub data Reading { surface: i32, ground: i32, limit: i32 } where ground <= surface
 
 pub fn Reading.above(self) -> Int { Int(@surface) - @limit }
 pub fn Reading.growth(self) -> Int { Int(@surface) - @ground }
+
+// Whether it pierces the slope, and the filter left it as it was.
+fn Reading.needs_setting(self) -> Bool { @limit < @surface and @ground == @surface }
 
 // What the widest window shows around a cell. `opened` is what it leaves, with no allowance for
 // slope.
 data Setting { opened: Int, is_near_gap: Bool }
 
-// Labels a cell that pierces the slope. It's called ground only on good evidence, since nobody will
-// go out to cut what has that label. Only a cell that the filter left as it was needs its setting.
+// Labels a high cell. It's called ground only on good evidence, since nobody will go out to cut
+// what has that label.
 fn label(cell: Reading, setting: Setting?, roughness: Drop) -> Status {
-  require setting is not none or cell.ground < cell.surface
-  claim result is not :clear | :unsurveyed
+  require setting is not none or not cell.needs_setting()
+  claim result is not :unsurveyed
+  claim (result is :clear | :rising) == (cell.surface <= cell.limit)
 
   // Vegetation is just what would be cleared by cutting it down to the estimated ground.
-  claim (result is :growth) == (cell.ground <= cell.limit)
+  claim (result is :growth) == (cell.ground <= cell.limit < cell.surface)
   claim if result is :bare_ground {
     cell.ground == cell.surface and setting is some(around) and not around.is_near_gap
+  }
+
+  if cell.surface <= cell.limit {
+    return if cell.ground < cell.surface { :rising } else { :clear }
   }
 
   if cell.ground <= cell.limit { return :growth }
@@ -76,19 +85,34 @@ spec fn site_of(survey: Grid, filter: Filter, slope: Slope) -> Site {
 
 spec fn Site.radius(self) -> Size { @filter.widest_radius(@survey.layout.cell) }
 
+// Whether a cell pierces the slope, or has growth that could.
+spec fn Site.is_threat(self, x: Int, y: Int) -> Bool {
+  surface = @survey.at(x, y)
+  surface > @slope.ceiling(x, y) or surface > terrain.plain_ground(@survey, @filter, x, y)
+}
+
+// With no headroom, these are just the cells under the slope that aren't clear.
+pub spec fn Site.needs_work(self, x: Int, y: Int) -> Bool {
+  found = outcome(@survey, @slope, x, y)
+  found is :unsurveyed or (found is :high and @is_threat(x, y))
+}
+
 // Whether these are the heights at a place.
 spec fn Site.has_reading(self, x: Int, y: Int, cell: Reading) -> Bool {
   (cell.surface == @survey.at(x, y) and cell.limit == @slope.ceiling(x, y))
     and cell.ground == terrain.plain_ground(@survey, @filter, x, y)
 }
 
-// Whether a cell that pierces the slope has its own heights, and the status that they call for.
+// Whether a high cell has its own heights, and the status that they call for.
 spec fn Site.is_fair(self, x: Int, y: Int, cell: Reading, status: Status) -> Bool {
   is_near_gap = model.is_near_gap(@survey, x, y, @radius())
   opened = model.opened(@survey, x, y, @radius())
   is_solid = opened > cell.limit or cell.surface - opened <= @filter.roughness
-  @has_reading(x, y, cell) and match status {
-    :clear | :unsurveyed => false
+  is_called_clear = status is :clear | :rising
+  @has_reading(x, y, cell) and is_called_clear == (cell.surface <= cell.limit) and match status {
+    :unsurveyed => false
+    :clear => cell.ground == cell.surface
+    :rising => cell.ground < cell.surface
     :growth => cell.ground <= cell.limit
     :growth_on_high_ground => cell.limit < cell.ground < cell.surface
     :near_gap => cell.ground == cell.surface and is_near_gap
@@ -151,12 +175,12 @@ fn read_spans(
   (readings, starts)
 }
 
-// The cells that the filter left as they were.
+// The cells that pierce the slope, and that the filter left as they were.
 fn unchanged(spans: [Span], readings: [Reading], starts: [Size]) -> List<Span> {
   var bare = List<Span>()
   for i, span in spans {
     for k, cell in readings[starts[i]..][..span.end - span.first] {
-      if cell.ground == cell.surface { add_cell(edit bare, span.row, span.first + k) }
+      if cell.needs_setting() { add_cell(edit bare, span.row, span.first + k) }
     }
   }
 
@@ -178,7 +202,7 @@ inline fn status_of(
 
   claim site.is_fair(x, y, cell, result)
 
-  setting: Setting? = if cell.ground == cell.surface and widest is some(around) {
+  setting: Setting? = if cell.needs_setting() and widest is some(around) {
     Setting { opened: around.height(x, y), is_near_gap: around.is_near_gap(x, y) }
   } else {
     none
@@ -193,6 +217,13 @@ data Labeled { runs: List<Run> = [], readings: List<Reading> = [] }
 spec fn Labeled.is_for(self, spans: [Span], site: Site) -> Bool {
   (every run in @runs { site.is_fair_run(run, @readings) })
     and every x: Int, y: Int { times_run(@runs, x, y) == times_in(spans, x, y) }
+}
+
+// The same, but for just those of the spans' cells that are threats.
+spec fn Labeled.has_threats_of(self, spans: [Span], site: Site) -> Bool {
+  (every run in @runs { site.is_fair_run(run, @readings) }) and every x: Int, y: Int {
+    times_run(@runs, x, y) == if site.is_threat(x, y) { times_in(spans, x, y) } else { 0 }
+  }
 }
 
 // Adds the next cell of a span, whose reading is at `at`.
@@ -226,7 +257,27 @@ spec fn Labeled.ends_at(self, row: Int, column: Int, at: Int) -> Bool {
     and run.at + column - run.span.first == at
 }
 
-// Labels some spans that pierce the slope, and are near each other.
+// Bare land that's just below the slope needs no work, and can be most of a survey. So its readings
+// are dropped a tile at a time.
+fn Labeled.without_clear(take self, site: ProofOnly<Site>) -> Labeled {
+  proved require every run in @runs { site.is_fair_run(run, @readings) }
+  claim every run in result.runs { site.is_fair_run(run, result.readings) }
+  claim every x: Int, y: Int {
+    times_run(result.runs, x, y) == if site.is_threat(x, y) { times_run(@runs, x, y) } else { 0 }
+  }
+
+  if @runs.all(run => run.status is not :clear) { return self }
+  var kept = Labeled {}
+  for run in @runs {
+    if run.status is :clear { continue }
+    kept.runs.push(Run { ..run, at: kept.readings.size })
+    kept.readings.extend(@readings[run.at..run.at + run.span.end - run.span.first])
+  }
+
+  kept
+}
+
+// Labels some spans of high cells that are near each other, and keeps those that need work.
 fn label_spans(
   survey: Grid,
   filter: Filter,
@@ -236,7 +287,7 @@ fn label_spans(
 ) -> Labeled {
   spec site = site_of(survey, filter, slope)
   proved require coarse.of == site.survey
-  claim result.is_for(spans, site)
+  claim result.has_threats_of(spans, site)
 
   (readings, starts) = read_spans(survey, filter, coarse, slope, spans)
   bare = unchanged(spans, readings, starts)
@@ -265,13 +316,15 @@ fn label_spans(
     }
   }
 
-  labeled
+  labeled.without_clear(proof_only(site))
 }
 
 // Tiles that are near each other share a sketch.
 fn label_tiles(survey: Grid, filter: Filter, slope: Slope, tiles: [List<Span>]) -> List<Labeled> {
   claim result.size == tiles.size
-  claim every i, part in result { part.is_for(tiles[i], site_of(survey, filter, slope)) }
+  claim every i, part in result {
+    part.has_threats_of(tiles[i], site_of(survey, filter, slope))
+  }
 
   (areas, margin) = (tiles.map(spans => bounds_of(spans)), terrain.margin(filter, survey.layout))
   var groups = List<Area>()
@@ -300,12 +353,15 @@ fn join_tiles(
   tiles: ProofOnly<List<List<Span>>>,
   site: ProofOnly<Site>,
 ) -> (List<Run>, List<List<Reading>>) {
-  proved require parts.size == tiles.size, every i, part in parts { part.is_for(tiles[i], site) }
+  proved require parts.size == tiles.size,
+    every i, part in parts { part.has_threats_of(tiles[i], site) }
   claim every run in result.0 {
     run.status is not :unsurveyed and site.is_true(run, result.1)
   }
 
-  claim every x: Int, y: Int { times_run(result.0, x, y) == times_in_tiles(tiles, x, y) }
+  claim every x: Int, y: Int {
+    times_run(result.0, x, y) == if site.is_threat(x, y) { times_in_tiles(tiles, x, y) } else { 0 }
+  }
 
   var runs = List<Run>(), readings = List<List<Reading>>()
   for tile, part in take parts {
@@ -314,7 +370,10 @@ fn join_tiles(
       run.status is not :unsurveyed and site.is_true(run, readings)
     }
 
-    invariant every x: Int, y: Int { times_run(runs, x, y) == times_in_tiles(tiles[..tile], x, y) }
+    invariant every x: Int, y: Int {
+      times_run(runs, x, y)
+        == if site.is_threat(x, y) { times_in_tiles(tiles[..tile], x, y) } else { 0 }
+    }
 
     runs.append(part.runs.map(run => Run { ..run, tile }))
     readings.push(part.readings)
@@ -345,7 +404,7 @@ proof fn kept_is_enough(site: Site, kept: Surface, run: Run, readings: [Reading]
   }
 }
 
-// What's under one approach. `under` counts the cells, and `runs` has all that aren't clear, in the
+// What's under one approach. `under` counts the cells, and `runs` has all that need work, in the
 // order of the file. Two runs of one status may be side by side.
 pub type Findings {
   pub readonly layout: Layout,
@@ -358,10 +417,8 @@ pub type Findings {
   claim @site.survey.is_whole(), @site.survey.layout == @layout
   claim @site.slope == @slope, @slope.layout == @layout
   claim @under == suspects.count_under(@slope, 0, @site.survey.cells.size)
-  // Each cell under the slope that's too high or unsurveyed is in one run, and no other cell is.
-  claim every x: Int, y: Int {
-    times_run(@runs, x, y) == Int(outcome(@site.survey, @slope, x, y) is :high | :unsurveyed)
-  }
+  // Each cell that needs work is in one run, and no other cell is.
+  claim every x: Int, y: Int { times_run(@runs, x, y) == Int(@site.needs_work(x, y)) }
   claim every run in @runs { @site.is_true(run, @readings) }
 
 fn label_in_tiles(
@@ -454,5 +511,5 @@ pub fn Findings.is_clear(self) -> Bool {
   }
 
   prove every run in @runs { times_run(@runs, run.span.first, run.span.row) > 0 }
-  @slope.overhangs.is_empty() and @runs.is_empty()
+  @slope.overhangs.is_empty() and @runs.all(run => run.status is :rising)
 }

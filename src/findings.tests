@@ -1,7 +1,7 @@
 import random
 import ./approach { Approach, Point }
 import ./plain
-import ./scenes { any_approach, any_filter, any_survey, findings_of, sift, survey_of }
+import ./scenes { any_approach, any_filter, any_headroom, any_survey, findings_of, sift, survey_of }
 import ./units { meter }
 
 const filter = Filter { window: 17 * meter, allowance: 30, roughness: 30 }
@@ -21,8 +21,8 @@ fn field_of(height: fn(Int, Int) -> Int, plan: Approach = level) -> Findings {
   findings_of(survey_of(41, 41, meter, (x, y) => height(x - 20, y - 20)), filter, plan)
 }
 
-fn middle(height: fn(Int, Int) -> Int) -> Status {
-  runs = field_of(height).runs
+fn middle(height: fn(Int, Int) -> Int, plan: Approach = level) -> Status {
+  runs = field_of(height, plan).runs
   runs.first_where(run => run.span.row == 20 and run.span.first <= 20 < run.span.end)?.status
     else :clear
 }
@@ -45,6 +45,16 @@ test "each kind of cell gets its label" {
 
 fn is_clear(found: Findings) -> Bool { found.is_clear() }
 
+test "growth is rising if it has less than the headroom, and bare land never is" {
+  plan = Approach { ..level, height: 900, headroom: 200 }
+  expect middle((x, y) => block(x, y, 2, 700), plan) == :clear
+  expect middle((x, y) => block(x, y, 2, 701), plan) == :rising
+  expect middle((x, y) => block(x, y, 2, 900), plan) == :rising
+  expect middle((x, y) => block(x, y, 2, 901), plan) == :growth
+  expect is_clear(field_of((x, y) => block(x, y, 2, 900), plan))
+  expect field_of((_, _) => 900, plan).runs == []
+}
+
 test "one cell that's too high, or one gap, and the approach isn't clear" {
   expect is_clear(field_of((_, _) => 0))
   height = each(101, gap)
@@ -65,7 +75,13 @@ test "an approach that leaves the survey, or misses it, isn't clear" {
 test "every label and height matches the plain version's, however the grid is tiled" (seed: u32) {
   var rng = random.new(seed)
   survey = any_survey(edit rng, 24)
-  (settings, plan) = (any_filter(edit rng), any_approach(edit rng, survey.layout))
+  (settings, exact) = (any_filter(edit rng), any_approach(edit rng, survey.layout))
+  plan = if each(false, true) {
+    Approach { ..exact, headroom: any_headroom(edit rng) }
+  } else {
+    exact
+  }
+
   sieve = sift(survey, sieve_for(survey.layout, settings, plan), 1 + rng.below(20))
   (width, height) = (3 + rng.below(24), 3 + rng.below(24))
   found = label_in_tiles(sieve, settings, width, height)

@@ -42,6 +42,7 @@ fn print(bytes: [u8]) {
 
 // Prints what the sieve found, and returns the exit code.
 fn list_obstacles(take sieve: Sieve, filter: Filter, as_cells: Bool) -> u8 {
+  require sieve.slope.approach.headroom == 0  // Or else it would list rising cells too.
   claim if succeeds {
     is_clear = Site { survey: sieve.survey(), filter, slope: sieve.slope }.is_clear()
     sieve.survey().is_whole() and result == if is_clear { 0 } else { exit_not_clear }

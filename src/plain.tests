@@ -182,10 +182,13 @@ pub fn is_within(approach: Approach, layout: Layout) -> Bool {
   outline(approach).all(corner => [0, 1, 2, 3].all(edge => depth(survey, edge, corner) > -hair))
 }
 
+pub const rising = "clear,"
+
 // `kind` is the label and any note.
 pub data Finding { column: Int, row: Int, kind: Text, surface: Int?, ground: Int?, limit: Int }
 
-// Every cell under the approach that isn't clear, from north to south and west to east.
+// Every cell under the approach that isn't clear or is rising, from north to south and west to
+// east.
 pub fn findings(survey: Survey, filter: Filter, approach: Approach) -> List<Finding> {
   layout = survey.layout
   bare = estimate(survey, filter)
@@ -196,6 +199,8 @@ pub fn findings(survey: Survey, filter: Filter, approach: Approach) -> List<Find
     if not is_under(approach, layout, column, row) { continue }
     most = limit(approach, layout, column, row)
     kind = match (surface, bare.ground[at], bare.opened[at]) {
+      (some(top), some(ground), _) if ground < top <= most and most - top < approach.headroom =>
+        rising
       (some(top), _, _) if top <= most => continue
       (some(_), some(ground), _) if ground <= most => "vegetation,"
       (some(top), some(ground), _) if ground != top => "uncertain,growth on high ground"

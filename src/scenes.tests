@@ -1,6 +1,6 @@
 // Surveys for the tests.
 import random
-import ./approach { Approach, Point }
+import ./approach { Approach, Headroom, Point }
 import ./findings { Findings }
 import ./grid { Grid }
 import ./header { CellSize, Layout }
@@ -106,4 +106,8 @@ pub fn any_approach(edit rng: random.Rng, layout: Layout) -> Approach {
     half_width: (1 + rng.below(24)) * quarter,
     splay: Percent.units([0, 25_000, rng.below(60_000)][rng.below(3)]),
   }
+}
+
+pub fn any_headroom(edit rng: random.Rng) -> Headroom {
+  [1, 200, rng.below(600), 10_000][rng.below(4)]
 }

@@ -1,5 +1,5 @@
-// Picks out the cells under the approach that aren't clear, as the survey is read. They're usually
-// few, and only the part of the survey that's near them is kept.
+// Picks out the cells under the approach that are high or are gaps, as the survey is read. They're
+// usually few, and only the part of the survey that's near them is kept.
 import ./approach { Slope }
 import ./grid { Grid }
 import ./header { Layout }
@@ -8,13 +8,14 @@ import ./keeper { Keeper }
 import ./spans { Span, add_cell, none_is_empty, times_in }
 import ./surface { Surface }
 
-// What the slope makes of a cell, before any label.
+// What the slope makes of a cell, before any label. A high one pierces the slope, or is less than
+// the approach's headroom below it.
 pub spec type Outcome = outside | clear | high | unsurveyed
 
 spec fn outcome_of(slope: Slope, column: Int, row: Int, cell: Cell) -> Outcome {
   if not slope.covers(column, row) { return :outside }
   if cell == gap { return :unsurveyed }
-  if cell > slope.ceiling(column, row) { :high } else { :clear }
+  if cell > slope.ceiling(column, row) - slope.approach.headroom { :high } else { :clear }
 }
 
 pub spec fn outcome(survey: Surface, slope: Slope, column: Int, row: Int) -> Outcome {
@@ -70,7 +71,7 @@ spec fn has_added(
       == Int(is_checked and found is :unsurveyed)
 }
 
-// Whether these are just the cells of a survey that aren't clear, each once.
+// Whether these are just the high cells and the gaps of a survey, each once.
 pub spec fn Suspects.are_those_of(self, survey: Surface, slope: Slope) -> Bool {
   every x: Int, y: Int {
     times_in(@high, x, y) == Int(outcome(survey, slope, x, y) is :high)
@@ -93,7 +94,7 @@ fn Suspects.check_cells(edit self, slope: Slope, row: Size, first: Size, cells: 
     limit = limits.next()
     if cell == gap {
       add_cell(edit @gaps, row, first + i)
-    } else if cell > limit {
+    } else if cell > limit - slope.approach.headroom {
       add_cell(edit @high, row, first + i)
     }
   }
@@ -125,11 +126,11 @@ fn Suspects.check_span(edit self, slope: Slope, span: Span, piece: Parsed, origi
 
     number = (origin + column) / stretch
     (top, stop) = (piece.tops[number], min((number + 1) * stretch - origin, end))
-    if top == gap or not slope.clears(top, span.row, column, stop) {
+    if top == gap or not slope.clears(top + i32(slope.approach.headroom), span.row, column, stop) {
       piece.cells.read(origin + column, edit cells[..stop - column])
       @check_cells(slope, span.row, column, cells[..stop - column])
     } else {
-      // None of these is above the top, by Parsed's claim, and the slope clears that.
+      // None of these is above the top, by Parsed's claim, and that has enough headroom.
       prove every x in column..stop {
         outcome_of(slope, x, span.row, piece.cells.at(origin + x)) is :clear
       }
@@ -170,7 +171,7 @@ fn Suspects.new(layout: Layout, slope: Slope, first: Size, piece: Parsed) -> Sus
   found
 }
 
-// Whatever it has been given so far, it has found just the cells that aren't clear, each once.
+// Whatever it has been given so far, it has found just the high cells and the gaps, each once.
 pub type Sieve {
   pub readonly layout: Layout,
   pub readonly slope: Slope,

@@ -1,7 +1,7 @@
 import random
 import ./approach { Approach, Point }
 import ./plain
-import ./scenes { sift, survey_of }
+import ./scenes { any_headroom, sift, survey_of }
 import ./units { Percent, meter }
 
 // A long, rough field with a few posts and gaps, under an approach that runs either way along it.
@@ -38,7 +38,11 @@ test "it finds each cell that isn't clear, and keeps all that are near one that'
   seed: u32,
 ) {
   var rng = random.new(seed)
-  (survey, plan) = any_field(edit rng)
+  (survey, exact) = any_field(edit rng)
+
+  // The slope is raised to match, so that most stretches are still cleared by their tops.
+  headroom = if each(false, true) { any_headroom(edit rng) } else { 0 }
+  plan = Approach { ..exact, height: exact.height + headroom, headroom }
   (layout, margin) = (survey.layout, [1, 2, 5, 40, 200][rng.below(5)])
   (slope, found, kept) = sift(survey, Sieve(layout, plan, margin), 1 + rng.below(40)).finish()
 
@@ -48,7 +52,11 @@ test "it finds each cell that isn't clear, and keeps all that are near one that'
     for x in first..end {
       cell = survey.cells[y * layout.columns + x]
       under += 1
-      if cell == gap { gaps.push((x, y)) } else if cell > slope.limit(x, y) { high.push((x, y)) }
+      if cell == gap {
+        gaps.push((x, y))
+      } else if cell + headroom > slope.limit(x, y) {
+        high.push((x, y))
+      }
     }
   }
 
