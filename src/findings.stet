@@ -28,6 +28,7 @@ pub data Reading { surface: i32, ground: i32, limit: i32 } where ground <= surfa
 
 pub fn Reading.above(self) -> Int { Int(@surface) - @limit }
 pub fn Reading.growth(self) -> Int { Int(@surface) - @ground }
+pub fn Reading.room(self) -> Int { Int(@limit) - @ground }
 
 // Whether it pierces the slope, and the filter left it as it was.
 fn Reading.needs_setting(self) -> Bool { @limit < @surface and @ground == @surface }

@@ -2,12 +2,21 @@
 import ./findings { Findings, Run, Status, cells_with }
 import ./spans { Span }
 
-// `above` is how far the cell pierces the slope, and `growth` is its height over the ground. Both
+// `above` is the cell's height over the slope, and `growth` is its height over the ground. Both
 // are in centimeters, and 0 if it wasn't surveyed.
 pub data Peak { column: Int, row: Int, above: Int, growth: Int }
 
 // Sorts the highest first, and then in the order of the file.
 pub fn Peak.rank(self) -> (Int, Int, Int) { (-@above, @row, @column) }
+
+fn nearest(meters: F64) -> Int { meters.round().to_int() else panic("it's within the map") }
+
+// How far it is out along the center line, and to its right, in whole meters.
+pub fn Peak.place(self, found: Findings) -> (Int, Int) {
+  (east, north) = (found.layout.center_east_cm(@column), found.layout.center_north_cm(@row))
+  (out, right) = found.slope.approach.locate(east, north)
+  (nearest(out), nearest(right))
+}
 
 // The last four are the columns and rows of its outermost cells.
 pub data Patch {
@@ -52,7 +61,7 @@ pub spec fn account_for(patches: [Patch], found: Findings, runs: [Run]) -> Bool 
     }
 }
 
-fn Patch.absorb(edit self, other: Patch) {
+pub fn Patch.absorb(edit self, other: Patch) {
   require @status == other.status
   claim @takes_in(old self), @takes_in(other), @cells == old @cells + other.cells
 
@@ -62,7 +71,7 @@ fn Patch.absorb(edit self, other: Patch) {
   (@north, @south) = (min(@north, other.north), max(@south, other.south))
 }
 
-fn patch_of(found: Findings, run: Run) -> Patch {
+pub fn patch_of(found: Findings, run: Run) -> Patch {
   proved require found.site.is_true(run, found.readings)
   claim result.shows(found, run), result.cells == run.span.end - run.span.first
 
@@ -70,7 +79,7 @@ fn patch_of(found: Findings, run: Run) -> Patch {
   var peak = Peak { column: first, row, above: 0, growth: 0 }
   if found.readings_of(run) is some(readings) {
     for i, cell in readings {
-      if cell.above() <= peak.above { continue }
+      if i > 0 and cell.above() <= peak.above { continue }
       peak = Peak { column: first + i, row, above: cell.above(), growth: cell.growth() }
     }
   }

@@ -215,3 +215,71 @@ pub fn findings(survey: Survey, filter: Filter, approach: Approach) -> List<Find
 
   found
 }
+
+// The first four are its worst cell's. `size` is in columns and rows.
+pub data Job {
+  column: Int,
+  row: Int,
+  above: Int,
+  growth: Int,
+  leave: Int?,
+  cells: Int,
+  size: (Int, Int),
+  action: Text,
+}
+
+fn Finding.work(self) -> Str {
+  if @kind == "ground," { "report" } else if @kind == "unsurveyed," { "survey" } else { "growth" }
+}
+
+fn are_joined(a: Finding, b: Finding, cell: Int, join: Int) -> Bool {
+  apart = max((a.column - b.column).abs(), (a.row - b.row).abs())
+  a.work() == b.work() and (apart == 1 or apart * cell <= join)
+}
+
+fn action_for(cells: [Finding]) -> Text {
+  if cells[0].work() != "growth" { return cells[0].work() }
+  var steps = List<Text>()
+  if cells.any(cell => cell.kind == "vegetation,") {
+    steps.push("cut")
+  } else if cells.any(cell => cell.kind == rising) {
+    steps.push("cut soon")
+  }
+
+  if cells.any(cell => cell.kind.starts_with("uncertain")) { steps.push("look") }
+  steps.join(" and ")
+}
+
+fn job_of(cells: [Finding], margin: Int) -> Job {
+  worst =
+    cells.sorted_by(cell => (cell.limit - (cell.surface else cell.limit), cell.row, cell.column))[0]
+  (columns, rows) = (cells.map(cell => cell.column).sorted(), cells.map(cell => cell.row).sorted())
+  to_cut = cells.filter(cell => cell.kind == "vegetation," or cell.kind == rising)
+  Job {
+    column: worst.column,
+    row: worst.row,
+    above: (worst.surface else worst.limit) - worst.limit,
+    growth: (worst.surface else 0) - (worst.ground else 0),
+    leave: to_cut.map(cell => max(cell.limit - margin - (cell.ground else 0), 0)).min(),
+    cells: cells.size,
+    size: (columns[cells.size - 1] - columns[0] + 1, rows[cells.size - 1] - rows[0] + 1),
+    action: action_for(cells),
+  }
+}
+
+// Grows each job from one of its cells. They're in the order of their worst cells in the file.
+pub fn jobs(survey: Survey, filter: Filter, approach: Approach, join: Int) -> List<Job> {
+  var left = findings(survey, filter, approach), found = List<Job>()
+  while left.pop() is some(seed) {
+    var members: List<Finding> = [seed], done = 0
+    while done < members.size {
+      members.append(left.filter(cell => are_joined(cell, members[done], survey.layout.cell, join)))
+      left.retain(cell => not are_joined(cell, members[done], survey.layout.cell, join))
+      done += 1
+    }
+
+    found.push(job_of(members, approach.headroom))
+  }
+
+  found.sorted_by(job => (job.row, job.column))
+}

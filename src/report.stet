@@ -52,8 +52,6 @@ fn span(found: Findings, first: Int, last: Int) -> Text {
   units.meters_text(((last - first + 1) * found.layout.cell).round_up(10 * centimeter))
 }
 
-fn whole(meters: F64) -> Int { meters.round().to_int() else panic("it's within the map") }
-
 const headings: List<Text> = [
   "Label", "Above", "Growth", "East", "North", "Out", "Side", "Cells", "Size", "Note",
 ]
@@ -69,8 +67,7 @@ fn columns_of(found: Findings, patch: Patch) -> List<Text> {
 
   (x, y) = (patch.peak.column, patch.peak.row)
   (east, north) = (found.layout.center_east_cm(x), found.layout.center_north_cm(y))
-  (out, right) = found.slope.approach.locate(east, north)
-  side = whole(right)
+  (out, side) = patch.peak.place(found)
   (above, growth) = if patch.status is :unsurveyed {
     (Text("?"), Text("?"))
   } else {
@@ -83,7 +80,7 @@ fn columns_of(found: Findings, patch: Patch) -> List<Text> {
     growth,
     meters(east),
     meters(north),
-    "{whole(out)}",
+    "{out}",
     if side == 0 { "center" } else if side > 0 { "{side} right" } else { "{-side} left" },
     patch.cells.with_commas(),
     "{span(found, patch.west, patch.east)} x {span(found, patch.north, patch.south)}",

@@ -1,0 +1,131 @@
+// Joins the cells that need work into jobs, and says what to do at each.
+import ./findings { Findings, Run, Site, Status, times_run }
+import ./links
+import ./patches { Patch, patch_of }
+import ./terrain
+import ./units { Length }
+
+// Each kind of job is named by one of its statuses. They're listed in this order.
+const kinds: [Status; 3] = [:growth, :bare_ground, :unsurveyed]
+
+fn kind_of(status: Status) -> Status {
+  match status {
+    :clear | :bare_ground | :unsurveyed => status
+    :rising | :growth | :growth_on_high_ground | :ridge_or_brush | :near_gap => :growth
+  }
+}
+
+// `patch` stands for all of its cells, and has its kind for a status. `leave` is how tall its
+// growth may be left, in centimeters, or none if there's nothing to cut.
+pub data Job {
+  patch: Patch,
+  leave: Size?,
+  has_vegetation: Bool,
+  has_uncertain: Bool,
+  runs: ProofOnly<List<Run>>,
+}
+
+// Rule 10, for one cell.
+spec fn Job.is_safe_at(self, site: Site, x: Int, y: Int) -> Bool {
+  leave = @leave else return false
+  top = terrain.plain_ground(site.survey, site.filter, x, y) + leave
+  top <= site.slope.ceiling(x, y)
+    and (leave == 0 or top + site.slope.approach.headroom <= site.slope.ceiling(x, y))
+}
+
+spec fn Job.is_safe(self, site: Site) -> Bool {
+  every run in @runs {
+    if run.status is :growth | :rising {
+      every x in run.span.first..run.span.end { @is_safe_at(site, x, run.span.row) }
+    }
+  }
+}
+
+fn job_of(found: Findings, run: Run) -> Job {
+  proved require found.site.is_true(run, found.readings)
+  claim result.runs == [run], result.is_safe(found.site)
+
+  kind = kind_of(run.status)
+  can_cut = run.status is :growth | :rising
+  leave: Size? = if can_cut and found.readings_of(run) is some(cells) {
+    var room = cells[0].room()
+    for cell in cells { room = min(room, cell.room()) }
+    max(room - found.slope.approach.headroom, 0)
+  } else {
+    none
+  }
+
+  Job {
+    patch: Patch { ..patch_of(found, run), status: kind },
+    leave,
+    has_vegetation: run.status is :growth,
+    has_uncertain: kind is :growth and not can_cut,
+    runs: proof_only([run]),
+  }
+}
+
+fn Job.absorb(edit self, other: Job) {
+  @patch.absorb(other.patch)
+  if other.leave is some(height) { @leave = min(@leave else height, height) }
+  @has_vegetation |= other.has_vegetation
+  @has_uncertain |= other.has_uncertain
+  @runs = proof_only(@runs + other.runs)
+}
+
+// How many times a cell is in the jobs.
+spec fn times_listed(jobs: [Job], x: Int, y: Int) -> Int {
+  jobs.sum(job => times_run(job.runs, x, y))
+}
+
+// Joins some runs of one kind, which are in the order of the file.
+fn jobs_of(found: Findings, runs: [Run], reach: Size) -> List<Job> {
+  proved require every run in runs { found.site.is_true(run, found.readings) }
+  claim every x: Int, y: Int { times_listed(result, x, y) == times_run(runs, x, y) }
+  claim every job in result { job.is_safe(found.site) }
+
+  leaders = links.leaders(runs.map(run => run.span), reach)
+  var jobs = List<Job>(), job_led_by = List<Size?>.filled(runs.size, none)
+  for i, run in runs {
+    if job_led_by[leaders[i]] is some(number) {
+      jobs[number].absorb(job_of(found, run))
+    } else {
+      job_led_by[leaders[i]] = jobs.size
+      jobs.push(job_of(found, run))
+    }
+  }
+
+  jobs
+}
+
+// Cells of one kind are joined if they touch, or their centers are at most `join` apart both ways.
+// The jobs of each kind are in the order that someone walking out from the strip would meet them.
+pub fn find(found: Findings, join: Length) -> List<Job> {
+  // Rules 9 and 10.
+  claim every x: Int, y: Int {
+    times_listed(result, x, y) == Int(found.site.needs_work(x, y))
+  }
+
+  claim every job in result { job.is_safe(found.site) }
+
+  reach = max(join / found.layout.cell, 1)
+  var jobs = List<Job>()
+  for kind in kinds {
+    jobs.append(jobs_of(found, found.runs.filter(run => kind_of(run.status) == kind), reach))
+  }
+
+  jobs.sort_by(job => {
+    Patch { status, peak, .. } = job.patch
+    (Int(status), peak.place(found).0, peak.row, peak.column)
+  })
+
+  jobs
+}
+
+// What the party is to do there.
+pub fn Job.action(self) -> Text {
+  if @patch.status is :bare_ground { return "report" }
+  if @patch.status is :unsurveyed { return "survey" }
+  if @leave is none { return "look" }
+  cut = if @has_vegetation { "cut" } else { "cut soon" }
+  if @has_uncertain { "{cut} and look" } else { cut }
+}
