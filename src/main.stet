@@ -10,8 +10,10 @@ import ./grid_file
 import ./ground_file
 import ./options { Options }
 import ./report
+import ./sheet
 import ./suspects { Sieve }
 import ./terrain { Filter }
+import ./units { Length, centimeter }
 
 const exit_not_clear = 1
 const exit_bad_input = 2
@@ -61,11 +63,28 @@ fn list_obstacles(take sieve: Sieve, filter: Filter, as_cells: Bool) -> u8 {
   if found.is_clear() { 0 } else { exit_not_clear }
 }
 
+// Prints the sheet of jobs, and returns the same exit code.
+fn list_jobs(take sieve: Sieve, filter: Filter, join: Length) -> u8 {
+  claim if succeeds {
+    is_clear = Site { survey: sieve.survey(), filter, slope: sieve.slope }.is_clear()
+    sieve.survey().is_whole() and result == if is_clear { 0 } else { exit_not_clear }
+  }
+
+  found = Findings(sieve, filter)
+  print(sheet.text(found, join))
+  if found.is_clear() { 0 } else { exit_not_clear }
+}
+
 fn run(given: Options) -> u8 {
   match given.command {
-    :obstacles(file, request) => {
+    :obstacles(file, request, listing) => {
       sieve = sift_survey(file, given.filter(), request.approach())
-      list_obstacles(sieve, given.filter(), request.cells)
+      list_obstacles(sieve, given.filter(), listing.cells)
+    }
+    :jobs(file, request, planning) => {
+      plan = Approach { ..request.approach(), headroom: planning.margin.units }
+      sieve = sift_survey(file, given.filter(), plan)
+      list_jobs(sieve, given.filter(), planning.join.units * centimeter)
     }
     :ground(file) => {
       ground_file.write(read_survey(file), given.filter(), print)

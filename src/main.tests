@@ -98,7 +98,8 @@ test "an approach that makes no sense is refused" with scenarios {
       (" --splay 0", ""),
     )
 
-    result = run_command("obstacles tree.asc {row_of_three.replace(good, bad)} --height 20")
+    command = each("obstacles", "jobs")
+    result = run_command("{command} tree.asc {row_of_three.replace(good, bad)} --height 20")
     expect (result.exit_code, result.stdout) == (2, "")
   })
 }
@@ -209,7 +210,8 @@ test "a damaged survey gets no verdict, even if the damage is beyond the approac
     )
 
     first_cell = row_of_three.replace("3,", "1,")
-    expect run_command("obstacles - {first_cell} --height 20", input: top + body) == refusal(reason)
+    command = each("obstacles", "jobs")
+    expect run_command("{command} - {first_cell} --height 20", input: top + body) == refusal(reason)
   })
 }
 
@@ -265,7 +267,12 @@ test "two surveys that aren't clear can't be mixed into one that is" with scenar
 test "whenever a survey is overwritten, any answer is one version's" with scenarios {
   with_tool(() => {
     obstacles = "obstacles tree.asc {row_of_three} --height 12"
-    command = each("ground tree.asc", obstacles, "{obstacles} --cells")
+    command = each(
+      "ground tree.asc",
+      obstacles,
+      "{obstacles} --cells",
+      obstacles.replace("obstacles", "jobs"),
+    )
     newer = top.replace("xllcorner 0", "xllcorner 1") + each("19 11 11\n", "9 1 1\n", "19 11 11 \n")
     operation = each(1..=most_operations)
 
@@ -287,7 +294,8 @@ fn header_of(columns: Int, rows: Int) -> Text {
 
 // Gives a survey to each command, in a file and on standard input.
 fn run_each_way(survey: Str) -> CommandResult {
-  command = each("ground", "obstacles {two_cells}", "obstacles {two_cells} --cells")
+  command =
+    each("ground", "obstacles {two_cells}", "obstacles {two_cells} --cells", "jobs {two_cells}")
   if each(true, false) { return run_command("{command} -", input: survey) }
   write_file("s.asc", survey)
   run_command("{command} s.asc")
@@ -351,5 +359,207 @@ test "one whose lines break in another way is read" with scenarios {
     expect result.exit_code == 1
     expect result.stdout
       == csv_heading + "0.50,0.50,2,1,vegetation,,1505.00,1520.00,1500.00,15.00\n"
+  })
+}
+
+const job_legend = """
+  Each job is placed at its worst cell. Cut its growth down to Leave, measured from the ground.
+  Out and Side are measured from --from, looking toward --to. Size is east-west by north-south.
+  Area is in square meters, and the rest are in meters.
+  """
+
+// Gives a survey to `jobs`, in a file and on standard input.
+fn run_jobs(survey: Str, flags: Str) -> CommandResult {
+  if each(true, false) { return run_command("jobs - {flags}", input: "{survey}\n") }
+  write_file("s.asc", "{survey}\n")
+  run_command("jobs s.asc {flags}")
+}
+
+fn expect_sheet(survey: Str, flags: Str, exit_code: u8, page: Str) {
+  expect run_jobs(survey, flags) == CommandResult { exit_code, stdout: "{page}\n\n{job_legend}\n" }
+}
+
+const eastward = "--from 0,3 --to 24,3 --height 1505 --width 6 --slope 5 --splay 0"
+
+const saplings = """
+  ncols 12
+  nrows 3
+  xllcorner 0
+  yllcorner 0
+  cellsize 2
+  NODATA_value -9999
+  1500 1500 1500 1500 1500 1500 1500 1500 1500 1500 1500 1500
+  1500 1505.1 1500 1500 1503.4 1500 1500 1503.71 1500 1500 1500 1500
+  1500 1500 1500 1500 1500 1500 1500 1500 1500 1500 1500 1500
+  """
+
+test "the sheet lists growth by how far out it is, and then the gaps" with scenarios {
+  survey = """
+    ncols 12
+    nrows 3
+    xllcorner 0
+    yllcorner 0
+    cellsize 2
+    NODATA_value -9999
+    -9999 1500 1500 1500 1507 1500 1500 1500 1500 1500 1500 1500
+    1500 1500 1500 1500 1500 1500 1500 1500 1512 1504.5 1500 1500
+    1500 1504 1500 1500 1509 1500 1500 1500 1500 1500 1500 1500
+    """
+  page = """
+    NOT CLEAR
+    Cells under the slope: 32 clear, 3 vegetation, 0 ground, 0 uncertain, 1 unsurveyed.
+
+    Job  Out     Side   East  North  Above  Growth  Leave  Area   Size  Do
+    1      3  2 right   3.00   1.00  -1.10    4.00   3.10     4  2 x 2  cut soon
+    2      9   2 left   9.00   5.00   1.60    7.00   3.40     4  2 x 2  cut
+    3      9  2 right   9.00   1.00   3.60    9.00   3.40     4  2 x 2  cut
+    4     17   center  17.00   3.00   6.20   12.00   3.80     8  4 x 2  cut
+    5      1   2 left   1.00   5.00      ?       ?      -     4  2 x 2  survey
+    """
+  with_tool(() => expect_sheet(survey, eastward, 1, page))
+}
+
+test "rising cells alone leave the approach clear" with scenarios {
+  page = """
+    CLEAR
+    Cells under the slope: 36 clear, 0 vegetation, 0 ground, 0 uncertain, 0 unsurveyed.
+
+    Job  Out    Side   East  North  Above  Growth  Leave  Area   Size  Do
+    1      3  center   3.00   3.00   0.00    5.10   3.10     4  2 x 2  cut soon
+    2     15  center  15.00   3.00  -1.99    3.71   3.70     4  2 x 2  cut soon
+    """
+  with_tool(() => expect_sheet(saplings, eastward, 0, page))
+}
+
+test "links chain, and a job's area is rounded up" with scenarios {
+  survey = """
+    ncols 16
+    nrows 5
+    xllcorner 0
+    yllcorner 0
+    cellsize 0.5
+    NODATA_value -9999
+    1500 1508 1500 1500 1500 1500 1500 1500 1500 1500 1500 1500 1500 1500 1500 1500
+    1500 1500 1500 1500 1500 1500 1500 1508 1500 1500 1500 1506 1500 1500 1500 1500
+    1500 1500 1500 1500 1500 1500 1500 1500 1500 1500 1500 1500 1506.5 1500 1500 1500
+    1500 1500 1500 1500 1504 1500 1500 1500 1500 1500 1500 1500 1500 1500 1500 1500
+    1500 1500 1500 1500 1500 1500 1500 1500 1500 1500 1500 1500 1500 1500 1500 1500
+    """
+  page = """
+    NOT CLEAR
+    Cells under the slope: 76 clear, 4 vegetation, 0 ground, 0 uncertain, 0 unsurveyed.
+
+    Job  Out    Side  East  North  Above  Growth  Leave  Area     Size  Do
+    1      1  1 left  0.75   2.25   3.00    8.00   3.75     1  3.5 x 2  cut
+    2      6  center  6.25   1.25   1.50    6.50   3.75     1    1 x 1  cut
+    """
+  flags = "--from 0.25,1.25 --to 7.75,1.25 --height 1505 --width 2.5 --slope 0 --splay 0 "
+    + "--join 1.5 --margin 1.25"
+  with_tool(() => expect_sheet(survey, flags, 1, page))
+}
+
+test "each kind of cell has jobs of its own, which say what to do" with scenarios {
+  survey = """
+    ncols 14
+    nrows 5
+    xllcorner 0
+    yllcorner 0
+    cellsize 2
+    NODATA_value -9999
+    1500 1500 1500 1500 1500 1500 1500 1506 1506 1506 1506 1500 1500 1500
+    1500 1500 1500 1500 1500 1500 1500 1506 1506 1506 1506 1500 1500 1500
+    1500 -9999 1507 1500 1500 1500 1509 1512 1506 1506 1511 1504 1500 1500
+    1500 -9999 1500 1500 1500 1500 1500 1506 1506 1506 1506 1500 1500 1500
+    1500 1500 1500 1500 1500 1500 1500 1506 1506 1506 1506 1500 1500 1500
+    """
+  page = """
+    NOT CLEAR
+    Cells under the slope: 26 clear, 2 vegetation, 10 ground, 2 uncertain, 2 unsurveyed.
+
+    Job  Out    Side   East  North  Above  Growth  Leave  Area   Size  Do
+    1      5  center   5.00   5.00   2.00    7.00   3.00     4  2 x 2  cut
+    2     15  center  15.00   5.00   7.00    6.00   3.00     8  4 x 2  cut and look
+    3     21  center  21.00   5.00   6.00    5.00   3.00     8  4 x 2  cut soon and look
+    4     15  2 left  15.00   7.00   1.00    0.00      -    40  8 x 6  report
+    5      3  center   3.00   5.00      ?       ?      -     8  2 x 4  survey
+    """
+  flags = "--from 0,5 --to 28,5 --height 1505 --width 6 --slope 0 --splay 0 --window 6"
+  with_tool(() => expect_sheet(survey, flags, 1, page))
+}
+
+test "Leave is the least of a job's cells', and never below 0" with scenarios {
+  survey = """
+    ncols 12
+    nrows 3
+    xllcorner 0
+    yllcorner 0
+    cellsize 2
+    NODATA_value -9999
+    1500.0 1500.5 1501.0 1501.5 1502.0 1502.5 1503.0 1503.5 1504.0 1504.5 1505 1505
+    1500.0 1510 1505 1501.5 1502.0 1502.5 1503.0 1507 1504.0 1504.5 1505 1509
+    1500.0 1500.5 1501.0 1501.5 1502.0 1502.5 1503.0 1503.5 1504.0 1504.5 1505 1505
+    """
+  page = """
+    NOT CLEAR
+    Cells under the slope: 7 clear, 3 vegetation, 1 ground, 1 uncertain, 0 unsurveyed.
+
+    Job  Out    Side   East  North  Above  Growth  Leave  Area   Size  Do
+    1      3  center   3.00   3.00   5.40    9.50   1.60     8  4 x 2  cut
+    2     15  center  15.00   3.00   2.40    3.50   0.00     4  2 x 2  cut
+    3     23  center  23.00   3.00   4.40    4.00      -     4  2 x 2  look
+    4     21  center  21.00   3.00   0.40    0.00      -     4  2 x 2  report
+    """
+  flags = "--from 0,3 --to 24,3 --height 1504.6 --width 2 --slope 0 --splay 0 --window 6 --join 0"
+  with_tool(() => expect_sheet(survey, flags, 1, page))
+}
+
+test "the sheet says when the approach leaves the survey" with scenarios {
+  survey = """
+    ncols 6
+    nrows 3
+    xllcorner 0
+    yllcorner 0
+    cellsize 2
+    NODATA_value -9999
+    1500 1500 1504 1500 1500 1500
+    1500 1500 1500 1500 1500 1500
+    1500 1500 1500 1500 1500 1500
+    """
+  page = """
+    NOT CLEAR
+    Cells under the slope: 18 clear, 0 vegetation, 0 ground, 0 uncertain, 0 unsurveyed.
+    The approach runs 3.00 m past the survey's east edge. That part is unsurveyed.
+
+    Job  Out    Side  East  North  Above  Growth  Leave  Area   Size  Do
+    1      5  2 left  5.00   5.00  -1.20    4.00   3.20     4  2 x 2  cut soon
+    """
+  flags = "--from 0,3 --to 15,3 --height 1505 --width 6 --slope 5 --splay 0"
+  with_tool(() => expect_sheet(survey, flags, 1, page))
+}
+
+test "with no jobs, there's no table or legend" with scenarios {
+  with_tool(() => {
+    expect run_jobs(saplings, "{eastward} --margin 0") == CommandResult {
+      stdout: "CLEAR\n"
+        + "Cells under the slope: 36 clear, 0 vegetation, 0 ground, 0 uncertain, 0 unsurveyed.\n",
+    }
+  })
+}
+
+test "--margin and --join are whole centimeters from 0 to 100 m" with scenarios {
+  with_tool(() => {
+    option = each("--margin", "--join")
+    expect run_jobs(saplings, "{eastward} {option} 100").exit_code == 0
+    result = run_jobs(saplings, "{eastward} {option} {each("100.01", "-0.01", "1.005")}")
+    expect (result.exit_code, result.stdout) == (2, "")
+    expect result.stderr.contains(option)
+  })
+}
+
+test "neither command takes the other's own options" with scenarios {
+  with_tool(() => {
+    command = each("jobs --cells", "obstacles --margin 2", "obstacles --join 2")
+    result = run_command("{command} tree.asc {row_of_three} --height 20")
+    expect (result.exit_code, result.stdout) == (2, "")
   })
 }

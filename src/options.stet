@@ -7,6 +7,7 @@ import ./units { Percent, centimeter }
 type Distance = Decimal(2) where 0 < it <= 100_000_000
 type Elevation = Decimal(2) where -500 <= it <= 9000
 type Roughness = Decimal(2) where 0 <= it <= 9500
+type Leeway = Decimal(2) where 0 <= it <= 100
 
 // Finds the growth that rises into an airstrip's approach path. SURVEY is an ESRI ASCII grid of
 // surface heights in meters, or - for standard input.
@@ -18,8 +19,10 @@ pub data Options {
 }
 
 pub type Command =
-  | obstacles(survey: cli.FileOrDash, Request)  // list what rises into the approach slope
-  | ground(survey: cli.FileOrDash)              // print the estimated bare ground, as a grid
+  | obstacles(survey: cli.FileOrDash, Request, Listing)  // list what rises into the approach slope
+  // list the work to do, for a party in the field
+  | jobs(survey: cli.FileOrDash, Request, Planning)
+  | ground(survey: cli.FileOrDash)  // print the estimated bare ground, as a grid
 
 pub data Request {
   from: Point,        // the middle of the slope's low edge, at the end of the strip
@@ -28,8 +31,19 @@ pub data Request {
   width: Distance,    // the width of its low edge
   slope: Percent,     // how fast it climbs
   splay: Percent,     // how fast each side spreads
-  cells: Bool,        // list every cell as CSV, in place of the report
 } where from != to, "--from and --to are the same point"
+
+pub data Listing {
+  cells: Bool,  // list every cell as CSV, in place of the report
+}
+
+pub data Planning {
+  margin: Leeway = 2,  // the growth expected before the next survey
+  join: Leeway = 2,    // cells this far apart, or less, are one job
+}
+
+pub Listing is cli.Cli
+pub Planning is cli.Cli { margin as "--margin METERS", join as "--join METERS" }
 
 pub Request is cli.Cli {
   from as "--from EAST,NORTH",

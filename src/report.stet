@@ -6,7 +6,7 @@ import ./units { centimeter }
 
 type Meters = Decimal(2)
 
-fn meters(cm: Int) -> Text { Meters.units(cm).text() }
+pub fn meters(cm: Int) -> Text { Meters.units(cm).text() }
 
 // How many of the cells under the slope have each status.
 fn count_cells(found: Findings) -> List<Int> {
@@ -22,7 +22,7 @@ fn count_cells(found: Findings) -> List<Int> {
   counts
 }
 
-spec fn true_verdict(found: Findings) -> [u8] {
+pub spec fn true_verdict(found: Findings) -> [u8] {
   if found.site.is_clear() { "CLEAR\n".bytes } else { "NOT CLEAR\n".bytes }
 }
 
@@ -52,19 +52,28 @@ fn span(found: Findings, first: Int, last: Int) -> Text {
   units.meters_text(((last - first + 1) * found.layout.cell).round_up(10 * centimeter))
 }
 
-const headings: List<Text> = [
+const patch_headings: List<Text> = [
   "Label", "Above", "Growth", "East", "North", "Out", "Side", "Cells", "Size", "Note",
 ]
 
-const legend = """
+const patch_legend = """
   Each line is a patch of touching cells, and gives the one that's farthest above the slope.
   Growth is its height over the estimated ground. Out and Side are measured from --from, looking
   toward --to. Size is east-west by north-south. All are in meters.
   """
 
-fn columns_of(found: Findings, patch: Patch) -> List<Text> {
-  claim result.size == headings.size, result[0] == patch.status.label
+// The columns that the report and the sheet of jobs both have.
+pub data Wording {
+  above: Text,
+  growth: Text,
+  east: Text,
+  north: Text,
+  out: Text,
+  side: Text,
+  size: Text,
+}
 
+pub fn Wording.new(found: Findings, patch: Patch) -> Wording {
   (x, y) = (patch.peak.column, patch.peak.row)
   (east, north) = (found.layout.center_east_cm(x), found.layout.center_north_cm(y))
   (out, side) = patch.peak.place(found)
@@ -74,18 +83,23 @@ fn columns_of(found: Findings, patch: Patch) -> List<Text> {
     (meters(patch.peak.above), meters(patch.peak.growth))
   }
 
-  [
-    patch.status.label,
+  Wording {
     above,
     growth,
-    meters(east),
-    meters(north),
-    "{out}",
-    if side == 0 { "center" } else if side > 0 { "{side} right" } else { "{-side} left" },
-    patch.cells.with_commas(),
-    "{span(found, patch.west, patch.east)} x {span(found, patch.north, patch.south)}",
-    patch.status.note,
-  ]
+    east: meters(east),
+    north: meters(north),
+    out: "{out}",
+    side: if side == 0 { "center" } else if side > 0 { "{side} right" } else { "{-side} left" },
+    size: "{span(found, patch.west, patch.east)} x {span(found, patch.north, patch.south)}",
+  }
+}
+
+fn columns_of(found: Findings, patch: Patch) -> List<Text> {
+  claim result.size == patch_headings.size, result[0] == patch.status.label
+
+  Wording { above, growth, east, north, out, side, size } = take Wording(found, patch)
+  cells = patch.cells.with_commas()
+  [patch.status.label, above, growth, east, north, out, side, cells, size, patch.status.note]
 }
 
 // The first and last columns are aligned left, and the others right. All of the cells are ASCII.
@@ -146,7 +160,7 @@ spec fn has_table(text: [u8], lines: [List<Text>]) -> Bool {
   }
 }
 
-fn page_of(take top: Text, lines: [List<Text>]) -> Text {
+pub fn page_of(take top: Text, headings: [Text], lines: [List<Text>], legend: Str) -> Text {
   claim top.bytes.is_prefix_of(result), has_table(result, lines)
 
   var widths = headings.map(heading => heading.size), out = top
@@ -175,5 +189,6 @@ pub fn text(found: Findings) -> Text {
 
   listed = patches.find(found)
   if listed.is_empty() { return verdict(found) }
-  page_of(verdict(found), parallel.map(listed, patch => columns_of(found, patch)))
+  lines = parallel.map(listed, patch => columns_of(found, patch))
+  page_of(verdict(found), patch_headings, lines, patch_legend)
 }
