@@ -1,6 +1,6 @@
 // Labels the cells under the approach that need work. The ground is only estimated near high cells.
 import parallel
-import ./approach { Slope }
+import ./approach { Headroom, Slope }
 import ./area { Area, add_part }
 import ./grid { Grid }
 import ./header { Layout }
@@ -23,7 +23,7 @@ pub table Status        | label: Str   | note: Str {
   unsurveyed            | "unsurveyed" | ""
 }
 
-// A high cell. The heights are in centimeters.
+// A surveyed cell. The heights are in centimeters.
 pub data Reading { surface: i32, ground: i32, limit: i32 } where ground <= surface
 
 pub fn Reading.above(self) -> Int { Int(@surface) - @limit }
@@ -37,9 +37,9 @@ fn Reading.needs_setting(self) -> Bool { @limit < @surface and @ground == @surfa
 // slope.
 data Setting { opened: Int, is_near_gap: Bool }
 
-// Labels a high cell. It's called ground only on good evidence, since nobody will go out to cut
+// Labels a surveyed cell. It's called ground only on good evidence, since nobody will go out to cut
 // what has that label.
-fn label(cell: Reading, setting: Setting?, roughness: Drop) -> Status {
+fn label(cell: Reading, setting: Setting?, roughness: Drop, headroom: Headroom) -> Status {
   require setting is not none or not cell.needs_setting()
   claim result is not :unsurveyed
   claim (result is :clear | :rising) == (cell.surface <= cell.limit)
@@ -51,7 +51,7 @@ fn label(cell: Reading, setting: Setting?, roughness: Drop) -> Status {
   }
 
   if cell.surface <= cell.limit {
-    return if cell.ground < cell.surface { :rising } else { :clear }
+    return if cell.growth() > 0 and cell.above() > -headroom { :rising } else { :clear }
   }
 
   if cell.ground <= cell.limit { return :growth }
@@ -86,10 +86,11 @@ spec fn site_of(survey: Grid, filter: Filter, slope: Slope) -> Site {
 
 spec fn Site.radius(self) -> Size { @filter.widest_radius(@survey.layout.cell) }
 
-// Whether a cell pierces the slope, or has growth that could.
+// Whether a cell pierces the slope, or is rising.
 spec fn Site.is_threat(self, x: Int, y: Int) -> Bool {
-  surface = @survey.at(x, y)
-  surface > @slope.ceiling(x, y) or surface > terrain.plain_ground(@survey, @filter, x, y)
+  (surface, limit) = (@survey.at(x, y), @slope.ceiling(x, y))
+  has_growth = surface > terrain.plain_ground(@survey, @filter, x, y)
+  surface > limit or (has_growth and limit - surface < @slope.approach.headroom)
 }
 
 // With no headroom, these are just the cells under the slope that aren't clear.
@@ -104,7 +105,7 @@ spec fn Site.has_reading(self, x: Int, y: Int, cell: Reading) -> Bool {
     and cell.ground == terrain.plain_ground(@survey, @filter, x, y)
 }
 
-// Whether a high cell has its own heights, and the status that they call for.
+// Whether a surveyed cell has its own heights, and the status that they call for.
 spec fn Site.is_fair(self, x: Int, y: Int, cell: Reading, status: Status) -> Bool {
   is_near_gap = model.is_near_gap(@survey, x, y, @radius())
   opened = model.opened(@survey, x, y, @radius())
@@ -112,8 +113,8 @@ spec fn Site.is_fair(self, x: Int, y: Int, cell: Reading, status: Status) -> Boo
   is_called_clear = status is :clear | :rising
   @has_reading(x, y, cell) and is_called_clear == (cell.surface <= cell.limit) and match status {
     :unsurveyed => false
-    :clear => cell.ground == cell.surface
-    :rising => cell.ground < cell.surface
+    :clear => not @is_threat(x, y)
+    :rising => @is_threat(x, y)
     :growth => cell.ground <= cell.limit
     :growth_on_high_ground => cell.limit < cell.ground < cell.surface
     :near_gap => cell.ground == cell.surface and is_near_gap
@@ -194,9 +195,11 @@ inline fn status_of(
   y: Int,
   widest: Widest?,
   filter: Filter,
+  headroom: Headroom,
   site: ProofOnly<Site>,
 ) -> Status {
   proved require site.has_reading(x, y, cell), filter == site.filter
+  proved require headroom == site.slope.approach.headroom
   proved require if widest is some(around) {
     around.of == site.survey and around.radius == site.radius()
   }
@@ -209,7 +212,7 @@ inline fn status_of(
     none
   }
 
-  label(cell, setting, filter.roughness)
+  label(cell, setting, filter.roughness, headroom)
 }
 
 data Labeled { runs: List<Run> = [], readings: List<Reading> = [] }
@@ -298,6 +301,7 @@ fn label_spans(
     Widest(survey, filter, coarse, bounds_of(bare))
   }
 
+  headroom = slope.approach.headroom
   var labeled = Labeled { readings }
   for i, span in spans {
     invariant labeled.is_for(spans[..i], site)
@@ -312,7 +316,8 @@ fn label_spans(
       }
 
       at = starts[i] + column - span.first
-      status = status_of(labeled.readings[at], column, span.row, widest, filter, proof_only(site))
+      cell = labeled.readings[at]
+      status = status_of(cell, column, span.row, widest, filter, headroom, proof_only(site))
       labeled.add(span, column, status, at, proof_only(site))
     }
   }

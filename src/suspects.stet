@@ -48,13 +48,19 @@ proof fn count_in_row(slope: Slope, span: Span, west: Size, east: Size) {
   }
 }
 
-// `under` counts all of the cells under the slope. The spans are in the order of the file.
+// `under` counts all of the cells under the slope. The spans are in the order of the file. With
+// headroom, `high` may have some clear cells too.
 pub type Suspects {
   pub readonly under: Size = 0,
   pub readonly high: List<Span> = [],
   pub readonly gaps: List<Span> = [],
 }
   claim none_is_empty(@high), none_is_empty(@gaps)
+
+// Whether it's right for a cell to be among the high ones this many times.
+spec fn is_right_count(times: Int, found: Outcome) -> Bool {
+  times == Int(found is :high) or (times == 1 and found is :clear)
+}
 
 // Whether a cell has been added once to the list that it belongs in, if it's been checked, and
 // otherwise to neither.
@@ -66,18 +72,23 @@ spec fn has_added(
   is_checked: Bool,
   found: Outcome,
 ) -> Bool {
-  times_in(after.high, x, y) - times_in(before.high, x, y) == Int(is_checked and found is :high)
+  times = times_in(after.high, x, y) - times_in(before.high, x, y)
+  (if is_checked { is_right_count(times, found) } else { times == 0 })
     and times_in(after.gaps, x, y) - times_in(before.gaps, x, y)
       == Int(is_checked and found is :unsurveyed)
 }
 
-// Whether these are just the high cells and the gaps of a survey, each once.
+// Whether these are the high cells and the gaps of a survey, each once.
 pub spec fn Suspects.are_those_of(self, survey: Surface, slope: Slope) -> Bool {
   every x: Int, y: Int {
-    times_in(@high, x, y) == Int(outcome(survey, slope, x, y) is :high)
+    is_right_count(times_in(@high, x, y), outcome(survey, slope, x, y))
       and times_in(@gaps, x, y) == Int(outcome(survey, slope, x, y) is :unsurveyed)
   }
 }
+
+// Rough land that's about the headroom below the slope needs no work, but would take a span for
+// every few cells. So with headroom, each high cell starts a run of this many.
+const shortest_run = 32
 
 // Holds each of some cells to the slope's height over it.
 fn Suspects.check_cells(edit self, slope: Slope, row: Size, first: Size, cells: [Cell]) {
@@ -87,16 +98,20 @@ fn Suspects.check_cells(edit self, slope: Slope, row: Size, first: Size, cells: 
     has_added(old self, self, x, y, y == row and first <= x < first + cells.size, found)
   }
 
-  var limits = slope.limits_from(first, row)
+  headroom = slope.approach.headroom
+  run = if headroom > 0 { shortest_run } else { 1 }
+  var limits = slope.limits_from(first, row), run_end = 0
   for i, cell in cells {
     invariant every n in 0..cells.size - i { limits.ahead(n) == slope.ceiling(first + i + n, row) }
 
     limit = limits.next()
     if cell == gap {
       add_cell(edit @gaps, row, first + i)
-    } else if cell > limit - slope.approach.headroom {
-      add_cell(edit @high, row, first + i)
+      continue
     }
+
+    if cell > limit - headroom { run_end = i + run }
+    if i < run_end { add_cell(edit @high, row, first + i) }
   }
 }
 
@@ -171,7 +186,7 @@ fn Suspects.new(layout: Layout, slope: Slope, first: Size, piece: Parsed) -> Sus
   found
 }
 
-// Whatever it has been given so far, it has found just the high cells and the gaps, each once.
+// Whatever it has been given so far, it has found the high cells and the gaps, each once.
 pub type Sieve {
   pub readonly layout: Layout,
   pub readonly slope: Slope,
@@ -215,7 +230,7 @@ pub fn Sieve.finish(take self) -> (Slope, Suspects, Grid) {
   claim @survey().is_whole(), result.0 == @slope, result.1.are_those_of(@survey(), @slope)
   claim result.2.layout == @survey().layout
   claim every x: Int, y: Int {
-    if outcome(@survey(), @slope, x, y) is :high {
+    if times_in(result.1.high, x, y) > 0 {
       result.2.surface().agrees_near(@survey(), x, y, @margin())
     }
   }

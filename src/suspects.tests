@@ -60,8 +60,19 @@ test "it finds each cell that isn't clear, and keeps all that are near one that'
     }
   }
 
-  expect (cells_of(found.high), cells_of(found.gaps), found.under) == (high, gaps, under)
-  for (x, y) in high {
+  // With headroom, it may also take surveyed cells that closely follow a high one under the slope.
+  (taken, is_high) = (cells_of(found.high), Set.of(high))
+  expect (taken.filter(cell => is_high.has(cell)), cells_of(found.gaps), found.under)
+    == (high, gaps, under)
+  var last_high = (0, -1)
+  for (x, y) in taken {
+    if is_high.has((x, y)) {
+      last_high = (x, y)
+    } else {
+      expect headroom > 0 and y == last_high.1 and x - last_high.0 < shortest_run
+      expect x < slope.columns_under(y).1 and survey.cells[y * layout.columns + x] != gap
+    }
+
     (first, end) = (max(x - margin, 0), min(x + margin + 1, layout.columns))
     for row in max(y - margin, 0)..min(y + margin + 1, layout.rows) {
       expect kept.cells(row, first, end) == survey.cells.chunk(row, layout.columns)[first..end]
