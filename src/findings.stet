@@ -455,6 +455,16 @@ fn label_in_tiles(
     every x in span.first..span.end { times_in(found.gaps, x, span.row) > 0 }
   }
 
+  // The same cells are threats in what was kept as in the whole survey.
+  prove every x: Int, y: Int {
+    if times_in(found.high, x, y) > 0 {
+      site_of(kept, filter, slope).is_threat(x, y) == site.is_threat(x, y)
+    }
+  } by {
+    steps = filter.steps_after(kept.layout.cell, 0)
+    model.ground_is_local(kept.surface(), site.survey, steps, site.radius(), x, y)
+  }
+
   runs = in_order(labeled, found.gaps, kept.layout)
   Findings {
     layout: kept.layout,

@@ -1,5 +1,6 @@
 // Joins the cells that need work into jobs, and says what to do at each.
-import ./findings { Findings, Run, Site, Status, times_run }
+import ./findings { Findings, Reading, Run, Site, Status, times_run }
+import ./heights { gap }
 import ./links
 import ./patches { Patch, patch_of }
 import ./terrain
@@ -9,10 +10,7 @@ import ./units { Length }
 const kinds: [Status; 3] = [:growth, :bare_ground, :unsurveyed]
 
 fn kind_of(status: Status) -> Status {
-  match status {
-    :clear | :bare_ground | :unsurveyed => status
-    :rising | :growth | :growth_on_high_ground | :ridge_or_brush | :near_gap => :growth
-  }
+  if status is :bare_ground | :unsurveyed { status } else { :growth }
 }
 
 // `patch` stands for all of its cells, and has its kind for a status. `leave` is how tall its
@@ -25,20 +23,37 @@ pub data Job {
   runs: ProofOnly<List<Run>>,
 }
 
+// How far the slope is above a cell's estimated ground.
+spec fn room_at(site: Site, x: Int, y: Int) -> Int {
+  site.slope.ceiling(x, y) - terrain.plain_ground(site.survey, site.filter, x, y)
+}
+
+// Whether a cell is vegetation or rising, going by its heights and not by its label.
+spec fn is_to_cut(site: Site, x: Int, y: Int) -> Bool {
+  site.survey.at(x, y) != gap and site.needs_work(x, y) and room_at(site, x, y) >= 0
+}
+
 // Rule 10, for one cell.
 spec fn Job.is_safe_at(self, site: Site, x: Int, y: Int) -> Bool {
   leave = @leave else return false
-  top = terrain.plain_ground(site.survey, site.filter, x, y) + leave
-  top <= site.slope.ceiling(x, y)
-    and (leave == 0 or top + site.slope.approach.headroom <= site.slope.ceiling(x, y))
+  room = room_at(site, x, y)
+  leave <= room and (leave == 0 or leave + site.slope.approach.headroom <= room)
 }
 
 spec fn Job.is_safe(self, site: Site) -> Bool {
   every run in @runs {
-    if run.status is :growth | :rising {
-      every x in run.span.first..run.span.end { @is_safe_at(site, x, run.span.row) }
+    every x in run.span.first..run.span.end {
+      if is_to_cut(site, x, run.span.row) { @is_safe_at(site, x, run.span.row) }
     }
   }
+}
+
+fn least_room(cells: [Reading]) -> Int {
+  claim every cell in cells { result <= cell.room() }
+
+  var least = cells[0].room()
+  for cell in cells { least = min(least, cell.room()) }
+  least
 }
 
 fn job_of(found: Findings, run: Run) -> Job {
@@ -48,9 +63,11 @@ fn job_of(found: Findings, run: Run) -> Job {
   kind = kind_of(run.status)
   can_cut = run.status is :growth | :rising
   leave: Size? = if can_cut and found.readings_of(run) is some(cells) {
-    var room = cells[0].room()
-    for cell in cells { room = min(room, cell.room()) }
-    max(room - found.slope.approach.headroom, 0)
+    prove every x in run.span.first..run.span.end {
+      0 <= cells[x - run.span.first].room() == room_at(found.site, x, run.span.row)
+    }
+
+    max(least_room(cells) - found.slope.approach.headroom, 0)
   } else {
     none
   }
@@ -86,6 +103,8 @@ fn jobs_of(found: Findings, runs: [Run], reach: Size) -> List<Job> {
   leaders = links.leaders(runs.map(run => run.span), reach)
   var jobs = List<Job>(), job_led_by = List<Size?>.filled(runs.size, none)
   for i, run in runs {
+    invariant every x: Int, y: Int { times_listed(jobs, x, y) == times_run(runs[..i], x, y) }
+
     if job_led_by[leaders[i]] is some(number) {
       jobs[number].absorb(job_of(found, run))
     } else {
@@ -109,7 +128,12 @@ pub fn find(found: Findings, join: Length) -> List<Job> {
 
   reach = max(join / found.layout.cell, 1)
   var jobs = List<Job>()
-  for kind in kinds {
+  for done, kind in kinds {
+    invariant every x: Int, y: Int {
+      times_listed(jobs, x, y)
+        == found.runs.count(run => kinds[..done].has(kind_of(run.status)) and run.span.has(x, y))
+    }
+
     jobs.append(jobs_of(found, found.runs.filter(run => kind_of(run.status) == kind), reach))
   }
 

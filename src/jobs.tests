@@ -1,6 +1,5 @@
 import random
 import ./approach { Approach, Point }
-import ./heights { gap }
 import ./plain
 import ./scenes { any_approach, any_filter, any_headroom, any_survey, findings_of, survey_of }
 import ./units { centimeter, meter }
