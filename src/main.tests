@@ -5,7 +5,7 @@ import server/scenarios { CommandResult, run_command, write_file }
 import ./approach { Point }
 import ./header { Layout }
 import ./plain
-import ./scenes { any_approach, any_filter, any_survey }
+import ./scenes { any_approach, any_filter, any_headroom, any_survey }
 import ./units { meter, meters_text }
 
 const top = "ncols 3\nnrows 1\nxllcorner 0\nyllcorner 0\ncellsize 1\nNODATA_value -9999\n"
@@ -127,6 +127,7 @@ test "the report lists each patch, with the vegetation first" with scenarios {
 
 const demo_survey: [u8] = embed "../demo/ridge.asc"
 const demo_report: [u8] = embed "../demo/ridge.txt"
+const demo_sheet: [u8] = embed "../demo/jobs.txt"
 
 test "the demo gives the report that's kept beside it" with scenarios {
   with_tool(() => {
@@ -135,6 +136,8 @@ test "the demo gives the report that's kept beside it" with scenarios {
     result =
       run_command("obstacles ridge.asc {line} --height 1520.5 --width 30 --slope 5 --splay 10")
     expect result == CommandResult { exit_code: 1, stdout: demo_report.utf8_lossy() }
+    expect run_command("jobs ridge.asc {line} --height 1520.5 --width 30 --slope 5 --splay 10")
+      == CommandResult { exit_code: 1, stdout: demo_sheet.utf8_lossy() }
   })
 }
 
@@ -561,5 +564,46 @@ test "neither command takes the other's own options" with scenarios {
     command = each("jobs --cells", "obstacles --margin 2", "obstacles --join 2")
     result = run_command("{command} tree.asc {row_of_three} --height 20")
     expect (result.exit_code, result.stdout) == (2, "")
+  })
+}
+
+test "any sheet begins as the report does, and has the plain version's jobs in order" (seed: u32)
+    with scenarios {
+  var rng = random.new(seed)
+  var survey = any_survey(edit rng, 16), filter = any_filter(edit rng)
+  filter.window += meter / 4
+  if plain.fill_of(survey.cells) is not none { survey.cells[0] = 10_000 }
+  plan = Approach { ..any_approach(edit rng, survey.layout), headroom: any_headroom(edit rng) }
+  join = rng.below(400)
+
+  layout = survey.layout
+  expected = plain.jobs(survey, filter, plan, join * centimeter).map(job => {
+    (out, _) = plan.locate(layout.center_east_cm(job.column), layout.center_north_cm(job.row))
+    kind = match job.action {
+      "report" => 1
+      "survey" => 2
+      else => 0
+    }
+
+    area = (job.cells * layout.cell * layout.cell).ceil_div(meter * meter)
+    (kind, out.round().to_int() else panic("it's small"), meters(job.leave, "-"), area, job.action)
+  })
+
+  with_tool(() => {
+    write_file("any.asc", file_of(survey))
+    common = "any.asc {options_of(filter, plan)}"
+    reported = run_command("obstacles {common}")
+    result = run_command("jobs {common} --margin {meters(plan.headroom)} --join {meters(join)}")
+    (head, rest) = result.stdout.trim_end().cut_text("\n\n")
+    expect (result.exit_code, head)
+      == (reported.exit_code, reported.stdout.trim_end().cut_text("\n\n").0)
+
+    lines = (rest else "no table").cut_text("\n\n").0.lines()
+    expect lines.size == 1 + expected.size
+    for i, (_, out, leave, area, action) in expected.sorted_by(job => (job.0, job.1)) {
+      cells = lines[i + 1].split_text("  ").filter(cell => cell != "").map(cell => cell.trim())
+      expect [0, 1, 7, 8, 10].map(at => cells[at]).join("|")
+        == "{i + 1}|{out}|{leave}|{area}|{action}"
+    }
   })
 }

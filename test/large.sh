@@ -21,6 +21,32 @@ test "$code" = 1
 grep -qF '98,400,000 clear, 1,600,000 vegetation, 0 ground, 0 uncertain, 0 unsurveyed' report
 test "$(grep -c '^vegetation .* 100,000  2 x 500$' report)" = 16
 
+# With a 2 m margin, the last four hedges are rising. Two hedges' nearest cells are 98.1 m apart.
+expect_jobs() {
+  code=0
+  survey | "$PROGRAM" jobs - --from 0,250 --to 2000,250 --height 1501 --width 500 \
+    --slope 0.5 --splay 0 --join "$1" > sheet || code=$?
+  test "$code" = 1 && test "$(grep -c '^[0-9]' sheet)" = "$2"
+}
+
+expect_jobs 98.09 20
+test "$(grep -c ' 1,000  2 x 500  cut$' sheet)" = 16
+test "$(grep -c ' 1,000  2 x 500  cut soon$' sheet)" = 4
+expect_jobs 98.1 1
+grep -q ' 0.00  20,000  1902 x 500  cut$' sheet
+
+# A million posts, on rough land where every other cell is within the margin.
+rough=$(awk 'BEGIN { for (x = 0; x < 20000; x++) printf "%s ", x % 100 ? 1500 + x % 2 / 10 : 1509 }')
+code=0
+{
+  header
+  yes "$rough" | head -n 5000
+} | "$PROGRAM" jobs - --from 0,250 --to 2000,250 --height 1502 --width 500 --slope 0 --splay 0 \
+  --join 100 > sheet || code=$?
+test "$code" = 1
+test "$(grep -c '^[0-9]' sheet)" = 1
+grep -q ' 10,000  1990.1 x 500  cut$' sheet
+
 survey | "$PROGRAM" ground - | uniq > ground
 {
   header
