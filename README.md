@@ -33,6 +33,57 @@ Each line is a patch of touching cells, with the place and heights of its worst 
 It exits with 0 if the approach is clear (or the ground was printed), 1 if it isn't, 2 for a bad
 option or survey, and 3 if the output couldn't be written.
 
+## A list of jobs
+`jobs` prints a sheet for a cutting party. It takes the options of `obstacles`, apart from `--cells`,
+and gives the same verdict, counts and exit code.
+
+    tmp/bareground jobs demo/ridge.asc --from 254020,9312060 --to 254295,9312060 \
+      --height 1520.5 --width 30 --slope 5 --splay 10
+
+```text
+NOT CLEAR
+Cells under the slope: 3,192 clear, 76 vegetation, 709 ground, 123 uncertain, 12 unsurveyed.
+
+Job  Out      Side       East       North  Above  Growth  Leave   Area     Size  Do
+1      3  11 right  254023.00  9312049.00   1.27    0.00      -    192  16 x 12  look
+2     41    7 left  254061.00  9312067.00   7.26    9.00   0.00     64    8 x 8  cut
+3     97  13 right  254117.00  9312047.00  12.50   15.82   1.22    128  12 x 12  cut
+4    131   19 left  254151.00  9312079.00   6.48   10.85   2.24     48    8 x 8  cut
+5    155   1 right  254175.00  9312059.00  -1.38    4.04   3.42     16    4 x 4  cut soon
+6    203  23 right  254223.00  9312037.00   9.30   13.40   1.89     64    8 x 8  cut
+7    245   3 right  254265.00  9312057.00   1.39    0.00      -    188  34 x 12  look
+8    247   33 left  254267.00  9312093.00  19.28   11.30      -     48    8 x 8  look
+9    251   41 left  254271.00  9312101.00   6.62    0.00      -     64   26 x 4  look
+10   245   39 left  254265.00  9312099.00   8.11    0.00      -  2,836  74 x 48  report
+11   175   13 left  254195.00  9312073.00      ?       ?      -     48    8 x 8  survey
+```
+
+It has two more options, each from 0 to 100 m, to the centimeter:
+
+| Option | Meaning |
+|-|-|
+| `--margin` (2) | The growth expected before the next survey. A clear cell is **rising** if it's above its estimated ground, and less than this far below the slope |
+| `--join` (2) | Cells of one kind are in one job if they touch, or their centers are at most this far apart both east-west and north-south. Links chain |
+
+The jobs have every cell that's rising or isn't clear. Growth comes first, which is vegetation,
+uncertain and rising cells, then ground, then unsurveyed, each in order of Out. A job is placed at
+its worst cell, the highest against the slope. Rising cells alone leave the verdict CLEAR.
+
+**Leave** is how tall growth may be left, from the estimated ground, so that each of the job's
+vegetation and rising cells has room to grow by the margin. At 0.00, cutting to the ground clears
+them today, but may not leave that much room. Leave says nothing about uncertain cells.
+
+| Do | The job has |
+|-|-|
+| cut | vegetation |
+| cut soon | rising cells, and no vegetation |
+| look, or … and look | uncertain cells |
+| report | ground that pierces the slope |
+| survey | unsurveyed cells |
+
+Brush that the filter keeps as ground is never seen as rising. Nor is a stand of trees that's wider
+than the window.
+
 ## What you give it
 The survey is an ESRI ASCII grid (.asc), with heights and coordinates in meters, or `-` to read one
 from standard input. Take the approach's measurements from the standard that applies to your strip.
@@ -50,7 +101,7 @@ A cell is under the slope if any part of it is, and is held to the slope's heigh
 corner. One that's exactly that high is clear.
 
 ## Bad surveys
-Both commands refuse a survey that seems to have been exported wrongly, but can't catch every one.
+All three commands refuse a survey that seems to have been exported wrongly, but can't catch every one.
 
 **Gaps that were filled with 0, -1 or -99.** A survey is refused if it has a height of 0 or less, a
 height above 100 m, and none between those, or if all of its heights are 0. The message gives the
@@ -91,12 +142,15 @@ that's in the page cache) takes:
 | Command | Time | Memory |
 |-|-|-|
 | `obstacles`, with or without `--cells`, where 1% of the cells aren't clear | 0.2 s | 80 MB |
+| `jobs`, with any `--join` | 0.25 s | 100 MB |
 | `ground` | 0.65 s, or 0.8 s into a file | 335 MB |
 
 - Heights are read fastest from a file, and when they all have the same number of decimal places,
   up to four. They're kept in little more than a byte each.
 - `obstacles` checks the slope as it reads. It keeps only the part of the survey that's near a cell
   that pierces it, and estimates the ground only there. So it costs more the more that isn't clear.
+- `jobs` does the same for each cell that's within the margin, so `--margin 100` takes 2 s and
+  600 MB. If 1% of the cells need work and nearly each is a job, it takes 3 to 4 s and 1.3 GB.
 - `ground` keeps the whole survey, so that it prints nothing for a damaged one.
 - The windows are vector code, in 16 bits wherever the land nearby spans under 655 m. Those with a
   radius over 32 cells are skipped wherever bounds from blocks of 8 by 8 cells show that they'd
@@ -113,21 +167,25 @@ the slope has been worked out from the options. They end before anything is prin
 
 | What | Where |
 |-|-|
-| Each cell under the slope that's too high or is a gap is found once, with its own place and heights. No other cell is | `Sieve`, `Findings` |
-| If there's such a cell, or the approach leaves the survey, the verdict is NOT CLEAR and the exit code is 1 | `Findings.is_clear`, `Slope`, `report.verdict`, `list_obstacles` |
-| `--cells` has one line for each of those cells, with its place, label and heights, and no others but its heading | `write_in_groups` |
+| Each cell under the slope that's too high or is a gap is found once, with its own place and heights. So is each rising cell, for `jobs`. No other cell is | `Sieve`, `Findings` |
+| If a cell under the slope is too high or is a gap, or the approach leaves the survey, the verdict is NOT CLEAR and the exit code is 1. Rising cells change neither | `Findings.is_clear`, `Slope`, `report.verdict`, `list_obstacles`, `list_jobs` |
+| `--cells` has one line for each cell that isn't clear, with its place, label and heights, and no others but its heading | `write_in_groups` |
 | Each of those cells is counted in a patch with its label, and the report has a line with each patch's label | `patches.find`, `report.text` |
+| Each cell that's rising or isn't clear is in exactly one job, and no other cell is in any | `jobs.find` |
+| Once a job's vegetation and rising cells are cut to its Leave, none pierces the slope. Unless Leave is 0, none does after growing by the margin | `jobs.find` |
 | The estimated ground is never above the surface | `Ground.new` |
 | The estimated ground is a plain model's (src/model.stet), to the centimeter, whatever shortcuts the fast code takes | `Ground.new` |
 | A cell that's too high is vegetation just if cutting it to the estimated ground would clear it. It's ground only if nothing was stripped from it, and no gap or edge is within half a window | `Findings` |
-| `obstacles` keeps only part of the survey, but gives the same ground and labels as all of it would | `Findings`, `Keeper` |
+| `obstacles` and `jobs` keep only part of the survey, but give the same ground and labels as all of it would | `Findings`, `Keeper` |
 | Every cell is a gap or a height from -500 to 9,000 m. The heights that are read by vector code are the file's, rounded up to a centimeter | `Parsed`, `Pattern.read` |
 | The check for filled gaps flags just the sets of heights that "Bad surveys" describes, and gives the lowest. It counts every cell of each piece that the survey is read in | `Lows`, `Parsed` |
 
 Nothing proves that the program doesn't panic. If it does, it exits with 101.
 
 **Checked on every run,** with a panic if it's false:
-- `obstacles` has held as many cells to the slope's outline as the header gives, before any verdict.
+- `obstacles` has no margin, so it lists no rising cell.
+- `obstacles` or `jobs` has held as many cells to the slope's outline as the header gives, before
+  any verdict.
 - It kept cells for as far around as the filter looks, and `ground` reads no row that it has freed.
 - The ground isn't above the surface. The proof doesn't rest on this check.
 
@@ -139,6 +197,8 @@ Nothing proves that the program doesn't panic. If it does, it exits with 101.
 - That the slope and the filter are those that the options describe.
 - That an approach which stays inside the survey isn't said to leave it, and how far one is said to.
 - Which cells make up a patch, and all of its line but the label, including Above, Cells and Note.
+- Which cells share a job, that Leave is no lower than it need be, and the rest of a job's numbers
+  and its Do. Also that the sheet has a line for each job, in order, which shows those and its Leave.
 - The counts under the verdict, and the order of the report's and the CSV's lines.
 - Turning the estimated ground into the grid that `ground` prints.
 - Printing any of the output, and exit codes 2 and 3.

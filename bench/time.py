@@ -28,8 +28,13 @@ def digest(command):
 
 survey, *programs = sys.argv[1:]
 obstacles = ["obstacles", survey, *APPROACH.split()]
-jobs = {"obstacles": obstacles, "--cells": obstacles + ["--cells"], "ground": ["ground", survey]}
-for name, arguments in jobs.items():
+commands = {
+    "obstacles": obstacles,
+    "--cells": obstacles + ["--cells"],
+    "jobs": ["jobs", *obstacles[1:]],
+    "ground": ["ground", survey],
+}
+for name, arguments in commands.items():
     answers = set()
     for program in programs:
         answer = digest([program, *arguments])
