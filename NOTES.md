@@ -1,11 +1,16 @@
 # Notes
 
 ## Open questions
-None.
+- **May `--min-area` leave off a small job that pierces the slope?** Its ticket says to leave small
+  jobs off the table, but doesn't name rule 2, which is SPEC.md's. One thin tree in the approach is a
+  small job, and a count wouldn't tell the party where it is. So the rule wins, and such a job stays.
+  None of the ticket's cases has one. If a count is enough, reword rule 2, and drop the exception
+  from `is_left_off` in src/sheet.stet.
 
 ## Rules that must always hold
 1. The estimated ground is never above the surveyed surface.
-2. Every cell that pierces the approach slope is reported, whatever its label.
+2. Every cell that pierces the approach slope is reported, whatever its label. So a job with a vegetation,
+   ground or uncertain cell is in the table of `jobs`, however small it is.
 3. A place that wasn't surveyed is never called clear, be it a gap in the grid or beyond its edge.
 4. Every height is the same, to the centimeter, as a plain version's.
 5. In a survey with no gaps, a ridge no steeper than the slope allowance isn't cut down.
@@ -22,6 +27,10 @@ None.
 11. `jobs` refuses the surveys that `obstacles` does, and gives the same verdict, counts and exit
     code. So a rising cell counts as clear.
 12. `obstacles` and `ground` spend no time or memory on what only `jobs` needs.
+13. Each job of the full sheet is either in the table, with the same number and values, or counted in
+    the line "Small jobs left off", and never both. `--min-area` doesn't change the verdict, the
+    counts or the exit code.
+14. Without `--min-area`, or with it at 0, the sheet is the full one, and the option doesn't slow it.
 
 ## Other rules
 - A survey is an ESRI ASCII grid, with everything in meters.
@@ -56,6 +65,10 @@ None.
 - `--join` is held to the exact distance between cells' centers, and not to East and North as they're
   printed. Area goes by the exact cell size too.
 - A `--margin` or `--join` that isn't a whole number of centimeters is refused, and not rounded.
-- A job's number has no commas.
+- A job's number has no commas. Both numbers in "Small jobs left off" have them.
+- A job is small if its Area, as it's printed and after joining, is less than `--min-area`. Small jobs
+  are left off the table, apart from those that rule 2 keeps.
+- The sheet's columns are as wide as the headings and the lines that stay need. If no job stays,
+  there's no table or legend.
 - Rows and columns count from 1, from the northwest corner. A cell's coordinates are its center's.
 - `ground` writes gaps as -9999, and doesn't fill them.
