@@ -145,6 +145,9 @@ pub fn find(found: Findings, join: Length) -> List<Job> {
   jobs
 }
 
+// Whether any of its cells is above the slope.
+pub fn Job.pierces_slope(self) -> Bool { @patch.peak.above > 0 }
+
 // What the party is to do there.
 pub fn Job.action(self) -> Text {
   if @patch.status is :bare_ground { return "report" }

@@ -64,14 +64,14 @@ fn list_obstacles(take sieve: Sieve, filter: Filter, as_cells: Bool) -> u8 {
 }
 
 // Prints the sheet of jobs, and returns the same exit code.
-fn list_jobs(take sieve: Sieve, filter: Filter, join: Length) -> u8 {
+fn list_jobs(take sieve: Sieve, filter: Filter, join: Length, min_area: Size) -> u8 {
   claim if succeeds {
     is_clear = Site { survey: sieve.survey(), filter, slope: sieve.slope }.is_clear()
     sieve.survey().is_whole() and result == if is_clear { 0 } else { exit_not_clear }
   }
 
   found = Findings(sieve, filter)
-  print(sheet.text(found, join))
+  print(sheet.text(found, join, min_area))
   if found.is_clear() { 0 } else { exit_not_clear }
 }
 
@@ -84,7 +84,7 @@ fn run(given: Options) -> u8 {
     :jobs(file, request, planning) => {
       plan = Approach { ..request.approach(), headroom: planning.margin.units }
       sieve = sift_survey(file, given.filter(), plan)
-      list_jobs(sieve, given.filter(), planning.join.units * centimeter)
+      list_jobs(sieve, given.filter(), planning.join.units * centimeter, planning.min_area)
     }
     :ground(file) => {
       ground_file.write(read_survey(file), given.filter(), print)

@@ -559,11 +559,13 @@ test "--margin and --join are whole centimeters from 0 to 100 m" with scenarios 
   })
 }
 
-test "neither command takes the other's own options" with scenarios {
+test "no command takes another's own options" with scenarios {
   with_tool(() => {
-    command = each("jobs --cells", "obstacles --margin 2", "obstacles --join 2")
+    command =
+      each("jobs --cells", "obstacles --margin 2", "obstacles --join 2", "obstacles --min-area 2")
     result = run_command("{command} tree.asc {row_of_three} --height 20")
     expect (result.exit_code, result.stdout) == (2, "")
+    expect run_command("ground tree.asc --min-area 2").exit_code == 2
   })
 }
 
@@ -606,4 +608,182 @@ test "any sheet begins as the report does, and has the plain version's jobs in o
         == "{i + 1}|{out}|{leave}|{area}|{action}"
     }
   })
+}
+
+test "small jobs are left off and counted, and the rest keep their numbers" with scenarios {
+  survey = """
+    ncols 20
+    nrows 4
+    xllcorner 0
+    yllcorner 0
+    cellsize 1
+    NODATA_value -9999
+    1500 1500 1504 1500 1500 1500 1500 1500 1500 1500 1500 -9999 -9999 -9999 1500 1500 1500 1500 -9999 -9999
+    1500 1500 1500 1500 1500 1500 1500 1509 1509 1509 1500 -9999 -9999 -9999 1500 1500 1500 1500 -9999 -9999
+    1500 1500 1500 1500 1500 1500 1500 1509 1509 1509 1500 1500 1500 1500 1504.5 1504.5 1504.5 1500 1500 1500
+    1500 -9999 -9999 1500 1500 1500 1500 1500 1500 1500 1500 1500 1500 1500 1504.5 1504.5 1504.5 1500 1500 1500
+    """
+  page = """
+    NOT CLEAR
+    Cells under the slope: 62 clear, 6 vegetation, 0 ground, 0 uncertain, 12 unsurveyed.
+    Small jobs left off: 3, with an Area of 7 in all.
+
+    Job  Out     Side   East  North  Above  Growth  Leave  Area   Size  Do
+    2      8   1 left   7.50   2.50   3.65    9.00   3.35     6  3 x 2  cut
+    3     15  1 right  14.50   1.50  -1.20    4.50   3.70     6  3 x 2  cut soon
+    5     12   2 left  11.50   3.50      ?       ?      -     6  3 x 2  survey
+    """
+  flags = "--from 0,2 --to 20,2 --height 1505 --width 4 --slope 5 --splay 0 --min-area 5"
+  with_tool(() => expect_sheet(survey, flags, 1, page))
+}
+
+test "--min-area goes by each Area as it's printed" with scenarios {
+  survey = """
+    ncols 24
+    nrows 4
+    xllcorner 0
+    yllcorner 0
+    cellsize 0.5
+    NODATA_value -9999
+    1500 -9999 1500 1500 1500 1500 1500 1500 1500 1500 1500 1500 1500 1500 1500 1500 1500 1500 1500 1500 1510 1510 1510 1500
+    1500 1500 1500 1500 1500 1500 1500 -9999 -9999 1500 1500 1500 1500 1500 1500 1500 1500 1500 1500 1500 1510 1510 1510 1500
+    1500 1500 1500 1500 1500 1500 1500 -9999 -9999 1500 1500 1500 1500 1500 1500 1500 1500 1500 1500 1500 1500 1500 1500 1500
+    1500 1500 1500 1500 1500 1500 1500 1500 1500 1500 1500 1500 1500 1500 -9999 -9999 -9999 -9999 -9999 1500 1500 1500 1500 1500
+    """
+  page = """
+    NOT CLEAR
+    Cells under the slope: 80 clear, 6 vegetation, 0 ground, 0 uncertain, 10 unsurveyed.
+    Small jobs left off: 2, with an Area of 2 in all.
+
+    Job  Out     Side   East  North  Above  Growth  Leave  Area       Size  Do
+    1     10   1 left  10.25   1.75   4.50   10.00   3.50     2    1.5 x 1  cut
+    4      7  1 right   7.25   0.25      ?       ?      -     2  2.5 x 0.5  survey
+    """
+  flags = "--from 0,1 --to 12,1 --height 1505 --width 2 --slope 5 --splay 0 --min-area 2"
+  with_tool(() => expect_sheet(survey, flags, 1, page))
+}
+
+const pinholes = """
+  ncols 14
+  nrows 3
+  xllcorner 0
+  yllcorner 0
+  cellsize 1
+  NODATA_value -9999
+  1500 1500 1500 1500 1500 1500 1500 1500 1500 1500 1511 1511 1500 1500
+  1500 1500 -9999 1500 -9999 1500 -9999 1500 1500 1500 1511 1511 1500 1500
+  1500 1500 1500 1500 1500 1500 1500 1500 1500 1500 1500 1500 1500 1500
+  """
+
+test "specks that join into a large enough job stay" with scenarios {
+  page = """
+    NOT CLEAR
+    Cells under the slope: 35 clear, 4 vegetation, 0 ground, 0 uncertain, 3 unsurveyed.
+
+    Job  Out    Side   East  North  Above  Growth  Leave  Area   Size  Do
+    1     11  1 left  10.50   2.50   5.50   11.00   3.50     4  2 x 2  cut
+    2      3  center   2.50   1.50      ?       ?      -     3  5 x 1  survey
+    """
+  flags = "--from 0,1.5 --to 14,1.5 --height 1505 --width 3 --slope 5 --splay 0 --min-area 3"
+  with_tool(() => expect_sheet(pinholes, flags, 1, page))
+}
+
+test "small jobs are counted after the lines about the survey's edges" with scenarios {
+  page = """
+    NOT CLEAR
+    Cells under the slope: 35 clear, 4 vegetation, 0 ground, 0 uncertain, 3 unsurveyed.
+    The approach runs 3.00 m past the survey's east edge. That part is unsurveyed.
+    Small jobs left off: 3, with an Area of 3 in all.
+
+    Job  Out    Side   East  North  Above  Growth  Leave  Area   Size  Do
+    1     11  1 left  10.50   2.50   5.50   11.00   3.50     4  2 x 2  cut
+    """
+  flags =
+    "--from 0,1.5 --to 17,1.5 --height 1505 --width 3 --slope 5 --splay 0 --join 0 --min-area 3"
+  with_tool(() => expect_sheet(pinholes, flags, 1, page))
+}
+
+test "with every job left off, there's no table or legend" with scenarios {
+  survey = """
+    ncols 12
+    nrows 3
+    xllcorner 0
+    yllcorner 0
+    cellsize 2
+    NODATA_value -9999
+    1500 1500 1500 1500 1500 1500 1500 1500 1500 1500 1500 1500
+    1500 1500 1500 1504.2 1500 1500 1500 1500 1500 1500 1500 1500
+    1500 1500 1500 1500 1500 1500 1500 1500 1500 1500 1500 1500
+    """
+  page = """
+    CLEAR
+    Cells under the slope: 36 clear, 0 vegetation, 0 ground, 0 uncertain, 0 unsurveyed.
+    Small jobs left off: 1, with an Area of 4 in all.
+    """
+  with_tool(() => {
+    expect run_jobs(survey, "{eastward} --min-area 5") == CommandResult { stdout: "{page}\n" }
+  })
+}
+
+test "the Area that's left off has commas" with scenarios {
+  survey = """
+    ncols 12
+    nrows 3
+    xllcorner 0
+    yllcorner 0
+    cellsize 20
+    NODATA_value -9999
+    1500 -9999 1500 1500 1500 1500 1500 1500 1500 1500 1500 1500
+    1500 1500 1500 1500 -9999 -9999 1500 1500 1500 -9999 -9999 1500
+    1500 1500 1500 1500 -9999 -9999 1500 1500 1500 1500 1500 1500
+    """
+  page = """
+    NOT CLEAR
+    Cells under the slope: 29 clear, 0 vegetation, 0 ground, 0 uncertain, 7 unsurveyed.
+    Small jobs left off: 2, with an Area of 1,200 in all.
+
+    Job  Out    Side   East  North  Above  Growth  Leave   Area     Size  Do
+    2     90  center  90.00  30.00      ?       ?      -  1,600  40 x 40  survey
+    """
+  flags = "--from 0,30 --to 240,30 --height 1505 --width 60 --slope 5 --splay 0 --min-area 1000"
+  with_tool(() => expect_sheet(survey, flags, 1, page))
+}
+
+test "--min-area is a whole number from 0 to 1,000,000" with scenarios {
+  flags = "--from 0,1.5 --to 14,1.5 --height 1505 --width 3 --slope 5 --splay 0"
+  with_tool(() => {
+    write_file("s.asc", "{pinholes}\n")
+    command = "jobs s.asc {flags}"
+    expect run_command("{command} --min-area 0") == run_command(command)
+    expect run_command("{command} --min-area 1000000").exit_code == 1
+    result = run_command("{command} --min-area={each("2.5", "1000001", "-1", "five", "")}")
+    expect (result.exit_code, result.stdout) == (2, "")
+    expect result.stderr.contains("--min-area")
+  })
+}
+
+test "a small job stays if it pierces the slope, whatever its label" with scenarios {
+  survey = """
+    ncols 12
+    nrows 3
+    xllcorner 0
+    yllcorner 0
+    cellsize 2
+    NODATA_value -9999
+    1500.0 1500.5 1501.0 1501.5 1502.0 1502.5 1503.0 1503.5 1504.0 1504.5 1505 1505
+    -9999 1504.61 1501.0 1501.5 1504.6 1502.5 1503.0 1503.5 1504.0 1504.5 1505 1509
+    1500.0 1500.5 1501.0 1501.5 1502.0 1502.5 1503.0 1503.5 1504.0 1504.5 1505 1505
+    """
+  page = """
+    NOT CLEAR
+    Cells under the slope: 8 clear, 1 vegetation, 1 ground, 1 uncertain, 1 unsurveyed.
+    Small jobs left off: 2, with an Area of 8 in all.
+
+    Job  Out    Side   East  North  Above  Growth  Leave  Area   Size  Do
+    1      3  center   3.00   3.00   0.01    4.11   2.10     4  2 x 2  cut
+    3     23  center  23.00   3.00   4.40    4.00      -     4  2 x 2  look
+    4     21  center  21.00   3.00   0.40    0.00      -     4  2 x 2  report
+    """
+  flags = "--from 0,3 --to 24,3 --height 1504.6 --width 2 --slope 0 --splay 0 --window 6"
+  with_tool(() => expect_sheet(survey, "{flags} --min-area {each(5, 1_000_000)}", 1, page))
 }

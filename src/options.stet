@@ -8,6 +8,7 @@ type Distance = Decimal(2) where 0 < it <= 100_000_000
 type Elevation = Decimal(2) where -500 <= it <= 9000
 type Roughness = Decimal(2) where 0 <= it <= 9500
 type Leeway = Decimal(2) where 0 <= it <= 100
+type SquareMeters = Int where 0 <= it <= 1_000_000
 
 // Finds the growth that rises into an airstrip's approach path. SURVEY is an ESRI ASCII grid of
 // surface heights in meters, or - for standard input.
@@ -38,12 +39,16 @@ pub data Listing {
 }
 
 pub data Planning {
-  margin: Leeway = 2,  // the growth expected before the next survey
-  join: Leeway = 2,    // cells this far apart, or less, are one job
+  margin: Leeway = 2,          // the growth expected before the next survey
+  join: Leeway = 2,            // cells this far apart, or less, are one job
+  min_area: SquareMeters = 0,  // leave smaller jobs off the table, unless they pierce the slope
 }
 
 pub Listing is cli.Cli
-pub Planning is cli.Cli { margin as "--margin METERS", join as "--join METERS" }
+
+pub Planning is cli.Cli {
+  margin as "--margin METERS", join as "--join METERS", min_area as "--min-area SQ_METERS"
+}
 
 pub Request is cli.Cli {
   from as "--from EAST,NORTH",

@@ -32,11 +32,40 @@ fn columns_of(found: Findings, number: Int, job: Job) -> List<Text> {
   ["{number}", out, side, east, north, above, growth, leave, area, size, job.action()]
 }
 
-pub fn text(found: Findings, join: Length) -> Text {
+// A small job stays if it pierces the slope, since rule 2 says that each such cell is reported.
+fn is_left_off(job: Job, cell: CellSize, min_area: Size) -> Bool {
+  not job.pierces_slope() and area_of(job.patch.cells, cell) < min_area
+}
+
+// `kept` has the positions, in the full list, of the jobs that stay in the table.
+data Shortlist { kept: List<Size> = [], left_off: Size = 0, area_left_off: Int = 0 }
+
+fn Shortlist.new(listed: [Job], cell: CellSize, min_area: Size) -> Shortlist {
+  var short = Shortlist {}
+  for i, job in listed {
+    if is_left_off(job, cell, min_area) {
+      short.left_off += 1
+      short.area_left_off += area_of(job.patch.cells, cell)
+    } else {
+      short.kept.push(i)
+    }
+  }
+
+  short
+}
+
+pub fn text(found: Findings, join: Length, min_area: Size) -> Text {
   claim report.true_verdict(found).is_prefix_of(result)
 
   listed = jobs.find(found, join)
-  if listed.is_empty() { return report.verdict(found) }
-  lines = parallel.filled_by(listed.size, i => columns_of(found, i + 1, listed[i]))
-  report.page_of(report.verdict(found), headings, lines, legend)
+  short = Shortlist(listed, found.layout.cell, min_area)
+  var top = report.verdict(found)
+  if short.left_off > 0 {
+    top.add("Small jobs left off: {short.left_off.with_commas()}, ")
+    top.add("with an Area of {short.area_left_off.with_commas()} in all.\n")
+  }
+
+  if short.kept.is_empty() { return top }
+  lines = parallel.map(short.kept, i => columns_of(found, i + 1, listed[i]))
+  report.page_of(top, headings, lines, legend)
 }
