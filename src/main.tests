@@ -4,8 +4,9 @@ import sim
 import server/scenarios { CommandResult, run_command, write_file }
 import ./approach { Point }
 import ./header { Layout }
+import ./heights { gap }
 import ./plain
-import ./scenes { any_approach, any_filter, any_headroom, any_survey }
+import ./scenes { any_approach, any_filter, any_headroom, any_survey, survey_of }
 import ./units { meter, meters_text }
 
 const top = "ncols 3\nnrows 1\nxllcorner 0\nyllcorner 0\ncellsize 1\nNODATA_value -9999\n"
@@ -603,7 +604,7 @@ test "any sheet begins as the report does, and has the plain version's jobs in o
     lines = (rest else "no table").cut_text("\n\n").0.lines()
     expect lines.size == 1 + expected.size
     for i, (_, out, leave, area, action) in expected.sorted_by(job => (job.0, job.1)) {
-      cells = lines[i + 1].split_text("  ").filter(cell => cell != "").map(cell => cell.trim())
+      cells = cells_of(lines[i + 1])
       expect [0, 1, 7, 8, 10].map(at => cells[at]).join("|")
         == "{i + 1}|{out}|{leave}|{area}|{action}"
     }
@@ -786,4 +787,61 @@ test "a small job stays if it pierces the slope, whatever its label" with scenar
     """
   flags = "--from 0,3 --to 24,3 --height 1504.6 --width 2 --slope 0 --splay 0 --window 6"
   with_tool(() => expect_sheet(survey, "{flags} --min-area {each(5, 1_000_000)}", 1, page))
+}
+
+fn cells_of(line: Str) -> List<Text> {
+  line.split_text("  ").filter(cell => cell != "").map(cell => Text(cell.trim()))
+}
+
+fn area_in(row: [Text]) -> Int { row[8].replace(",", "").to_int() else panic("it's an Area") }
+
+// Works out a shorter sheet from just the full one's text.
+fn plainly_shortened(full: Str, min_area: Int) -> Text {
+  [head, body, _] = full.split_text("\n\n").list() else return full
+  rows = body.lines().map(line => cells_of(line))
+  var kept: List<List<Text>> = [rows[0]], areas = List<Int>(), page = "{head}\n"
+  for row in rows[1..] {
+    is_left_off = area_in(row) < min_area and row[10] is "cut soon" | "survey"
+    if is_left_off { areas.push(area_in(row)) } else { kept.push(row) }
+  }
+
+  (count, total) = (areas.size.with_commas(), areas.sum().with_commas())
+  if areas.size > 0 {
+    page.add("Small jobs left off: {count}, with an Area of {total} in all.\n")
+  }
+
+  if kept.size == 1 { return page }
+  widths = List.filled_by(10, i => kept.map(row => row[i].size).max() else panic("it has rows"))
+  for row in kept {
+    page.add("\n{row[0].pad_end(widths[0])}")
+    for i in 1..10 { page.add("  {row[i].pad_start(widths[i])}") }
+    page.add("  {row[10]}")
+  }
+
+  "{page}\n\n{job_legend}\n"
+}
+
+test "each job of any full sheet is either in the shorter one or counted there" (seed: u32)
+    with scenarios {
+  var rng = random.new(seed)
+  specks = [1300, 1400, 1401, 1900, Int(gap), Int(gap)].filter(_ => rng.below(3) > 0) + [1300]
+  (cell, rarity) = ([meter / 2, meter, 1_234_567, 20 * meter][rng.below(4)], 2 + rng.below(12))
+
+  // The land itself may climb through the slope, at its far end.
+  climb = rng.below(30)
+  survey = survey_of(20, 12, cell, (x, _) => {
+    if rng.below(rarity) == 0 { specks[rng.below(specks.size)] } else { 1000 + climb * x }
+  })
+
+  (middle, end) = (meters_text(6 * cell), meters_text((19 + rng.below(3)) * cell))
+  command = "jobs any.asc --from 0,{middle} --to {end},{middle} --width {10 * cell / meter} "
+    + "--height 14 --slope 0 --splay 0 --window {3 * cell / meter} --join {rng.below(3)}"
+  min_area = (rng.below(5) * cell * cell).ceil_div(meter * meter) + rng.below(2)
+  with_tool(() => {
+    write_file("any.asc", file_of(survey))
+    full = run_command(command)
+    expect full.stderr == ""
+    expect run_command("{command} --min-area {min_area}")
+      == CommandResult { ..full, stdout: plainly_shortened(full.stdout, min_area) }
+  })
 }

@@ -47,6 +47,21 @@ test "$code" = 1
 test "$(grep -c '^[0-9]' sheet)" = 1
 grep -q ' 10,000  1990.1 x 500  cut$' sheet
 
+# 100,000 pinholes, and one post that's no larger than they are.
+level=$(echo "$row" | sed 's/1509/1500/g')
+holed=$(awk 'BEGIN { for (x = 0; x < 20000; x++) printf "%s ", x % 500 == 250 ? -9999 : 1500 }')
+code=0
+{
+  header
+  yes "$holed" | awk -v level="$level" '{ print; print level }' | head -n 4999
+  echo "$level" | sed 's/1500 $/1509/'
+} | "$PROGRAM" jobs - --from 0,250 --to 2000,250 --height 1505 --width 500 --slope 0 --splay 0 \
+  --join 0 --min-area 2 > sheet || code=$?
+test "$code" = 1
+grep -qxF 'Small jobs left off: 100,000, with an Area of 100,000 in all.' sheet
+test "$(grep -c '^[0-9]' sheet)" = 1
+grep -q '^1 .* 1  0.1 x 0.1  cut$' sheet
+
 survey | "$PROGRAM" ground - | uniq > ground
 {
   header
