@@ -3,6 +3,7 @@ import ./findings { Findings, Reading, Run, Site, Status, times_run }
 import ./heights { gap }
 import ./links
 import ./patches { Patch, patch_of }
+import ./spans { Span }
 import ./terrain
 import ./units { Length }
 
@@ -48,6 +49,20 @@ spec fn Job.is_safe(self, site: Site) -> Bool {
   }
 }
 
+// Whether one of a job's cells is above the slope, going by the survey and not by the job's peak.
+pub spec fn Job.has_obstacle(self, site: Site) -> Bool {
+  any run in @runs {
+    Span { row, first, end } = run.span
+    any x in first..end {
+      site.survey.at(x, row) != gap and site.survey.at(x, row) > site.slope.ceiling(x, row)
+    }
+  }
+}
+
+pub spec fn Job.shows_obstacles(self, site: Site) -> Bool {
+  @pierces_slope() or not @has_obstacle(site)
+}
+
 fn least_room(cells: [Reading]) -> Int {
   claim every cell in cells { result <= cell.room() }
 
@@ -58,7 +73,7 @@ fn least_room(cells: [Reading]) -> Int {
 
 fn job_of(found: Findings, run: Run) -> Job {
   proved require found.site.is_true(run, found.readings)
-  claim result.runs == [run], result.is_safe(found.site)
+  claim result.runs == [run], result.is_safe(found.site), result.shows_obstacles(found.site)
 
   kind = kind_of(run.status)
   can_cut = run.status is :growth | :rising
@@ -99,6 +114,7 @@ fn jobs_of(found: Findings, runs: [Run], reach: Size) -> List<Job> {
   proved require every run in runs { found.site.is_true(run, found.readings) }
   claim every x: Int, y: Int { times_listed(result, x, y) == times_run(runs, x, y) }
   claim every job in result { job.is_safe(found.site) }
+  claim every job in result { job.shows_obstacles(found.site) }
 
   leaders = links.leaders(runs.map(run => run.span), reach)
   var jobs = List<Job>(), job_led_by = List<Size?>.filled(runs.size, none)
@@ -119,12 +135,13 @@ fn jobs_of(found: Findings, runs: [Run], reach: Size) -> List<Job> {
 // Cells of one kind are joined if they touch, or their centers are at most `join` apart both ways.
 // The jobs of each kind are in the order that someone walking out from the strip would meet them.
 pub fn find(found: Findings, join: Length) -> List<Job> {
-  // Rules 9 and 10.
+  // Rules 9 and 10, and what the sheet needs for rule 2.
   claim every x: Int, y: Int {
     times_listed(result, x, y) == Int(found.site.needs_work(x, y))
   }
 
   claim every job in result { job.is_safe(found.site) }
+  claim every job in result { job.shows_obstacles(found.site) }
 
   reach = max(join / found.layout.cell, 1)
   var jobs = List<Job>()

@@ -154,7 +154,7 @@ fn add_line(edit out: Text, cells: [Text], widths: [Int]) {
 }
 
 // Whether a text has each of these lines of a table.
-spec fn has_table(text: [u8], lines: [List<Text>]) -> Bool {
+pub spec fn has_table(text: [u8], lines: [List<Text>]) -> Bool {
   any widths: List<Int>, at: Size {
     appears_at(text, lines.flat_map(line => line_of(line, widths)), at)
   }

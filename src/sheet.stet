@@ -40,7 +40,28 @@ fn is_left_off(job: Job, cell: CellSize, min_area: Size) -> Bool {
 // `kept` has the positions, in the full list, of the jobs that stay in the table.
 data Shortlist { kept: List<Size> = [], left_off: Size = 0, area_left_off: Int = 0 }
 
-fn Shortlist.new(listed: [Job], cell: CellSize, min_area: Size) -> Shortlist {
+fn Shortlist.new(found: Findings, listed: [Job], min_area: Size) -> Shortlist {
+  proved require every job in listed { job.shows_obstacles(found.site) }
+
+  // Rule 13: a job is kept once, in its place in the order, or else it's counted.
+  claim every i in result.kept { i < listed.size }
+  claim every k in 1..result.kept.size { result.kept[k - 1] < result.kept[k] }
+  claim every i, job in listed {
+    result.kept.has(i) != is_left_off(job, found.layout.cell, min_area)
+  }
+
+  claim result.kept.size + result.left_off == listed.size
+  claim result.area_left_off == listed.sum(job => {
+    cell = found.layout.cell
+    if is_left_off(job, cell, min_area) { area_of(job.patch.cells, cell) } else { 0 }
+  })
+
+  // Rule 2: no obstacle is hidden from the party.
+  claim every i, job in listed {
+    if job.has_obstacle(found.site) { result.kept.has(i) }
+  }
+
+  cell = found.layout.cell
   var short = Shortlist {}
   for i, job in listed {
     if is_left_off(job, cell, min_area) {
@@ -56,9 +77,14 @@ fn Shortlist.new(listed: [Job], cell: CellSize, min_area: Size) -> Shortlist {
 
 pub fn text(found: Findings, join: Length, min_area: Size) -> Text {
   claim report.true_verdict(found).is_prefix_of(result)
+  claim {
+    full = jobs.find(found, join)
+    kept = Shortlist(found, full, min_area).kept
+    kept.is_empty() or report.has_table(result, kept.map(i => columns_of(found, i + 1, full[i])))
+  }
 
   listed = jobs.find(found, join)
-  short = Shortlist(listed, found.layout.cell, min_area)
+  short = Shortlist(found, listed, min_area)
   var top = report.verdict(found)
   if short.left_off > 0 {
     top.add("Small jobs left off: {short.left_off.with_commas()}, ")
