@@ -58,7 +58,7 @@ Job  Out      Side       East       North  Above  Growth  Leave   Area     Size 
 11   175   13 left  254195.00  9312073.00      ?       ?      -     48    8 x 8  survey
 ```
 
-It has two more options, each from 0 to 100 m, to the centimeter:
+Two options decide what the jobs are. Each is from 0 to 100 m, to the centimeter:
 
 | Option | Meaning |
 |-|-|
@@ -83,6 +83,21 @@ them today, but may not leave that much room. Leave says nothing about uncertain
 
 Brush that the filter keeps as ground is never seen as rising. Nor is a stand of trees that's wider
 than the window.
+
+### A shorter sheet
+`--min-area` (0) is a whole number of square meters, from 0 to 1,000,000. A job is **small** if its
+Area, as it's printed and after joining, is less than that. Small jobs are left off the table, and
+counted in a line above it. On the demo, `--min-area 50` leaves off jobs 5 and 11:
+
+```text
+Small jobs left off: 2, with an Area of 64 in all.
+```
+
+**A job that pierces the slope stays, however small it is,** as jobs 4 and 8 do there, since one thin
+tree can block an approach. So only "cut soon" and "survey" jobs are ever left off.
+
+The jobs that stay keep their order and their numbers from the full sheet, so the numbers may skip.
+If none stays, there's no table. The verdict, the counts and the exit code don't change.
 
 ## What you give it
 The survey is an ESRI ASCII grid (.asc), with heights and coordinates in meters, or `-` to read one
@@ -142,7 +157,7 @@ that's in the page cache) takes:
 | Command | Time | Memory |
 |-|-|-|
 | `obstacles`, with or without `--cells`, where 1% of the cells aren't clear | 0.2 s | 80 MB |
-| `jobs`, with any `--join` | 0.25 s | 100 MB |
+| `jobs`, with any `--join` or `--min-area` | 0.25 s | 100 MB |
 | `ground` | 0.65 s, or 0.8 s into a file | 335 MB |
 
 - Heights are read fastest from a file, and when they all have the same number of decimal places,
@@ -173,6 +188,8 @@ the slope has been worked out from the options. They end before anything is prin
 | Each of those cells is counted in a patch with its label, and the report has a line with each patch's label | `patches.find`, `report.text` |
 | Each cell that's rising or isn't clear is in exactly one job, and no other cell is in any | `jobs.find` |
 | Once a job's vegetation and rising cells are cut to its Leave, none pierces the slope. Unless Leave is 0, none does after growing by the margin | `jobs.find` |
+| Each job either stays or is counted as left off, with its Area, and never both. The table has a line for each that stays, in order, with the number and values that it has on the full sheet | `Shortlist.new`, `sheet.text` |
+| A job with a cell that pierces the slope stays, whatever `--min-area` is | `jobs.find`, `Shortlist.new` |
 | The estimated ground is never above the surface | `Ground.new` |
 | The estimated ground is a plain model's (src/model.stet), to the centimeter, whatever shortcuts the fast code takes | `Ground.new` |
 | A cell that's too high is vegetation just if cutting it to the estimated ground would clear it. It's ground only if nothing was stripped from it, and no gap or edge is within half a window | `Findings` |
@@ -198,7 +215,10 @@ Nothing proves that the program doesn't panic. If it does, it exits with 101.
 - That an approach which stays inside the survey isn't said to leave it, and how far one is said to.
 - Which cells make up a patch, and all of its line but the label, including Above, Cells and Note.
 - Which cells share a job, that Leave is no lower than it need be, and the rest of a job's numbers
-  and its Do. Also that the sheet has a line for each job, in order, which shows those and its Leave.
+  and its Do. Also the jobs' order, and that a job's line shows those and its Leave.
+- That the jobs left off are just the small ones that don't pierce the slope, and none at
+  `--min-area 0`. Also that they have no line in the table, the line that counts them, and the
+  columns' widths.
 - The counts under the verdict, and the order of the report's and the CSV's lines.
 - Turning the estimated ground into the grid that `ground` prints.
 - Printing any of the output, and exit codes 2 and 3.
