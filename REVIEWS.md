@@ -47,3 +47,56 @@ The first three change only labels and the estimated ground, and the cells are s
 - **Should each line have to be one row?** With ncols and nrows swapped, the count is right and the
   cells are in the wrong places, so a blocked approach was CLEAR. The format allows other line
   breaks, so a check would refuse some good files.
+
+## 8 January 2027, after `jobs` and `--min-area`
+I read the code that the proofs don't reach, and ran the built program:
+- Against a reference of my own on about 47,000 random surveys of up to a million cells, from files
+  and pipes, varying every option. Each sheet's counts, table and exit code agreed, over 94,000 jobs.
+- On 24,000 surveys with options, heights and cell sizes at their limits. `jobs` panicked only with
+  cells 100 km wide or more, which no real survey has, so I don't count it. One case is a row of 33
+  such cells, all 1520, with `--from 0,1 --to 3300000,1 --width 1 --height 1505 --slope 1000 --splay 0`.
+- On ridges and knolls whose true ground I knew, with trees on them, and again once cut to Leave.
+- With odd numbers and options, CR LF, a link, a named pipe, its own ground, two surveys in one file,
+  300 MB of zero bytes, a full disk, and a file cut short, renamed over or written to during a run.
+- On 192 million cells, with `--margin`, `--join` and `--window` at their largest, and with nothing
+  clear. No run took over 6 s or 2.2 GB.
+
+### Bugs
+1. **A bare ridge that's within the allowance is cut down if trees stand beside it.** This is a 25%
+   ridge with no gaps. Its crest is bare, at 1,500 m, and a stand 16 by 17 m is on its east flank:
+
+       awk 'BEGIN { print "ncols 101\nnrows 101\nxllcorner 0\nyllcorner 0\ncellsize 1"
+         for (y = 0; y < 101; y++) for (x = 0; x < 101; x++) {
+           tree = x >= 51 && x <= 66 && y >= 42 && y <= 58
+           height = 1500 - (x > 50 ? x - 50 : 50 - x) / 4 + 15 * tree
+           printf "%.2f%s", height, (x < 100 ? " " : "\n") } }' > tmp/crest.asc
+       tmp/main jobs tmp/crest.asc --from 50.5,42 --to 50.5,59 --width 1 --height 1499 --slope 0 --splay 0
+
+   Only the crest is under that slope. By rule 5 in NOTES.md, and README.md's "Ridges up to this
+   steep are kept" (30%), its ground should be 1,500 m. It shouldn't be vegetation, since there's
+   nothing on it to cut. Without the trees, it's 17 uncertain cells with Growth 0.00, and "look".
+
+   The program puts its ground at 1,496 m, and gives 17 cells of vegetation with Growth 4.00,
+   Leave 1.00 and "cut". Likewise, the bare top of a 20% knoll, ringed by 10 m trees from 4 to 13 m
+   out, was lowered by 4.53 m. The cells are still reported, and the verdict is right. The steps under
+   "How it finds the ground" give the same 4 m, so those and rule 5 disagree.
+
+### For the owner to decide
+These follow from rules in README.md and NOTES.md. I tried them, and they could mislead someone.
+
+- **Should Leave allow for an estimated ground that's too low?** The sheet says to measure it "from
+  the ground", and a party can only use the real one. Put a stand 17 m square and 15 m tall astride
+  that ridge, under a level slope at 1,505 m. Leave is 7.00, where the crest has 5 m of room, or 3 m
+  with the margin. Cut to 7 m and surveyed again, it still pierces the slope by 2 m.
+- **Should `--min-area` leave off a tree that's about to pierce the slope?** Area counts only the tip
+  that's within the margin. On the benchmark valley, `--min-area 5` leaves off a tree 21 m tall that's
+  13 cm below the slope. A tree that exactly touches it gave CLEAR, one small job and no table.
+- **Should a job say that it has more than one obstacle?** Two trees 90 m apart, 15 and 14 m above the
+  slope, are one job if a rising hedge runs between them. Only the first one's place is given. And a
+  job that's 15 m above the slope today reads "cut soon and look", if that tree is on high ground.
+- **Should `jobs` list what's kept as ground, if it's within the margin?** A flat stand 5 m tall and
+  45 m across, 1 cm below the slope, gives CLEAR and no job.
+- **Should more filled gaps be refused?** Each of these rows is CLEAR, with exit code 0:
+  `-99 -99 -99`, where nothing was surveyed; `1500 255 1500`; and `1500 0 0 60 1500`, where one stray
+  low height turns the check off for the whole survey. So is a swapped header over a blocked approach,
+  if all of the heights are on one line, which is a limit that the owner has accepted.
