@@ -177,8 +177,8 @@ To time a build on that survey, or to compare several:
     python3 bench/time.py tmp/valley.asc tmp/bareground
 
 ## What's proved and what's tested
-**Proved,** for any run that finishes. The proofs start once the survey has been read into cells and
-the slope has been worked out from the options. They end before anything is printed.
+**Proved,** for any run that finishes. All but the last two start once the survey has been read into
+cells and the slope has been worked out from the options. All end before anything is printed.
 
 | What | Where |
 |-|-|
@@ -187,23 +187,27 @@ the slope has been worked out from the options. They end before anything is prin
 | `--cells` has one line for each cell that isn't clear, with its place, label and heights, and no others but its heading | `write_in_groups` |
 | Each of those cells is counted in a patch with its label, and the report has a line with each patch's label | `patches.find`, `report.text` |
 | Each cell that's rising or isn't clear is in exactly one job, and no other cell is in any | `jobs.find` |
-| Once a job's vegetation and rising cells are cut to its Leave, none pierces the slope. Unless Leave is 0, none does after growing by the margin | `jobs.find` |
+| Once a job's vegetation and rising cells are cut to its Leave, measured from the estimated ground, none pierces the slope. Unless Leave is 0, none does after growing by the margin | `jobs.find` |
 | Each job either stays or is counted as left off, with its Area, and never both. The table has a line for each that stays, in order, with the number and values that it has on the full sheet | `Shortlist.new`, `sheet.text` |
 | A job with a cell that pierces the slope stays, whatever `--min-area` is | `jobs.find`, `Shortlist.new` |
 | The estimated ground is never above the surface | `Ground.new` |
 | The estimated ground is a plain model's (src/model.stet), to the centimeter, whatever shortcuts the fast code takes | `Ground.new` |
-| A cell that's too high is vegetation just if cutting it to the estimated ground would clear it. It's ground only if nothing was stripped from it, and no gap or edge is within half a window | `Findings` |
+| A cell that's too high is vegetation exactly when cutting it to the estimated ground would clear it. It's ground only if nothing was stripped from it, and no gap or edge is within half a window | `Findings` |
 | `obstacles` and `jobs` keep only part of the survey, but give the same ground and labels as all of it would | `Findings`, `Keeper` |
 | Every cell is a gap or a height from -500 to 9,000 m. The heights that are read by vector code are the file's, rounded up to a centimeter | `Parsed`, `Pattern.read` |
-| The check for filled gaps flags just the sets of heights that "Bad surveys" describes, and gives the lowest. It counts every cell of each piece that the survey is read in | `Lows`, `Parsed` |
+| The check for filled gaps follows the rule under "Bad surveys" exactly, and gives the lowest height. A survey is read in pieces, and the check sees every cell of each piece that it's given | `Lows`, `Parsed` |
+
+Nothing proves that the estimated ground is near the real ground. On a ridge or a knoll, under trees
+or beside them, it can be several meters too low, even where the land is within the allowance. There
+a bare crest may be labeled vegetation, and **growth that's cut to Leave from the real ground may
+still pierce the slope.**
 
 Nothing proves that the program doesn't panic. If it does, it exits with 101.
 
 **Checked on every run,** with a panic if it's false:
 - `obstacles` has no margin, so it lists no rising cell.
-- `obstacles` or `jobs` has held as many cells to the slope's outline as the header gives, before
-  any verdict.
-- It kept cells for as far around as the filter looks, and `ground` reads no row that it has freed.
+- Before any verdict, `obstacles` or `jobs` has gone through as many cells as the header gives.
+- They keep cells for as far around as the filter looks, and `ground` reads no row that it has freed.
 - The ground isn't above the surface. The proof doesn't rest on this check.
 
 **Only tested:**
@@ -211,7 +215,8 @@ Nothing proves that the program doesn't panic. If it does, it exits with 101.
   of the cells, and refusing a file that's damaged, cut short or changed during the run, or whose
   ncols and nrows seem to be swapped.
 - That every piece reaches the check for filled gaps, and that a survey which it flags is refused.
-- That the slope and the filter are those that the options describe.
+- That the slope and the filter are those that the options describe. That includes which cells are
+  under the slope, its height over each, and the margin.
 - That an approach which stays inside the survey isn't said to leave it, and how far one is said to.
 - Which cells make up a patch, and all of its line but the label, including Above, Cells and Note.
 - Which cells share a job, that Leave is no lower than it need be, and the rest of a job's numbers
@@ -222,7 +227,7 @@ Nothing proves that the program doesn't panic. If it does, it exits with 101.
 - The counts under the verdict, and the order of the report's and the CSV's lines.
 - Turning the estimated ground into the grid that `ground` prints.
 - Printing any of the output, and exit codes 2 and 3.
-- In a survey with no gaps, land that's no steeper than the allowance is left as it is.
+- That a survey of bare land, with no gaps and nothing steeper than the allowance, is left as it is.
 
 Most of those tests compare the program with a plain version (src/plain.tests) on generated surveys.
 That shares no code with the model, so it checks the model too. test/plain.py compares the built
