@@ -100,3 +100,54 @@ These follow from rules in README.md and NOTES.md. I tried them, and they could 
   `-99 -99 -99`, where nothing was surveyed; `1500 255 1500`; and `1500 0 0 60 1500`, where one stray
   low height turns the check off for the whole survey. So is a swapped header over a blocked approach,
   if all of the heights are on one line, which is a limit that the owner has accepted.
+
+## 8 January 2027, a second look
+I looked where the last review didn't, and ran the built program:
+- On stands whose true ground I knew: on even hillsides, beside gaps, among low cells, and with
+  wider windows.
+- On about 1,600 random surveys, each turned, mirrored and moved along with its approach. Every cell
+  kept its label and heights, and every job its Above, Leave, Area and Do.
+- On about 2,600 files with bytes changed where the reader's pieces meet, from files and pipes. Each
+  was read exactly or rightly refused.
+- With a socket, a pipe that drips, non-blocking streams, a partly read standard input, odd file
+  names, UTF-16, decimal commas, signals and one core.
+- On up to 200 million cells: with up to half of them gaps, with 1 cm cells, on mountains, and in
+  strips as narrow as one cell. No run took over 10 s or 2.3 GB.
+
+### Bugs
+The last review's bug hasn't been fixed yet. This one goes the other way, and leaves trees uncut.
+
+1. **On a hillside, trees are labeled ground, though their stand is narrower than the window.** This
+   is an even 28% hillside with no gaps. A stand 30 m square is in the middle, 5 m above the land on
+   all four sides. The approach runs along the contour, over the stand's lower corner:
+
+       awk 'BEGIN { print "ncols 201\nnrows 201\nxllcorner 0\nyllcorner 0\ncellsize 1"
+         for (y = 0; y < 201; y++) for (x = 0; x < 201; x++) {
+           tree = x >= 80 && x < 110 && y >= 80 && y < 110
+           printf "%.2f%s", 1468 + (x + y) / 5 + 5 * tree, (x < 200 ? " " : "\n") } }' > tmp/hill.asc
+       tmp/main jobs tmp/hill.asc --from 40,80 --to 120,160 --width 26 --height 1504 --slope 0 --splay 0
+
+   Without the trees it's CLEAR, so cutting would clear it. The cells should be vegetation, as they
+   are when the land is level at 1,500 m, or at least uncertain. NOTES.md says that "doubt goes against
+   the label ground, since nobody will go out to cut that". README.md says that the filter "shaves off
+   whatever is narrower than the window" (40 m), and warns of this label only for a wider stand.
+
+   The program gives 210 cells of ground, and no vegetation or uncertain ones. The sheet's only job
+   has Above 4.80, Growth 0.00 and "report", so nobody is sent to cut or look. The cells are still
+   reported, and the verdict is right. With all of the stand above a slope, 431 of its 900 cells are
+   ground. Round stands, and a belt 60 by 30 m along a 25% hillside, were labeled ground in part too.
+
+### For the owner to decide
+These follow from rules in README.md and NOTES.md. I tried them, and they could mislead someone.
+Each is on level land, with 1 m cells.
+
+- **Should a few very low cells be able to make Leave taller than the tree?** Four cells that are 30 m
+  too low, as sinkholes or survey noise would be, make a 30 m square around a 12 m tree. The slope is
+  5 m up. The sheet says Growth 42.00 and Leave 33.00, where 3.00 is right, so a party would cut nothing.
+  README.md warns of low cells only near a corner, and of Leave only on a ridge or a knoll.
+- **Should a wider `--window` lose jobs?** README.md says only to make it wide enough. A stand 35 m
+  square and 5 m tall, 1 cm below the slope, is "cut soon" at 40 or 50. At 60 or 100 the sheet is CLEAR
+  with no job. A stand 70 m square and 13 m tall is a job at 80, and is gone at 130.
+- **Should a gap count toward a stand's width?** A belt of 20 m trees, 30 m wide, is all "cut" under a
+  slope 10 m up. With an unsurveyed river 11 m wide along it, none is: 20 m of it is "look", and the
+  far 10 m is ground. If it's 1 cm below the slope, it's "cut soon" alone, and no job by the river.
