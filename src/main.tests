@@ -845,3 +845,38 @@ test "each job of any full sheet is either in the shorter one or counted there" 
       == CommandResult { ..full, stdout: plainly_shortened(full.stdout, min_area) }
   })
 }
+
+test "among sinkholes, Trim says what to cut though Leave is above the tree" with scenarios {
+  survey = survey_of(13, 13, 5 * meter, (x, y) => {
+    if (x, y) == (6, 6) { 151_200 } else if x is 3 | 9 and y is 3 | 9 { 147_000 } else { 150_000 }
+  })
+
+  page = """
+    NOT CLEAR
+    Cells under the slope: 12 clear, 1 vegetation, 0 ground, 0 uncertain, 0 unsurveyed.
+
+    Job  Out    Side   East  North  Above  Growth  Leave  Trim  Area   Size  Do
+    1     33  center  32.50  32.50   7.00   42.00  33.00  9.00    25  5 x 5  cut
+    """
+  flags = "--from 0,32.5 --to 65,32.5 --height 1505 --width 5 --slope 0 --splay 0"
+  with_tool(() => expect_sheet(file_of(survey), flags, 1, page))
+}
+
+// A 25% ridge whose crest is in column 12, with 15 m trees in some columns.
+fn wooded_ridge(first: Int, last: Int) -> Text {
+  file_of(survey_of(25, 1, 4 * meter, (x, _) => {
+    150_000 - 100 * (x - 12).abs() + if first <= x <= last { 1500 } else { 0 }
+  }))
+}
+
+test "astride a ridge, Trim takes off more than Leave would" with scenarios {
+  page = """
+    NOT CLEAR
+    Cells under the slope: 20 clear, 5 vegetation, 0 ground, 0 uncertain, 0 unsurveyed.
+
+    Job  Out    Side   East  North  Above  Growth  Leave   Trim  Area    Size  Do
+    1     50  center  50.00   2.00  10.00   19.00   8.50  10.50    80  20 x 4  cut
+    """
+  flags = "--from 0,2 --to 100,2 --height 1505 --width 4 --slope 0 --splay 0 --margin 0.5"
+  with_tool(() => expect_sheet(wooded_ridge(10, 14), flags, 1, page))
+}
