@@ -880,3 +880,46 @@ test "astride a ridge, Trim takes off more than Leave would" with scenarios {
   flags = "--from 0,2 --to 100,2 --height 1505 --width 4 --slope 0 --splay 0 --margin 0.5"
   with_tool(() => expect_sheet(wooded_ridge(10, 14), flags, 1, page))
 }
+
+// A height from the line of a sheet's first job, in centimeters, if it has one.
+fn first_job_says(page: Str, heading: Str) -> Int? {
+  lines = (try page.split_text("\n\n").get(1)).lines()
+  column = try cells_of(lines[0]).find(heading)
+  cells_of(lines[1])[column].replace(".", "").to_int()
+}
+
+test "a party that follows the sheet leaves the margin, wherever the real ground is" (seed: u32)
+    with scenarios {
+  var rng = random.new(seed)
+  (steepness, pit, margin) = (rng.below(200), rng.below(3000), rng.below(300))
+  land = survey_of(13, 9, 4 * meter, (x, _) => {
+    150_000 - steepness * (x - 6).abs() - if rng.below(20) == 0 { pit } else { 0 }
+  })
+
+  var survey = copy land
+  for edit cell in survey.cells {
+    if rng.below(3) == 0 { cell += i32(rng.below(2000)) }
+  }
+
+  filter = Filter { window: 40 * meter, allowance: 30, roughness: 30 }
+  (from, to) = (Point { east: 0, north: 0 }, Point { east: 52 * meter, north: 0 })
+  plan = Approach { from, to, height: 150_300, slope: 5, half_width: 36 * meter, splay: 0 }
+  to_cut = plain.findings(survey, filter, Approach { ..plan, headroom: margin })
+    .filter(cell => cell.kind == "vegetation," or cell.kind == plain.rising)
+
+  // All of the growth is joined into the first job.
+  command = "jobs - {options_of(filter, plan)} --margin {meters(margin)} --join 100"
+  with_tool(() => {
+    page = run_command(command, input: file_of(survey)).stdout
+    for cell in to_cut {
+      at = cell.row * survey.layout.columns + cell.column
+      var height = Int(survey.cells[at])
+      if first_job_says(page, "Trim") is some(trim) { height -= trim }
+      if first_job_says(page, "Leave") is some(leave) {
+        height = min(height, land.cells[at] + leave)
+      }
+
+      expect height + margin <= cell.limit
+    }
+  })
+}
