@@ -24,6 +24,8 @@
    than `--margin` below the slope.
 10. Once a job's vegetation and rising cells stand no taller than its Leave above the estimated
     ground, none pierces the slope. Unless Leave is 0.00, none does after growing by the margin.
+    Once each has lost the job's Trim from its top, it's at least the margin below the slope,
+    wherever the real ground is.
 11. `jobs` refuses the surveys that `obstacles` does, and gives the same verdict, counts and exit
     code. So a rising cell counts as clear.
 12. `obstacles` and `ground` spend no time or memory on what only `jobs` needs.

@@ -44,18 +44,18 @@ and gives the same verdict, counts and exit code.
 NOT CLEAR
 Cells under the slope: 3,192 clear, 76 vegetation, 709 ground, 123 uncertain, 12 unsurveyed.
 
-Job  Out      Side       East       North  Above  Growth  Leave   Area     Size  Do
-1      3  11 right  254023.00  9312049.00   1.27    0.00      -    192  16 x 12  look
-2     41    7 left  254061.00  9312067.00   7.26    9.00   0.00     64    8 x 8  cut
-3     97  13 right  254117.00  9312047.00  12.50   15.82   1.22    128  12 x 12  cut
-4    131   19 left  254151.00  9312079.00   6.48   10.85   2.24     48    8 x 8  cut
-5    155   1 right  254175.00  9312059.00  -1.38    4.04   3.42     16    4 x 4  cut soon
-6    203  23 right  254223.00  9312037.00   9.30   13.40   1.89     64    8 x 8  cut
-7    245   3 right  254265.00  9312057.00   1.39    0.00      -    188  34 x 12  look
-8    247   33 left  254267.00  9312093.00  19.28   11.30      -     48    8 x 8  look
-9    251   41 left  254271.00  9312101.00   6.62    0.00      -     64   26 x 4  look
-10   245   39 left  254265.00  9312099.00   8.11    0.00      -  2,836  74 x 48  report
-11   175   13 left  254195.00  9312073.00      ?       ?      -     48    8 x 8  survey
+Job  Out      Side       East       North  Above  Growth  Leave   Trim   Area     Size  Do
+1      3  11 right  254023.00  9312049.00   1.27    0.00      -      -    192  16 x 12  look
+2     41    7 left  254061.00  9312067.00   7.26    9.00   0.00   9.26     64    8 x 8  cut
+3     97  13 right  254117.00  9312047.00  12.50   15.82   1.22  14.50    128  12 x 12  cut
+4    131   19 left  254151.00  9312079.00   6.48   10.85   2.24   8.48     48    8 x 8  cut
+5    155   1 right  254175.00  9312059.00  -1.38    4.04   3.42   0.62     16    4 x 4  cut soon
+6    203  23 right  254223.00  9312037.00   9.30   13.40   1.89  11.30     64    8 x 8  cut
+7    245   3 right  254265.00  9312057.00   1.39    0.00      -      -    188  34 x 12  look
+8    247   33 left  254267.00  9312093.00  19.28   11.30      -      -     48    8 x 8  look
+9    251   41 left  254271.00  9312101.00   6.62    0.00      -      -     64   26 x 4  look
+10   245   39 left  254265.00  9312099.00   8.11    0.00      -      -  2,836  74 x 48  report
+11   175   13 left  254195.00  9312073.00      ?       ?      -      -     48    8 x 8  survey
 ```
 
 Two options decide what the jobs are. Each is from 0 to 100 m, to the centimeter:
@@ -71,7 +71,12 @@ its worst cell, the highest against the slope. Rising cells alone leave the verd
 
 **Leave** is how tall growth may be left, from the estimated ground, so that each of the job's
 vegetation and rising cells has room to grow by the margin. At 0.00, cutting to the ground clears
-them today, but may not leave that much room. Leave says nothing about uncertain cells.
+them today, but may not leave that much room.
+
+**Trim** is the most that any of those cells must lose from its top to be the margin below the slope.
+The estimated ground can be too low, so cutting to Leave may not be enough: cut lower if need be, to
+take Trim off the worst growth. Trim may exceed Growth. Neither Leave nor Trim says anything about
+uncertain cells, and both are `-` if the job has nothing to cut.
 
 | Do | The job has |
 |-|-|
@@ -188,6 +193,7 @@ cells and the slope has been worked out from the options. All end before anythin
 | Each of those cells is counted in a patch with its label, and the report has a line with each patch's label | `patches.find`, `report.text` |
 | Each cell that's rising or isn't clear is in exactly one job, and no other cell is in any | `jobs.find` |
 | Once a job's vegetation and rising cells are cut to its Leave, measured from the estimated ground, none pierces the slope. Unless Leave is 0, none does after growing by the margin | `jobs.find` |
+| Once each of those cells has lost the job's Trim from its top, it's at least the margin below the slope, wherever the real ground is | `jobs.find` |
 | Each job either stays or is counted as left off, with its Area, and never both. The table has a line for each that stays, in order, with the number and values that it has on the full sheet | `Shortlist.new`, `sheet.text` |
 | A job with a cell that pierces the slope stays, whatever `--min-area` is | `jobs.find`, `Shortlist.new` |
 | The estimated ground is never above the surface | `Ground.new` |
@@ -200,7 +206,7 @@ cells and the slope has been worked out from the options. All end before anythin
 Nothing proves that the estimated ground is near the real ground. On a ridge or a knoll, under trees
 or beside them, it can be several meters too low, even where the land is within the allowance. There
 a bare crest may be labeled vegetation, and **growth that's cut to Leave from the real ground may
-still pierce the slope.**
+still pierce the slope.** Trim is measured from the surveyed top, so it holds there too.
 
 Nothing proves that the program doesn't panic. If it does, it exits with 101.
 
@@ -219,8 +225,8 @@ Nothing proves that the program doesn't panic. If it does, it exits with 101.
   under the slope, its height over each, and the margin.
 - That an approach which stays inside the survey isn't said to leave it, and how far one is said to.
 - Which cells make up a patch, and all of its line but the label, including Above, Cells and Note.
-- Which cells share a job, that Leave is no lower than it need be, and the rest of a job's numbers
-  and its Do. Also the jobs' order, and that a job's line shows those and its Leave.
+- Which cells share a job, that Leave is no lower and Trim no more than they need be, and the rest
+  of a job's numbers and its Do. Also the jobs' order, and that a job's line shows all of those.
 - That the jobs left off are just the small ones that don't pierce the slope, and none at
   `--min-area 0`. Also that they have no line in the table, the line that counts them, and the
   columns' widths.

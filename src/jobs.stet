@@ -14,11 +14,19 @@ fn kind_of(status: Status) -> Status {
   if status is :bare_ground | :unsurveyed { status } else { :growth }
 }
 
-// `patch` stands for all of its cells, and has its kind for a status. `leave` is how tall its
-// growth may be left, in centimeters, or none if there's nothing to cut.
+// How tall growth may be left above the estimated ground, and the most that any of it must lose
+// from its top, in centimeters. `trim` doesn't depend on the estimate, which can be far too low.
+pub data Cut { leave: Size, trim: Size }
+
+fn Cut.stricter(self, other: Cut) -> Cut {
+  Cut { leave: min(@leave, other.leave), trim: max(@trim, other.trim) }
+}
+
+// `patch` stands for all of its cells, and has its kind for a status. `cut` is none if it has no
+// vegetation or rising cell.
 pub data Job {
   patch: Patch,
-  leave: Size?,
+  cut: Cut?,
   has_vegetation: Bool,
   has_uncertain: Bool,
   runs: ProofOnly<List<Run>>,
@@ -36,9 +44,11 @@ spec fn is_to_cut(site: Site, x: Int, y: Int) -> Bool {
 
 // Rule 10, for one cell.
 spec fn Job.is_safe_at(self, site: Site, x: Int, y: Int) -> Bool {
-  leave = @leave else return false
-  room = room_at(site, x, y)
-  leave <= room and (leave == 0 or leave + site.slope.approach.headroom <= room)
+  Cut { leave, trim } = @cut else return false
+  (room, headroom) = (room_at(site, x, y), site.slope.approach.headroom)
+  leave <= room
+    and (leave == 0 or leave + headroom <= room)
+    and site.survey.at(x, y) - trim + headroom <= site.slope.ceiling(x, y)
 }
 
 spec fn Job.is_safe(self, site: Site) -> Bool {
@@ -77,19 +87,21 @@ fn job_of(found: Findings, run: Run) -> Job {
 
   kind = kind_of(run.status)
   can_cut = run.status is :growth | :rising
-  leave: Size? = if can_cut and found.readings_of(run) is some(cells) {
+  patch = patch_of(found, run)
+  cut: Cut? = if can_cut and found.readings_of(run) is some(cells) {
     prove every x in run.span.first..run.span.end {
       0 <= cells[x - run.span.first].room() == room_at(found.site, x, run.span.row)
     }
 
-    max(least_room(cells) - found.slope.approach.headroom, 0)
+    headroom = found.slope.approach.headroom
+    Cut { leave: max(least_room(cells) - headroom, 0), trim: patch.peak.above + headroom }
   } else {
     none
   }
 
   Job {
-    patch: Patch { ..patch_of(found, run), status: kind },
-    leave,
+    patch: Patch { ..patch, status: kind },
+    cut,
     has_vegetation: run.status is :growth,
     has_uncertain: kind is :growth and not can_cut,
     runs: proof_only([run]),
@@ -98,7 +110,7 @@ fn job_of(found: Findings, run: Run) -> Job {
 
 fn Job.absorb(edit self, other: Job) {
   @patch.absorb(other.patch)
-  if other.leave is some(height) { @leave = min(@leave else height, height) }
+  if other.cut is some(cut) { @cut = cut.stricter(@cut else cut) }
   @has_vegetation |= other.has_vegetation
   @has_uncertain |= other.has_uncertain
   @runs = proof_only(@runs + other.runs)
@@ -169,7 +181,7 @@ pub fn Job.pierces_slope(self) -> Bool { @patch.peak.above > 0 }
 pub fn Job.action(self) -> Text {
   if @patch.status is :bare_ground { return "report" }
   if @patch.status is :unsurveyed { return "survey" }
-  if @leave is none { return "look" }
+  if @cut is none { return "look" }
   cut = if @has_vegetation { "cut" } else { "cut soon" }
   if @has_uncertain { "{cut} and look" } else { cut }
 }

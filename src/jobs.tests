@@ -12,7 +12,8 @@ fn expect_plain_jobs(survey: plain.Survey, filter: terrain.Filter, plan: Approac
       row: peak.row,
       above: peak.above,
       growth: peak.growth,
-      leave: job.leave,
+      leave: job.cut?.leave,
+      trim: job.cut?.trim,
       cells,
       size: (east - west + 1, south - north + 1),
       action: job.action(),

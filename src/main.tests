@@ -368,6 +368,7 @@ test "one whose lines break in another way is read" with scenarios {
 
 const job_legend = """
   Each job is placed at its worst cell. Cut its growth down to Leave, measured from the ground.
+  The ground is an estimate, so cut lower if need be, to take Trim off the top of the worst growth.
   Out and Side are measured from --from, looking toward --to. Size is east-west by north-south.
   Area is in square meters, and the rest are in meters.
   """
@@ -413,12 +414,12 @@ test "the sheet lists growth by how far out it is, and then the gaps" with scena
     NOT CLEAR
     Cells under the slope: 32 clear, 3 vegetation, 0 ground, 0 uncertain, 1 unsurveyed.
 
-    Job  Out     Side   East  North  Above  Growth  Leave  Area   Size  Do
-    1      3  2 right   3.00   1.00  -1.10    4.00   3.10     4  2 x 2  cut soon
-    2      9   2 left   9.00   5.00   1.60    7.00   3.40     4  2 x 2  cut
-    3      9  2 right   9.00   1.00   3.60    9.00   3.40     4  2 x 2  cut
-    4     17   center  17.00   3.00   6.20   12.00   3.80     8  4 x 2  cut
-    5      1   2 left   1.00   5.00      ?       ?      -     4  2 x 2  survey
+    Job  Out     Side   East  North  Above  Growth  Leave  Trim  Area   Size  Do
+    1      3  2 right   3.00   1.00  -1.10    4.00   3.10  0.90     4  2 x 2  cut soon
+    2      9   2 left   9.00   5.00   1.60    7.00   3.40  3.60     4  2 x 2  cut
+    3      9  2 right   9.00   1.00   3.60    9.00   3.40  5.60     4  2 x 2  cut
+    4     17   center  17.00   3.00   6.20   12.00   3.80  8.20     8  4 x 2  cut
+    5      1   2 left   1.00   5.00      ?       ?      -     -     4  2 x 2  survey
     """
   with_tool(() => expect_sheet(survey, eastward, 1, page))
 }
@@ -428,9 +429,9 @@ test "rising cells alone leave the approach clear" with scenarios {
     CLEAR
     Cells under the slope: 36 clear, 0 vegetation, 0 ground, 0 uncertain, 0 unsurveyed.
 
-    Job  Out    Side   East  North  Above  Growth  Leave  Area   Size  Do
-    1      3  center   3.00   3.00   0.00    5.10   3.10     4  2 x 2  cut soon
-    2     15  center  15.00   3.00  -1.99    3.71   3.70     4  2 x 2  cut soon
+    Job  Out    Side   East  North  Above  Growth  Leave  Trim  Area   Size  Do
+    1      3  center   3.00   3.00   0.00    5.10   3.10  2.00     4  2 x 2  cut soon
+    2     15  center  15.00   3.00  -1.99    3.71   3.70  0.01     4  2 x 2  cut soon
     """
   with_tool(() => expect_sheet(saplings, eastward, 0, page))
 }
@@ -453,9 +454,9 @@ test "links chain, and a job's area is rounded up" with scenarios {
     NOT CLEAR
     Cells under the slope: 76 clear, 4 vegetation, 0 ground, 0 uncertain, 0 unsurveyed.
 
-    Job  Out    Side  East  North  Above  Growth  Leave  Area     Size  Do
-    1      1  1 left  0.75   2.25   3.00    8.00   3.75     1  3.5 x 2  cut
-    2      6  center  6.25   1.25   1.50    6.50   3.75     1    1 x 1  cut
+    Job  Out    Side  East  North  Above  Growth  Leave  Trim  Area     Size  Do
+    1      1  1 left  0.75   2.25   3.00    8.00   3.75  4.25     1  3.5 x 2  cut
+    2      6  center  6.25   1.25   1.50    6.50   3.75  2.75     1    1 x 1  cut
     """
   flags = "--from 0.25,1.25 --to 7.75,1.25 --height 1505 --width 2.5 --slope 0 --splay 0 "
     + "--join 1.5 --margin 1.25"
@@ -480,12 +481,12 @@ test "each kind of cell has jobs of its own, which say what to do" with scenario
     NOT CLEAR
     Cells under the slope: 26 clear, 2 vegetation, 10 ground, 2 uncertain, 2 unsurveyed.
 
-    Job  Out    Side   East  North  Above  Growth  Leave  Area   Size  Do
-    1      5  center   5.00   5.00   2.00    7.00   3.00     4  2 x 2  cut
-    2     15  center  15.00   5.00   7.00    6.00   3.00     8  4 x 2  cut and look
-    3     21  center  21.00   5.00   6.00    5.00   3.00     8  4 x 2  cut soon and look
-    4     15  2 left  15.00   7.00   1.00    0.00      -    40  8 x 6  report
-    5      3  center   3.00   5.00      ?       ?      -     8  2 x 4  survey
+    Job  Out    Side   East  North  Above  Growth  Leave  Trim  Area   Size  Do
+    1      5  center   5.00   5.00   2.00    7.00   3.00  4.00     4  2 x 2  cut
+    2     15  center  15.00   5.00   7.00    6.00   3.00  6.00     8  4 x 2  cut and look
+    3     21  center  21.00   5.00   6.00    5.00   3.00  1.00     8  4 x 2  cut soon and look
+    4     15  2 left  15.00   7.00   1.00    0.00      -     -    40  8 x 6  report
+    5      3  center   3.00   5.00      ?       ?      -     -     8  2 x 4  survey
     """
   flags = "--from 0,5 --to 28,5 --height 1505 --width 6 --slope 0 --splay 0 --window 6"
   with_tool(() => expect_sheet(survey, flags, 1, page))
@@ -507,11 +508,11 @@ test "Leave is the least of a job's cells', and never below 0" with scenarios {
     NOT CLEAR
     Cells under the slope: 7 clear, 3 vegetation, 1 ground, 1 uncertain, 0 unsurveyed.
 
-    Job  Out    Side   East  North  Above  Growth  Leave  Area   Size  Do
-    1      3  center   3.00   3.00   5.40    9.50   1.60     8  4 x 2  cut
-    2     15  center  15.00   3.00   2.40    3.50   0.00     4  2 x 2  cut
-    3     23  center  23.00   3.00   4.40    4.00      -     4  2 x 2  look
-    4     21  center  21.00   3.00   0.40    0.00      -     4  2 x 2  report
+    Job  Out    Side   East  North  Above  Growth  Leave  Trim  Area   Size  Do
+    1      3  center   3.00   3.00   5.40    9.50   1.60  7.40     8  4 x 2  cut
+    2     15  center  15.00   3.00   2.40    3.50   0.00  4.40     4  2 x 2  cut
+    3     23  center  23.00   3.00   4.40    4.00      -     -     4  2 x 2  look
+    4     21  center  21.00   3.00   0.40    0.00      -     -     4  2 x 2  report
     """
   flags = "--from 0,3 --to 24,3 --height 1504.6 --width 2 --slope 0 --splay 0 --window 6 --join 0"
   with_tool(() => expect_sheet(survey, flags, 1, page))
@@ -534,8 +535,8 @@ test "the sheet says when the approach leaves the survey" with scenarios {
     Cells under the slope: 18 clear, 0 vegetation, 0 ground, 0 uncertain, 0 unsurveyed.
     The approach runs 3.00 m past the survey's east edge. That part is unsurveyed.
 
-    Job  Out    Side  East  North  Above  Growth  Leave  Area   Size  Do
-    1      5  2 left  5.00   5.00  -1.20    4.00   3.20     4  2 x 2  cut soon
+    Job  Out    Side  East  North  Above  Growth  Leave  Trim  Area   Size  Do
+    1      5  2 left  5.00   5.00  -1.20    4.00   3.20  0.80     4  2 x 2  cut soon
     """
   flags = "--from 0,3 --to 15,3 --height 1505 --width 6 --slope 5 --splay 0"
   with_tool(() => expect_sheet(survey, flags, 1, page))
@@ -589,7 +590,8 @@ test "any sheet begins as the report does, and has the plain version's jobs in o
     }
 
     area = (job.cells * layout.cell * layout.cell).ceil_div(meter * meter)
-    (kind, out.round().to_int() else panic("it's small"), meters(job.leave, "-"), area, job.action)
+    cut = "{meters(job.leave, "-")}|{meters(job.trim, "-")}"
+    (kind, out.round().to_int() else panic("it's small"), cut, area, job.action)
   })
 
   with_tool(() => {
@@ -603,10 +605,10 @@ test "any sheet begins as the report does, and has the plain version's jobs in o
 
     lines = (rest else "no table").cut_text("\n\n").0.lines()
     expect lines.size == 1 + expected.size
-    for i, (_, out, leave, area, action) in expected.sorted_by(job => (job.0, job.1)) {
+    for i, (_, out, cut, area, action) in expected.sorted_by(job => (job.0, job.1)) {
       cells = cells_of(lines[i + 1])
-      expect [0, 1, 7, 8, 10].map(at => cells[at]).join("|")
-        == "{i + 1}|{out}|{leave}|{area}|{action}"
+      expect [0, 1, 7, 8, 9, 11].map(at => cells[at]).join("|")
+        == "{i + 1}|{out}|{cut}|{area}|{action}"
     }
   })
 }
@@ -629,10 +631,10 @@ test "small jobs are left off and counted, and the rest keep their numbers" with
     Cells under the slope: 62 clear, 6 vegetation, 0 ground, 0 uncertain, 12 unsurveyed.
     Small jobs left off: 3, with an Area of 7 in all.
 
-    Job  Out     Side   East  North  Above  Growth  Leave  Area   Size  Do
-    2      8   1 left   7.50   2.50   3.65    9.00   3.35     6  3 x 2  cut
-    3     15  1 right  14.50   1.50  -1.20    4.50   3.70     6  3 x 2  cut soon
-    5     12   2 left  11.50   3.50      ?       ?      -     6  3 x 2  survey
+    Job  Out     Side   East  North  Above  Growth  Leave  Trim  Area   Size  Do
+    2      8   1 left   7.50   2.50   3.65    9.00   3.35  5.65     6  3 x 2  cut
+    3     15  1 right  14.50   1.50  -1.20    4.50   3.70  0.80     6  3 x 2  cut soon
+    5     12   2 left  11.50   3.50      ?       ?      -     -     6  3 x 2  survey
     """
   flags = "--from 0,2 --to 20,2 --height 1505 --width 4 --slope 5 --splay 0 --min-area 5"
   with_tool(() => expect_sheet(survey, flags, 1, page))
@@ -656,9 +658,9 @@ test "--min-area goes by each Area as it's printed" with scenarios {
     Cells under the slope: 80 clear, 6 vegetation, 0 ground, 0 uncertain, 10 unsurveyed.
     Small jobs left off: 2, with an Area of 2 in all.
 
-    Job  Out     Side   East  North  Above  Growth  Leave  Area       Size  Do
-    1     10   1 left  10.25   1.75   4.50   10.00   3.50     2    1.5 x 1  cut
-    4      7  1 right   7.25   0.25      ?       ?      -     2  2.5 x 0.5  survey
+    Job  Out     Side   East  North  Above  Growth  Leave  Trim  Area       Size  Do
+    1     10   1 left  10.25   1.75   4.50   10.00   3.50  6.50     2    1.5 x 1  cut
+    4      7  1 right   7.25   0.25      ?       ?      -     -     2  2.5 x 0.5  survey
     """
   flags = "--from 0,1 --to 12,1 --height 1505 --width 2 --slope 5 --splay 0 --min-area 2"
   with_tool(() => expect_sheet(survey, flags, 1, page))
@@ -681,9 +683,9 @@ test "specks that join into a large enough job stay" with scenarios {
     NOT CLEAR
     Cells under the slope: 35 clear, 4 vegetation, 0 ground, 0 uncertain, 3 unsurveyed.
 
-    Job  Out    Side   East  North  Above  Growth  Leave  Area   Size  Do
-    1     11  1 left  10.50   2.50   5.50   11.00   3.50     4  2 x 2  cut
-    2      3  center   2.50   1.50      ?       ?      -     3  5 x 1  survey
+    Job  Out    Side   East  North  Above  Growth  Leave  Trim  Area   Size  Do
+    1     11  1 left  10.50   2.50   5.50   11.00   3.50  7.50     4  2 x 2  cut
+    2      3  center   2.50   1.50      ?       ?      -     -     3  5 x 1  survey
     """
   flags = "--from 0,1.5 --to 14,1.5 --height 1505 --width 3 --slope 5 --splay 0 --min-area 3"
   with_tool(() => expect_sheet(pinholes, flags, 1, page))
@@ -696,8 +698,8 @@ test "small jobs are counted after the lines about the survey's edges" with scen
     The approach runs 3.00 m past the survey's east edge. That part is unsurveyed.
     Small jobs left off: 3, with an Area of 3 in all.
 
-    Job  Out    Side   East  North  Above  Growth  Leave  Area   Size  Do
-    1     11  1 left  10.50   2.50   5.50   11.00   3.50     4  2 x 2  cut
+    Job  Out    Side   East  North  Above  Growth  Leave  Trim  Area   Size  Do
+    1     11  1 left  10.50   2.50   5.50   11.00   3.50  7.50     4  2 x 2  cut
     """
   flags =
     "--from 0,1.5 --to 17,1.5 --height 1505 --width 3 --slope 5 --splay 0 --join 0 --min-area 3"
@@ -743,8 +745,8 @@ test "the Area that's left off has commas" with scenarios {
     Cells under the slope: 29 clear, 0 vegetation, 0 ground, 0 uncertain, 7 unsurveyed.
     Small jobs left off: 2, with an Area of 1,200 in all.
 
-    Job  Out    Side   East  North  Above  Growth  Leave   Area     Size  Do
-    2     90  center  90.00  30.00      ?       ?      -  1,600  40 x 40  survey
+    Job  Out    Side   East  North  Above  Growth  Leave  Trim   Area     Size  Do
+    2     90  center  90.00  30.00      ?       ?      -     -  1,600  40 x 40  survey
     """
   flags = "--from 0,30 --to 240,30 --height 1505 --width 60 --slope 5 --splay 0 --min-area 1000"
   with_tool(() => expect_sheet(survey, flags, 1, page))
@@ -780,10 +782,10 @@ test "a small job stays if it pierces the slope, whatever its label" with scenar
     Cells under the slope: 8 clear, 1 vegetation, 1 ground, 1 uncertain, 1 unsurveyed.
     Small jobs left off: 2, with an Area of 8 in all.
 
-    Job  Out    Side   East  North  Above  Growth  Leave  Area   Size  Do
-    1      3  center   3.00   3.00   0.01    4.11   2.10     4  2 x 2  cut
-    3     23  center  23.00   3.00   4.40    4.00      -     4  2 x 2  look
-    4     21  center  21.00   3.00   0.40    0.00      -     4  2 x 2  report
+    Job  Out    Side   East  North  Above  Growth  Leave  Trim  Area   Size  Do
+    1      3  center   3.00   3.00   0.01    4.11   2.10  2.01     4  2 x 2  cut
+    3     23  center  23.00   3.00   4.40    4.00      -     -     4  2 x 2  look
+    4     21  center  21.00   3.00   0.40    0.00      -     -     4  2 x 2  report
     """
   flags = "--from 0,3 --to 24,3 --height 1504.6 --width 2 --slope 0 --splay 0 --window 6"
   with_tool(() => expect_sheet(survey, "{flags} --min-area {each(5, 1_000_000)}", 1, page))
@@ -793,7 +795,7 @@ fn cells_of(line: Str) -> List<Text> {
   line.split_text("  ").filter(cell => cell != "").map(cell => Text(cell.trim()))
 }
 
-fn area_in(row: [Text]) -> Int { row[8].replace(",", "").to_int() else panic("it's an Area") }
+fn area_in(row: [Text]) -> Int { row[9].replace(",", "").to_int() else panic("it's an Area") }
 
 // Works out a shorter sheet from just the full one's text.
 fn plainly_shortened(full: Str, min_area: Int) -> Text {
@@ -801,7 +803,7 @@ fn plainly_shortened(full: Str, min_area: Int) -> Text {
   rows = body.lines().map(line => cells_of(line))
   var kept: List<List<Text>> = [rows[0]], areas = List<Int>(), page = "{head}\n"
   for row in rows[1..] {
-    is_left_off = area_in(row) < min_area and row[10] is "cut soon" | "survey"
+    is_left_off = area_in(row) < min_area and row[11] is "cut soon" | "survey"
     if is_left_off { areas.push(area_in(row)) } else { kept.push(row) }
   }
 
@@ -811,11 +813,11 @@ fn plainly_shortened(full: Str, min_area: Int) -> Text {
   }
 
   if kept.size == 1 { return page }
-  widths = List.filled_by(10, i => kept.map(row => row[i].size).max() else panic("it has rows"))
+  widths = List.filled_by(11, i => kept.map(row => row[i].size).max() else panic("it has rows"))
   for row in kept {
     page.add("\n{row[0].pad_end(widths[0])}")
-    for i in 1..10 { page.add("  {row[i].pad_start(widths[i])}") }
-    page.add("  {row[10]}")
+    for i in 1..11 { page.add("  {row[i].pad_start(widths[i])}") }
+    page.add("  {row[11]}")
   }
 
   "{page}\n\n{job_legend}\n"

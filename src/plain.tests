@@ -223,6 +223,7 @@ pub data Job {
   above: Int,
   growth: Int,
   leave: Int?,
+  trim: Int?,
   cells: Int,
   size: (Int, Int),
   action: Text,
@@ -261,6 +262,7 @@ fn job_of(cells: [Finding], margin: Int) -> Job {
     above: (worst.surface else worst.limit) - worst.limit,
     growth: (worst.surface else 0) - (worst.ground else 0),
     leave: to_cut.map(cell => max(cell.limit - margin - (cell.ground else 0), 0)).min(),
+    trim: to_cut.map(cell => (cell.surface else 0) - (cell.limit - margin)).max(),
     cells: cells.size,
     size: (columns[cells.size - 1] - columns[0] + 1, rows[cells.size - 1] - rows[0] + 1),
     action: action_for(cells),

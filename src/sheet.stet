@@ -7,11 +7,12 @@ import ./report { Wording, meters }
 import ./units { Length, meter }
 
 const headings: List<Text> = [
-  "Job", "Out", "Side", "East", "North", "Above", "Growth", "Leave", "Area", "Size", "Do",
+  "Job", "Out", "Side", "East", "North", "Above", "Growth", "Leave", "Trim", "Area", "Size", "Do",
 ]
 
 const legend = """
   Each job is placed at its worst cell. Cut its growth down to Leave, measured from the ground.
+  The ground is an estimate, so cut lower if need be, to take Trim off the top of the worst growth.
   Out and Side are measured from --from, looking toward --to. Size is east-west by north-south.
   Area is in square meters, and the rest are in meters.
   """
@@ -27,9 +28,14 @@ expect area_of(1, units.farthest) == 10_000_000_000_000_000
 
 fn columns_of(found: Findings, number: Int, job: Job) -> List<Text> {
   Wording { above, growth, east, north, out, side, size } = take Wording(found, job.patch)
-  leave: Text = if job.leave is some(cm) { meters(cm) } else { "-" }
+  (leave, trim) = if job.cut is some(cut) {
+    (meters(cut.leave), meters(cut.trim))
+  } else {
+    (Text("-"), Text("-"))
+  }
+
   area = area_of(job.patch.cells, found.layout.cell).with_commas()
-  ["{number}", out, side, east, north, above, growth, leave, area, size, job.action()]
+  ["{number}", out, side, east, north, above, growth, leave, trim, area, size, job.action()]
 }
 
 // A small job stays if it pierces the slope, since rule 2 says that each such cell is reported.

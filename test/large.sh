@@ -33,7 +33,7 @@ expect_jobs 98.09 20
 test "$(grep -c ' 1,000  2 x 500  cut$' sheet)" = 16
 test "$(grep -c ' 1,000  2 x 500  cut soon$' sheet)" = 4
 expect_jobs 98.1 1
-grep -q ' 0.00  20,000  1902 x 500  cut$' sheet
+grep -q ' 0.00  9.51  20,000  1902 x 500  cut$' sheet
 
 # A million posts, on rough land where every other cell is within the margin.
 rough=$(awk 'BEGIN { for (x = 0; x < 20000; x++) printf "%s ", x % 100 ? 1500 + x % 2 / 10 : 1509 }')
