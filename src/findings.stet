@@ -86,6 +86,10 @@ spec fn site_of(survey: Grid, filter: Filter, slope: Slope) -> Site {
 
 spec fn Site.radius(self) -> Size { @filter.widest_radius(@survey.layout.cell) }
 
+spec fn Site.is_above_drop(self, x: Int, y: Int) -> Bool {
+  model.is_above_drop(@survey, x, y, @radius(), @filter.first_drop(@survey.layout.cell))
+}
+
 // Whether a cell pierces the slope, or is rising.
 spec fn Site.is_threat(self, x: Int, y: Int) -> Bool {
   (surface, limit) = (@survey.at(x, y), @slope.ceiling(x, y))
@@ -119,7 +123,8 @@ spec fn Site.is_fair(self, x: Int, y: Int, cell: Reading, status: Status) -> Boo
     :growth_on_high_ground => cell.limit < cell.ground < cell.surface
     :near_gap => cell.ground == cell.surface and is_near_gap
     :ridge_or_brush => cell.ground == cell.surface and not is_near_gap and not is_solid
-    :bare_ground => cell.ground == cell.surface and not is_near_gap and is_solid
+    :bare_ground =>
+      cell.ground == cell.surface and not is_near_gap and is_solid and not @is_above_drop(x, y)
   }
 }
 

@@ -1,5 +1,6 @@
 // The filter as README.md words it, one cell at a time and in centimeters. The vector code is
 // proved to give these heights. None of this is built, so it's as slow as it likes.
+import ./approach { Side }
 import ./fields { Field, field_of, is_greatest_near, same_near }
 import ./heights { gap }
 import ./surface { Surface }
@@ -52,6 +53,36 @@ pub spec fn is_near_gap(survey: Surface, column: Int, row: Int, radius: Int) -> 
   any y in row - radius..row + radius + 1 {
     any x in column - radius..column + radius + 1 { survey.at(x, y) == gap }
   }
+}
+
+// Whether a walk of `count` cells one way meets a sharp step, and the first such step goes down. A
+// step is sharp if its two heights differ by more than `allowed`.
+pub spec fn meets_drop(
+  survey: Surface,
+  x: Int,
+  y: Int,
+  way: Side,
+  count: Int,
+  allowed: Int,
+) -> Bool {
+  decreases max(count, 0)
+
+  if count <= 0 { return false }
+  (next_x, next_y) = match way {
+    :north => (x, y - 1)
+    :south => (x, y + 1)
+    :east => (x + 1, y)
+    :west => (x - 1, y)
+  }
+
+  fall = Int(survey.at(x, y)) - survey.at(next_x, next_y)
+  if fall.abs() > allowed { return fall > 0 }
+  meets_drop(survey, next_x, next_y, way, count - 1, allowed)
+}
+
+pub spec fn is_above_drop(survey: Surface, x: Int, y: Int, radius: Int, allowed: Int) -> Bool {
+  opaque
+  any way: Side { meets_drop(survey, x, y, way, radius, allowed) }
 }
 
 // Rule 1. The ground is never above the surface, and nor is it below the lowest height there is.

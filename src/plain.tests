@@ -110,6 +110,19 @@ pub fn near_gaps(survey: Survey, radius: Int) -> List<Bool> {
   })
 }
 
+// Whether the first sharp step to the north, south, east or west goes down. The cell is at least
+// `radius` from each edge.
+pub fn is_above_drop(survey: Survey, filter: Filter, radius: Int, at: Int) -> Bool {
+  rise = (filter.allowance.units * 1415 * survey.layout.cell).ceil_div(1_000_000_000_000)
+  [-survey.layout.columns, survey.layout.columns, 1, -1].any(stride => {
+    falls = List.filled_by(radius, k => {
+      Int(survey.cells[at + k * stride]) - survey.cells[at + (k + 1) * stride]
+    })
+
+    falls.first_where(fall => fall.abs() > filter.roughness + rise) is some(first) and first > 0
+  })
+}
+
 // The rest works in floats, so it takes two distances to be the same if they're this close.
 const hair = 0.000_000_001
 
@@ -205,7 +218,13 @@ pub fn findings(survey: Survey, filter: Filter, approach: Approach) -> List<Find
       (some(_), some(ground), _) if ground <= most => "vegetation,"
       (some(top), some(ground), _) if ground != top => "uncertain,growth on high ground"
       (some(_), _, _) if near[at] => "uncertain,near a gap or the edge"
-      (some(top), _, some(opened)) if opened > most or top - opened <= filter.roughness => "ground,"
+      (some(top), _, some(opened)) if opened > most or top - opened <= filter.roughness => {
+        if is_above_drop(survey, filter, bare.radius, at) {
+          "uncertain,above a sharp drop"
+        } else {
+          "ground,"
+        }
+      }
       (some(_), _, _) => "uncertain,a ridge or low brush"
       else => "unsurveyed,"
     }

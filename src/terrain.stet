@@ -82,6 +82,11 @@ fn Filter.steps(self, cell: CellSize) -> List<Step> {
   steps
 }
 
+// What the first step allows. A larger difference between two neighbors is sharp.
+pub spec fn Filter.first_drop(self, cell: CellSize) -> Int {
+  @steps_after(cell, 0).first()?.allowed_drop else 0
+}
+
 // The width and height of the areas that it's quickest to work on.
 pub fn tile_side(filter: Filter, layout: Layout) -> Size {
   max(512, 2 * filter.widest_radius(layout.cell))
