@@ -33,6 +33,7 @@
     the line "Small jobs left off", and never both. `--min-area` doesn't change the verdict, the
     counts or the exit code.
 14. Without `--min-area`, or with it at 0, the sheet is the full one, and the option doesn't slow it.
+15. A cell is never labeled ground if it's above a sharp drop, as README.md defines that.
 
 ## Other rules
 - A survey is an ESRI ASCII grid, with everything in meters.
@@ -63,7 +64,8 @@
 - The part of an approach that's beyond the survey is reported as a distance past each edge, and not
   as cells. With `--cells`, that and the verdict go to standard error.
 - A patch's cells have the same label and note, and touch at a side or a corner. Patches are listed
-  by label and note, and then with the highest above the slope first.
+  by label and note, and then with the highest above the slope first. Those above a sharp drop come
+  last among the uncertain ones.
 - `--join` is held to the exact distance between cells' centers, and not to East and North as they're
   printed. Area goes by the exact cell size too.
 - A `--margin` or `--join` that isn't a whole number of centimeters is refused, and not rounded.

@@ -137,19 +137,29 @@ line. A swap isn't seen in a file whose lines aren't its rows.
 |-|-|
 | vegetation | Cutting it down to the estimated ground would clear it |
 | ground | The ground itself seems to pierce the slope |
-| uncertain | Go and look. It's growth on ground that's too high as well, or a rise that only the allowance kept, or what looks like ground within half a window of a gap or the survey's edge |
+| uncertain | Go and look. It's growth on ground that's too high as well, or a rise that only the allowance kept, or what looks like ground within half a window of a gap or the survey's edge, or above a sharp drop |
 | unsurveyed | The survey has no height there, so the approach isn't clear |
 
+A step between two cells that share a side is **sharp** if their surveyed heights differ by more than
+the filter's first step allows, which is 0.73 m with the defaults and 1 m cells. From a cell that
+would be ground, the program looks north, south, east and west, as far as the largest window's radius.
+If the first sharp step in any of those directions goes down, the cell is **above a sharp drop**. It
+may be the top of a stand of trees on a hillside, which the windows don't strip.
+
 No filter option changes which cells are reported. But the labels are estimates from heights alone:
-- A stand of trees that's wider than the window is labeled ground, with no note.
+- The top of a bare bank is above a sharp drop too, and so is uncertain.
+- Growth with no sharp edge may still be labeled ground, with no note. So may the middle of a stand
+  that's wider than the window.
 - What looks like growth beside a gap or the survey's edge is labeled vegetation, though it may be a
   bare hillside. So is a hut, or a crest that's steeper than the allowance.
 - A very low cell is taken as a height, unless it's refused as a filled gap. Near a corner, one can
   pull the estimated ground down to it, so that bare land nearby is labeled as very tall vegetation.
 
 ## How it finds the ground
-It takes sliding minimums and then maximums over square windows, which shaves off whatever is
-narrower than the window. The radius goes 1, 2, 4… cells, up to the least that spans `--window`.
+It takes sliding minimums and then maximums over square windows, which on level land shaves off
+whatever is narrower than the window. On a hillside, it can leave a stand's lower side as it is.
+
+The radius goes 1, 2, 4… cells, up to the least that spans `--window`.
 Where a step leaves a cell lower than the last step did, by more than the roughness plus the
 allowance over the distance that the window's corners moved (1.415 times the radius's growth, with
 the rise rounded up to a centimeter), the ground becomes that lower height. Windows pass over gaps,
@@ -171,6 +181,8 @@ that's in the page cache) takes:
   that pierces it, and estimates the ground only there. So it costs more the more that isn't clear.
 - `jobs` does the same for each cell that's within the margin, so `--margin 100` takes 2 s and
   600 MB. If 1% of the cells need work and nearly each is a job, it takes 3 to 4 s and 1.3 GB.
+- Sharp drops are found in four sweeps, and not by looking out from each cell. Where rough grass
+  covers land that pierces the slope, they can split the report into many small patches.
 - `ground` keeps the whole survey, so that it prints nothing for a damaged one.
 - The windows are vector code, in 16 bits wherever the land nearby spans under 655 m. Those with a
   radius over 32 cells are skipped wherever bounds from blocks of 8 by 8 cells show that they'd
@@ -198,7 +210,7 @@ cells and the slope has been worked out from the options. All end before anythin
 | A job with a cell that pierces the slope stays, whatever `--min-area` is | `jobs.find`, `Shortlist.new` |
 | The estimated ground is never above the surface | `Ground.new` |
 | The estimated ground is a plain model's (src/model.stet), to the centimeter, whatever shortcuts the fast code takes | `Ground.new` |
-| A cell that's too high is vegetation exactly when cutting it to the estimated ground would clear it. It's ground only if nothing was stripped from it, and no gap or edge is within half a window | `Findings` |
+| A cell that's too high is vegetation exactly when cutting it to the estimated ground would clear it. It's ground only if nothing was stripped from it, no gap or edge is within half a window, and it isn't above a sharp drop. It has the note "above a sharp drop" only if it is, and would otherwise be ground | `Findings` |
 | `obstacles` and `jobs` keep only part of the survey, but give the same ground and labels as all of it would | `Findings`, `Keeper` |
 | Every cell is a gap or a height from -500 to 9,000 m. The heights that are read by vector code are the file's, rounded up to a centimeter | `Parsed`, `Pattern.read` |
 | The check for filled gaps follows the rule under "Bad surveys" exactly, and gives the lowest height. A survey is read in pieces, and the check sees every cell of each piece that it's given | `Lows`, `Parsed` |

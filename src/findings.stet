@@ -2,6 +2,7 @@
 import parallel
 import ./approach { Headroom, Slope }
 import ./area { Area, add_part }
+import ./drops { Drops }
 import ./grid { Grid }
 import ./header { Layout }
 import ./heights { gap }
@@ -20,6 +21,7 @@ pub table Status        | label: Str   | note: Str {
   growth_on_high_ground | "uncertain"  | "growth on high ground"
   ridge_or_brush        | "uncertain"  | "a ridge or low brush"
   near_gap              | "uncertain"  | "near a gap or the edge"
+  above_drop            | "uncertain"  | "above a sharp drop"
   unsurveyed            | "unsurveyed" | ""
 }
 
@@ -34,8 +36,8 @@ pub fn Reading.room(self) -> Int { Int(@limit) - @ground }
 fn Reading.needs_setting(self) -> Bool { @limit < @surface and @ground == @surface }
 
 // What the widest window shows around a cell. `opened` is what it leaves, with no allowance for
-// slope.
-data Setting { opened: Int, is_near_gap: Bool }
+// slope. A drop counts only where no gap is near.
+data Setting { opened: Int, is_near_gap: Bool, is_above_drop: Bool }
 
 // Labels a surveyed cell. It's called ground only on good evidence, since nobody will go out to cut
 // what has that label.
@@ -47,7 +49,10 @@ fn label(cell: Reading, setting: Setting?, roughness: Drop, headroom: Headroom) 
   // Vegetation is just what would be cleared by cutting it down to the estimated ground.
   claim (result is :growth) == (cell.ground <= cell.limit < cell.surface)
   claim if result is :bare_ground {
-    cell.ground == cell.surface and setting is some(around) and not around.is_near_gap
+    cell.ground == cell.surface
+      and setting is some(around)
+      and not around.is_near_gap
+      and not around.is_above_drop
   }
 
   if cell.surface <= cell.limit {
@@ -61,7 +66,10 @@ fn label(cell: Reading, setting: Setting?, roughness: Drop, headroom: Headroom) 
 
   // Only the slope allowance kept this cell above the slope, and it keeps low brush as well.
   is_raised = around.opened < cell.surface - roughness
-  if is_raised and around.opened <= cell.limit { :ridge_or_brush } else { :bare_ground }
+  if is_raised and around.opened <= cell.limit { return :ridge_or_brush }
+
+  // On a hillside, the windows leave the lower side of a stand of trees as it is.
+  if around.is_above_drop { :above_drop } else { :bare_ground }
 }
 
 // Cells side by side that have one status. Unless they're unsurveyed, their readings start at `at`
@@ -123,6 +131,8 @@ spec fn Site.is_fair(self, x: Int, y: Int, cell: Reading, status: Status) -> Boo
     :growth_on_high_ground => cell.limit < cell.ground < cell.surface
     :near_gap => cell.ground == cell.surface and is_near_gap
     :ridge_or_brush => cell.ground == cell.surface and not is_near_gap and not is_solid
+    :above_drop =>
+      cell.ground == cell.surface and not is_near_gap and is_solid and @is_above_drop(x, y)
     :bare_ground =>
       cell.ground == cell.surface and not is_near_gap and is_solid and not @is_above_drop(x, y)
   }
@@ -199,6 +209,7 @@ inline fn status_of(
   x: Int,
   y: Int,
   widest: Widest?,
+  sharp: Drops?,
   filter: Filter,
   headroom: Headroom,
   site: ProofOnly<Site>,
@@ -209,10 +220,18 @@ inline fn status_of(
     around.of == site.survey and around.radius == site.radius()
   }
 
+  proved require if sharp is some(found) {
+    found.of == site.survey
+      and found.search.radius == site.radius()
+      and found.search.allowed == filter.first_drop(site.survey.layout.cell)
+  }
+
   claim site.is_fair(x, y, cell, result)
 
   setting: Setting? = if cell.needs_setting() and widest is some(around) {
-    Setting { opened: around.height(x, y), is_near_gap: around.is_near_gap(x, y) }
+    is_near_gap = around.is_near_gap(x, y)
+    is_above_drop = not is_near_gap and (sharp else panic("it isn't near the edge")).is_above(x, y)
+    Setting { opened: around.height(x, y), is_near_gap, is_above_drop }
   } else {
     none
   }
@@ -306,6 +325,12 @@ fn label_spans(
     Widest(survey, filter, coarse, bounds_of(bare))
   }
 
+  sharp = if widest is some(around) {
+    drops.find(survey, filter.drop_search(survey.layout.cell), around.area)
+  } else {
+    none
+  }
+
   headroom = slope.approach.headroom
   var labeled = Labeled { readings }
   for i, span in spans {
@@ -322,7 +347,7 @@ fn label_spans(
 
       at = starts[i] + column - span.first
       cell = labeled.readings[at]
-      status = status_of(cell, column, span.row, widest, filter, headroom, proof_only(site))
+      status = status_of(cell, column, span.row, widest, sharp, filter, headroom, proof_only(site))
       labeled.add(span, column, status, at, proof_only(site))
     }
   }
@@ -409,7 +434,9 @@ proof fn kept_is_enough(site: Site, kept: Surface, run: Run, readings: [Reading]
     model.ground(kept, steps, x, y) == model.ground(whole, steps, x, y)
       and model.opened(kept, x, y, radius) == model.opened(whole, x, y, radius)
       and model.is_near_gap(kept, x, y, radius) == model.is_near_gap(whole, x, y, radius)
+      and Site { ..site, survey: kept }.is_above_drop(x, y) == site.is_above_drop(x, y)
   } by {
+    model.drop_is_local(kept, whole, x, y, radius, site.filter.first_drop(kept.layout.cell))
     model.ground_is_local(kept, whole, steps, radius, x, y)
     model.opened_is_local(kept, whole, x, y, radius)
   }

@@ -40,6 +40,8 @@ test "each kind of cell gets its label" {
   expect middle((x, y) => block(x, y, 5, 150)) == :ridge_or_brush
   expect middle((x, y) => 101 + block(x, y, 2, 900)) == :growth_on_high_ground
   expect middle((x, _) => if x == 8 { gap } else { 101 }) == :near_gap
+  expect middle((x, _) => if x >= 8 { 0 } else { 101 }) == :above_drop
+  expect middle((x, _) => if x >= 9 { 0 } else { 101 }) == :bare_ground
   expect middle((x, y) => block(x, y, 0, gap)) == :unsurveyed
 }
 

@@ -479,13 +479,13 @@ test "each kind of cell has jobs of its own, which say what to do" with scenario
     """
   page = """
     NOT CLEAR
-    Cells under the slope: 26 clear, 2 vegetation, 10 ground, 2 uncertain, 2 unsurveyed.
+    Cells under the slope: 26 clear, 2 vegetation, 6 ground, 6 uncertain, 2 unsurveyed.
 
     Job  Out    Side   East  North  Above  Growth  Leave  Trim  Area   Size  Do
     1      5  center   5.00   5.00   2.00    7.00   3.00  4.00     4  2 x 2  cut
-    2     15  center  15.00   5.00   7.00    6.00   3.00  6.00     8  4 x 2  cut and look
-    3     21  center  21.00   5.00   6.00    5.00   3.00  1.00     8  4 x 2  cut soon and look
-    4     15  2 left  15.00   7.00   1.00    0.00      -     -    40  8 x 6  report
+    2     15  center  15.00   5.00   7.00    6.00   3.00  6.00    16  4 x 6  cut and look
+    3     21  center  21.00   5.00   6.00    5.00   3.00  1.00    16  4 x 6  cut soon and look
+    4     17  2 left  17.00   7.00   1.00    0.00      -     -    24  4 x 6  report
     5      3  center   3.00   5.00      ?       ?      -     -     8  2 x 4  survey
     """
   flags = "--from 0,5 --to 28,5 --height 1505 --width 6 --slope 0 --splay 0 --window 6"
@@ -972,5 +972,22 @@ test "a cell is uncertain if the first sharp step within the radius goes down" w
   with_tool(() => {
     result = run_command("obstacles - {flags} --cells", input: file_of(survey))
     expect (result.exit_code, result.stdout) == (1, "{csv_heading}{lines}\n")
+  })
+}
+
+test "patches above a sharp drop come last among the uncertain ones" with scenarios {
+  heights = [1000, 1000, 1900, 1900, 1900, 1900, 1900, 2900, 1900, 1900, Int(gap)]
+  survey = survey_of(heights.size, 3, meter, (x, _) => heights[x])
+  flags = "--from 0,1.5 --to 11,1.5 --height 11 --width 1 --slope 5 --splay 0 --window 3"
+  with_tool(() => {
+    lines = run_command("obstacles - {flags}", input: file_of(survey)).stdout.lines()
+    expect lines[4..10].map(line => cells_of(line).get(9) else cells_of(line)[0]) == [
+      "ground",
+      "ground",
+      "growth on high ground",
+      "near a gap or the edge",
+      "above a sharp drop",
+      "unsurveyed",
+    ]
   })
 }

@@ -55,6 +55,15 @@ pub spec fn is_near_gap(survey: Surface, column: Int, row: Int, radius: Int) -> 
   }
 }
 
+spec fn neighbor(x: Int, y: Int, way: Side) -> (Int, Int) {
+  match way {
+    :north => (x, y - 1)
+    :south => (x, y + 1)
+    :east => (x + 1, y)
+    :west => (x - 1, y)
+  }
+}
+
 // Whether a walk of `count` cells one way meets a sharp step, and the first such step goes down. A
 // step is sharp if its two heights differ by more than `allowed`.
 pub spec fn meets_drop(
@@ -68,13 +77,7 @@ pub spec fn meets_drop(
   decreases max(count, 0)
 
   if count <= 0 { return false }
-  (next_x, next_y) = match way {
-    :north => (x, y - 1)
-    :south => (x, y + 1)
-    :east => (x + 1, y)
-    :west => (x - 1, y)
-  }
-
+  (next_x, next_y) = neighbor(x, y, way)
   fall = Int(survey.at(x, y)) - survey.at(next_x, next_y)
   if fall.abs() > allowed { return fall > 0 }
   meets_drop(survey, next_x, next_y, way, count - 1, allowed)
@@ -113,6 +116,33 @@ pub proof fn opened_is_local(a: Surface, b: Surface, column: Int, row: Int, radi
   }
 
   same_near(minimums(a, radius), minimums(b, radius), column, row, radius)
+}
+
+pub proof fn drop_is_local(a: Surface, b: Surface, x: Int, y: Int, radius: Size, allowed: Int) {
+  require a.agrees_near(b, x, y, radius)
+  claim is_above_drop(a, x, y, radius, allowed) == is_above_drop(b, x, y, radius, allowed)
+
+  prove every way: Side {
+    meets_drop(a, x, y, way, radius, allowed) == meets_drop(b, x, y, way, radius, allowed)
+  } by {
+    walk_is_local(a, b, x, y, way, radius, allowed)
+  }
+}
+
+proof fn walk_is_local(
+  a: Surface,
+  b: Surface,
+  x: Int,
+  y: Int,
+  way: Side,
+  count: Size,
+  allowed: Int,
+) {
+  require a.agrees_near(b, x, y, count)
+  claim meets_drop(a, x, y, way, count, allowed) == meets_drop(b, x, y, way, count, allowed)
+
+  (next_x, next_y) = neighbor(x, y, way)
+  if count > 0 { walk_is_local(a, b, next_x, next_y, way, count - 1, allowed) }
 }
 
 pub proof fn ground_is_local(a: Surface, b: Surface, steps: [Step], radius: Size, x: Int, y: Int) {

@@ -9,6 +9,7 @@
 // change few, and wide_steps.stet takes them only where they might.
 import ./area { Area }
 import ./bounds { fits_in }
+import ./drops { Search }
 import ./fields { is_greatest_near }
 import ./grid { Grid }
 import ./header { CellSize, Layout }
@@ -85,6 +86,12 @@ fn Filter.steps(self, cell: CellSize) -> List<Step> {
 // What the first step allows. A larger difference between two neighbors is sharp.
 pub spec fn Filter.first_drop(self, cell: CellSize) -> Int {
   @steps_after(cell, 0).first()?.allowed_drop else 0
+}
+
+pub fn Filter.drop_search(self, cell: CellSize) -> Search {
+  claim result.radius == @widest_radius(cell), result.allowed == @first_drop(cell)
+
+  Search { radius: @widest_radius(cell), allowed: @steps(cell)[0].allowed_drop }
 }
 
 // The width and height of the areas that it's quickest to work on.

@@ -11,6 +11,7 @@ import subprocess
 
 COLUMNS, ROWS = 613, 557
 RADII = [1, 2, 4, 8, 16, 32, 64, 80]  # The default window is 40 m, and a cell is 25 cm.
+FIRST_DROP = 41  # What the first step allows, in centimeters.
 
 
 def make_survey():
@@ -71,6 +72,17 @@ def plain_obstacles(survey, ground):
                 yield y + 1, x + 1, surface is not None and ground[y][x] <= limit, heights
 
 
+def is_above_drop(survey, x, y):
+    for east, south in [(1, 0), (-1, 0), (0, 1), (0, -1)]:
+        for k in range(RADII[-1]):
+            fall = survey[y + k * south][x + k * east] - survey[y + (k + 1) * south][x + (k + 1) * east]
+            if fall > FIRST_DROP:
+                return True
+            if -fall > FIRST_DROP:
+                break
+    return False
+
+
 survey = make_survey()
 expected = plain_ground(survey)
 assert expected != survey, "the survey should have growth to strip"
@@ -90,3 +102,11 @@ for name, piped in [("survey.asc", ""), ("-", text(survey))]:
     assert found.returncode == 1, found.stderr
     assert len(listed) > 50_000, "the list should take several batches to write"
     assert listed == list(plain_obstacles(survey, expected)), f"the obstacles from {name} differ"
+
+# The land itself pierces a lower slope, so some of it is ground.
+command = [os.environ["PROGRAM"], "obstacles", "survey.asc", "--cells", *APPROACH.replace("1500", "1400").split()]
+lines = (line.split(",") for line in subprocess.run(command, capture_output=True, text=True).stdout.splitlines())
+solid = [line for line in lines if line[4] == "ground" or line[5] == "above a sharp drop"]
+assert {line[4] for line in solid} == {"ground", "uncertain"}, "only some should be above a drop"
+for line in solid:
+    assert is_above_drop(survey, int(line[3]) - 1, int(line[2]) - 1) == (line[4] == "uncertain"), line
