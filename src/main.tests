@@ -991,3 +991,20 @@ test "patches above a sharp drop come last among the uncertain ones" with scenar
     ]
   })
 }
+
+test "a small tree that's about to pierce the slope stays in the table" with scenarios {
+  survey = survey_of(14, 3, meter, (x, y) => {
+    if (x, y) == (2, 1) { gap } else if (x, y) == (9, 1) { 152_100 } else { 150_000 }
+  })
+
+  page = """
+    NOT CLEAR
+    Cells under the slope: 41 clear, 0 vegetation, 0 ground, 0 uncertain, 1 unsurveyed.
+    Small jobs left off: 1, with an Area of 1 in all.
+
+    Job  Out    Side  East  North  Above  Growth  Leave  Trim  Area   Size  Do
+    1     10  center  9.50   1.50  -0.13   21.00  19.13  1.87     1  1 x 1  cut soon
+    """
+  flags = "--from 0,1.5 --to 14,1.5 --height 1521.13 --width 3 --slope 0 --splay 0 --min-area 5"
+  with_tool(() => expect_sheet(file_of(survey), flags, 1, page))
+}
