@@ -69,6 +69,12 @@ pub spec fn Job.has_obstacle(self, site: Site) -> Bool {
   }
 }
 
+pub spec fn Job.has_growth_to_cut(self, site: Site) -> Bool {
+  any run in @runs {
+    any x in run.span.first..run.span.end { is_to_cut(site, x, run.span.row) }
+  }
+}
+
 pub spec fn Job.shows_obstacles(self, site: Site) -> Bool {
   @pierces_slope() or not @has_obstacle(site)
 }

@@ -62,9 +62,9 @@ fn Shortlist.new(found: Findings, listed: [Job], min_area: Size) -> Shortlist {
     if is_left_off(job, cell, min_area) { area_of(job.patch.cells, cell) } else { 0 }
   })
 
-  // Rule 2: no obstacle is hidden from the party.
+  // Rules 2 and 16: no obstacle is hidden from the party, and nor is any growth to cut.
   claim every i, job in listed {
-    if job.has_obstacle(found.site) { result.kept.has(i) }
+    if job.has_obstacle(found.site) or job.has_growth_to_cut(found.site) { result.kept.has(i) }
   }
 
   cell = found.layout.cell
