@@ -1,12 +1,5 @@
 # Notes
 
-## Open questions
-- **May `--min-area` leave off a small job that pierces the slope?** Its ticket says to leave small
-  jobs off the table, but doesn't name rule 2, which is SPEC.md's. One thin tree in the approach is a
-  small job, and a count wouldn't tell the party where it is. So the rule wins, and such a job stays.
-  None of the ticket's cases has one. If a count is enough, reword rule 2, and drop the exception
-  from `is_left_off` in src/sheet.stet.
-
 ## Rules that must always hold
 1. The estimated ground is never above the surveyed surface.
 2. Every cell that pierces the approach slope is reported, whatever its label. So a job with a vegetation,
@@ -34,6 +27,7 @@
     counts or the exit code.
 14. Without `--min-area`, or with it at 0, the sheet is the full one, and the option doesn't slow it.
 15. A cell is never labeled ground if it's above a sharp drop, as README.md defines that.
+16. No job with growth to cut is left off the table, however small it is.
 
 ## Other rules
 - A survey is an ESRI ASCII grid, with everything in meters.
@@ -70,8 +64,8 @@
   printed. Area goes by the exact cell size too.
 - A `--margin` or `--join` that isn't a whole number of centimeters is refused, and not rounded.
 - A job's number has no commas. Both numbers in "Small jobs left off" have them.
-- A job is small if its Area, as it's printed and after joining, is less than `--min-area`. Small jobs
-  are left off the table, apart from those that rule 2 keeps.
+- A job is small if its Area, as it's printed and after joining, is less than `--min-area`. Only small
+  "survey" jobs are left off the table.
 - The sheet's columns are as wide as the headings and the lines that stay need. If no job stays,
   there's no table or legend.
 - Rows and columns count from 1, from the northwest corner. A cell's coordinates are its center's.

@@ -91,15 +91,15 @@ than the window.
 
 ### A shorter sheet
 `--min-area` (0) is a whole number of square meters, from 0 to 1,000,000. A job is **small** if its
-Area, as it's printed and after joining, is less than that. Small jobs are left off the table, and
-counted in a line above it. On the demo, `--min-area 50` leaves off jobs 5 and 11:
+Area, as it's printed and after joining, is less than that. Small "survey" jobs are left off the
+table, and counted in a line above it. On the demo, `--min-area 50` leaves off job 11:
 
 ```text
-Small jobs left off: 2, with an Area of 64 in all.
+Small jobs left off: 1, with an Area of 48 in all.
 ```
 
-**A job that pierces the slope stays, however small it is,** as jobs 4 and 8 do there, since one thin
-tree can block an approach. So only "cut soon" and "survey" jobs are ever left off.
+**Every other job stays, however small it is,** as jobs 4, 5 and 8 do there, since one thin tree can
+block an approach, or be about to.
 
 The jobs that stay keep their order and their numbers from the full sheet, so the numbers may skip.
 If none stays, there's no table. The verdict, the counts and the exit code don't change.
@@ -207,7 +207,7 @@ cells and the slope has been worked out from the options. All end before anythin
 | Once a job's vegetation and rising cells are cut to its Leave, measured from the estimated ground, none pierces the slope. Unless Leave is 0, none does after growing by the margin | `jobs.find` |
 | Once each of those cells has lost the job's Trim from its top, it's at least the margin below the slope, wherever the real ground is | `jobs.find` |
 | Each job either stays or is counted as left off, with its Area, and never both. The table has a line for each that stays, in order, with the number and values that it has on the full sheet | `Shortlist.new`, `sheet.text` |
-| A job with a cell that pierces the slope stays, whatever `--min-area` is | `jobs.find`, `Shortlist.new` |
+| A job with a cell that's rising or pierces the slope stays, whatever `--min-area` is | `jobs.find`, `Shortlist.new` |
 | The estimated ground is never above the surface | `Ground.new` |
 | The estimated ground is a plain model's (src/model.stet), to the centimeter, whatever shortcuts the fast code takes | `Ground.new` |
 | A cell that's too high is vegetation exactly when cutting it to the estimated ground would clear it. It's ground only if nothing was stripped from it, no gap or edge is within half a window, and it isn't above a sharp drop. It has the note "above a sharp drop" only if it is, and would otherwise be ground | `Findings` |
@@ -239,9 +239,8 @@ Nothing proves that the program doesn't panic. If it does, it exits with 101.
 - Which cells make up a patch, and all of its line but the label, including Above, Cells and Note.
 - Which cells share a job, that Leave is no lower and Trim no more than they need be, and the rest
   of a job's numbers and its Do. Also the jobs' order, and that a job's line shows all of those.
-- That the jobs left off are just the small ones that don't pierce the slope, and none at
-  `--min-area 0`. Also that they have no line in the table, the line that counts them, and the
-  columns' widths.
+- That the jobs left off are just the small "survey" ones, and none at `--min-area 0`. Also that
+  they have no line in the table, the line that counts them, and the columns' widths.
 - The counts under the verdict, and the order of the report's and the CSV's lines.
 - Turning the estimated ground into the grid that `ground` prints.
 - Printing any of the output, and exit codes 2 and 3.

@@ -59,7 +59,7 @@ spec fn Job.is_safe(self, site: Site) -> Bool {
   }
 }
 
-// Whether one of a job's cells is above the slope, going by the survey and not by the job's peak.
+// Whether one of a job's cells is above the slope, going by the survey and not by the job's kind.
 pub spec fn Job.has_obstacle(self, site: Site) -> Bool {
   any run in @runs {
     Span { row, first, end } = run.span
@@ -75,8 +75,9 @@ pub spec fn Job.has_growth_to_cut(self, site: Site) -> Bool {
   }
 }
 
-pub spec fn Job.shows_obstacles(self, site: Site) -> Bool {
-  @pierces_slope() or not @has_obstacle(site)
+// The sheet may leave off a "survey" job, so one mustn't hold anything that the party has to see.
+pub spec fn Job.hides_nothing(self, site: Site) -> Bool {
+  if @is_survey() { not @has_obstacle(site) and not @has_growth_to_cut(site) }
 }
 
 fn least_room(cells: [Reading]) -> Int {
@@ -89,7 +90,7 @@ fn least_room(cells: [Reading]) -> Int {
 
 fn job_of(found: Findings, run: Run) -> Job {
   proved require found.site.is_true(run, found.readings)
-  claim result.runs == [run], result.is_safe(found.site), result.shows_obstacles(found.site)
+  claim result.runs == [run], result.is_safe(found.site), result.hides_nothing(found.site)
 
   kind = kind_of(run.status)
   can_cut = run.status is :growth | :rising
@@ -132,7 +133,7 @@ fn jobs_of(found: Findings, runs: [Run], reach: Size) -> List<Job> {
   proved require every run in runs { found.site.is_true(run, found.readings) }
   claim every x: Int, y: Int { times_listed(result, x, y) == times_run(runs, x, y) }
   claim every job in result { job.is_safe(found.site) }
-  claim every job in result { job.shows_obstacles(found.site) }
+  claim every job in result { job.hides_nothing(found.site) }
 
   leaders = links.leaders(runs.map(run => run.span), reach)
   var jobs = List<Job>(), job_led_by = List<Size?>.filled(runs.size, none)
@@ -153,13 +154,13 @@ fn jobs_of(found: Findings, runs: [Run], reach: Size) -> List<Job> {
 // Cells of one kind are joined if they touch, or their centers are at most `join` apart both ways.
 // The jobs of each kind are in the order that someone walking out from the strip would meet them.
 pub fn find(found: Findings, join: Length) -> List<Job> {
-  // Rules 9 and 10, and what the sheet needs for rule 2.
+  // Rules 9 and 10, and what the sheet needs for rules 2 and 16.
   claim every x: Int, y: Int {
     times_listed(result, x, y) == Int(found.site.needs_work(x, y))
   }
 
   claim every job in result { job.is_safe(found.site) }
-  claim every job in result { job.shows_obstacles(found.site) }
+  claim every job in result { job.hides_nothing(found.site) }
 
   reach = max(join / found.layout.cell, 1)
   var jobs = List<Job>()
@@ -180,13 +181,12 @@ pub fn find(found: Findings, join: Length) -> List<Job> {
   jobs
 }
 
-// Whether any of its cells is above the slope.
-pub fn Job.pierces_slope(self) -> Bool { @patch.peak.above > 0 }
+pub fn Job.is_survey(self) -> Bool { @patch.status is :unsurveyed }
 
 // What the party is to do there.
 pub fn Job.action(self) -> Text {
   if @patch.status is :bare_ground { return "report" }
-  if @patch.status is :unsurveyed { return "survey" }
+  if @is_survey() { return "survey" }
   if @cut is none { return "look" }
   cut = if @has_vegetation { "cut" } else { "cut soon" }
   if @has_uncertain { "{cut} and look" } else { cut }

@@ -613,7 +613,7 @@ test "any sheet begins as the report does, and has the plain version's jobs in o
   })
 }
 
-test "small jobs are left off and counted, and the rest keep their numbers" with scenarios {
+test "small survey jobs are left off and counted, and the rest keep their numbers" with scenarios {
   survey = """
     ncols 20
     nrows 4
@@ -629,9 +629,10 @@ test "small jobs are left off and counted, and the rest keep their numbers" with
   page = """
     NOT CLEAR
     Cells under the slope: 62 clear, 6 vegetation, 0 ground, 0 uncertain, 12 unsurveyed.
-    Small jobs left off: 3, with an Area of 7 in all.
+    Small jobs left off: 2, with an Area of 6 in all.
 
     Job  Out     Side   East  North  Above  Growth  Leave  Trim  Area   Size  Do
+    1      3   2 left   2.50   3.50  -1.10    4.00   3.10  0.90     1  1 x 1  cut soon
     2      8   1 left   7.50   2.50   3.65    9.00   3.35  5.65     6  3 x 2  cut
     3     15  1 right  14.50   1.50  -1.20    4.50   3.70  0.80     6  3 x 2  cut soon
     5     12   2 left  11.50   3.50      ?       ?      -     -     6  3 x 2  survey
@@ -707,6 +708,19 @@ test "small jobs are counted after the lines about the survey's edges" with scen
 }
 
 test "with every job left off, there's no table or legend" with scenarios {
+  survey = survey_of(14, 3, meter, (x, y) => if (x, y) is (9, 0) | (2, 1) { gap } else { 150_000 })
+  page = """
+    NOT CLEAR
+    Cells under the slope: 40 clear, 0 vegetation, 0 ground, 0 uncertain, 2 unsurveyed.
+    Small jobs left off: 2, with an Area of 2 in all.
+    """
+  flags = "--from 0,1.5 --to 14,1.5 --height 1505 --width 3 --slope 5 --splay 0 --min-area 2"
+  with_tool(() => {
+    expect run_jobs(file_of(survey), flags) == CommandResult { exit_code: 1, stdout: "{page}\n" }
+  })
+}
+
+test "a clear approach keeps its table, if one small tree is rising" with scenarios {
   survey = """
     ncols 12
     nrows 3
@@ -721,11 +735,11 @@ test "with every job left off, there's no table or legend" with scenarios {
   page = """
     CLEAR
     Cells under the slope: 36 clear, 0 vegetation, 0 ground, 0 uncertain, 0 unsurveyed.
-    Small jobs left off: 1, with an Area of 4 in all.
+
+    Job  Out    Side  East  North  Above  Growth  Leave  Trim  Area   Size  Do
+    1      7  center  7.00   3.00  -1.10    4.20   3.30  0.90     4  2 x 2  cut soon
     """
-  with_tool(() => {
-    expect run_jobs(survey, "{eastward} --min-area 5") == CommandResult { stdout: "{page}\n" }
-  })
+  with_tool(() => expect_sheet(survey, "{eastward} --min-area 5", 0, page))
 }
 
 test "the Area that's left off has commas" with scenarios {
@@ -765,7 +779,7 @@ test "--min-area is a whole number from 0 to 1,000,000" with scenarios {
   })
 }
 
-test "a small job stays if it pierces the slope, whatever its label" with scenarios {
+test "a small job stays if it's rising or pierces the slope, whatever its label" with scenarios {
   survey = """
     ncols 12
     nrows 3
@@ -780,10 +794,11 @@ test "a small job stays if it pierces the slope, whatever its label" with scenar
   page = """
     NOT CLEAR
     Cells under the slope: 8 clear, 1 vegetation, 1 ground, 1 uncertain, 1 unsurveyed.
-    Small jobs left off: 2, with an Area of 8 in all.
+    Small jobs left off: 1, with an Area of 4 in all.
 
     Job  Out    Side   East  North  Above  Growth  Leave  Trim  Area   Size  Do
     1      3  center   3.00   3.00   0.01    4.11   2.10  2.01     4  2 x 2  cut
+    2      9  center   9.00   3.00   0.00    2.60   0.60  2.00     4  2 x 2  cut soon
     3     23  center  23.00   3.00   4.40    4.00      -     -     4  2 x 2  look
     4     21  center  21.00   3.00   0.40    0.00      -     -     4  2 x 2  report
     """
@@ -803,7 +818,7 @@ fn plainly_shortened(full: Str, min_area: Int) -> Text {
   rows = body.lines().map(line => cells_of(line))
   var kept: List<List<Text>> = [rows[0]], areas = List<Int>(), page = "{head}\n"
   for row in rows[1..] {
-    is_left_off = area_in(row) < min_area and row[11] is "cut soon" | "survey"
+    is_left_off = area_in(row) < min_area and row[11] == "survey"
     if is_left_off { areas.push(area_in(row)) } else { kept.push(row) }
   }
 

@@ -41,7 +41,7 @@ pub data Listing {
 pub data Planning {
   margin: Leeway = 2,          // the growth expected before the next survey
   join: Leeway = 2,            // cells this far apart, or less, are one job
-  min_area: SquareMeters = 0,  // leave smaller jobs off the table, unless they pierce the slope
+  min_area: SquareMeters = 0,  // leave smaller "survey" jobs off the table
 }
 
 pub Listing is cli.Cli

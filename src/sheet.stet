@@ -38,16 +38,16 @@ fn columns_of(found: Findings, number: Int, job: Job) -> List<Text> {
   ["{number}", out, side, east, north, above, growth, leave, trim, area, size, job.action()]
 }
 
-// A small job stays if it pierces the slope, since rule 2 says that each such cell is reported.
+// Any other job stays however small it is, since its Area may be just the tip of a tall tree.
 fn is_left_off(job: Job, cell: CellSize, min_area: Size) -> Bool {
-  not job.pierces_slope() and area_of(job.patch.cells, cell) < min_area
+  job.is_survey() and area_of(job.patch.cells, cell) < min_area
 }
 
 // `kept` has the positions, in the full list, of the jobs that stay in the table.
 data Shortlist { kept: List<Size> = [], left_off: Size = 0, area_left_off: Int = 0 }
 
 fn Shortlist.new(found: Findings, listed: [Job], min_area: Size) -> Shortlist {
-  proved require every job in listed { job.shows_obstacles(found.site) }
+  proved require every job in listed { job.hides_nothing(found.site) }
 
   // Rule 13: a job is kept once, in its place in the order, or else it's counted.
   claim every i in result.kept { i < listed.size }
