@@ -6,7 +6,8 @@
    ground or uncertain cell is in the table of `jobs`, however small it is.
 3. A place that wasn't surveyed is never called clear, be it a gap in the grid or beyond its edge.
 4. Every height is the same, to the centimeter, as a plain version's.
-5. In a survey with no gaps, a ridge no steeper than the slope allowance isn't cut down.
+5. In a survey of bare land with no gaps, a ridge no steeper than the slope allowance isn't cut down.
+   With growth or a gap nearby it may be, and its bare crest is then taken for growth.
 6. A survey that's cut short, or has a bad header, a bad height or too many heights, is refused.
 7. A survey is refused if it has a height of 0 or less, one above 100 m and none between those, or if
    it has heights and all are 0. This goes by all of its rounded heights, and gaps aren't heights.

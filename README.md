@@ -114,7 +114,7 @@ from standard input. Take the approach's measurements from the standard that app
 | `--height`, `--width` | The slope's height and width at `--from`. The height is on the survey's datum |
 | `--slope`, `--splay` | How fast it climbs, and how fast each side spreads, in percent |
 | `--window` (40) | The largest window, in meters. Make it wider than any clump of growth |
-| `--allowance` (30) | Ridges up to this steep, in percent, are kept. Lower it on flat land, to strip lower brush |
+| `--allowance` (30) | On bare land with no gaps, ridges up to this steep, in percent, are kept. Beside trees or a gap, a bare crest may still be labeled vegetation. Lower it on flat land, to strip lower brush |
 | `--roughness` (0.3) | Bumps up to this high, in meters, are kept |
 
 A cell is under the slope if any part of it is, and is held to the slope's height over its lowest
@@ -152,6 +152,8 @@ No filter option changes which cells are reported. But the labels are estimates 
   that's wider than the window.
 - What looks like growth beside a gap or the survey's edge is labeled vegetation, though it may be a
   bare hillside. So is a hut, or a crest that's steeper than the allowance.
+- A bare crest that's within the allowance may be labeled vegetation too, with meters of Growth, if
+  trees stand beside it. Brush that thickens toward the trees could have the same heights.
 - A very low cell is taken as a height, unless it's refused as a filled gap. Near a corner, one can
   pull the estimated ground down to it, so that bare land nearby is labeled as very tall vegetation.
 

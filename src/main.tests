@@ -898,6 +898,19 @@ test "astride a ridge, Trim takes off more than Leave would" with scenarios {
   with_tool(() => expect_sheet(wooded_ridge(10, 14), flags, 1, page))
 }
 
+// Brush that thickens toward the trees could have the same heights.
+test "a bare crest beside trees is taken for growth, as README.md warns" with scenarios {
+  page = """
+    NOT CLEAR
+    Cells under the slope: 0 clear, 1 vegetation, 0 ground, 0 uncertain, 0 unsurveyed.
+
+    Job  Out    Side   East  North  Above  Growth  Leave  Trim  Area   Size  Do
+    1      2  center  50.00   2.00   1.00    4.00   1.00  3.00    16  4 x 4  cut
+    """
+  flags = "--from 48,2 --to 52,2 --height 1499 --width 4 --slope 0 --splay 0"
+  with_tool(() => expect_sheet(wooded_ridge(13, 16), flags, 1, page))
+}
+
 // A height from the line of a sheet's first job, in centimeters, if it has one.
 fn first_job_says(page: Str, heading: Str) -> Int? {
   lines = (try page.split_text("\n\n").get(1)).lines()

@@ -14,7 +14,7 @@ type SquareMeters = Int where 0 <= it <= 1_000_000
 // surface heights in meters, or - for standard input.
 pub data Options {
   window: Distance = 40,       // the largest window: make it wider than any clump of growth
-  allowance: Percent = 30,     // ridges this steep, or less, are kept as ground
+  allowance: Percent = 30,     // on bare land with no gaps, ridges up to this steep are kept
   roughness: Roughness = 0.3,  // bumps this high, or less, are kept as ground
   command: Command,
 }
