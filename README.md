@@ -113,7 +113,7 @@ from standard input. Take the approach's measurements from the standard that app
 | `--from`, `--to` | The ends of the center line, as EAST,NORTH. `--from` is at the strip |
 | `--height`, `--width` | The slope's height and width at `--from`. The height is on the survey's datum |
 | `--slope`, `--splay` | How fast it climbs, and how fast each side spreads, in percent |
-| `--window` (40) | The largest window, in meters. Make it wider than any clump of growth |
+| `--window` (40) | The largest window, in meters. Make it wider than any clump of growth, but not by much, since a wider one keeps taller growth as ground |
 | `--allowance` (30) | On bare land with no gaps, ridges up to this steep, in percent, are kept. Beside trees or a gap, a bare crest may still be labeled vegetation. Lower it on flat land, to strip lower brush |
 | `--roughness` (0.3) | Bumps up to this high, in meters, are kept |
 
@@ -154,8 +154,9 @@ No filter option changes which cells are reported. But the labels are estimates 
   bare hillside. So is a hut, or a crest that's steeper than the allowance.
 - A bare crest that's within the allowance may be labeled vegetation too, with meters of Growth, if
   trees stand beside it. Brush that thickens toward the trees could have the same heights.
-- A very low cell is taken as a height, unless it's refused as a filled gap. Near a corner, one can
-  pull the estimated ground down to it, so that bare land nearby is labeled as very tall vegetation.
+- A very low cell is taken as a height, unless it's refused as a filled gap. A few of them can pull
+  the estimated ground down anywhere, and near a corner one is enough. Bare land nearby may then be
+  labeled as very tall vegetation, and Leave may be taller than the trees.
 
 ## How it finds the ground
 It takes sliding minimums and then maximums over square windows, which on level land shaves off
