@@ -1036,3 +1036,16 @@ test "a small tree that's about to pierce the slope stays in the table" with sce
   flags = "--from 0,1.5 --to 14,1.5 --height 1521.13 --width 3 --slope 0 --splay 0 --min-area 5"
   with_tool(() => expect_sheet(file_of(survey), flags, 1, page))
 }
+
+test "there's a sheet for 100 km cells under a 1000% slope" with scenarios {
+  survey = survey_of(33, 1, 100_000 * meter, (_, _) => 152_000)
+  page = """
+    NOT CLEAR
+    Cells under the slope: 32 clear, 0 vegetation, 0 ground, 1 uncertain, 0 unsurveyed.
+
+    Job    Out        Side      East     North  Above  Growth  Leave  Trim            Area             Size  Do
+    1    50000  49999 left  50000.00  50000.00  15.00    0.00      -     -  10,000,000,000  100000 x 100000  look
+    """
+  flags = "--from 0,1 --to 3300000,1 --height 1505 --width 1 --slope 1000 --splay 0"
+  with_tool(() => expect_sheet(file_of(survey), flags, 1, page))
+}
