@@ -1049,3 +1049,45 @@ test "there's a sheet for 100 km cells under a 1000% slope" with scenarios {
   flags = "--from 0,1 --to 3300000,1 --height 1505 --width 1 --slope 1000 --splay 0"
   with_tool(() => expect_sheet(file_of(survey), flags, 1, page))
 }
+
+// A whole number from 1 to `most`. Half are `most`, and the rest have any number of digits.
+fn any_scale(edit rng: random.Rng, most: Int) -> Int {
+  if rng.below(2) == 0 { most } else { 1 + rng.below(10.pow(rng.below("{most}".size))) }
+}
+
+test "at any scale that's allowed, jobs answers as obstacles does" (seed: u32) with scenarios {
+  var rng = random.new(seed)
+  (columns, rows) = (1 + rng.below(40), 1 + rng.below(4))
+  cell = any_scale(edit rng, units.farthest / max(columns, rows) / 1000) * 1000
+  heights = [units.lowest_cm, 5000, 152_000, units.highest_cm, Int(gap)]
+  var survey = survey_of(columns, rows, cell, (_, _) => heights[rng.below(heights.size)])
+  survey.cells[rng.below(survey.cells.size)] = 5000  // Or it may be refused for filled gaps.
+
+  ends = [0, columns * cell].map(east => Point { east, north: rng.below(rows + 1) * cell })
+  near = rng.below(2)
+  plan = Approach {
+    from: ends[near],
+    to: ends[1 - near],
+    height: heights[each(0..4)],
+    slope: units.Percent.units(any_scale(edit rng, 1_000_000)),
+    half_width: any_scale(edit rng, units.farthest / centimeter) * centimeter / 2,
+    splay: units.Percent.units(any_scale(edit rng, 1_000_000)),
+  }
+
+  filter = Filter {
+    window: any_scale(edit rng, units.farthest / centimeter) * centimeter,
+    allowance: units.Percent.units(any_scale(edit rng, 1_000_000)),
+    roughness: any_scale(edit rng, 950_000),
+  }
+
+  (margin, join) = (any_scale(edit rng, 10_000), any_scale(edit rng, 10_000))
+  with_tool(() => {
+    write_file("any.asc", file_of(survey))
+    common = "any.asc {options_of(filter, plan)}"
+    reported = run_command("obstacles {common}")
+    result = run_command("jobs {common} --margin {meters(margin)} --join {meters(join)}")
+    expect (reported.stderr, result.stderr, result.exit_code) == ("", "", reported.exit_code)
+    expect result.stdout.trim_end().cut_text("\n\n").0
+      == reported.stdout.trim_end().cut_text("\n\n").0
+  })
+}
