@@ -7,6 +7,7 @@ import ./heights { Cell, Parsed, gap, stretch }
 import ./keeper { Keeper }
 import ./spans { Span, add_cell, none_is_empty, times_in }
 import ./surface { Surface }
+import ./units { highest_cm }
 
 // What the slope makes of a cell, before any label. A high one pierces the slope, or is less than
 // the approach's headroom below it.
@@ -87,7 +88,7 @@ pub spec fn Suspects.are_those_of(self, survey: Surface, slope: Slope) -> Bool {
 }
 
 // Rough land that's about the headroom below the slope needs no work, but would take a span for
-// every few cells. So with headroom, each high cell starts a run of this many.
+// every few cells. So with headroom, each high cell starts a run of up to this many.
 const shortest_run = 32
 
 // Holds each of some cells to the slope's height over it.
@@ -110,7 +111,13 @@ fn Suspects.check_cells(edit self, slope: Slope, row: Size, first: Size, cells: 
       continue
     }
 
-    if cell > limit - headroom { run_end = i + run }
+    if cell > limit - headroom {
+      run_end = i + run
+    } else if limit > highest_cm {
+      // The slope is above all land here, and farther on it may be too high for a Reading to hold.
+      run_end = i
+    }
+
     if i < run_end { add_cell(edit @high, row, first + i) }
   }
 }
