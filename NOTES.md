@@ -1,5 +1,11 @@
 # Notes
 
+## Open questions
+- **Should the legend say to take Trim off all of a job's growth?** It says "off the top of the worst
+  growth", in the owner's words. Where the estimated ground is too low, a party that trims only the
+  worst tree, and cuts the rest to Leave, may leave another in the approach. Rule 10 covers only the
+  cells that have lost Trim.
+
 ## Rules that must always hold
 1. The estimated ground is never above the surveyed surface.
 2. Every cell that pierces the approach slope is reported, whatever its label. So a job with a vegetation,

@@ -75,8 +75,9 @@ them today, but may not leave that much room.
 
 **Trim** is the most that any of those cells must lose from its top to be the margin below the slope.
 The estimated ground can be too low, so cutting to Leave may not be enough: cut lower if need be, to
-take Trim off the worst growth. Trim may exceed Growth. Neither Leave nor Trim says anything about
-uncertain cells, and both are `-` if the job has nothing to cut.
+take Trim off the worst growth. The job's other growth may need to lose as much, but never more.
+Trim may exceed Growth. Neither Leave nor Trim says anything about uncertain cells, and both are `-`
+if the job has nothing to cut.
 
 | Do | The job has |
 |-|-|
