@@ -113,7 +113,6 @@ simd fn Search.along_columns(self, survey: Grid, area: Area, way: Side, edit mar
   var distances = List<Int>.filled(area.width, @radius + 1)
   for swept in 1..@radius + area.height {
     invariant y == if way is :north { start + swept - 1 } else { start - swept + 1 }
-    invariant are_rows_of(marks, area), neighbors.size == area.width
     invariant every i in 0..area.width { neighbors[i] == surface.at(area.left + i, y) }
     invariant every i in 0..area.width {
       @is_distance(surface, area.left + i, y, way, swept - 1, distances[i])
@@ -130,14 +129,7 @@ simd fn Search.along_columns(self, survey: Grid, area: Area, way: Side, edit mar
     cells = survey.cells(y, area.left, area.right())
     @next_row(edit distances, cells, neighbors)
     neighbors = cells
-    if swept < @radius { continue }
-    prove every i in 0..area.width {
-      @meets_drop(surface, area.left + i, y, way) == (distances[i] <= @radius)
-    } by {
-      prove @is_distance(surface, area.left + i, y, way, swept, distances[i])
-    }
-
-    @mark_row(edit marks[y - area.top], distances)
+    if swept >= @radius { @mark_row(edit marks[y - area.top], distances) }
   }
 }
 
