@@ -1,15 +1,8 @@
 # Notes
 
-## Open questions
-- **Should the legend say to take Trim off all of a job's growth?** It says "off the top of the worst
-  growth", in the owner's words. Where the estimated ground is too low, a party that trims only the
-  worst tree, and cuts the rest to Leave, may leave another in the approach. Rule 10 covers only the
-  cells that have lost Trim.
-
 ## Rules that must always hold
 1. The estimated ground is never above the surveyed surface.
-2. Every cell that pierces the approach slope is reported, whatever its label. So a job with a vegetation,
-   ground or uncertain cell is in the table of `jobs`, however small it is.
+2. Every cell that pierces the approach slope is reported, whatever its label.
 3. A place that wasn't surveyed is never called clear, be it a gap in the grid or beyond its edge.
 4. Every height is the same, to the centimeter, as a plain version's.
 5. In a survey of bare land with no gaps, a ridge no steeper than the slope allowance isn't cut down.
@@ -27,17 +20,13 @@
     Once each has lost the job's Trim from its top, it's at least the margin below the slope,
     wherever the real ground is.
 11. `jobs` refuses the surveys that `obstacles` does, and gives the same verdict, counts and exit
-    code. So a rising cell counts as clear.
-12. `obstacles` and `ground` spend no time or memory on what only `jobs` needs.
-13. Each job of the full sheet is either in the table, with the same number and values, or counted in
-    the line "Small jobs left off", and never both. `--min-area` doesn't change the verdict, the
-    counts or the exit code.
-14. Without `--min-area`, or with it at 0, the sheet is the full one, and the option doesn't slow it.
-15. A cell is never labeled ground if it's above a sharp drop, as README.md defines that.
-16. No job with growth to cut is left off the table, however small it is.
+    code, whatever `--min-area` is. So a rising cell counts as clear.
+12. A job with a cell that's rising or pierces the slope stays in the table, however small it is.
+    Each job of the full sheet is either in the table, with the same number and values, or counted in
+    the line "Small jobs left off", and never both.
+13. A cell is never labeled ground if it's above a sharp drop, as README.md defines that.
 
 ## Other rules
-- A survey is an ESRI ASCII grid, with everything in meters.
 - Heights are rounded up to a centimeter as they're read, so that rounding can't hide an obstacle.
   "The surveyed surface" means that rounded height, so the estimated ground can be less than a
   centimeter above the number in the file.
@@ -47,7 +36,6 @@
   it wouldn't. Doubt goes against the label ground, since nobody will go out to cut that. So a survey
   that's peppered with gaps has few cells labeled ground, or none. What looks like growth beside a
   gap or the edge is still vegetation.
-- The report counts each cell that isn't clear in one patch. `--cells` lists them one by one.
 - A survey must end with a line break or a space, or else one that was cut short in its last height
   couldn't be told from a whole one.
 - A height is from -500 to 9,000 m. Any other number, apart from the NODATA_value, is refused, since
@@ -71,9 +59,7 @@
   printed. Area goes by the exact cell size too.
 - A `--margin` or `--join` that isn't a whole number of centimeters is refused, and not rounded.
 - A job's number has no commas. Both numbers in "Small jobs left off" have them.
-- A job is small if its Area, as it's printed and after joining, is less than `--min-area`. Only small
-  "survey" jobs are left off the table.
-- The sheet's columns are as wide as the headings and the lines that stay need. If no job stays,
-  there's no table or legend.
+- The sheet's columns are as wide as the headings and the lines that stay need. With no table, there's
+  no legend.
 - Rows and columns count from 1, from the northwest corner. A cell's coordinates are its center's.
 - `ground` writes gaps as -9999, and doesn't fill them.

@@ -154,7 +154,7 @@ fn jobs_of(found: Findings, runs: [Run], reach: Size) -> List<Job> {
 // Cells of one kind are joined if they touch, or their centers are at most `join` apart both ways.
 // The jobs of each kind are in the order that someone walking out from the strip would meet them.
 pub fn find(found: Findings, join: Length) -> List<Job> {
-  // Rules 9 and 10, and what the sheet needs for rules 2 and 16.
+  // Rules 9 and 10, and what the sheet needs for rule 12.
   claim every x: Int, y: Int {
     times_listed(result, x, y) == Int(found.site.needs_work(x, y))
   }

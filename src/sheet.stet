@@ -49,7 +49,7 @@ data Shortlist { kept: List<Size> = [], left_off: Size = 0, area_left_off: Int =
 fn Shortlist.new(found: Findings, listed: [Job], min_area: Size) -> Shortlist {
   proved require every job in listed { job.hides_nothing(found.site) }
 
-  // Rule 13: a job is kept once, in its place in the order, or else it's counted.
+  // Rule 12: a job is kept once, in its place in the order, or else it's counted.
   claim every i in result.kept { i < listed.size }
   claim every k in 1..result.kept.size { result.kept[k - 1] < result.kept[k] }
   claim every i, job in listed {
@@ -62,7 +62,7 @@ fn Shortlist.new(found: Findings, listed: [Job], min_area: Size) -> Shortlist {
     if is_left_off(job, cell, min_area) { area_of(job.patch.cells, cell) } else { 0 }
   })
 
-  // Rules 2 and 16: no obstacle is hidden from the party, and nor is any growth to cut.
+  // Rules 2 and 12: no obstacle is hidden from the party, and nor is any growth to cut.
   claim every i, job in listed {
     if job.has_obstacle(found.site) or job.has_growth_to_cut(found.site) { result.kept.has(i) }
   }
