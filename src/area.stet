@@ -8,9 +8,9 @@ pub fn Area.right(self) -> Int { @left + @width }
 pub fn Area.end(self) -> Int { @top + @height }
 pub fn Area.size(self) -> Int { @width * @height }
 
-pub spec fn Area.is_near(self, column: Int, row: Int, margin: Int) -> Bool {
-  @left - margin <= column < @left + @width + margin
-    and @top - margin <= row < @top + @height + margin
+pub spec fn Area.is_near(self, column: Int, row: Int, border: Int) -> Bool {
+  @left - border <= column < @left + @width + border
+    and @top - border <= row < @top + @height + border
 }
 
 pub spec fn Area.has(self, column: Int, row: Int) -> Bool { @is_near(column, row, 0) }
@@ -22,13 +22,13 @@ pub fn Area.holds(self, other: Area) -> Bool {
 // Where one of the grid's cells is in a list of just this area's.
 pub fn Area.index(self, column: Int, row: Int) -> Int { (row - @top) * @width + column - @left }
 
-// The cells within `margin` of this area.
-pub fn Area.grown(self, margin: Size) -> Area {
+// The cells within `border` of this area.
+pub fn Area.grown(self, border: Size) -> Area {
   Area {
-    left: @left - margin,
-    top: @top - margin,
-    width: @width + 2 * margin,
-    height: @height + 2 * margin,
+    left: @left - border,
+    top: @top - border,
+    width: @width + 2 * border,
+    height: @height + 2 * border,
   }
 }
 
@@ -43,11 +43,11 @@ pub fn Area.within(self, other: Area) -> Area {
   }
 }
 
-// The cells of `whole` that are within `margin` of this area, for claims.
-pub spec fn Area.reach(self, margin: Int, whole: Area) -> Area {
-  (left, top) = (max(@left - max(margin, 0), whole.left), max(@top - max(margin, 0), whole.top))
-  right = min(@left + @width + margin, whole.left + whole.width)
-  end = min(@top + @height + margin, whole.top + whole.height)
+// The cells of `whole` that are within `border` of this area, for claims.
+pub spec fn Area.reach(self, border: Int, whole: Area) -> Area {
+  (left, top) = (max(@left - max(border, 0), whole.left), max(@top - max(border, 0), whole.top))
+  right = min(@left + @width + border, whole.left + whole.width)
+  end = min(@top + @height + border, whole.top + whole.height)
   Area { left, top, width: max(right - left, 0), height: max(end - top, 0) }
 }
 
@@ -66,15 +66,15 @@ pub spec fn is_in_any(parts: [Area], x: Int, y: Int) -> Bool {
   any part in parts { part.has(x, y) }
 }
 
-// Each part is to be worked on with a margin around it, so this joins two whenever that's less
+// Each part is to be worked on with a border around it, so this joins two whenever that's less
 // work.
-pub fn add_part(edit parts: List<Area>, part: Area, margin: Size) {
+pub fn add_part(edit parts: List<Area>, part: Area, border: Size) {
   claim every x: Int, y: Int {
     if part.has(x, y) or is_in_any(old parts, x, y) { is_in_any(parts, x, y) }
   }
 
   var joined = part
-  while parts.find_where(other => is_worth_joining(joined, other, margin)) is some(at) {
+  while parts.find_where(other => is_worth_joining(joined, other, border)) is some(at) {
     invariant every x: Int, y: Int {
       if part.has(x, y) or is_in_any(old parts, x, y) { joined.has(x, y) or is_in_any(parts, x, y) }
     }
@@ -85,10 +85,10 @@ pub fn add_part(edit parts: List<Area>, part: Area, margin: Size) {
   parts.push(joined)
 }
 
-fn work(part: Area, margin: Size) -> i128 {
-  i128(part.width + 2 * margin) * (part.height + 2 * margin)
+fn work(part: Area, border: Size) -> i128 {
+  i128(part.width + 2 * border) * (part.height + 2 * border)
 }
 
-fn is_worth_joining(a: Area, b: Area, margin: Size) -> Bool {
-  work(a.around(b), margin) <= work(a, margin) + work(b, margin)
+fn is_worth_joining(a: Area, b: Area, border: Size) -> Bool {
+  work(a.around(b), border) <= work(a, border) + work(b, border)
 }

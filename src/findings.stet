@@ -362,9 +362,9 @@ fn label_tiles(survey: Grid, filter: Filter, slope: Slope, tiles: [List<Span>]) 
     part.has_threats_of(tiles[i], site_of(survey, filter, slope))
   }
 
-  (areas, margin) = (tiles.map(spans => bounds_of(spans)), terrain.margin(filter, survey.layout))
+  (areas, border) = (tiles.map(spans => bounds_of(spans)), terrain.border(filter, survey.layout))
   var groups = List<Area>()
-  for area in areas { add_part(edit groups, area, margin) }
+  for area in areas { add_part(edit groups, area, border) }
   sketches =
     parallel.map(groups, group => Sketch(survey, terrain.reach(filter, survey.layout, group)))
   parallel.filled_by(tiles.size, i => {
@@ -466,7 +466,7 @@ fn label_in_tiles(
   tile_height: Size,
 ) -> Findings {
   spec site = Site { survey: (old sieve).survey(), filter, slope: old sieve.slope }
-  require sieve.margin() >= terrain.margin(filter, sieve.layout)
+  require sieve.border() >= terrain.border(filter, sieve.layout)
   claim result.site == site
 
   (slope, found, kept) = sieve.finish()
@@ -525,7 +525,7 @@ fn in_order(take runs: List<Run>, gaps: [Span], layout: Layout) -> List<Run> {
 
 // What a survey has to be read into.
 pub fn sieve_for(layout: Layout, filter: Filter, plan: approach.Approach) -> Sieve {
-  Sieve(layout, plan, terrain.margin(filter, layout))
+  Sieve(layout, plan, terrain.border(filter, layout))
 }
 
 pub fn Findings.new(take sieve: Sieve, filter: Filter) -> Findings {

@@ -19,11 +19,11 @@ spec fn Piece.is_part_of(self, survey: [Cell]) -> Bool {
   @end() <= survey.size and every i in 0..@cells.size { @cells.at(i) == survey[@first + i] }
 }
 
-// Whether `kept` has the survey's cells that are within `margin` of a span and come before `end`.
-pub spec fn has_near(kept: Grid, survey: Surface, span: Span, margin: Int, end: Int) -> Bool {
+// Whether `kept` has the survey's cells that are within `border` of a span and come before `end`.
+pub spec fn has_near(kept: Grid, survey: Surface, span: Span, border: Int, end: Int) -> Bool {
   every x: Int, y: Int {
     number = survey.layout.number(x, y)
-    if span.is_near(x, y, margin) and survey.has(x, y) and number < end {
+    if span.is_near(x, y, border) and survey.has(x, y) and number < end {
       kept.cell(number) == survey.cells[number]
     }
   }
@@ -35,11 +35,11 @@ spec fn is_marked(last_high: [Size?], span: Span) -> Bool {
   }
 }
 
-// It keeps every cell within `margin` of a high one. So a piece waits until the rows that far below
+// It keeps every cell within `border` of a high one. So a piece waits until the rows that far below
 // it have been checked. For each group of columns, `last_high` has the last row so far with a high
 // cell there.
 pub type Keeper {
-  pub readonly margin: Size,
+  pub readonly border: Size,
   last_high: List<Size?> = [],
   waiting: Deque<Piece> = Deque(),
   kept: Grid,
@@ -56,14 +56,14 @@ pub type Keeper {
   }
   // Of the cells before those, it has all that are needed, and no later cell can need another.
   claim every span in @high {
-    has_near(@kept, @seen, span, @margin, settled(@waiting, @seen))
+    has_near(@kept, @seen, span, @border, settled(@waiting, @seen))
   }
-  claim is_out_of_reach(settled(@waiting, @seen), @seen, @margin)
+  claim is_out_of_reach(settled(@waiting, @seen), @seen, @border)
 
-// Whether the first `count` cells are more than `margin` rows from any that's still to come.
-spec fn is_out_of_reach(count: Int, seen: Surface, margin: Int) -> Bool {
+// Whether the first `count` cells are more than `border` rows from any that's still to come.
+spec fn is_out_of_reach(count: Int, seen: Surface, border: Int) -> Bool {
   columns = seen.layout.columns
-  seen.is_whole() or count <= max(seen.cells.size / columns - margin, 0) * columns
+  seen.is_whole() or count <= max(seen.cells.size / columns - border, 0) * columns
 }
 
 // How many cells have been either kept or dropped.
@@ -71,10 +71,10 @@ spec fn settled(waiting: Deque<Piece>, seen: Surface) -> Int {
   if waiting.size > 0 { waiting[0].first } else { seen.cells.size }
 }
 
-pub fn Keeper.new(layout: Layout, margin: Size) -> Keeper {
-  claim result.margin == margin, result.high == [], result.seen == Surface { layout, cells: [] }
+pub fn Keeper.new(layout: Layout, border: Size) -> Keeper {
+  claim result.border == border, result.high == [], result.seen == Surface { layout, cells: [] }
 
-  Keeper { margin, kept: Grid(layout), seen: proof_only(Surface { layout, cells: [] }) }
+  Keeper { border, kept: Grid(layout), seen: proof_only(Surface { layout, cells: [] }) }
 }
 
 fn mark(edit last_high: List<Size?>, span: Span) {
@@ -110,8 +110,8 @@ inline fn add_range(edit ranges: List<(Size, Size)>, first: Size, end: Size) {
 spec fn Keeper.is_wanted_by(self, number: Int, column: Int, row: Int) -> Bool {
   0 <= number < @last_high.size
     and @last_high[number] is some(last)
-    and last + @margin >= row
-    and number * group - @margin <= column < (number + 1) * group + @margin
+    and last + @border >= row
+    and number * group - @border <= column < (number + 1) * group + @border
 }
 
 // Adds the places in a piece of a span's wanted cells. Column 0 would be at `origin`.
@@ -124,15 +124,15 @@ fn Keeper.add_wanted(self, edit wanted: List<(Size, Size)>, span: Span, origin: 
     if span.has(x, span.row) and @is_wanted_by(number, x, span.row) { is_in(wanted, origin + x) }
   }
 
-  last_group = min((span.end + @margin).ceil_div(group), @last_high.size)
-  for number in max(span.first - @margin, 0) / group..last_group {
+  last_group = min((span.end + @border).ceil_div(group), @last_high.size)
+  for number in max(span.first - @border, 0) / group..last_group {
     invariant every at: Int {
       if is_in(old wanted, at) { is_in(wanted, at) }
     }
 
-    if not (@last_high[number] is some(row) and row + @margin >= span.row) { continue }
-    first = (origin + max(number * group - @margin, span.first)).round_down(packed.block)
-    add_range(edit wanted, first, origin + min((number + 1) * group + @margin, span.end))
+    if not (@last_high[number] is some(row) and row + @border >= span.row) { continue }
+    first = (origin + max(number * group - @border, span.first)).round_down(packed.block)
+    add_range(edit wanted, first, origin + min((number + 1) * group + @border, span.end))
   }
 }
 
@@ -178,7 +178,7 @@ fn keep_parts(edit kept: Grid, take piece: Piece, wanted: [(Size, Size)]) {
 
 // Whether a grid has each needed cell that comes before `end`.
 spec fn Keeper.is_enough(self, kept: Grid, end: Int) -> Bool {
-  every span in @high { has_near(kept, @seen, span, @margin, end) }
+  every span in @high { has_near(kept, @seen, span, @border, end) }
 }
 
 proof fn wanted_is_enough(
@@ -199,7 +199,7 @@ proof fn wanted_is_enough(
 
   prove every span in keeper.high {
     every x: Int, y: Int {
-      if span.is_near(x, y, keeper.margin) {
+      if span.is_near(x, y, keeper.border) {
         keeper.is_wanted_by(min(max(x, span.first), span.end - 1) / group, x, y)
       }
     }
@@ -208,7 +208,7 @@ proof fn wanted_is_enough(
 
 // Keeps what's wanted of the piece that has waited longest.
 fn Keeper.settle_first(edit self) {
-  proved require @waiting.size > 0, is_out_of_reach(@waiting[0].end(), @seen, @margin)
+  proved require @waiting.size > 0, is_out_of_reach(@waiting[0].end(), @seen, @border)
 
   wanted = @wanted_of(@waiting[0])
   keep_parts(edit @kept, @waiting.pop_front() else panic("it's required"), wanted)
@@ -246,7 +246,7 @@ pub fn Keeper.add(edit self, first: Size, take cells: Packed, high: [Span]) {
   rows_checked = (first + cells.size) / columns
   @hold(first, cells, high)
   while @waiting.first() is some(next)
-      and (next.first + next.cells.size).ceil_div(columns) + @margin <= rows_checked {
+      and (next.first + next.cells.size).ceil_div(columns) + @border <= rows_checked {
     @settle_first()
   }
 }
@@ -254,7 +254,7 @@ pub fn Keeper.add(edit self, first: Size, take cells: Packed, high: [Span]) {
 pub fn Keeper.finish(take self) -> Grid {
   proved require @seen.is_whole()
   claim result.layout == @seen.layout
-  claim every span in @high { has_near(result, @seen, span, @margin, @seen.cells.size) }
+  claim every span in @high { has_near(result, @seen, span, @border, @seen.cells.size) }
 
   var keeper = self
   while keeper.waiting.size > 0 { keeper.settle_first() }

@@ -83,16 +83,16 @@ pub spec fn Land.ground_after(self, steps: [Step], count: Int, x: Int, y: Int) -
   @ground_after(steps, count - 1, x, y)
 }
 
-// Whether each height within `margin` of a cell has a level below the top one.
+// Whether each height within `border` of a cell has a level below the top one.
 pub spec fn fits_near(
   survey: Surface,
   base: Int,
   top: Int,
   column: Int,
   row: Int,
-  margin: Int,
+  border: Int,
 ) -> Bool {
-  every y in row - margin..row + margin + 1, x in column - margin..column + margin + 1 {
+  every y in row - border..row + border + 1, x in column - border..column + border + 1 {
     survey.at(x, y) == gap or base <= survey.at(x, y) < base + top
   }
 }

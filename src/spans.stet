@@ -9,8 +9,8 @@ pub spec fn Span.has(self, column: Int, row: Int) -> Bool {
   row == @row and @first <= column < @end
 }
 
-pub spec fn Span.is_near(self, column: Int, row: Int, margin: Int) -> Bool {
-  @row - margin <= row <= @row + margin and @first - margin <= column < @end + margin
+pub spec fn Span.is_near(self, column: Int, row: Int, border: Int) -> Bool {
+  @row - border <= row <= @row + border and @first - border <= column < @end + border
 }
 
 // The cells of a row whose numbers are from `first` up to `end`.

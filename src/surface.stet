@@ -21,9 +21,9 @@ pub spec fn Surface.at(self, column: Int, row: Int) -> Cell {
   if @has(column, row) { @cells[@layout.number(column, row)] } else { gap }
 }
 
-// Whether two surveys are the same within `margin` of a cell.
-pub spec fn Surface.agrees_near(self, other: Surface, column: Int, row: Int, margin: Int) -> Bool {
-  every y in row - margin..=row + margin {
-    every x in column - margin..=column + margin { @at(x, y) == other.at(x, y) }
+// Whether two surveys are the same within `border` of a cell.
+pub spec fn Surface.agrees_near(self, other: Surface, column: Int, row: Int, border: Int) -> Bool {
+  every y in row - border..=row + border {
+    every x in column - border..=column + border { @at(x, y) == other.at(x, y) }
   }
 }

@@ -209,12 +209,12 @@ pub type Sieve {
 pub spec fn Sieve.survey(self) -> Surface { @keeper.seen }
 
 // It keeps every cell that's within this many of a high one.
-pub fn Sieve.margin(self) -> Size { @keeper.margin }
+pub fn Sieve.border(self) -> Size { @keeper.border }
 
-pub fn Sieve.new(layout: Layout, plan: approach.Approach, margin: Size) -> Sieve {
-  claim result.survey() == Surface { layout, cells: [] }, result.margin() == margin
+pub fn Sieve.new(layout: Layout, plan: approach.Approach, border: Size) -> Sieve {
+  claim result.survey() == Surface { layout, cells: [] }, result.border() == border
 
-  Sieve { layout, slope: Slope(plan, layout), keeper: Keeper(layout, margin) }
+  Sieve { layout, slope: Slope(plan, layout), keeper: Keeper(layout, border) }
 }
 
 // `first` is the number of the piece's first cell, which follows the last piece's.
@@ -238,7 +238,7 @@ pub fn Sieve.finish(take self) -> (Slope, Suspects, Grid) {
   claim result.2.layout == @survey().layout
   claim every x: Int, y: Int {
     if times_in(result.1.high, x, y) > 0 {
-      result.2.surface().agrees_near(@survey(), x, y, @margin())
+      result.2.surface().agrees_near(@survey(), x, y, @border())
     }
   }
 

@@ -43,8 +43,8 @@ test "it finds each cell that isn't clear, and keeps all that are near one that'
   // The slope is raised to match, so that most stretches are still cleared by their tops.
   headroom = if each(false, true) { any_headroom(edit rng) } else { 0 }
   plan = Approach { ..exact, height: exact.height + headroom, headroom }
-  (layout, margin) = (survey.layout, [1, 2, 5, 40, 200][rng.below(5)])
-  (slope, found, kept) = sift(survey, Sieve(layout, plan, margin), 1 + rng.below(40)).finish()
+  (layout, border) = (survey.layout, [1, 2, 5, 40, 200][rng.below(5)])
+  (slope, found, kept) = sift(survey, Sieve(layout, plan, border), 1 + rng.below(40)).finish()
 
   var high = List<(Int, Int)>(), gaps = List<(Int, Int)>(), under = 0
   for y in 0..layout.rows {
@@ -73,8 +73,8 @@ test "it finds each cell that isn't clear, and keeps all that are near one that'
       expect x < slope.columns_under(y).1 and survey.cells[y * layout.columns + x] != gap
     }
 
-    (first, end) = (max(x - margin, 0), min(x + margin + 1, layout.columns))
-    for row in max(y - margin, 0)..min(y + margin + 1, layout.rows) {
+    (first, end) = (max(x - border, 0), min(x + border + 1, layout.columns))
+    for row in max(y - border, 0)..min(y + border + 1, layout.rows) {
       expect kept.cells(row, first, end) == survey.cells.chunk(row, layout.columns)[first..end]
     }
   }

@@ -101,13 +101,13 @@ pub fn tile_side(filter: Filter, layout: Layout) -> Size {
 
 // How far away a cell can be and still change another's ground. A maximum looks one radius away, at
 // minimums that look one radius farther.
-pub fn margin(filter: Filter, layout: Layout) -> Size { 2 * filter.widest_radius(layout.cell) }
+pub fn border(filter: Filter, layout: Layout) -> Size { 2 * filter.widest_radius(layout.cell) }
 
 // The cells that an area's ground depends on.
 pub fn reach(filter: Filter, layout: Layout, area: Area) -> Area {
-  claim result == area.reach(margin(filter, layout), layout.area())
+  claim result == area.reach(border(filter, layout), layout.area())
 
-  area.grown(margin(filter, layout)).within(layout.area())
+  area.grown(border(filter, layout)).within(layout.area())
 }
 
 // A cell's estimated ground, by the plain model.
