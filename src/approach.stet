@@ -24,12 +24,12 @@ pub Point is FromText {
 
 fn read_coordinate(text: Str) -> Coordinate? { units.coordinate_of(try text.trim().to_float()) }
 
-// In centimeters.
-pub type Headroom = Int where 0 <= it <= 10_000
+// The growth that's expected before the next survey, in centimeters.
+pub type Margin = Int where 0 <= it <= 10_000
 
 // The center line runs from `from`, where the slope is `height` high and twice `half_width` wide,
 // to `to`. Along it the slope climbs by `slope`, and each side spreads by `splay`. Growth needs
-// work unless it's at least `headroom` below the slope.
+// work unless it's at least `margin` below the slope.
 pub data Approach {
   from: Point,
   to: Point,
@@ -37,7 +37,7 @@ pub data Approach {
   slope: Percent,
   half_width: Length,
   splay: Percent,
-  headroom: Headroom = 0,
+  margin: Margin = 0,
 } where from != to, half_width > 0
 
 // How far a point is out along the center line, and to its right, in meters. This is only to help

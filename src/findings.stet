@@ -1,6 +1,6 @@
 // Labels the cells under the approach that need work. The ground is only estimated near high cells.
 import parallel
-import ./approach { Headroom, Slope }
+import ./approach { Margin, Slope }
 import ./area { Area, add_part }
 import ./drops { Drops }
 import ./grid { Grid }
@@ -41,7 +41,7 @@ data Setting { opened: Int, is_near_gap: Bool, is_above_drop: Bool }
 
 // Labels a surveyed cell. It's called ground only on good evidence, since nobody will go out to cut
 // what has that label.
-fn label(cell: Reading, setting: Setting?, roughness: Drop, headroom: Headroom) -> Status {
+fn label(cell: Reading, setting: Setting?, roughness: Drop, margin: Margin) -> Status {
   require setting is not none or not cell.needs_setting()
   claim result is not :unsurveyed
   claim (result is :clear | :rising) == (cell.surface <= cell.limit)
@@ -56,7 +56,7 @@ fn label(cell: Reading, setting: Setting?, roughness: Drop, headroom: Headroom) 
   }
 
   if cell.surface <= cell.limit {
-    return if cell.growth() > 0 and cell.above() > -headroom { :rising } else { :clear }
+    return if cell.growth() > 0 and cell.above() > -margin { :rising } else { :clear }
   }
 
   if cell.ground <= cell.limit { return :growth }
@@ -102,10 +102,10 @@ spec fn Site.is_above_drop(self, x: Int, y: Int) -> Bool {
 spec fn Site.is_threat(self, x: Int, y: Int) -> Bool {
   (surface, limit) = (@survey.at(x, y), @slope.ceiling(x, y))
   has_growth = surface > terrain.plain_ground(@survey, @filter, x, y)
-  surface > limit or (has_growth and limit - surface < @slope.approach.headroom)
+  surface > limit or (has_growth and limit - surface < @slope.approach.margin)
 }
 
-// With no headroom, these are just the cells under the slope that aren't clear.
+// With no margin, these are just the cells under the slope that aren't clear.
 pub spec fn Site.needs_work(self, x: Int, y: Int) -> Bool {
   found = outcome(@survey, @slope, x, y)
   found is :unsurveyed or (found is :high and @is_threat(x, y))
@@ -211,11 +211,11 @@ inline fn status_of(
   widest: Widest?,
   sharp: Drops?,
   filter: Filter,
-  headroom: Headroom,
+  margin: Margin,
   site: ProofOnly<Site>,
 ) -> Status {
   proved require site.has_reading(x, y, cell), filter == site.filter
-  proved require headroom == site.slope.approach.headroom
+  proved require margin == site.slope.approach.margin
   proved require if widest is some(around) {
     around.of == site.survey and around.radius == site.radius()
   }
@@ -236,7 +236,7 @@ inline fn status_of(
     none
   }
 
-  label(cell, setting, filter.roughness, headroom)
+  label(cell, setting, filter.roughness, margin)
 }
 
 data Labeled { runs: List<Run> = [], readings: List<Reading> = [] }
@@ -331,7 +331,7 @@ fn label_spans(
     none
   }
 
-  headroom = slope.approach.headroom
+  margin = slope.approach.margin
   var labeled = Labeled { readings }
   for i, span in spans {
     invariant labeled.is_for(spans[..i], site)
@@ -347,7 +347,7 @@ fn label_spans(
 
       at = starts[i] + column - span.first
       cell = labeled.readings[at]
-      status = status_of(cell, column, span.row, widest, sharp, filter, headroom, proof_only(site))
+      status = status_of(cell, column, span.row, widest, sharp, filter, margin, proof_only(site))
       labeled.add(span, column, status, at, proof_only(site))
     }
   }

@@ -1,7 +1,7 @@
 import random
 import ./approach { Approach, Point }
 import ./plain
-import ./scenes { any_approach, any_filter, any_headroom, any_survey, findings_of, sift, survey_of }
+import ./scenes { any_approach, any_filter, any_margin, any_survey, findings_of, sift, survey_of }
 import ./units { meter }
 
 const filter = Filter { window: 17 * meter, allowance: 30, roughness: 30 }
@@ -47,8 +47,8 @@ test "each kind of cell gets its label" {
 
 fn is_clear(found: Findings) -> Bool { found.is_clear() }
 
-test "growth is rising if it has less than the headroom, and bare land never is" {
-  plan = Approach { ..level, height: 900, headroom: 200 }
+test "growth is rising if it's within the margin, and bare land never is" {
+  plan = Approach { ..level, height: 900, margin: 200 }
   expect middle((x, y) => block(x, y, 2, 700), plan) == :clear
   expect middle((x, y) => block(x, y, 2, 701), plan) == :rising
   expect middle((x, y) => block(x, y, 2, 900), plan) == :rising
@@ -78,11 +78,7 @@ test "every label and height matches the plain version's, however the grid is ti
   var rng = random.new(seed)
   survey = any_survey(edit rng, 24)
   (settings, exact) = (any_filter(edit rng), any_approach(edit rng, survey.layout))
-  plan = if each(false, true) {
-    Approach { ..exact, headroom: any_headroom(edit rng) }
-  } else {
-    exact
-  }
+  plan = if each(false, true) { Approach { ..exact, margin: any_margin(edit rng) } } else { exact }
 
   sieve = sift(survey, sieve_for(survey.layout, settings, plan), 1 + rng.below(20))
   (width, height) = (3 + rng.below(24), 3 + rng.below(24))

@@ -45,10 +45,10 @@ spec fn is_to_cut(site: Site, x: Int, y: Int) -> Bool {
 // Rule 10, for one cell.
 spec fn Job.is_safe_at(self, site: Site, x: Int, y: Int) -> Bool {
   Cut { leave, trim } = @cut else return false
-  (room, headroom) = (room_at(site, x, y), site.slope.approach.headroom)
+  (room, margin) = (room_at(site, x, y), site.slope.approach.margin)
   leave <= room
-    and (leave == 0 or leave + headroom <= room)
-    and site.survey.at(x, y) - trim + headroom <= site.slope.ceiling(x, y)
+    and (leave == 0 or leave + margin <= room)
+    and site.survey.at(x, y) - trim + margin <= site.slope.ceiling(x, y)
 }
 
 spec fn Job.is_safe(self, site: Site) -> Bool {
@@ -100,8 +100,8 @@ fn job_of(found: Findings, run: Run) -> Job {
       0 <= cells[x - run.span.first].room() == room_at(found.site, x, run.span.row)
     }
 
-    headroom = found.slope.approach.headroom
-    Cut { leave: max(least_room(cells) - headroom, 0), trim: patch.peak.above + headroom }
+    margin = found.slope.approach.margin
+    Cut { leave: max(least_room(cells) - margin, 0), trim: patch.peak.above + margin }
   } else {
     none
   }

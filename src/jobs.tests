@@ -1,7 +1,7 @@
 import random
 import ./approach { Approach, Point }
 import ./plain
-import ./scenes { any_approach, any_filter, any_headroom, any_survey, findings_of, survey_of }
+import ./scenes { any_approach, any_filter, any_margin, any_survey, findings_of, survey_of }
 import ./units { centimeter, meter }
 
 fn expect_plain_jobs(survey: plain.Survey, filter: terrain.Filter, plan: Approach, join: Length) {
@@ -26,7 +26,7 @@ fn expect_plain_jobs(survey: plain.Survey, filter: terrain.Filter, plan: Approac
 test "the jobs are the plain version's" (seed: u32) {
   var rng = random.new(seed)
   survey = any_survey(edit rng, 24)
-  plan = Approach { ..any_approach(edit rng, survey.layout), headroom: any_headroom(edit rng) }
+  plan = Approach { ..any_approach(edit rng, survey.layout), margin: any_margin(edit rng) }
   expect_plain_jobs(survey, any_filter(edit rng), plan, rng.below(20) * meter / 4)
 }
 
@@ -39,7 +39,7 @@ test "so are many small ones, whose worst cells often tie" (seed: u32) {
 
   filter = terrain.Filter { window: 3 * meter, allowance: 10, roughness: 5 }
   (from, to) = (Point { east: 0, north: 8 * meter }, Point { east: 16 * meter, north: 8 * meter })
-  plan = Approach { from, to, height: 100, slope: 0, half_width: 8 * meter, splay: 0, headroom: 30 }
+  plan = Approach { from, to, height: 100, slope: 0, half_width: 8 * meter, splay: 0, margin: 30 }
   expect_plain_jobs(survey, filter, plan, [0, 199, 200, 300, 10_000][rng.below(5)] * centimeter)
 }
 

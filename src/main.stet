@@ -44,7 +44,7 @@ fn print(bytes: [u8]) {
 
 // Prints what the sieve found, and returns the exit code.
 fn list_obstacles(take sieve: Sieve, filter: Filter, as_cells: Bool) -> u8 {
-  require sieve.slope.approach.headroom == 0  // Or else it would list rising cells too.
+  require sieve.slope.approach.margin == 0  // Or else it would list rising cells too.
   claim if succeeds {
     is_clear = Site { survey: sieve.survey(), filter, slope: sieve.slope }.is_clear()
     sieve.survey().is_whole() and result == if is_clear { 0 } else { exit_not_clear }
@@ -82,7 +82,7 @@ fn run(given: Options) -> u8 {
       list_obstacles(sieve, given.filter(), listing.cells)
     }
     :jobs(file, request, planning) => {
-      plan = Approach { ..request.approach(), headroom: planning.margin.units }
+      plan = Approach { ..request.approach(), margin: planning.margin.units }
       sieve = sift_survey(file, given.filter(), plan)
       list_jobs(sieve, given.filter(), planning.join.units * centimeter, planning.min_area)
     }

@@ -6,7 +6,7 @@ import ./approach { Point }
 import ./header { Layout }
 import ./heights { gap }
 import ./plain
-import ./scenes { any_approach, any_filter, any_headroom, any_survey, survey_of }
+import ./scenes { any_approach, any_filter, any_margin, any_survey, survey_of }
 import ./units { meter, meters_text }
 
 const top = "ncols 3\nnrows 1\nxllcorner 0\nyllcorner 0\ncellsize 1\nNODATA_value -9999\n"
@@ -577,7 +577,7 @@ test "any sheet begins as the report does, and has the plain version's jobs in o
   var survey = any_survey(edit rng, 16), filter = any_filter(edit rng)
   filter.window += meter / 4
   if plain.fill_of(survey.cells) is not none { survey.cells[0] = 10_000 }
-  plan = Approach { ..any_approach(edit rng, survey.layout), headroom: any_headroom(edit rng) }
+  plan = Approach { ..any_approach(edit rng, survey.layout), margin: any_margin(edit rng) }
   join = rng.below(400)
 
   layout = survey.layout
@@ -598,7 +598,7 @@ test "any sheet begins as the report does, and has the plain version's jobs in o
     write_file("any.asc", file_of(survey))
     common = "any.asc {options_of(filter, plan)}"
     reported = run_command("obstacles {common}")
-    result = run_command("jobs {common} --margin {meters(plan.headroom)} --join {meters(join)}")
+    result = run_command("jobs {common} --margin {meters(plan.margin)} --join {meters(join)}")
     (head, rest) = result.stdout.trim_end().cut_text("\n\n")
     expect (result.exit_code, head)
       == (reported.exit_code, reported.stdout.trim_end().cut_text("\n\n").0)
@@ -934,7 +934,7 @@ test "a party that follows the sheet leaves the margin, wherever the real ground
   filter = Filter { window: 40 * meter, allowance: 30, roughness: 30 }
   (from, to) = (Point { east: 0, north: 0 }, Point { east: 52 * meter, north: 0 })
   plan = Approach { from, to, height: 150_300, slope: 5, half_width: 36 * meter, splay: 0 }
-  to_cut = plain.findings(survey, filter, Approach { ..plan, headroom: margin })
+  to_cut = plain.findings(survey, filter, Approach { ..plan, margin: margin })
     .filter(cell => cell.kind == "vegetation," or cell.kind == plain.rising)
 
   // All of the growth is joined into the first job.

@@ -212,7 +212,7 @@ pub fn findings(survey: Survey, filter: Filter, approach: Approach) -> List<Find
     if not is_under(approach, layout, column, row) { continue }
     most = limit(approach, layout, column, row)
     kind = match (surface, bare.ground[at], bare.opened[at]) {
-      (some(top), some(ground), _) if ground < top <= most and most - top < approach.headroom =>
+      (some(top), some(ground), _) if ground < top <= most and most - top < approach.margin =>
         rising
       (some(top), _, _) if top <= most => continue
       (some(_), some(ground), _) if ground <= most => "vegetation,"
@@ -299,7 +299,7 @@ pub fn jobs(survey: Survey, filter: Filter, approach: Approach, join: Int) -> Li
       done += 1
     }
 
-    found.push(job_of(members, approach.headroom))
+    found.push(job_of(members, approach.margin))
   }
 
   found.sorted_by(job => (job.row, job.column))

@@ -1,6 +1,6 @@
 // Surveys for the tests.
 import random
-import ./approach { Approach, Headroom, Point }
+import ./approach { Approach, Margin, Point }
 import ./findings { Findings }
 import ./grid { Grid }
 import ./header { CellSize, Layout }
@@ -108,6 +108,4 @@ pub fn any_approach(edit rng: random.Rng, layout: Layout) -> Approach {
   }
 }
 
-pub fn any_headroom(edit rng: random.Rng) -> Headroom {
-  [1, 200, rng.below(600), 10_000][rng.below(4)]
-}
+pub fn any_margin(edit rng: random.Rng) -> Margin { [1, 200, rng.below(600), 10_000][rng.below(4)] }

@@ -10,13 +10,13 @@ import ./surface { Surface }
 import ./units { highest_cm }
 
 // What the slope makes of a cell, before any label. A high one pierces the slope, or is less than
-// the approach's headroom below it.
+// the approach's margin below it.
 pub spec type Outcome = outside | clear | high | unsurveyed
 
 spec fn outcome_of(slope: Slope, column: Int, row: Int, cell: Cell) -> Outcome {
   if not slope.covers(column, row) { return :outside }
   if cell == gap { return :unsurveyed }
-  if cell > slope.ceiling(column, row) - slope.approach.headroom { :high } else { :clear }
+  if cell > slope.ceiling(column, row) - slope.approach.margin { :high } else { :clear }
 }
 
 pub spec fn outcome(survey: Surface, slope: Slope, column: Int, row: Int) -> Outcome {
@@ -49,8 +49,8 @@ proof fn count_in_row(slope: Slope, span: Span, west: Size, east: Size) {
   }
 }
 
-// `under` counts all of the cells under the slope. The spans are in the order of the file. With
-// headroom, `high` may have some clear cells too.
+// `under` counts all of the cells under the slope. The spans are in the order of the file. With a
+// margin, `high` may have some clear cells too.
 pub type Suspects {
   pub readonly under: Size = 0,
   pub readonly high: List<Span> = [],
@@ -87,8 +87,8 @@ pub spec fn Suspects.are_those_of(self, survey: Surface, slope: Slope) -> Bool {
   }
 }
 
-// Rough land that's about the headroom below the slope needs no work, but would take a span for
-// every few cells. So with headroom, each high cell starts a run of up to this many.
+// Rough land that's about the margin below the slope needs no work, but would take a span for
+// every few cells. So with a margin, each high cell starts a run of up to this many.
 const shortest_run = 32
 
 // Holds each of some cells to the slope's height over it.
@@ -99,8 +99,8 @@ fn Suspects.check_cells(edit self, slope: Slope, row: Size, first: Size, cells: 
     has_added(old self, self, x, y, y == row and first <= x < first + cells.size, found)
   }
 
-  headroom = slope.approach.headroom
-  run = if headroom > 0 { shortest_run } else { 1 }
+  margin = slope.approach.margin
+  run = if margin > 0 { shortest_run } else { 1 }
   var limits = slope.limits_from(first, row), run_end = 0
   for i, cell in cells {
     invariant every n in 0..cells.size - i { limits.ahead(n) == slope.ceiling(first + i + n, row) }
@@ -111,7 +111,7 @@ fn Suspects.check_cells(edit self, slope: Slope, row: Size, first: Size, cells: 
       continue
     }
 
-    if cell > limit - headroom {
+    if cell > limit - margin {
       run_end = i + run
     } else if limit > highest_cm {
       // The slope is above all land here, and farther on it may be too high for a Reading to hold.
@@ -148,11 +148,11 @@ fn Suspects.check_span(edit self, slope: Slope, span: Span, piece: Parsed, origi
 
     number = (origin + column) / stretch
     (top, stop) = (piece.tops[number], min((number + 1) * stretch - origin, end))
-    if top == gap or not slope.clears(top + i32(slope.approach.headroom), span.row, column, stop) {
+    if top == gap or not slope.clears(top + i32(slope.approach.margin), span.row, column, stop) {
       piece.cells.read(origin + column, edit cells[..stop - column])
       @check_cells(slope, span.row, column, cells[..stop - column])
     } else {
-      // None of these is above the top, by Parsed's claim, and that has enough headroom.
+      // None of these is above the top, by Parsed's claim, and the top leaves the margin.
       prove every x in column..stop {
         outcome_of(slope, x, span.row, piece.cells.at(origin + x)) is :clear
       }

@@ -1,7 +1,7 @@
 import random
 import ./approach { Approach, Point }
 import ./plain
-import ./scenes { any_headroom, sift, survey_of }
+import ./scenes { any_margin, sift, survey_of }
 import ./units { Percent, meter }
 
 // A long, rough field with a few posts and gaps, under an approach that runs either way along it.
@@ -41,8 +41,8 @@ test "it finds each cell that isn't clear, and keeps all that are near one that'
   (survey, exact) = any_field(edit rng)
 
   // The slope is raised to match, so that most stretches are still cleared by their tops.
-  headroom = if each(false, true) { any_headroom(edit rng) } else { 0 }
-  plan = Approach { ..exact, height: exact.height + headroom, headroom }
+  margin = if each(false, true) { any_margin(edit rng) } else { 0 }
+  plan = Approach { ..exact, height: exact.height + margin, margin }
   (layout, border) = (survey.layout, [1, 2, 5, 40, 200][rng.below(5)])
   (slope, found, kept) = sift(survey, Sieve(layout, plan, border), 1 + rng.below(40)).finish()
 
@@ -54,13 +54,13 @@ test "it finds each cell that isn't clear, and keeps all that are near one that'
       under += 1
       if cell == gap {
         gaps.push((x, y))
-      } else if cell + headroom > slope.limit(x, y) {
+      } else if cell + margin > slope.limit(x, y) {
         high.push((x, y))
       }
     }
   }
 
-  // With headroom, it may also take surveyed cells that closely follow a high one under the slope.
+  // With a margin, it may also take surveyed cells that closely follow a high one under the slope.
   (taken, is_high) = (cells_of(found.high), Set.of(high))
   expect (taken.filter(cell => is_high.has(cell)), cells_of(found.gaps), found.under)
     == (high, gaps, under)
@@ -69,7 +69,7 @@ test "it finds each cell that isn't clear, and keeps all that are near one that'
     if is_high.has((x, y)) {
       last_high = (x, y)
     } else {
-      expect headroom > 0 and y == last_high.1 and x - last_high.0 < shortest_run
+      expect margin > 0 and y == last_high.1 and x - last_high.0 < shortest_run
       expect x < slope.columns_under(y).1 and survey.cells[y * layout.columns + x] != gap
     }
 
