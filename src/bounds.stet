@@ -1,7 +1,7 @@
 // Rules out most of the work for the wide windows, from the sketch alone.
 //
 // The lowest cell of each block gives a bound from above on what one window leaves, and a bound
-// from below on what the next leaves. Wherever those are within the allowed drop, the step changes
+// from below on what the next leaves. Wherever those are within the step's tolerance, it changes
 // nothing.
 import ./area { Area, add_part, is_in_any }
 import ./fields { is_greatest_near }
@@ -229,7 +229,8 @@ fn Bounds.at_least<T: Level + Number>(self, radius: Size) -> Plane<T> {
   levels.opening(@depths, @whole, @inside, blocks, outer, inner, proof_only(@coarse(@whole)))
 }
 
-spec fn Bounds.drops<T: Level + Number>(
+// Whether the step from one window to a wider one lowers the ground of one of the area's cells.
+spec fn Bounds.step_lowers<T: Level + Number>(
   self,
   x: Int,
   y: Int,
@@ -239,7 +240,7 @@ spec fn Bounds.drops<T: Level + Number>(
 ) -> Bool {
   @area.has(x, y)
     and @land.depths.at(x, y) != 0
-    and @land.drop(x, y, radius, wider) > allowed.value()
+    and @land.lowering(x, y, radius, wider) > allowed.value()
 }
 
 // Returns parts of the area that hold every cell that's more than `allowed` lower after a window of
@@ -252,14 +253,16 @@ pub simd fn Bounds.parts_to_check<T: Level + Number>(
 ) -> List<Area> {
   proved require @reaches(max(radius, wider))
   claim every x: Int, y: Int {
-    if @drops(x, y, radius, wider, allowed) { is_in_any(result, x, y) }
+    if @step_lowers(x, y, radius, wider, allowed) { is_in_any(result, x, y) }
   }
 
   if radius < side - 1 { return [@area] }
   (before, after, blocks) = (@at_most(radius), @at_least(wider), sketch.blocks_of(@area))
   prove every x: Int, y: Int {
     (u, v) = (block_of(x), block_of(y))
-    if @drops(x, y, radius, wider, allowed) { @depths.area.has(u, v) and @depths.at(u, v) != 0 }
+    if @step_lowers(x, y, radius, wider, allowed) {
+      @depths.area.has(u, v) and @depths.at(u, v) != 0
+    }
   }
 
   var parts = List<Area>()
@@ -273,10 +276,10 @@ pub simd fn Bounds.parts_to_check<T: Level + Number>(
       invariant first <= i, i <= blocks.width or first == i
       invariant every x: Int, y: Int {
         is_passed = block_of(y) < row or (block_of(y) == row and block_of(x) < blocks.left + first)
-        if is_passed and @drops(x, y, radius, wider, allowed) { is_in_any(parts, x, y) }
+        if is_passed and @step_lowers(x, y, radius, wider, allowed) { is_in_any(parts, x, y) }
       }
 
-      if i < blocks.width and own[i] != 0 and levels.is_drop(most[i], least[i], allowed) {
+      if i < blocks.width and own[i] != 0 and levels.is_lowered(most[i], least[i], allowed) {
         continue
       }
 

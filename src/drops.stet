@@ -8,10 +8,10 @@ import ./grid { Grid }
 import ./heights { Cell }
 import ./model
 import ./surface { Surface }
-import ./terrain { Drop }
+import ./terrain { HeightDifference }
 
 // It looks `radius` cells each way. A step between neighbors is sharp if it's more than `allowed`.
-pub data Search { radius: Size, allowed: Drop }
+pub data Search { radius: Size, allowed: HeightDifference }
 
 spec fn Search.meets_drop(self, survey: Surface, x: Int, y: Int, way: Side) -> Bool {
   model.meets_drop(survey, x, y, way, @radius, @allowed)
@@ -134,7 +134,7 @@ simd fn Search.along_columns(self, survey: Grid, area: Area, way: Side, edit mar
 }
 
 // Which of an area's cells are above a sharp drop.
-pub type Drops {
+pub type CellsAboveDrops {
   pub readonly area: Area,
   pub readonly search: Search,
   marks: List<List<Bool>>,
@@ -148,7 +148,7 @@ pub type Drops {
 
 // Looks from the cells of `wanted` that are at least the radius from each edge, and returns none if
 // there are none. The rest can't be ground, and the radius may be far larger than the survey.
-pub fn find(survey: Grid, search: Search, wanted: Area) -> Drops? {
+pub fn find(survey: Grid, search: Search, wanted: Area) -> CellsAboveDrops? {
   claim if result is some(found) { found.of == survey.surface() and found.search == search }
 
   (left, top) = (max(wanted.left, search.radius), max(wanted.top, search.radius))
@@ -160,10 +160,10 @@ pub fn find(survey: Grid, search: Search, wanted: Area) -> Drops? {
   var marks = List.filled_by(area.height, k => search.along_row(survey, area, top + k))
   search.along_columns(survey, area, :north, edit marks)
   search.along_columns(survey, area, :south, edit marks)
-  Drops { area, search, marks, of: proof_only(survey.surface()) }
+  CellsAboveDrops { area, search, marks, of: proof_only(survey.surface()) }
 }
 
-pub fn Drops.is_above(self, column: Int, row: Int) -> Bool {
+pub fn CellsAboveDrops.has(self, column: Int, row: Int) -> Bool {
   require @area.left <= column < @area.right(), @area.top <= row < @area.end()
   claim result == model.is_above_drop(@of, column, row, @search.radius, @search.allowed)
 

@@ -23,8 +23,7 @@ test "the sweeps find what looking out from each cell does, with steps near the 
   filter = Filter { window: 0, allowance: 0, roughness: allowed }
   for y in max(wanted.top, radius)..min(wanted.end(), layout.rows - radius) {
     for x in max(wanted.left, radius)..min(wanted.right(), layout.columns - radius) {
-      expect found.is_above(x, y)
-        == plain.is_above_drop(survey, filter, radius, y * layout.columns + x)
+      expect found.has(x, y) == plain.is_above_drop(survey, filter, radius, y * layout.columns + x)
     }
   }
 }

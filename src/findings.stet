@@ -2,7 +2,7 @@
 import parallel
 import ./approach { Margin, Slope }
 import ./area { Area, add_part }
-import ./drops { Drops }
+import ./drops { CellsAboveDrops }
 import ./grid { Grid }
 import ./header { Layout }
 import ./heights { gap }
@@ -11,7 +11,7 @@ import ./sketch { Sketch }
 import ./spans { Span, add_cell, bounds_of, by_tile, times_in, times_in_tiles }
 import ./surface { Surface }
 import ./suspects { Sieve, outcome }
-import ./terrain { Drop, Filter, Ground, Widest }
+import ./terrain { HeightDifference, Filter, Ground, Widest }
 
 pub table Status        | label: Str   | note: Str {
   clear                 | "clear"      | ""
@@ -41,7 +41,7 @@ data Setting { opened: Int, is_near_gap: Bool, is_above_drop: Bool }
 
 // Labels a surveyed cell. It's called ground only on good evidence, since nobody will go out to cut
 // what has that label.
-fn label(cell: Reading, setting: Setting?, roughness: Drop, margin: Margin) -> Status {
+fn label(cell: Reading, setting: Setting?, roughness: HeightDifference, margin: Margin) -> Status {
   require setting is not none or not cell.needs_setting()
   claim result is not :unsurveyed
   claim (result is :clear | :rising) == (cell.surface <= cell.limit)
@@ -95,7 +95,7 @@ spec fn site_of(survey: Grid, filter: Filter, slope: Slope) -> Site {
 spec fn Site.radius(self) -> Size { @filter.widest_radius(@survey.layout.cell) }
 
 spec fn Site.is_above_drop(self, x: Int, y: Int) -> Bool {
-  model.is_above_drop(@survey, x, y, @radius(), @filter.first_drop(@survey.layout.cell))
+  model.is_above_drop(@survey, x, y, @radius(), @filter.first_tolerance(@survey.layout.cell))
 }
 
 // Whether a cell pierces the slope, or is rising.
@@ -209,7 +209,7 @@ inline fn status_of(
   x: Int,
   y: Int,
   widest: Widest?,
-  sharp: Drops?,
+  sharp: CellsAboveDrops?,
   filter: Filter,
   margin: Margin,
   site: ProofOnly<Site>,
@@ -223,14 +223,14 @@ inline fn status_of(
   proved require if sharp is some(found) {
     found.of == site.survey
       and found.search.radius == site.radius()
-      and found.search.allowed == filter.first_drop(site.survey.layout.cell)
+      and found.search.allowed == filter.first_tolerance(site.survey.layout.cell)
   }
 
   claim site.is_fair(x, y, cell, result)
 
   setting: Setting? = if cell.needs_setting() and widest is some(around) {
     is_near_gap = around.is_near_gap(x, y)
-    is_above_drop = not is_near_gap and (sharp else panic("it isn't near the edge")).is_above(x, y)
+    is_above_drop = not is_near_gap and (sharp else panic("it isn't near the edge")).has(x, y)
     Setting { opened: around.height(x, y), is_near_gap, is_above_drop }
   } else {
     none
@@ -436,7 +436,7 @@ proof fn kept_is_enough(site: Site, kept: Surface, run: Run, readings: [Reading]
       and model.is_near_gap(kept, x, y, radius) == model.is_near_gap(whole, x, y, radius)
       and Site { ..site, survey: kept }.is_above_drop(x, y) == site.is_above_drop(x, y)
   } by {
-    model.drop_is_local(kept, whole, x, y, radius, site.filter.first_drop(kept.layout.cell))
+    model.drop_is_local(kept, whole, x, y, radius, site.filter.first_tolerance(kept.layout.cell))
     model.ground_is_local(kept, whole, steps, radius, x, y)
     model.opened_is_local(kept, whole, x, y, radius)
   }

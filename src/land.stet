@@ -63,7 +63,7 @@ pub spec fn Land.opened(self, x: Int, y: Int, radius: Int) -> Int {
 }
 
 // How much lower a window of radius `wider` leaves a cell than one of `radius` does.
-pub spec fn Land.drop(self, x: Int, y: Int, radius: Int, wider: Int) -> Int {
+pub spec fn Land.lowering(self, x: Int, y: Int, radius: Int, wider: Int) -> Int {
   @opened(x, y, radius) - @opened(x, y, wider)
 }
 
@@ -79,7 +79,7 @@ pub spec fn Land.ground_after(self, steps: [Step], count: Int, x: Int, y: Int) -
 
   if not (0 < count <= steps.size) { return @level(x, y) }
   (before, after) = (@opened_after(steps, count - 1, x, y), @opened_after(steps, count, x, y))
-  if before - after > min(steps[count - 1].allowed_drop, @top) { return after }
+  if before - after > min(steps[count - 1].tolerance, @top) { return after }
   @ground_after(steps, count - 1, x, y)
 }
 

@@ -39,7 +39,7 @@ pub spec fn ground_after(survey: Surface, steps: [Step], count: Int, x: Int, y: 
   if not (0 < count <= steps.size) { return survey.at(x, y) }
   before = if count == 1 { survey.at(x, y) } else { opened(survey, x, y, steps[count - 2].radius) }
   after = opened(survey, x, y, steps[count - 1].radius)
-  if before - after > steps[count - 1].allowed_drop { return after }
+  if before - after > steps[count - 1].tolerance { return after }
   ground_after(survey, steps, count - 1, x, y)
 }
 

@@ -16,16 +16,16 @@ pub spec fn Progress.follows<T: Level>(
 ) -> Bool {
   require 0 <= k < lanes
 
-  is_drop = before.opened[k].value() - now > allowed.value()
+  is_lowered = before.opened[k].value() - now > allowed.value()
   @opened[k].value() == now
-    and @ground[k].value() == if is_drop { now } else { before.ground[k].value() }
+    and @ground[k].value() == if is_lowered { now } else { before.ground[k].value() }
 }
 
 inline fn Progress.take_step<T: Level + Number>(edit self, now: [T; lanes], allowed: T) {
   claim every k in 0..lanes { @follows(old self, k, now[k].value(), allowed) }
 
   for k in 0..lanes {
-    @ground[k] = if levels.is_drop(@opened[k], now[k], allowed) { now[k] } else { @ground[k] }
+    @ground[k] = if levels.is_lowered(@opened[k], now[k], allowed) { now[k] } else { @ground[k] }
   }
 
   @opened = now

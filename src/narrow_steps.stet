@@ -70,7 +70,7 @@ spec fn Stage.is_at<T: Level + Number>(
 ) -> Bool {
   opaque
   radius = step.radius
-  (@maximums.radius, @maximums.allowed.value()) == (radius, min(step.allowed_drop, job.land.top))
+  (@maximums.radius, @maximums.allowed.value()) == (radius, min(step.tolerance, job.land.top))
     and (@before, @maximums.width) == ((2 * radius).round_up(lanes), @before + frame.area.width)
     and @widener.is_at(job.view(frame), rows, radius + 1, 2 * radius + 1)
     and @maximums.is_at(job.band(frame, radius, rows))
@@ -80,7 +80,7 @@ fn Stage.new<T: Level + Number>(step: Step, frame: Frame, job: ProofOnly<Job>) -
   proved require job.land.top == levels.top<T>().value()
   claim result.is_at(job, frame, step, 0)
 
-  (radius, allowed) = (step.radius, T.capped(u32(step.allowed_drop)))
+  (radius, allowed) = (step.radius, T.capped(u32(step.tolerance)))
   before = (2 * radius).round_up(lanes)
   band: ProofOnly<Band> = proof_only(job.band(frame, radius, 0))
   Stage {
@@ -139,7 +139,7 @@ proof fn row_has_stepped<T: Level>(
   spec y = frame.around.top + newest - 2 * radius
 
   require frame.area.top <= y < frame.area.top + frame.area.height, job.has_row(before, number, y)
-  require allowed.value() == min(job.steps[number].allowed_drop, job.land.top)
+  require allowed.value() == min(job.steps[number].tolerance, job.land.top)
   require have_stepped(
     before,
     after,

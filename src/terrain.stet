@@ -2,8 +2,8 @@
 //
 // Sliding minimums and then maximums, which together are called an opening, shave off whatever is
 // narrower than their window. As the window grows, a ridge is shaved a little at each step, but a
-// tree goes all at once. So a cell's ground is lowered only by a step that drops it farther than
-// the slope allowance can explain.
+// tree goes all at once. So a cell's ground is lowered only by a step that takes off more than the
+// slope allowance can explain.
 //
 // The first few steps change many cells, and narrow_steps.stet takes them everywhere. The rest
 // change few, and wide_steps.stet takes them only where they might.
@@ -27,15 +27,16 @@ import ./wide_steps
 import ./windows { Plane, lanes }
 
 // No two heights are farther apart than this.
-const greatest_drop = highest_cm - lowest_cm
+const greatest_difference = highest_cm - lowest_cm
 
-// A difference in height, in centimeters.
-pub type Drop = Int where 0 <= it <= greatest_drop
+// In centimeters.
+pub type HeightDifference = Int where 0 <= it <= greatest_difference
 
-// The last window is at least `window` wide. A drop within `roughness` is never taken for growth.
-pub data Filter { window: Length, allowance: Percent, roughness: Drop }
+// The last window is at least `window` wide. A bump within `roughness` is never taken for growth.
+pub data Filter { window: Length, allowance: Percent, roughness: HeightDifference }
 
-pub data Step { radius: Size, allowed_drop: Drop }
+// A step lowers a cell's ground only if its window takes off more than `tolerance`.
+pub data Step { radius: Size, tolerance: HeightDifference }
 
 pub fn Filter.widest_radius(self, cell: CellSize) -> Size {
   // It's the least whose window is wide enough.
@@ -58,7 +59,7 @@ pub spec fn Filter.steps_after(self, cell: CellSize, radius: Size) -> List<Step>
   wider = min(max(2 * radius, 1), last)
   rise =
     ((wider - radius) * cell * 1415 * @allowance.units).ceil_div(1000 * one_in_one * centimeter)
-  [Step { radius: wider, allowed_drop: min(rise + @roughness, greatest_drop) }]
+  [Step { radius: wider, tolerance: min(rise + @roughness, greatest_difference) }]
     + @steps_after(cell, wider)
 }
 
@@ -76,7 +77,7 @@ fn Filter.steps(self, cell: CellSize) -> List<Step> {
     // A square's corners move out by the square root of two, which is just under 1.415.
     run = i128(wider - radius) * cell * 1415
     rise = -(-run * @allowance.units).floor_div(1000 * one_in_one * centimeter)
-    steps.push(Step { radius: wider, allowed_drop: Int(min(rise + @roughness, greatest_drop)) })
+    steps.push(Step { radius: wider, tolerance: Int(min(rise + @roughness, greatest_difference)) })
     radius = wider
   }
 
@@ -84,14 +85,14 @@ fn Filter.steps(self, cell: CellSize) -> List<Step> {
 }
 
 // What the first step allows. A larger difference between two neighbors is sharp.
-pub spec fn Filter.first_drop(self, cell: CellSize) -> Int {
-  @steps_after(cell, 0).first()?.allowed_drop else 0
+pub spec fn Filter.first_tolerance(self, cell: CellSize) -> Int {
+  @steps_after(cell, 0).first()?.tolerance else 0
 }
 
 pub fn Filter.drop_search(self, cell: CellSize) -> Search {
-  claim result.radius == @widest_radius(cell), result.allowed == @first_drop(cell)
+  claim result.radius == @widest_radius(cell), result.allowed == @first_tolerance(cell)
 
-  Search { radius: @widest_radius(cell), allowed: @steps(cell)[0].allowed_drop }
+  Search { radius: @widest_radius(cell), allowed: @steps(cell)[0].tolerance }
 }
 
 // The width and height of the areas that it's quickest to work on.

@@ -6,7 +6,7 @@ import ./units { meter }
 const usual = Filter { window: 20 * meter, allowance: 30, roughness: 30 }
 
 test "the windows double, and the last is just wide enough" {
-  expect usual.steps(meter).map(step => (step.radius, step.allowed_drop))
+  expect usual.steps(meter).map(step => (step.radius, step.tolerance))
     == [(1, 73), (2, 73), (4, 115), (8, 200), (10, 115)]
   expect usual.steps(30 * meter).map(step => step.radius) == [1]
 }

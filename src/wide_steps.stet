@@ -40,7 +40,7 @@ pub fn opening<T: Level + Number>(survey: Grid, area: Area, radius: Size, base: 
 }
 
 spec fn lowers(land: Land, last: Step, step: Step, x: Int, y: Int) -> Bool {
-  land.drop(x, y, last.radius, step.radius) > min(step.allowed_drop, land.top)
+  land.lowering(x, y, last.radius, step.radius) > min(step.tolerance, land.top)
 }
 
 // Takes one step for part of `lowered`, and sets each cell that it lowers.
@@ -63,7 +63,7 @@ simd fn take_step<T: Level + Number>(
   (depths, around) = depths_around<T>(survey, part, step.radius, base)
   before = levels.opening(depths, depths, around, part, last.radius, last.radius, proof_only(land))
   after = levels.opening(depths, depths, around, part, step.radius, step.radius, proof_only(land))
-  allowed = T.capped(u32(step.allowed_drop))
+  allowed = T.capped(u32(step.tolerance))
   for row in part.top..part.end() {
     invariant every x: Int, y: Int {
       is_lowered = part.has(x, y) and y < row and lowers(land, last, step, x, y)
@@ -84,7 +84,7 @@ inline fn lower_row<T: Level + Number>(edit out: [T], was: [T], now: [T], allowe
   }
 
   for i in 0..out.size {
-    out[i] = if levels.is_drop(was[i], now[i], allowed) { now[i] } else { out[i] }
+    out[i] = if levels.is_lowered(was[i], now[i], allowed) { now[i] } else { out[i] }
   }
 }
 
@@ -117,7 +117,7 @@ fn take_step_within<T: Level + Number>(
     }
   }
 
-  parts = limits.parts_to_check(last.radius, step.radius, T.capped(u32(step.allowed_drop)))
+  parts = limits.parts_to_check(last.radius, step.radius, T.capped(u32(step.tolerance)))
   if parts.is_empty() { return }
   found.cells.grow_to(found.area.size(), levels.top<T>())
   for done, part in parts {

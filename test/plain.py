@@ -11,7 +11,7 @@ import subprocess
 
 COLUMNS, ROWS = 613, 557
 RADII = [1, 2, 4, 8, 16, 32, 64, 80]  # The default window is 40 m, and a cell is 25 cm.
-FIRST_DROP = 41  # What the first step allows, in centimeters.
+FIRST_TOLERANCE = 41  # What the first step allows, in centimeters.
 
 
 def make_survey():
@@ -76,9 +76,9 @@ def is_above_drop(survey, x, y):
     for east, south in [(1, 0), (-1, 0), (0, 1), (0, -1)]:
         for k in range(RADII[-1]):
             fall = survey[y + k * south][x + k * east] - survey[y + (k + 1) * south][x + (k + 1) * east]
-            if fall > FIRST_DROP:
+            if fall > FIRST_TOLERANCE:
                 return True
-            if -fall > FIRST_DROP:
+            if -fall > FIRST_TOLERANCE:
                 break
     return False
 
