@@ -17,12 +17,12 @@ const level = Approach {
 }
 
 // `height` gets how far east and south a cell is from the middle.
-fn field_of(height: fn(Int, Int) -> Int, plan: Approach = level) -> Findings {
+fn findings_over(height: fn(Int, Int) -> Int, plan: Approach = level) -> Findings {
   findings_of(survey_of(41, 41, meter, (x, y) => height(x - 20, y - 20)), filter, plan)
 }
 
 fn middle(height: fn(Int, Int) -> Int, plan: Approach = level) -> Status {
-  runs = field_of(height, plan).runs
+  runs = findings_over(height, plan).runs
   runs.first_where(run => run.span.row == 20 and run.span.first <= 20 < run.span.end)?.status
     else :clear
 }
@@ -53,25 +53,25 @@ test "growth is rising if it's within the margin, and bare land never is" {
   expect middle((x, y) => block(x, y, 2, 701), plan) == :rising
   expect middle((x, y) => block(x, y, 2, 900), plan) == :rising
   expect middle((x, y) => block(x, y, 2, 901), plan) == :growth
-  expect is_clear(field_of((x, y) => block(x, y, 2, 900), plan))
-  expect field_of((_, _) => 900, plan).runs == []
+  expect is_clear(findings_over((x, y) => block(x, y, 2, 900), plan))
+  expect findings_over((_, _) => 900, plan).runs == []
 }
 
 test "one cell that's too high, or one gap, and the approach isn't clear" {
-  expect is_clear(field_of((_, _) => 0))
+  expect is_clear(findings_over((_, _) => 0))
   height = each(101, gap)
-  expect not is_clear(field_of((x, y) => block(x - 18, y - 5, 0, height)))
+  expect not is_clear(findings_over((x, y) => block(x - 18, y - 5, 0, height)))
 }
 
 test "what's beside the approach doesn't count" {
   height = each(900, gap)
-  expect is_clear(field_of((x, y) => block(x, y - 6, 0, height)))
+  expect is_clear(findings_over((x, y) => block(x, y - 6, 0, height)))
 }
 
 test "an approach that leaves the survey, or misses it, isn't clear" {
   from = Point { ..level.from, east: each(2, 500) * meter }
   plan = Approach { ..level, from, to: Point { ..level.to, east: 41 * meter + 1 } }
-  expect not is_clear(field_of((_, _) => 0, plan))
+  expect not is_clear(findings_over((_, _) => 0, plan))
 }
 
 test "every label and height matches the plain version's, however the grid is tiled" (seed: u32) {

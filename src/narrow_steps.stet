@@ -32,13 +32,13 @@ fn Frame.new(area: Area, depth: Size) -> Frame {
   Frame { area, around, depth, side, vectors: area.width / lanes }
 }
 
-// What's being worked out.
-pub spec data Job { land: Land, steps: List<Step>, area: Area }
+// What's being worked out: an area of some land, after some steps.
+pub spec data Goal { land: Land, steps: List<Step>, area: Area }
 
-spec fn Job.view(self, frame: Frame) -> View { View { land: @land, area: frame.around } }
+spec fn Goal.view(self, frame: Frame) -> View { View { land: @land, area: frame.around } }
 
 // Whether some vectors are one of the area's rows, after `count` steps.
-pub spec fn Job.has_row<T: Level>(self, row: [Progress<T>], count: Int, y: Int) -> Bool {
+pub spec fn Goal.has_row<T: Level>(self, row: [Progress<T>], count: Int, y: Int) -> Bool {
   opaque
   every i in 0..row.size, k in 0..lanes {
     x = @area.left + i * lanes + k
@@ -51,7 +51,7 @@ pub spec fn Job.has_row<T: Level>(self, row: [Progress<T>], count: Int, y: Int) 
 type Stage<T> { before: Size, widener: Widener<T>, maximums: Maximums<T> }
 
 // The minimums that a step has been given, once some of the frame's rows have come.
-spec fn Job.band(self, frame: Frame, radius: Int, rows: Int) -> Band {
+spec fn Goal.band(self, frame: Frame, radius: Int, rows: Int) -> Band {
   (left, top) = (frame.area.left + radius - (2 * radius).round_up(lanes), frame.area.top - radius)
   Band {
     field: @land.minimums(radius),
@@ -63,26 +63,26 @@ spec fn Job.band(self, frame: Frame, radius: Int, rows: Int) -> Band {
 
 spec fn Stage.is_at<T: Level + Number>(
   self,
-  job: Job,
+  goal: Goal,
   frame: Frame,
   step: Step,
   rows: Int,
 ) -> Bool {
   opaque
   radius = step.radius
-  (@maximums.radius, @maximums.allowed.value()) == (radius, min(step.tolerance, job.land.top))
+  (@maximums.radius, @maximums.allowed.value()) == (radius, min(step.tolerance, goal.land.top))
     and (@before, @maximums.width) == ((2 * radius).round_up(lanes), @before + frame.area.width)
-    and @widener.is_at(job.view(frame), rows, radius + 1, 2 * radius + 1)
-    and @maximums.is_at(job.band(frame, radius, rows))
+    and @widener.is_at(goal.view(frame), rows, radius + 1, 2 * radius + 1)
+    and @maximums.is_at(goal.band(frame, radius, rows))
 }
 
-fn Stage.new<T: Level + Number>(step: Step, frame: Frame, job: ProofOnly<Job>) -> Stage<T> {
-  proved require job.land.top == levels.top<T>().value()
-  claim result.is_at(job, frame, step, 0)
+fn Stage.new<T: Level + Number>(step: Step, frame: Frame, goal: ProofOnly<Goal>) -> Stage<T> {
+  proved require goal.land.top == levels.top<T>().value()
+  claim result.is_at(goal, frame, step, 0)
 
   (radius, allowed) = (step.radius, T.capped(u32(step.tolerance)))
   before = (2 * radius).round_up(lanes)
-  band: ProofOnly<Band> = proof_only(job.band(frame, radius, 0))
+  band: ProofOnly<Band> = proof_only(goal.band(frame, radius, 0))
   Stage {
     before,
     widener: Widener<T>.new(radius, frame.around.width),
@@ -125,7 +125,7 @@ inline fn Lines.centered<T: Level + Number>(
 }
 
 proof fn row_has_stepped<T: Level>(
-  job: Job,
+  goal: Goal,
   frame: Frame,
   number: Size,
   newest: Size,
@@ -133,23 +133,23 @@ proof fn row_has_stepped<T: Level>(
   after: [Progress<T>],
   allowed: T,
 ) {
-  require number < job.steps.size, job.area == frame.area
+  require number < goal.steps.size, goal.area == frame.area
 
-  spec radius = job.steps[number].radius
+  spec radius = goal.steps[number].radius
   spec y = frame.around.top + newest - 2 * radius
 
-  require frame.area.top <= y < frame.area.top + frame.area.height, job.has_row(before, number, y)
-  require allowed.value() == min(job.steps[number].tolerance, job.land.top)
+  require frame.area.top <= y < frame.area.top + frame.area.height, goal.has_row(before, number, y)
+  require allowed.value() == min(goal.steps[number].tolerance, goal.land.top)
   require have_stepped(
     before,
     after,
     after.size,
-    job.band(frame, radius, newest).next_windows(radius),
+    goal.band(frame, radius, newest).next_windows(radius),
     radius,
     allowed,
   )
 
-  claim job.has_row(after, number + 1, y)
+  claim goal.has_row(after, number + 1, y)
 }
 
 // Widens the newest row's windows, and takes the step for `row`, the last that they hold. That's
@@ -161,20 +161,20 @@ inline fn Stage.add_row<T: Level + Number>(
   frame: Frame,
   newest: Size,
   number: Size,
-  job: ProofOnly<Job>,
+  goal: ProofOnly<Goal>,
 ) {
-  proved require number < job.steps.size, job.area == frame.area, job.land.is_plain()
-  spec step = job.steps[number]
-  spec view = job.view(frame)
+  proved require number < goal.steps.size, goal.area == frame.area, goal.land.is_plain()
+  spec step = goal.steps[number]
+  spec view = goal.view(frame)
   spec done = newest - 2 * step.radius
-  proved require @is_at(job, frame, step, newest), 0 < 2 * step.radius <= frame.depth
+  proved require @is_at(goal, frame, step, newest), 0 < 2 * step.radius <= frame.depth
   proved require lines.recent.is_at(view, newest + 1),
     view.has_squares(lines.minimums, newest, step.radius + 1)
   proved require row.size <= frame.vectors,
-    not frame.has_row(done) or job.has_row(row, number, frame.around.top + done)
-  claim @is_at(job, frame, step, newest + 1),
+    not frame.has_row(done) or goal.has_row(row, number, frame.around.top + done)
+  claim @is_at(goal, frame, step, newest + 1),
     view.has_squares(lines.minimums, newest, 2 * step.radius + 1)
-  claim not frame.has_row(done) or job.has_row(row, number + 1, frame.around.top + done)
+  claim not frame.has_row(done) or goal.has_row(row, number + 1, frame.around.top + done)
 
   (radius, count, from) = (@maximums.radius, @maximums.width, frame.side - @before)
   @widener.widen(edit lines.minimums, newest, radius + 1, proof_only(view))
@@ -182,9 +182,9 @@ inline fn Stage.add_row<T: Level + Number>(
 
   is_patchy = lines.centered(newest, radius, from, count, proof_only(view))
   minimums = if is_patchy { lines.centers[..count] } else { lines.minimums[from..from + count] }
-  @maximums.add_row(minimums, edit row, proof_only(job.band(frame, radius, newest)))
+  @maximums.add_row(minimums, edit row, proof_only(goal.band(frame, radius, newest)))
   proof if frame.has_row(done) {
-    row_has_stepped(job, frame, number, newest, old row, row, @maximums.allowed)
+    row_has_stepped(goal, frame, number, newest, old row, row, @maximums.allowed)
   }
 }
 
@@ -196,7 +196,7 @@ spec fn steps_by(age: Int) -> Int {
 }
 
 // Whether one of the rows in progress has taken `count` steps, if it's in the area.
-spec fn Job.has_kept<T: Level>(
+spec fn Goal.has_kept<T: Level>(
   self,
   frame: Frame,
   progress: [List<Progress<T>>],
@@ -232,7 +232,7 @@ pub type Narrow<T> {
   progress: List<List<Progress<T>>>,
 }
 
-spec fn Job.suits(self, frame: Frame) -> Bool {
+spec fn Goal.suits(self, frame: Frame) -> Bool {
   (@area == frame.area
       and @land.is_plain()
       and 0 < @steps.size <= 6
@@ -240,14 +240,14 @@ spec fn Job.suits(self, frame: Frame) -> Bool {
     and every i, step in @steps { step.radius == 1 << i }
 }
 
-spec fn Narrow.is_sound<T: Level + Number>(self, job: Job) -> Bool {
+spec fn Narrow.is_sound<T: Level + Number>(self, goal: Goal) -> Bool {
   opaque
-  (job.suits(@frame) and @stages.size == job.steps.size and has_room(@progress, @frame))
-    and @lines.recent.is_at(job.view(@frame), @rows)
-    and @first.is_at(job.view(@frame), @rows, 1, 2)
-    and (every i, stage in @stages { stage.is_at(job, @frame, job.steps[i], @rows) })
+  (goal.suits(@frame) and @stages.size == goal.steps.size and has_room(@progress, @frame))
+    and @lines.recent.is_at(goal.view(@frame), @rows)
+    and @first.is_at(goal.view(@frame), @rows, 1, 2)
+    and (every i, stage in @stages { stage.is_at(goal, @frame, goal.steps[i], @rows) })
     and every y in @rows - 1 - @frame.depth..@rows {
-      job.has_kept(@frame, @progress, y, steps_by(@rows - 1 - y))
+      goal.has_kept(@frame, @progress, y, steps_by(@rows - 1 - y))
     }
 }
 
@@ -261,25 +261,25 @@ inline fn take_steps<T: Level + Number>(
   edit progress: [List<Progress<T>>],
   frame: Frame,
   newest: Size,
-  job: ProofOnly<Job>,
+  goal: ProofOnly<Goal>,
 ) {
-  spec view = job.view(frame)
-  proved require job.suits(frame), stages.size == job.steps.size, has_room(progress, frame)
+  spec view = goal.view(frame)
+  proved require goal.suits(frame), stages.size == goal.steps.size, has_room(progress, frame)
   proved require lines.recent.is_at(view, newest + 1), view.has_squares(lines.minimums, newest, 2)
-  proved require every i, stage in stages { stage.is_at(job, frame, job.steps[i], newest) }
+  proved require every i, stage in stages { stage.is_at(goal, frame, goal.steps[i], newest) }
   proved require every y in newest - frame.depth..newest + 1 {
-    job.has_kept(frame, progress, y, steps_by(newest - 1 - y))
+    goal.has_kept(frame, progress, y, steps_by(newest - 1 - y))
   }
 
   claim has_room(progress, frame),
-    every i, stage in stages { stage.is_at(job, frame, job.steps[i], newest + 1) }
+    every i, stage in stages { stage.is_at(goal, frame, goal.steps[i], newest + 1) }
   claim every y in newest - frame.depth..newest + 1 {
-    job.has_kept(frame, progress, y, steps_by(newest - y))
+    goal.has_kept(frame, progress, y, steps_by(newest - y))
   }
 
   for number in 0..stages.size {
     invariant every y in newest - frame.depth..newest + 1 {
-      job.has_kept(
+      goal.has_kept(
         frame,
         progress,
         y,
@@ -288,41 +288,41 @@ inline fn take_steps<T: Level + Number>(
     }
 
     radius = stages[number].maximums.radius
-    prove stages[number].is_at(job, frame, job.steps[number], newest), radius == 1 << number
+    prove stages[number].is_at(goal, frame, goal.steps[number], newest), radius == 1 << number
     prove steps_by(2 * radius) == number + 1,
       steps_by(2 * radius - 1) == number,
       2 * radius <= frame.depth
 
     done = newest - 2 * radius
-    prove job.has_kept(frame, progress, done, number)
+    prove goal.has_kept(frame, progress, done, number)
     edit row =
       progress[done.floor_mod(kept_rows)][..if done < frame.depth { 0 } else { frame.vectors }]
-    stages[number].add_row(edit lines, edit row, frame, newest, number, job)
+    stages[number].add_row(edit lines, edit row, frame, newest, number, goal)
   }
 }
 
-simd fn Narrow.add_row<T: Level + Number>(edit self, survey: Grid, job: ProofOnly<Job>) {
-  proved require @is_sound(job), job.land == land_in<T>(survey, @base)
-  claim @is_sound(job), @rows == old @rows + 1
+simd fn Narrow.add_row<T: Level + Number>(edit self, survey: Grid, goal: ProofOnly<Goal>) {
+  proved require @is_sound(goal), goal.land == land_in<T>(survey, @base)
+  claim @is_sound(goal), @rows == old @rows + 1
 
   (newest, frame) = (@rows, @frame)
-  view: ProofOnly<View> = proof_only(job.view(frame))
+  view: ProofOnly<View> = proof_only(goal.view(frame))
   @lines.recent.read(survey, frame.around, @base, newest)
   @lines.recent.start_line(edit @lines.minimums, newest, view)
   start_row(
     edit @progress[newest % kept_rows],
     @lines.recent.row(newest, newest + 1, view)[frame.side..],
   )
-  prove job.has_row(@progress[newest % kept_rows], 0, frame.around.top + newest)
+  prove goal.has_row(@progress[newest % kept_rows], 0, frame.around.top + newest)
 
   @first.widen(edit @lines.minimums, newest, 1, view)
-  take_steps(edit @stages, edit @lines, edit @progress, frame, newest, job)
+  take_steps(edit @stages, edit @lines, edit @progress, frame, newest, goal)
   @rows += 1
 }
 
-// Whether it's taking a job's steps on this survey, and can give the area's row `y` next.
-pub spec fn Narrow.is_before<T: Level + Number>(self, job: Job, survey: Grid, y: Int) -> Bool {
-  @is_sound(job) and job.land == land_in<T>(survey, @base) and @rows <= y + 2 * @frame.depth
+// Whether it's taking a goal's steps on this survey, and can give the area's row `y` next.
+pub spec fn Narrow.is_before<T: Level + Number>(self, goal: Goal, survey: Grid, y: Int) -> Bool {
+  @is_sound(goal) and goal.land == land_in<T>(survey, @base) and @rows <= y + 2 * @frame.depth
 }
 
 // The area has to be whole vectors wide.
@@ -333,15 +333,16 @@ pub fn Narrow.new<T: Level + Number>(
   base: Base,
 ) -> Narrow<T> {
   require 0 < steps.size <= 6, every i, step in steps { step.radius == 1 << i }
-  spec job = Job { land: land_in<T>(survey, base), steps, area }
-  claim result.is_before(job, survey, 0)
+  spec goal = Goal { land: land_in<T>(survey, base), steps, area }
+  claim result.is_before(goal, survey, 0)
 
   frame = Frame(area, 1 << steps.size)
   var stages = List<Stage<T>>()
   for done, step in steps {
-    invariant stages.size == done, every i, stage in stages { stage.is_at(job, frame, steps[i], 0) }
+    invariant stages.size == done,
+      every i, stage in stages { stage.is_at(goal, frame, steps[i], 0) }
 
-    stages.push(Stage<T>.new(step, frame, proof_only(job)))
+    stages.push(Stage<T>.new(step, frame, proof_only(goal)))
   }
 
   (width, blank) = (frame.around.width, Progress<T> { ground: [0; lanes], opened: [0; lanes] })
@@ -361,33 +362,33 @@ pub inline fn Narrow.finish<T: Level + Number>(
   edit self,
   survey: Grid,
   y: Size,
-  job: ProofOnly<Job>,
+  goal: ProofOnly<Goal>,
 ) {
-  proved require @is_before(job, survey, y)
-  claim @is_before(job, survey, y + 1), @has_finished(job, y)
+  proved require @is_before(goal, survey, y)
+  claim @is_before(goal, survey, y + 1), @has_finished(goal, y)
 
-  while @rows <= y + 2 * @frame.depth { @add_row(survey, job) }
+  while @rows <= y + 2 * @frame.depth { @add_row(survey, goal) }
 }
 
-pub spec fn Narrow.has_finished<T: Level + Number>(self, job: Job, y: Int) -> Bool {
-  @is_sound(job) and @rows == y + 2 * @frame.depth + 1
+pub spec fn Narrow.has_finished<T: Level + Number>(self, goal: Goal, y: Int) -> Bool {
+  @is_sound(goal) and @rows == y + 2 * @frame.depth + 1
 }
 
 // The surface of the row that has just been finished, and what the steps made of it.
 pub inline fn Narrow.row<T: Level + Number>(
   self,
   y: Size,
-  job: ProofOnly<Job>,
+  goal: ProofOnly<Goal>,
 ) -> ([T], [Progress<T>]) {
-  proved require @has_finished(job, y), y < job.area.height
-  claim result.0.size == job.area.width, result.1.size * lanes == job.area.width
+  proved require @has_finished(goal, y), y < goal.area.height
+  claim result.0.size == goal.area.width, result.1.size * lanes == goal.area.width
   claim every i, level in result.0 {
-    level.value() == job.land.level(job.area.left + i, job.area.top + y)
+    level.value() == goal.land.level(goal.area.left + i, goal.area.top + y)
   }
 
-  claim job.has_row(result.1, job.steps.size, job.area.top + y)
+  claim goal.has_row(result.1, goal.steps.size, goal.area.top + y)
 
   at = y + @frame.depth
-  surface = @lines.recent.row(at, @rows, proof_only(job.view(@frame)))
+  surface = @lines.recent.row(at, @rows, proof_only(goal.view(@frame)))
   (surface[@frame.side..][..@frame.area.width], @progress[at % kept_rows])
 }

@@ -88,8 +88,8 @@ pub spec fn Suspects.are_those_of(self, survey: Surface, slope: Slope) -> Bool {
 }
 
 // Rough land that's about the margin below the slope needs no work, but would take a span for
-// every few cells. So with a margin, each high cell starts a run of up to this many.
-const shortest_run = 32
+// every few cells. So with a margin, a span goes on for up to this many cells from each high one.
+const high_cell_reach = 32
 
 // Holds each of some cells to the slope's height over it.
 fn Suspects.check_cells(edit self, slope: Slope, row: Size, first: Size, cells: [Cell]) {
@@ -100,7 +100,7 @@ fn Suspects.check_cells(edit self, slope: Slope, row: Size, first: Size, cells: 
   }
 
   margin = slope.approach.margin
-  run = if margin > 0 { shortest_run } else { 1 }
+  reach = if margin > 0 { high_cell_reach } else { 1 }
   var limits = slope.limits_from(first, row), run_end = 0
   for i, cell in cells {
     invariant every n in 0..cells.size - i { limits.ahead(n) == slope.ceiling(first + i + n, row) }
@@ -112,7 +112,7 @@ fn Suspects.check_cells(edit self, slope: Slope, row: Size, first: Size, cells: 
     }
 
     if cell > limit - margin {
-      run_end = i + run
+      run_end = i + reach
     } else if limit > highest_cm {
       // The slope is above all land here, and farther on it may be too high for a Reading to hold.
       run_end = i

@@ -69,7 +69,7 @@ test "it finds each cell that isn't clear, and keeps all that are near one that'
     if is_high.has((x, y)) {
       last_high = (x, y)
     } else {
-      expect margin > 0 and y == last_high.1 and x - last_high.0 < shortest_run
+      expect margin > 0 and y == last_high.1 and x - last_high.0 < high_cell_reach
       expect x < slope.columns_under(y).1 and survey.cells[y * layout.columns + x] != gap
     }
 

@@ -18,7 +18,7 @@ import ./land { fits_near, ground_matches, opened_matches }
 import ./levels { Base, Level }
 import ./model
 import ./narrow_maximums { Progress }
-import ./narrow_steps { Job, Narrow }
+import ./narrow_steps { Goal, Narrow }
 import ./packed { Packed }
 import ./sketch { Sketch }
 import ./surface { Surface }
@@ -232,15 +232,15 @@ simd fn ground_as<T: Level + Number>(
 
   lowered = wide_steps.lowered<T>(survey, coarse, steps, narrow, area, base)
   padded = Area { ..area, width: area.width.round_up(lanes) }
-  job: ProofOnly<Job> = proof_only(Job { land: whole, steps: steps[..narrow], area: padded })
+  goal: ProofOnly<Goal> = proof_only(Goal { land: whole, steps: steps[..narrow], area: padded })
   var rows = Narrow<T>.new(survey, steps[..narrow], padded, base)
   var row = List.filled(padded.width, gap)
   var ground = Ground { area, stride: padded.width, cells: Packed(padded.size()) }
   for done in 0..area.height {
-    invariant rows.is_before(job, survey, done), ground.has_rows(done, coarse.of, steps)
+    invariant rows.is_before(goal, survey, done), ground.has_rows(done, coarse.of, steps)
 
-    rows.finish(survey, done, job)
-    (surface, progress) = rows.row(done, job)
+    rows.finish(survey, done, goal)
+    (surface, progress) = rows.row(done, goal)
     y = area.top + done
     wide = if lowered.cells.is_empty() { surface[..0] } else { lowered.row(y, area.left, row.size) }
     is_raised = finish_row(edit row, surface, progress, wide, base)
@@ -249,7 +249,7 @@ simd fn ground_as<T: Level + Number>(
     } by {
       prove is_finished(row, surface, progress, wide, base, i)
       prove progress[i / lanes].ground[i % lanes].value()
-        == whole.ground_after(job.steps, narrow, area.left + i, y)
+        == whole.ground_after(goal.steps, narrow, area.left + i, y)
       same_so_far(whole, steps, narrow, area.left + i, y)
     }
 
