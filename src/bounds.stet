@@ -279,7 +279,7 @@ pub simd fn Bounds.parts_to_check<T: Level + Number>(
         if is_passed and @step_lowers(x, y, radius, wider, allowed) { is_in_any(parts, x, y) }
       }
 
-      if i < blocks.width and own[i] != 0 and levels.is_lowered(most[i], least[i], allowed) {
+      if i < blocks.width and own[i] != 0 and levels.falls_too_far(most[i], least[i], allowed) {
         continue
       }
 

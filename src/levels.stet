@@ -45,7 +45,7 @@ pub inline fn of<T: Level>(cell: Cell, base: Base) -> T {
 pub inline fn depth<T: Level + Number>(cell: Cell, base: Base) -> T { top<T>() - of<T>(cell, base) }
 
 // Whether a step that takes a cell from `before` to `after` is more than the allowance explains.
-pub inline fn is_lowered<T: Number>(before: T, after: T, allowed: T) -> Bool {
+pub inline fn falls_too_far<T: Number>(before: T, after: T, allowed: T) -> Bool {
   after < max(before, allowed) - allowed
 }
 

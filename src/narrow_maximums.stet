@@ -25,7 +25,7 @@ inline fn Progress.take_step<T: Level + Number>(edit self, now: [T; lanes], allo
   claim every k in 0..lanes { @follows(old self, k, now[k].value(), allowed) }
 
   for k in 0..lanes {
-    @ground[k] = if levels.is_lowered(@opened[k], now[k], allowed) { now[k] } else { @ground[k] }
+    @ground[k] = if levels.falls_too_far(@opened[k], now[k], allowed) { now[k] } else { @ground[k] }
   }
 
   @opened = now

@@ -84,7 +84,7 @@ inline fn lower_row<T: Level + Number>(edit out: [T], was: [T], now: [T], allowe
   }
 
   for i in 0..out.size {
-    out[i] = if levels.is_lowered(was[i], now[i], allowed) { now[i] } else { out[i] }
+    out[i] = if levels.falls_too_far(was[i], now[i], allowed) { now[i] } else { out[i] }
   }
 }
 
