@@ -4,8 +4,8 @@
 // from below on what the next leaves. Wherever those are within the step's tolerance, it changes
 // nothing.
 import ./area { Area, add_part, is_in_any }
+import ./cells { gap, is_cell }
 import ./fields { is_greatest_near }
-import ./heights { gap, is_cell }
 import ./land { Land, depth_of, land_of }
 import ./levels { Base, Level }
 import ./sketch { Sketch, Summary, shares_block, side }

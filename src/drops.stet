@@ -4,8 +4,8 @@
 // and carries along how far back the last drop was.
 import ./approach { Side }
 import ./area { Area }
+import ./cells { Cell }
 import ./grid { Grid }
-import ./heights { Cell }
 import ./model
 import ./surface { Surface }
 import ./terrain { HeightDifference }

@@ -1,6 +1,6 @@
 // Tells whether a survey's gaps were filled with a number such as 0, which its header doesn't give.
 import cpu/simd512
-import ./heights { Cell, gap }
+import ./cells { Cell, gap }
 
 // Land that climbs from 0 to above this height is expected to have some heights between the two.
 pub const lowland_cm = 10_000

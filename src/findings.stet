@@ -2,10 +2,10 @@
 import parallel
 import ./approach { Margin, Slope }
 import ./area { Area, add_part }
+import ./cells { gap }
 import ./drops { CellsAboveDrops }
 import ./grid { Grid }
 import ./header { Layout }
-import ./heights { gap }
 import ./model
 import ./sketch { Sketch }
 import ./spans { Span, add_cell, bounds_of, by_tile, times_in, times_in_tiles }

@@ -1,11 +1,11 @@
 // A grid of heights.
 import ./area { Area }
+import ./cells { Cell, gap }
 import ./header { Layout }
-import ./heights { Cell, gap }
 import ./packed { Packed }
 import ./surface { Surface }
 
-// The cells are in rows, from north to south. Each is a height in centimeters, or `heights.gap`.
+// The cells are in rows, from north to south. Each is a height in centimeters, or `gap`.
 // They're kept in the parts that they were read in, which needn't end where rows do, and `starts`
 // has the number of each part's first cell. A cell that's in no part counts as a gap.
 pub type Grid {

@@ -1,6 +1,6 @@
 import random
 import system { FakeDisk, FakeStdin }
-import ./heights { Cell, gap }
+import ./cells { Cell, gap }
 import ./plain
 
 with Fs, Disk, FileInfo, FileControl = FakeDisk.new()

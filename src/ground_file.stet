@@ -1,9 +1,10 @@
 // Prints the estimated ground as an ESRI ASCII grid, a band of rows at a time.
 import parallel
 import ./area { Area }
+import ./cells { Cell }
 import ./grid { Grid }
 import ./header { Layout }
-import ./heights { Cell }
+import ./heights
 import ./sketch { Sketch }
 import ./terrain { Filter, Ground }
 import ./units

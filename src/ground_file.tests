@@ -1,4 +1,5 @@
 import random
+import ./cells { gap }
 import ./plain
 import ./scenes { any_filter, any_survey, grid_of, survey_of }
 import ./units { meter }
@@ -6,7 +7,7 @@ import ./units { meter }
 type Meters = Decimal(2)
 
 test "a grid with nothing to strip is written as it was read" {
-  cells = [100, 250, 300, Int(heights.gap), 100_500, 600]
+  cells = [100, 250, 300, Int(gap), 100_500, 600]
   layout = Layout { columns: 3, rows: 2, west: 100 * meter, north: 201_250_000, cell: meter / 2 }
   survey = plain.Survey { ..survey_of(3, 2, meter, (x, y) => cells[3 * y + x]), layout }
   var written = List<u8>()

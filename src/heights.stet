@@ -1,21 +1,9 @@
 // The heights in a grid file, as text and as centimeters.
 import ./alike
+import ./cells { Cell, bottom, gap, is_cell }
 import ./fills { Lows }
 import ./packed { Packed }
 import ./units { Height, lowest_cm }
-
-// What stands for no height at all in a maximum.
-pub const bottom = lowest_cm - 1
-
-// A height in centimeters, `gap` or `bottom`. It's an i32 so that a vector holds many.
-pub type Cell = i32
-
-// What a grid holds for a cell that wasn't surveyed. It's above every height, so that a minimum
-// passes over it, and code that forgot about gaps would see an obstacle and not clear air.
-pub const gap: Cell = 0x7fff_ffff
-
-// What a survey can hold.
-pub spec fn is_cell(cell: Int) -> Bool { cell == gap or lowest_cm <= cell <= units.highest_cm }
 
 pub const spaces = ascii_set(" \t\r\n")
 

@@ -1,6 +1,6 @@
 // Joins the cells that need work into jobs, and says what to do at each.
+import ./cells { gap }
 import ./findings { Findings, Reading, Run, Site, Status, times_run }
-import ./heights { gap }
 import ./links
 import ./patches { Patch, patch_of }
 import ./spans { Span }

@@ -1,8 +1,8 @@
 // Keeps the part of a survey that's near the cells that the sieve finds high, as it's read. The
 // rest would read as gaps, so the claims here are all that stops a label from resting on those.
+import ./cells { Cell }
 import ./grid { Grid }
 import ./header { Layout }
-import ./heights { Cell }
 import ./packed { Packed }
 import ./spans { Span, none_is_empty, part_of_row }
 import ./surface { Surface }

@@ -1,6 +1,6 @@
 // The model again, in levels and not centimeters, which is how the vector code's claims put it.
+import ./cells { gap }
 import ./fields { Field, field_of, is_greatest_near }
-import ./heights { gap }
 import ./levels { Base }
 import ./model
 import ./surface { Surface }

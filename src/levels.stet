@@ -3,9 +3,9 @@
 // A level is a height over some base. It's a u16 where the land spans under 655 m, and else a u32.
 // The type's top level stands for a gap, so that a minimum passes over it.
 import ./area { Area }
+import ./cells { Cell }
 import ./fields { same_near }
 import ./grid { Grid }
-import ./heights { Cell }
 import ./land { Land, depth_of }
 import ./units { highest_cm, lowest_cm }
 import ./windows { Plane, lanes }

@@ -3,8 +3,8 @@ import random
 import sim
 import server/scenarios { CommandResult, run_command, write_file }
 import ./approach { Point }
+import ./cells { gap }
 import ./header { Layout }
-import ./heights { gap }
 import ./plain
 import ./scenes { any_approach, any_filter, any_margin, any_survey, survey_of }
 import ./units { meter, meters_text }

@@ -1,8 +1,8 @@
 // The filter as README.md words it, one cell at a time and in centimeters. The vector code is
 // proved to give these heights. None of this is built, so it's as slow as it likes.
 import ./approach { Side }
+import ./cells { gap }
 import ./fields { Field, field_of, is_greatest_near, same_near }
-import ./heights { gap }
 import ./surface { Surface }
 import ./terrain { Step }
 import ./units { lowest_cm }

@@ -2,7 +2,7 @@
 //
 // Cells come in blocks. Most blocks span under 256 cm, and are a base with a byte to add for each
 // cell. For the rest, that byte is the cell's lowest, and its others are in a second list.
-import ./heights { Cell, gap, is_cell }
+import ./cells { Cell, gap, is_cell }
 
 pub const block = 32
 

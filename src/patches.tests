@@ -1,6 +1,6 @@
 import random
 import ./approach { Approach, Point }
-import ./heights { gap }
+import ./cells { gap }
 import ./plain { Finding }
 import ./scenes { any_approach, any_filter, any_survey, findings_of, survey_of }
 import ./terrain

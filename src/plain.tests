@@ -1,7 +1,7 @@
 // The plain version, which is written from README.md's words and calls none of the real code.
 import ./approach { Approach }
+import ./cells { Cell, gap }
 import ./header { Layout }
-import ./heights { Cell, gap }
 import ./terrain { Filter }
 
 // The cells are in rows, from north to south.

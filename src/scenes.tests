@@ -1,10 +1,11 @@
 // Surveys for the tests.
 import random
 import ./approach { Approach, Margin, Point }
+import ./cells { Cell, gap }
 import ./findings { Findings }
 import ./grid { Grid }
 import ./header { CellSize, Layout }
-import ./heights { Cell, gap }
+import ./heights
 import ./packed { Packed }
 import ./plain { Survey }
 import ./suspects { Sieve }

@@ -1,8 +1,8 @@
 // A coarse picture of part of a survey, with a few numbers for each square block of cells.
 import parallel
 import ./area { Area }
+import ./cells { Cell, bottom, gap }
 import ./grid { Grid }
-import ./heights { Cell, bottom, gap }
 import ./surface { Surface }
 
 // A block's side, in cells.

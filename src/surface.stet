@@ -1,6 +1,6 @@
 // A survey as claims see it, with nothing packed, left out or freed.
+import ./cells { Cell, gap }
 import ./header { Layout }
-import ./heights { Cell, gap }
 
 // The cells that have been read, in the order of the file.
 pub spec data Surface { layout: Layout, cells: List<Cell> }

@@ -1,9 +1,10 @@
 // Picks out the cells under the approach that are high or are gaps, as the survey is read. They're
 // usually few, and only the part of the survey that's near them is kept.
 import ./approach { Slope }
+import ./cells { Cell, gap }
 import ./grid { Grid }
 import ./header { Layout }
-import ./heights { Cell, Parsed, gap, stretch }
+import ./heights { Parsed, stretch }
 import ./keeper { Keeper }
 import ./spans { Span, add_cell, none_is_empty, times_in }
 import ./surface { Surface }

@@ -9,11 +9,11 @@
 // change few, and wide_steps.stet takes them only where they might.
 import ./area { Area }
 import ./bounds { fits_in }
+import ./cells { Cell, gap, is_cell }
 import ./drops { Search }
 import ./fields { is_greatest_near }
 import ./grid { Grid }
 import ./header { CellSize, Layout }
-import ./heights { Cell, gap, is_cell }
 import ./land { fits_near, ground_matches, opened_matches }
 import ./levels { Base, Level }
 import ./model
