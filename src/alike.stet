@@ -1,6 +1,6 @@
 // Reads a run of heights that are all written alike, such as "1523.456 1523.471 ", in vector code.
 import ./cells { Cell }
-import ./heights { may_be_marker }
+import ./height_reader { may_be_marker }
 import ./units { highest_cm }
 
 // How many words are read at once.

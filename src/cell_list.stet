@@ -1,6 +1,6 @@
 // Every cell under the slope that isn't clear, as CSV.
 import ./findings { Findings, Run }
-import ./heights { in_meters, put_meters }
+import ./height_writer { in_meters, put_meters }
 
 const heading = "east,north,row,column,label,note,slope_m,surface_m,ground_m,above_slope_m\n"
 

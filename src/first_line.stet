@@ -1,6 +1,6 @@
 // Tells whether a header's ncols and nrows are swapped, from the first line of heights.
 import ./header { Layout }
-import ./heights { spaces }
+import ./height_reader { spaces }
 
 // `words` counts gaps too, since each takes up a column.
 pub type FirstLine { layout: Layout, words: Size = 0, last_byte: u8 = ' ', has_ended: Bool = false }

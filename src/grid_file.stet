@@ -5,7 +5,7 @@ import ./fills { Lows }
 import ./first_line { FirstLine }
 import ./grid { Grid }
 import ./header { Header, Layout }
-import ./heights { Parsed, spaces }
+import ./height_reader { Parsed, spaces }
 import ./units
 
 // Each core takes a piece at a time, and reads it in parts that fit in its cache.
@@ -102,7 +102,7 @@ fn last_byte(file: io.File, size: Size) -> u8 {
 
 fn parse_piece(file: io.File, size: Size, start: Size, bytes: Size, gap_marker: F64) -> Parsed {
   (end, part) = (min(start + bytes, size), bytes.ceil_div(parts_in_piece))
-  var parser = heights.Parser(gap_marker, end - start), buffer = List<u8>()
+  var parser = height_reader.Parser(gap_marker, end - start), buffer = List<u8>()
   for from in start..end by part {
     (first, last) = read_words(file, size, from, min(from + part, end), edit buffer)
     parser.add(buffer[first..last])
@@ -198,7 +198,7 @@ fn fold_opened<S: Owned>(
       Stream.next,
       :in_order,
       empty,
-      text => heights.parse(text, gap_marker),
+      text => height_reader.parse(text, gap_marker),
       (edit so_far, take piece) => so_far.add(piece, layout, add),
     )
 

@@ -4,7 +4,7 @@ import ./area { Area }
 import ./cells { Cell }
 import ./grid { Grid }
 import ./header { Layout }
-import ./heights
+import ./height_writer
 import ./sketch { Sketch }
 import ./terrain { Filter, Ground }
 import ./units
@@ -25,12 +25,12 @@ fn heading(layout: Layout) -> Text {
   "ncols {layout.columns}\nnrows {layout.rows}\n"
     + "xllcorner {units.meters_text(layout.west)}\n"
     + "yllcorner {units.meters_text(layout.south())}\n"
-    + "cellsize {units.meters_text(layout.cell)}\nNODATA_value {heights.written_gap}\n"
+    + "cellsize {units.meters_text(layout.cell)}\nNODATA_value {height_writer.written_gap}\n"
 }
 
 // The tiles are of one height, from west to east.
 fn write_tiles<E>(tiles: [Ground], add: nonblocking fn([u8]) fails E) {
-  var text = List<u8>.filled(write_bytes + heights.widest_word * tiles[0].area.width, 0)
+  var text = List<u8>.filled(write_bytes + height_writer.widest_word * tiles[0].area.width, 0)
   var size: Size = 0
   var row = List<Cell>.filled(tiles[0].area.width, 0)
   for y in tiles[0].area.top..tiles[0].area.end() {
@@ -41,7 +41,7 @@ fn write_tiles<E>(tiles: [Ground], add: nonblocking fn([u8]) fails E) {
       }
 
       tile.read(y, tile.area.left, edit row[..tile.area.width])
-      size += heights.put_words(edit text[size..], row[..tile.area.width])
+      size += height_writer.put_words(edit text[size..], row[..tile.area.width])
     }
 
     text[size - 1] = '\n'

@@ -5,7 +5,8 @@ import ./cells { Cell, gap }
 import ./findings { Findings }
 import ./grid { Grid }
 import ./header { CellSize, Layout }
-import ./heights
+import ./height_reader
+import ./height_writer
 import ./packed { Packed }
 import ./plain { Survey }
 import ./suspects { Sieve }
@@ -40,10 +41,10 @@ pub fn grid_of(survey: Survey) -> Grid {
 // Passes the survey to a sieve, in about as many pieces as are asked for.
 pub fn sift(survey: Survey, take sieve: Sieve, pieces: Int = 5) -> Sieve {
   size = survey.cells.size / pieces + 3
-  var text = List<u8>.filled(size * heights.widest_word, 0)
+  var text = List<u8>.filled(size * height_writer.widest_word, 0)
   for first in 0..survey.cells.size by size {
-    bytes = heights.put_words(edit text, survey.cells[first..].first_items(size))
-    sieve.add(first, heights.parse(text[..bytes], -9999.0))
+    bytes = height_writer.put_words(edit text, survey.cells[first..].first_items(size))
+    sieve.add(first, height_reader.parse(text[..bytes], -9999.0))
   }
 
   sieve

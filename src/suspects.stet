@@ -4,7 +4,7 @@ import ./approach { Slope }
 import ./cells { Cell, gap }
 import ./grid { Grid }
 import ./header { Layout }
-import ./heights { Parsed, stretch }
+import ./height_reader { Parsed, stretch }
 import ./keeper { Keeper }
 import ./spans { Span, add_cell, none_is_empty, times_in }
 import ./surface { Surface }

@@ -1,9 +1,9 @@
 import random
 import sim
 
-data Unpacked { cells: List<Cell>, bad_word: List<u8>? }
+pub data Unpacked { cells: List<Cell>, bad_word: List<u8>? }
 
-fn unpacked(parsed: Parsed) -> Unpacked {
+pub fn unpacked(parsed: Parsed) -> Unpacked {
   var cells = List<Cell>.filled(parsed.cells.size, 0)
   parsed.cells.read(0, edit cells)
   Unpacked { cells, bad_word: parsed.bad_word }
@@ -100,26 +100,6 @@ test "the fast reader agrees with reading each word as a float" (words: u8, mark
   expect unpacked(parse(text, marker)) == plain_parse(text, marker)
 }
 
-fn put_row(edit out: List<u8>, row: [Cell]) {
-  start = out.size
-  out.grow_by(widest_word * row.size, 0)
-  out.truncate(start + max(put_words(edit out[start..], row) - 1, 0))
-  out.push('\n')
-}
-
-test "a row reads back as it was written" (row: List<Height?>) {
-  cells: List<Cell> = row.map(height => if height is some(cm) { Cell(cm) } else { gap })
-  var text = List<u8>()
-  put_row(edit text, cells)
-  expect unpacked(parse(text, -9999.0)) == Unpacked { cells, bad_word: none }
-}
-
-test "a row is written in meters" {
-  var text = List<u8>()
-  put_row(edit text, [152_305, -7, gap, 0])
-  expect text == "1523.05 -0.07 -9999 0.00\n".bytes
-}
-
 // Long runs of one shape, with now and then another word, another space or one wrong byte.
 fn any_runs(edit rng: random.Rng) -> List<u8> {
   var text = List<u8>()
@@ -165,35 +145,4 @@ test "the vector code takes each usual shape, and stops at a height that's too h
   text = "9000.000 ".repeat(20) + "9000.001 " + "9000.000 ".repeat(40)
   pattern.learn(text[..9])
   expect pattern.read(text, 9, bottom, edit cells).0 == 16
-}
-
-fn plain_row(cells: [Cell]) -> List<u8> {
-  var text = List<u8>()
-  for column, cell in cells {
-    if column > 0 { text.push(' ') }
-    if cell == gap { text.extend(written_gap) } else { put_meters(edit text, cell) }
-  }
-
-  concat([text, "\n"])
-}
-
-test "the vector code writes a row as it would be written a cell at a time" (seed: u32, size: u8) {
-  var rng = random.new(seed)
-  start =
-    [lowest_cm, -10_000, -1000, -100, 0, 1000, 10_000, 100_000, rng.below(900_000)][rng.below(9)]
-  cells = List.filled_by(1 + size, i => {
-    if rng.below(50) == 0 { gap } else { Cell((start + i - 40).clamp(lowest_cm, units.highest_cm)) }
-  })
-
-  var text = List<u8>()
-  put_row(edit text, cells)
-  expect text == plain_row(cells)
-}
-
-test "and so it does for every height that there is" {
-  set_time_limit(120s)
-  cells = List.filled_by(units.highest_cm - lowest_cm + 1, i => Cell(lowest_cm + i))
-  var text = List<u8>()
-  put_row(edit text, cells)
-  expect text == plain_row(cells)
 }
