@@ -194,6 +194,13 @@ fn write_in_groups<E>(
   sent
 }
 
+// A group is one core's task. This makes it some 75 KB of text, which is worth handing to a core.
+const cells_per_group = 1024
+
+// This gives each core several groups, so that they finish at about the same time. Only two batches
+// are in memory at once, however long the list is.
+const groups_per_batch = 24
+
 pub fn write<E>(found: Findings, add: nonblocking fn([u8]) fails E) {
-  _ = write_in_groups(found, 1024, 24, add)
+  _ = write_in_groups(found, cells_per_group, groups_per_batch, add)
 }

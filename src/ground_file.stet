@@ -96,7 +96,11 @@ fn write_in_tiles<E>(
   )
 }
 
+// A tile is one core's task, so a band needs several for each core. With just one row of tiles, a
+// narrow survey would leave most cores idle.
+const least_tiles_per_band = 24
+
 pub fn write<E>(take survey: Grid, filter: Filter, add: nonblocking fn([u8]) fails E) {
   side = terrain.tile_side(filter, survey.layout)
-  write_in_tiles(survey, filter, side, side, 24, add)
+  write_in_tiles(survey, filter, side, side, least_tiles_per_band, add)
 }

@@ -26,9 +26,19 @@ pub const widest_word = 8
 
 const lanes = 32
 
+// Vector code has no division, but takes the top half of a 16-bit product in one instruction. So it
+// multiplies by these fractions of 65,536.
+//
+// This one is rounded up, which gives the exact tens of any number under 100.
+const one_tenth: u32 = 65_536 / 10 + 1
+
+// A height is too large for 16 bits, so it's counted in steps of 16 cm. This is one of those in
+// meters, rounded down so that a guess is never too high.
+const meters_in_16_cm: u32 = 65_536 * 16 / 100
+
 // A number under 100 as two digits, with the first in the low byte.
 inline fn two_digits(number: u16) -> u16 {
-  tens = u16((u32(number) * 6554) >> 16)
+  tens = u16((u32(number) * one_tenth) >> 16)
   (number <<% 8) -% tens *% (10 * 256 - 1) +% 0x3030
 }
 
@@ -43,7 +53,7 @@ inline fn put_padded(edit out: [u8], cells: [Cell]) {
   var parts = [[u16(0); lanes]; 4]
   for k in 0..lanes {
     // The first guess is up to a meter short, so the rest is exact even in 16 bits.
-    guess = u16((u32(sixteenths[k]) * 10_485) >> 16)
+    guess = u16((u32(sixteenths[k]) * meters_in_16_cm) >> 16)
     rest = low_bits[k] -% guess *% 100
     meters = if rest >= 100 { guess +% 1 } else { guess }
     fraction = two_digits(if rest >= 100 { rest - 100 } else { rest })
