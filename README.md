@@ -204,7 +204,7 @@ cells and the slope has been worked out from the options. All end before anythin
 | What | Where |
 |-|-|
 | Each cell under the slope that's too high or is a gap is found once, with its own place and heights. So is each rising cell, for `jobs`. No other cell is | `Sieve`, `Findings` |
-| If a cell under the slope is too high or is a gap, or the approach leaves the survey, the verdict is NOT CLEAR and the exit code is 1. Rising cells change neither | `Findings.is_clear`, `Slope`, `report.verdict`, `list_obstacles`, `list_jobs` |
+| If a cell under the slope is too high or is a gap, or the approach leaves the survey, the verdict is NOT CLEAR and the exit code is 1. Rising cells change neither | `Findings.is_clear`, `Slope`, `report.verdict`, `print_findings` |
 | `--cells` has one line for each cell that isn't clear, with its place, label and heights, and no others but its heading | `write_in_groups` |
 | Each of those cells is counted in a patch with its label, and the report has a line with each patch's label | `patches.find`, `report.text` |
 | Each cell that's rising or isn't clear is in exactly one job, and no other cell is in any | `jobs.find` |

@@ -42,36 +42,30 @@ fn print(bytes: [u8]) {
   }
 }
 
+// The ways to print what's under an approach.
+type Output = report | cell_list | sheet(join: Length, min_area: Size)
+
 // Prints what the sieve found, and returns the exit code.
-fn list_obstacles(take sieve: Sieve, filter: Filter, as_cells: Bool) -> u8 {
-  require sieve.slope.approach.margin == 0  // Or else it would list rising cells too.
+fn print_findings(take sieve: Sieve, filter: Filter, output: Output) -> u8 {
+  // With a margin, the others would list rising cells too.
+  require output is :sheet(_, _) or sieve.slope.approach.margin == 0
   claim if succeeds {
     is_clear = Site { survey: sieve.survey(), filter, slope: sieve.slope }.is_clear()
     sieve.survey().is_whole() and result == if is_clear { 0 } else { exit_not_clear }
   }
 
   found = Findings(sieve, filter)
-  if as_cells {
-    cell_list.write(found, print)
+  match output {
+    :report => print(report.text(found))
+    :sheet(join, min_area) => print(sheet.text(found, join, min_area))
+    :cell_list => {
+      cell_list.write(found, print)
 
-    // The list can't show what's beyond the survey, so an empty one mustn't stand alone.
-    io.print_error(report.verdict(found).trim_end())
-  } else {
-    print(report.text(found))
+      // The list can't show what's beyond the survey, so an empty one mustn't stand alone.
+      io.print_error(report.verdict(found).trim_end())
+    }
   }
 
-  if found.is_clear() { 0 } else { exit_not_clear }
-}
-
-// Prints the sheet of jobs, and returns the same exit code.
-fn list_jobs(take sieve: Sieve, filter: Filter, join: Length, min_area: Size) -> u8 {
-  claim if succeeds {
-    is_clear = Site { survey: sieve.survey(), filter, slope: sieve.slope }.is_clear()
-    sieve.survey().is_whole() and result == if is_clear { 0 } else { exit_not_clear }
-  }
-
-  found = Findings(sieve, filter)
-  print(sheet.text(found, join, min_area))
   if found.is_clear() { 0 } else { exit_not_clear }
 }
 
@@ -79,12 +73,13 @@ fn run(given: Options) -> u8 {
   match given.command {
     :obstacles(file, request, listing) => {
       sieve = sift_survey(file, given.filter(), request.approach())
-      list_obstacles(sieve, given.filter(), listing.cells)
+      print_findings(sieve, given.filter(), if listing.cells { :cell_list } else { :report })
     }
     :jobs(file, request, planning) => {
       plan = Approach { ..request.approach(), margin: planning.margin.units }
       sieve = sift_survey(file, given.filter(), plan)
-      list_jobs(sieve, given.filter(), planning.join.units * centimeter, planning.min_area)
+      join = planning.join.units * centimeter
+      print_findings(sieve, given.filter(), :sheet(join, planning.min_area))
     }
     :ground(file) => {
       ground_file.write(read_survey(file), given.filter(), print)
