@@ -20,7 +20,7 @@ spec fn line_of(found: Findings, run: Run, x: Int) -> [u8] {
   y = run.span.row
   in_meters(found.layout.east_cm(x))
     + field(found.layout.north_cm(y))
-    + ",{y + 1},{x + 1},{run.status.label},{run.status.note}".bytes
+    + ",{y + 1},{x + 1},{run.status.label.name},{run.status.note}".bytes
     + heights_of(found, run, x)
     + ['\n']
 }
@@ -43,7 +43,7 @@ fn put_run(edit out: List<u8>, found: Findings, run: Run) {
   var place = List<u8>()
   put_field(edit place, found.layout.center_north_cm(y))
   place.extend(",{y + 1},")
-  words = ",{run.status.label},{run.status.note}"
+  words = ",{run.status.label.name},{run.status.note}"
 
   for x in run.span.first..run.span.end {
     invariant out == old out + range_list(run.span.first, x).flat_map(at => line_of(found, run, at))

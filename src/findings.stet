@@ -13,16 +13,21 @@ import ./surface { Surface }
 import ./suspects { Sieve, outcome }
 import ./terrain { HeightDifference, Filter, Ground, Widest }
 
-pub table Status        | label: Str   | note: Str {
-  clear                 | "clear"      | ""
-  rising                | "clear"      | ""
-  growth                | "vegetation" | ""
-  bare_ground           | "ground"     | ""
-  growth_on_high_ground | "uncertain"  | "growth on high ground"
-  ridge_or_brush        | "uncertain"  | "a ridge or low brush"
-  near_gap              | "uncertain"  | "near a gap or the edge"
-  above_drop            | "uncertain"  | "above a sharp drop"
-  unsurveyed            | "unsurveyed" | ""
+// What the user is told that a cell is.
+pub type Label = clear | vegetation | ground | uncertain | unsurveyed
+
+// The order of these rows is the order of the output: both of the counts under the verdict, and of
+// the report's patches.
+pub table Status        | label: Label | note: Str {
+  clear                 | :clear       | ""
+  rising                | :clear       | ""
+  growth                | :vegetation  | ""
+  bare_ground           | :ground      | ""
+  growth_on_high_ground | :uncertain   | "growth on high ground"
+  ridge_or_brush        | :uncertain   | "a ridge or low brush"
+  near_gap              | :uncertain   | "near a gap or the edge"
+  above_drop            | :uncertain   | "above a sharp drop"
+  unsurveyed            | :unsurveyed  | ""
 }
 
 // A surveyed cell. The heights are in centimeters.

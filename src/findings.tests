@@ -91,7 +91,7 @@ test "every label and height matches the plain version's, however the grid is ti
       cells.push(plain.Finding {
         column,
         row: run.span.row,
-        kind: "{run.status.label},{run.status.note}",
+        kind: "{run.status.label.name},{run.status.note}",
         surface: reading.map(cell => Int(cell.surface)),
         ground: reading.map(cell => Int(cell.ground)),
         limit: reading.map(cell => Int(cell.limit)) else found.slope.limit(column, run.span.row),

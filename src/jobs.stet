@@ -109,8 +109,8 @@ fn job_of(found: Findings, run: Run) -> Job {
   Job {
     patch: Patch { ..patch, status: kind },
     cut,
-    has_vegetation: run.status is :growth,
-    has_uncertain: kind is :growth and not can_cut,
+    has_vegetation: run.status.label is :vegetation,
+    has_uncertain: run.status.label is :uncertain,
     runs: proof_only([run]),
   }
 }

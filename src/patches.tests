@@ -34,8 +34,9 @@ fn plain_patches(take cells: List<Finding>) -> List<Patch> {
       )
       .sorted()[0]
     found.push(Patch {
-      status: Status.all.first_where(status => "{status.label},{status.note}" == members[0].kind)
-        else panic("each kind is a status"),
+      status: Status.all.first_where(
+        status => "{status.label.name},{status.note}" == members[0].kind
+      ) else panic("each kind is a status"),
       cells: members.size,
       peak: Peak { column: worst.2, row: worst.1, above: -worst.0, growth: worst.3 },
       west: columns[0],

@@ -33,7 +33,7 @@ pub fn verdict(found: Findings) -> Text {
   by_status = count_cells(found)
   var counts = Map<Text, Int>()
   for status in Status.all {
-    counts.get_or_insert(status.label, 0) += by_status[Int(status)]
+    counts.get_or_insert(status.label.name, 0) += by_status[Int(status)]
   }
 
   var text = if found.is_clear() { "CLEAR\n" } else { "NOT CLEAR\n" }
@@ -95,11 +95,11 @@ pub fn Wording.new(found: Findings, patch: Patch) -> Wording {
 }
 
 fn columns_of(found: Findings, patch: Patch) -> List<Text> {
-  claim result.size == patch_headings.size, result[0] == patch.status.label
+  claim result.size == patch_headings.size, result[0] == patch.status.label.name
 
   Wording { above, growth, east, north, out, side, size } = take Wording(found, patch)
   cells = patch.cells.with_commas()
-  [patch.status.label, above, growth, east, north, out, side, cells, size, patch.status.note]
+  [patch.status.label.name, above, growth, east, north, out, side, cells, size, patch.status.note]
 }
 
 // The first and last columns are aligned left, and the others right. All of the cells are ASCII.
