@@ -1,17 +1,20 @@
 // Joins the cells that need work into jobs, and says what to do at each.
 import ./cells { gap }
-import ./findings { Findings, Reading, Run, Site, Status, times_run }
+import ./clusters { Cluster }
+import ./findings { Findings, Label, Reading, Run, Site, times_run }
 import ./links
-import ./patches { Patch, patch_of }
 import ./spans { Span }
 import ./terrain
 import ./units { Length }
 
-// Each kind of job is named by one of its statuses. They're listed in this order.
-const kinds: [Status; 3] = [:growth, :bare_ground, :unsurveyed]
+// A job's cells are all of one kind. The sheet lists the kinds in this order.
+pub type Kind = growth | ground | unsurveyed
 
-fn kind_of(status: Status) -> Status {
-  if status is :bare_ground | :unsurveyed { status } else { :growth }
+// The only clear cells that need work are rising ones.
+table kind_of(label: Label) -> Kind {
+  :clear or :vegetation or :uncertain => :growth
+  :ground                             => :ground
+  :unsurveyed                         => :unsurveyed
 }
 
 // How tall growth may be left above the estimated ground, and the most that any of it must lose
@@ -22,10 +25,10 @@ fn Cut.stricter(self, other: Cut) -> Cut {
   Cut { leave: min(@leave, other.leave), trim: max(@trim, other.trim) }
 }
 
-// `patch` stands for all of its cells, and has its kind for a status. `cut` is none if it has no
-// vegetation or rising cell.
+// `cut` is none if it has no vegetation or rising cell.
 pub data Job {
-  patch: Patch,
+  kind: Kind,
+  cluster: Cluster,
   cut: Cut?,
   has_vegetation: Bool,
   has_uncertain: Bool,
@@ -92,22 +95,22 @@ fn job_of(found: Findings, run: Run) -> Job {
   proved require found.site.is_true(run, found.readings)
   claim result.runs == [run], result.is_safe(found.site), result.hides_nothing(found.site)
 
-  kind = kind_of(run.status)
   can_cut = run.status is :growth | :rising
-  patch = patch_of(found, run)
+  cluster = Cluster(found, run)
   cut: Cut? = if can_cut and found.readings_of(run) is some(cells) {
     prove every x in run.span.first..run.span.end {
       0 <= cells[x - run.span.first].room() == room_at(found.site, x, run.span.row)
     }
 
     margin = found.slope.approach.margin
-    Cut { leave: max(least_room(cells) - margin, 0), trim: patch.peak.above + margin }
+    Cut { leave: max(least_room(cells) - margin, 0), trim: cluster.peak.above + margin }
   } else {
     none
   }
 
   Job {
-    patch: Patch { ..patch, status: kind },
+    kind: kind_of(run.status.label),
+    cluster,
     cut,
     has_vegetation: run.status.label is :vegetation,
     has_uncertain: run.status.label is :uncertain,
@@ -116,7 +119,9 @@ fn job_of(found: Findings, run: Run) -> Job {
 }
 
 fn Job.absorb(edit self, other: Job) {
-  @patch.absorb(other.patch)
+  require @kind == other.kind
+
+  @cluster.absorb(other.cluster)
   if other.cut is some(cut) { @cut = cut.stricter(@cut else cut) }
   @has_vegetation |= other.has_vegetation
   @has_uncertain |= other.has_uncertain
@@ -128,7 +133,7 @@ spec fn times_listed(jobs: [Job], x: Int, y: Int) -> Int {
   jobs.sum(job => times_run(job.runs, x, y))
 }
 
-// Joins some runs of one kind, which are in the order of the file.
+// Joins some runs of one kind, which are in the order of the file, and sorts the jobs by Out.
 fn jobs_of(found: Findings, runs: [Run], reach: Size) -> List<Job> {
   proved require every run in runs { found.site.is_true(run, found.readings) }
   claim every x: Int, y: Int { times_listed(result, x, y) == times_run(runs, x, y) }
@@ -148,6 +153,11 @@ fn jobs_of(found: Findings, runs: [Run], reach: Size) -> List<Job> {
     }
   }
 
+  jobs.sort_by(job => {
+    peak = job.cluster.peak
+    (peak.place(found).0, peak.row, peak.column)
+  })
+
   jobs
 }
 
@@ -164,28 +174,24 @@ pub fn find(found: Findings, join: Length) -> List<Job> {
 
   reach = max(join / found.layout.cell, 1)
   var jobs = List<Job>()
-  for done, kind in kinds {
+  for done, kind in Kind.all {
     invariant every x: Int, y: Int {
-      times_listed(jobs, x, y)
-        == found.runs.count(run => kinds[..done].has(kind_of(run.status)) and run.span.has(x, y))
+      times_listed(jobs, x, y) == found.runs.count(
+        run => Kind.all[..done].has(kind_of(run.status.label)) and run.span.has(x, y)
+      )
     }
 
-    jobs.append(jobs_of(found, found.runs.filter(run => kind_of(run.status) == kind), reach))
+    jobs.append(jobs_of(found, found.runs.filter(run => kind_of(run.status.label) == kind), reach))
   }
-
-  jobs.sort_by(job => {
-    Patch { status, peak, .. } = job.patch
-    (Int(status), peak.place(found).0, peak.row, peak.column)
-  })
 
   jobs
 }
 
-pub fn Job.is_survey(self) -> Bool { @patch.status is :unsurveyed }
+pub fn Job.is_survey(self) -> Bool { @kind is :unsurveyed }
 
 // What the party is to do there.
 pub fn Job.action(self) -> Text {
-  if @patch.status is :bare_ground { return "report" }
+  if @kind is :ground { return "report" }
   if @is_survey() { return "survey" }
   if @cut is none { return "look" }
   cut = if @has_vegetation { "cut" } else { "cut soon" }

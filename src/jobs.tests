@@ -6,7 +6,7 @@ import ./units { centimeter, meter }
 
 fn expect_plain_jobs(survey: plain.Survey, filter: terrain.Filter, plan: Approach, join: Length) {
   listed = find(findings_of(survey, filter, plan), join).map(job => {
-    Patch { cells, peak, west, east, north, south, .. } = job.patch
+    Cluster { cells, peak, west, east, north, south, .. } = job.cluster
     plain.Job {
       column: peak.column,
       row: peak.row,
@@ -53,5 +53,5 @@ test "jobs go by kind, then by whole meters out, and then in the order of the fi
   (from, to) = (Point { east: 6 * meter, north: 0 }, Point { east: 0, north: 0 })
   westward = Approach { from, to, height: 100, slope: 0, half_width: 2 * meter, splay: 0 }
   listed = find(findings_of(survey, filter, westward), 0)
-  expect listed.map(job => job.patch.peak.column) == [50, 21, 23, 5, 58]
+  expect listed.map(job => job.cluster.peak.column) == [50, 21, 23, 5, 58]
 }

@@ -1,54 +1,21 @@
 // Joins cells that touch and have the same status, so that a tree is listed once.
+import ./clusters { Cluster }
 import ./findings { Findings, Run, Status, cells_with }
-import ./spans { Span }
 
-// `above` is the cell's height over the slope, and `growth` is its height over the ground. Both
-// are in centimeters, and 0 if it wasn't surveyed.
-pub data Peak { column: Int, row: Int, above: Int, growth: Int }
+pub data Patch { status: Status, cluster: Cluster }
 
-// Sorts the highest first, and then in the order of the file.
-pub fn Peak.rank(self) -> (Int, Int, Int) { (-@above, @row, @column) }
-
-fn nearest(meters: F64) -> Int { meters.round().to_int() else panic("it's within the map") }
-
-// How far it is out along the center line, and to its right, in whole meters.
-pub fn Peak.place(self, found: Findings) -> (Int, Int) {
-  (east, north) = (found.layout.center_east_cm(@column), found.layout.center_north_cm(@row))
-  (out, right) = found.slope.approach.locate(east, north)
-  (nearest(out), nearest(right))
-}
-
-// The last four are the columns and rows of its outermost cells.
-pub data Patch {
-  status: Status,
-  cells: Int,
-  peak: Peak,
-  west: Int,
-  east: Int,
-  north: Int,
-  south: Int,
-}
-
-// Whether a patch stands for another: it has its label, surrounds it, and is at least as high.
+// Whether a patch stands for another.
 spec fn Patch.takes_in(self, other: Patch) -> Bool {
-  @status == other.status
-    and @peak.above >= other.peak.above
-    and (@west <= other.west and other.east <= @east)
-    and (@north <= other.north and other.south <= @south)
+  @status == other.status and @cluster.takes_in(other.cluster)
 }
 
 // The same, for a run.
 spec fn Patch.shows(self, found: Findings, run: Run) -> Bool {
-  Span { row, first, end } = run.span
-  @status == run.status
-    and (@west <= first and end - 1 <= @east and @north <= row <= @south)
-    and (run.status is :unsurveyed or every x in first..end {
-      found.site.survey.at(x, row) - found.slope.ceiling(x, row) <= @peak.above
-    })
+  @status == run.status and @cluster.shows(found, run)
 }
 
 spec fn Patch.cells_with(self, status: Status) -> Int {
-  if @status == status { @cells } else { 0 }
+  if @status == status { @cluster.cells } else { 0 }
 }
 
 // Each run is shown by a patch, and the patches count each of their cells once.
@@ -61,38 +28,19 @@ pub spec fn account_for(patches: [Patch], found: Findings, runs: [Run]) -> Bool 
     }
 }
 
-pub fn Patch.absorb(edit self, other: Patch) {
+fn Patch.absorb(edit self, other: Patch) {
   require @status == other.status
-  claim @takes_in(old self), @takes_in(other), @cells == old @cells + other.cells
+  claim @takes_in(old self), @takes_in(other)
+  claim @cluster.cells == old @cluster.cells + other.cluster.cells
 
-  @cells += other.cells
-  if other.peak.rank() < @peak.rank() { @peak = other.peak }
-  (@west, @east) = (min(@west, other.west), max(@east, other.east))
-  (@north, @south) = (min(@north, other.north), max(@south, other.south))
+  @cluster.absorb(other.cluster)
 }
 
-pub fn patch_of(found: Findings, run: Run) -> Patch {
+fn patch_of(found: Findings, run: Run) -> Patch {
   proved require found.site.is_true(run, found.readings)
-  claim result.shows(found, run), result.cells == run.span.end - run.span.first
+  claim result.shows(found, run), result.cluster.cells == run.span.end - run.span.first
 
-  Span { row, first, end } = run.span
-  var peak = Peak { column: first, row, above: 0, growth: 0 }
-  if found.readings_of(run) is some(readings) {
-    for i, cell in readings {
-      if i > 0 and cell.above() <= peak.above { continue }
-      peak = Peak { column: first + i, row, above: cell.above(), growth: cell.growth() }
-    }
-  }
-
-  Patch {
-    status: run.status,
-    cells: end - first,
-    peak,
-    west: first,
-    east: end - 1,
-    north: row,
-    south: row,
-  }
+  Patch { status: run.status, cluster: Cluster(found, run) }
 }
 
 // Each unbroken run of one status in a row, as a patch of its own.
@@ -106,7 +54,7 @@ fn joined(found: Findings) -> List<Patch> {
     patch = patch_of(found, run)
     if edit patches.last() is some(last)
         and last.status == run.status
-        and (last.south, last.east + 1) == (patch.south, patch.west) {
+        and (last.cluster.south, last.cluster.east + 1) == (run.span.row, run.span.first) {
       last.absorb(patch)
     } else {
       patches.push(patch)
@@ -196,10 +144,14 @@ fn Forest.new(runs: [Patch]) -> Forest {
   var forest = Forest {}, homes = List<Int>(), touching = List<Int>(), passed = 0
   for done, run in runs {
     // Cells that meet at a corner touch.
-    while (runs[passed].south, runs[passed].east) < (run.south - 1, run.west - 1) { passed += 1 }
+    Cluster { west, east, south, .. } = run.cluster
+    while (runs[passed].cluster.south, runs[passed].cluster.east) < (south - 1, west - 1) {
+      passed += 1
+    }
+
     touching.clear()
     for i in passed..done {
-      if (runs[i].south, runs[i].west) > (run.south - 1, run.east + 1) { break }
+      if (runs[i].cluster.south, runs[i].cluster.west) > (south - 1, east + 1) { break }
       if runs[i].status == run.status { touching.push(homes[i]) }
     }
 
@@ -234,6 +186,6 @@ pub fn find(found: Findings) -> List<Patch> {
 
   var whole = Forest(joined(found)).patches()
   prove account_for(whole, found, found.runs)
-  whole.sort_by(patch => (Int(patch.status), patch.peak.rank()))
+  whole.sort_by(patch => (Int(patch.status), patch.cluster.peak.rank()))
   whole
 }

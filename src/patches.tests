@@ -1,6 +1,7 @@
 import random
 import ./approach { Approach, Point }
 import ./cells { gap }
+import ./clusters { Peak }
 import ./plain { Finding }
 import ./scenes { any_approach, any_filter, any_survey, findings_of, survey_of }
 import ./terrain
@@ -37,18 +38,21 @@ fn plain_patches(take cells: List<Finding>) -> List<Patch> {
       status: Status.all.first_where(
         status => "{status.label.name},{status.note}" == members[0].kind
       ) else panic("each kind is a status"),
-      cells: members.size,
-      peak: Peak { column: worst.2, row: worst.1, above: -worst.0, growth: worst.3 },
-      west: columns[0],
-      east: columns[members.size - 1],
-      north: rows[0],
-      south: rows[members.size - 1],
+      cluster: Cluster {
+        cells: members.size,
+        peak: Peak { column: worst.2, row: worst.1, above: -worst.0, growth: worst.3 },
+        west: columns[0],
+        east: columns[members.size - 1],
+        north: rows[0],
+        south: rows[members.size - 1],
+      },
     })
   }
 
-  found.sorted_by(
-    patch => (Int(patch.status), -patch.peak.above, patch.peak.row, patch.peak.column)
-  )
+  found.sorted_by(patch => {
+    peak = patch.cluster.peak
+    (Int(patch.status), -peak.above, peak.row, peak.column)
+  })
 }
 
 test "the patches are the plain version's" (seed: u32) {

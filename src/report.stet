@@ -1,5 +1,6 @@
 // The report that people read.
 import parallel
+import ./clusters { Cluster }
 import ./findings { Findings, Status, cells_with }
 import ./patches { Patch }
 import ./units { centimeter }
@@ -73,14 +74,14 @@ pub data Wording {
   size: Text,
 }
 
-pub fn Wording.new(found: Findings, patch: Patch) -> Wording {
-  (x, y) = (patch.peak.column, patch.peak.row)
+pub fn Wording.new(found: Findings, cluster: Cluster, is_unsurveyed: Bool) -> Wording {
+  (x, y) = (cluster.peak.column, cluster.peak.row)
   (east, north) = (found.layout.center_east_cm(x), found.layout.center_north_cm(y))
-  (out, side) = patch.peak.place(found)
-  (above, growth) = if patch.status is :unsurveyed {
+  (out, side) = cluster.peak.place(found)
+  (above, growth) = if is_unsurveyed {
     (Text("?"), Text("?"))
   } else {
-    (meters(patch.peak.above), meters(patch.peak.growth))
+    (meters(cluster.peak.above), meters(cluster.peak.growth))
   }
 
   Wording {
@@ -90,15 +91,16 @@ pub fn Wording.new(found: Findings, patch: Patch) -> Wording {
     north: meters(north),
     out: "{out}",
     side: if side == 0 { "center" } else if side > 0 { "{side} right" } else { "{-side} left" },
-    size: "{span(found, patch.west, patch.east)} x {span(found, patch.north, patch.south)}",
+    size: "{span(found, cluster.west, cluster.east)} x {span(found, cluster.north, cluster.south)}",
   }
 }
 
 fn columns_of(found: Findings, patch: Patch) -> List<Text> {
   claim result.size == patch_headings.size, result[0] == patch.status.label.name
 
-  Wording { above, growth, east, north, out, side, size } = take Wording(found, patch)
-  cells = patch.cells.with_commas()
+  Wording { above, growth, east, north, out, side, size } =
+    take Wording(found, patch.cluster, patch.status is :unsurveyed)
+  cells = patch.cluster.cells.with_commas()
   [patch.status.label.name, above, growth, east, north, out, side, cells, size, patch.status.note]
 }
 

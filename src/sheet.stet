@@ -27,20 +27,21 @@ expect area_of(101, meter / 10) == 2
 expect area_of(1, units.farthest) == 10_000_000_000_000_000
 
 fn columns_of(found: Findings, number: Int, job: Job) -> List<Text> {
-  Wording { above, growth, east, north, out, side, size } = take Wording(found, job.patch)
+  Wording { above, growth, east, north, out, side, size } =
+    take Wording(found, job.cluster, job.is_survey())
   (leave, trim) = if job.cut is some(cut) {
     (meters(cut.leave), meters(cut.trim))
   } else {
     (Text("-"), Text("-"))
   }
 
-  area = area_of(job.patch.cells, found.layout.cell).with_commas()
+  area = area_of(job.cluster.cells, found.layout.cell).with_commas()
   ["{number}", out, side, east, north, above, growth, leave, trim, area, size, job.action()]
 }
 
 // Any other job stays however small it is, since its Area may be just the tip of a tall tree.
 fn is_left_off(job: Job, cell: CellSize, min_area: Size) -> Bool {
-  job.is_survey() and area_of(job.patch.cells, cell) < min_area
+  job.is_survey() and area_of(job.cluster.cells, cell) < min_area
 }
 
 // `kept` has the positions, in the full list, of the jobs that stay in the table.
@@ -59,7 +60,7 @@ fn Shortlist.new(found: Findings, listed: [Job], min_area: Size) -> Shortlist {
   claim result.kept.size + result.left_off == listed.size
   claim result.area_left_off == listed.sum(job => {
     cell = found.layout.cell
-    if is_left_off(job, cell, min_area) { area_of(job.patch.cells, cell) } else { 0 }
+    if is_left_off(job, cell, min_area) { area_of(job.cluster.cells, cell) } else { 0 }
   })
 
   // Rules 2 and 12: no obstacle is hidden from the party, and nor is any growth to cut.
@@ -72,7 +73,7 @@ fn Shortlist.new(found: Findings, listed: [Job], min_area: Size) -> Shortlist {
   for i, job in listed {
     if is_left_off(job, cell, min_area) {
       short.left_off += 1
-      short.area_left_off += area_of(job.patch.cells, cell)
+      short.area_left_off += area_of(job.cluster.cells, cell)
     } else {
       short.kept.push(i)
     }
