@@ -4,6 +4,8 @@ type Place = Int where -(1 << 56) <= it <= 1 << 56
 // A rectangle of cells.
 pub data Area { left: Place, top: Place, width: Size, height: Size }
 
+pub const nowhere = Area { left: 0, top: 0, width: 0, height: 0 }
+
 pub fn Area.right(self) -> Int { @left + @width }
 pub fn Area.end(self) -> Int { @top + @height }
 pub fn Area.size(self) -> Int { @width * @height }

@@ -3,7 +3,7 @@
 // Looking out from each cell would take a radius of steps. So this sweeps once in each direction,
 // and carries along how far back the last drop was.
 import ./approach { Side }
-import ./area { Area }
+import ./area { Area, nowhere }
 import ./cells { Cell }
 import ./grid { Grid }
 import ./model
@@ -146,15 +146,23 @@ pub type CellsAboveDrops {
       == model.is_above_drop(@of, @area.left + i, @area.top + k, @search.radius, @search.allowed)
   }
 
-// Looks from the cells of `wanted` that are at least the radius from each edge, and returns none if
-// there are none. The rest can't be ground, and the radius may be far larger than the survey.
-pub fn find(survey: Grid, search: Search, wanted: Area) -> CellsAboveDrops? {
-  claim if result is some(found) { found.of == survey.surface() and found.search == search }
+// Whether it has looked from each cell of `wanted` that's at least the radius from each edge. The
+// rest can't be ground, and the radius may be far larger than the survey.
+pub spec fn CellsAboveDrops.covers(self, wanted: Area) -> Bool {
+  every x: Int, y: Int {
+    if wanted.has(x, y) and @of.layout.area().is_near(x, y, -@search.radius) { @area.has(x, y) }
+  }
+}
+
+pub fn find(survey: Grid, search: Search, wanted: Area) -> CellsAboveDrops {
+  claim result.of == survey.surface(), result.search == search, result.covers(wanted)
 
   (left, top) = (max(wanted.left, search.radius), max(wanted.top, search.radius))
   right = min(wanted.right(), survey.layout.columns - search.radius)
   end = min(wanted.end(), survey.layout.rows - search.radius)
-  if right <= left or end <= top { return none }
+  if right <= left or end <= top {
+    return CellsAboveDrops { area: nowhere, search, marks: [], of: proof_only(survey.surface()) }
+  }
 
   area = Area { left, top, width: right - left, height: end - top }
   var marks = List.filled_by(area.height, k => search.along_row(survey, area, top + k))
@@ -164,7 +172,7 @@ pub fn find(survey: Grid, search: Search, wanted: Area) -> CellsAboveDrops? {
 }
 
 pub fn CellsAboveDrops.has(self, column: Int, row: Int) -> Bool {
-  require @area.left <= column < @area.right(), @area.top <= row < @area.end()
+  proved require @area.has(column, row)
   claim result == model.is_above_drop(@of, column, row, @search.radius, @search.allowed)
 
   @marks[row - @area.top][column - @area.left]

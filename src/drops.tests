@@ -19,7 +19,7 @@ test "the sweeps find what looking out from each cell does, with steps near the 
     height: 7 + rng.below(9),
   }
 
-  found = find(grid_of(survey), Search { radius, allowed }, wanted) else panic("some are inside")
+  found = find(grid_of(survey), Search { radius, allowed }, wanted)
   filter = Filter { window: 0, allowance: 0, roughness: allowed }
   for y in max(wanted.top, radius)..min(wanted.end(), layout.rows - radius) {
     for x in max(wanted.left, radius)..min(wanted.right(), layout.columns - radius) {
@@ -31,5 +31,5 @@ test "the sweeps find what looking out from each cell does, with steps near the 
 test "nothing is swept if the window is wider than the survey" {
   survey = survey_of(5, 4, meter, (_, _) => 0)
   search = Search { radius: each(2, 1 << 35), allowed: 0 }
-  expect find(grid_of(survey), search, survey.layout.area()) is none
+  expect find(grid_of(survey), search, survey.layout.area()).area.size() == 0
 }

@@ -1,14 +1,14 @@
 // Labels the cells under the approach that need work. The ground is only estimated near high cells.
 import parallel
 import ./approach { Margin, Slope }
-import ./area { Area, add_part }
+import ./area { Area, add_part, nowhere }
 import ./cells { gap }
 import ./drops { CellsAboveDrops }
 import ./grid { Grid }
 import ./header { Layout }
 import ./model
 import ./sketch { Sketch }
-import ./spans { Span, add_cell, bounds_of, by_tile, times_in, times_in_tiles }
+import ./spans { Span, bounds_of, by_tile, times_in, times_in_tiles }
 import ./surface { Surface }
 import ./suspects { Sieve, outcome }
 import ./terrain { HeightDifference, Filter, Ground, Widest }
@@ -37,44 +37,67 @@ pub fn Reading.above(self) -> Int { Int(@surface) - @limit }
 pub fn Reading.growth(self) -> Int { Int(@surface) - @ground }
 pub fn Reading.room(self) -> Int { Int(@limit) - @ground }
 
-// Whether it pierces the slope, and the filter left it as it was.
-fn Reading.needs_setting(self) -> Bool { @limit < @surface and @ground == @surface }
+// Whether it pierces the slope, and the filter left it as it was. Only such a cell's status depends
+// on the cells around it.
+fn Reading.is_bare_obstacle(self) -> Bool { @limit < @surface and @ground == @surface }
 
-// What the widest window shows around a cell. `opened` is what it leaves, with no allowance for
-// slope. A drop counts only where no gap is near.
-data Setting { opened: Int, is_near_gap: Bool, is_above_drop: Bool }
+// What it takes to label some cells, besides their own readings.
+type Labeler {
+  margin: Margin,
+  roughness: HeightDifference,
+  widest: Widest,
+  above_drops: CellsAboveDrops,
+  site: ProofOnly<Site>,
+}
+  claim @margin == @site.slope.approach.margin, @roughness == @site.filter.roughness
+  claim @widest.of == @site.survey, @widest.radius == @site.radius()
+  claim @above_drops.of == @site.survey, @above_drops.covers(@widest.area)
+  claim @above_drops.search.radius == @site.radius()
+  claim @above_drops.search.allowed == @site.filter.first_tolerance(@site.survey.layout.cell)
+
+spec fn Labeler.bare_area(self) -> Area { @widest.area }
+
+// `bare_area` has to hold each bare obstacle that it will be asked about. It's usually empty.
+fn Labeler.new(
+  survey: Grid,
+  filter: Filter,
+  coarse: Sketch,
+  slope: Slope,
+  bare_area: Area,
+) -> Labeler {
+  proved require coarse.of == survey.surface()
+  claim result.site == site_of(survey, filter, slope), result.bare_area() == bare_area
+
+  Labeler {
+    margin: slope.approach.margin,
+    roughness: filter.roughness,
+    widest: Widest(survey, filter, coarse, bare_area),
+    above_drops: drops.find(survey, filter.drop_search(survey.layout.cell), bare_area),
+    site: proof_only(site_of(survey, filter, slope)),
+  }
+}
 
 // Labels a surveyed cell. It's called ground only on good evidence, since nobody will go out to cut
 // what has that label.
-fn label(cell: Reading, setting: Setting?, roughness: HeightDifference, margin: Margin) -> Status {
-  require setting is not none or not cell.needs_setting()
-  claim result is not :unsurveyed
-  claim (result is :clear | :rising) == (cell.surface <= cell.limit)
-
-  // Vegetation is just what would be cleared by cutting it down to the estimated ground.
-  claim (result is :growth) == (cell.ground <= cell.limit < cell.surface)
-  claim if result is :bare_ground {
-    cell.ground == cell.surface
-      and setting is some(around)
-      and not around.is_near_gap
-      and not around.is_above_drop
-  }
+inline fn Labeler.status_of(self, cell: Reading, x: Int, y: Int) -> Status {
+  proved require @site.has_reading(x, y, cell)
+  proved require if cell.is_bare_obstacle() { @bare_area().has(x, y) }
+  claim @site.is_fair(x, y, cell, result)
 
   if cell.surface <= cell.limit {
-    return if cell.growth() > 0 and cell.above() > -margin { :rising } else { :clear }
+    return if cell.growth() > 0 and cell.above() > -@margin { :rising } else { :clear }
   }
 
   if cell.ground <= cell.limit { return :growth }
   if cell.ground < cell.surface { return :growth_on_high_ground }
-  around = setting else panic("it's required")
-  if around.is_near_gap { return :near_gap }
+  if @widest.is_near_gap(x, y) { return :near_gap }
 
   // Only the slope allowance kept this cell above the slope, and it keeps low brush as well.
-  is_raised = around.opened < cell.surface - roughness
-  if is_raised and around.opened <= cell.limit { return :ridge_or_brush }
+  opened = @widest.height(x, y)
+  if opened < cell.surface - @roughness and opened <= cell.limit { return :ridge_or_brush }
 
   // On a hillside, the windows leave the lower side of a stand of trees as it is.
-  if around.is_above_drop { :above_drop } else { :bare_ground }
+  if @above_drops.has(x, y) { :above_drop } else { :bare_ground }
 }
 
 // Cells side by side that have one status. Unless they're unsurveyed, their readings start at `at`
@@ -197,51 +220,26 @@ fn read_spans(
   (readings, starts)
 }
 
-// The cells that pierce the slope, and that the filter left as they were.
-fn unchanged(spans: [Span], readings: [Reading], starts: [Size]) -> List<Span> {
-  var bare = List<Span>()
-  for i, span in spans {
-    for k, cell in readings[starts[i]..][..span.end - span.first] {
-      if cell.needs_setting() { add_cell(edit bare, span.row, span.first + k) }
+// The least area that holds the spans' bare obstacles.
+fn bare_area_of(spans: [Span], readings: [Reading], starts: [Size]) -> Area {
+  proved require starts.size == spans.size
+  proved require every i, span in spans { starts[i] + span.end - span.first <= readings.size }
+  claim every i, span in spans {
+    every x in span.first..span.end {
+      if readings[starts[i] + x - span.first].is_bare_obstacle() { result.has(x, span.row) }
     }
   }
 
-  bare
-}
-
-inline fn status_of(
-  cell: Reading,
-  x: Int,
-  y: Int,
-  widest: Widest?,
-  sharp: CellsAboveDrops?,
-  filter: Filter,
-  margin: Margin,
-  site: ProofOnly<Site>,
-) -> Status {
-  proved require site.has_reading(x, y, cell), filter == site.filter
-  proved require margin == site.slope.approach.margin
-  proved require if widest is some(around) {
-    around.of == site.survey and around.radius == site.radius()
+  var bare: Area? = none
+  for i, span in spans {
+    cells = readings[starts[i]..][..span.end - span.first]
+    first = cells.find_where(cell => cell.is_bare_obstacle()) else continue
+    last = cells.find_last_where(cell => cell.is_bare_obstacle()) else first
+    part = Area { left: span.first + first, top: span.row, width: last + 1 - first, height: 1 }
+    bare = part.around(bare else part)
   }
 
-  proved require if sharp is some(found) {
-    found.of == site.survey
-      and found.search.radius == site.radius()
-      and found.search.allowed == filter.first_tolerance(site.survey.layout.cell)
-  }
-
-  claim site.is_fair(x, y, cell, result)
-
-  setting: Setting? = if cell.needs_setting() and widest is some(around) {
-    is_near_gap = around.is_near_gap(x, y)
-    is_above_drop = not is_near_gap and (sharp else panic("it isn't near the edge")).has(x, y)
-    Setting { opened: around.height(x, y), is_near_gap, is_above_drop }
-  } else {
-    none
-  }
-
-  label(cell, setting, filter.roughness, margin)
+  bare else nowhere
 }
 
 data Labeled { runs: List<Run> = [], readings: List<Reading> = [] }
@@ -323,20 +321,7 @@ fn label_spans(
   claim result.has_threats_of(spans, site)
 
   (readings, starts) = read_spans(survey, filter, coarse, slope, spans)
-  bare = unchanged(spans, readings, starts)
-  widest: Widest? = if bare.is_empty() {
-    none
-  } else {
-    Widest(survey, filter, coarse, bounds_of(bare))
-  }
-
-  sharp = if widest is some(around) {
-    drops.find(survey, filter.drop_search(survey.layout.cell), around.area)
-  } else {
-    none
-  }
-
-  margin = slope.approach.margin
+  labeler = Labeler(survey, filter, coarse, slope, bare_area_of(spans, readings, starts))
   var labeled = Labeled { readings }
   for i, span in spans {
     invariant labeled.is_for(spans[..i], site)
@@ -351,8 +336,7 @@ fn label_spans(
       }
 
       at = starts[i] + column - span.first
-      cell = labeled.readings[at]
-      status = status_of(cell, column, span.row, widest, sharp, filter, margin, proof_only(site))
+      status = labeler.status_of(labeled.readings[at], column, span.row)
       labeled.add(span, column, status, at, proof_only(site))
     }
   }

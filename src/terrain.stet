@@ -396,9 +396,17 @@ pub type Widest {
 pub fn Widest.new(survey: Grid, filter: Filter, coarse: Sketch, area: Area) -> Widest {
   proved require coarse.of == survey.surface()
   claim result.of == survey.surface(), result.radius == filter.widest_radius(survey.layout.cell)
+  claim result.area == area
 
   layout = survey.layout
   radius = filter.widest_radius(layout.cell)
+  of: ProofOnly<Surface> = proof_only(survey.surface())
+
+  // The windows would still pass over an empty area's border.
+  if area.size() == 0 {
+    return Widest { layout, area, radius, base: 0, opened: Plane<u32>.blank(area), gaps: none, of }
+  }
+
   (base, fits_16_bits) = scale_for(coarse, reach(filter, layout, area))
   opened = if fits_16_bits {
     widened(opened_as<u16>(survey, area, radius, base))
@@ -407,7 +415,7 @@ pub fn Widest.new(survey: Grid, filter: Filter, coarse: Sketch, area: Area) -> W
   }
 
   gaps = gaps_near(survey, coarse, area, radius)
-  Widest { layout, area, radius, base, opened, gaps, of: proof_only(survey.surface()) }
+  Widest { layout, area, radius, base, opened, gaps, of }
 }
 
 fn widened(plane: Plane<u16>) -> Plane<u32> {
@@ -427,6 +435,7 @@ pub fn Widest.height(self, column: Int, row: Int) -> Int {
 pub fn Widest.is_near_gap(self, column: Int, row: Int) -> Bool {
   require @area.left <= column < @area.right(), @area.top <= row < @area.end()
   claim result == model.is_near_gap(@of, column, row, @radius)
+  claim result or @of.layout.area().is_near(column, row, -@radius)
 
   is_inside =
     @radius <= column < @layout.columns - @radius and @radius <= row < @layout.rows - @radius
