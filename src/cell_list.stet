@@ -108,7 +108,7 @@ fn set_lines(edit text: List<u8>, found: Findings, first: Size, end: Size) {
 }
 
 // Makes a text for each group, on all cores.
-fn set_batch(edit texts: List<List<u8>>, found: Findings, cuts: [Size]) {
+fn set_groups(edit texts: List<List<u8>>, found: Findings, cuts: [Size]) {
   proved require cuts.size > 0, are_cuts(cuts, found.runs.size)
   claim texts.flat_map(text => text) == lines_of(found, found.runs[cuts[0]..cuts[cuts.size - 1]])
 
@@ -142,6 +142,32 @@ fn send_all<E>(
   for text in texts { send(text, edit sent, add) }
 }
 
+// The lines of the batches from `first` up to `end`.
+spec fn batch_lines(found: Findings, cuts: [Size], batch: Size, first: Int, end: Int) -> [u8] {
+  opaque
+  (from, to) =
+    (cuts.get(first * batch) else found.runs.size, cuts.get(end * batch) else found.runs.size)
+  if from <= to <= found.runs.size { lines_of(found, found.runs[from..to]) } else { [] }
+}
+
+proof fn one_more_batch(found: Findings, cuts: [Size], batch: Size, done: Int) {
+  require done >= 0, cuts.first() == 0, are_cuts(cuts, found.runs.size)
+  claim batch_lines(found, cuts, batch, 0, done + 1)
+    == batch_lines(found, cuts, batch, 0, done) + batch_lines(found, cuts, batch, done, done + 1)
+
+  first = cuts.get(done * batch) else found.runs.size
+  end = cuts.get((done + 1) * batch) else found.runs.size
+  prove found.runs[..end] == found.runs[..first] + found.runs[first..end]
+}
+
+fn set_batch(edit texts: List<List<u8>>, found: Findings, cuts: [Size], batch: Size, number: Size) {
+  proved require are_cuts(cuts, found.runs.size), cuts.last() == found.runs.size
+  require number * batch < cuts.size
+  claim texts.flat_map(text => text) == batch_lines(found, cuts, batch, number, number + 1)
+
+  set_groups(edit texts, found, cuts[number * batch..=min((number + 1) * batch, cuts.size - 1)])
+}
+
 // One core writes each batch of groups, while the others make the next one's text.
 fn write_in_groups<E>(
   found: Findings,
@@ -164,25 +190,15 @@ fn write_in_groups<E>(
   _total = batches.pipeline(
     count,
     (number, edit texts) => {
-      set_batch(edit texts, found, cuts[number * batch..=min((number + 1) * batch, groups)])
-      prove texts.flat_map(text => text) == lines_of(
-        found,
-        found.runs[cuts[number * batch]..cuts[min((number + 1) * batch, groups)]],
-      )
+      set_batch(edit texts, found, cuts, batch, number)
       true
     },
     (_number, edit texts) => {
       invariant done >= 0
-      invariant sent
-        == heading.bytes + lines_of(found, found.runs[..cuts[min(done * batch, groups)]])
+      invariant sent == heading.bytes + batch_lines(found, cuts, batch, 0, done)
 
       prove done == _number
-      spec (first, end) = (cuts[done * batch], cuts[min((done + 1) * batch, groups)])
-      prove cuts[_number * batch] == first, cuts[min((_number + 1) * batch, groups)] == end
-      prove texts.flat_map(text => text) == lines_of(found, found.runs[first..end])
-      prove found.runs[..end] == found.runs[..first] + found.runs[first..end]
-      prove lines_of(found, found.runs[..end])
-        == lines_of(found, found.runs[..first]) + lines_of(found, found.runs[first..end])
+      proof one_more_batch(found, cuts, batch, done)
       send_all(texts, edit sent, add)
       spec done += 1
     },
