@@ -1,6 +1,7 @@
 // Every cell under the slope that isn't clear, as CSV.
-import ./findings { Findings, Run }
+import ./findings { Findings }
 import ./height_writer { in_meters, put_meters }
+import ./statuses { Run }
 
 const heading = "east,north,row,column,label,note,slope_m,surface_m,ground_m,above_slope_m\n"
 

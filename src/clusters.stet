@@ -1,6 +1,7 @@
 // Sums up a set of cells, such as a patch's or a job's, by its size and its worst cell.
-import ./findings { Findings, Run }
+import ./findings { Findings }
 import ./spans { Span }
+import ./statuses { Run }
 
 // `above` is the cell's height over the slope, and `growth` is its height over the ground. Both
 // are in centimeters, and 0 if it wasn't surveyed.

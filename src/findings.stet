@@ -7,39 +7,13 @@ import ./drops { CellsAboveDrops }
 import ./grid { Grid }
 import ./header { Layout }
 import ./model
+import ./sites { Site, site_of }
 import ./sketch { Sketch }
 import ./spans { Span, bounds_of, by_tile, times_in, times_in_tiles }
+import ./statuses { Reading, Run, Status, times_run }
 import ./surface { Surface }
 import ./suspects { Sieve, outcome }
 import ./terrain { HeightDifference, Filter, Ground, Widest }
-
-// What the user is told that a cell is.
-pub type Label = clear | vegetation | ground | uncertain | unsurveyed
-
-// The order of these rows is the order of the output: both of the counts under the verdict, and of
-// the report's patches.
-pub table Status        | label: Label | note: Str {
-  clear                 | :clear       | ""
-  rising                | :clear       | ""
-  growth                | :vegetation  | ""
-  bare_ground           | :ground      | ""
-  growth_on_high_ground | :uncertain   | "growth on high ground"
-  ridge_or_brush        | :uncertain   | "a ridge or low brush"
-  near_gap              | :uncertain   | "near a gap or the edge"
-  above_drop            | :uncertain   | "above a sharp drop"
-  unsurveyed            | :unsurveyed  | ""
-}
-
-// A surveyed cell. The heights are in centimeters.
-pub data Reading { surface: i32, ground: i32, limit: i32 } where ground <= surface
-
-pub fn Reading.above(self) -> Int { Int(@surface) - @limit }
-pub fn Reading.growth(self) -> Int { Int(@surface) - @ground }
-pub fn Reading.room(self) -> Int { Int(@limit) - @ground }
-
-// Whether it pierces the slope, and the filter left it as it was. Only such a cell's status depends
-// on the cells around it.
-fn Reading.is_bare_obstacle(self) -> Bool { @limit < @surface and @ground == @surface }
 
 // What it takes to label some cells, besides their own readings.
 type Labeler {
@@ -98,86 +72,6 @@ inline fn Labeler.status_of(self, cell: Reading, x: Int, y: Int) -> Status {
 
   // On a hillside, the windows leave the lower side of a stand of trees as it is.
   if @above_drops.has(x, y) { :above_drop } else { :bare_ground }
-}
-
-// Cells side by side that have one status. Unless they're unsurveyed, their readings start at `at`
-// among those of a tile.
-pub data Run { span: Span, status: Status, tile: Size = 0, at: Size = 0 }
-
-// How many of the runs have a cell.
-pub spec fn times_run(runs: [Run], column: Int, row: Int) -> Int {
-  runs.count(run => run.span.has(column, row))
-}
-
-pub spec fn cells_with(runs: [Run], status: Status) -> Int {
-  runs.sum(run => if run.status == status { run.span.end - run.span.first } else { 0 })
-}
-
-// All that a cell's label depends on.
-pub spec data Site { survey: Surface, filter: Filter, slope: Slope }
-
-spec fn site_of(survey: Grid, filter: Filter, slope: Slope) -> Site {
-  Site { survey: survey.surface(), filter, slope }
-}
-
-spec fn Site.radius(self) -> Size { @filter.widest_radius(@survey.layout.cell) }
-
-spec fn Site.is_above_drop(self, x: Int, y: Int) -> Bool {
-  model.is_above_drop(@survey, x, y, @radius(), @filter.first_tolerance(@survey.layout.cell))
-}
-
-// Whether a cell pierces the slope, or is rising.
-spec fn Site.is_threat(self, x: Int, y: Int) -> Bool {
-  (surface, limit) = (@survey.at(x, y), @slope.ceiling(x, y))
-  has_growth = surface > terrain.plain_ground(@survey, @filter, x, y)
-  surface > limit or (has_growth and limit - surface < @slope.approach.margin)
-}
-
-// With no margin, these are just the cells under the slope that aren't clear.
-pub spec fn Site.needs_work(self, x: Int, y: Int) -> Bool {
-  found = outcome(@survey, @slope, x, y)
-  found is :unsurveyed or (found is :high and @is_threat(x, y))
-}
-
-// Whether these are the heights at a place.
-spec fn Site.has_reading(self, x: Int, y: Int, cell: Reading) -> Bool {
-  (cell.surface == @survey.at(x, y) and cell.limit == @slope.ceiling(x, y))
-    and cell.ground == terrain.plain_ground(@survey, @filter, x, y)
-}
-
-// Whether a surveyed cell has its own heights, and the status that they call for.
-spec fn Site.is_fair(self, x: Int, y: Int, cell: Reading, status: Status) -> Bool {
-  is_near_gap = model.is_near_gap(@survey, x, y, @radius())
-  opened = model.opened(@survey, x, y, @radius())
-  is_solid = opened > cell.limit or cell.surface - opened <= @filter.roughness
-  is_called_clear = status is :clear | :rising
-  @has_reading(x, y, cell) and is_called_clear == (cell.surface <= cell.limit) and match status {
-    :unsurveyed => false
-    :clear => not @is_threat(x, y)
-    :rising => @is_threat(x, y)
-    :growth => cell.ground <= cell.limit
-    :growth_on_high_ground => cell.limit < cell.ground < cell.surface
-    :near_gap => cell.ground == cell.surface and is_near_gap
-    :ridge_or_brush => cell.ground == cell.surface and not is_near_gap and not is_solid
-    :above_drop =>
-      cell.ground == cell.surface and not is_near_gap and is_solid and @is_above_drop(x, y)
-    :bare_ground =>
-      cell.ground == cell.surface and not is_near_gap and is_solid and not @is_above_drop(x, y)
-  }
-}
-
-// Whether each of a run's cells has its own reading, and deserves the run's status.
-pub spec fn Site.is_fair_run(self, run: Run, readings: [Reading]) -> Bool {
-  Span { row, first, end } = run.span
-  first < end
-    and run.at + end - first <= readings.size
-    and every x in first..end { @is_fair(x, row, readings[run.at + x - first], run.status) }
-}
-
-// Whether a span's readings start at `at`.
-spec fn Site.has_readings(self, span: Span, readings: [Reading], at: Size) -> Bool {
-  at + span.end - span.first <= readings.size
-    and every x in span.first..span.end { @has_reading(x, span.row, readings[at + x - span.first]) }
 }
 
 // The readings of some spans' cells, and where each span's start.
@@ -362,16 +256,6 @@ fn label_tiles(survey: Grid, filter: Filter, slope: Slope, tiles: [List<Span>]) 
   })
 }
 
-// Whether a run is all gaps and says so, or else has fair labels and its own readings.
-pub spec fn Site.is_true(self, run: Run, readings: [List<Reading>]) -> Bool {
-  Span { row, first, end } = run.span
-  if run.status is :unsurveyed {
-    first < end and every x in first..end { @survey.at(x, row) == gap }
-  } else {
-    run.tile < readings.size and @is_fair_run(run, readings[run.tile])
-  }
-}
-
 // Puts the tiles' runs in one list, and returns that with each tile's readings.
 fn join_tiles(
   take parts: List<Labeled>,
@@ -528,15 +412,6 @@ pub fn Findings.new(take sieve: Sieve, filter: Filter) -> Findings {
 pub fn Findings.readings_of(self, run: Run) -> [Reading]? {
   if run.status is :unsurveyed { return none }
   @readings[run.tile][run.at..run.at + run.span.end - run.span.first]
-}
-
-// The approach stays within the survey, and every cell under it was surveyed and is low enough.
-pub spec fn Site.is_clear(self) -> Bool {
-  @slope.overhangs.is_empty() and every x: Int, y: Int {
-    if @survey.layout.has(x, y) and @slope.covers(x, y) {
-      @survey.at(x, y) != gap and @survey.at(x, y) <= @slope.ceiling(x, y)
-    }
-  }
 }
 
 pub fn Findings.is_clear(self) -> Bool {

@@ -1,9 +1,11 @@
 // Joins the cells that need work into jobs, and says what to do at each.
 import ./cells { gap }
 import ./clusters { Cluster }
-import ./findings { Findings, Label, Reading, Run, Site, times_run }
+import ./findings { Findings }
 import ./links
+import ./sites { Site }
 import ./spans { Span }
+import ./statuses { Label, Reading, Run, times_run }
 import ./terrain
 import ./units { Length }
 

@@ -4,13 +4,14 @@ import io
 import system
 import ./approach { Approach }
 import ./cell_list
-import ./findings { Findings, Site }
+import ./findings { Findings }
 import ./grid { Grid }
 import ./grid_file
 import ./ground_file
 import ./options { Options }
 import ./report
 import ./sheet
+import ./sites { Site }
 import ./suspects { Sieve }
 import ./terrain { Filter }
 import ./units { Length, centimeter }

@@ -1,6 +1,7 @@
 // Joins cells that touch and have the same status, so that a tree is listed once.
 import ./clusters { Cluster }
-import ./findings { Findings, Run, Status, cells_with }
+import ./findings { Findings }
+import ./statuses { Run, Status, cells_with }
 
 pub data Patch { status: Status, cluster: Cluster }
 

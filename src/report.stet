@@ -1,8 +1,9 @@
 // The report that people read.
 import parallel
 import ./clusters { Cluster }
-import ./findings { Findings, Status, cells_with }
+import ./findings { Findings }
 import ./patches { Patch }
+import ./statuses { Status, cells_with }
 import ./units { centimeter }
 
 type Meters = Decimal(2)
