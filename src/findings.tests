@@ -2,6 +2,7 @@ import random
 import ./approach { Approach, Point }
 import ./plain
 import ./scenes { any_approach, any_filter, any_margin, any_survey, findings_of, sift, survey_of }
+import ./statuses { Status }
 import ./units { meter }
 
 const filter = Filter { window: 17 * meter, allowance: 30, roughness: 30 }
