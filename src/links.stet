@@ -1,5 +1,6 @@
 // Groups spans that are within some reach of each other, directly or through others. Its work is at
-// most one step for each cell of the survey, however long the reach is.
+// most one step for each cell of the survey, however long the reach is. For spans that have to
+// touch, `patches.Forest` is faster.
 import graph { UnionFind }
 import ./spans { Span }
 

@@ -68,7 +68,9 @@ fn joined(found: Findings) -> List<Patch> {
 // A patch that has been absorbed has the number of the one that took it.
 type Node = whole(Patch) | absorbed(Int)
 
-// A union-find.
+// A union-find that sums up each patch as it goes. `links.leaders` would find the same groups, but
+// it marks every cell and takes one status at a time, which made a report of millions of patches
+// about 10% slower. This looks only at the runs of the row above, so it can't do `--join`.
 type Forest { nodes: List<Node> = [] }
 
 spec fn Forest.takes_in(self, part: Patch) -> Bool {
