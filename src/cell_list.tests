@@ -1,12 +1,6 @@
 import random
-import ./plain
+import ./plain { meters }
 import ./scenes { any_approach, any_filter, any_survey, findings_of }
-
-type Meters = Decimal(2)
-
-fn meters(cm: Int?) -> Text {
-  if cm is some(n) { Meters.units(n).text() } else { "" }
-}
 
 test "the list has the plain version's cells, labels and heights" (seed: u32) {
   var rng = random.new(seed)

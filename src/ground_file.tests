@@ -4,8 +4,6 @@ import ./plain
 import ./scenes { any_filter, any_survey, grid_of, survey_of }
 import ./units { meter }
 
-type Meters = Decimal(2)
-
 test "a grid with nothing to strip is written as it was read" {
   cells = [100, 250, 300, Int(gap), 100_500, 600]
   layout = Layout { columns: 3, rows: 2, west: 100 * meter, north: 201_250_000, cell: meter / 2 }
@@ -26,7 +24,7 @@ test "it prints the plain version's ground, however the grid is tiled" (seed: u3
   (survey, filter) = (any_survey(edit rng, 24), any_filter(edit rng))
   var expected = heading(survey.layout)
   for row in plain.estimate(survey, filter).ground.chunks(survey.layout.columns) {
-    words = row.map(height => height.map(cm => Meters.units(cm).text()) else "-9999")
+    words = row.map(height => plain.meters(height, "-9999"))
     expected.add("{words.join(" ")}\n")
   }
 

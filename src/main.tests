@@ -5,14 +5,19 @@ import server/scenarios { CommandResult, run_command, write_file }
 import ./approach { Point }
 import ./cells { gap }
 import ./header { Layout }
-import ./plain
+import ./plain { meters }
 import ./scenes { any_approach, any_filter, any_margin, any_survey, survey_of }
+import ./survey_files { SurveyFile, file_of, row_of_three, tree }
 import ./units { meter, meters_text }
 
-const top = "ncols 3\nnrows 1\nxllcorner 0\nyllcorner 0\ncellsize 1\nNODATA_value -9999\n"
+fn with_tool(scene: fn()) { scenarios.run(main, autostart: false, scene) }
 
-fn with_tool(scene: fn()) {
-  scenarios.run(main, autostart: false, files: [("tree.asc", top + "10 18 10\n")], scene)
+// Gives a survey to a command in a file and on standard input, and expects the same result of both.
+fn run_on(file: SurveyFile, command: Str) -> CommandResult {
+  write_file("survey.asc", file.text())
+  result = run_command("{command} survey.asc")
+  expect run_command("{command} -", input: file.text()) == result
+  result
 }
 
 fn refusal(message: Str) -> CommandResult {
@@ -21,9 +26,10 @@ fn refusal(message: Str) -> CommandResult {
 
 test "a survey is read from a file or from standard input" with scenarios {
   with_tool(() => {
-    expected = CommandResult { stdout: top + "10.00 10.00 10.00\n" }
+    write_file("tree.asc", tree.text())
+    expected = CommandResult { stdout: SurveyFile("10.00 10.00 10.00").text() }
     expect run_command("ground tree.asc") == expected
-    expect run_command("ground -", input: top + "10 18 10\n") == expected
+    expect run_command("ground -", input: tree.text()) == expected
   })
 }
 
@@ -32,9 +38,9 @@ test "a survey that can't be read is refused, with the reason" with scenarios {
     expect run_command("ground x") == refusal("\"x\": no such file or folder")
     expect run_command("ground -", input: "x,y,z\n")
       == refusal("there's no ncols line, so this isn't an ESRI ASCII grid of square cells")
-    expect run_command("ground -", input: top + "1 2")
+    expect run_on(SurveyFile { ..tree, heights: "1 2" }, "ground")
       == refusal("the file ends after 2 of its 3 heights")
-    expect run_command("ground -", input: top + "1 2,5 3") == refusal(
+    expect run_on(SurveyFile { ..tree, heights: "1 2,5 3" }, "ground") == refusal(
       "row 1, column 2: \"2,5\" is neither the NODATA_value nor a height from -500 to 9000 m"
     )
   })
@@ -42,20 +48,18 @@ test "a survey that can't be read is refused, with the reason" with scenarios {
 
 test "the filter's options decide what's kept as ground" with scenarios {
   with_tool(() => {
-    expect run_command("ground tree.asc {each("--roughness 8", "--allowance 600")}").stdout
-      == top + "10.00 18.00 10.00\n"
+    expect run_on(tree, "ground {each("--roughness 8", "--allowance 600")}").stdout
+      == SurveyFile("10.00 18.00 10.00").text()
 
-    thicket = top.replace("ncols 3", "ncols 5") + "10 18 18 18 10\n"
-    expect run_command("ground - --window 3", input: thicket).stdout.contains("18.00")
-    expect not run_command("ground - --window 3.01", input: thicket).stdout.contains("18.00")
+    thicket = SurveyFile("10 18 18 18 10")
+    expect run_on(thicket, "ground --window 3").stdout.contains("18.00")
+    expect not run_on(thicket, "ground --window 3.01").stdout.contains("18.00")
   })
 }
 
-const row_of_three = "--from 0,0.5 --to 3,0.5 --width 1 --slope 5 --splay 0"
-
 test "an approach with nothing in it is clear" with scenarios {
   with_tool(() => {
-    expect run_command("obstacles tree.asc {row_of_three} --height 17.95") == CommandResult {
+    expect run_on(tree, "obstacles {row_of_three} --height 17.95") == CommandResult {
       stdout: "CLEAR\n"
         + "Cells under the slope: 3 clear, 0 vegetation, 0 ground, 0 uncertain, 0 unsurveyed.\n",
     }
@@ -64,10 +68,7 @@ test "an approach with nothing in it is clear" with scenarios {
 
 test "--cells lists obstacles and gaps, and gives the verdict beside them" with scenarios {
   with_tool(() => {
-    expect run_command(
-      "obstacles - {row_of_three} --height 17.94 --cells",
-      input: top + "10 18 nan\n",
-    )
+    expect run_on(SurveyFile("10 18 nan"), "obstacles {row_of_three} --height 17.94 --cells")
       == CommandResult {
         exit_code: 1,
         stdout: "east,north,row,column,label,note,slope_m,surface_m,ground_m,above_slope_m\n"
@@ -81,7 +82,7 @@ test "--cells lists obstacles and gaps, and gives the verdict beside them" with 
 
 test "an approach that's longer than the survey isn't clear" with scenarios {
   with_tool(() => {
-    result = run_command("obstacles tree.asc {row_of_three.replace("3,", "10,")} --height 20")
+    result = run_on(tree, "obstacles {row_of_three.replace("3,", "10,")} --height 20")
     expect result.exit_code == 1
     expect result.stdout.starts_with("NOT CLEAR\n")
     expect result.stdout.contains("runs 7.00 m past the survey's east edge")
@@ -100,19 +101,20 @@ test "an approach that makes no sense is refused" with scenarios {
     )
 
     command = each("obstacles", "jobs")
-    result = run_command("{command} tree.asc {row_of_three.replace(good, bad)} --height 20")
+    result = run_on(tree, "{command} {row_of_three.replace(good, bad)} --height 20")
     expect (result.exit_code, result.stdout) == (2, "")
   })
 }
 
 test "the report lists each patch, with the vegetation first" with scenarios {
   with_tool(() => {
-    survey = top.replace("ncols 3\nnrows 1", "ncols 5\nnrows 3")
-      + "nan 10 10 10 12\n"
-      + "nan 10 10 10 10\n"
-      + "10  10 15 19 10\n"
+    heights = """
+      nan 10 10 10 12
+      nan 10 10 10 10
+      10  10 15 19 10
+      """
     westward = "--from 5,1.5 --to 0,1.5 --width 3 --slope 10 --splay 0 --height 11"
-    result = run_command("obstacles - {westward}", input: survey)
+    result = run_on(SurveyFile(heights), "obstacles {westward}")
     expect result.exit_code == 1
     expect result.stdout.lines()[..7] == [
       "NOT CLEAR",
@@ -142,20 +144,6 @@ test "the demo gives the report that's kept beside it" with scenarios {
   })
 }
 
-type Meters = Decimal(2)
-
-fn meters(cm: Int?, missing: Str = "") -> Text {
-  if cm is some(n) { Meters.units(n).text() } else { missing }
-}
-
-fn file_of(survey: plain.Survey) -> Text {
-  layout = survey.layout
-  words = plain.heights_of(survey.cells).map(cm => meters(cm, "-9999"))
-  "ncols {layout.columns}\nnrows {layout.rows}\ncellsize {meters_text(layout.cell)}\n"
-    + "xllcorner {meters_text(layout.west)}\nyllcorner {meters_text(layout.south())}\n"
-    + words.chunks(layout.columns).map(row => row.join(" ") + "\n").join("")
-}
-
 fn options_of(filter: Filter, plan: Approach) -> Text {
   "--from={plan.from} --to={plan.to} --height {meters(plan.height)} --slope {plan.slope} "
     + "--width {meters_text(2 * plan.half_width)} --splay {plan.splay} "
@@ -178,12 +166,11 @@ test "from the file and the options to the list, it matches the plain version" (
     [at_zero.from, at_zero.to].map(end => Point { east: end.east + east, north: end.north + north })
   plan = Approach { ..at_zero, from: ends[0], to: ends[1] }
 
-  command = "obstacles any.asc --cells {options_of(filter, plan)}"
+  command = "obstacles --cells {options_of(filter, plan)}"
   with_tool(() => {
     // A pit at -500 m is taken for a filled gap, until some other cell is as low as 100 m.
     if plain.fill_of(survey.cells) is not none {
-      write_file("any.asc", file_of(survey))
-      expect run_command(command).exit_code == 2
+      expect run_on(file_of(survey), command).exit_code == 2
       survey.cells[0] = 10_000
     }
 
@@ -193,8 +180,7 @@ test "from the file and the options to the list, it matches the plain version" (
     })
 
     is_clear = expected.is_empty() and plain.is_within(plan, survey.layout)
-    write_file("any.asc", file_of(survey))
-    result = run_command(command)
+    result = run_on(file_of(survey), command)
     expect result.exit_code == if is_clear { 0 } else { 1 }
     expect result.stderr.lines()[0] == if is_clear { "CLEAR" } else { "NOT CLEAR" }
     expect result.stdout.lines()[1..].map(line => line.split(',').list()[2..9].join(","))
@@ -215,7 +201,8 @@ test "a damaged survey gets no verdict, even if the damage is beyond the approac
 
     first_cell = row_of_three.replace("3,", "1,")
     command = each("obstacles", "jobs")
-    expect run_command("{command} - {first_cell} --height 20", input: top + body) == refusal(reason)
+    damaged = SurveyFile { ..tree, heights: body }
+    expect run_on(damaged, "{command} {first_cell} --height 20") == refusal(reason)
   })
 }
 
@@ -224,8 +211,8 @@ test "a gap isn't clear when its marker has been through a 32-bit float" with sc
     (marker, word) =
       each(("-99.9", "-99.90000152587890625"), ("-3.4028234663852886e+38", "-3.4028235e+38"))
 
-    survey = top.replace("-9999", marker) + "10 {word} 10\n"
-    result = run_command("obstacles - {row_of_three} --height 20", input: survey)
+    survey = SurveyFile("10 {word} 10", gap_marker: marker)
+    result = run_on(survey, "obstacles {row_of_three} --height 20")
     expect result.exit_code == 1
     expect result.stdout.contains("2 clear, 0 vegetation, 0 ground, 0 uncertain, 1 unsurveyed")
   })
@@ -233,9 +220,9 @@ test "a gap isn't clear when its marker has been through a 32-bit float" with sc
 
 test "a survey that's cut short in its last height gets no verdict" with scenarios {
   with_tool(() => {
-    command = "obstacles - {row_of_three} --height 1505"
-    expect run_command(command, input: top + "1500 1500 1518.25\n").exit_code == 1
-    expect run_command(command, input: top + "1500 1500 151") == refusal(
+    command = "obstacles {row_of_three} --height 1505"
+    expect run_on(SurveyFile("1500 1500 1518.25"), command).exit_code == 1
+    expect run_on(SurveyFile { ..tree, heights: "1500 1500 151" }, command) == refusal(
       "the last height has no line break after it, so the file may have been cut short. "
         + "If that height is complete, add one"
     )
@@ -247,20 +234,20 @@ const most_operations = 20
 
 // Runs a command, and overwrites tree.asc just before one of its file operations. Also returns
 // whether it made that many.
-fn run_during_overwrite(command: Str, operation: Int, survey: Str) -> (CommandResult, Bool) {
+fn run_during_overwrite(command: Str, operation: Int, newer: SurveyFile) -> (CommandResult, Bool) {
   (result, write) = sim.pause_at_file_operation(
     operation,
     1m,
     () => run_command(command),
-    _ => write_file("tree.asc", survey),
+    _ => write_file("tree.asc", newer.text()),
   )
   (result, write is not none)
 }
 
 test "two surveys that aren't clear can't be mixed into one that is" with scenarios {
   with_tool(() => {
-    write_file("tree.asc", top.replace("-9999", "-1") + "10 -1 10\n")
-    newer = top.replace("-9999", "-2") + "10 -2 10\n"
+    write_file("tree.asc", SurveyFile("10 -1 10", gap_marker: "-1").text())
+    newer = SurveyFile("10 -2 10", gap_marker: "-2")
     operation = each(1..=most_operations)
     (result, _) =
       run_during_overwrite("obstacles tree.asc {row_of_three} --height 12", operation, newer)
@@ -277,9 +264,15 @@ test "whenever a survey is overwritten, any answer is one version's" with scenar
       "{obstacles} --cells",
       obstacles.replace("obstacles", "jobs"),
     )
-    newer = top.replace("xllcorner 0", "xllcorner 1") + each("19 11 11\n", "9 1 1\n", "19 11 11 \n")
+    newer = SurveyFile {
+      ..tree,
+      west: meter,
+      heights: each("19 11 11\n", "9 1 1\n", "19 11 11 \n"),
+    }
+
     operation = each(1..=most_operations)
 
+    write_file("tree.asc", tree.text())
     before = run_command(command)
     (during, was_overwritten) = run_during_overwrite(command, operation, newer)
     after = run_command(command)
@@ -292,17 +285,11 @@ test "whenever a survey is overwritten, any answer is one version's" with scenar
 const two_cells = "--from 0,0.5 --to 2,0.5 --height 1505 --width 1 --slope 5 --splay 0"
 const csv_heading = "east,north,row,column,label,note,slope_m,surface_m,ground_m,above_slope_m\n"
 
-fn header_of(columns: Int, rows: Int) -> Text {
-  "ncols {columns}\nnrows {rows}\nxllcorner 0\nyllcorner 0\ncellsize 1\n"
-}
-
-// Gives a survey to each command, in a file and on standard input.
-fn run_each_way(survey: Str) -> CommandResult {
+// Gives a survey to each command.
+fn run_each_command(file: SurveyFile) -> CommandResult {
   command =
     each("ground", "obstacles {two_cells}", "obstacles {two_cells} --cells", "jobs {two_cells}")
-  if each(true, false) { return run_command("{command} -", input: survey) }
-  write_file("s.asc", survey)
-  run_command("{command} s.asc")
+  run_on(file, command)
 }
 
 test "a survey whose gaps seem to be filled is refused, with its lowest height" with scenarios {
@@ -314,7 +301,7 @@ test "a survey whose gaps seem to be filled is refused, with its lowest height" 
       (1, "1500 0 -1.259\n", "-1.25"),
     )
 
-    expect run_each_way(header_of(3, rows) + body) == refusal(
+    expect run_each_command(SurveyFile { columns: 3, rows, heights: body }) == refusal(
       "the lowest height is {lowest} m, and none is above 0 and at most 100 m, so gaps seem to "
         + "have been filled. If {lowest} marks gaps, make that the NODATA_value"
     )
@@ -323,8 +310,8 @@ test "a survey whose gaps seem to be filled is refused, with its lowest height" 
 
 test "with 0 as the NODATA_value, such a cell is unsurveyed" with scenarios {
   with_tool(() => {
-    write_file("s.asc", header_of(3, 1) + "NODATA_value 0\n1500 0 1500\n")
-    result = run_command("obstacles s.asc {two_cells} --cells")
+    survey = SurveyFile("1500 0 1500", gap_marker: "0")
+    result = run_on(survey, "obstacles {two_cells} --cells")
     expect result.exit_code == 1
     expect result.stdout == csv_heading + "1.50,0.50,1,2,unsurveyed,,1505.05,,,\n"
   })
@@ -332,8 +319,8 @@ test "with 0 as the NODATA_value, such a cell is unsurveyed" with scenarios {
 
 test "land that climbs from the sea can be clear" with scenarios {
   with_tool(() => {
-    write_file("s.asc", header_of(3, 1) + "0 100 140\n")
-    expect run_command("obstacles s.asc {two_cells}") == CommandResult {
+    survey = SurveyFile("0 100 140")
+    expect run_on(survey, "obstacles {two_cells}") == CommandResult {
       stdout: "CLEAR\n"
         + "Cells under the slope: 2 clear, 0 vegetation, 0 ground, 0 uncertain, 0 unsurveyed.\n",
     }
@@ -349,7 +336,7 @@ test "a survey whose ncols and nrows seem to be swapped is refused" with scenari
       (1, 3, "1500 1520 1500 "),
     )
 
-    expect run_each_way(header_of(columns, rows) + body) == refusal(
+    expect run_each_command(SurveyFile { columns, rows, heights: body }) == refusal(
       "ncols and nrows seem to be swapped, since ncols is {columns} but the first line of heights "
         + "has {rows}. Otherwise, put each row on its own line"
     )
@@ -358,8 +345,8 @@ test "a survey whose ncols and nrows seem to be swapped is refused" with scenari
 
 test "one whose lines break in another way is read" with scenarios {
   with_tool(() => {
-    write_file("s.asc", header_of(3, 2) + "1500 1500 1500 1520\n1500 1500\n")
-    result = run_command("obstacles s.asc {two_cells} --cells")
+    survey = SurveyFile { columns: 3, rows: 2, heights: "1500 1500 1500 1520\n1500 1500\n" }
+    result = run_on(survey, "obstacles {two_cells} --cells")
     expect result.exit_code == 1
     expect result.stdout
       == csv_heading + "0.50,0.50,2,1,vegetation,,1505.00,1520.00,1500.00,15.00\n"
@@ -373,43 +360,28 @@ const job_legend = """
   Area is in square meters, and the rest are in meters.
   """
 
-// Gives a survey to `jobs`, in a file and on standard input.
-fn run_jobs(survey: Str, flags: Str) -> CommandResult {
-  if each(true, false) { return run_command("jobs - {flags}", input: "{survey}\n") }
-  write_file("s.asc", "{survey}\n")
-  run_command("jobs s.asc {flags}")
-}
-
-fn expect_sheet(survey: Str, flags: Str, exit_code: u8, page: Str) {
-  expect run_jobs(survey, flags) == CommandResult { exit_code, stdout: "{page}\n\n{job_legend}\n" }
+fn expect_sheet(file: SurveyFile, flags: Str, exit_code: u8, page: Str) {
+  expected = CommandResult { exit_code, stdout: "{page}\n\n{job_legend}\n" }
+  with_tool(() => { expect run_on(file, "jobs {flags}") == expected })
 }
 
 const eastward = "--from 0,3 --to 24,3 --height 1505 --width 6 --slope 5 --splay 0"
 
-const saplings = """
-  ncols 12
-  nrows 3
-  xllcorner 0
-  yllcorner 0
-  cellsize 2
-  NODATA_value -9999
+const sapling_heights = """
   1500 1500 1500 1500 1500 1500 1500 1500 1500 1500 1500 1500
   1500 1505.1 1500 1500 1503.4 1500 1500 1503.71 1500 1500 1500 1500
   1500 1500 1500 1500 1500 1500 1500 1500 1500 1500 1500 1500
   """
 
+const saplings = SurveyFile(sapling_heights, 2 * meter)
+
 test "the sheet lists growth by how far out it is, and then the gaps" with scenarios {
-  survey = """
-    ncols 12
-    nrows 3
-    xllcorner 0
-    yllcorner 0
-    cellsize 2
-    NODATA_value -9999
+  heights = """
     -9999 1500 1500 1500 1507 1500 1500 1500 1500 1500 1500 1500
     1500 1500 1500 1500 1500 1500 1500 1500 1512 1504.5 1500 1500
     1500 1504 1500 1500 1509 1500 1500 1500 1500 1500 1500 1500
     """
+  survey = SurveyFile(heights, 2 * meter)
   page = """
     NOT CLEAR
     Cells under the slope: 32 clear, 3 vegetation, 0 ground, 0 uncertain, 1 unsurveyed.
@@ -421,7 +393,7 @@ test "the sheet lists growth by how far out it is, and then the gaps" with scena
     4     17   center  17.00   3.00   6.20   12.00   3.80  8.20     8  4 x 2  cut
     5      1   2 left   1.00   5.00      ?       ?      -     -     4  2 x 2  survey
     """
-  with_tool(() => expect_sheet(survey, eastward, 1, page))
+  expect_sheet(survey, eastward, 1, page)
 }
 
 test "rising cells alone leave the approach clear" with scenarios {
@@ -433,23 +405,18 @@ test "rising cells alone leave the approach clear" with scenarios {
     1      3  center   3.00   3.00   0.00    5.10   3.10  2.00     4  2 x 2  cut soon
     2     15  center  15.00   3.00  -1.99    3.71   3.70  0.01     4  2 x 2  cut soon
     """
-  with_tool(() => expect_sheet(saplings, eastward, 0, page))
+  expect_sheet(saplings, eastward, 0, page)
 }
 
 test "links chain, and a job's area is rounded up" with scenarios {
-  survey = """
-    ncols 16
-    nrows 5
-    xllcorner 0
-    yllcorner 0
-    cellsize 0.5
-    NODATA_value -9999
+  heights = """
     1500 1508 1500 1500 1500 1500 1500 1500 1500 1500 1500 1500 1500 1500 1500 1500
     1500 1500 1500 1500 1500 1500 1500 1508 1500 1500 1500 1506 1500 1500 1500 1500
     1500 1500 1500 1500 1500 1500 1500 1500 1500 1500 1500 1500 1506.5 1500 1500 1500
     1500 1500 1500 1500 1504 1500 1500 1500 1500 1500 1500 1500 1500 1500 1500 1500
     1500 1500 1500 1500 1500 1500 1500 1500 1500 1500 1500 1500 1500 1500 1500 1500
     """
+  survey = SurveyFile(heights, meter / 2)
   page = """
     NOT CLEAR
     Cells under the slope: 76 clear, 4 vegetation, 0 ground, 0 uncertain, 0 unsurveyed.
@@ -460,23 +427,18 @@ test "links chain, and a job's area is rounded up" with scenarios {
     """
   flags = "--from 0.25,1.25 --to 7.75,1.25 --height 1505 --width 2.5 --slope 0 --splay 0 "
     + "--join 1.5 --margin 1.25"
-  with_tool(() => expect_sheet(survey, flags, 1, page))
+  expect_sheet(survey, flags, 1, page)
 }
 
 test "each kind of cell has jobs of its own, which say what to do" with scenarios {
-  survey = """
-    ncols 14
-    nrows 5
-    xllcorner 0
-    yllcorner 0
-    cellsize 2
-    NODATA_value -9999
+  heights = """
     1500 1500 1500 1500 1500 1500 1500 1506 1506 1506 1506 1500 1500 1500
     1500 1500 1500 1500 1500 1500 1500 1506 1506 1506 1506 1500 1500 1500
     1500 -9999 1507 1500 1500 1500 1509 1512 1506 1506 1511 1504 1500 1500
     1500 -9999 1500 1500 1500 1500 1500 1506 1506 1506 1506 1500 1500 1500
     1500 1500 1500 1500 1500 1500 1500 1506 1506 1506 1506 1500 1500 1500
     """
+  survey = SurveyFile(heights, 2 * meter)
   page = """
     NOT CLEAR
     Cells under the slope: 26 clear, 2 vegetation, 6 ground, 6 uncertain, 2 unsurveyed.
@@ -489,21 +451,16 @@ test "each kind of cell has jobs of its own, which say what to do" with scenario
     5      3  center   3.00   5.00      ?       ?      -     -     8  2 x 4  survey
     """
   flags = "--from 0,5 --to 28,5 --height 1505 --width 6 --slope 0 --splay 0 --window 6"
-  with_tool(() => expect_sheet(survey, flags, 1, page))
+  expect_sheet(survey, flags, 1, page)
 }
 
 test "Leave is the least of a job's cells', and never below 0" with scenarios {
-  survey = """
-    ncols 12
-    nrows 3
-    xllcorner 0
-    yllcorner 0
-    cellsize 2
-    NODATA_value -9999
+  heights = """
     1500.0 1500.5 1501.0 1501.5 1502.0 1502.5 1503.0 1503.5 1504.0 1504.5 1505 1505
     1500.0 1510 1505 1501.5 1502.0 1502.5 1503.0 1507 1504.0 1504.5 1505 1509
     1500.0 1500.5 1501.0 1501.5 1502.0 1502.5 1503.0 1503.5 1504.0 1504.5 1505 1505
     """
+  survey = SurveyFile(heights, 2 * meter)
   page = """
     NOT CLEAR
     Cells under the slope: 7 clear, 3 vegetation, 1 ground, 1 uncertain, 0 unsurveyed.
@@ -515,21 +472,16 @@ test "Leave is the least of a job's cells', and never below 0" with scenarios {
     4     21  center  21.00   3.00   0.40    0.00      -     -     4  2 x 2  report
     """
   flags = "--from 0,3 --to 24,3 --height 1504.6 --width 2 --slope 0 --splay 0 --window 6 --join 0"
-  with_tool(() => expect_sheet(survey, flags, 1, page))
+  expect_sheet(survey, flags, 1, page)
 }
 
 test "the sheet says when the approach leaves the survey" with scenarios {
-  survey = """
-    ncols 6
-    nrows 3
-    xllcorner 0
-    yllcorner 0
-    cellsize 2
-    NODATA_value -9999
+  heights = """
     1500 1500 1504 1500 1500 1500
     1500 1500 1500 1500 1500 1500
     1500 1500 1500 1500 1500 1500
     """
+  survey = SurveyFile(heights, 2 * meter)
   page = """
     NOT CLEAR
     Cells under the slope: 18 clear, 0 vegetation, 0 ground, 0 uncertain, 0 unsurveyed.
@@ -539,12 +491,12 @@ test "the sheet says when the approach leaves the survey" with scenarios {
     1      5  2 left  5.00   5.00  -1.20    4.00   3.20  0.80     4  2 x 2  cut soon
     """
   flags = "--from 0,3 --to 15,3 --height 1505 --width 6 --slope 5 --splay 0"
-  with_tool(() => expect_sheet(survey, flags, 1, page))
+  expect_sheet(survey, flags, 1, page)
 }
 
 test "with no jobs, there's no table or legend" with scenarios {
   with_tool(() => {
-    expect run_jobs(saplings, "{eastward} --margin 0") == CommandResult {
+    expect run_on(saplings, "jobs {eastward} --margin 0") == CommandResult {
       stdout: "CLEAR\n"
         + "Cells under the slope: 36 clear, 0 vegetation, 0 ground, 0 uncertain, 0 unsurveyed.\n",
     }
@@ -554,8 +506,8 @@ test "with no jobs, there's no table or legend" with scenarios {
 test "--margin and --join are whole centimeters from 0 to 100 m" with scenarios {
   with_tool(() => {
     option = each("--margin", "--join")
-    expect run_jobs(saplings, "{eastward} {option} 100").exit_code == 0
-    result = run_jobs(saplings, "{eastward} {option} {each("100.01", "-0.01", "1.005")}")
+    expect run_on(saplings, "jobs {eastward} {option} 100").exit_code == 0
+    result = run_on(saplings, "jobs {eastward} {option} {each("100.01", "-0.01", "1.005")}")
     expect (result.exit_code, result.stdout) == (2, "")
     expect result.stderr.contains(option)
   })
@@ -565,9 +517,9 @@ test "no command takes another's own options" with scenarios {
   with_tool(() => {
     command =
       each("jobs --cells", "obstacles --margin 2", "obstacles --join 2", "obstacles --min-area 2")
-    result = run_command("{command} tree.asc {row_of_three} --height 20")
+    result = run_on(tree, "{command} {row_of_three} --height 20")
     expect (result.exit_code, result.stdout) == (2, "")
-    expect run_command("ground tree.asc --min-area 2").exit_code == 2
+    expect run_on(tree, "ground --min-area 2").exit_code == 2
   })
 }
 
@@ -595,10 +547,10 @@ test "any sheet begins as the report does, and has the plain version's jobs in o
   })
 
   with_tool(() => {
-    write_file("any.asc", file_of(survey))
-    common = "any.asc {options_of(filter, plan)}"
-    reported = run_command("obstacles {common}")
-    result = run_command("jobs {common} --margin {meters(plan.margin)} --join {meters(join)}")
+    common = "{options_of(filter, plan)}"
+    reported = run_on(file_of(survey), "obstacles {common}")
+    result =
+      run_on(file_of(survey), "jobs {common} --margin {meters(plan.margin)} --join {meters(join)}")
     (head, rest) = result.stdout.trim_end().cut_text("\n\n")
     expect (result.exit_code, head)
       == (reported.exit_code, reported.stdout.trim_end().cut_text("\n\n").0)
@@ -614,18 +566,13 @@ test "any sheet begins as the report does, and has the plain version's jobs in o
 }
 
 test "small survey jobs are left off and counted, and the rest keep their numbers" with scenarios {
-  survey = """
-    ncols 20
-    nrows 4
-    xllcorner 0
-    yllcorner 0
-    cellsize 1
-    NODATA_value -9999
+  heights = """
     1500 1500 1504 1500 1500 1500 1500 1500 1500 1500 1500 -9999 -9999 -9999 1500 1500 1500 1500 -9999 -9999
     1500 1500 1500 1500 1500 1500 1500 1509 1509 1509 1500 -9999 -9999 -9999 1500 1500 1500 1500 -9999 -9999
     1500 1500 1500 1500 1500 1500 1500 1509 1509 1509 1500 1500 1500 1500 1504.5 1504.5 1504.5 1500 1500 1500
     1500 -9999 -9999 1500 1500 1500 1500 1500 1500 1500 1500 1500 1500 1500 1504.5 1504.5 1504.5 1500 1500 1500
     """
+  survey = SurveyFile(heights)
   page = """
     NOT CLEAR
     Cells under the slope: 62 clear, 6 vegetation, 0 ground, 0 uncertain, 12 unsurveyed.
@@ -638,22 +585,17 @@ test "small survey jobs are left off and counted, and the rest keep their number
     5     12   2 left  11.50   3.50      ?       ?      -     -     6  3 x 2  survey
     """
   flags = "--from 0,2 --to 20,2 --height 1505 --width 4 --slope 5 --splay 0 --min-area 5"
-  with_tool(() => expect_sheet(survey, flags, 1, page))
+  expect_sheet(survey, flags, 1, page)
 }
 
 test "--min-area goes by each Area as it's printed" with scenarios {
-  survey = """
-    ncols 24
-    nrows 4
-    xllcorner 0
-    yllcorner 0
-    cellsize 0.5
-    NODATA_value -9999
+  heights = """
     1500 -9999 1500 1500 1500 1500 1500 1500 1500 1500 1500 1500 1500 1500 1500 1500 1500 1500 1500 1500 1510 1510 1510 1500
     1500 1500 1500 1500 1500 1500 1500 -9999 -9999 1500 1500 1500 1500 1500 1500 1500 1500 1500 1500 1500 1510 1510 1510 1500
     1500 1500 1500 1500 1500 1500 1500 -9999 -9999 1500 1500 1500 1500 1500 1500 1500 1500 1500 1500 1500 1500 1500 1500 1500
     1500 1500 1500 1500 1500 1500 1500 1500 1500 1500 1500 1500 1500 1500 -9999 -9999 -9999 -9999 -9999 1500 1500 1500 1500 1500
     """
+  survey = SurveyFile(heights, meter / 2)
   page = """
     NOT CLEAR
     Cells under the slope: 80 clear, 6 vegetation, 0 ground, 0 uncertain, 10 unsurveyed.
@@ -664,20 +606,16 @@ test "--min-area goes by each Area as it's printed" with scenarios {
     4      7  1 right   7.25   0.25      ?       ?      -     -     2  2.5 x 0.5  survey
     """
   flags = "--from 0,1 --to 12,1 --height 1505 --width 2 --slope 5 --splay 0 --min-area 2"
-  with_tool(() => expect_sheet(survey, flags, 1, page))
+  expect_sheet(survey, flags, 1, page)
 }
 
-const pinholes = """
-  ncols 14
-  nrows 3
-  xllcorner 0
-  yllcorner 0
-  cellsize 1
-  NODATA_value -9999
+const pinhole_heights = """
   1500 1500 1500 1500 1500 1500 1500 1500 1500 1500 1511 1511 1500 1500
   1500 1500 -9999 1500 -9999 1500 -9999 1500 1500 1500 1511 1511 1500 1500
   1500 1500 1500 1500 1500 1500 1500 1500 1500 1500 1500 1500 1500 1500
   """
+
+const pinholes = SurveyFile(pinhole_heights)
 
 test "specks that join into a large enough job stay" with scenarios {
   page = """
@@ -689,7 +627,7 @@ test "specks that join into a large enough job stay" with scenarios {
     2      3  center   2.50   1.50      ?       ?      -     -     3  5 x 1  survey
     """
   flags = "--from 0,1.5 --to 14,1.5 --height 1505 --width 3 --slope 5 --splay 0 --min-area 3"
-  with_tool(() => expect_sheet(pinholes, flags, 1, page))
+  expect_sheet(pinholes, flags, 1, page)
 }
 
 test "small jobs are counted after the lines about the survey's edges" with scenarios {
@@ -704,7 +642,7 @@ test "small jobs are counted after the lines about the survey's edges" with scen
     """
   flags =
     "--from 0,1.5 --to 17,1.5 --height 1505 --width 3 --slope 5 --splay 0 --join 0 --min-area 3"
-  with_tool(() => expect_sheet(pinholes, flags, 1, page))
+  expect_sheet(pinholes, flags, 1, page)
 }
 
 test "with every job left off, there's no table or legend" with scenarios {
@@ -716,22 +654,18 @@ test "with every job left off, there's no table or legend" with scenarios {
     """
   flags = "--from 0,1.5 --to 14,1.5 --height 1505 --width 3 --slope 5 --splay 0 --min-area 2"
   with_tool(() => {
-    expect run_jobs(file_of(survey), flags) == CommandResult { exit_code: 1, stdout: "{page}\n" }
+    expect run_on(file_of(survey), "jobs {flags}")
+      == CommandResult { exit_code: 1, stdout: "{page}\n" }
   })
 }
 
 test "a clear approach keeps its table, if one small tree is rising" with scenarios {
-  survey = """
-    ncols 12
-    nrows 3
-    xllcorner 0
-    yllcorner 0
-    cellsize 2
-    NODATA_value -9999
+  heights = """
     1500 1500 1500 1500 1500 1500 1500 1500 1500 1500 1500 1500
     1500 1500 1500 1504.2 1500 1500 1500 1500 1500 1500 1500 1500
     1500 1500 1500 1500 1500 1500 1500 1500 1500 1500 1500 1500
     """
+  survey = SurveyFile(heights, 2 * meter)
   page = """
     CLEAR
     Cells under the slope: 36 clear, 0 vegetation, 0 ground, 0 uncertain, 0 unsurveyed.
@@ -739,21 +673,16 @@ test "a clear approach keeps its table, if one small tree is rising" with scenar
     Job  Out    Side  East  North  Above  Growth  Leave  Trim  Area   Size  Do
     1      7  center  7.00   3.00  -1.10    4.20   3.30  0.90     4  2 x 2  cut soon
     """
-  with_tool(() => expect_sheet(survey, "{eastward} --min-area 5", 0, page))
+  expect_sheet(survey, "{eastward} --min-area 5", 0, page)
 }
 
 test "the Area that's left off has commas" with scenarios {
-  survey = """
-    ncols 12
-    nrows 3
-    xllcorner 0
-    yllcorner 0
-    cellsize 20
-    NODATA_value -9999
+  heights = """
     1500 -9999 1500 1500 1500 1500 1500 1500 1500 1500 1500 1500
     1500 1500 1500 1500 -9999 -9999 1500 1500 1500 -9999 -9999 1500
     1500 1500 1500 1500 -9999 -9999 1500 1500 1500 1500 1500 1500
     """
+  survey = SurveyFile(heights, 20 * meter)
   page = """
     NOT CLEAR
     Cells under the slope: 29 clear, 0 vegetation, 0 ground, 0 uncertain, 7 unsurveyed.
@@ -763,34 +692,28 @@ test "the Area that's left off has commas" with scenarios {
     2     90  center  90.00  30.00      ?       ?      -     -  1,600  40 x 40  survey
     """
   flags = "--from 0,30 --to 240,30 --height 1505 --width 60 --slope 5 --splay 0 --min-area 1000"
-  with_tool(() => expect_sheet(survey, flags, 1, page))
+  expect_sheet(survey, flags, 1, page)
 }
 
 test "--min-area is a whole number from 0 to 1,000,000" with scenarios {
   flags = "--from 0,1.5 --to 14,1.5 --height 1505 --width 3 --slope 5 --splay 0"
   with_tool(() => {
-    write_file("s.asc", "{pinholes}\n")
-    command = "jobs s.asc {flags}"
-    expect run_command("{command} --min-area 0") == run_command(command)
-    expect run_command("{command} --min-area 1000000").exit_code == 1
-    result = run_command("{command} --min-area={each("2.5", "1000001", "-1", "five", "")}")
+    command = "jobs {flags}"
+    expect run_on(pinholes, "{command} --min-area 0") == run_on(pinholes, command)
+    expect run_on(pinholes, "{command} --min-area 1000000").exit_code == 1
+    result = run_on(pinholes, "{command} --min-area={each("2.5", "1000001", "-1", "five", "")}")
     expect (result.exit_code, result.stdout) == (2, "")
     expect result.stderr.contains("--min-area")
   })
 }
 
 test "a small job stays if it's rising or pierces the slope, whatever its label" with scenarios {
-  survey = """
-    ncols 12
-    nrows 3
-    xllcorner 0
-    yllcorner 0
-    cellsize 2
-    NODATA_value -9999
+  heights = """
     1500.0 1500.5 1501.0 1501.5 1502.0 1502.5 1503.0 1503.5 1504.0 1504.5 1505 1505
     -9999 1504.61 1501.0 1501.5 1504.6 1502.5 1503.0 1503.5 1504.0 1504.5 1505 1509
     1500.0 1500.5 1501.0 1501.5 1502.0 1502.5 1503.0 1503.5 1504.0 1504.5 1505 1505
     """
+  survey = SurveyFile(heights, 2 * meter)
   page = """
     NOT CLEAR
     Cells under the slope: 8 clear, 1 vegetation, 1 ground, 1 uncertain, 1 unsurveyed.
@@ -803,7 +726,7 @@ test "a small job stays if it's rising or pierces the slope, whatever its label"
     4     21  center  21.00   3.00   0.40    0.00      -     -     4  2 x 2  report
     """
   flags = "--from 0,3 --to 24,3 --height 1504.6 --width 2 --slope 0 --splay 0 --window 6"
-  with_tool(() => expect_sheet(survey, "{flags} --min-area {each(5, 1_000_000)}", 1, page))
+  expect_sheet(survey, "{flags} --min-area {each(5, 1_000_000)}", 1, page)
 }
 
 fn cells_of(line: Str) -> List<Text> {
@@ -851,14 +774,13 @@ test "each job of any full sheet is either in the shorter one or counted there" 
   })
 
   (middle, end) = (meters_text(6 * cell), meters_text((19 + rng.below(3)) * cell))
-  command = "jobs any.asc --from 0,{middle} --to {end},{middle} --width {10 * cell / meter} "
+  command = "jobs --from 0,{middle} --to {end},{middle} --width {10 * cell / meter} "
     + "--height 14 --slope 0 --splay 0 --window {3 * cell / meter} --join {rng.below(3)}"
   min_area = (rng.below(5) * cell * cell).ceil_div(meter * meter) + rng.below(2)
   with_tool(() => {
-    write_file("any.asc", file_of(survey))
-    full = run_command(command)
+    full = run_on(file_of(survey), command)
     expect full.stderr == ""
-    expect run_command("{command} --min-area {min_area}")
+    expect run_on(file_of(survey), "{command} --min-area {min_area}")
       == CommandResult { ..full, stdout: plainly_shortened(full.stdout, min_area) }
   })
 }
@@ -876,11 +798,11 @@ test "among sinkholes, Trim says what to cut though Leave is above the tree" wit
     1     33  center  32.50  32.50   7.00   42.00  33.00  9.00    25  5 x 5  cut
     """
   flags = "--from 0,32.5 --to 65,32.5 --height 1505 --width 5 --slope 0 --splay 0"
-  with_tool(() => expect_sheet(file_of(survey), flags, 1, page))
+  expect_sheet(file_of(survey), flags, 1, page)
 }
 
 // A 25% ridge whose crest is in column 12, with 15 m trees in some columns.
-fn wooded_ridge(first: Int, last: Int) -> Text {
+fn wooded_ridge(first: Int, last: Int) -> SurveyFile {
   file_of(survey_of(25, 1, 4 * meter, (x, _) => {
     150_000 - 100 * (x - 12).abs() + if first <= x <= last { 1500 } else { 0 }
   }))
@@ -895,7 +817,7 @@ test "astride a ridge, Trim takes off more than Leave would" with scenarios {
     1     50  center  50.00   2.00  10.00   19.00   8.50  10.50    80  20 x 4  cut
     """
   flags = "--from 0,2 --to 100,2 --height 1505 --width 4 --slope 0 --splay 0 --margin 0.5"
-  with_tool(() => expect_sheet(wooded_ridge(10, 14), flags, 1, page))
+  expect_sheet(wooded_ridge(10, 14), flags, 1, page)
 }
 
 // Brush that thickens toward the trees could have the same heights.
@@ -908,7 +830,7 @@ test "a bare crest beside trees is taken for growth, as README.md warns" with sc
     1      2  center  50.00   2.00   1.00    4.00   1.00  3.00    16  4 x 4  cut
     """
   flags = "--from 48,2 --to 52,2 --height 1499 --width 4 --slope 0 --splay 0"
-  with_tool(() => expect_sheet(wooded_ridge(13, 16), flags, 1, page))
+  expect_sheet(wooded_ridge(13, 16), flags, 1, page)
 }
 
 // A height from the line of a sheet's first job, in centimeters, if it has one.
@@ -938,9 +860,9 @@ test "a party that follows the sheet leaves the margin, wherever the real ground
     .filter(cell => cell.kind == "vegetation," or cell.kind == plain.rising)
 
   // All of the growth is joined into the first job.
-  command = "jobs - {options_of(filter, plan)} --margin {meters(margin)} --join 100"
+  command = "jobs {options_of(filter, plan)} --margin {meters(margin)} --join 100"
   with_tool(() => {
-    page = run_command(command, input: file_of(survey)).stdout
+    page = run_on(file_of(survey), command).stdout
     for cell in to_cut {
       at = cell.row * survey.layout.columns + cell.column
       var height = Int(survey.cells[at])
@@ -967,7 +889,7 @@ test "a stand of trees on a hillside gets a look" with scenarios {
     1     42  11 right  57.50  62.50   5.00    0.00      -     -   375  25 x 25  look
     """
   flags = "--from 20,40 --to 60,80 --height 1504 --width 20 --slope 0 --splay 0"
-  with_tool(() => expect_sheet(file_of(survey), flags, 1, page))
+  expect_sheet(file_of(survey), flags, 1, page)
 }
 
 test "a cell is uncertain if the first sharp step within the radius goes down" with scenarios {
@@ -998,7 +920,7 @@ test "a cell is uncertain if the first sharp step within the radius goes down" w
     """
   flags = "--from 0,2.5 --to 21,2.5 --height 1500.5 --width 1 --slope 0 --splay 0 --window 5"
   with_tool(() => {
-    result = run_command("obstacles - {flags} --cells", input: file_of(survey))
+    result = run_on(file_of(survey), "obstacles {flags} --cells")
     expect (result.exit_code, result.stdout) == (1, "{csv_heading}{lines}\n")
   })
 }
@@ -1008,7 +930,7 @@ test "patches above a sharp drop come last among the uncertain ones" with scenar
   survey = survey_of(heights.size, 3, meter, (x, _) => heights[x])
   flags = "--from 0,1.5 --to 11,1.5 --height 11 --width 1 --slope 5 --splay 0 --window 3"
   with_tool(() => {
-    lines = run_command("obstacles - {flags}", input: file_of(survey)).stdout.lines()
+    lines = run_on(file_of(survey), "obstacles {flags}").stdout.lines()
     expect lines[4..10].map(line => cells_of(line).get(9) else cells_of(line)[0]) == [
       "ground",
       "ground",
@@ -1034,7 +956,7 @@ test "a small tree that's about to pierce the slope stays in the table" with sce
     1     10  center  9.50   1.50  -0.13   21.00  19.13  1.87     1  1 x 1  cut soon
     """
   flags = "--from 0,1.5 --to 14,1.5 --height 1521.13 --width 3 --slope 0 --splay 0 --min-area 5"
-  with_tool(() => expect_sheet(file_of(survey), flags, 1, page))
+  expect_sheet(file_of(survey), flags, 1, page)
 }
 
 test "there's a sheet for 100 km cells under a 1000% slope" with scenarios {
@@ -1047,7 +969,7 @@ test "there's a sheet for 100 km cells under a 1000% slope" with scenarios {
     1    50000  49999 left  50000.00  50000.00  15.00    0.00      -     -  10,000,000,000  100000 x 100000  look
     """
   flags = "--from 0,1 --to 3300000,1 --height 1505 --width 1 --slope 1000 --splay 0"
-  with_tool(() => expect_sheet(file_of(survey), flags, 1, page))
+  expect_sheet(file_of(survey), flags, 1, page)
 }
 
 // A whole number from 1 to `most`. Half are `most`, and the rest have any number of digits.
@@ -1082,10 +1004,10 @@ test "at any scale that's allowed, jobs answers as obstacles does" (seed: u32) w
 
   (margin, join) = (any_scale(edit rng, 10_000), any_scale(edit rng, 10_000))
   with_tool(() => {
-    write_file("any.asc", file_of(survey))
-    common = "any.asc {options_of(filter, plan)}"
-    reported = run_command("obstacles {common}")
-    result = run_command("jobs {common} --margin {meters(margin)} --join {meters(join)}")
+    common = "{options_of(filter, plan)}"
+    reported = run_on(file_of(survey), "obstacles {common}")
+    result =
+      run_on(file_of(survey), "jobs {common} --margin {meters(margin)} --join {meters(join)}")
     expect (reported.stderr, result.stderr, result.exit_code) == ("", "", reported.exit_code)
     expect result.stdout.trim_end().cut_text("\n\n").0
       == reported.stdout.trim_end().cut_text("\n\n").0

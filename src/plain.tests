@@ -14,6 +14,12 @@ pub fn heights_of(cells: [Cell]) -> Heights {
   cells.map(cell => if cell == gap { none } else { Int(cell) })
 }
 
+type Meters = Decimal(2)
+
+pub fn meters(cm: Int?, missing: Str = "") -> Text {
+  if cm is some(n) { Meters.units(n).text() } else { missing }
+}
+
 // The lowest height of a survey that's to be refused for its filled gaps, or none for any other.
 pub fn fill_of(cells: [Cell]) -> Int? {
   all = heights_of(cells).filter_map(height => height)
