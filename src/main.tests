@@ -5,6 +5,7 @@ import server/scenarios { CommandResult, run_command, write_file }
 import ./approach { Point }
 import ./cells { gap }
 import ./header { Layout }
+import ./pages { table_of, top_of }
 import ./plain { meters }
 import ./scenes { any_approach, any_filter, any_margin, any_survey, survey_of }
 import ./survey_files { SurveyFile, file_of, row_of_three, tree }
@@ -551,16 +552,14 @@ test "any sheet begins as the report does, and has the plain version's jobs in o
     reported = run_on(file_of(survey), "obstacles {common}")
     result =
       run_on(file_of(survey), "jobs {common} --margin {meters(plan.margin)} --join {meters(join)}")
-    (head, rest) = result.stdout.trim_end().cut_text("\n\n")
-    expect (result.exit_code, head)
-      == (reported.exit_code, reported.stdout.trim_end().cut_text("\n\n").0)
+    expect (result.exit_code, top_of(result.stdout))
+      == (reported.exit_code, top_of(reported.stdout))
 
-    lines = (rest else "no table").cut_text("\n\n").0.lines()
-    expect lines.size == 1 + expected.size
+    rows = table_of(result.stdout)
+    expect rows.size == expected.size
     for i, (_, out, cut, area, action) in expected.sorted_by(job => (job.0, job.1)) {
-      cells = cells_of(lines[i + 1])
-      expect [0, 1, 7, 8, 9, 11].map(at => cells[at]).join("|")
-        == "{i + 1}|{out}|{cut}|{area}|{action}"
+      values = ["Job", "Out", "Leave", "Trim", "Area", "Do"].map(heading => rows[i].under(heading))
+      expect values.join("|") == "{i + 1}|{out}|{cut}|{area}|{action}"
     }
   })
 }
@@ -729,20 +728,13 @@ test "a small job stays if it's rising or pierces the slope, whatever its label"
   expect_sheet(survey, "{flags} --min-area {each(5, 1_000_000)}", 1, page)
 }
 
-fn cells_of(line: Str) -> List<Text> {
-  line.split_text("  ").filter(cell => cell != "").map(cell => Text(cell.trim()))
-}
-
-fn area_in(row: [Text]) -> Int { row[9].replace(",", "").to_int() else panic("it's an Area") }
-
 // Works out a shorter sheet from just the full one's text.
 fn plainly_shortened(full: Str, min_area: Int) -> Text {
-  [head, body, _] = full.split_text("\n\n").list() else return full
-  rows = body.lines().map(line => cells_of(line))
-  var kept: List<List<Text>> = [rows[0]], areas = List<Int>(), page = "{head}\n"
-  for row in rows[1..] {
-    is_left_off = area_in(row) < min_area and row[11] == "survey"
-    if is_left_off { areas.push(area_in(row)) } else { kept.push(row) }
+  if table_of(full).is_empty() { return full }
+  var kept = List<pages.Row>(), areas = List<Int>(), page = "{top_of(full)}\n"
+  for row in table_of(full) {
+    area = row.number_under("Area") else panic("every job has an Area")
+    if area < min_area and row.under("Do") == "survey" { areas.push(area) } else { kept.push(row) }
   }
 
   (count, total) = (areas.size.with_commas(), areas.sum().with_commas())
@@ -750,12 +742,16 @@ fn plainly_shortened(full: Str, min_area: Int) -> Text {
     page.add("Small jobs left off: {count}, with an Area of {total} in all.\n")
   }
 
-  if kept.size == 1 { return page }
-  widths = List.filled_by(11, i => kept.map(row => row[i].size).max() else panic("it has rows"))
-  for row in kept {
-    page.add("\n{row[0].pad_end(widths[0])}")
-    for i in 1..11 { page.add("  {row[i].pad_start(widths[i])}") }
-    page.add("  {row[11]}")
+  if kept.is_empty() { return page }
+  var lines: List<List<Text>> = [kept[0].headings]
+  for row in kept { lines.push(row.values) }
+  last = lines[0].size - 1
+  widths =
+    List.filled_by(last, i => lines.map(line => line[i].size).max() else panic("it has rows"))
+  for line in lines {
+    page.add("\n{line[0].pad_end(widths[0])}")
+    for i in 1..last { page.add("  {line[i].pad_start(widths[i])}") }
+    page.add("  {line[last]}")
   }
 
   "{page}\n\n{job_legend}\n"
@@ -833,13 +829,6 @@ test "a bare crest beside trees is taken for growth, as README.md warns" with sc
   expect_sheet(wooded_ridge(13, 16), flags, 1, page)
 }
 
-// A height from the line of a sheet's first job, in centimeters, if it has one.
-fn first_job_says(page: Str, heading: Str) -> Int? {
-  lines = (try page.split_text("\n\n").get(1)).lines()
-  column = try cells_of(lines[0]).find(heading)
-  cells_of(lines[1])[column].replace(".", "").to_int()
-}
-
 test "a party that follows the sheet leaves the margin, wherever the real ground is" (seed: u32)
     with scenarios {
   var rng = random.new(seed)
@@ -862,12 +851,12 @@ test "a party that follows the sheet leaves the margin, wherever the real ground
   // All of the growth is joined into the first job.
   command = "jobs {options_of(filter, plan)} --margin {meters(margin)} --join 100"
   with_tool(() => {
-    page = run_on(file_of(survey), command).stdout
+    rows = table_of(run_on(file_of(survey), command).stdout)
     for cell in to_cut {
       at = cell.row * survey.layout.columns + cell.column
       var height = Int(survey.cells[at])
-      if first_job_says(page, "Trim") is some(trim) { height -= trim }
-      if first_job_says(page, "Leave") is some(leave) {
+      if rows[0].number_under("Trim") is some(trim) { height -= trim }
+      if rows[0].number_under("Leave") is some(leave) {
         height = min(height, land.cells[at] + leave)
       }
 
@@ -930,14 +919,14 @@ test "patches above a sharp drop come last among the uncertain ones" with scenar
   survey = survey_of(heights.size, 3, meter, (x, _) => heights[x])
   flags = "--from 0,1.5 --to 11,1.5 --height 11 --width 1 --slope 5 --splay 0 --window 3"
   with_tool(() => {
-    lines = run_on(file_of(survey), "obstacles {flags}").stdout.lines()
-    expect lines[4..10].map(line => cells_of(line).get(9) else cells_of(line)[0]) == [
-      "ground",
-      "ground",
-      "growth on high ground",
-      "near a gap or the edge",
-      "above a sharp drop",
-      "unsurveyed",
+    rows = table_of(run_on(file_of(survey), "obstacles {flags}").stdout)
+    expect rows.map(row => "{row.under("Label")},{row.under("Note")}") == [
+      "ground,",
+      "ground,",
+      "uncertain,growth on high ground",
+      "uncertain,near a gap or the edge",
+      "uncertain,above a sharp drop",
+      "unsurveyed,",
     ]
   })
 }
@@ -1009,7 +998,6 @@ test "at any scale that's allowed, jobs answers as obstacles does" (seed: u32) w
     result =
       run_on(file_of(survey), "jobs {common} --margin {meters(margin)} --join {meters(join)}")
     expect (reported.stderr, result.stderr, result.exit_code) == ("", "", reported.exit_code)
-    expect result.stdout.trim_end().cut_text("\n\n").0
-      == reported.stdout.trim_end().cut_text("\n\n").0
+    expect top_of(result.stdout) == top_of(reported.stdout)
   })
 }
