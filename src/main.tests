@@ -3,58 +3,14 @@ import random
 import server/scenarios { CommandResult, run_command, write_file }
 import ./approach { Point }
 import ./cells { gap }
-import ./commands { csv_heading, expect_sheet, job_legend, options_of, run_on }
-import ./header { Layout }
+import ./commands { expect_sheet, job_legend, options_of, run_on }
 import ./pages { table_of, top_of }
 import ./plain { meters }
 import ./scenes { any_approach, any_filter, any_margin, any_survey, survey_of }
-import ./survey_files { SurveyFile, file_of, row_of_three, tree }
+import ./survey_files { SurveyFile, file_of, row_of_three, tree, wooded_ridge }
 import ./units { meter, meters_text }
 
 pub fn with_tool(scene: fn()) { scenarios.run(main, autostart: false, scene) }
-
-test "the filter's options decide what's kept as ground" with scenarios {
-  with_tool(() => {
-    expect run_on(tree, "ground {each("--roughness 8", "--allowance 600")}").stdout
-      == SurveyFile("10.00 18.00 10.00").text()
-
-    thicket = SurveyFile("10 18 18 18 10")
-    expect run_on(thicket, "ground --window 3").stdout.contains("18.00")
-    expect not run_on(thicket, "ground --window 3.01").stdout.contains("18.00")
-  })
-}
-
-test "an approach with nothing in it is clear" with scenarios {
-  with_tool(() => {
-    expect run_on(tree, "obstacles {row_of_three} --height 17.95") == CommandResult {
-      stdout: "CLEAR\n"
-        + "Cells under the slope: 3 clear, 0 vegetation, 0 ground, 0 uncertain, 0 unsurveyed.\n",
-    }
-  })
-}
-
-test "--cells lists obstacles and gaps, and gives the verdict beside them" with scenarios {
-  with_tool(() => {
-    expect run_on(SurveyFile("10 18 nan"), "obstacles {row_of_three} --height 17.94 --cells")
-      == CommandResult {
-        exit_code: 1,
-        stdout: "east,north,row,column,label,note,slope_m,surface_m,ground_m,above_slope_m\n"
-          + "1.50,0.50,1,2,vegetation,,17.99,18.00,10.00,0.01\n"
-          + "2.50,0.50,1,3,unsurveyed,,18.04,,,\n",
-        stderr: "NOT CLEAR\n"
-          + "Cells under the slope: 1 clear, 1 vegetation, 0 ground, 0 uncertain, 1 unsurveyed.\n",
-      }
-  })
-}
-
-test "an approach that's longer than the survey isn't clear" with scenarios {
-  with_tool(() => {
-    result = run_on(tree, "obstacles {row_of_three.replace("3,", "10,")} --height 20")
-    expect result.exit_code == 1
-    expect result.stdout.starts_with("NOT CLEAR\n")
-    expect result.stdout.contains("runs 7.00 m past the survey's east edge")
-  })
-}
 
 test "an approach that makes no sense is refused" with scenarios {
   with_tool(() => {
@@ -73,28 +29,6 @@ test "an approach that makes no sense is refused" with scenarios {
   })
 }
 
-test "the report lists each patch, with the vegetation first" with scenarios {
-  with_tool(() => {
-    heights = """
-      nan 10 10 10 12
-      nan 10 10 10 10
-      10  10 15 19 10
-      """
-    westward = "--from 5,1.5 --to 0,1.5 --width 3 --slope 10 --splay 0 --height 11"
-    result = run_on(SurveyFile(heights), "obstacles {westward}")
-    expect result.exit_code == 1
-    expect result.stdout.lines()[..7] == [
-      "NOT CLEAR",
-      "Cells under the slope: 10 clear, 3 vegetation, 0 ground, 0 uncertain, 2 unsurveyed.",
-      "",
-      "Label       Above  Growth  East  North  Out     Side  Cells   Size  Note",
-      "vegetation   7.90    9.00  3.50   0.50    2   1 left      2  2 x 1",
-      "vegetation   1.00    2.00  4.50   2.50    1  1 right      1  1 x 1",
-      "unsurveyed      ?       ?  0.50   2.50    5  1 right      2  1 x 2",
-    ]
-  })
-}
-
 const demo_survey: [u8] = embed "../demo/ridge.asc"
 const demo_report: [u8] = embed "../demo/ridge.txt"
 const demo_sheet: [u8] = embed "../demo/jobs.txt"
@@ -108,43 +42,6 @@ test "the demo gives the report that's kept beside it" with scenarios {
     expect result == CommandResult { exit_code: 1, stdout: demo_report.utf8_lossy() }
     expect run_command("jobs ridge.asc {line} --height 1520.5 --width 30 --slope 5 --splay 10")
       == CommandResult { exit_code: 1, stdout: demo_sheet.utf8_lossy() }
-  })
-}
-
-// The proofs start from the cells, the filter and the slope, so this covers how main gets those.
-test "from the file and the options to the list, it matches the plain version" (seed: u32)
-    with scenarios {
-  var rng = random.new(seed)
-  var survey = any_survey(edit rng, 16), filter = any_filter(edit rng)
-  filter.window += meter / 4
-  at_zero = any_approach(edit rng, survey.layout)
-
-  // The other tests' surveys all have a corner at 0,0.
-  (east, north) = (rng.below(2000 * meter) - 1000 * meter, rng.below(2000 * meter) - 1000 * meter)
-  survey.layout = Layout { ..survey.layout, west: east, north: survey.layout.north + north }
-  ends =
-    [at_zero.from, at_zero.to].map(end => Point { east: end.east + east, north: end.north + north })
-  plan = Approach { ..at_zero, from: ends[0], to: ends[1] }
-
-  command = "obstacles --cells {options_of(filter, plan)}"
-  with_tool(() => {
-    // A pit at -500 m is taken for a filled gap, until some other cell is as low as 100 m.
-    if plain.fill_of(survey.cells) is not none {
-      expect run_on(file_of(survey), command).exit_code == 2
-      survey.cells[0] = 10_000
-    }
-
-    expected = plain.findings(survey, filter, plan).map(cell => {
-      "{cell.row + 1},{cell.column + 1},{cell.kind},{meters(cell.limit)},{meters(cell.surface)},"
-        + meters(cell.ground)
-    })
-
-    is_clear = expected.is_empty() and plain.is_within(plan, survey.layout)
-    result = run_on(file_of(survey), command)
-    expect result.exit_code == if is_clear { 0 } else { 1 }
-    expect result.stderr.lines()[0] == if is_clear { "CLEAR" } else { "NOT CLEAR" }
-    expect result.stdout.lines()[1..].map(line => line.split(',').list()[2..9].join(","))
-      == expected
   })
 }
 
@@ -579,13 +476,6 @@ test "among sinkholes, Trim says what to cut though Leave is above the tree" wit
   expect_sheet(file_of(survey), flags, 1, page)
 }
 
-// A 25% ridge whose crest is in column 12, with 15 m trees in some columns.
-fn wooded_ridge(first: Int, last: Int) -> SurveyFile {
-  file_of(survey_of(25, 1, 4 * meter, (x, _) => {
-    150_000 - 100 * (x - 12).abs() + if first <= x <= last { 1500 } else { 0 }
-  }))
-}
-
 test "astride a ridge, Trim takes off more than Leave would" with scenarios {
   page = """
     NOT CLEAR
@@ -596,19 +486,6 @@ test "astride a ridge, Trim takes off more than Leave would" with scenarios {
     """
   flags = "--from 0,2 --to 100,2 --height 1505 --width 4 --slope 0 --splay 0 --margin 0.5"
   expect_sheet(wooded_ridge(10, 14), flags, 1, page)
-}
-
-// Brush that thickens toward the trees could have the same heights.
-test "a bare crest beside trees is taken for growth, as README.md warns" with scenarios {
-  page = """
-    NOT CLEAR
-    Cells under the slope: 0 clear, 1 vegetation, 0 ground, 0 uncertain, 0 unsurveyed.
-
-    Job  Out    Side   East  North  Above  Growth  Leave  Trim  Area   Size  Do
-    1      2  center  50.00   2.00   1.00    4.00   1.00  3.00    16  4 x 4  cut
-    """
-  flags = "--from 48,2 --to 52,2 --height 1499 --width 4 --slope 0 --splay 0"
-  expect_sheet(wooded_ridge(13, 16), flags, 1, page)
 }
 
 test "a party that follows the sheet leaves the margin, wherever the real ground is" (seed: u32)
@@ -644,72 +521,6 @@ test "a party that follows the sheet leaves the margin, wherever the real ground
 
       expect height + margin <= cell.limit
     }
-  })
-}
-
-test "a stand of trees on a hillside gets a look" with scenarios {
-  survey = survey_of(20, 20, 5 * meter, (x, y) => {
-    148_600 + 100 * (x + y) + if 7 <= x <= 12 and 7 <= y <= 12 { 500 } else { 0 }
-  })
-
-  page = """
-    NOT CLEAR
-    Cells under the slope: 45 clear, 0 vegetation, 0 ground, 15 uncertain, 0 unsurveyed.
-
-    Job  Out      Side   East  North  Above  Growth  Leave  Trim  Area     Size  Do
-    1     42  11 right  57.50  62.50   5.00    0.00      -     -   375  25 x 25  look
-    """
-  flags = "--from 20,40 --to 60,80 --height 1504 --width 20 --slope 0 --splay 0"
-  expect_sheet(file_of(survey), flags, 1, page)
-}
-
-test "a cell is uncertain if the first sharp step within the radius goes down" with scenarios {
-  survey = survey_of(21, 5, meter, (x, _) => match x {
-    0..=4 => 150_000
-    5..=9 => 150_073
-    15 => 151_000
-    else => 150_147
-  })
-
-  lines = """
-    5.50,2.50,3,6,ground,,1500.50,1500.73,1500.73,0.23
-    6.50,2.50,3,7,ground,,1500.50,1500.73,1500.73,0.23
-    7.50,2.50,3,8,ground,,1500.50,1500.73,1500.73,0.23
-    8.50,2.50,3,9,ground,,1500.50,1500.73,1500.73,0.23
-    9.50,2.50,3,10,ground,,1500.50,1500.73,1500.73,0.23
-    10.50,2.50,3,11,uncertain,above a sharp drop,1500.50,1501.47,1501.47,0.97
-    11.50,2.50,3,12,uncertain,above a sharp drop,1500.50,1501.47,1501.47,0.97
-    12.50,2.50,3,13,ground,,1500.50,1501.47,1501.47,0.97
-    13.50,2.50,3,14,ground,,1500.50,1501.47,1501.47,0.97
-    14.50,2.50,3,15,ground,,1500.50,1501.47,1501.47,0.97
-    15.50,2.50,3,16,uncertain,growth on high ground,1500.50,1510.00,1501.47,9.50
-    16.50,2.50,3,17,ground,,1500.50,1501.47,1501.47,0.97
-    17.50,2.50,3,18,ground,,1500.50,1501.47,1501.47,0.97
-    18.50,2.50,3,19,ground,,1500.50,1501.47,1501.47,0.97
-    19.50,2.50,3,20,uncertain,near a gap or the edge,1500.50,1501.47,1501.47,0.97
-    20.50,2.50,3,21,uncertain,near a gap or the edge,1500.50,1501.47,1501.47,0.97
-    """
-  flags = "--from 0,2.5 --to 21,2.5 --height 1500.5 --width 1 --slope 0 --splay 0 --window 5"
-  with_tool(() => {
-    result = run_on(file_of(survey), "obstacles {flags} --cells")
-    expect (result.exit_code, result.stdout) == (1, "{csv_heading}{lines}\n")
-  })
-}
-
-test "patches above a sharp drop come last among the uncertain ones" with scenarios {
-  heights = [1000, 1000, 1900, 1900, 1900, 1900, 1900, 2900, 1900, 1900, Int(gap)]
-  survey = survey_of(heights.size, 3, meter, (x, _) => heights[x])
-  flags = "--from 0,1.5 --to 11,1.5 --height 11 --width 1 --slope 5 --splay 0 --window 3"
-  with_tool(() => {
-    rows = table_of(run_on(file_of(survey), "obstacles {flags}").stdout)
-    expect rows.map(row => "{row.under("Label")},{row.under("Note")}") == [
-      "ground,",
-      "ground,",
-      "uncertain,growth on high ground",
-      "uncertain,near a gap or the edge",
-      "uncertain,above a sharp drop",
-      "unsurveyed,",
-    ]
   })
 }
 

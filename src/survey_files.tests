@@ -1,5 +1,6 @@
 // The survey files that tests give to the command.
 import ./plain { Survey, meters }
+import ./scenes { survey_of }
 import ./units { meter, meters_text }
 
 // To make a damaged file, change a field of a good one. `heights` is all that follows the header.
@@ -44,3 +45,10 @@ pub fn SurveyFile.text(self) -> Text {
 // One tree, 8 m tall, and the options for an approach over it, apart from --height.
 pub const tree = SurveyFile("10 18 10")
 pub const row_of_three = "--from 0,0.5 --to 3,0.5 --width 1 --slope 5 --splay 0"
+
+// A 25% ridge whose crest is in column 12, with 15 m trees in some columns.
+pub fn wooded_ridge(first: Int, last: Int) -> SurveyFile {
+  file_of(survey_of(25, 1, 4 * meter, (x, _) => {
+    150_000 - 100 * (x - 12).abs() + if first <= x <= last { 1500 } else { 0 }
+  }))
+}
