@@ -52,3 +52,6 @@ pub fn wooded_ridge(first: Int, last: Int) -> SurveyFile {
     150_000 - 100 * (x - 12).abs() + if first <= x <= last { 1500 } else { 0 }
   }))
 }
+
+// An approach over all of a survey that has 12 by 3 cells of 2 m.
+pub const eastward = "--from 0,3 --to 24,3 --height 1505 --width 6 --slope 5 --splay 0"
