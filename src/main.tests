@@ -101,7 +101,7 @@ test "at any scale that's allowed, jobs answers as obstacles does" (seed: u32) w
 
   (margin, join) = (any_scale(edit rng, 10_000), any_scale(edit rng, 10_000))
   with_tool(() => {
-    common = "{options_of(filter, plan)}"
+    common = options_of(filter, plan)
     reported = run_on(file_of(survey), "obstacles {common}")
     result =
       run_on(file_of(survey), "jobs {common} --margin {meters(margin)} --join {meters(join)}")

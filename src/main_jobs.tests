@@ -77,6 +77,23 @@ test "links chain, and a job's area is rounded up" with scenarios {
   expect_sheet(survey, flags, 1, page)
 }
 
+test "a job with two obstacles places only the worst, as README.md warns" with scenarios {
+  heights = """
+    1500 1500 1500 1500 1500 1500 1500 1500 1500 1500 1500 1500 1500 1500 1500 1500
+    1500 1500 1519 1504 1504 1504 1504 1504 1504 1504 1504 1504 1504 1520 1500 1500
+    1500 1500 1500 1500 1500 1500 1500 1500 1500 1500 1500 1500 1500 1500 1500 1500
+    """
+  page = """
+    NOT CLEAR
+    Cells under the slope: 46 clear, 2 vegetation, 0 ground, 0 uncertain, 0 unsurveyed.
+
+    Job  Out    Side   East  North  Above  Growth  Leave   Trim  Area    Size  Do
+    1     27  center  27.00   3.00  15.00   20.00   3.00  17.00    48  24 x 2  cut
+    """
+  flags = "--from 0,3 --to 32,3 --height 1505 --width 6 --slope 0 --splay 0"
+  expect_sheet(SurveyFile(heights, 2 * meter), flags, 1, page)
+}
+
 const sapling_heights = """
   1500 1500 1500 1500 1500 1500 1500 1500 1500 1500 1500 1500
   1500 1505.1 1500 1500 1503.4 1500 1500 1503.71 1500 1500 1500 1500
@@ -159,7 +176,7 @@ test "any sheet begins as the report does, and has the plain version's jobs in o
   })
 
   with_tool(() => {
-    common = "{options_of(filter, plan)}"
+    common = options_of(filter, plan)
     reported = run_on(file_of(survey), "obstacles {common}")
     result =
       run_on(file_of(survey), "jobs {common} --margin {meters(plan.margin)} --join {meters(join)}")

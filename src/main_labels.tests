@@ -1,5 +1,5 @@
 // What's taken for ground, and what the user is told where the heights leave that in doubt.
-import server/scenarios
+import server/scenarios { CommandResult }
 import ./commands { csv_heading, expect_sheet, run_on }
 import ./main { with_tool }
 import ./scenes { survey_of }
@@ -14,6 +14,26 @@ test "the filter's options decide what's kept as ground" with scenarios {
     thicket = SurveyFile("10 18 18 18 10")
     expect run_on(thicket, "ground --window 3").stdout.contains("18.00")
     expect not run_on(thicket, "ground --window 3.01").stdout.contains("18.00")
+  })
+}
+
+test "a bump within --roughness is kept, and so is growth as wide as the window" with scenarios {
+  survey = SurveyFile("1500 1500 1500.1 1500 1500 1500.11 1500 1500 1506 1506 1506 1500 1500")
+  ground = """
+    1500.00 1500.00 1500.10 1500.00 1500.00 1500.00 1500.00 1500.00 1506.00 1506.00 1506.00 1500.00 1500.00
+    """
+  with_tool(() => {
+    expect run_on(survey, "ground --window 3 --allowance 0 --roughness 0.1")
+      == CommandResult { stdout: SurveyFile(ground).text() }
+  })
+}
+
+test "a gap beside a stand counts toward its width, as README.md warns" with scenarios {
+  (beside, ground) = each(("1500", "1500.00"), ("-9999", "1520.00"))
+  survey = SurveyFile("1500 1500 1500 1520 1520 1520 {beside} {beside} 1500 1500 1500")
+  with_tool(() => {
+    printed = run_on(survey, "ground --window 5").stdout
+    expect printed.contains("\n1500.00 1500.00 1500.00 {ground} {ground} {ground} ")
   })
 }
 

@@ -3,7 +3,7 @@ import random
 import server/scenarios { CommandResult }
 import ./approach { Approach, Point }
 import ./cells { gap }
-import ./commands { options_of, run_on }
+import ./commands { csv_heading, options_of, run_on }
 import ./header { Layout }
 import ./main { with_tool }
 import ./pages { table_of }
@@ -11,6 +11,17 @@ import ./plain { meters }
 import ./scenes { any_approach, any_filter, any_survey, survey_of }
 import ./survey_files { SurveyFile, file_of, row_of_three, tree }
 import ./units { meter }
+
+const report_legend = """
+  Each line is a patch of touching cells, and gives the one that's farthest above the slope.
+  Growth is its height over the estimated ground. Out and Side are measured from --from, looking
+  toward --to. Size is east-west by north-south. All are in meters.
+  """
+
+fn expect_report(file: SurveyFile, flags: Str, page: Str) {
+  expected = CommandResult { exit_code: 1, stdout: "{page}\n\n{report_legend}\n" }
+  with_tool(() => { expect run_on(file, "obstacles {flags}") == expected })
+}
 
 test "an approach with nothing in it is clear" with scenarios {
   with_tool(() => {
@@ -28,6 +39,26 @@ test "an approach that's longer than the survey isn't clear" with scenarios {
     expect result.stdout.starts_with("NOT CLEAR\n")
     expect result.stdout.contains("runs 7.00 m past the survey's east edge")
   })
+}
+
+test "the report names each edge that the approach runs past" with scenarios {
+  heights = """
+    1500 1509 1500 1500 1500
+    1500 1500 1509 1500 1500
+    1500 1500 1500 1500 1500
+    """
+  page = """
+    NOT CLEAR
+    Cells under the slope: 13 clear, 2 vegetation, 0 ground, 0 uncertain, 0 unsurveyed.
+    The approach runs 1.00 m past the survey's north edge. That part is unsurveyed.
+    The approach runs 1.00 m past the survey's south edge. That part is unsurveyed.
+    The approach runs 1.00 m past the survey's west edge. That part is unsurveyed.
+
+    Label       Above  Growth  East  North  Out    Side  Cells   Size  Note
+    vegetation   3.85    9.00  5.00   3.00    4  center      2  4 x 4
+    """
+  flags = "--from 9,3 --to -1,3 --height 1505 --width 4 --slope 5 --splay 20"
+  expect_report(SurveyFile(heights, 2 * meter), flags, page)
 }
 
 test "the report lists each patch, with the vegetation first" with scenarios {
@@ -50,6 +81,30 @@ test "the report lists each patch, with the vegetation first" with scenarios {
       "unsurveyed      ?       ?  0.50   2.50    5  1 right      2  1 x 2",
     ]
   })
+}
+
+test "patches are in order of label and note, and then of height" with scenarios {
+  heights = """
+    1500 1500 1509 1500 1500 1501.1 1500 1500 1500 1504 1504 1504 1504 1504 1504 1510 1504 1504 1504 -9999
+    1500 1500 1509 1500 1500 1501.1 1500 1500 1500 1504 1504 1504 1504 1504 1504 1510 1504 1504 1504 -9999
+    1500 1500 1509 1500 1500 1501.1 1500 1500 1500 1504 1504 1504 1504 1504 1504 1510 1504 1504 1504 -9999
+    """
+  page = """
+    NOT CLEAR
+    Cells under the slope: 7 clear, 1 vegetation, 7 ground, 4 uncertain, 1 unsurveyed.
+
+    Label       Above  Growth   East  North  Out    Side  Cells    Size  Note
+    vegetation   8.00    9.00   5.00   3.00    5  center      1   2 x 2
+    ground       3.00    0.00  21.00   3.00   21  center      5  10 x 2
+    ground       3.00    0.00  33.00   3.00   33  center      2   4 x 2
+    uncertain    9.00    6.00  31.00   3.00   31  center      1   2 x 2  growth on high ground
+    uncertain    0.10    0.00  11.00   3.00   11  center      1   2 x 2  a ridge or low brush
+    uncertain    3.00    0.00  37.00   3.00   37  center      1   2 x 2  near a gap or the edge
+    uncertain    3.00    0.00  19.00   3.00   19  center      1   2 x 2  above a sharp drop
+    unsurveyed      ?       ?  39.00   3.00   39  center      1   2 x 2
+    """
+  flags = "--from 0,3 --to 40,3 --height 1501 --width 2 --slope 0 --splay 0 --window 6"
+  expect_report(SurveyFile(heights, 2 * meter), flags, page)
 }
 
 test "patches above a sharp drop come last among the uncertain ones" with scenarios {
@@ -80,6 +135,27 @@ test "--cells lists obstacles and gaps, and gives the verdict beside them" with 
         stderr: "NOT CLEAR\n"
           + "Cells under the slope: 1 clear, 1 vegetation, 0 ground, 0 uncertain, 1 unsurveyed.\n",
       }
+  })
+}
+
+test "--cells lists just what's under an approach that widens" with scenarios {
+  heights = """
+    1500 1510 1500 1500 1510 1500 1500
+    1500 1510 1500 1500 1500 1500 1500
+    1500 1510 1500 1500 1500 1500 1500
+    1500 1510 1500 1500 1500 1500 1500
+    1500 1510 1500 1500 1500 1500 1500
+    1500 1510 1500 1500 1500 1500 1500
+    """
+  lines = """
+    9.00,11.00,1,5,vegetation,,1502.00,1510.00,1500.00,8.00
+    3.00,3.00,5,2,vegetation,,1502.26,1510.00,1500.00,7.74
+    3.00,1.00,6,2,vegetation,,1502.33,1510.00,1500.00,7.67
+    """
+  flags = "--from 7,12 --to 7,0 --height 1502 --width 2 --slope 3.333 --splay 25"
+  with_tool(() => {
+    result = run_on(SurveyFile(heights, 2 * meter), "obstacles {flags} --cells")
+    expect (result.exit_code, result.stdout) == (1, "{csv_heading}{lines}\n")
   })
 }
 

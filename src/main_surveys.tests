@@ -28,6 +28,34 @@ test "a survey is read from a file or from standard input" with scenarios {
   })
 }
 
+test "a survey may have capitals, CR LF, a cell's center and any kind of number" with scenarios {
+  exported = """
+    CELLSIZE 2
+    NROWS 3
+    NCOLS 5
+    XLLCENTER 254001.5
+    YLLCENTER 9312001
+    1500.001 1500.001 1500.001 1500.001 nan
+    1500.001 1512 1500.001 1.5004e3 1500.001
+    -9999 1500.001 1500.001 1500.001 1500.001
+    """
+  ground = """
+    ncols 5
+    nrows 3
+    xllcorner 254000.5
+    yllcorner 9312000
+    cellsize 2
+    NODATA_value -9999
+    1500.01 1500.01 1500.01 1500.01 -9999
+    1500.01 1500.01 1500.01 1500.40 1500.01
+    -9999 1500.01 1500.01 1500.01 1500.01
+    """
+  with_tool(() => {
+    write_file("exported.asc", "{exported}\n".replace("\n", "\r\n"))
+    expect run_command("ground exported.asc") == CommandResult { stdout: "{ground}\n" }
+  })
+}
+
 test "a survey that can't be read is refused, with the reason" with scenarios {
   with_tool(() => {
     expect run_command("ground x") == refusal("\"x\": no such file or folder")
@@ -50,6 +78,10 @@ test "a damaged survey gets no verdict, even if the damage is beyond the approac
         "1 2 x",
         "row 1, column 3: \"x\" is neither the NODATA_value nor a height from -500 to 9000 m",
       ),
+      (
+        "1500 1500 -32768\n",
+        "row 1, column 3: \"-32768\" is neither the NODATA_value nor a height from -500 to 9000 m",
+      ),
     )
 
     first_cell = row_of_three.replace("3,", "1,")
@@ -61,7 +93,7 @@ test "a damaged survey gets no verdict, even if the damage is beyond the approac
 
 test "a survey that's cut short in its last height gets no verdict" with scenarios {
   with_tool(() => {
-    command = "obstacles {row_of_three} --height 1505"
+    command = "{each("obstacles", "jobs")} {row_of_three} --height 1505"
     expect run_on(SurveyFile("1500 1500 1518.25"), command).exit_code == 1
     expect run_on(SurveyFile { ..tree, heights: "1500 1500 151" }, command) == refusal(
       "the last height has no line break after it, so the file may have been cut short. "
