@@ -30,12 +30,10 @@
 - Heights are rounded up to a centimeter as they're read, so that rounding can't hide an obstacle.
   "The surveyed surface" means that rounded height, so the estimated ground can be less than a
   centimeter above the number in the file.
-- The approach is one flat, rising surface that widens away from the strip. The user gives all of its
-  measurements, and none has a default.
+- The approach is one flat surface, and none of its measurements has a default.
 - An obstacle is uncertain whenever the heights alone can't say that cutting would clear it, or that
   it wouldn't. Doubt goes against the label ground, since nobody will go out to cut that. So a survey
-  that's peppered with gaps has few cells labeled ground, or none. What looks like growth beside a
-  gap or the edge is still vegetation.
+  that's peppered with gaps has few cells labeled ground, or none.
 - A survey must end with a line break or a space, or else one that was cut short in its last height
   couldn't be told from a whole one.
 - A height is from -500 to 9,000 m. Any other number, apart from the NODATA_value, is refused, since

@@ -29,6 +29,12 @@ test "the demo gives the report that's kept beside it" with scenarios {
   })
 }
 
+const readme: [u8] = embed "../README.md"
+
+test "README.md shows all that the demo prints" {
+  expect readme.contains(each(demo_sheet, demo_report))
+}
+
 test "an approach that makes no sense is refused" with scenarios {
   with_tool(() => {
     (good, bad) = each(
