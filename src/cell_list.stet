@@ -108,10 +108,15 @@ fn set_lines(edit text: List<u8>, found: Findings, first: Size, end: Size) {
   for run in found.runs[first..end] { put_run(edit text, found, run) }
 }
 
+spec fn joined(texts: [List<u8>]) -> [u8] {
+  opaque
+  texts.flat_map(text => text)
+}
+
 // Makes a text for each group, on all cores.
 fn set_groups(edit texts: List<List<u8>>, found: Findings, cuts: [Size]) {
   proved require cuts.size > 0, are_cuts(cuts, found.runs.size)
-  claim texts.flat_map(text => text) == lines_of(found, found.runs[cuts[0]..cuts[cuts.size - 1]])
+  claim joined(texts) == lines_of(found, found.runs[cuts[0]..cuts[cuts.size - 1]])
 
   texts.truncate(cuts.size - 1)
   texts.grow_to(cuts.size - 1, [])
@@ -138,7 +143,7 @@ fn send_all<E>(
   edit sent: ProofOnly<List<u8>>,
   add: nonblocking fn([u8]) fails E,
 ) {
-  claim if succeeds { sent == old sent + texts.flat_map(text => text) }
+  claim if succeeds { sent == old sent + joined(texts) }
 
   for text in texts { send(text, edit sent, add) }
 }
@@ -164,7 +169,7 @@ proof fn one_more_batch(found: Findings, cuts: [Size], batch: Size, done: Int) {
 fn set_batch(edit texts: List<List<u8>>, found: Findings, cuts: [Size], batch: Size, number: Size) {
   proved require are_cuts(cuts, found.runs.size), cuts.last() == found.runs.size
   require number * batch < cuts.size
-  claim texts.flat_map(text => text) == batch_lines(found, cuts, batch, number, number + 1)
+  claim joined(texts) == batch_lines(found, cuts, batch, number, number + 1)
 
   set_groups(edit texts, found, cuts[number * batch..=min((number + 1) * batch, cuts.size - 1)])
 }
@@ -199,6 +204,7 @@ fn write_in_groups<E>(
       invariant sent == heading.bytes + batch_lines(found, cuts, batch, 0, done)
 
       prove done == _number
+      prove joined(texts) == batch_lines(found, cuts, batch, done, done + 1)
       proof one_more_batch(found, cuts, batch, done)
       send_all(texts, edit sent, add)
       spec done += 1
