@@ -160,10 +160,6 @@ proof fn one_more_batch(found: Findings, cuts: [Size], batch: Size, done: Int) {
   require done >= 0, cuts.first() == 0, are_cuts(cuts, found.runs.size)
   claim batch_lines(found, cuts, batch, 0, done + 1)
     == batch_lines(found, cuts, batch, 0, done) + batch_lines(found, cuts, batch, done, done + 1)
-
-  first = cuts.get(done * batch) else found.runs.size
-  end = cuts.get((done + 1) * batch) else found.runs.size
-  prove found.runs[..end] == found.runs[..first] + found.runs[first..end]
 }
 
 fn set_batch(edit texts: List<List<u8>>, found: Findings, cuts: [Size], batch: Size, number: Size) {
