@@ -188,11 +188,13 @@ fn write_in_groups<E>(
   groups = cuts.size - 1
   var batches = List<List<List<u8>>>.filled(2, [])
   spec var done = 0
+  spec var made = batches[0]
   count = groups.ceil_div(batch)
   _total = batches.pipeline(
     count,
     (number, edit texts) => {
       set_batch(edit texts, found, cuts, batch, number)
+      spec made = texts
       true
     },
     (_number, edit texts) => {
@@ -200,6 +202,7 @@ fn write_in_groups<E>(
       invariant sent == heading.bytes + batch_lines(found, cuts, batch, 0, done)
 
       prove done == _number
+      prove texts == made  // These are the texts that the first stage has just made.
       prove joined(texts) == batch_lines(found, cuts, batch, done, done + 1)
       proof one_more_batch(found, cuts, batch, done)
       send_all(texts, edit sent, add)
