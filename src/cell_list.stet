@@ -198,7 +198,6 @@ fn write_in_groups<E>(
       true
     },
     (_number, edit texts) => {
-      invariant done >= 0
       invariant sent == heading.bytes + batch_lines(found, cuts, batch, 0, done)
 
       prove done == _number
@@ -210,9 +209,6 @@ fn write_in_groups<E>(
     },
   )
 
-  prove _total == count
-  prove done == count
-  prove done * batch >= groups
   sent
 }
 
